@@ -1,0 +1,14 @@
+# Notes
+
+## Open questions
+- **Which targets give way?** The spec says to drop "the least important". We go from the most important down, and keep each one that fits with those kept so far. So a minor target nearby stays framed even if a greater one far away can't be. The other reading would drop everything below the first target that doesn't fit.
+- **May an inset cost the main view any room?** We say no, since the scale has to be the largest that fits. An inset only takes space that's left over, and if there's none, its targets are dropped.
+- **What's the view when nothing can be framed?** We return none, so that the caller keeps the view that it has, and don't make one up.
+
+## Rules that must always hold
+1. A target that's reported as framed is fully visible, with its marker, and no panel hides any of it.
+2. The scale is within my zoom limits.
+3. The view is as close as it can be: no one clear rectangle shows the framed targets at a larger scale.
+4. Each of my targets is listed once, as framed, inset or dropped.
+5. A target is left out of the main view only if it can't be shown together with the framed targets that are at least as important.
+6. An inset shows the whole of each of its targets. It's inside the viewport, and doesn't overlap a panel, a framed target or another inset.
