@@ -1,0 +1,31 @@
+// Points and rectangles, in the world or on the screen. In both, x grows to the right and y grows
+// downward.
+
+pub data Point { x: F64, y: F64 }
+
+// A rectangle is kept by its edges, so that cutting one up takes no arithmetic, and can't round.
+pub data Rect { left: F64, top: F64, right: F64, bottom: F64 }
+
+// Returns the rectangle of this size whose top left corner is at (x, y).
+pub fn Rect.new(x: F64, y: F64, width: F64, height: F64) -> Rect {
+  Rect { left: x, top: y, right: x + width, bottom: y + height }
+}
+
+pub fn Rect.width(self) -> F64 { @right - @left }
+pub fn Rect.height(self) -> F64 { @bottom - @top }
+pub fn Rect.has_area(self) -> Bool { @left < @right and @top < @bottom }
+
+// Whether all of inner is in this rectangle. It may touch the edges.
+pub fn Rect.contains(self, inner: Rect) -> Bool {
+  @left <= inner.left and inner.right <= @right and @top <= inner.top and inner.bottom <= @bottom
+}
+
+// Whether none of this rectangle is under cover. The two may touch, and a cover with no area hides
+// nothing.
+pub fn Rect.is_clear_of(self, cover: Rect) -> Bool {
+  not cover.has_area()
+    or @right <= cover.left
+    or cover.right <= @left
+    or @bottom <= cover.top
+    or cover.bottom <= @top
+}
