@@ -4,6 +4,10 @@
 pub module
 
 import ./solver/geometry
+import ./solver/scene
 
 pub type Point = geometry.Point
 pub type Rect = geometry.Rect
+pub type Marker = scene.Marker
+pub type Target = scene.Target
+pub type View = scene.View

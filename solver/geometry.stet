@@ -15,6 +15,10 @@ pub fn Rect.width(self) -> F64 { @right - @left }
 pub fn Rect.height(self) -> F64 { @bottom - @top }
 pub fn Rect.has_area(self) -> Bool { @left < @right and @top < @bottom }
 
+pub fn Rect.middle(self) -> Point {
+  Point { x: halfway(@left, @right), y: halfway(@top, @bottom) }
+}
+
 // Whether all of inner is in this rectangle. It may touch the edges.
 pub fn Rect.contains(self, inner: Rect) -> Bool {
   @left <= inner.left and inner.right <= @right and @top <= inner.top and inner.bottom <= @bottom
@@ -29,3 +33,6 @@ pub fn Rect.is_clear_of(self, cover: Rect) -> Bool {
     or @bottom <= cover.top
     or cover.bottom <= @top
 }
+
+// Each number is halved first, since their sum could overflow.
+pub fn halfway(a: F64, b: F64) -> F64 { a / 2 + b / 2 }
