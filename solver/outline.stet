@@ -1,0 +1,74 @@
+// The few edges of a group of targets that can decide how it fits.
+//
+// The outermost target isn't always the one that sticks out furthest, since one further in may have
+// a longer label. But an edge can be forgotten if another is at least as far out and has at least
+// as long a marker. That leaves at most one edge for each length of marker, on each side.
+
+import ./scene { Target }
+
+// An edge's position is in the world, and its marker reaches that many pixels further out.
+pub data Edge { position: F64, reach: F64 }
+
+// A group as it's seen along one axis. Its starts are left or top edges, and its ends are right or
+// bottom ones.
+pub data Profile { starts: List<Edge>, ends: List<Edge> }
+  where not starts.is_empty() and not ends.is_empty()
+
+pub data Outline { x: Profile, y: Profile }
+
+pub fn Outline.new(target: Target) -> Outline {
+  Outline {
+    x: Profile { starts: [left_edge(target)], ends: [right_edge(target)] },
+    y: Profile { starts: [top_edge(target)], ends: [bottom_edge(target)] },
+  }
+}
+
+// Returns the outline of the group with one more target in it.
+pub fn Outline.including(self, target: Target) -> Outline {
+  Outline {
+    x: @x.including(left_edge(target), right_edge(target)),
+    y: @y.including(top_edge(target), bottom_edge(target)),
+  }
+}
+
+fn Profile.including(self, start: Edge, end: Edge) -> Profile {
+  Profile { starts: merge(@starts, start, starts_outside), ends: merge(@ends, end, ends_outside) }
+}
+
+fn merge(edges: [Edge], new: Edge, is_outside: fn(Edge, Edge) -> Bool) -> List<Edge> {
+  if edges.any(edge => is_outside(edge, new)) { return copy edges }
+  var merged = edges.filter(edge => not is_outside(new, edge))
+  merged.push(new)
+  merged
+}
+
+// These say whether one edge is drawn at least as far out as another, at every scale.
+fn starts_outside(a: Edge, b: Edge) -> Bool { a.position <= b.position and a.reach >= b.reach }
+fn ends_outside(a: Edge, b: Edge) -> Bool { a.position >= b.position and a.reach >= b.reach }
+
+fn left_edge(t: Target) -> Edge { Edge { position: t.bounds.left, reach: t.marker.left } }
+fn top_edge(t: Target) -> Edge { Edge { position: t.bounds.top, reach: t.marker.top } }
+fn right_edge(t: Target) -> Edge { Edge { position: t.bounds.right, reach: t.marker.right } }
+fn bottom_edge(t: Target) -> Edge { Edge { position: t.bounds.bottom, reach: t.marker.bottom } }
+
+// Returns the lowest and the highest position in the world, which ignores the markers.
+pub fn Profile.extent(self) -> (F64, F64) {
+  var low = @starts[0].position, high = @ends[0].position
+  for start in @starts { low = min(low, start.position) }
+  for end in @ends { high = max(high, end.position) }
+  (low, high)
+}
+
+// Returns the start and the end whose markers stick out furthest at this scale.
+pub fn Profile.outermost(self, scale: F64) -> (Edge, Edge) {
+  var first = @starts[0], last = @ends[0]
+  for start in @starts {
+    if (first.position - start.position) * scale > first.reach - start.reach { first = start }
+  }
+
+  for end in @ends {
+    if (end.position - last.position) * scale > last.reach - end.reach { last = end }
+  }
+
+  (first, last)
+}
