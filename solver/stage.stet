@@ -1,0 +1,129 @@
+// Solves for the closest view of a group of targets.
+//
+// Along one axis, the pixels from a start to an end are a linear function of the scale, and the
+// group needs as many as its widest such pair. That can fall as the scale rises, since two long
+// labels that point at each other pull in as their targets move apart. So a group may fit at one
+// scale and not at a smaller one, and a bisection could miss it.
+
+import ./geometry { Point, Rect, halfway }
+import ./outline { Outline, Profile }
+import ./rooms
+import ./scene { View, project }
+
+// The least and the greatest scale, in pixels for each unit of the world.
+pub data ZoomLimits { min: F64, max: F64 }
+
+// A rectangle of the screen in which to show targets, with its rooms from the largest down.
+pub type Stage {
+  pub readonly screen: Rect,
+  pub readonly rooms: List<Rect>,
+  pub readonly zoom: ZoomLimits,
+  pub readonly padding: F64,
+}
+
+pub fn Stage.new(screen: Rect, panels: [Rect], zoom: ZoomLimits, padding: F64) -> Stage {
+  largest_first = rooms.find(screen, panels).sorted_by(room => -room.width() * room.height())
+  Stage { screen, rooms: largest_first, zoom, padding }
+}
+
+// Returns the closest view that shows the group in one room. The larger room wins a tie.
+pub fn Stage.closest_view(self, group: Outline) -> View? {
+  var closest: View? = none
+  for room in @rooms {
+    view = @view_in(room, group) else continue
+    if closest is some(best) and best.scale >= view.scale { continue }
+    closest = view
+  }
+
+  closest
+}
+
+// Returns the closest view that has the group in the middle of this room.
+fn Stage.view_in(self, room: Rect, group: Outline) -> View? {
+  middle = @screen.middle()
+  x = Axis { low: room.left, high: room.right, middle: middle.x, padding: @padding }
+  y = Axis { low: room.top, high: room.bottom, middle: middle.y, padding: @padding }
+
+  // Rounding can push an exact fit over the room's edge. An axis only gives up room for that if it
+  // has to, since a marker may need all of it.
+  for (x_is_exact, y_is_exact) in [(true, true), (false, true), (true, false), (false, false)] {
+    x_gap = x.gap(group.x, x_is_exact)
+    y_gap = y.gap(group.y, y_is_exact)
+    scale = largest_scale(group, x_gap, y_gap, @zoom) else {
+      if x_is_exact and y_is_exact { return none }
+      continue
+    }
+
+    center = Point { x: x.center_for(group.x, scale), y: y.center_for(group.y, scale) }
+    if x.shows(group.x, center.x, scale) and y.shows(group.y, center.y, scale) {
+      return View { screen: @screen, center, scale }
+    }
+  }
+
+  none
+}
+
+// A room as it's seen along one axis. The middle is that of the whole stage.
+data Axis { low: F64, high: F64, middle: F64, padding: F64 }
+
+// The pixels that a group may fill along one axis. Each distance in the world is taken to be longer
+// by world_error, since a center can only be as precise as the positions around it.
+data Gap { pixels: F64, world_error: F64 }
+
+fn Axis.gap(self, profile: Profile, is_exact: Bool) -> Gap {
+  pixels = @high - @low - 2 * @padding
+  if is_exact { return Gap { pixels, world_error: 0 } }
+
+  // Each allowance is at least twice what the roundings in center_for and project can add up to.
+  (low, high) = profile.extent()
+  screen_error = 32 * F64.epsilon() * max(max(@low.abs(), @high.abs()), @middle.abs())
+  world_error = 4 * F64.epsilon() * max(low.abs(), high.abs())
+  Gap { pixels: pixels - screen_error, world_error }
+}
+
+// Starts above the answer, and keeps dropping to the scale at which the widest pair of edges just
+// fits. That's Newton's method on a convex function, so it never drops past the answer.
+fn largest_scale(group: Outline, x_gap: Gap, y_gap: Gap, zoom: ZoomLimits) -> F64? {
+  var scale = min(zoom.max, min(x_gap.scale_limit(group.x), y_gap.scale_limit(group.y)))
+  while scale >= zoom.min {
+    next = min(try x_gap.next_scale(group.x, scale), try y_gap.next_scale(group.y, scale))
+    if next >= scale { return scale }
+    scale = next
+  }
+
+  none
+}
+
+// Returns the scale at which the targets would fill the gap without their markers. Starting from
+// there keeps a huge zoom limit from overflowing.
+fn Gap.scale_limit(self, profile: Profile) -> F64 {
+  (low, high) = profile.extent()
+  distance = high - low + @world_error
+  if distance > 0 { @pixels / distance } else { F64.infinity() }
+}
+
+// Returns the largest scale, up to this one, that suits the pair of edges that's now widest.
+fn Gap.next_scale(self, profile: Profile, scale: F64) -> F64? {
+  (first, last) = profile.outermost(scale)
+  distance = last.position - first.position + @world_error
+  spare = @pixels - first.reach - last.reach
+  if distance > 0 { return min(scale, spare / distance) }
+
+  // Zooming out wouldn't bring these two any closer.
+  if distance * scale <= spare { scale } else { none }
+}
+
+// Returns the view's center that leaves the same space on both sides of the group.
+fn Axis.center_for(self, profile: Profile, scale: F64) -> F64 {
+  (first, last) = profile.outermost(scale)
+  shift = (last.reach - first.reach) / 2 + (@middle - halfway(@low, @high))
+  halfway(first.position, last.position) + shift / scale
+}
+
+// Whether the group is in the room as it will really be drawn. Rounding may use up some padding.
+fn Axis.shows(self, profile: Profile, center: F64, scale: F64) -> Bool {
+  profile.starts.all(edge => @low <= project(edge.position, center, scale, @middle) - edge.reach)
+    and profile.ends.all(
+      edge => project(edge.position, center, scale, @middle) + edge.reach <= @high
+    )
+}
