@@ -3,11 +3,80 @@
 
 pub module
 
-import ./solver/geometry
+import ./solver/geometry { is_at_least }
 import ./solver/scene
+import ./solver/shots
+import ./solver/stage { Stage }
 
 pub type Point = geometry.Point
 pub type Rect = geometry.Rect
 pub type Marker = scene.Marker
 pub type Target = scene.Target
 pub type View = scene.View
+pub type ZoomLimits = stage.ZoomLimits
+
+pub data Options {
+  // The pixels to leave between the markers and any panel or edge.
+  padding: F64 = 0,
+}
+
+pub type Placement = framed | dropped
+
+pub data Framing {
+  // This is none if no target could be framed.
+  view: View?,
+  // There's one for each target, in the same order.
+  placements: List<Placement>,
+}
+
+// A case that holds a number gives the index of the first item at fault.
+pub type InvalidInput = target(Int) | viewport | panel(Int) | zoom | padding
+
+InvalidInput is Shown {
+  fn text(self) -> Text {
+    match self {
+      :target(index) => "target {index} has a negative size, or a number that isn't finite"
+      :viewport => "the viewport has a negative size, or a number that isn't finite"
+      :panel(index) => "panel {index} has a negative size, or a number that isn't finite"
+      :zoom => "the zoom limits have to be finite, with 0 < min <= max"
+      :padding => "the padding is negative, or isn't finite"
+    }
+  }
+}
+
+// Returns the closest view that shows the targets in one clear rectangle of the viewport. If they
+// don't all fit within the zoom limits, the most important ones that do are framed. The viewport
+// and the panels are in screen pixels.
+pub fn frame(
+  targets: [Target],
+  viewport: Rect,
+  panels: [Rect],
+  zoom: ZoomLimits,
+  options: Options = Options {},
+) -> Framing fails InvalidInput {
+  if first_fault(targets, viewport, panels, zoom, options) is some(fault) { fail fault }
+
+  var placements = List.filled(targets.size, Placement.dropped)
+  main_stage = Stage(viewport, panels, zoom, options.padding)
+  everything = List.filled_by(targets.size, index => index)
+  shot = shots.compose(main_stage, targets, everything)
+    else return Framing { view: none, placements }
+
+  for index in shot.members { placements[index] = :framed }
+  Framing { view: shot.view, placements }
+}
+
+fn first_fault(
+  targets: [Target],
+  viewport: Rect,
+  panels: [Rect],
+  zoom: ZoomLimits,
+  options: Options,
+) -> InvalidInput? {
+  if targets.find_where(target => not target.is_valid()) is some(index) { return :target(index) }
+  if not viewport.is_valid() { return :viewport }
+  if panels.find_where(panel => not panel.is_valid()) is some(index) { return :panel(index) }
+  if not zoom.is_valid() { return :zoom }
+  if not is_at_least(options.padding, 0) { return :padding }
+  none
+}

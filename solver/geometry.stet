@@ -11,6 +11,14 @@ pub fn Rect.new(x: F64, y: F64, width: F64, height: F64) -> Rect {
   Rect { left: x, top: y, right: x + width, bottom: y + height }
 }
 
+// Whether the edges are finite and in order. A point or a line is a valid rectangle.
+pub fn Rect.is_valid(self) -> Bool {
+  @left.is_finite()
+    and @top.is_finite()
+    and is_at_least(@right, @left)
+    and is_at_least(@bottom, @top)
+}
+
 pub fn Rect.width(self) -> F64 { @right - @left }
 pub fn Rect.height(self) -> F64 { @bottom - @top }
 pub fn Rect.has_area(self) -> Bool { @left < @right and @top < @bottom }
@@ -36,3 +44,6 @@ pub fn Rect.is_clear_of(self, cover: Rect) -> Bool {
 
 // Each number is halved first, since their sum could overflow.
 pub fn halfway(a: F64, b: F64) -> F64 { a / 2 + b / 2 }
+
+// Whether a number is finite, and no lower than least.
+pub fn is_at_least(number: F64, least: F64) -> Bool { number.is_finite() and number >= least }

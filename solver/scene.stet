@@ -1,6 +1,6 @@
 // Targets, and where a view puts them on the screen.
 
-import ./geometry { Point, Rect }
+import ./geometry { Point, Rect, is_at_least }
 
 // How many pixels a target's pin and label reach beyond each of its edges, whatever the scale.
 pub data Marker { left: F64 = 0, top: F64 = 0, right: F64 = 0, bottom: F64 = 0 }
@@ -22,6 +22,15 @@ pub data Target { bounds: Rect, marker: Marker = Marker {}, importance: Int = 0 
 // Returns a target that's a single point of the world.
 pub fn Target.at(x: F64, y: F64, marker: Marker = Marker {}, importance: Int = 0) -> Target {
   Target { bounds: Rect { left: x, top: y, right: x, bottom: y }, marker, importance }
+}
+
+// A negative reach is refused because it would let part of the target itself be hidden.
+pub fn Target.is_valid(self) -> Bool {
+  @bounds.is_valid()
+    and is_at_least(@marker.left, 0)
+    and is_at_least(@marker.top, 0)
+    and is_at_least(@marker.right, 0)
+    and is_at_least(@marker.bottom, 0)
 }
 
 // A pan and a zoom for a rectangle of the screen. The center is the point of the world that's drawn

@@ -13,6 +13,9 @@ import ./scene { View, project }
 // The least and the greatest scale, in pixels for each unit of the world.
 pub data ZoomLimits { min: F64, max: F64 }
 
+// An infinite limit is refused because a lone point would then have no largest scale.
+pub fn ZoomLimits.is_valid(self) -> Bool { 0 < @min <= @max and @max.is_finite() }
+
 // A rectangle of the screen in which to show targets, with its rooms from the largest down.
 pub type Stage {
   pub readonly screen: Rect,
@@ -36,6 +39,10 @@ pub fn Stage.closest_view(self, group: Outline) -> View? {
   }
 
   closest
+}
+
+pub fn Stage.can_show(self, group: Outline) -> Bool {
+  @rooms.any(room => @view_in(room, group) is not none)
 }
 
 // Returns the closest view that has the group in the middle of this room.

@@ -1,0 +1,59 @@
+const screen = Rect(0, 0, 800, 600)
+const limits = ZoomLimits { min: 1, max: 20 }
+
+fn point(x: F64, y: F64, importance: Int = 0) -> Target { Target.at(x, y, importance: importance) }
+
+test "pins are framed beside a sidebar" {
+  pin = Marker.pin(20, 30)
+  targets = [Target.at(0, 0, pin), Target.at(100, 40, pin)]
+  expect frame(targets, screen, [Rect(0, 0, 280, 600)], limits) == Framing {
+    view: View { screen, center: Point { x: 22, y: 17 }, scale: 5 },
+    placements: [:framed, :framed],
+  }
+}
+
+test "the least important target gives way, wherever it is in the list" {
+  framing = frame([point(0, 0, 1), point(500, 0, 2), point(900, 0, 3)], screen, [], limits)
+  expect framing.placements == [:dropped, :framed, :framed]
+  expect framing.view?.scale == 2.0
+}
+
+test "a minor target nearby stays, though a greater one far away can't" {
+  targets = [point(0, 0, Int.max_value()), point(5000, 0), point(10, 0, Int.min_value())]
+  expect frame(targets, screen, [], limits).placements == [:framed, :dropped, :framed]
+}
+
+test "a target that could never fit doesn't keep the others out" {
+  huge = Target { bounds: Rect(0, 0, 900, 900), importance: 9 }
+  expect frame([huge, point(5000, 0)], screen, [], limits).placements == [:dropped, :framed]
+}
+
+test "there's no view if nothing can be framed" {
+  expect frame([], screen, [], limits) == Framing { view: none, placements: [] }
+
+  nothing = Framing { view: none, placements: [:dropped] }
+  expect frame([point(0, 0)], screen, [screen], limits) == nothing
+  expect frame([point(0, 0)], Rect(0, 0, 0, 0), [], limits) == nothing
+  expect frame([point(0, 0)], screen, [], limits, Options { padding: 301 }) == nothing
+}
+
+test "a negative size, or a number that isn't finite, is refused" {
+  bad = each(-1.0, F64.nan(), F64.infinity())
+  box = each(Rect(0, 0, bad, 1), Rect(0, 0, 1, bad))
+  marker =
+    each(Marker { left: bad }, Marker { top: bad }, Marker { right: bad }, Marker { bottom: bad })
+  expect frame([point(0, 0), Target { bounds: box }], screen, [], limits) fails :target(1)
+  expect frame([Target.at(0, 0, marker)], screen, [], limits) fails :target(0)
+  expect frame([], box, [], limits) fails :viewport
+  expect frame([], screen, [screen, box], limits) fails :panel(1)
+  expect frame([], screen, [], limits, Options { padding: bad }) fails :padding
+}
+
+test "zoom limits have to be positive, finite and in order" {
+  (least, most) = each((0.0, 1.0), (2.0, 1.0), (F64.nan(), 1.0), (1.0, F64.infinity()))
+  expect frame([], screen, [], ZoomLimits { min: least, max: most }) fails :zoom
+}
+
+test "a refusal says which input is at fault" {
+  expect "{InvalidInput.panel(2)}" == "panel 2 has a negative size, or a number that isn't finite"
+}
