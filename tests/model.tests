@@ -1,0 +1,80 @@
+// A slow, plain reading of the spec. It uses the package's records, but none of its code.
+
+import framing { Options, Rect, Target, View, ZoomLimits }
+
+pub data Scene {
+  targets: List<Target>,
+  viewport: Rect,
+  panels: List<Rect>,
+  zoom: ZoomLimits,
+  options: Options,
+}
+
+pub fn drawn(view: View, target: Target) -> Rect {
+  x = view.screen.left / 2 + view.screen.right / 2
+  y = view.screen.top / 2 + view.screen.bottom / 2
+  Rect {
+    left: x + view.scale * (target.bounds.left - view.center.x) - target.marker.left,
+    top: y + view.scale * (target.bounds.top - view.center.y) - target.marker.top,
+    right: x + view.scale * (target.bounds.right - view.center.x) + target.marker.right,
+    bottom: y + view.scale * (target.bounds.bottom - view.center.y) + target.marker.bottom,
+  }
+}
+
+pub fn is_visible(box: Rect, viewport: Rect, covers: [Rect]) -> Bool {
+  viewport.left <= box.left <= box.right <= viewport.right
+    and viewport.top <= box.top <= box.bottom <= viewport.bottom
+    and not covers.any(cover => hides(cover, box))
+}
+
+fn hides(cover: Rect, box: Rect) -> Bool {
+  cover.left < cover.right
+    and cover.top < cover.bottom
+    and box.right > cover.left
+    and box.left < cover.right
+    and box.bottom > cover.top
+    and box.top < cover.bottom
+}
+
+// Tries every rectangle whose sides lie along those of the viewport or the panels.
+pub fn clear_rectangles(viewport: Rect, panels: [Rect]) -> List<Rect> {
+  var clear = List<Rect>()
+  for left in [viewport.left] + panels.map(panel => panel.right) {
+    for right in [viewport.right] + panels.map(panel => panel.left) {
+      for top in [viewport.top] + panels.map(panel => panel.bottom) {
+        for bottom in [viewport.bottom] + panels.map(panel => panel.top) {
+          box = Rect { left, top, right, bottom }
+          if left < right and top < bottom and is_visible(box, viewport, panels) { clear.push(box) }
+        }
+      }
+    }
+  }
+
+  clear
+}
+
+// Returns the largest scale at which the targets fit in one of the rectangles with this margin.
+pub fn largest_scale(targets: [Target], clear: [Rect], zoom: ZoomLimits, margin: F64) -> F64? {
+  clear.filter_map(box => largest_scale_in(targets, box, zoom, margin)).max()
+}
+
+// The targets fit if no one's far side is too far from another's near side. Each such pair puts an
+// upper or a lower limit on the scale.
+fn largest_scale_in(targets: [Target], box: Rect, zoom: ZoomLimits, margin: F64) -> F64? {
+  width = box.right - box.left - 2 * margin
+  height = box.bottom - box.top - 2 * margin
+  var least = zoom.min, most = zoom.max
+  for a in targets {
+    for b in targets {
+      across = (b.bounds.right - a.bounds.left, width - a.marker.left - b.marker.right)
+      down = (b.bounds.bottom - a.bounds.top, height - a.marker.top - b.marker.bottom)
+      for (distance, pixels) in [across, down] {
+        if distance > 0 { most = min(most, pixels / distance) }
+        if distance < 0 { least = max(least, pixels / distance) }
+        if distance == 0 and pixels < 0 { return none }
+      }
+    }
+  }
+
+  if least <= most { most } else { none }
+}

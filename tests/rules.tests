@@ -1,0 +1,160 @@
+// Checks the rules in NOTES.md on random scenes, against the model.
+
+import framing { Framing, Marker, Options, Rect, Target, ZoomLimits, frame }
+import random { Rng }
+import ./model { Scene }
+
+// Whether a fit to within this many pixels counts is up to rounding. Visibility gets no such slack.
+const hair = 1e-9
+
+// Screen sizes are multiples of 10, so that edges often meet, and markers often fit exactly.
+fn tens(edit rng: Rng, low: Int, high: Int) -> F64 { F64(10 * rng.between(low, high)) }
+
+fn random_reach(edit rng: Rng) -> F64 {
+  tens(edit rng, 0, if rng.chance(0.15) { 14 } else { 2 })
+}
+
+fn random_size(edit rng: Rng) -> F64 {
+  if rng.chance(0.7) { 0 } else { tens(edit rng, 0, 9) / 3 }
+}
+
+fn random_target(edit rng: Rng) -> Target {
+  spread = if rng.chance(0.2) { 90 } else { 9 }
+  x = tens(edit rng, -spread, spread) / 3
+  y = tens(edit rng, -spread, spread) / 3
+  Target {
+    bounds: Rect(x, y, random_size(edit rng), random_size(edit rng)),
+    marker: Marker {
+      left: random_reach(edit rng),
+      top: random_reach(edit rng),
+      right: random_reach(edit rng),
+      bottom: random_reach(edit rng),
+    },
+    importance: rng.below(3),
+  }
+}
+
+fn random_rect(edit rng: Rng, least_size: Int, most_size: Int) -> Rect {
+  Rect(
+    tens(edit rng, -5, 15),
+    tens(edit rng, -5, 15),
+    tens(edit rng, least_size, most_size),
+    tens(edit rng, least_size, most_size),
+  )
+}
+
+fn random_scene(edit rng: Rng) -> Scene {
+  least = [0.01, 0.5, 1.0, 3.0][rng.below(4)]
+  Scene {
+    targets: List.filled_by(rng.below(9), _ => random_target(edit rng)),
+    viewport: random_rect(edit rng, 14, 30),
+    panels: List.filled_by(rng.below(5), _ => random_rect(edit rng, 0, 12)),
+    zoom: ZoomLimits { min: least, max: least * [1.0, 3.0, 1000.0][rng.below(3)] },
+    options: Options { padding: tens(edit rng, 0, 1) },
+  }
+}
+
+fn framed_targets(scene: Scene, framing: Framing) -> List<Target> {
+  var framed = List<Target>()
+  for index, placement in framing.placements {
+    if placement is :framed { framed.push(scene.targets[index]) }
+  }
+
+  framed
+}
+
+fn expect_nothing_hidden(scene: Scene, framing: Framing) {
+  expect framing.placements.size == scene.targets.size
+  framed = framed_targets(scene, framing)
+  expect (framing.view is none) == framed.is_empty()
+
+  view = framing.view else return
+  expect view.screen == scene.viewport
+  expect scene.zoom.min <= view.scale <= scene.zoom.max
+  for target in framed {
+    expect model.is_visible(model.drawn(view, target), scene.viewport, scene.panels)
+  }
+}
+
+fn expect_closest_view(scene: Scene, framing: Framing) {
+  view = framing.view else return
+  framed = framed_targets(scene, framing)
+  clear = model.clear_rectangles(scene.viewport, scene.panels)
+  padding = scene.options.padding
+  expect model.largest_scale(framed, clear, scene.zoom, padding - hair) is some(most)
+    and view.scale <= most
+
+  if model.largest_scale(framed, clear, scene.zoom, padding + hair) is some(least) {
+    expect view.scale >= least
+  }
+
+  margin = padding - hair
+  expect clear.any(box => framed.all(target => {
+    drawn = model.drawn(view, target)
+    min(drawn.left - box.left, box.right - drawn.right) >= margin
+      and min(drawn.top - box.top, box.bottom - drawn.bottom) >= margin
+  }))
+}
+
+fn expect_no_needless_loss(scene: Scene, framing: Framing) {
+  framed = framed_targets(scene, framing)
+  clear = model.clear_rectangles(scene.viewport, scene.panels)
+  for index, target in scene.targets {
+    if framing.placements[index] is :framed { continue }
+    group = framed.filter(other => other.importance >= target.importance) + [target]
+    expect model.largest_scale(group, clear, scene.zoom, scene.options.padding + hair) is none
+  }
+}
+
+test "the rules hold in random scenes" (seed: u32) {
+  var rng = random.new(seed)
+  for _ in 0..40 {
+    scene = random_scene(edit rng)
+    framing = frame(scene.targets, scene.viewport, scene.panels, scene.zoom, scene.options)
+    expect_nothing_hidden(scene, framing)
+    expect_closest_view(scene, framing)
+    expect_no_needless_loss(scene, framing)
+  }
+}
+
+// Returns a number that may be tiny or huge enough to underflow or overflow.
+fn extreme(edit rng: Rng) -> F64 {
+  sizes = [0.0, 5e-324, 1e-300, 1e-9, 0.1, 1.0, 30.0, 800.0, 1e17, 1e300, F64.max_value()]
+  sizes[rng.below(sizes.size)]
+}
+
+fn extreme_rect(edit rng: Rng) -> Rect {
+  [a, b, c, d] = List.filled_by(
+    4,
+    _ => extreme(edit rng) * if rng.chance(0.5) { 1.0 } else { -1.0 },
+  ) else panic("there are four")
+
+  Rect { left: min(a, b), top: min(c, d), right: max(a, b), bottom: max(c, d) }
+}
+
+fn extreme_target(edit rng: Rng) -> Target {
+  box = extreme_rect(edit rng)
+  marker = Marker { left: extreme(edit rng), bottom: extreme(edit rng) }
+  if rng.chance(0.5) {
+    Target { bounds: box, marker }
+  } else {
+    Target.at(box.left, box.top, marker)
+  }
+}
+
+test "nothing is hidden, however extreme the numbers" (seed: u32) {
+  var rng = random.new(seed)
+  for _ in 0..200 {
+    least = max(extreme(edit rng), 5e-324)
+    scene = Scene {
+      targets: List.filled_by(rng.below(6), _ => extreme_target(edit rng)),
+      viewport: extreme_rect(edit rng),
+      panels: List.filled_by(rng.below(3), _ => extreme_rect(edit rng)),
+      zoom: ZoomLimits { min: least, max: max(least, extreme(edit rng)) },
+      options: Options { padding: if rng.chance(0.8) { 0 } else { extreme(edit rng) } },
+    }
+
+    framing = frame(scene.targets, scene.viewport, scene.panels, scene.zoom, scene.options)
+    expect_nothing_hidden(scene, framing)
+  }
+}
