@@ -12,3 +12,10 @@
 4. Each of my targets is listed once, as framed, inset or dropped.
 5. A target is left out of the main view only if it can't be shown together with the framed targets that are at least as important.
 6. An inset shows the whole of each of its targets. It's inside the viewport, and doesn't overlap a panel, a framed target or another inset.
+
+## Other rules
+- Among targets of equal importance, those nearest to the thickest crowd of the most important targets are kept first. If that's a tie too, the earlier in the list is.
+- If several clear rectangles allow the same scale, the targets go in the middle of the one with the largest area.
+- Rules 3 and 5 hold to within the rounding of floats, and rule 1 holds exactly. So with no padding, a fit that has nothing at all to spare is passed over if rounding would put it over the edge. With padding, the rounding comes out of that.
+- A target may touch a panel or the viewport's edge. A panel with no area hides nothing.
+- A target that doesn't share the framed targets' clear rectangle isn't reported as framed, even if it happens to be visible in another.

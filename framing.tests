@@ -23,6 +23,17 @@ test "a minor target nearby stays, though a greater one far away can't" {
   expect frame(targets, screen, [], limits).placements == [:framed, :dropped, :framed]
 }
 
+test "among equals, the crowd is framed and not a stray that came first" {
+  targets = [point(5000, 0), point(0, 0), point(10, 0), point(20, 0)]
+  expect frame(targets, screen, [], limits).placements == [:dropped, :framed, :framed, :framed]
+}
+
+test "one important target outweighs a crowd, and its nearest neighbor joins it" {
+  targets = [point(0, 0), point(1, 0), point(4300, 0), point(5200, 0), point(5000, 0, 1)]
+  expect frame(targets, screen, [], limits).placements
+    == [:dropped, :dropped, :dropped, :framed, :framed]
+}
+
 test "a target that could never fit doesn't keep the others out" {
   huge = Target { bounds: Rect(0, 0, 900, 900), importance: 9 }
   expect frame([huge, point(5000, 0)], screen, [], limits).placements == [:dropped, :framed]

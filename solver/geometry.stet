@@ -3,6 +3,8 @@
 
 pub data Point { x: F64, y: F64 }
 
+pub fn Point.distance_to(self, other: Point) -> F64 { (@x - other.x).hypot(@y - other.y) }
+
 // A rectangle is kept by its edges, so that cutting one up takes no arithmetic, and can't round.
 pub data Rect { left: F64, top: F64, right: F64, bottom: F64 }
 

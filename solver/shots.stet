@@ -1,5 +1,6 @@
 // Chooses which targets to show when a stage can't show them all.
 
+import ./crowd
 import ./outline { Outline }
 import ./scene { Target, View }
 import ./stage { Stage }
@@ -20,8 +21,8 @@ fn of_all(stage: Stage, targets: [Target], candidates: [Int]) -> Shot? {
 }
 
 fn of_most_important(stage: Stage, targets: [Target], candidates: [Int]) -> Shot? {
-  var queue = candidates.filter(index => stage.can_show(Outline(targets[index])))
-  queue.sort_with((a, b) => targets[a].importance > targets[b].importance)
+  possible = candidates.filter(index => stage.can_show(Outline(targets[index])))
+  queue = in_order_of_preference(stage, targets, possible)
 
   var group = Outline(targets[try queue.first()]), members = List<Int>()
   for index in queue {
@@ -33,4 +34,21 @@ fn of_most_important(stage: Stage, targets: [Target], candidates: [Int]) -> Shot
 
   view = stage.closest_view(group) else panic("the group only grew while the stage could show it")
   Shot { view, members }
+}
+
+// The most important come first. Equals go by their distance from the thickest crowd of the most
+// important, so that a stray can't win the view just by being first in the list.
+fn in_order_of_preference(stage: Stage, targets: [Target], candidates: [Int]) -> List<Int> {
+  highest = candidates.map(index => targets[index].importance).max() else return []
+  leaders = candidates
+    .filter(index => targets[index].importance == highest)
+    .map(index => targets[index].bounds.middle())
+
+  room = stage.rooms.first() else panic("a stage that can show a target has a room")
+  focus = crowd.heart(leaders, room.width() / stage.zoom.min, room.height() / stage.zoom.min)
+    else panic("some candidate has the highest importance")
+
+  var queue = candidates.sorted_by(index => targets[index].bounds.middle().distance_to(focus))
+  queue.sort_with((a, b) => targets[a].importance > targets[b].importance)
+  queue
 }

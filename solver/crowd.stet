@@ -1,0 +1,34 @@
+// Finds where points are thickest. It only breaks ties between targets, so a rough answer will do.
+
+import ./geometry { Point }
+
+// This leaves room to add or subtract one. Points beyond it share the outermost cells.
+const last_cell = Int.max_value() - 1
+
+// Returns the median of the most crowded window of this size, or none if there are no points. A
+// median of all the points could fall between two crowds. The earlier point's crowd wins a tie.
+pub fn heart(points: [Point], width: F64, height: F64) -> Point? {
+  // A window is three cells by three.
+  var cells = Map<(Int, Int), List<Point>>()
+  for point in points {
+    cells.get_or_insert((cell(point.x, width / 3), cell(point.y, height / 3)), []).push(point)
+  }
+
+  busiest = try cells.keys().min_by(key => -window(key).sum(near => cells.get(near)?.size else 0))
+  var crowd = List<Point>()
+  for key in window(busiest) {
+    if cells.get(key) is some(members) { crowd.extend(members) }
+  }
+
+  Point { x: median(crowd.map(point => point.x)), y: median(crowd.map(point => point.y)) }
+}
+
+fn cell(position: F64, size: F64) -> Int {
+  (position / size).floor().to_int_clamped(-last_cell, last_cell)
+}
+
+fn window(middle: (Int, Int)) -> List<(Int, Int)> {
+  List.filled_by(9, i => (middle.0 + (i % 3 - 1), middle.1 + (i / 3 - 1)))
+}
+
+fn median(numbers: [F64]) -> F64 { numbers.sorted()[numbers.size / 2] }

@@ -1,0 +1,17 @@
+fn heart_of_row(xs: [F64]) -> F64? { heart(xs.map(x => Point { x, y: 7 }), 30, 30)?.x }
+
+test "the heart is the median of the largest crowd" {
+  expect heart_of_row([]) is none
+  expect heart_of_row([900, 1, 2, 3]) == 2.0
+  expect heart_of_row([-901, -902, 0, 901, 902, 903]) == 902.0
+  expect heart_of_row([1e300, -1e300, -1e300]) == -1e300
+}
+
+test "a crowd counts as one even if it's spread over several cells" {
+  expect heart_of_row([900, 901, -1, 1, 11]) == 1.0
+}
+
+test "the earlier point wins a tie" {
+  expect heart_of_row([900, 1]) == 900.0
+  expect heart_of_row([1, 900]) == 1.0
+}
