@@ -34,14 +34,9 @@ pub fn Rect.contains(self, inner: Rect) -> Bool {
   @left <= inner.left and inner.right <= @right and @top <= inner.top and inner.bottom <= @bottom
 }
 
-// Whether none of this rectangle is under cover. The two may touch, and a cover with no area hides
-// nothing.
-pub fn Rect.is_clear_of(self, cover: Rect) -> Bool {
-  not cover.has_area()
-    or @right <= cover.left
-    or cover.right <= @left
-    or @bottom <= cover.top
-    or cover.bottom <= @top
+// Whether neither rectangle reaches inside the other. They may touch.
+pub fn Rect.is_apart_from(self, other: Rect) -> Bool {
+  @right <= other.left or other.right <= @left or @bottom <= other.top or other.bottom <= @top
 }
 
 // Each number is halved first, since their sum could overflow.

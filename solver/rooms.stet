@@ -6,15 +6,18 @@ import ./geometry { Rect }
 pub fn find(viewport: Rect, panels: [Rect]) -> List<Rect> {
   var rooms = List<Rect>()
   if viewport.has_area() { rooms.push(viewport) }
-  for panel in panels { rooms = carve(rooms, panel) }
+  for panel in panels {
+    if panel.has_area() { rooms = carve(rooms, panel) }
+  }
+
   rooms
 }
 
-// Returns the rooms that remain once cover is laid over these ones.
+// Returns the rooms that remain once cover is laid over these ones. Even a point splits a room.
 pub fn carve(rooms: [Rect], cover: Rect) -> List<Rect> {
   var untouched = List<Rect>(), pieces = List<Rect>()
   for room in rooms {
-    if room.is_clear_of(cover) {
+    if room.is_apart_from(cover) {
       untouched.push(room)
       continue
     }
