@@ -19,3 +19,5 @@
 - Rules 3 and 5 hold to within the rounding of floats, and rule 1 holds exactly. So with no padding, a fit that has nothing at all to spare is passed over if rounding would put it over the edge. With padding, the rounding comes out of that.
 - A target may touch a panel or the viewport's edge. A panel with no area hides nothing.
 - A target that doesn't share the framed targets' clear rectangle isn't reported as framed, even if it happens to be visible in another.
+- A target is distant when it can't be framed within the zoom limits. An inset keeps to the same limits, and chooses among the targets that are left as the main view does.
+- An inset lies along an edge of a clear rectangle, as near to its targets' direction as there's space. It may cover a target that isn't framed.

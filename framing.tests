@@ -1,5 +1,6 @@
 const screen = Rect(0, 0, 800, 600)
 const limits = ZoomLimits { min: 1, max: 20 }
+const no_insets = Options { insets: InsetOptions { limit: 0 } }
 
 fn point(x: F64, y: F64, importance: Int = 0) -> Target { Target.at(x, y, importance: importance) }
 
@@ -8,41 +9,81 @@ test "pins are framed beside a sidebar" {
   targets = [Target.at(0, 0, pin), Target.at(100, 40, pin)]
   expect frame(targets, screen, [Rect(0, 0, 280, 600)], limits) == Framing {
     view: View { screen, center: Point { x: 22, y: 17 }, scale: 5 },
+    insets: [],
     placements: [:framed, :framed],
   }
 }
 
 test "the least important target gives way, wherever it is in the list" {
-  framing = frame([point(0, 0, 1), point(500, 0, 2), point(900, 0, 3)], screen, [], limits)
+  framing =
+    frame([point(0, 0, 1), point(500, 0, 2), point(900, 0, 3)], screen, [], limits, no_insets)
   expect framing.placements == [:dropped, :framed, :framed]
   expect framing.view?.scale == 2.0
 }
 
 test "a minor target nearby stays, though a greater one far away can't" {
   targets = [point(0, 0, Int.max_value()), point(5000, 0), point(10, 0, Int.min_value())]
-  expect frame(targets, screen, [], limits).placements == [:framed, :dropped, :framed]
+  expect frame(targets, screen, [], limits, no_insets).placements == [:framed, :dropped, :framed]
 }
 
 test "among equals, the crowd is framed and not a stray that came first" {
   targets = [point(5000, 0), point(0, 0), point(10, 0), point(20, 0)]
-  expect frame(targets, screen, [], limits).placements == [:dropped, :framed, :framed, :framed]
+  expect frame(targets, screen, [], limits, no_insets).placements
+    == [:dropped, :framed, :framed, :framed]
 }
 
 test "one important target outweighs a crowd, and its nearest neighbor joins it" {
   targets = [point(0, 0), point(1, 0), point(4300, 0), point(5200, 0), point(5000, 0, 1)]
-  expect frame(targets, screen, [], limits).placements
+  expect frame(targets, screen, [], limits, no_insets).placements
     == [:dropped, :dropped, :dropped, :framed, :framed]
 }
 
 test "a target that could never fit doesn't keep the others out" {
   huge = Target { bounds: Rect(0, 0, 900, 900), importance: 9 }
-  expect frame([huge, point(5000, 0)], screen, [], limits).placements == [:dropped, :framed]
+  expect frame([huge, point(5000, 0)], screen, [], limits, no_insets).placements
+    == [:dropped, :framed]
+}
+
+test "distant targets get an inset on their own side, and the main view doesn't change" {
+  targets = [point(0, 0, 1), point(100, 0, 1), point(-5000, 5000), point(-4954, 5000)]
+  framing = frame(targets, screen, [], limits)
+  expect framing.placements == [:framed, :framed, :inset(0), :inset(0)]
+  expect framing.view == frame(targets[..2], screen, [], limits).view
+  expect framing.insets
+    == [View { screen: Rect(8, 442, 200, 150), center: Point { x: -4977, y: 5000 }, scale: 4 }]
+}
+
+test "insets go to the most important of the rest, up to the limit" {
+  targets = [point(0, 0, 9), point(5000, 0, 1), point(5000, 5000, 3), point(0, 5000, 2)]
+  expect frame(targets, screen, [], limits).placements == [:framed, :dropped, :inset(0), :dropped]
+
+  framing = frame(targets, screen, [], limits, Options { insets: InsetOptions { limit: 2 } })
+  expect framing.placements == [:framed, :dropped, :inset(0), :inset(1)]
+}
+
+test "an inset has the size that's asked for, and keeps off the panels" {
+  options = Options { insets: InsetOptions { width: 120, height: 80, padding: 0 } }
+  panel = Rect(700, 0, 100, 600)
+  framing = frame([point(0, 0, 1), point(5000, 0)], screen, [panel], limits, options)
+  expect framing.insets.map(inset => inset.screen) == [Rect(580, 260, 120, 80)]
+}
+
+test "a distant target is dropped if an inset would hide a framed one" {
+  region = Target { bounds: Rect(0, 0, 80, 60), importance: 1 }
+  framing = frame([region, point(5000, 0)], screen, [], limits)
+  expect framing.placements == [:framed, :dropped] and framing.insets.is_empty()
+}
+
+test "a target that's too large for an inset leaves it to one that fits" {
+  region = Target { bounds: Rect(5000, 0, 300, 300), importance: 1 }
+  expect frame([point(0, 0, 2), region, point(-5000, 0)], screen, [], limits).placements
+    == [:framed, :dropped, :inset(0)]
 }
 
 test "there's no view if nothing can be framed" {
-  expect frame([], screen, [], limits) == Framing { view: none, placements: [] }
+  expect frame([], screen, [], limits) == Framing { view: none, insets: [], placements: [] }
 
-  nothing = Framing { view: none, placements: [:dropped] }
+  nothing = Framing { view: none, insets: [], placements: [:dropped] }
   expect frame([point(0, 0)], screen, [screen], limits) == nothing
   expect frame([point(0, 0)], Rect(0, 0, 0, 0), [], limits) == nothing
   expect frame([point(0, 0)], screen, [], limits, Options { padding: 301 }) == nothing
@@ -58,6 +99,13 @@ test "a negative size, or a number that isn't finite, is refused" {
   expect frame([], box, [], limits) fails :viewport
   expect frame([], screen, [screen, box], limits) fails :panel(1)
   expect frame([], screen, [], limits, Options { padding: bad }) fails :padding
+}
+
+test "so is a bad size or padding for insets" {
+  bad = each(-1.0, F64.nan(), F64.infinity())
+  bad_insets =
+    each(InsetOptions { width: bad }, InsetOptions { height: bad }, InsetOptions { padding: bad })
+  expect frame([], screen, [], limits, Options { insets: bad_insets }) fails :insets
 }
 
 test "zoom limits have to be positive, finite and in order" {

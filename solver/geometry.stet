@@ -29,6 +29,11 @@ pub fn Rect.middle(self) -> Point {
   Point { x: halfway(@left, @right), y: halfway(@top, @bottom) }
 }
 
+// Returns the rectangle with each edge moved inward. It has no area if they meet or cross.
+pub fn Rect.shrunk(self, by: F64) -> Rect {
+  Rect { left: @left + by, top: @top + by, right: @right - by, bottom: @bottom - by }
+}
+
 // Whether all of inner is in this rectangle. It may touch the edges.
 pub fn Rect.contains(self, inner: Rect) -> Bool {
   @left <= inner.left and inner.right <= @right and @top <= inner.top and inner.bottom <= @bottom

@@ -1,6 +1,6 @@
 // Checks the rules in NOTES.md on random scenes, against the model.
 
-import framing { Framing, Marker, Options, Rect, Target, ZoomLimits, frame }
+import framing { Framing, InsetOptions, Marker, Options, Rect, Target, ZoomLimits, frame }
 import random { Rng }
 import ./model { Scene }
 
@@ -50,7 +50,15 @@ fn random_scene(edit rng: Rng) -> Scene {
     viewport: random_rect(edit rng, 14, 30),
     panels: List.filled_by(rng.below(5), _ => random_rect(edit rng, 0, 12)),
     zoom: ZoomLimits { min: least, max: least * [1.0, 3.0, 1000.0][rng.below(3)] },
-    options: Options { padding: tens(edit rng, 0, 1) },
+    options: Options {
+      padding: tens(edit rng, 0, 1),
+      insets: InsetOptions {
+        limit: rng.below(4),
+        width: if rng.chance(0.3) { none } else { tens(edit rng, 10, 30) / 3 },
+        height: if rng.chance(0.3) { none } else { tens(edit rng, 10, 30) / 3 },
+        padding: F64(rng.below(3)),
+      },
+    },
   }
 }
 
@@ -73,6 +81,31 @@ fn expect_nothing_hidden(scene: Scene, framing: Framing) {
   expect scene.zoom.min <= view.scale <= scene.zoom.max
   for target in framed {
     expect model.is_visible(model.drawn(view, target), scene.viewport, scene.panels)
+  }
+}
+
+fn expect_sound_insets(scene: Scene, framing: Framing) {
+  expect framing.insets.size <= scene.options.insets.limit
+  for number, inset in framing.insets {
+    expect framing.placements.has(:inset(number))
+    expect scene.zoom.min <= inset.scale <= scene.zoom.max
+
+    others = framing.insets[..number].map(other => other.screen)
+    expect model.is_visible(inset.screen, scene.viewport, scene.panels + others)
+  }
+
+  boxes = framing.insets.map(inset => inset.screen)
+  for index, target in scene.targets {
+    match framing.placements[index] {
+      :framed => {
+        expect framing.view is some(view)
+          and model.is_visible(model.drawn(view, target), scene.viewport, boxes)
+      }
+      :inset(number) => {
+        expect model.is_visible(model.drawn(framing.insets[number], target), boxes[number], [])
+      }
+      :dropped => {}
+    }
   }
 }
 
@@ -112,6 +145,7 @@ test "the rules hold in random scenes" (seed: u32) {
     scene = random_scene(edit rng)
     framing = frame(scene.targets, scene.viewport, scene.panels, scene.zoom, scene.options)
     expect_nothing_hidden(scene, framing)
+    expect_sound_insets(scene, framing)
     expect_closest_view(scene, framing)
     expect_no_needless_loss(scene, framing)
   }
@@ -151,10 +185,18 @@ test "nothing is hidden, however extreme the numbers" (seed: u32) {
       viewport: extreme_rect(edit rng),
       panels: List.filled_by(rng.below(3), _ => extreme_rect(edit rng)),
       zoom: ZoomLimits { min: least, max: max(least, extreme(edit rng)) },
-      options: Options { padding: if rng.chance(0.8) { 0 } else { extreme(edit rng) } },
+      options: Options {
+        padding: if rng.chance(0.8) { 0 } else { extreme(edit rng) },
+        insets: InsetOptions {
+          limit: 3,
+          width: if rng.chance(0.5) { none } else { extreme(edit rng) },
+          padding: if rng.chance(0.5) { 0 } else { extreme(edit rng) },
+        },
+      },
     }
 
     framing = frame(scene.targets, scene.viewport, scene.panels, scene.zoom, scene.options)
     expect_nothing_hidden(scene, framing)
+    expect_sound_insets(scene, framing)
   }
 }
