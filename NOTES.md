@@ -2,7 +2,7 @@
 
 ## Open questions
 - **Which targets give way?** The spec says to drop "the least important". We go from the most important down, and keep each one that fits with those kept so far. So a minor target nearby stays framed even if a greater one far away can't be. The other reading would drop everything below the first target that doesn't fit.
-- **May an inset cost the main view any room?** We say no, since the scale has to be the largest that fits. An inset only takes space that's left over, and if there's none, its targets are dropped.
+- **May an inset cost the main view any room?** We say no, since the scale has to be the largest that fits. The main view may pan to make way, but it never zooms out. If the framed targets still leave no space, the distant ones are dropped.
 - **What's the view when nothing can be framed?** We return none, so that the caller keeps the view that it has, and don't make one up.
 
 ## Rules that must always hold
@@ -15,7 +15,7 @@
 
 ## Other rules
 - Among targets of equal importance, those nearest to the thickest crowd of the most important targets are kept first. If that's a tie too, the earlier in the list is.
-- If several clear rectangles allow the same scale, the targets go in the middle of the one with the largest area.
+- If several clear rectangles allow the same scale, the targets go in the middle of the one with the largest area, unless they have to make way for an inset.
 - Rules 3 and 5 hold to within the rounding of floats, and rule 1 holds exactly. So with no padding, a fit that has nothing at all to spare is passed over if rounding would put it over the edge. With padding, the rounding comes out of that.
 - A target may touch a panel or the viewport's edge. A panel with no area hides nothing.
 - A target that doesn't share the framed targets' clear rectangle isn't reported as framed, even if it happens to be visible in another.

@@ -69,14 +69,13 @@ pub fn frame(
   shot = shots.compose(main_stage, targets, everything)
     else return Framing { view: none, insets: [], placements }
 
-  for index in shot.members { placements[index] = :framed }
-
-  proposed = insets.propose(main_stage, targets, shot, options.insets)
-  for number, inset in proposed {
+  layout = insets.arrange(main_stage, targets, shot, options.insets)
+  for index in layout.main.members { placements[index] = :framed }
+  for number, inset in layout.insets {
     for index in inset.members { placements[index] = :inset(number) }
   }
 
-  Framing { view: shot.view, insets: proposed.map(inset => inset.view), placements }
+  Framing { view: layout.main.view, insets: layout.insets.map(inset => inset.view), placements }
 }
 
 fn first_fault(

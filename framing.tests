@@ -68,6 +68,16 @@ test "an inset has the size that's asked for, and keeps off the panels" {
   expect framing.insets.map(inset => inset.screen) == [Rect(580, 260, 120, 80)]
 }
 
+test "the main view pans aside for an inset, at the same scale" {
+  region = Target { bounds: Rect(0, 0, 50, 60), importance: 1 }
+  expect frame([region], screen, [], limits).view
+    == View { screen, center: Point { x: 25, y: 30 }, scale: 10 }
+
+  framing = frame([region, point(5000, 30)], screen, [], limits)
+  expect framing.view == View { screen, center: Point { x: 35.8, y: 30 }, scale: 10 }
+  expect framing.insets.map(inset => inset.screen) == [Rect(592, 225, 200, 150)]
+}
+
 test "a distant target is dropped if an inset would hide a framed one" {
   region = Target { bounds: Rect(0, 0, 80, 60), importance: 1 }
   framing = frame([region, point(5000, 0)], screen, [], limits)

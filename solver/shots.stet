@@ -5,8 +5,8 @@ import ./outline { Outline }
 import ./scene { Target, View }
 import ./stage { Stage }
 
-// A view, and the indexes of the targets that it was made to show.
-pub data Shot { view: View, members: List<Int> }
+// A view, with the indexes and the outline of the targets that it was made to show.
+pub data Shot { view: View, members: List<Int>, group: Outline }
 
 // Shows all the candidates, which are indexes of targets, or else the most important ones that fit.
 // Returns none if not even one does.
@@ -17,7 +17,7 @@ pub fn compose(stage: Stage, targets: [Target], candidates: [Int]) -> Shot? {
 fn of_all(stage: Stage, targets: [Target], candidates: [Int]) -> Shot? {
   var group = Outline(targets[try candidates.first()])
   for index in candidates { group = group.including(targets[index]) }
-  Shot { view: try stage.closest_view(group), members: candidates }
+  Shot { view: try stage.closest_view(group), members: candidates, group }
 }
 
 fn of_most_important(stage: Stage, targets: [Target], candidates: [Int]) -> Shot? {
@@ -33,7 +33,7 @@ fn of_most_important(stage: Stage, targets: [Target], candidates: [Int]) -> Shot
   }
 
   view = stage.closest_view(group) else panic("the group only grew while the stage could show it")
-  Shot { view, members }
+  Shot { view, members, group }
 }
 
 // The most important come first. Equals go by their distance from the thickest crowd of the most

@@ -8,25 +8,34 @@ import ./rooms { carve }
 // Returns the rectangle of this size that's nearest to the wish, and overlaps no obstacle.
 pub fn find(rooms: [Rect], obstacles: [Rect], width: F64, height: F64, wish: Point) -> Rect? {
   var spots = List<Rect>()
-  for room in rooms {
-    if room.width() < width or room.height() < height { continue }
-    for lane in lanes(room, width, height) {
-      for stretch in free_stretches(lane, obstacles, width, height) {
-        spots.push(nearest_in(stretch, width, height, wish))
-      }
+  for lane in lanes(rooms, width, height) {
+    for stretch in free_stretches(lane.strip, obstacles, width, height) {
+      spots.push(nearest_in(stretch, width, height, wish))
     }
   }
 
   spots.min_by(spot => spot.middle().distance_to(wish))
 }
 
-// Returns the strip along each edge of a room that an inset could slide in.
-fn lanes(room: Rect, width: F64, height: F64) -> List<Rect> {
+// A strip along one edge of a room that an inset could slide in, and the rest of that room.
+pub data Lane { strip: Rect, rest: Rect }
+
+pub fn lanes(rooms: [Rect], width: F64, height: F64) -> List<Lane> {
+  rooms
+    .filter(room => room.width() >= width and room.height() >= height)
+    .flat_map(room => lanes_in(room, width, height))
+}
+
+fn lanes_in(room: Rect, width: F64, height: F64) -> List<Lane> {
+  upper = min(room.top + height, room.bottom)
+  lower = max(room.bottom - height, room.top)
+  near = min(room.left + width, room.right)
+  far = max(room.right - width, room.left)
   [
-    Rect { ..room, bottom: min(room.top + height, room.bottom) },
-    Rect { ..room, top: max(room.bottom - height, room.top) },
-    Rect { ..room, right: min(room.left + width, room.right) },
-    Rect { ..room, left: max(room.right - width, room.left) },
+    Lane { strip: Rect { ..room, bottom: upper }, rest: Rect { ..room, top: upper } },
+    Lane { strip: Rect { ..room, top: lower }, rest: Rect { ..room, bottom: lower } },
+    Lane { strip: Rect { ..room, right: near }, rest: Rect { ..room, left: near } },
+    Lane { strip: Rect { ..room, left: far }, rest: Rect { ..room, right: far } },
   ]
 }
 

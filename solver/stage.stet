@@ -33,7 +33,7 @@ pub fn Stage.new(screen: Rect, panels: [Rect], zoom: ZoomLimits, padding: F64) -
 pub fn Stage.closest_view(self, group: Outline) -> View? {
   var closest: View? = none
   for room in @rooms {
-    view = @view_in(room, group) else continue
+    view = @view_in(room, group, @zoom) else continue
     if closest is some(best) and best.scale >= view.scale { continue }
     closest = view
   }
@@ -42,11 +42,11 @@ pub fn Stage.closest_view(self, group: Outline) -> View? {
 }
 
 pub fn Stage.can_show(self, group: Outline) -> Bool {
-  @rooms.any(room => @view_in(room, group) is not none)
+  @rooms.any(room => @view_in(room, group, @zoom) is not none)
 }
 
-// Returns the closest view that has the group in the middle of this room.
-fn Stage.view_in(self, room: Rect, group: Outline) -> View? {
+// Returns the closest view within these limits that has the group in the middle of this room.
+pub fn Stage.view_in(self, room: Rect, group: Outline, zoom: ZoomLimits) -> View? {
   middle = @screen.middle()
   x = Axis { low: room.left, high: room.right, middle: middle.x, padding: @padding }
   y = Axis { low: room.top, high: room.bottom, middle: middle.y, padding: @padding }
@@ -56,7 +56,7 @@ fn Stage.view_in(self, room: Rect, group: Outline) -> View? {
   for (x_is_exact, y_is_exact) in [(true, true), (false, true), (true, false), (false, false)] {
     x_gap = x.gap(group.x, x_is_exact)
     y_gap = y.gap(group.y, y_is_exact)
-    scale = largest_scale(group, x_gap, y_gap, @zoom) else {
+    scale = largest_scale(group, x_gap, y_gap, zoom) else {
       if x_is_exact and y_is_exact { return none }
       continue
     }
