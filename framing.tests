@@ -78,6 +78,15 @@ test "the main view pans aside for an inset, at the same scale" {
   expect framing.insets.map(inset => inset.screen) == [Rect(592, 225, 200, 150)]
 }
 
+test "an inset shrinks to fit, unless its size was given" {
+  targets = [Target { bounds: Rect(0, 0, 68, 60), importance: 1 }, point(5000, 30)]
+  expect frame(targets, screen, [], limits).insets.map(inset => inset.screen)
+    == [Rect(692, 262.5, 100, 75)]
+
+  options = Options { insets: InsetOptions { width: 200, height: 150 } }
+  expect frame(targets, screen, [], limits, options).placements == [:framed, :dropped]
+}
+
 test "a distant target is dropped if an inset would hide a framed one" {
   region = Target { bounds: Rect(0, 0, 80, 60), importance: 1 }
   framing = frame([region, point(5000, 0)], screen, [], limits)

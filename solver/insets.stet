@@ -9,7 +9,8 @@ import ./stage { Stage, ZoomLimits }
 pub data InsetOptions {
   // The most insets to propose. With 0, every target that isn't framed is dropped.
   limit: Size = 1,
-  // An inset's size in pixels. By default, each is a quarter of the viewport's.
+  // An inset's size in pixels. By default, each is a quarter of the viewport's, or a sixth or an
+  // eighth if that's all there's space for.
   width: F64? = none,
   height: F64? = none,
   // The pixels to leave on both sides of an inset's border.
@@ -33,14 +34,24 @@ fn Format.outer_height(self) -> F64 { @height + 2 * @padding }
 // keeps its targets and its scale.
 pub fn arrange(stage: Stage, targets: [Target], main: Shot, options: InsetOptions) -> Layout {
   waiting = without(List.filled_by(targets.size, index => index), main.members)
-  format = Format {
-    width: options.width else (stage.screen.width() / 4),
-    height: options.height else (stage.screen.height() / 4),
-    padding: options.padding,
+  for format in formats(stage.screen, options) {
+    layout = arrange_in_format(stage, targets, main, waiting, format, options.limit) else continue
+    return layout
   }
 
-  arrange_in_format(stage, targets, main, waiting, format, options.limit)
-    else Layout { main, insets: [] }
+  Layout { main, insets: [] }
+}
+
+// Returns the formats to try, from the largest down.
+fn formats(viewport: Rect, options: InsetOptions) -> List<Format> {
+  var all = [4.0, 6.0, 8.0].map(parts => Format {
+    width: options.width else (viewport.width() / parts),
+    height: options.height else (viewport.height() / parts),
+    padding: options.padding,
+  })
+
+  all.dedup()
+  all
 }
 
 // Returns none if there wouldn't be any insets.
