@@ -44,7 +44,8 @@ fn free_stretches(lane: Rect, obstacles: [Rect], width: F64, height: F64) -> Lis
   least_width = min(width, lane.width())
   least_height = min(height, lane.height())
 
-  var stretches: List<Rect> = [lane]
+  var stretches = List<Rect>()
+  if lane.has_area() { stretches.push(lane) }
   for obstacle in obstacles {
     if stretches.all(stretch => stretch.is_apart_from(obstacle)) { continue }
     stretches = carve(stretches, obstacle)
