@@ -5,6 +5,7 @@ pub module
 
 import ./solver/geometry { is_at_least }
 import ./solver/insets
+import ./solver/rooms { is_clear }
 import ./solver/scene
 import ./solver/shots
 import ./solver/stage { Stage }
@@ -61,21 +62,101 @@ pub fn frame(
   zoom: ZoomLimits,
   options: Options = Options {},
 ) -> Framing fails InvalidInput {
+  claim fails
+    == not ((every target in targets { target.is_valid() })
+      and (every panel in panels { panel.is_valid() })
+      and viewport.is_valid()
+      and zoom.is_valid()
+      and is_at_least(options.padding, 0)
+      and options.insets.is_valid())
+
+  // Each target is listed once, and there's a view exactly when one is framed.
+  claim if succeeds {
+    result.placements.size == targets.size
+      and (result.view is not none) == result.placements.has(:framed)
+  }
+
+  claim if succeeds and result.view is some(view) {
+    identical(view.screen, viewport) and zoom.min <= view.scale <= zoom.max
+  }
+
+  // A framed target and its marker are in the viewport, and aren't under a panel or an inset.
+  claim if succeeds and result.view is some(view) {
+    every index, target in targets {
+      if result.placements[index] is :framed {
+        is_clear(view.footprint(target), viewport, panels)
+          and every inset in result.insets { inset.screen.is_apart_from(view.footprint(target)) }
+      }
+    }
+  }
+
+  // A target in an inset is all inside it, with its marker.
+  claim if succeeds {
+    every index, target in targets {
+      if result.placements[index] is :inset(number) {
+        result.insets.get(number) is some(inset) and inset.screen.contains(inset.footprint(target))
+      }
+    }
+  }
+
+  // An inset keeps to the zoom limits, and nothing hides it.
+  claim if succeeds {
+    result.insets.size <= options.insets.limit and every number, inset in result.insets {
+      zoom.min <= inset.scale <= zoom.max
+        and is_clear(inset.screen, viewport, panels)
+        and every other in 0..number { inset.screen.is_apart_from(result.insets[other].screen) }
+    }
+  }
+
   if first_fault(targets, viewport, panels, zoom, options) is some(fault) { fail fault }
 
-  var placements = List.filled(targets.size, Placement.dropped)
   main_stage = Stage(viewport, panels, zoom, options.padding)
   everything = List.filled_by(targets.size, index => index)
   shot = shots.compose(main_stage, targets, everything)
-    else return Framing { view: none, insets: [], placements }
+    else return Framing { view: none, insets: [], placements: List.filled(targets.size, :dropped) }
 
   layout = insets.arrange(main_stage, targets, shot, options.insets)
-  for index in layout.main.members { placements[index] = :framed }
-  for number, inset in layout.insets {
-    for index in inset.members { placements[index] = :inset(number) }
+  placements = placements_in(layout, targets.size)
+  Framing { view: layout.main.view, insets: layout.insets.map(inset => inset.view), placements }
+}
+
+fn placements_in(layout: insets.Layout, count: Size) -> List<Placement> {
+  claim result.size == count
+  claim every index, placement in result {
+    (placement is :framed) == layout.main.members.has(index)
+      and is_listed_rightly(index, placement, layout)
   }
 
-  Framing { view: layout.main.view, insets: layout.insets.map(inset => inset.view), placements }
+  var placements = List.filled(count, Placement.dropped)
+  for number, inset in layout.insets {
+    invariant every index, placement in placements {
+      placement is not :framed and is_listed_rightly(index, placement, layout)
+    }
+
+    for member in inset.members {
+      invariant every index, placement in placements {
+        placement is not :framed and is_listed_rightly(index, placement, layout)
+      }
+
+      placements[member] = :inset(number)
+    }
+  }
+
+  for done, member in layout.main.members {
+    invariant every index, placement in placements {
+      (placement is :framed) == layout.main.members[..done].has(index)
+        and is_listed_rightly(index, placement, layout)
+    }
+
+    placements[member] = :framed
+  }
+
+  placements
+}
+
+spec fn is_listed_rightly(index: Int, placement: Placement, layout: insets.Layout) -> Bool {
+  :inset(number) = placement else return true
+  0 <= number < layout.insets.size and layout.insets[number].members.has(index)
 }
 
 fn first_fault(

@@ -1,7 +1,8 @@
 // Proposes insets for the targets that the main view leaves out.
 
 import ./geometry { Point, Rect, is_at_least }
-import ./scene { Target }
+import ./rooms { is_in_any }
+import ./scene { Target, View }
 import ./shots { Shot }
 import ./spots
 import ./stage { Stage, ZoomLimits }
@@ -33,6 +34,11 @@ fn Format.outer_height(self) -> F64 { @height + 2 * @padding }
 // Adds insets for the targets that aren't in the main shot. That may be panned to make way, but it
 // keeps its targets and its scale.
 pub fn arrange(stage: Stage, targets: [Target], main: Shot, options: InsetOptions) -> Layout {
+  proved require main.is_sound(stage, targets) and options.is_valid()
+  proved require every target in targets { target.is_valid() }
+  claim result.is_sound(stage, targets) and result.keeps(main)
+  claim result.insets.size <= options.limit
+
   waiting = without(List.filled_by(targets.size, index => index), main.members)
   for format in formats(stage.screen, options) {
     layout = arrange_in_format(stage, targets, main, waiting, format, options.limit) else continue
@@ -44,6 +50,8 @@ pub fn arrange(stage: Stage, targets: [Target], main: Shot, options: InsetOption
 
 // Returns the formats to try, from the largest down.
 fn formats(viewport: Rect, options: InsetOptions) -> List<Format> {
+  claim every format in result { identical(format.padding, options.padding) }
+
   var all = [4.0, 6.0, 8.0].map(parts => Format {
     width: options.width else (viewport.width() / parts),
     height: options.height else (viewport.height() / parts),
@@ -63,6 +71,12 @@ fn arrange_in_format(
   format: Format,
   limit: Size,
 ) -> Layout? {
+  proved require main.is_sound(stage, targets) and is_at_least(format.padding, 0)
+  proved require every target in targets { target.is_valid() }
+  claim if result is some(layout) {
+    layout.is_sound(stage, targets) and layout.keeps(main) and layout.insets.size <= limit
+  }
+
   if limit == 0 { return none }
   first = try trial_shot(stage, targets, waiting, format)
   layout = fill(stage, targets, main, waiting, format, limit)
@@ -75,6 +89,13 @@ fn arrange_in_format(
 
 // Returns the main shot moved so as to free a lane, which is as near to the wish as it can be.
 fn pan_aside(stage: Stage, main: Shot, format: Format, wish: Point) -> Shot? {
+  proved require stage.presents(main.view, main.group)
+  claim if result is some(panned) {
+    identical(panned, Shot { ..main, view: panned.view })
+      and stage.presents(panned.view, main.group)
+      and panned.view.scale == main.view.scale
+  }
+
   same_scale = ZoomLimits { min: main.view.scale, max: main.view.scale }
   lanes = spots.lanes(stage.rooms, format.outer_width(), format.outer_height())
   for lane in lanes.sorted_by(lane => lane.strip.middle().distance_to(wish)) {
@@ -95,16 +116,25 @@ fn fill(
   format: Format,
   limit: Size,
 ) -> Layout {
+  proved require main.is_sound(stage, targets) and is_at_least(format.padding, 0)
+  proved require every target in targets { target.is_valid() }
+  claim result.is_sound(stage, targets) and identical(result.main, main)
+  claim result.insets.size <= limit
+
   var insets = List<Shot>()
   var obstacles = main.members.map(index => main.view.footprint(targets[index]))
+  spec framed = main.members.size
   while insets.size < limit {
-    trial = trial_shot(stage, targets, waiting, format) else break
-    wish = main.view.to_screen(trial.view.center)
-    spot = spots.find(stage.rooms, obstacles, format.outer_width(), format.outer_height(), wish)
-      else break
+    invariant insets.size <= limit and are_apart(insets)
+    invariant every inset in insets { is_sound_inset(inset, main, stage, targets) }
+    invariant obstacles.size == framed + insets.size
+    invariant every i, index in main.members {
+      identical(obstacles[i], main.view.footprint(targets[index]))
+    }
 
-    inset_stage = Stage(spot.shrunk(format.padding), [], stage.zoom, format.padding)
-    inset = shots.compose(inset_stage, targets, trial.members) else break
+    invariant every i, inset in insets { identical(obstacles[framed + i], inset.view.screen) }
+
+    inset = next_inset(stage, targets, main.view, obstacles, waiting, format) else break
     waiting = without(waiting, inset.members)
     obstacles.push(inset.view.screen)
     insets.push(inset)
@@ -113,8 +143,32 @@ fn fill(
   Layout { main, insets }
 }
 
+fn next_inset(
+  stage: Stage,
+  targets: [Target],
+  main: View,
+  obstacles: [Rect],
+  waiting: [Int],
+  format: Format,
+) -> Shot? {
+  proved require is_at_least(format.padding, 0) and every target in targets { target.is_valid() }
+  claim if result is some(inset) {
+    spots.is_free(inset.view.screen, stage.rooms, obstacles)
+      and shows_members(inset, stage.zoom, targets)
+  }
+
+  trial = try trial_shot(stage, targets, waiting, format)
+  wish = main.to_screen(trial.view.center)
+  spot = try spots.find(stage.rooms, obstacles, format.outer_width(), format.outer_height(), wish)
+  box = spot.shrunk(format.padding)
+  prove spot.contains(box)
+  shots.compose(Stage(box, [], stage.zoom, format.padding), targets, trial.members)
+}
+
 // An inset goes on the side where its targets lie, so those are chosen before it has a place.
 fn trial_shot(stage: Stage, targets: [Target], waiting: [Int], format: Format) -> Shot? {
+  proved require every target in targets { target.is_valid() }
+
   nowhere = Stage(Rect(0, 0, format.width, format.height), [], stage.zoom, format.padding)
   shots.compose(nowhere, targets, waiting)
 }
@@ -122,4 +176,36 @@ fn trial_shot(stage: Stage, targets: [Target], waiting: [Int], format: Format) -
 fn without(indexes: [Int], removed: [Int]) -> List<Int> {
   gone = Set.of(removed)
   indexes.filter(index => not gone.has(index))
+}
+
+pub spec fn Layout.is_sound(self, stage: Stage, targets: [Target]) -> Bool {
+  @main.is_sound(stage, targets)
+    and are_apart(@insets)
+    and every inset in @insets { is_sound_inset(inset, @main, stage, targets) }
+}
+
+pub spec fn Layout.keeps(self, main: Shot) -> Bool {
+  @main.members == main.members and @main.view.scale == main.view.scale
+}
+
+// Whether an inset is in a room, shows its own targets, and hides none of the main shot's.
+pub spec fn is_sound_inset(inset: Shot, main: Shot, stage: Stage, targets: [Target]) -> Bool {
+  box = inset.view.screen
+  is_in_any(box, stage.rooms)
+    and shows_members(inset, stage.zoom, targets)
+    and every index in main.members {
+      0 <= index < targets.size and box.is_apart_from(main.view.footprint(targets[index]))
+    }
+}
+
+pub spec fn shows_members(inset: Shot, zoom: ZoomLimits, targets: [Target]) -> Bool {
+  zoom.min <= inset.view.scale <= zoom.max and every index in inset.members {
+    0 <= index < targets.size and inset.view.screen.contains(inset.view.footprint(targets[index]))
+  }
+}
+
+pub spec fn are_apart(insets: [Shot]) -> Bool {
+  every i, inset in insets {
+    every j in 0..i { inset.view.screen.is_apart_from(insets[j].view.screen) }
+  }
 }

@@ -17,6 +17,8 @@ pub data Profile { starts: List<Edge>, ends: List<Edge> }
 pub data Outline { x: Profile, y: Profile }
 
 pub fn Outline.new(target: Target) -> Outline {
+  claim if target.is_valid() { result.encloses(target) }
+
   Outline {
     x: Profile { starts: [left_edge(target)], ends: [right_edge(target)] },
     y: Profile { starts: [top_edge(target)], ends: [bottom_edge(target)] },
@@ -25,6 +27,11 @@ pub fn Outline.new(target: Target) -> Outline {
 
 // Returns the outline of the group with one more target in it.
 pub fn Outline.including(self, target: Target) -> Outline {
+  claim if target.is_valid() { result.encloses(target) }
+  claim every other: Target {
+    if @encloses(other) { result.encloses(other) }
+  }
+
   Outline {
     x: @x.including(left_edge(target), right_edge(target)),
     y: @y.including(top_edge(target), bottom_edge(target)),
@@ -32,6 +39,16 @@ pub fn Outline.including(self, target: Target) -> Outline {
 }
 
 fn Profile.including(self, start: Edge, end: Edge) -> Profile {
+  claim if starts_outside(start, start) { result.encloses_start(start) }
+  claim if ends_outside(end, end) { result.encloses_end(end) }
+  claim every other: Edge {
+    if @encloses_start(other) { result.encloses_start(other) }
+  }
+
+  claim every other: Edge {
+    if @encloses_end(other) { result.encloses_end(other) }
+  }
+
   Profile { starts: merge(@starts, start, starts_outside), ends: merge(@ends, end, ends_outside) }
 }
 
@@ -43,13 +60,13 @@ fn merge(edges: [Edge], new: Edge, is_outside: fn(Edge, Edge) -> Bool) -> List<E
 }
 
 // These say whether one edge is drawn at least as far out as another, at every scale.
-fn starts_outside(a: Edge, b: Edge) -> Bool { a.position <= b.position and a.reach >= b.reach }
-fn ends_outside(a: Edge, b: Edge) -> Bool { a.position >= b.position and a.reach >= b.reach }
+pub fn starts_outside(a: Edge, b: Edge) -> Bool { a.position <= b.position and a.reach >= b.reach }
+pub fn ends_outside(a: Edge, b: Edge) -> Bool { a.position >= b.position and a.reach >= b.reach }
 
-fn left_edge(t: Target) -> Edge { Edge { position: t.bounds.left, reach: t.marker.left } }
-fn top_edge(t: Target) -> Edge { Edge { position: t.bounds.top, reach: t.marker.top } }
-fn right_edge(t: Target) -> Edge { Edge { position: t.bounds.right, reach: t.marker.right } }
-fn bottom_edge(t: Target) -> Edge { Edge { position: t.bounds.bottom, reach: t.marker.bottom } }
+pub fn left_edge(t: Target) -> Edge { Edge { position: t.bounds.left, reach: t.marker.left } }
+pub fn top_edge(t: Target) -> Edge { Edge { position: t.bounds.top, reach: t.marker.top } }
+pub fn right_edge(t: Target) -> Edge { Edge { position: t.bounds.right, reach: t.marker.right } }
+pub fn bottom_edge(t: Target) -> Edge { Edge { position: t.bounds.bottom, reach: t.marker.bottom } }
 
 // Returns the lowest and the highest position in the world, which ignores the markers.
 pub fn Profile.extent(self) -> (F64, F64) {
@@ -71,4 +88,20 @@ pub fn Profile.outermost(self, scale: F64) -> (Edge, Edge) {
   }
 
   (first, last)
+}
+
+// Whether each side of the outline has an edge that's at least as far out as the target's.
+pub spec fn Outline.encloses(self, target: Target) -> Bool {
+  @x.encloses_start(left_edge(target))
+    and @x.encloses_end(right_edge(target))
+    and @y.encloses_start(top_edge(target))
+    and @y.encloses_end(bottom_edge(target))
+}
+
+pub spec fn Profile.encloses_start(self, inner: Edge) -> Bool {
+  any edge in @starts { starts_outside(edge, inner) }
+}
+
+pub spec fn Profile.encloses_end(self, inner: Edge) -> Bool {
+  any edge in @ends { ends_outside(edge, inner) }
 }

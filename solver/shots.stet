@@ -11,21 +11,38 @@ pub data Shot { view: View, members: List<Int>, group: Outline }
 // Shows all the candidates, which are indexes of targets, or else the most important ones that fit.
 // Returns none if not even one does.
 pub fn compose(stage: Stage, targets: [Target], candidates: [Int]) -> Shot? {
+  proved require every target in targets { target.is_valid() }
+  claim if result is some(shot) { shot.is_sound(stage, targets) }
+
   of_all(stage, targets, candidates) else of_most_important(stage, targets, candidates)
 }
 
 fn of_all(stage: Stage, targets: [Target], candidates: [Int]) -> Shot? {
+  proved require every target in targets { target.is_valid() }
+  claim if result is some(shot) { shot.is_sound(stage, targets) }
+
   var group = Outline(targets[try candidates.first()])
-  for index in candidates { group = group.including(targets[index]) }
+  for done, index in candidates {
+    invariant encloses_all(group, targets, candidates[..done])
+
+    group = group.including(targets[index])
+  }
+
   Shot { view: try stage.closest_view(group), members: candidates, group }
 }
 
 fn of_most_important(stage: Stage, targets: [Target], candidates: [Int]) -> Shot? {
+  proved require every target in targets { target.is_valid() }
+  claim if result is some(shot) { shot.is_sound(stage, targets) }
+
   possible = candidates.filter(index => stage.can_show(Outline(targets[index])))
   queue = in_order_of_preference(stage, targets, possible)
 
-  var group = Outline(targets[try queue.first()]), members = List<Int>()
-  for index in queue {
+  first = try queue.first()
+  var group = Outline(targets[first]), members: List<Int> = [first]
+  for index in queue[1..] {
+    invariant not members.is_empty() and encloses_all(group, targets, members)
+
     grown = group.including(targets[index])
     if not stage.can_show(grown) { continue }
     group = grown
@@ -51,4 +68,15 @@ fn in_order_of_preference(stage: Stage, targets: [Target], candidates: [Int]) ->
   var queue = candidates.sorted_by(index => targets[index].bounds.middle().distance_to(focus))
   queue.sort_with((a, b) => targets[a].importance > targets[b].importance)
   queue
+}
+
+// Whether a shot has some targets, and its view shows each of them in one of the stage's rooms.
+pub spec fn Shot.is_sound(self, stage: Stage, targets: [Target]) -> Bool {
+  not @members.is_empty()
+    and encloses_all(@group, targets, @members)
+    and stage.presents(@view, @group)
+}
+
+pub spec fn encloses_all(group: Outline, targets: [Target], indexes: [Int]) -> Bool {
+  every index in indexes { 0 <= index < targets.size and group.encloses(targets[index]) }
 }

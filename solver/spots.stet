@@ -3,13 +3,20 @@
 // for a few insets.
 
 import ./geometry { Point, Rect }
-import ./rooms { carve }
+import ./rooms { carve, is_in_any }
 
 // Returns the rectangle of this size that's nearest to the wish, and overlaps no obstacle.
 pub fn find(rooms: [Rect], obstacles: [Rect], width: F64, height: F64, wish: Point) -> Rect? {
+  proved require every room in rooms { room.has_area() }
+  claim if result is some(spot) { is_free(spot, rooms, obstacles) }
+
   var spots = List<Rect>()
   for lane in lanes(rooms, width, height) {
+    invariant every spot in spots { is_free(spot, rooms, obstacles) }
+
     for stretch in free_stretches(lane.strip, obstacles, width, height) {
+      invariant every spot in spots { is_free(spot, rooms, obstacles) }
+
       spots.push(nearest_in(stretch, width, height, wish))
     }
   }
@@ -21,16 +28,19 @@ pub fn find(rooms: [Rect], obstacles: [Rect], width: F64, height: F64, wish: Poi
 pub data Lane { strip: Rect, rest: Rect }
 
 pub fn lanes(rooms: [Rect], width: F64, height: F64) -> List<Lane> {
+  proved require every room in rooms { room.has_area() }
+  claim every lane in result { is_in_any(lane.strip, rooms) and is_in_any(lane.rest, rooms) }
+
   rooms
     .filter(room => room.width() >= width and room.height() >= height)
     .flat_map(room => lanes_in(room, width, height))
 }
 
 fn lanes_in(room: Rect, width: F64, height: F64) -> List<Lane> {
-  upper = min(room.top + height, room.bottom)
-  lower = max(room.bottom - height, room.top)
-  near = min(room.left + width, room.right)
-  far = max(room.right - width, room.left)
+  upper = confine(room.top + height, room.top, room.bottom)
+  lower = confine(room.bottom - height, room.top, room.bottom)
+  near = confine(room.left + width, room.left, room.right)
+  far = confine(room.right - width, room.left, room.right)
   [
     Lane { strip: Rect { ..room, bottom: upper }, rest: Rect { ..room, top: upper } },
     Lane { strip: Rect { ..room, top: lower }, rest: Rect { ..room, bottom: lower } },
@@ -40,13 +50,19 @@ fn lanes_in(room: Rect, width: F64, height: F64) -> List<Lane> {
 }
 
 fn free_stretches(lane: Rect, obstacles: [Rect], width: F64, height: F64) -> List<Rect> {
+  claim every stretch in result { stretch.has_area() and is_free(stretch, [lane], obstacles) }
+
   // Rounding may have left the lane a little thinner than the inset.
   least_width = min(width, lane.width())
   least_height = min(height, lane.height())
 
   var stretches = List<Rect>()
   if lane.has_area() { stretches.push(lane) }
-  for obstacle in obstacles {
+  for done, obstacle in obstacles {
+    invariant every stretch in stretches {
+      stretch.has_area() and is_free(stretch, [lane], obstacles[..done])
+    }
+
     if stretches.all(stretch => stretch.is_apart_from(obstacle)) { continue }
     stretches = carve(stretches, obstacle)
     stretches.retain(stretch => stretch.width() >= least_width and stretch.height() >= least_height)
@@ -66,5 +82,16 @@ fn nearest_in(stretch: Rect, width: F64, height: F64, wish: Point) -> Rect {
 fn slide(low: F64, high: F64, length: F64, wish: F64) -> (F64, F64) {
   start = wish - length / 2
   if start > low and start + length < high { return (start, start + length) }
-  if start > low { (max(high - length, low), high) } else { (low, min(low + length, high)) }
+  if start > low { return (confine(high - length, low, high), high) }
+  (low, confine(low + length, low, high))
+}
+
+// Brings an edge that rounding has pushed out of its interval back to the end of it.
+fn confine(edge: F64, low: F64, high: F64) -> F64 {
+  if edge > high { high } else if edge > low { edge } else { low }
+}
+
+// Whether a box is in one of the rooms, and overlaps no obstacle.
+pub spec fn is_free(box: Rect, rooms: [Rect], obstacles: [Rect]) -> Bool {
+  is_in_any(box, rooms) and every obstacle in obstacles { box.is_apart_from(obstacle) }
 }

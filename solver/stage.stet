@@ -5,10 +5,10 @@
 // labels that point at each other pull in as their targets move apart. So a group may fit at one
 // scale and not at a smaller one, and a bisection could miss it.
 
-import ./geometry { Point, Rect, halfway }
-import ./outline { Outline, Profile }
-import ./rooms
-import ./scene { View, project }
+import ./geometry { Point, Rect, halfway, is_at_least }
+import ./outline { Edge, Outline, Profile, ends_outside, starts_outside }
+import ./rooms { is_clear, is_in_any }
+import ./scene { Target, View, project }
 
 // The least and the greatest scale, in pixels for each unit of the world.
 pub data ZoomLimits { min: F64, max: F64 }
@@ -23,16 +23,33 @@ pub type Stage {
   pub readonly zoom: ZoomLimits,
   pub readonly padding: F64,
 }
+  claim @zoom.is_valid()
+  claim every room in @rooms { room.has_area() }
 
 pub fn Stage.new(screen: Rect, panels: [Rect], zoom: ZoomLimits, padding: F64) -> Stage {
+  proved require zoom.is_valid()
+  claim identical(result.screen, screen) and identical(result.zoom, zoom)
+  claim every room in result.rooms { is_clear(room, screen, panels) }
+  claim every box: Rect {
+    if box.has_area() and is_clear(box, screen, panels) { is_in_any(box, result.rooms) }
+  }
+
   largest_first = rooms.find(screen, panels).sorted_by(room => -room.width() * room.height())
   Stage { screen, rooms: largest_first, zoom, padding }
 }
 
 // Returns the closest view that shows the group in one room. The larger room wins a tie.
 pub fn Stage.closest_view(self, group: Outline) -> View? {
+  claim if result is some(view) { @presents(view, group) }
+  claim every room in @rooms { is_as_close(result, @view_in(room, group, @zoom)) }
+
   var closest: View? = none
-  for room in @rooms {
+  for done, room in @rooms {
+    invariant if closest is some(view) { @presents(view, group) }
+    invariant every earlier in @rooms[..done] {
+      is_as_close(closest, @view_in(earlier, group, @zoom))
+    }
+
     view = @view_in(room, group, @zoom) else continue
     if closest is some(best) and best.scale >= view.scale { continue }
     closest = view
@@ -47,6 +64,17 @@ pub fn Stage.can_show(self, group: Outline) -> Bool {
 
 // Returns the closest view within these limits that has the group in the middle of this room.
 pub fn Stage.view_in(self, room: Rect, group: Outline, zoom: ZoomLimits) -> View? {
+  proved require zoom.is_valid()
+  claim if result is some(view) {
+    identical(view.screen, @screen) and zoom.min <= view.scale <= zoom.max
+  }
+
+  claim if result is some(view) {
+    every target: Target {
+      if target.is_valid() and group.encloses(target) { room.contains(view.footprint(target)) }
+    }
+  }
+
   middle = @screen.middle()
   x = Axis { low: room.left, high: room.right, middle: middle.x, padding: @padding }
   y = Axis { low: room.top, high: room.bottom, middle: middle.y, padding: @padding }
@@ -91,8 +119,12 @@ fn Axis.gap(self, profile: Profile, is_exact: Bool) -> Gap {
 // Starts above the answer, and keeps dropping to the scale at which the widest pair of edges just
 // fits. That's Newton's method on a convex function, so it never drops past the answer.
 fn largest_scale(group: Outline, x_gap: Gap, y_gap: Gap, zoom: ZoomLimits) -> F64? {
+  claim if result is some(scale) { zoom.min <= scale <= zoom.max }
+
   var scale = min(zoom.max, min(x_gap.scale_limit(group.x), y_gap.scale_limit(group.y)))
   while scale >= zoom.min {
+    invariant scale.is_nan() or scale <= zoom.max
+
     next = min(try x_gap.next_scale(group.x, scale), try y_gap.next_scale(group.y, scale))
     if next >= scale { return scale }
     scale = next
@@ -129,8 +161,84 @@ fn Axis.center_for(self, profile: Profile, scale: F64) -> F64 {
 
 // Whether the group is in the room as it will really be drawn. Rounding may use up some padding.
 fn Axis.shows(self, profile: Profile, center: F64, scale: F64) -> Bool {
-  profile.starts.all(edge => @low <= project(edge.position, center, scale, @middle) - edge.reach)
+  proved require scale > 0 and scale.is_finite()
+
+  // This also covers the edges that the outline has forgotten.
+  claim every edge: Edge {
+    if result and is_at_least(edge.reach, 0) and profile.encloses_start(edge) {
+      @low <= project(edge.position, center, scale, @middle) - edge.reach
+    }
+  } by {
+    if profile.starts.first_where(outer => starts_outside(outer, edge)) is some(outer) {
+      start_is_drawn_inside(outer, edge, center, scale, @middle)
+    }
+  }
+
+  claim every edge: Edge {
+    if result and is_at_least(edge.reach, 0) and profile.encloses_end(edge) {
+      project(edge.position, center, scale, @middle) + edge.reach <= @high
+    }
+  } by {
+    if profile.ends.first_where(outer => ends_outside(outer, edge)) is some(outer) {
+      end_is_drawn_inside(outer, edge, center, scale, @middle)
+    }
+  }
+
+  center.is_finite()
+    and @middle.is_finite()
+    and profile.starts.all(
+      edge => @low <= project(edge.position, center, scale, @middle) - edge.reach
+    )
     and profile.ends.all(
       edge => project(edge.position, center, scale, @middle) + edge.reach <= @high
     )
+}
+
+// Whether a view is one that this stage allows, and has each target of the group in a room.
+pub spec fn Stage.presents(self, view: View, group: Outline) -> Bool {
+  identical(view.screen, @screen)
+    and @zoom.min <= view.scale <= @zoom.max
+    and every target: Target {
+      if target.is_valid() and group.encloses(target) { is_in_any(view.footprint(target), @rooms) }
+    }
+}
+
+pub spec fn is_as_close(view: View?, rival: View?) -> Bool {
+  if rival is some(other) { view is some(own) and own.scale >= other.scale } else { true }
+}
+
+// Rounding never swaps the order of two numbers, so these hold of floats exactly.
+
+proof fn project_keeps_order(a: F64, b: F64, center: F64, scale: F64, middle: F64) {
+  require a <= b, center.is_finite(), scale > 0, scale.is_finite(), middle.is_finite()
+  claim project(a, center, scale, middle) <= project(b, center, scale, middle)
+
+  prove a - center <= b - center
+  prove (a - center) * scale <= (b - center) * scale
+}
+
+proof fn start_is_drawn_inside(outer: Edge, inner: Edge, center: F64, scale: F64, middle: F64) {
+  require starts_outside(outer, inner), is_at_least(inner.reach, 0)
+  require center.is_finite(), scale > 0, scale.is_finite(), middle.is_finite()
+
+  spec a = project(outer.position, center, scale, middle)
+  spec b = project(inner.position, center, scale, middle)
+  claim (a - outer.reach).is_nan() or a - outer.reach <= b - inner.reach
+
+  project_keeps_order(outer.position, inner.position, center, scale, middle)
+  prove a - inner.reach <= b - inner.reach
+  prove (a - outer.reach).is_nan() or a - outer.reach <= a - inner.reach
+}
+
+proof fn end_is_drawn_inside(outer: Edge, inner: Edge, center: F64, scale: F64, middle: F64) {
+  require ends_outside(outer, inner), is_at_least(inner.reach, 0)
+  require center.is_finite(), scale > 0, scale.is_finite(), middle.is_finite()
+
+  spec a = project(outer.position, center, scale, middle)
+  spec b = project(inner.position, center, scale, middle)
+  claim (a + outer.reach).is_nan() or b + inner.reach <= a + outer.reach
+
+  project_keeps_order(inner.position, outer.position, center, scale, middle)
+  prove b + inner.reach <= a + inner.reach
+  prove (a + outer.reach).is_nan() or a + inner.reach <= a + outer.reach
 }
