@@ -129,17 +129,7 @@ fn placements_in(layout: insets.Layout, count: Size) -> List<Placement> {
 
   var placements = List.filled(count, Placement.dropped)
   for number, inset in layout.insets {
-    invariant every index, placement in placements {
-      placement is not :framed and is_listed_rightly(index, placement, layout)
-    }
-
-    for member in inset.members {
-      invariant every index, placement in placements {
-        placement is not :framed and is_listed_rightly(index, placement, layout)
-      }
-
-      placements[member] = :inset(number)
-    }
+    for member in inset.members { placements[member] = :inset(number) }
   }
 
   for done, member in layout.main.members {

@@ -128,10 +128,6 @@ fn fill(
     invariant insets.size <= limit and are_apart(insets)
     invariant every inset in insets { is_sound_inset(inset, main, stage, targets) }
     invariant obstacles.size == framed + insets.size
-    invariant every i, index in main.members {
-      identical(obstacles[i], main.view.footprint(targets[index]))
-    }
-
     invariant every i, inset in insets { identical(obstacles[framed + i], inset.view.screen) }
 
     inset = next_inset(stage, targets, main.view, obstacles, waiting, format) else break

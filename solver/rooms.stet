@@ -13,12 +13,7 @@ pub fn find(viewport: Rect, panels: [Rect]) -> List<Rect> {
 
   var rooms = List<Rect>()
   if viewport.has_area() { rooms.push(viewport) }
-  for done, panel in panels {
-    invariant every room in rooms { room.has_area() and is_clear(room, viewport, panels[..done]) }
-    invariant every box: Rect {
-      if box.has_area() and is_clear(box, viewport, panels[..done]) { is_in_any(box, rooms) }
-    }
-
+  for panel in panels {
     if panel.has_area() { rooms = carve(rooms, panel) }
   }
 
@@ -82,12 +77,7 @@ fn add_all(edit pieces: List<Rect>, new: [Rect]) {
     if is_in_any(box, old pieces) or is_in_any(box, new) { is_in_any(box, pieces) }
   }
 
-  for done, piece in new {
-    invariant every kept in pieces { is_among(kept, old pieces) or is_among(kept, new) }
-    invariant every box: Rect {
-      if is_in_any(box, old pieces) or is_in_any(box, new[..done]) { is_in_any(box, pieces) }
-    }
-
+  for piece in new {
     if pieces.any(other => other.contains(piece)) { continue }
     pieces.retain(other => not piece.contains(other))
     pieces.push(piece)

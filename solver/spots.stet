@@ -15,8 +15,6 @@ pub fn find(rooms: [Rect], obstacles: [Rect], width: F64, height: F64, wish: Poi
     invariant every spot in spots { is_free(spot, rooms, obstacles) }
 
     for stretch in free_stretches(lane.strip, obstacles, width, height) {
-      invariant every spot in spots { is_free(spot, rooms, obstacles) }
-
       spots.push(nearest_in(stretch, width, height, wish))
     }
   }

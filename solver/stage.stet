@@ -44,12 +44,7 @@ pub fn Stage.closest_view(self, group: Outline) -> View? {
   claim every room in @rooms { is_as_close(result, @view_in(room, group, @zoom)) }
 
   var closest: View? = none
-  for done, room in @rooms {
-    invariant if closest is some(view) { @presents(view, group) }
-    invariant every earlier in @rooms[..done] {
-      is_as_close(closest, @view_in(earlier, group, @zoom))
-    }
-
+  for room in @rooms {
     view = @view_in(room, group, @zoom) else continue
     if closest is some(best) and best.scale >= view.scale { continue }
     closest = view
@@ -227,7 +222,6 @@ proof fn start_is_drawn_inside(outer: Edge, inner: Edge, center: F64, scale: F64
 
   project_keeps_order(outer.position, inner.position, center, scale, middle)
   prove a - inner.reach <= b - inner.reach
-  prove (a - outer.reach).is_nan() or a - outer.reach <= a - inner.reach
 }
 
 proof fn end_is_drawn_inside(outer: Edge, inner: Edge, center: F64, scale: F64, middle: F64) {
@@ -240,5 +234,4 @@ proof fn end_is_drawn_inside(outer: Edge, inner: Edge, center: F64, scale: F64, 
 
   project_keeps_order(inner.position, outer.position, center, scale, middle)
   prove b + inner.reach <= a + inner.reach
-  prove (a + outer.reach).is_nan() or a + inner.reach <= a + outer.reach
 }
