@@ -45,7 +45,7 @@ InvalidInput is Shown {
       :target(index) => "target {index} has a negative size, or a number that isn't finite"
       :viewport => "the viewport has a negative size, or a number that isn't finite"
       :panel(index) => "panel {index} has a negative size, or a number that isn't finite"
-      :zoom => "the zoom limits have to be finite, with 0 < min <= max"
+      :zoom => "the zoom limits have to be finite, with 0 <= min <= max and 0 < max"
       :padding => "the padding is negative, or isn't finite"
       :insets => "the insets' size or padding is negative, or isn't finite"
     }
@@ -77,7 +77,7 @@ pub fn frame(
   }
 
   claim if succeeds and result.view is some(view) {
-    identical(view.screen, viewport) and zoom.min <= view.scale <= zoom.max
+    identical(view.screen, viewport) and zoom.allows(view.scale)
   }
 
   // A framed target and its marker are in the viewport, and aren't under a panel or an inset.
@@ -102,7 +102,7 @@ pub fn frame(
   // An inset keeps to the zoom limits, and nothing hides it.
   claim if succeeds {
     result.insets.size <= options.insets.limit and every number, inset in result.insets {
-      zoom.min <= inset.scale <= zoom.max
+      zoom.allows(inset.scale)
         and is_clear(inset.screen, viewport, panels)
         and every other in 0..number { inset.screen.is_apart_from(result.insets[other].screen) }
     }

@@ -127,8 +127,18 @@ test "so is a bad size or padding for insets" {
   expect frame([], screen, [], limits, Options { insets: bad_insets }) fails :insets
 }
 
-test "zoom limits have to be positive, finite and in order" {
-  (least, most) = each((0.0, 1.0), (2.0, 1.0), (F64.nan(), 1.0), (1.0, F64.infinity()))
+test "a least scale of 0 sets no limit, but the scale is never 0 itself" {
+  unlimited = ZoomLimits { min: 0, max: 20 }
+  expect frame([point(0, 0), point(8e12, 0)], screen, [], unlimited).view?.scale == 1e-10
+
+  wide = Marker.centered(800, 10)
+  targets = [Target.at(0, 0, wide), Target.at(1, 0, wide)]
+  expect frame(targets, screen, [], unlimited).placements.count(placement => placement is :framed)
+    == 1
+}
+
+test "zoom limits have to be finite and in order, and allow some scale" {
+  (least, most) = each((-1.0, 1.0), (0.0, 0.0), (2.0, 1.0), (F64.nan(), 1.0), (1.0, F64.infinity()))
   expect frame([], screen, [], ZoomLimits { min: least, max: most }) fails :zoom
 }
 

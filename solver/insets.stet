@@ -195,7 +195,7 @@ pub spec fn is_sound_inset(inset: Shot, main: Shot, stage: Stage, targets: [Targ
 }
 
 pub spec fn shows_members(inset: Shot, zoom: ZoomLimits, targets: [Target]) -> Bool {
-  zoom.min <= inset.view.scale <= zoom.max and every index in inset.members {
+  zoom.allows(inset.view.scale) and every index in inset.members {
     0 <= index < targets.size and inset.view.screen.contains(inset.view.footprint(targets[index]))
   }
 }

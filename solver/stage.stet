@@ -10,11 +10,14 @@ import ./outline { Edge, Outline, Profile, ends_outside, starts_outside }
 import ./rooms { is_clear, is_in_any }
 import ./scene { Target, View, project }
 
-// The least and the greatest scale, in pixels for each unit of the world.
+// The least and the greatest scale, in pixels for each unit of the world. A least scale of 0 sets
+// no limit.
 pub data ZoomLimits { min: F64, max: F64 }
 
 // An infinite limit is refused because a lone point would then have no largest scale.
-pub fn ZoomLimits.is_valid(self) -> Bool { 0 < @min <= @max and @max.is_finite() }
+pub fn ZoomLimits.is_valid(self) -> Bool { 0 <= @min <= @max and @max > 0 and @max.is_finite() }
+
+pub spec fn ZoomLimits.allows(self, scale: F64) -> Bool { @min <= scale <= @max and scale > 0 }
 
 // A rectangle of the screen in which to show targets, with its rooms from the largest down.
 pub type Stage {
@@ -60,9 +63,7 @@ pub fn Stage.can_show(self, group: Outline) -> Bool {
 // Returns the closest view within these limits that has the group in the middle of this room.
 pub fn Stage.view_in(self, room: Rect, group: Outline, zoom: ZoomLimits) -> View? {
   proved require zoom.is_valid()
-  claim if result is some(view) {
-    identical(view.screen, @screen) and zoom.min <= view.scale <= zoom.max
-  }
+  claim if result is some(view) { identical(view.screen, @screen) and zoom.allows(view.scale) }
 
   claim if result is some(view) {
     every target: Target {
@@ -114,10 +115,10 @@ fn Axis.gap(self, profile: Profile, is_exact: Bool) -> Gap {
 // Starts above the answer, and keeps dropping to the scale at which the widest pair of edges just
 // fits. That's Newton's method on a convex function, so it never drops past the answer.
 fn largest_scale(group: Outline, x_gap: Gap, y_gap: Gap, zoom: ZoomLimits) -> F64? {
-  claim if result is some(scale) { zoom.min <= scale <= zoom.max }
+  claim if result is some(scale) { zoom.allows(scale) }
 
   var scale = min(zoom.max, min(x_gap.scale_limit(group.x), y_gap.scale_limit(group.y)))
-  while scale >= zoom.min {
+  while scale >= zoom.min and scale > 0 {
     invariant scale.is_nan() or scale <= zoom.max
 
     next = min(try x_gap.next_scale(group.x, scale), try y_gap.next_scale(group.y, scale))
@@ -191,11 +192,9 @@ fn Axis.shows(self, profile: Profile, center: F64, scale: F64) -> Bool {
 
 // Whether a view is one that this stage allows, and has each target of the group in a room.
 pub spec fn Stage.presents(self, view: View, group: Outline) -> Bool {
-  identical(view.screen, @screen)
-    and @zoom.min <= view.scale <= @zoom.max
-    and every target: Target {
-      if target.is_valid() and group.encloses(target) { is_in_any(view.footprint(target), @rooms) }
-    }
+  identical(view.screen, @screen) and @zoom.allows(view.scale) and every target: Target {
+    if target.is_valid() and group.encloses(target) { is_in_any(view.footprint(target), @rooms) }
+  }
 }
 
 pub spec fn is_as_close(view: View?, rival: View?) -> Bool {

@@ -78,7 +78,7 @@ fn expect_nothing_hidden(scene: Scene, framing: Framing) {
 
   view = framing.view else return
   expect view.screen == scene.viewport
-  expect scene.zoom.min <= view.scale <= scene.zoom.max
+  expect scene.zoom.min <= view.scale <= scene.zoom.max and view.scale > 0
   for target in framed {
     expect model.is_visible(model.drawn(view, target), scene.viewport, scene.panels)
   }
@@ -179,12 +179,12 @@ fn extreme_target(edit rng: Rng) -> Target {
 test "nothing is hidden, however extreme the numbers" (seed: u32) {
   var rng = random.new(seed)
   for _ in 0..200 {
-    least = max(extreme(edit rng), 5e-324)
+    least = extreme(edit rng)
     scene = Scene {
       targets: List.filled_by(rng.below(6), _ => extreme_target(edit rng)),
       viewport: extreme_rect(edit rng),
       panels: List.filled_by(rng.below(3), _ => extreme_rect(edit rng)),
-      zoom: ZoomLimits { min: least, max: max(least, extreme(edit rng)) },
+      zoom: ZoomLimits { min: least, max: max(max(least, 5e-324), extreme(edit rng)) },
       options: Options {
         padding: if rng.chance(0.8) { 0 } else { extreme(edit rng) },
         insets: InsetOptions {
