@@ -62,6 +62,7 @@ pub fn frame(
   zoom: ZoomLimits,
   options: Options = Options {},
 ) -> Framing fails InvalidInput {
+  claim terminates
   claim fails
     == not ((every target in targets { target.is_valid() })
       and (every panel in panels { panel.is_valid() })

@@ -125,6 +125,7 @@ fn fill(
   var obstacles = main.members.map(index => main.view.footprint(targets[index]))
   spec framed = main.members.size
   while insets.size < limit {
+    decreases limit - insets.size
     invariant insets.size <= limit and are_apart(insets)
     invariant every inset in insets { is_sound_inset(inset, main, stage, targets) }
     invariant obstacles.size == framed + insets.size

@@ -120,6 +120,7 @@ fn largest_scale(group: Outline, x_gap: Gap, y_gap: Gap, zoom: ZoomLimits) -> F6
   var scale = min(zoom.max, min(x_gap.scale_limit(group.x), y_gap.scale_limit(group.y)))
   while scale >= zoom.min and scale > 0 {
     invariant scale.is_nan() or scale <= zoom.max
+    decreases if scale > 0 { scale.ordered_bits() } else { 0 }
 
     next = min(try x_gap.next_scale(group.x, scale), try y_gap.next_scale(group.y, scale))
     if next >= scale { return scale }
