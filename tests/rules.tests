@@ -1,6 +1,8 @@
 // Checks the rules in NOTES.md on random scenes, against the model.
 
-import framing { Framing, InsetOptions, Marker, Options, Rect, Target, ZoomLimits, frame }
+import framing {
+  Framing, InsetOptions, Marker, Options, Placement, Rect, Target, ZoomLimits, frame,
+}
 import random { Rng }
 import ./model { Scene }
 
@@ -62,18 +64,18 @@ fn random_scene(edit rng: Rng) -> Scene {
   }
 }
 
-fn framed_targets(scene: Scene, framing: Framing) -> List<Target> {
-  var framed = List<Target>()
+fn placed(scene: Scene, framing: Framing, wanted: Placement) -> List<Target> {
+  var found = List<Target>()
   for index, placement in framing.placements {
-    if placement is :framed { framed.push(scene.targets[index]) }
+    if placement == wanted { found.push(scene.targets[index]) }
   }
 
-  framed
+  found
 }
 
 fn expect_nothing_hidden(scene: Scene, framing: Framing) {
   expect framing.placements.size == scene.targets.size
-  framed = framed_targets(scene, framing)
+  framed = placed(scene, framing, :framed)
   expect (framing.view is none) == framed.is_empty()
 
   view = framing.view else return
@@ -111,15 +113,10 @@ fn expect_sound_insets(scene: Scene, framing: Framing) {
 
 fn expect_closest_view(scene: Scene, framing: Framing) {
   view = framing.view else return
-  framed = framed_targets(scene, framing)
+  framed = placed(scene, framing, :framed)
   clear = model.clear_rectangles(scene.viewport, scene.panels)
   padding = scene.options.padding
-  expect model.largest_scale(framed, clear, scene.zoom, padding - hair) is some(most)
-    and view.scale <= most
-
-  if model.largest_scale(framed, clear, scene.zoom, padding + hair) is some(least) {
-    expect view.scale >= least
-  }
+  expect_largest_scale(view.scale, framed, clear, scene.zoom, padding)
 
   margin = padding - hair
   expect clear.any(box => framed.all(target => {
@@ -129,8 +126,29 @@ fn expect_closest_view(scene: Scene, framing: Framing) {
   }))
 }
 
+fn expect_closest_insets(scene: Scene, framing: Framing) {
+  padding = scene.options.insets.padding
+  for number, inset in framing.insets {
+    members = placed(scene, framing, :inset(number))
+    expect_largest_scale(inset.scale, members, [inset.screen], scene.zoom, padding)
+  }
+}
+
+fn expect_largest_scale(
+  scale: F64,
+  targets: [Target],
+  clear: [Rect],
+  zoom: ZoomLimits,
+  padding: F64,
+) {
+  expect model.largest_scale(targets, clear, zoom, padding - hair) is some(most) and scale <= most
+  if model.largest_scale(targets, clear, zoom, padding + hair) is some(least) {
+    expect scale >= least
+  }
+}
+
 fn expect_no_needless_loss(scene: Scene, framing: Framing) {
-  framed = framed_targets(scene, framing)
+  framed = placed(scene, framing, :framed)
   clear = model.clear_rectangles(scene.viewport, scene.panels)
   for index, target in scene.targets {
     if framing.placements[index] is :framed { continue }
@@ -147,6 +165,7 @@ test "the rules hold in random scenes" (seed: u32) {
     expect_nothing_hidden(scene, framing)
     expect_sound_insets(scene, framing)
     expect_closest_view(scene, framing)
+    expect_closest_insets(scene, framing)
     expect_no_needless_loss(scene, framing)
   }
 }
