@@ -38,6 +38,13 @@ test "one important target outweighs a crowd, and its nearest neighbor joins it"
     == [:dropped, :dropped, :dropped, :framed, :framed]
 }
 
+test "of thousands of targets, every one that fits is framed" {
+  // At the least scale, the screen spans 3,201 of these.
+  targets = List.filled_by(5000, i => point(F64(i) / 4, 0, i))
+  expect frame(targets, screen, [], limits, no_insets).placements
+    == List.filled(1799, Placement.dropped) + List.filled(3201, Placement.framed)
+}
+
 test "a target that could never fit doesn't keep the others out" {
   huge = Target { bounds: Rect(0, 0, 900, 900), importance: 9 }
   expect frame([huge, point(5000, 0)], screen, [], limits, no_insets).placements

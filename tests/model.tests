@@ -76,5 +76,5 @@ fn largest_scale_in(targets: [Target], box: Rect, zoom: ZoomLimits, margin: F64)
     }
   }
 
-  if least <= most { most } else { none }
+  if least <= most and most > 0 { most } else { none }
 }

@@ -7,7 +7,11 @@ import random { Rng }
 import ./model { Scene }
 
 // Whether a fit to within this many pixels counts is up to rounding. Visibility gets no such slack.
-const hair = 1e-9
+// Far from the origin, the centers that a view can have are further apart.
+fn Scene.hair(self) -> F64 {
+  farthest = @targets.map(target => max(target.bounds.left.abs(), target.bounds.top.abs())).max()
+  max(1e-9, 4 * F64.epsilon() * (farthest else 0) * @zoom.max)
+}
 
 // Screen sizes are multiples of 10, so that edges often meet, and markers often fit exactly.
 fn tens(edit rng: Rng, low: Int, high: Int) -> F64 { F64(10 * rng.between(low, high)) }
@@ -64,6 +68,19 @@ fn random_scene(edit rng: Rng) -> Scene {
   }
 }
 
+// Moves the targets to where a map's might be: in degrees, in meters or in a tile's pixels.
+fn moved_far_away(edit rng: Rng, take scene: Scene) -> Scene {
+  origins = [0.0, -122.3, 4_649_776.2, -20_037_508.3, 268_435_456.0]
+  x = origins[rng.below(origins.size)]
+  y = origins[rng.below(origins.size)]
+  for edit target in scene.targets {
+    Rect { left, top, right, bottom } = target.bounds
+    target.bounds = Rect { left: left + x, top: top + y, right: right + x, bottom: bottom + y }
+  }
+
+  scene
+}
+
 fn placed(scene: Scene, framing: Framing, wanted: Placement) -> List<Target> {
   var found = List<Target>()
   for index, placement in framing.placements {
@@ -116,9 +133,9 @@ fn expect_closest_view(scene: Scene, framing: Framing) {
   framed = placed(scene, framing, :framed)
   clear = model.clear_rectangles(scene.viewport, scene.panels)
   padding = scene.options.padding
-  expect_largest_scale(view.scale, framed, clear, scene.zoom, padding)
+  expect_largest_scale(scene, view.scale, framed, clear, padding)
 
-  margin = padding - hair
+  margin = padding - scene.hair()
   expect clear.any(box => framed.all(target => {
     drawn = model.drawn(view, target)
     min(drawn.left - box.left, box.right - drawn.right) >= margin
@@ -130,17 +147,12 @@ fn expect_closest_insets(scene: Scene, framing: Framing) {
   padding = scene.options.insets.padding
   for number, inset in framing.insets {
     members = placed(scene, framing, :inset(number))
-    expect_largest_scale(inset.scale, members, [inset.screen], scene.zoom, padding)
+    expect_largest_scale(scene, inset.scale, members, [inset.screen], padding)
   }
 }
 
-fn expect_largest_scale(
-  scale: F64,
-  targets: [Target],
-  clear: [Rect],
-  zoom: ZoomLimits,
-  padding: F64,
-) {
+fn expect_largest_scale(scene: Scene, scale: F64, targets: [Target], clear: [Rect], padding: F64) {
+  (zoom, hair) = (scene.zoom, scene.hair())
   expect model.largest_scale(targets, clear, zoom, padding - hair) is some(most) and scale <= most
   if model.largest_scale(targets, clear, zoom, padding + hair) is some(least) {
     expect scale >= least
@@ -150,24 +162,51 @@ fn expect_largest_scale(
 fn expect_no_needless_loss(scene: Scene, framing: Framing) {
   framed = placed(scene, framing, :framed)
   clear = model.clear_rectangles(scene.viewport, scene.panels)
+  margin = scene.options.padding + scene.hair()
   for index, target in scene.targets {
     if framing.placements[index] is :framed { continue }
     group = framed.filter(other => other.importance >= target.importance) + [target]
-    expect model.largest_scale(group, clear, scene.zoom, scene.options.padding + hair) is none
+    expect model.largest_scale(group, clear, scene.zoom, margin) is none
   }
+}
+
+fn expect_every_rule(scene: Scene) {
+  framing = frame(scene.targets, scene.viewport, scene.panels, scene.zoom, scene.options)
+  expect_nothing_hidden(scene, framing)
+  expect_sound_insets(scene, framing)
+  expect_closest_view(scene, framing)
+  expect_closest_insets(scene, framing)
+  expect_no_needless_loss(scene, framing)
 }
 
 test "the rules hold in random scenes" (seed: u32) {
   var rng = random.new(seed)
-  for _ in 0..40 {
-    scene = random_scene(edit rng)
-    framing = frame(scene.targets, scene.viewport, scene.panels, scene.zoom, scene.options)
-    expect_nothing_hidden(scene, framing)
-    expect_sound_insets(scene, framing)
-    expect_closest_view(scene, framing)
-    expect_closest_insets(scene, framing)
-    expect_no_needless_loss(scene, framing)
+  for _ in 0..40 { expect_every_rule(random_scene(edit rng)) }
+}
+
+test "the rules hold with no least scale" (seed: u32) {
+  var rng = random.new(seed)
+  for _ in 0..10 {
+    var scene = random_scene(edit rng)
+    scene.zoom.min = 0
+    expect_every_rule(scene)
   }
+}
+
+test "the rules hold far from the origin" (seed: u32) {
+  var rng = random.new(seed)
+  for _ in 0..20 {
+    var scene = random_scene(edit rng)
+    if rng.chance(0.2) { scene.zoom.min = 0 }
+    expect_every_rule(moved_far_away(edit rng, scene))
+  }
+}
+
+test "the rules hold among dozens of targets" (seed: u32) {
+  var rng = random.new(seed)
+  var scene = random_scene(edit rng)
+  scene.targets = List.filled_by(rng.between(30, 90), _ => random_target(edit rng))
+  expect_every_rule(scene)
 }
 
 // Returns a number that may be tiny or huge enough to underflow or overflow.
