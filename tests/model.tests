@@ -53,6 +53,63 @@ pub fn clear_rectangles(viewport: Rect, panels: [Rect]) -> List<Rect> {
   clear
 }
 
+// Returns the clear rectangles that aren't part of a larger one.
+pub fn rooms(viewport: Rect, panels: [Rect]) -> List<Rect> {
+  clear = clear_rectangles(viewport, panels)
+  clear.filter(box => not clear.any(other => other != box and is_visible(box, other, [])))
+}
+
+// Whether a box of this size can lie along an edge of the room, without covering an obstacle.
+pub fn has_spot(room: Rect, obstacles: [Rect], width: F64, height: F64) -> Bool {
+  has_spot_in_row(room, obstacles, width, height)
+    or has_spot_in_row(transposed(room), obstacles.map(transposed), height, width)
+}
+
+// If there's a spot along the top or the bottom, it can slide left until it touches something.
+fn has_spot_in_row(room: Rect, obstacles: [Rect], width: F64, height: F64) -> Bool {
+  for (top, bottom) in [(room.top, room.top + height), (room.bottom - height, room.bottom)] {
+    for left in [room.left] + obstacles.map(obstacle => obstacle.right) {
+      spot = Rect { left, top, right: left + width, bottom }
+      if is_visible(spot, room, []) and not obstacles.any(box => hides(spot, box)) { return true }
+    }
+  }
+
+  false
+}
+
+// Whether what's drawn could be moved to one side of the room, with this padding, so as to leave
+// space for a box of this size. It has to have a hair to spare along any axis that it moves on.
+pub fn can_make_way(
+  room: Rect,
+  drawn: [Rect],
+  width: F64,
+  height: F64,
+  padding: F64,
+  hair: F64,
+) -> Bool {
+  can_make_way_sideways(room, drawn, width, height, padding, hair)
+    or can_make_way_sideways(transposed(room), drawn.map(transposed), height, width, padding, hair)
+}
+
+fn can_make_way_sideways(
+  room: Rect,
+  drawn: [Rect],
+  width: F64,
+  height: F64,
+  padding: F64,
+  hair: F64,
+) -> Bool {
+  room.bottom - room.top >= height and drawn.all(a => drawn.all(b => {
+    is_level = room.top + padding - hair <= a.top and b.bottom <= room.bottom - padding + hair
+    (is_level or b.bottom - a.top + 2 * (padding + hair) <= room.bottom - room.top)
+      and b.right - a.left + 2 * (padding + hair) + width <= room.right - room.left
+  }))
+}
+
+fn transposed(box: Rect) -> Rect {
+  Rect { left: box.top, top: box.left, right: box.bottom, bottom: box.right }
+}
+
 // Returns the largest scale at which the targets fit in one of the rectangles with this margin.
 pub fn largest_scale(targets: [Target], clear: [Rect], zoom: ZoomLimits, margin: F64) -> F64? {
   clear.filter_map(box => largest_scale_in(targets, box, zoom, margin)).max()

@@ -1,7 +1,7 @@
 // Checks the rules in NOTES.md on random scenes, against the model.
 
 import framing {
-  Framing, InsetOptions, Marker, Options, Placement, Rect, Target, ZoomLimits, frame,
+  Framing, InsetOptions, Marker, Options, Placement, Rect, Target, View, ZoomLimits, frame,
 }
 import random { Rng }
 import ./model { Scene }
@@ -170,6 +170,97 @@ fn expect_no_needless_loss(scene: Scene, framing: Framing) {
   }
 }
 
+// An inset chooses among the targets that are left as the main view does.
+fn expect_full_insets(scene: Scene, framing: Framing) {
+  margin = scene.options.insets.padding + scene.hair()
+  for number, inset in framing.insets {
+    members = placed(scene, framing, :inset(number))
+    for index, target in scene.targets {
+      placement = framing.placements[index]
+      if placement is :framed or (placement is :inset(other) and other <= number) { continue }
+      group = members.filter(member => member.importance >= target.importance) + [target]
+      expect model.largest_scale(group, [inset.screen], scene.zoom, margin) is none
+    }
+  }
+}
+
+// Returns the sizes that an inset may have, from the largest down.
+fn inset_sizes(scene: Scene) -> List<Rect> {
+  Rect { left, top, right, bottom } = scene.viewport
+  [4.0, 6.0, 8.0].map(parts => Rect {
+    left: 0,
+    top: 0,
+    right: scene.options.insets.width else ((right - left) / parts),
+    bottom: scene.options.insets.height else ((bottom - top) / parts),
+  })
+}
+
+fn has_size(inset: View, size: Rect) -> Bool {
+  (inset.screen.right - inset.screen.left - size.right).abs() < 1e-9
+    and (inset.screen.bottom - inset.screen.top - size.bottom).abs() < 1e-9
+}
+
+// Whether one of the dropped targets would fit in an inset of this size.
+fn is_wanted(scene: Scene, framing: Framing, size: Rect) -> Bool {
+  margin = scene.options.insets.padding + scene.hair()
+  placed(scene, framing, :dropped)
+    .any(target => model.largest_scale([target], [size], scene.zoom, margin) is not none)
+}
+
+// Returns the width and height that an inset of this size needs, with a hair to spare.
+fn space_for(scene: Scene, size: Rect) -> (F64, F64) {
+  border = 2 * scene.options.insets.padding + scene.hair()
+  (size.right + border, size.bottom + border)
+}
+
+fn drawn_framed(scene: Scene, framing: Framing) -> List<Rect> {
+  view = framing.view else return []
+  placed(scene, framing, :framed).map(target => model.drawn(view, target))
+}
+
+fn has_spot(scene: Scene, framing: Framing, size: Rect) -> Bool {
+  (width, height) = space_for(scene, size)
+  obstacles = drawn_framed(scene, framing) + framing.insets.map(inset => inset.screen)
+  model.rooms(scene.viewport, scene.panels)
+    .any(room => model.has_spot(room, obstacles, width, height))
+}
+
+fn can_make_way(scene: Scene, framing: Framing, size: Rect) -> Bool {
+  (width, height) = space_for(scene, size)
+  drawn = drawn_framed(scene, framing)
+  model.rooms(scene.viewport, scene.panels).any(
+    room => model.can_make_way(room, drawn, width, height, scene.options.padding, scene.hair())
+  )
+}
+
+fn expect_insets_where_there_is_space(scene: Scene, framing: Framing) {
+  no_insets = Options { ..scene.options, insets: InsetOptions { limit: 0 } }
+  bare = frame(scene.targets, scene.viewport, scene.panels, scene.zoom, no_insets)
+  expect placed(scene, framing, :framed) == placed(scene, bare, :framed)
+  expect framing.view?.scale == bare.view?.scale
+  if framing.insets.is_empty() { expect framing == bare }
+  if framing.view is none or scene.options.insets.limit == 0 { return }
+
+  for size in inset_sizes(scene) {
+    if framing.insets.first() is some(first) and has_size(first, size) {
+      expect framing.insets.all(inset => has_size(inset, size))
+      if has_spot(scene, bare, size) { expect framing.view == bare.view }
+      if framing.insets.size < scene.options.insets.limit and is_wanted(scene, framing, size) {
+        expect not has_spot(scene, framing, size)
+      }
+
+      return
+    }
+
+    // This size was passed over.
+    if is_wanted(scene, bare, size) {
+      expect not has_spot(scene, bare, size) and not can_make_way(scene, bare, size)
+    }
+  }
+
+  expect framing.insets.is_empty()
+}
+
 fn expect_every_rule(scene: Scene) {
   framing = frame(scene.targets, scene.viewport, scene.panels, scene.zoom, scene.options)
   expect_nothing_hidden(scene, framing)
@@ -177,6 +268,8 @@ fn expect_every_rule(scene: Scene) {
   expect_closest_view(scene, framing)
   expect_closest_insets(scene, framing)
   expect_no_needless_loss(scene, framing)
+  expect_full_insets(scene, framing)
+  expect_insets_where_there_is_space(scene, framing)
 }
 
 test "the rules hold in random scenes" (seed: u32) {
@@ -207,6 +300,39 @@ test "the rules hold among dozens of targets" (seed: u32) {
   var scene = random_scene(edit rng)
   scene.targets = List.filled_by(rng.between(30, 90), _ => random_target(edit rng))
   expect_every_rule(scene)
+}
+
+// Returns a scene with an important region, and several small clusters too far away to join it.
+fn scene_with_outliers(edit rng: Rng) -> Scene {
+  var scene = random_scene(edit rng)
+  region = Rect(0, 0, tens(edit rng, 0, 20), tens(edit rng, 0, 20))
+  scene.targets = [Target { bounds: region, importance: 3 }]
+  for _ in 0..rng.between(1, 6) {
+    x = tens(edit rng, -9, 9) * 100
+    y = tens(edit rng, -9, 9) * 100
+    for _ in 0..rng.between(1, 6) {
+      marker = Marker.pin(tens(edit rng, 0, 4), tens(edit rng, 0, 2))
+      scene.targets.push(
+        Target.at(x + F64(rng.below(20)), y + F64(rng.below(20)), marker, rng.below(3))
+      )
+    }
+  }
+
+  scene.zoom = ZoomLimits { min: 1, max: [1.0, 3.0, 1000.0][rng.below(3)] }
+  scene.options.insets.limit = rng.between(1, 7)
+  if rng.chance(0.5) {
+    scene.options.insets = InsetOptions { ..scene.options.insets, width: none, height: none }
+  }
+
+  scene
+}
+
+test "the rules hold when many insets are wanted" (seed: u32) {
+  var rng = random.new(seed)
+  for _ in 0..10 {
+    scene = scene_with_outliers(edit rng)
+    expect_every_rule(if rng.chance(0.2) { moved_far_away(edit rng, scene) } else { scene })
+  }
 }
 
 // Returns a number that may be tiny or huge enough to underflow or overflow.
