@@ -22,4 +22,4 @@
 - A target may touch a panel or the viewport's edge. A panel with no area hides nothing.
 - A target that doesn't share the framed targets' clear rectangle isn't reported as framed, even if it happens to be visible in another.
 - A target is distant when it can't be framed within the zoom limits. An inset keeps to the same limits, and chooses among the targets that are left as the main view does.
-- An inset lies along an edge of a clear rectangle, as near to its targets' direction as there's space. It may cover a target that isn't framed.
+- An inset lies along an edge of a clear rectangle, as near to its targets' direction as there's space. It may cover a target that isn't framed. If rounding keeps out the targets that it was placed for, it stays there and takes the next ones.

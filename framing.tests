@@ -106,6 +106,26 @@ test "a target that's too large for an inset leaves it to one that fits" {
     == [:framed, :dropped, :inset(0)]
 }
 
+// An inset's edges round when it slides to a fractional position, which can make it narrower.
+fn beside_a_tight_label(x: F64, padding: F64) -> List<Placement> {
+  options = Options { insets: InsetOptions { width: 100, height: 80, padding } }
+  label = Marker.centered(100 - 2 * padding, 10)
+  targets = [point(0, 0, 2), Target.at(x, 5000, label, 1), point(x, -5000)]
+  frame(targets, screen, [], limits, options).placements
+}
+
+test "a label that just fits inside an inset's padding gets it, wherever the inset lies" {
+  for step in -300..300 {
+    expect beside_a_tight_label(F64(step) / 30, 8) == [:framed, :inset(0), :dropped]
+  }
+}
+
+test "a label that rounding keeps out of an inset leaves it to the next target" {
+  for step in -300..300 {
+    expect beside_a_tight_label(F64(step) / 30, 0).has(:inset(0))
+  }
+}
+
 test "there's no view if nothing can be framed" {
   expect frame([], screen, [], limits) == Framing { view: none, insets: [], placements: [] }
 

@@ -159,7 +159,13 @@ fn next_inset(
   spot = try spots.find(stage.rooms, obstacles, format.outer_width(), format.outer_height(), wish)
   box = spot.shrunk(format.padding)
   prove spot.contains(box)
-  shots.compose(Stage(box, [], stage.zoom, format.padding), targets, trial.members)
+
+  // Rounding can leave the box a little smaller than the trial's. That comes out of the padding,
+  // and if it still doesn't hold the trial's targets, the box chooses again.
+  shortfall = max(0, max(format.width - box.width(), format.height - box.height()))
+  inset_stage = Stage(box, [], stage.zoom, max(0, format.padding - shortfall))
+  shots.of_all(inset_stage, targets, trial.members)
+    else shots.compose(inset_stage, targets, waiting)
 }
 
 // An inset goes on the side where its targets lie, so those are chosen before it has a place.

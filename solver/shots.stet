@@ -17,7 +17,8 @@ pub fn compose(stage: Stage, targets: [Target], candidates: [Int]) -> Shot? {
   of_all(stage, targets, candidates) else of_most_important(stage, targets, candidates)
 }
 
-fn of_all(stage: Stage, targets: [Target], candidates: [Int]) -> Shot? {
+// Shows all the candidates, or returns none if they don't fit together.
+pub fn of_all(stage: Stage, targets: [Target], candidates: [Int]) -> Shot? {
   proved require every target in targets { target.is_valid() }
   claim if result is some(shot) { shot.is_sound(stage, targets) }
 
