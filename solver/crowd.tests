@@ -15,3 +15,13 @@ test "the earlier point wins a tie" {
   expect heart_of_row([900, 1]) == 900.0
   expect heart_of_row([1, 900]) == 1.0
 }
+
+test "crowds are told apart down a column too" {
+  ys: [F64] = [900, 901, -1, 1, 11, -900, -901, -2000]
+  expect heart(ys.map(y => Point { x: 7, y }), 30, 30) == Point { x: 7, y: 1 }
+}
+
+test "a crowd counts as one across the corners of its cells" {
+  spread = [Point { x: 5, y: 5 }, Point { x: each(-5.0, 15.0), y: each(-5.0, 15.0) }]
+  expect heart([Point { x: 900, y: 900 }] + spread, 30, 30) is some(found) and found.x < 900
+}
