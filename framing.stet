@@ -7,7 +7,7 @@ import ./solver/geometry { is_at_least }
 import ./solver/insets
 import ./solver/rooms { is_clear }
 import ./solver/scene
-import ./solver/shots
+import ./solver/shots { are_indexes }
 import ./solver/stage { Stage }
 
 pub type Point = geometry.Point
@@ -63,6 +63,7 @@ pub fn frame(
   options: Options = Options {},
 ) -> Framing fails InvalidInput {
   claim terminates
+  claim never panics
   claim fails
     == not ((every target in targets { target.is_valid() })
       and (every panel in panels { panel.is_valid() })
@@ -122,6 +123,8 @@ pub fn frame(
 }
 
 fn placements_in(layout: insets.Layout, count: Size) -> List<Placement> {
+  proved require are_indexes(layout.main.members, count)
+  proved require every inset in layout.insets { are_indexes(inset.members, count) }
   claim result.size == count
   claim every index, placement in result {
     (placement is :framed) == layout.main.members.has(index)

@@ -8,9 +8,15 @@ const last_cell = Int.max_value() - 1
 // Returns the median of the most crowded window of this size, or none if there are no points. A
 // median of all the points could fall between two crowds. The earlier point's crowd wins a tie.
 pub fn heart(points: [Point], width: F64, height: F64) -> Point? {
+  claim never panics
+  claim (result is none) == points.is_empty()
+
   // A window is three cells by three.
   var cells = Map<(Int, Int), List<Point>>()
-  for point in points {
+  for done, point in points {
+    invariant cells.is_empty() == (done == 0)
+    invariant every key, members in cells { is_cell(key) and not members.is_empty() }
+
     cells.get_or_insert((cell(point.x, width / 3), cell(point.y, height / 3)), []).push(point)
   }
 
@@ -32,3 +38,7 @@ fn window(middle: (Int, Int)) -> List<(Int, Int)> {
 }
 
 fn median(numbers: [F64]) -> F64 { numbers.sorted()[numbers.size / 2] }
+
+spec fn is_cell(key: (Int, Int)) -> Bool {
+  -last_cell <= key.0 <= last_cell and -last_cell <= key.1 <= last_cell
+}

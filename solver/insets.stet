@@ -3,7 +3,7 @@
 import ./geometry { Point, Rect, is_at_least }
 import ./rooms { is_in_any }
 import ./scene { Target, View }
-import ./shots { Shot }
+import ./shots { Shot, are_indexes }
 import ./spots
 import ./stage { Stage, ZoomLimits }
 
@@ -73,6 +73,7 @@ fn arrange_in_format(
 ) -> Layout? {
   proved require main.is_sound(stage, targets) and is_at_least(format.padding, 0)
   proved require every target in targets { target.is_valid() }
+  proved require are_indexes(waiting, targets.size)
   claim if result is some(layout) {
     layout.is_sound(stage, targets) and layout.keeps(main) and layout.insets.size <= limit
   }
@@ -118,6 +119,7 @@ fn fill(
 ) -> Layout {
   proved require main.is_sound(stage, targets) and is_at_least(format.padding, 0)
   proved require every target in targets { target.is_valid() }
+  proved require are_indexes(waiting, targets.size)
   claim result.is_sound(stage, targets) and identical(result.main, main)
   claim result.insets.size <= limit
 
@@ -128,6 +130,7 @@ fn fill(
     decreases limit - insets.size
     invariant insets.size <= limit and are_apart(insets)
     invariant every inset in insets { is_sound_inset(inset, main, stage, targets) }
+    invariant are_indexes(waiting, targets.size)
     invariant obstacles.size == framed + insets.size
     invariant every i, inset in insets { identical(obstacles[framed + i], inset.view.screen) }
 
@@ -149,6 +152,7 @@ fn next_inset(
   format: Format,
 ) -> Shot? {
   proved require is_at_least(format.padding, 0) and every target in targets { target.is_valid() }
+  proved require are_indexes(waiting, targets.size)
   claim if result is some(inset) {
     spots.is_free(inset.view.screen, stage.rooms, obstacles)
       and shows_members(inset, stage.zoom, targets)
@@ -171,6 +175,7 @@ fn next_inset(
 // An inset goes on the side where its targets lie, so those are chosen before it has a place.
 fn trial_shot(stage: Stage, targets: [Target], waiting: [Int], format: Format) -> Shot? {
   proved require every target in targets { target.is_valid() }
+  proved require are_indexes(waiting, targets.size)
 
   nowhere = Stage(Rect(0, 0, format.width, format.height), [], stage.zoom, format.padding)
   shots.compose(nowhere, targets, waiting)

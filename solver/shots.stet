@@ -12,6 +12,8 @@ pub data Shot { view: View, members: List<Int>, group: Outline }
 // Returns none if not even one does.
 pub fn compose(stage: Stage, targets: [Target], candidates: [Int]) -> Shot? {
   proved require every target in targets { target.is_valid() }
+  proved require are_indexes(candidates, targets.size)
+  claim never panics
   claim if result is some(shot) { shot.is_sound(stage, targets) }
 
   of_all(stage, targets, candidates) else of_most_important(stage, targets, candidates)
@@ -20,6 +22,8 @@ pub fn compose(stage: Stage, targets: [Target], candidates: [Int]) -> Shot? {
 // Shows all the candidates, or returns none if they don't fit together.
 pub fn of_all(stage: Stage, targets: [Target], candidates: [Int]) -> Shot? {
   proved require every target in targets { target.is_valid() }
+  proved require are_indexes(candidates, targets.size)
+  claim never panics
   claim if result is some(shot) { shot.is_sound(stage, targets) }
 
   var group = Outline(targets[try candidates.first()])
@@ -34,6 +38,8 @@ pub fn of_all(stage: Stage, targets: [Target], candidates: [Int]) -> Shot? {
 
 fn of_most_important(stage: Stage, targets: [Target], candidates: [Int]) -> Shot? {
   proved require every target in targets { target.is_valid() }
+  proved require are_indexes(candidates, targets.size)
+  claim never panics
   claim if result is some(shot) { shot.is_sound(stage, targets) }
 
   possible = candidates.filter(index => stage.can_show(Outline(targets[index])))
@@ -43,6 +49,7 @@ fn of_most_important(stage: Stage, targets: [Target], candidates: [Int]) -> Shot
   var group = Outline(targets[first]), members: List<Int> = [first]
   for index in queue[1..] {
     invariant not members.is_empty() and encloses_all(group, targets, members)
+    invariant stage.can_show(group)
 
     grown = group.including(targets[index])
     if not stage.can_show(grown) { continue }
@@ -57,6 +64,11 @@ fn of_most_important(stage: Stage, targets: [Target], candidates: [Int]) -> Shot
 // The most important come first. Equals go by their distance from the thickest crowd of the most
 // important, so that a stray can't win the view just by being first in the list.
 fn in_order_of_preference(stage: Stage, targets: [Target], candidates: [Int]) -> List<Int> {
+  proved require are_indexes(candidates, targets.size)
+  proved require candidates.is_empty() or not stage.rooms.is_empty()
+  claim never panics
+  claim is_permutation(result, candidates)
+
   highest = candidates.map(index => targets[index].importance).max() else return []
   leaders = candidates
     .filter(index => targets[index].importance == highest)
@@ -76,6 +88,10 @@ pub spec fn Shot.is_sound(self, stage: Stage, targets: [Target]) -> Bool {
   not @members.is_empty()
     and encloses_all(@group, targets, @members)
     and stage.presents(@view, @group)
+}
+
+pub spec fn are_indexes(indexes: [Int], count: Int) -> Bool {
+  every index in indexes { 0 <= index < count }
 }
 
 pub spec fn encloses_all(group: Outline, targets: [Target], indexes: [Int]) -> Bool {
