@@ -76,18 +76,47 @@ pub fn Profile.extent(self) -> (F64, F64) {
   (low, high)
 }
 
-// Returns the start and the end whose markers stick out furthest at this scale.
+// Returns the start and the end whose markers stick out furthest at this scale. Each edge is
+// measured from the same origin, since comparing them in pairs would let the roundings add up.
 pub fn Profile.outermost(self, scale: F64) -> (Edge, Edge) {
-  var first = @starts[0], last = @ends[0]
-  for start in @starts {
-    if (first.position - start.position) * scale > first.reach - start.reach { first = start }
+  claim is_among(result.0, @starts) and is_among(result.1, @ends)
+  claim every start in @starts { not (@start_at(start, scale) < @start_at(result.0, scale)) }
+  claim every end in @ends { not (@end_at(end, scale) > @end_at(result.1, scale)) }
+
+  var first = @starts[0], lowest = @start_at(first, scale)
+  for done, start in @starts {
+    invariant is_among(first, @starts) and identical(lowest, @start_at(first, scale))
+    invariant every earlier in @starts[..done] { not (@start_at(earlier, scale) < lowest) }
+
+    pixel = @start_at(start, scale)
+    if pixel < lowest {
+      first = start
+      lowest = pixel
+    }
   }
 
-  for end in @ends {
-    if (end.position - last.position) * scale > last.reach - end.reach { last = end }
+  var last = @ends[0], highest = @end_at(last, scale)
+  for done, end in @ends {
+    invariant is_among(last, @ends) and identical(highest, @end_at(last, scale))
+    invariant every earlier in @ends[..done] { not (@end_at(earlier, scale) > highest) }
+
+    pixel = @end_at(end, scale)
+    if pixel > highest {
+      last = end
+      highest = pixel
+    }
   }
 
   (first, last)
+}
+
+// These say where the tip of an edge's marker is drawn, in pixels from the profile's first start.
+pub fn Profile.start_at(self, start: Edge, scale: F64) -> F64 {
+  (start.position - @starts[0].position) * scale - start.reach
+}
+
+pub fn Profile.end_at(self, end: Edge, scale: F64) -> F64 {
+  (end.position - @starts[0].position) * scale + end.reach
 }
 
 // Whether each side of the outline has an edge that's at least as far out as the target's.
@@ -104,4 +133,8 @@ pub spec fn Profile.encloses_start(self, inner: Edge) -> Bool {
 
 pub spec fn Profile.encloses_end(self, inner: Edge) -> Bool {
   any edge in @ends { ends_outside(edge, inner) }
+}
+
+pub spec fn is_among(edge: Edge, edges: [Edge]) -> Bool {
+  any other in edges { identical(other, edge) }
 }
