@@ -70,9 +70,21 @@ pub fn bottom_edge(t: Target) -> Edge { Edge { position: t.bounds.bottom, reach:
 
 // Returns the lowest and the highest position in the world, which ignores the markers.
 pub fn Profile.extent(self) -> (F64, F64) {
+  claim is_lowest(result.0, @starts, @starts.size) and is_highest(result.1, @ends, @ends.size)
+
   var low = @starts[0].position, high = @ends[0].position
-  for start in @starts { low = min(low, start.position) }
-  for end in @ends { high = max(high, end.position) }
+  for done, start in @starts {
+    invariant is_lowest(low, @starts, done)
+
+    low = min(low, start.position)
+  }
+
+  for done, end in @ends {
+    invariant is_highest(high, @ends, done)
+
+    high = max(high, end.position)
+  }
+
   (low, high)
 }
 
@@ -137,4 +149,27 @@ pub spec fn Profile.encloses_end(self, inner: Edge) -> Bool {
 
 pub spec fn is_among(edge: Edge, edges: [Edge]) -> Bool {
   any other in edges { identical(other, edge) }
+}
+
+// Whether the profile reaches both ways from each of its edges, as it does for valid targets.
+pub spec fn Profile.is_ordered(self) -> Bool {
+  (every start in @starts {
+    any end in @ends { start.position <= end.position }
+  })
+    and (every end in @ends {
+      any start in @starts { start.position <= end.position }
+    })
+}
+
+// These say whether a position is an edge's, and is beyond those of the first so many edges.
+pub spec fn is_lowest(low: F64, edges: [Edge], count: Int) -> Bool {
+  (any edge in edges { edge.position.is_nan() })
+    or ((any edge in edges { edge.position == low })
+      and every i, edge in edges { i >= count or low <= edge.position })
+}
+
+pub spec fn is_highest(high: F64, edges: [Edge], count: Int) -> Bool {
+  (any edge in edges { edge.position.is_nan() })
+    or ((any edge in edges { edge.position == high })
+      and every i, edge in edges { i >= count or high >= edge.position })
 }

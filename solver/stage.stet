@@ -5,8 +5,10 @@
 // labels that point at each other pull in as their targets move apart. So a group may fit at one
 // scale and not at a smaller one, and a bisection could miss it.
 
+part rounding, arithmetic
+
 import ./geometry { Point, Rect, halfway, is_at_least }
-import ./outline { Edge, Outline, Profile, ends_outside, starts_outside }
+import ./outline { Edge, Outline, Profile, ends_outside, is_among, starts_outside }
 import ./rooms { is_clear, is_in_any }
 import ./scene { Target, View, project }
 
@@ -97,6 +99,8 @@ pub fn Stage.view_in(self, room: Rect, group: Outline, zoom: ZoomLimits) -> View
 // A room as it's seen along one axis. The middle is that of the whole stage.
 data Axis { low: F64, high: F64, middle: F64, padding: F64 }
 
+fn Axis.magnitude(self) -> F64 { max(max(@low.abs(), @high.abs()), @middle.abs()) }
+
 // The pixels that a group may fill along one axis. Each distance in the world is taken to be longer
 // by world_error, since a center can only be as precise as the positions around it.
 data Gap { pixels: F64, world_error: F64 }
@@ -105,9 +109,9 @@ fn Axis.gap(self, profile: Profile, is_exact: Bool) -> Gap {
   pixels = @high - @low - 2 * @padding
   if is_exact { return Gap { pixels, world_error: 0 } }
 
-  // Each allowance is at least twice what the roundings in center_for and project can add up to.
+  // These cover all that the roundings can add up to, as allowances_are_enough proves.
   (low, high) = profile.extent()
-  screen_error = 32 * F64.epsilon() * max(max(@low.abs(), @high.abs()), @middle.abs())
+  screen_error = 256 * F64.epsilon() * @magnitude()
   world_error = 4 * F64.epsilon() * max(low.abs(), high.abs())
   Gap { pixels: pixels - screen_error, world_error }
 }
@@ -200,38 +204,4 @@ pub spec fn Stage.presents(self, view: View, group: Outline) -> Bool {
 
 pub spec fn is_as_close(view: View?, rival: View?) -> Bool {
   if rival is some(other) { view is some(own) and own.scale >= other.scale } else { true }
-}
-
-// Rounding never swaps the order of two numbers, so these hold of floats exactly.
-
-proof fn project_keeps_order(a: F64, b: F64, center: F64, scale: F64, middle: F64) {
-  require a <= b, center.is_finite(), scale > 0, scale.is_finite(), middle.is_finite()
-  claim project(a, center, scale, middle) <= project(b, center, scale, middle)
-
-  prove a - center <= b - center
-  prove (a - center) * scale <= (b - center) * scale
-}
-
-proof fn start_is_drawn_inside(outer: Edge, inner: Edge, center: F64, scale: F64, middle: F64) {
-  require starts_outside(outer, inner), is_at_least(inner.reach, 0)
-  require center.is_finite(), scale > 0, scale.is_finite(), middle.is_finite()
-
-  spec a = project(outer.position, center, scale, middle)
-  spec b = project(inner.position, center, scale, middle)
-  claim (a - outer.reach).is_nan() or a - outer.reach <= b - inner.reach
-
-  project_keeps_order(outer.position, inner.position, center, scale, middle)
-  prove a - inner.reach <= b - inner.reach
-}
-
-proof fn end_is_drawn_inside(outer: Edge, inner: Edge, center: F64, scale: F64, middle: F64) {
-  require ends_outside(outer, inner), is_at_least(inner.reach, 0)
-  require center.is_finite(), scale > 0, scale.is_finite(), middle.is_finite()
-
-  spec a = project(outer.position, center, scale, middle)
-  spec b = project(inner.position, center, scale, middle)
-  claim (a + outer.reach).is_nan() or b + inner.reach <= a + outer.reach
-
-  project_keeps_order(inner.position, outer.position, center, scale, middle)
-  prove b + inner.reach <= a + inner.reach
 }
