@@ -76,20 +76,25 @@ spec fn Gap.settles_at(self, profile: Profile, scale: F64) -> Bool {
   scale <= @scale_limit(profile) and @spans(first, last, scale)
 }
 
+// This is the final check that a view has to pass.
+spec fn Axis.keeps_inside(self, profile: Profile, center: F64, scale: F64) -> Bool {
+  center.is_finite()
+    and @middle.is_finite()
+    and (every start in profile.starts {
+      @low <= project(start.position, center, scale, @middle) - start.reach
+    })
+    and (every end in profile.ends {
+      project(end.position, center, scale, @middle) + end.reach <= @high
+    })
+}
+
 // Once an axis has made its allowances for rounding, the view that it gives is never refused.
-pub proof fn allowances_are_enough(axis: Axis, profile: Profile, scale: F64) {
+proof fn allowances_are_enough(axis: Axis, profile: Profile, scale: F64) {
   require axis.is_workable(profile), 1e-12 <= scale <= 1e20
   require axis.gap(profile, false).settles_at(profile, scale)
 
   spec center = axis.center_for(profile, scale)
-  claim center.is_finite()
-  claim every start in profile.starts {
-    axis.low <= project(start.position, center, scale, axis.middle) - start.reach
-  }
-
-  claim every end in profile.ends {
-    project(end.position, center, scale, axis.middle) + end.reach <= axis.high
-  }
+  claim axis.keeps_inside(profile, center, scale)
 
   spec size = axis.magnitude()
   spec gap = axis.gap(profile, false)

@@ -5,10 +5,11 @@
 // labels that point at each other pull in as their targets move apart. So a group may fit at one
 // scale and not at a smaller one, and a bisection could miss it.
 
-part rounding, arithmetic
+part closest, rounding, arithmetic
 
 import ./geometry { Point, Rect, halfway, is_at_least }
 import ./outline { Edge, Outline, Profile, ends_outside, is_among, starts_outside }
+import ./rivals { Rival, Sight, is_length, is_ordinary_edge, is_pixel, is_position }
 import ./rooms { is_clear, is_in_any }
 import ./scene { Target, View, project }
 
@@ -29,11 +30,12 @@ pub type Stage {
   pub readonly padding: F64,
 }
   claim @zoom.is_valid()
-  claim every room in @rooms { room.has_area() }
+  claim every room in @rooms { room.has_area() and @screen.contains(room) }
 
 pub fn Stage.new(screen: Rect, panels: [Rect], zoom: ZoomLimits, padding: F64) -> Stage {
   proved require zoom.is_valid()
   claim identical(result.screen, screen) and identical(result.zoom, zoom)
+  claim identical(result.padding, padding)
   claim every room in result.rooms { is_clear(room, screen, panels) }
   claim every box: Rect {
     if box.has_area() and is_clear(box, screen, panels) { is_in_any(box, result.rooms) }
@@ -47,6 +49,9 @@ pub fn Stage.new(screen: Rect, panels: [Rect], zoom: ZoomLimits, padding: F64) -
 pub fn Stage.closest_view(self, group: Outline) -> View? {
   claim if result is some(view) { @presents(view, group) }
   claim every room in @rooms { is_as_close(result, @view_in(room, group, @zoom)) }
+  claim every rival: Rival {
+    if @admits(rival) and rival.holds(group) { is_as_close(result, rival.view) }
+  }
 
   var closest: View? = none
   for room in @rooms {
@@ -59,6 +64,10 @@ pub fn Stage.closest_view(self, group: Outline) -> View? {
 }
 
 pub fn Stage.can_show(self, group: Outline) -> Bool {
+  claim every rival: Rival {
+    if @admits(rival) and rival.holds(group) { result }
+  }
+
   @rooms.any(room => @view_in(room, group, @zoom) is not none)
 }
 
@@ -73,15 +82,42 @@ pub fn Stage.view_in(self, room: Rect, group: Outline, zoom: ZoomLimits) -> View
     }
   }
 
+  claim every rival: Rival {
+    if @admits_in(room, zoom, rival) and rival.holds(group) { is_as_close(result, rival.view) }
+  }
+
   middle = @screen.middle()
   x = Axis { low: room.left, high: room.right, middle: middle.x, padding: @padding }
   y = Axis { low: room.top, high: room.bottom, middle: middle.y, padding: @padding }
 
+  prove every rival: Rival {
+    if @admits_in(room, zoom, rival) { x.admits(rival.across()) and y.admits(rival.down()) }
+  } by {
+    sights_are_admitted(rival, room, x, y)
+  }
+
   // Rounding can push an exact fit over the room's edge. An axis only gives up room for that if it
   // has to, since a marker may need all of it.
-  for (x_is_exact, y_is_exact) in [(true, true), (false, true), (true, false), (false, false)] {
+  for tried, (x_is_exact, y_is_exact) in [
+    (true, true),
+    (false, true),
+    (true, false),
+    (false, false),
+  ] {
+    invariant tried < 4
+      or every rival: Rival { not (@admits_in(room, zoom, rival) and rival.holds(group)) }
+
     x_gap = x.gap(group.x, x_is_exact)
     y_gap = y.gap(group.y, y_is_exact)
+    prove every rival: Rival {
+      if @admits_in(room, zoom, rival) and rival.holds(group) {
+        are_allowed(group, x_gap, y_gap, zoom, rival.view.scale)
+      }
+    } by {
+      rival_is_allowed(x, group.x, rival.across(), x_is_exact)
+      rival_is_allowed(y, group.y, rival.down(), y_is_exact)
+    }
+
     scale = largest_scale(group, x_gap, y_gap, zoom) else {
       if x_is_exact and y_is_exact { return none }
       continue
@@ -90,6 +126,18 @@ pub fn Stage.view_in(self, room: Rect, group: Outline, zoom: ZoomLimits) -> View
     center = Point { x: x.center_for(group.x, scale), y: y.center_for(group.y, scale) }
     if x.shows(group.x, center.x, scale) and y.shows(group.y, center.y, scale) {
       return View { screen: @screen, center, scale }
+    }
+
+    // The last try is never refused if a rival shows that the group fits.
+    prove every rival: Rival {
+      if @admits_in(room, zoom, rival) and rival.holds(group) { x_is_exact or y_is_exact }
+    } by {
+      if not x_is_exact and not y_is_exact {
+        rival_is_workable(x, group.x, rival.across())
+        rival_is_workable(y, group.y, rival.down())
+        allowances_are_enough(x, group.x, scale)
+        allowances_are_enough(y, group.y, scale)
+      }
     }
   }
 
@@ -119,11 +167,24 @@ fn Axis.gap(self, profile: Profile, is_exact: Bool) -> Gap {
 // Starts above the answer, and keeps dropping to the scale at which the widest pair of edges just
 // fits. That's Newton's method on a convex function, so it never drops past the answer.
 fn largest_scale(group: Outline, x_gap: Gap, y_gap: Gap, zoom: ZoomLimits) -> F64? {
-  claim if result is some(scale) { zoom.allows(scale) }
+  claim if result is some(scale) {
+    zoom.allows(scale) and x_gap.settles_at(group.x, scale) and y_gap.settles_at(group.y, scale)
+  }
+
+  claim every other: F64 {
+    if are_allowed(group, x_gap, y_gap, zoom, other) { result is some(scale) and scale >= other }
+  }
 
   var scale = min(zoom.max, min(x_gap.scale_limit(group.x), y_gap.scale_limit(group.y)))
   while scale >= zoom.min and scale > 0 {
-    invariant scale.is_nan() or scale <= zoom.max
+    invariant scale.is_nan()
+      or (scale <= zoom.max
+        and scale <= x_gap.scale_limit(group.x)
+        and scale <= y_gap.scale_limit(group.y))
+    invariant every other: F64 {
+      if are_allowed(group, x_gap, y_gap, zoom, other) { scale >= other }
+    }
+
     decreases if scale > 0 { scale.ordered_bits() } else { 0 }
 
     next = min(try x_gap.next_scale(group.x, scale), try y_gap.next_scale(group.y, scale))
@@ -144,6 +205,20 @@ fn Gap.scale_limit(self, profile: Profile) -> F64 {
 
 // Returns the largest scale, up to this one, that suits the pair of edges that's now widest.
 fn Gap.next_scale(self, profile: Profile, scale: F64) -> F64? {
+  claim if result is some(next) and next >= scale {
+    @spans(profile.outermost(scale).0, profile.outermost(scale).1, scale)
+  }
+
+  claim every other: F64 {
+    if 0 < other <= scale and scale.is_finite() and @allows(profile, other) {
+      result is some(next) and next >= other
+    }
+  } by {
+    spec outermost = profile.outermost(scale)
+    prove @spans(outermost.0, outermost.1, other)
+    zooming_in_pulls_in(outermost.1.position - outermost.0.position + @world_error, other, scale)
+  }
+
   (first, last) = profile.outermost(scale)
   distance = last.position - first.position + @world_error
   spare = @pixels - first.reach - last.reach
@@ -163,6 +238,8 @@ fn Axis.center_for(self, profile: Profile, scale: F64) -> F64 {
 // Whether the group is in the room as it will really be drawn. Rounding may use up some padding.
 fn Axis.shows(self, profile: Profile, center: F64, scale: F64) -> Bool {
   proved require scale > 0 and scale.is_finite()
+
+  claim result == @keeps_inside(profile, center, scale)
 
   // This also covers the edges that the outline has forgotten.
   claim every edge: Edge {
@@ -200,6 +277,15 @@ pub spec fn Stage.presents(self, view: View, group: Outline) -> Bool {
   identical(view.screen, @screen) and @zoom.allows(view.scale) and every target: Target {
     if target.is_valid() and group.encloses(target) { is_in_any(view.footprint(target), @rooms) }
   }
+}
+
+// Whether a rival keeps to this stage's screen, limits and padding, and its box is in a room.
+pub spec fn Stage.admits(self, rival: Rival) -> Bool {
+  any room in @rooms { @admits_in(room, @zoom, rival) }
+}
+
+pub spec fn Stage.admits_in(self, room: Rect, zoom: ZoomLimits, rival: Rival) -> Bool {
+  rival.is_fair(@screen, zoom, @padding) and @screen.contains(room) and room.contains(rival.box)
 }
 
 pub spec fn is_as_close(view: View?, rival: View?) -> Bool {

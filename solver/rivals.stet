@@ -1,0 +1,94 @@
+// The terms in which the claims say that no other view would have done better. None of this runs,
+// and it owes nothing to how the solver works: a rival is any view at all that shows the targets.
+
+import ./geometry { Rect }
+import ./outline { Edge, Outline, Profile }
+import ./scene { Target, View, project }
+import ./stage { ZoomLimits }
+
+// The pixels that a rival has to have to spare on each side, beyond the padding. Whether a tighter
+// fit counts is up to rounding.
+const leeway = 0.01
+
+// A view, and the rectangle of its screen that it shows targets in.
+pub data Rival { view: View, box: Rect, padding: F64 }
+
+// Whether a rival works under the same conditions as the solver.
+pub spec fn Rival.is_fair(self, screen: Rect, zoom: ZoomLimits, padding: F64) -> Bool {
+  identical(@view.screen, screen)
+    and identical(@padding, padding)
+    and zoom.allows(@view.scale)
+    and zoom.max <= 1e20
+    and @is_ordinary()
+}
+
+// Whether a rival's numbers are of a size that floats can work with, to well within the leeway.
+pub spec fn Rival.is_ordinary(self) -> Bool {
+  screen = @view.screen
+  is_pixel(screen.left)
+    and is_pixel(screen.top)
+    and is_pixel(screen.right)
+    and is_pixel(screen.bottom)
+    and screen.contains(@box)
+    and @box.has_area()
+    and is_length(@padding)
+    and 1e-12 <= @view.scale <= 1e20
+    and is_position(@view.center.x, @view.scale)
+    and is_position(@view.center.y, @view.scale)
+}
+
+pub spec fn Rival.shows(self, target: Target) -> Bool {
+  Target { bounds, marker, .. } = target
+  @box.shrunk(@padding + leeway).contains(@view.footprint(target))
+    and is_ordinary_edge(bounds.left, marker.left, @view.scale)
+    and is_ordinary_edge(bounds.top, marker.top, @view.scale)
+    and is_ordinary_edge(bounds.right, marker.right, @view.scale)
+    and is_ordinary_edge(bounds.bottom, marker.bottom, @view.scale)
+}
+
+pub spec fn is_pixel(number: F64) -> Bool { number.abs() <= 1e6 }
+pub spec fn is_length(pixels: F64) -> Bool { 0 <= pixels <= 1e6 }
+
+pub spec fn is_position(position: F64, scale: F64) -> Bool {
+  position.abs() <= 1e20 and position.abs() * scale <= 1e12
+}
+
+pub spec fn is_ordinary_edge(position: F64, reach: F64, scale: F64) -> Bool {
+  is_position(position, scale) and is_length(reach)
+}
+
+// Whether a rival shows every edge of an outline. It does if it shows each target in the group.
+pub spec fn Rival.holds(self, group: Outline) -> Bool {
+  @across().holds(group.x) and @down().holds(group.y)
+}
+
+// A rival as it's seen along one axis. It has to keep the targets between low and high.
+pub data Sight { low: F64, high: F64, center: F64, scale: F64, middle: F64 }
+
+pub spec fn Rival.across(self) -> Sight {
+  inner = @box.shrunk(@padding + leeway)
+  middle = @view.screen.middle().x
+  Sight { low: inner.left, high: inner.right, center: @view.center.x, scale: @view.scale, middle }
+}
+
+pub spec fn Rival.down(self) -> Sight {
+  inner = @box.shrunk(@padding + leeway)
+  middle = @view.screen.middle().y
+  Sight { low: inner.top, high: inner.bottom, center: @view.center.y, scale: @view.scale, middle }
+}
+
+pub spec fn Sight.holds(self, profile: Profile) -> Bool {
+  profile.is_ordered()
+    and (every start in profile.starts { @holds_start(start) })
+    and (every end in profile.ends { @holds_end(end) })
+}
+
+pub spec fn Sight.holds_start(self, start: Edge) -> Bool {
+  is_ordinary_edge(start.position, start.reach, @scale)
+    and @low <= project(start.position, @center, @scale, @middle) - start.reach
+}
+
+pub spec fn Sight.holds_end(self, end: Edge) -> Bool {
+  is_ordinary_edge(end.position, end.reach, @scale)
+    and project(end.position, @center, @scale, @middle) + end.reach <= @high
+}
