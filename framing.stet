@@ -5,6 +5,7 @@ pub module
 
 import ./solver/geometry { is_at_least }
 import ./solver/insets
+import ./solver/rivals { Rival }
 import ./solver/rooms { is_clear }
 import ./solver/scene
 import ./solver/shots { are_indexes }
@@ -88,6 +89,19 @@ pub fn frame(
       if result.placements[index] is :framed {
         is_clear(view.footprint(target), viewport, panels)
           and every inset in result.insets { inset.screen.is_apart_from(view.footprint(target)) }
+      }
+    }
+  }
+
+  // No view shows the framed targets at a larger scale, in any one clear rectangle.
+  claim if succeeds and result.view is some(view) {
+    every rival: Rival {
+      if rival.is_fair(viewport, zoom, options.padding)
+          and is_clear(rival.box, viewport, panels)
+          and (every index, target in targets {
+            if result.placements[index] is :framed { rival.shows(target) }
+          }) {
+        rival.view.scale <= view.scale
       }
     }
   }

@@ -4,6 +4,7 @@
 // a longer label. But an edge can be forgotten if another is at least as far out and has at least
 // as long a marker. That leaves at most one edge for each length of marker, on each side.
 
+import ./rivals { Rival, Sight }
 import ./scene { Target }
 
 // An edge's position is in the world, and its marker reaches that many pixels further out.
@@ -18,6 +19,9 @@ pub data Outline { x: Profile, y: Profile }
 
 pub fn Outline.new(target: Target) -> Outline {
   claim if target.is_valid() { result.encloses(target) }
+  claim every rival: Rival {
+    if target.is_valid() and rival.shows(target) { rival.holds(result) }
+  }
 
   Outline {
     x: Profile { starts: [left_edge(target)], ends: [right_edge(target)] },
@@ -30,6 +34,10 @@ pub fn Outline.including(self, target: Target) -> Outline {
   claim if target.is_valid() { result.encloses(target) }
   claim every other: Target {
     if @encloses(other) { result.encloses(other) }
+  }
+
+  claim every rival: Rival {
+    if target.is_valid() and rival.shows(target) and rival.holds(self) { rival.holds(result) }
   }
 
   Outline {
@@ -47,6 +55,15 @@ fn Profile.including(self, start: Edge, end: Edge) -> Profile {
 
   claim every other: Edge {
     if @encloses_end(other) { result.encloses_end(other) }
+  }
+
+  claim every sight: Sight {
+    if sight.holds(self)
+        and sight.holds_start(start)
+        and sight.holds_end(end)
+        and start.position <= end.position {
+      sight.holds(result)
+    }
   }
 
   Profile { starts: merge(@starts, start, starts_outside), ends: merge(@ends, end, ends_outside) }

@@ -2,6 +2,7 @@
 
 import ./crowd
 import ./outline { Outline }
+import ./rivals { Rival }
 import ./scene { Target, View }
 import ./stage { Stage }
 
@@ -14,7 +15,9 @@ pub fn compose(stage: Stage, targets: [Target], candidates: [Int]) -> Shot? {
   proved require every target in targets { target.is_valid() }
   proved require are_indexes(candidates, targets.size)
   claim never panics
-  claim if result is some(shot) { shot.is_sound(stage, targets) }
+  claim if result is some(shot) {
+    shot.is_sound(stage, targets) and shot.is_closest(stage, targets)
+  }
 
   of_all(stage, targets, candidates) else of_most_important(stage, targets, candidates)
 }
@@ -24,11 +27,14 @@ pub fn of_all(stage: Stage, targets: [Target], candidates: [Int]) -> Shot? {
   proved require every target in targets { target.is_valid() }
   proved require are_indexes(candidates, targets.size)
   claim never panics
-  claim if result is some(shot) { shot.is_sound(stage, targets) }
+  claim if result is some(shot) {
+    shot.is_sound(stage, targets) and shot.is_closest(stage, targets)
+  }
 
   var group = Outline(targets[try candidates.first()])
   for done, index in candidates {
     invariant encloses_all(group, targets, candidates[..done])
+    invariant is_made_of(group, targets, candidates[..max(done, 1)])
 
     group = group.including(targets[index])
   }
@@ -40,7 +46,9 @@ fn of_most_important(stage: Stage, targets: [Target], candidates: [Int]) -> Shot
   proved require every target in targets { target.is_valid() }
   proved require are_indexes(candidates, targets.size)
   claim never panics
-  claim if result is some(shot) { shot.is_sound(stage, targets) }
+  claim if result is some(shot) {
+    shot.is_sound(stage, targets) and shot.is_closest(stage, targets)
+  }
 
   possible = candidates.filter(index => stage.can_show(Outline(targets[index])))
   queue = in_order_of_preference(stage, targets, possible)
@@ -49,7 +57,7 @@ fn of_most_important(stage: Stage, targets: [Target], candidates: [Int]) -> Shot
   var group = Outline(targets[first]), members: List<Int> = [first]
   for index in queue[1..] {
     invariant not members.is_empty() and encloses_all(group, targets, members)
-    invariant stage.can_show(group)
+    invariant stage.can_show(group) and is_made_of(group, targets, members)
 
     grown = group.including(targets[index])
     if not stage.can_show(grown) { continue }
@@ -88,6 +96,26 @@ pub spec fn Shot.is_sound(self, stage: Stage, targets: [Target]) -> Bool {
   not @members.is_empty()
     and encloses_all(@group, targets, @members)
     and stage.presents(@view, @group)
+}
+
+// Whether no rival shows the shot's targets at a larger scale.
+pub spec fn Shot.is_closest(self, stage: Stage, targets: [Target]) -> Bool {
+  every rival: Rival {
+    if stage.admits(rival) and shows_all(rival, targets, @members) {
+      rival.view.scale <= @view.scale
+    }
+  }
+}
+
+// Whether an outline asks for no more room than these targets do.
+spec fn is_made_of(group: Outline, targets: [Target], indexes: [Int]) -> Bool {
+  every rival: Rival {
+    if shows_all(rival, targets, indexes) { rival.holds(group) }
+  }
+}
+
+pub spec fn shows_all(rival: Rival, targets: [Target], indexes: [Int]) -> Bool {
+  every index in indexes { 0 <= index < targets.size and rival.shows(targets[index]) }
 }
 
 pub spec fn are_indexes(indexes: [Int], count: Int) -> Bool {
