@@ -106,6 +106,24 @@ pub fn frame(
     }
   }
 
+  // A target is only left out if no view shows it along with the framed ones that are at least as
+  // important. So something is framed whenever anything can be.
+  claim if succeeds {
+    every rival: Rival {
+      if rival.is_fair(viewport, zoom, options.padding) and is_clear(rival.box, viewport, panels) {
+        every index, target in targets {
+          if result.placements[index] is not :framed and rival.shows(target) {
+            any number, other in targets {
+              result.placements[number] is :framed
+                and other.importance >= target.importance
+                and not rival.shows(other)
+            }
+          }
+        }
+      }
+    }
+  }
+
   // A target in an inset is all inside it, with its marker.
   claim if succeeds {
     every index, target in targets {

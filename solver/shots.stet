@@ -19,6 +19,8 @@ pub fn compose(stage: Stage, targets: [Target], candidates: [Int]) -> Shot? {
     shot.is_sound(stage, targets) and shot.is_closest(stage, targets)
   }
 
+  claim every index in candidates { is_accounted_for(index, members_of(result), stage, targets) }
+
   of_all(stage, targets, candidates) else of_most_important(stage, targets, candidates)
 }
 
@@ -30,6 +32,8 @@ pub fn of_all(stage: Stage, targets: [Target], candidates: [Int]) -> Shot? {
   claim if result is some(shot) {
     shot.is_sound(stage, targets) and shot.is_closest(stage, targets)
   }
+
+  claim if result is some(shot) { shot.members == candidates }
 
   var group = Outline(targets[try candidates.first()])
   for done, index in candidates {
@@ -50,17 +54,33 @@ fn of_most_important(stage: Stage, targets: [Target], candidates: [Int]) -> Shot
     shot.is_sound(stage, targets) and shot.is_closest(stage, targets)
   }
 
+  claim every index in candidates { is_accounted_for(index, members_of(result), stage, targets) }
+
   possible = candidates.filter(index => stage.can_show(Outline(targets[index])))
   queue = in_order_of_preference(stage, targets, possible)
 
+  prove every index in candidates { queue.has(index) or is_never_shown(index, stage, targets) }
+
   first = try queue.first()
   var group = Outline(targets[first]), members: List<Int> = [first]
-  for index in queue[1..] {
+  for done, index in queue[1..] {
+    invariant every member in members {
+      targets[member].importance >= targets[queue[done]].importance
+    }
+
+    invariant every earlier in queue[..done + 1] {
+      is_accounted_for(earlier, members, stage, targets)
+    }
+
     invariant not members.is_empty() and encloses_all(group, targets, members)
     invariant stage.can_show(group) and is_made_of(group, targets, members)
 
     grown = group.including(targets[index])
-    if not stage.can_show(grown) { continue }
+    if not stage.can_show(grown) {
+      prove is_accounted_for(index, members, stage, targets)
+      continue
+    }
+
     group = grown
     members.push(index)
   }
@@ -76,6 +96,9 @@ fn in_order_of_preference(stage: Stage, targets: [Target], candidates: [Int]) ->
   proved require candidates.is_empty() or not stage.rooms.is_empty()
   claim never panics
   claim is_permutation(result, candidates)
+  claim every i in 1..result.size {
+    targets[result[i - 1]].importance >= targets[result[i]].importance
+  }
 
   highest = candidates.map(index => targets[index].importance).max() else return []
   leaders = candidates
@@ -105,6 +128,29 @@ pub spec fn Shot.is_closest(self, stage: Stage, targets: [Target]) -> Bool {
       rival.view.scale <= @view.scale
     }
   }
+}
+
+// Whether a target is among the members, or else no rival shows it along with those of them that
+// are at least as important.
+pub spec fn is_accounted_for(index: Int, members: [Int], stage: Stage, targets: [Target]) -> Bool {
+  0 <= index < targets.size
+    and (members.has(index) or every rival: Rival {
+      if stage.admits(rival) and rival.shows(targets[index]) {
+        any member in members {
+          0 <= member < targets.size
+            and targets[member].importance >= targets[index].importance
+            and not rival.shows(targets[member])
+        }
+      }
+    })
+}
+
+spec fn is_never_shown(index: Int, stage: Stage, targets: [Target]) -> Bool {
+  is_accounted_for(index, [], stage, targets)
+}
+
+pub spec fn members_of(shot: Shot?) -> [Int] {
+  if shot is some(found) { found.members } else { [] }
 }
 
 // Whether an outline asks for no more room than these targets do.
