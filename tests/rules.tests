@@ -295,6 +295,29 @@ test "the rules hold far from the origin" (seed: u32) {
   }
 }
 
+// The proofs of rules 3 and 5 stop at a greatest scale of 1e20.
+test "lifting the greatest scale loses nothing" (seed: u32) {
+  var rng = random.new(seed)
+  for _ in 0..20 {
+    scene = moved_far_away(edit rng, random_scene(edit rng))
+    lifted = Scene {
+      ..scene,
+      zoom: ZoomLimits { ..scene.zoom, max: [1e30, F64.max_value()][rng.below(2)] },
+    }
+
+    framing = frame(scene.targets, scene.viewport, scene.panels, lifted.zoom, scene.options)
+    expect_nothing_hidden(lifted, framing)
+    expect_sound_insets(lifted, framing)
+    expect_no_needless_loss(scene, framing)
+
+    view = framing.view else continue
+    clear = model.clear_rectangles(scene.viewport, scene.panels)
+    margin = scene.options.padding + scene.hair()
+    least = model.largest_scale(placed(scene, framing, :framed), clear, scene.zoom, margin)
+    expect view.scale >= (least else 0)
+  }
+}
+
 test "the rules hold among dozens of targets" (seed: u32) {
   var rng = random.new(seed)
   var scene = random_scene(edit rng)
