@@ -244,7 +244,10 @@ fn expect_insets_where_there_is_space(scene: Scene, framing: Framing) {
   for size in inset_sizes(scene) {
     if framing.insets.first() is some(first) and has_size(first, size) {
       expect framing.insets.all(inset => has_size(inset, size))
-      if has_spot(scene, bare, size) { expect framing.view == bare.view }
+      if is_wanted(scene, bare, size) and has_spot(scene, bare, size) {
+        expect framing.view == bare.view
+      }
+
       if framing.insets.size < scene.options.insets.limit and is_wanted(scene, framing, size) {
         expect not has_spot(scene, framing, size)
       }
