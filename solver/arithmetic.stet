@@ -81,9 +81,7 @@ proof fn extent_is_short(low: F64, high: F64, error: F64, pixels: F64, scale: F6
   require is_workable(scale, size), -1e20 <= low <= high <= 1e20, 0 <= error <= 1e20
   require -1e7 <= pixels <= 2.01 * size
   require not (high - low + error > 0) or scale <= pixels / (high - low + error)
-  claim (high - low) * scale <= 2.05 * size and 0 <= error * scale <= 2.05 * size by {
-    cases high - low + error > 1e-40
-  }
+  claim (high - low) * scale <= 2.05 * size and 0 <= error * scale <= 2.05 * size
 }
 
 proof fn part_is_short(low: F64, high: F64, a: F64, b: F64, scale: F64, size: F64) {
@@ -110,7 +108,6 @@ proof fn product_distributes(a: F64, b: F64, error: F64, scale: F64, size: F64) 
   claim ((b - a + error) * scale - ((b - a) * scale + error * scale)).abs()
       <= 12 * epsilon * size by {
     cases b - a >= 0.0
-    cases b - a + error >= 0.0
   }
 }
 

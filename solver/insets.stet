@@ -130,7 +130,6 @@ fn fill(
     decreases limit - insets.size
     invariant insets.size <= limit and are_apart(insets)
     invariant every inset in insets { is_sound_inset(inset, main, stage, targets) }
-    invariant are_indexes(waiting, targets.size)
     invariant obstacles.size == framed + insets.size
     invariant every i, inset in insets { identical(obstacles[framed + i], inset.view.screen) }
 

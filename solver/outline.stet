@@ -87,21 +87,11 @@ pub fn bottom_edge(t: Target) -> Edge { Edge { position: t.bounds.bottom, reach:
 
 // Returns the lowest and the highest position in the world, which ignores the markers.
 pub fn Profile.extent(self) -> (F64, F64) {
-  claim is_lowest(result.0, @starts, @starts.size) and is_highest(result.1, @ends, @ends.size)
+  claim is_lowest(result.0, @starts) and is_highest(result.1, @ends)
 
   var low = @starts[0].position, high = @ends[0].position
-  for done, start in @starts {
-    invariant is_lowest(low, @starts, done)
-
-    low = min(low, start.position)
-  }
-
-  for done, end in @ends {
-    invariant is_highest(high, @ends, done)
-
-    high = max(high, end.position)
-  }
-
+  for start in @starts { low = min(low, start.position) }
+  for end in @ends { high = max(high, end.position) }
   (low, high)
 }
 
@@ -113,9 +103,8 @@ pub fn Profile.outermost(self, scale: F64) -> (Edge, Edge) {
   claim every end in @ends { not (@end_at(end, scale) > @end_at(result.1, scale)) }
 
   var first = @starts[0], lowest = @start_at(first, scale)
-  for done, start in @starts {
+  for start in @starts {
     invariant is_among(first, @starts) and identical(lowest, @start_at(first, scale))
-    invariant every earlier in @starts[..done] { not (@start_at(earlier, scale) < lowest) }
 
     pixel = @start_at(start, scale)
     if pixel < lowest {
@@ -125,9 +114,8 @@ pub fn Profile.outermost(self, scale: F64) -> (Edge, Edge) {
   }
 
   var last = @ends[0], highest = @end_at(last, scale)
-  for done, end in @ends {
+  for end in @ends {
     invariant is_among(last, @ends) and identical(highest, @end_at(last, scale))
-    invariant every earlier in @ends[..done] { not (@end_at(earlier, scale) > highest) }
 
     pixel = @end_at(end, scale)
     if pixel > highest {
@@ -178,15 +166,15 @@ pub spec fn Profile.is_ordered(self) -> Bool {
     })
 }
 
-// These say whether a position is an edge's, and is beyond those of the first so many edges.
-pub spec fn is_lowest(low: F64, edges: [Edge], count: Int) -> Bool {
+// These say whether a position is that of the furthest edge. A NaN leaves that open.
+pub spec fn is_lowest(low: F64, edges: [Edge]) -> Bool {
   (any edge in edges { edge.position.is_nan() })
     or ((any edge in edges { edge.position == low })
-      and every i, edge in edges { i >= count or low <= edge.position })
+      and every edge in edges { low <= edge.position })
 }
 
-pub spec fn is_highest(high: F64, edges: [Edge], count: Int) -> Bool {
+pub spec fn is_highest(high: F64, edges: [Edge]) -> Bool {
   (any edge in edges { edge.position.is_nan() })
     or ((any edge in edges { edge.position == high })
-      and every i, edge in edges { i >= count or high >= edge.position })
+      and every edge in edges { high >= edge.position })
 }

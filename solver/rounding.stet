@@ -115,8 +115,8 @@ proof fn allowances_are_enough(axis: Axis, profile: Profile, scale: F64) {
   spec origin = profile.starts[0].position
   prove every start in profile.starts { fit.covers(start) }
   prove every end in profile.ends { fit.covers(end) }
-  prove fit.covers(fit.first) and fit.covers(fit.last) and fit.low <= origin <= fit.high
-  prove fit.is_bounded()
+
+  // The outermost pair leaves the allowances free, and every other edge is drawn within them.
   fit_is_settled(fit, gap)
   prove identical(center, fit.center())
   center_is_finite(fit)

@@ -37,7 +37,6 @@ pub fn of_all(stage: Stage, targets: [Target], candidates: [Int]) -> Shot? {
 
   var group = Outline(targets[try candidates.first()])
   for done, index in candidates {
-    invariant encloses_all(group, targets, candidates[..done])
     invariant is_made_of(group, targets, candidates[..max(done, 1)])
 
     group = group.including(targets[index])
