@@ -85,6 +85,21 @@ test "the main view pans aside for an inset, at the same scale" {
   expect framing.insets.map(inset => inset.screen) == [Rect(592, 225, 200, 150)]
 }
 
+test "it moves into a smaller clear rectangle, if only that one can hold an inset too" {
+  // The corners leave a cross. Its upright has the larger area, but is too narrow for the inset.
+  corners = [
+    Rect(0, 0, 200, 160),
+    Rect(600, 0, 200, 160),
+    Rect(0, 440, 200, 160),
+    Rect(600, 440, 200, 160),
+  ]
+  targets = [Target { bounds: Rect(0, 0, 300, 270), importance: 1 }, point(5000, 135)]
+  options = Options { insets: InsetOptions { width: 420, height: 100 } }
+  framing = frame(targets, screen, corners, ZoomLimits { min: 1, max: 1 }, options)
+  expect framing.view?.footprint(targets[0]) == Rect(32, 165, 300, 270)
+  expect framing.insets.map(inset => inset.screen) == [Rect(372, 250, 420, 100)]
+}
+
 test "an inset shrinks to fit, unless its size was given" {
   targets = [Target { bounds: Rect(0, 0, 68, 60), importance: 1 }, point(5000, 30)]
   expect frame(targets, screen, [], limits).insets.map(inset => inset.screen)
