@@ -59,19 +59,33 @@ The main view pans to make way for an inset, but never zooms out for one. So if 
 ## What's proved
 These hold for every input, with the rounding of floats included, where `view.footprint` puts each target.
 - A framed target is in the viewport with its whole marker, and no panel or inset covers any of it.
-- A target in an inset is all inside it. Each inset is in the viewport, and overlaps no panel and no other inset.
+- A target in an inset is all inside it. Each inset is in the viewport, and overlaps no panel and no other inset. There are no more than your limit.
 - Every scale is above 0 and within your limits.
 - Each target is listed once, and there's a view exactly when one is framed.
-- The search overlooks no clear rectangle, and takes the largest of the scales that it finds for them.
-- A call always ends, and only fails for the invalid input above.
+- A call always ends, never panics, and only fails for the invalid input above. That supposes that memory doesn't run out.
+
+Two more compare the main view with every other view that keeps to your zoom limits, and shows its targets in one clear rectangle. They hold for any number of targets and panels.
+- No other view shows the framed targets at a larger scale.
+- A target is only left out if no other view shows it together with the framed targets that are at least as important. So something is framed whenever anything can be.
+
+Those two stop where floats get too coarse. The other view has to have 0.01 of a pixel to spare on each side, beyond your padding, and its numbers have to be in these ranges (solver/rivals.stet):
+
+| | |
+|-|-|
+| The viewport's edges, the padding and the markers | Within a million pixels |
+| Its scale, and your greatest | From 1e-12 to 1e20. Your least may be 0. |
+| Its center, and its targets' coordinates | Within 1e20 of the origin, and within 1e12 pixels of it at that scale. That allows 50 pixels to the millimeter on a map of the world. |
+
+The proofs take some of Stet's own library on trust.
 
 ## What's only tested
-The proofs don't say that anything gets framed. These are checked on random scenes, against a slow model that shares no code with the package:
-- The scale is the largest that fits in any one clear rectangle, and the padding is kept. Both hold to within rounding.
-- A target is left out of the main view only if it doesn't fit with the framed ones that are at least as important.
-- `footprint`, and the tests of whether rectangles overlap, which the proofs rely on, mean what they should.
+These are checked on random scenes, against a slow model that shares no code with the package. The scenes have up to 90 targets, and include a least scale of 0 and a map's coordinates.
+- The padding is kept, to within rounding.
+- The two comparisons above hold to within rounding, which is 1e-9 of a pixel near the origin, and not just to 0.01. With a greatest scale above 1e20, the view is at least as good as a lower limit would allow.
+- An inset is offered whenever there's space along an edge of a clear rectangle, or a pan can make space for the first. It has the largest size that fits, takes every target that it can, and shows them as closely as it can. The proofs would allow no insets at all.
+- `footprint`, and the functions that shrink rectangles and say whether they overlap, mean what they should. The proofs rely on them.
 
-Examples test how ties are broken, and when and where an inset is proposed. That a call never panics is tested too, on numbers up to the largest float.
+Other random scenes check that the thickest of several crowds is the one that's framed. Examples test the other ties, and which side an inset goes on.
 
 ## Speed
 test/large.stet times these. A million targets that all fit take about 0.1 s. Choosing among 100,000 that don't takes about 0.3 s, and 1,000 panels take 0.15 s. The worst case is quadratic, when thousands of labels all differ in length and get shorter toward the edge: 10,000 of those take 0.7 s.
