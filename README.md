@@ -74,7 +74,7 @@ Those two stop where floats get too coarse. The other view has to have 0.01 of a
 |-|-|
 | The viewport's edges, the padding and the markers | Within a million pixels |
 | Its scale, and your greatest | From 1e-12 to 1e20. Your least may be 0. |
-| Its center, and its targets' coordinates | Within 1e20 of the origin, and within 1e12 pixels of it at that scale. That allows 50 pixels to the millimeter on a map of the world. |
+| Its center, and its targets' coordinates | Within 1e20 of the origin, and within 1e12 pixels of it at that scale. That allows 40 pixels to the millimeter on a map of the world. |
 
 The proofs take some of Stet's own library on trust.
 
