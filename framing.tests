@@ -100,6 +100,28 @@ test "it moves into a smaller clear rectangle, if only that one can hold an inse
   expect framing.insets.map(inset => inset.screen) == [Rect(372, 250, 420, 100)]
 }
 
+test "it pans to one side if that frees a corner, though not a whole edge" {
+  // A cross leaves corners 150 pixels wide, and the inset needs 166 with its padding.
+  targets = [
+    Target { bounds: Rect(0, 250, 700, 100), importance: 1 },
+    Target { bounds: Rect(100, 0, 500, 600), importance: 1 },
+    point(5000, 0),
+  ]
+  options = Options { insets: InsetOptions { width: 150, height: 100 } }
+  framing = frame(targets, screen, [], limits, options)
+  expect framing.placements == [:framed, :framed, :inset(0)]
+  expect framing.insets.map(inset => inset.screen) == [Rect(642, 8, 150, 100)]
+}
+
+test "it gives its clear rectangle up to an inset, if it fits as well in another" {
+  // Only the right of the panel is wide enough for an inset, and not for the region too.
+  targets = [Target { bounds: Rect(0, 0, 190, 600), importance: 1 }, point(5000, 300)]
+  options = Options { insets: InsetOptions { width: 200, height: 150 } }
+  framing = frame(targets, screen, [Rect(200, 0, 300, 600)], limits, options)
+  expect framing.placements == [:framed, :inset(0)]
+  expect framing.insets.map(inset => inset.screen) == [Rect(592, 225, 200, 150)]
+}
+
 test "an inset shrinks to fit, unless its size was given" {
   targets = [Target { bounds: Rect(0, 0, 68, 60), importance: 1 }, point(5000, 30)]
   expect frame(targets, screen, [], limits).insets.map(inset => inset.screen)
