@@ -106,6 +106,34 @@ fn can_make_way_sideways(
   }))
 }
 
+// Returns where what's drawn would lie if it were pushed against each side of the room, and
+// centered along that side. Each box is stretched by the play that such a pan is allowed.
+pub fn pushed_aside(room: Rect, drawn: [Rect], padding: F64, hair: F64) -> List<List<Rect>> {
+  up_and_down = pushed_sideways(transposed(room), drawn.map(transposed), padding, hair)
+  pushed_sideways(room, drawn, padding, hair) + up_and_down.map(boxes => boxes.map(transposed))
+}
+
+fn pushed_sideways(room: Rect, drawn: [Rect], padding: F64, hair: F64) -> List<List<Rect>> {
+  left = (drawn.map(box => box.left).min() else return []) - padding
+  top = (drawn.map(box => box.top).min() else return []) - padding
+  right = (drawn.map(box => box.right).max() else return []) + padding
+  bottom = (drawn.map(box => box.bottom).max() else return []) + padding
+
+  play = 0.01 + hair
+  is_level = room.top - hair <= top and bottom <= room.bottom + hair
+  fits = (is_level or bottom - top + 2 * hair <= room.bottom - room.top)
+    and right - left + 2 * play <= room.right - room.left
+  if not fits { return [] }
+
+  down = (room.top + room.bottom - top - bottom) / 2
+  [room.left - left, room.right - right].map(across => drawn.map(box => Rect {
+    left: box.left + across - play,
+    top: box.top + down - hair,
+    right: box.right + across + play,
+    bottom: box.bottom + down + hair,
+  }))
+}
+
 fn transposed(box: Rect) -> Rect {
   Rect { left: box.top, top: box.left, right: box.bottom, bottom: box.right }
 }

@@ -233,6 +233,15 @@ fn can_make_way(scene: Scene, framing: Framing, size: Rect) -> Bool {
   )
 }
 
+fn has_spot_if_pushed_aside(scene: Scene, framing: Framing, size: Rect) -> Bool {
+  (width, height) = space_for(scene, size)
+  drawn = drawn_framed(scene, framing)
+  rooms = model.rooms(scene.viewport, scene.panels)
+  rooms
+    .flat_map(room => model.pushed_aside(room, drawn, scene.options.padding, scene.hair()))
+    .any(pushed => rooms.any(room => model.has_spot(room, pushed, width, height)))
+}
+
 fn expect_insets_where_there_is_space(scene: Scene, framing: Framing) {
   no_insets = Options { ..scene.options, insets: InsetOptions { limit: 0 } }
   bare = frame(scene.targets, scene.viewport, scene.panels, scene.zoom, no_insets)
@@ -258,6 +267,7 @@ fn expect_insets_where_there_is_space(scene: Scene, framing: Framing) {
     // This size was passed over.
     if is_wanted(scene, bare, size) {
       expect not has_spot(scene, bare, size) and not can_make_way(scene, bare, size)
+      if framing.insets.is_empty() { expect not has_spot_if_pushed_aside(scene, bare, size) }
     }
   }
 
