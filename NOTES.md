@@ -12,13 +12,13 @@
 4. Each of my targets is listed once, as framed, inset or dropped.
 5. A target is left out of the main view only if it can't be shown together with the framed targets that are at least as important.
 6. An inset shows the whole of each of its targets. It's inside the viewport, and doesn't overlap a panel, a framed target or another inset.
-7. Up to my limit, a distant target that fits in an inset isn't dropped while there's space for one along an edge of a clear rectangle. If there's no space for any, the main view pans to one side of a clear rectangle when that makes some. All insets have the largest size for which one has space.
+7. Up to my limit, a distant target that fits in an inset isn't dropped while there's space for one along an edge of a clear rectangle. If there's no space for any, the main view pans to one side of a clear rectangle when that makes some. All insets have the largest size for which one has space, either as things lie or with a whole edge freed. Only if no size does are the framed targets pushed right up to a side, to free a corner or another clear rectangle.
 8. A target is left out of an inset only if it's in an earlier one, or can't be shown there together with that inset's targets that are at least as important.
 
 ## Other rules
 - Among targets of equal importance, those nearest to the thickest crowd of the most important targets are kept first. If that's a tie too, the earlier in the list is.
 - If several clear rectangles allow the same scale, the targets go in the middle of the one with the largest area, unless they have to make way for an inset.
-- Rules 3, 5, 7 and 8 hold to within the rounding of floats, and rule 1 holds exactly. So with no padding, a fit that has nothing at all to spare is passed over if rounding would put it over the edge. With padding, the rounding comes out of that.
+- Rules 3, 5, 7 and 8 hold to within the rounding of floats, and rule 1 holds exactly. So with no padding, a fit that has nothing at all to spare is passed over if rounding would put it over the edge. With padding, the rounding comes out of that. A push to one side stops 0.01 of a pixel short.
 - A target may touch a panel or the viewport's edge. A panel with no area hides nothing.
 - A target that doesn't share the framed targets' clear rectangle isn't reported as framed, even if it happens to be visible in another.
 - A target is distant when it can't be framed within the zoom limits. An inset keeps to the same limits, and chooses among the targets that are left as the main view does.

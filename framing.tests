@@ -122,6 +122,25 @@ test "it gives its clear rectangle up to an inset, if it fits as well in another
   expect framing.insets.map(inset => inset.screen) == [Rect(592, 225, 200, 150)]
 }
 
+fn beside_a_cross(upright_width: F64) -> Framing {
+  targets = [
+    Target { bounds: Rect(-350, -50, 700, 100), importance: 1 },
+    Target { bounds: Rect(-upright_width / 2, -300, upright_width, 600), importance: 1 },
+    point(5000, -5000),
+    point(-5000, 5000),
+  ]
+  frame(targets, screen, [], limits, Options { insets: InsetOptions { limit: 2 } })
+}
+
+test "it's only pushed to one side if no size has space otherwise, and then for the largest" {
+  // A push would free a corner for an inset of a quarter, but there's space already for a sixth.
+  expect beside_a_cross(440).view?.center == Point { x: 0, y: 0 }
+  expect beside_a_cross(440).insets.map(inset => inset.screen.height()) == [100.0, 100.0]
+
+  // An eighth would have needed the push too.
+  expect beside_a_cross(600).insets.first()?.screen.height() == 100.0
+}
+
 test "an inset shrinks to fit, unless its size was given" {
   targets = [Target { bounds: Rect(0, 0, 68, 60), importance: 1 }, point(5000, 30)]
   expect frame(targets, screen, [], limits).insets.map(inset => inset.screen)

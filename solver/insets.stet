@@ -7,6 +7,9 @@ import ./shots { Shot, are_indexes }
 import ./spots
 import ./stage { Stage, ZoomLimits }
 
+// The pixels short of a room's side that a pan stops, since rounding could spoil an exact fit.
+const play = 0.01
+
 pub data InsetOptions {
   // The most insets to propose. With 0, every target that isn't framed is dropped.
   limit: Size = 1,
@@ -39,10 +42,28 @@ pub fn arrange(stage: Stage, targets: [Target], main: Shot, options: InsetOption
   claim result.is_sound(stage, targets) and result.keeps(main)
   claim result.insets.size <= options.limit
 
+  if options.limit == 0 { return Layout { main, insets: [] } }
+
   waiting = without(List.filled_by(targets.size, index => index), main.members)
+  var unmet = List<(Format, Point)>()
   for format in formats(stage.screen, options) {
-    layout = arrange_in_format(stage, targets, main, waiting, format, options.limit) else continue
-    return layout
+    trial = trial_shot(stage, targets, waiting, format) else continue
+    if fill(stage, targets, main, waiting, format, options.limit) is some(layout) { return layout }
+
+    wish = main.view.to_screen(trial.view.center)
+    unmet.push((format, wish))
+    panned = free_a_lane(stage, main, format, wish) else continue
+    if fill(stage, targets, panned, waiting, format, options.limit) is some(layout) {
+      return layout
+    }
+  }
+
+  // This comes last, since it may free just one spot where several smaller insets had space.
+  for (format, wish) in unmet {
+    panned = free_a_spot(stage, targets, main, format, wish) else continue
+    if fill(stage, targets, panned, waiting, format, options.limit) is some(layout) {
+      return layout
+    }
   }
 
   Layout { main, insets: [] }
@@ -62,69 +83,78 @@ fn formats(viewport: Rect, options: InsetOptions) -> List<Format> {
   all
 }
 
-// Returns none if there wouldn't be any insets.
-fn arrange_in_format(
-  stage: Stage,
-  targets: [Target],
-  main: Shot,
-  waiting: [Int],
-  format: Format,
-  limit: Size,
-) -> Layout? {
-  proved require main.is_sound(stage, targets) and is_at_least(format.padding, 0)
-  proved require every target in targets { target.is_valid() }
-  proved require are_indexes(waiting, targets.size)
-  claim if result is some(layout) {
-    layout.is_sound(stage, targets) and layout.keeps(main) and layout.insets.size <= limit
-  }
-
-  if limit == 0 { return none }
-  first = try trial_shot(stage, targets, waiting, format)
-  layout = fill(stage, targets, main, waiting, format, limit)
-  if not layout.insets.is_empty() { return layout }
-
-  panned = try pan_aside(stage, main, format, main.view.to_screen(first.view.center))
-  retry = fill(stage, targets, panned, waiting, format, limit)
-  if retry.insets.is_empty() { none } else { retry }
-}
-
 // Returns the main shot moved so as to free a lane, which is as near to the wish as it can be.
-fn pan_aside(stage: Stage, main: Shot, format: Format, wish: Point) -> Shot? {
+fn free_a_lane(stage: Stage, main: Shot, format: Format, wish: Point) -> Shot? {
   proved require stage.presents(main.view, main.group)
-  claim if result is some(panned) {
-    identical(panned, Shot { ..main, view: panned.view })
-      and stage.presents(panned.view, main.group)
-      and panned.view.scale == main.view.scale
-  }
+  claim if result is some(panned) { is_pan_of(panned, main, stage) }
 
-  same_scale = ZoomLimits { min: main.view.scale, max: main.view.scale }
   lanes = spots.lanes(stage.rooms, format.outer_width(), format.outer_height())
   for lane in lanes.sorted_by(lane => lane.strip.middle().distance_to(wish)) {
-    if stage.view_in(lane.rest, main.group, same_scale) is some(view) {
-      return Shot { ..main, view }
+    if pan_into(stage, main, lane.rest) is some(panned) { return panned }
+  }
+
+  none
+}
+
+// Returns the main shot pushed against a side of some room, away from the wish if it can be, so as
+// to free a spot. That may be in a corner that its targets don't reach, or in another room.
+fn free_a_spot(stage: Stage, targets: [Target], main: Shot, format: Format, wish: Point) -> Shot? {
+  proved require main.is_sound(stage, targets)
+  claim if result is some(panned) { is_pan_of(panned, main, stage) }
+
+  (width, height) = (format.outer_width(), format.outer_height())
+  if spots.lanes(stage.rooms, width, height).is_empty() { return none }
+
+  margins = 2 * (stage.padding + play)
+  sides = spots.sides(
+    stage.rooms,
+    main.group.x.span(main.view.scale) + margins,
+    main.group.y.span(main.view.scale) + margins,
+  )
+
+  for side in sides.sorted_by(side => -side.middle().distance_to(wish)) {
+    panned = pan_into(stage, main, side) else continue
+    if spots.find(stage.rooms, footprints(panned, targets), width, height, wish) is not none {
+      return panned
     }
   }
 
   none
 }
 
-// Adds insets in the space that the main shot leaves free.
+// Returns the main shot moved to the middle of a box, if it fits there at the same scale.
+fn pan_into(stage: Stage, main: Shot, box: Rect) -> Shot? {
+  proved require stage.presents(main.view, main.group) and is_in_any(box, stage.rooms)
+  claim if result is some(panned) { is_pan_of(panned, main, stage) }
+
+  same_scale = ZoomLimits { min: main.view.scale, max: main.view.scale }
+  Shot { ..main, view: try stage.view_in(box, main.group, same_scale) }
+}
+
+fn footprints(shot: Shot, targets: [Target]) -> List<Rect> {
+  proved require are_indexes(shot.members, targets.size)
+
+  shot.members.map(index => shot.view.footprint(targets[index]))
+}
+
+// Adds insets in the space that the main shot leaves free. Returns none if there wouldn't be any.
 fn fill(
   stage: Stage,
   targets: [Target],
   main: Shot,
-  take waiting: List<Int>,
+  left_out: [Int],
   format: Format,
   limit: Size,
-) -> Layout {
+) -> Layout? {
   proved require main.is_sound(stage, targets) and is_at_least(format.padding, 0)
   proved require every target in targets { target.is_valid() }
-  proved require are_indexes(waiting, targets.size)
-  claim result.is_sound(stage, targets) and identical(result.main, main)
-  claim result.insets.size <= limit
+  proved require are_indexes(left_out, targets.size)
+  claim if result is some(layout) {
+    layout.is_sound(stage, targets) and identical(layout.main, main) and layout.insets.size <= limit
+  }
 
-  var insets = List<Shot>()
-  var obstacles = main.members.map(index => main.view.footprint(targets[index]))
+  var insets = List<Shot>(), waiting = copy left_out
+  var obstacles = footprints(main, targets)
   spec framed = main.members.size
   while insets.size < limit {
     decreases limit - insets.size
@@ -139,7 +169,7 @@ fn fill(
     insets.push(inset)
   }
 
-  Layout { main, insets }
+  if insets.is_empty() { none } else { Layout { main, insets } }
 }
 
 fn next_inset(
@@ -193,6 +223,12 @@ pub spec fn Layout.is_sound(self, stage: Stage, targets: [Target]) -> Bool {
 
 pub spec fn Layout.keeps(self, main: Shot) -> Bool {
   @main.members == main.members and @main.view.scale == main.view.scale
+}
+
+spec fn is_pan_of(panned: Shot, main: Shot, stage: Stage) -> Bool {
+  identical(panned, Shot { ..main, view: panned.view })
+    and stage.presents(panned.view, main.group)
+    and panned.view.scale == main.view.scale
 }
 
 // Whether an inset is in a room, shows its own targets, and hides none of the main shot's.

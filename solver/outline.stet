@@ -127,6 +127,12 @@ pub fn Profile.outermost(self, scale: F64) -> (Edge, Edge) {
   (first, last)
 }
 
+// Returns the pixels that the group takes up at this scale, with its markers.
+pub fn Profile.span(self, scale: F64) -> F64 {
+  (first, last) = @outermost(scale)
+  @end_at(last, scale) - @start_at(first, scale)
+}
+
 // These say where the tip of an edge's marker is drawn, in pixels from the profile's first start.
 pub fn Profile.start_at(self, start: Edge, scale: F64) -> F64 {
   (start.position - @starts[0].position) * scale - start.reach

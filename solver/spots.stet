@@ -34,6 +34,15 @@ pub fn lanes(rooms: [Rect], width: F64, height: F64) -> List<Lane> {
     .flat_map(room => lanes_in(room, width, height))
 }
 
+// Returns the strips of this width or height along the sides of every room. In a room that's too
+// small for one, the strip is the whole room.
+pub fn sides(rooms: [Rect], width: F64, height: F64) -> List<Rect> {
+  proved require every room in rooms { room.has_area() }
+  claim every side in result { is_in_any(side, rooms) }
+
+  rooms.flat_map(room => lanes_in(room, width, height)).map(lane => lane.strip)
+}
+
 fn lanes_in(room: Rect, width: F64, height: F64) -> List<Lane> {
   upper = confine(room.top + height, room.top, room.bottom)
   lower = confine(room.bottom - height, room.top, room.bottom)
