@@ -14,6 +14,14 @@ test "pins are framed beside a sidebar" {
   }
 }
 
+test "a lone pin keeps its padding, with no real limit on zoom" {
+  // In the middle of the viewport, the pin would just clear the sidebar.
+  pin = Target.at(12.3, 45.6, Marker.pin(20, 30))
+  zoom = ZoomLimits { min: 1, max: each(1e18, F64.max_value()) }
+  framing = frame([pin], screen, [Rect(0, 0, 390, 600)], zoom, Options { padding: 40 })
+  expect framing.view is some(view) and view.footprint(pin).left >= 430
+}
+
 test "the least important target gives way, wherever it is in the list" {
   framing =
     frame([point(0, 0, 1), point(500, 0, 2), point(900, 0, 3)], screen, [], limits, no_insets)
