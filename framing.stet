@@ -93,6 +93,17 @@ pub fn frame(
     }
   }
 
+  // The framed targets share one clear rectangle, and rounding takes little of their padding.
+  claim if succeeds and result.view is some(view) {
+    any box: Rect {
+      box.has_area() and is_clear(box, viewport, panels) and every index, target in targets {
+        if result.placements[index] is :framed {
+          box.shrunk(max(0, options.padding - 0.01)).contains(view.footprint(target))
+        }
+      }
+    }
+  }
+
   // No view shows the framed targets at a larger scale, in any one clear rectangle.
   claim if succeeds and result.view is some(view) {
     every rival: Rival {

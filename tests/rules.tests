@@ -136,11 +136,22 @@ fn expect_closest_view(scene: Scene, framing: Framing) {
   expect_largest_scale(scene, view.scale, framed, clear, padding)
 
   margin = padding - scene.hair()
-  expect clear.any(box => framed.all(target => {
-    drawn = model.drawn(view, target)
-    min(drawn.left - box.left, box.right - drawn.right) >= margin
-      and min(drawn.top - box.top, box.bottom - drawn.bottom) >= margin
-  }))
+  expect clear.any(box => framed.all(target => has_margin(model.drawn(view, target), box, margin)))
+}
+
+// However coarse the floats are, rounding takes no more than 0.01 of a pixel.
+fn expect_padded_insets(scene: Scene, framing: Framing) {
+  margin = scene.options.insets.padding - 0.01 - 1e-9
+  for number, inset in framing.insets {
+    for target in placed(scene, framing, :inset(number)) {
+      expect has_margin(model.drawn(inset, target), inset.screen, margin)
+    }
+  }
+}
+
+fn has_margin(drawn: Rect, box: Rect, margin: F64) -> Bool {
+  min(drawn.left - box.left, box.right - drawn.right) >= margin
+    and min(drawn.top - box.top, box.bottom - drawn.bottom) >= margin
 }
 
 fn expect_closest_insets(scene: Scene, framing: Framing) {
@@ -280,6 +291,7 @@ fn expect_every_rule(scene: Scene) {
   expect_sound_insets(scene, framing)
   expect_closest_view(scene, framing)
   expect_closest_insets(scene, framing)
+  expect_padded_insets(scene, framing)
   expect_no_needless_loss(scene, framing)
   expect_full_insets(scene, framing)
   expect_insets_where_there_is_space(scene, framing)
@@ -321,6 +333,7 @@ test "lifting the greatest scale loses nothing" (seed: u32) {
     framing = frame(scene.targets, scene.viewport, scene.panels, lifted.zoom, scene.options)
     expect_nothing_hidden(lifted, framing)
     expect_sound_insets(lifted, framing)
+    expect_padded_insets(lifted, framing)
     expect_no_needless_loss(scene, framing)
 
     view = framing.view else continue
