@@ -59,6 +59,7 @@ The main view pans to make way for an inset, but never zooms out for one. So if 
 ## What's proved
 These hold for every input, with the rounding of floats included, where `view.footprint` puts each target.
 - A framed target is in the viewport with its whole marker, and no panel or inset covers any of it.
+- The framed targets are all in one clear rectangle, and keep your padding from its edges, to within 0.01 of a pixel.
 - A target in an inset is all inside it. Each inset is in the viewport, and overlaps no panel and no other inset. There are no more than your limit.
 - Every scale is above 0 and within your limits.
 - Each target is listed once, and there's a view exactly when one is framed.
@@ -80,7 +81,7 @@ The proofs take some of Stet's own library on trust.
 
 ## What's only tested
 These are checked on random scenes, against a slow model that shares no code with the package. The scenes have up to 90 targets, and include a least scale of 0 and a map's coordinates.
-- The padding is kept, to within rounding.
+- An inset keeps its padding, and both paddings are kept to within rounding.
 - The two comparisons above hold to within rounding, which is 1e-9 of a pixel near the origin, and not just to 0.01. With a greatest scale above 1e20, the view is at least as good as a lower limit would allow.
 - An inset is offered whenever there's space along an edge of a clear rectangle, or a pan can make space for the first. It has the largest size that fits, takes every target that it can, and shows them as closely as it can. The proofs would allow no insets at all.
 - `footprint`, and the functions that shrink rectangles and say whether they overlap, mean what they should. The proofs rely on them.

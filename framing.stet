@@ -8,7 +8,7 @@ import ./solver/insets
 import ./solver/rivals { Rival }
 import ./solver/rooms { is_clear }
 import ./solver/scene
-import ./solver/shots { are_indexes }
+import ./solver/shots { Shot, are_indexes }
 import ./solver/stage { Stage }
 
 pub type Point = geometry.Point
@@ -162,6 +162,14 @@ pub fn frame(
 
   layout = insets.arrange(main_stage, targets, shot, options.insets)
   placements = placements_in(layout, targets.size)
+  proof framed_share_a_room(main_stage, layout.main, targets, placements, panels)
+  prove every inset in layout.insets { is_clear(inset.view.screen, viewport, panels) }
+  prove every rival: Rival {
+    if rival.is_fair(viewport, zoom, options.padding) and is_clear(rival.box, viewport, panels) {
+      main_stage.admits(rival)
+    }
+  }
+
   Framing { view: layout.main.view, insets: layout.insets.map(inset => inset.view), placements }
 }
 
@@ -189,6 +197,31 @@ fn placements_in(layout: insets.Layout, count: Size) -> List<Placement> {
   }
 
   placements
+}
+
+proof fn framed_share_a_room(
+  stage: Stage,
+  main: Shot,
+  targets: [Target],
+  placements: [Placement],
+  panels: [Rect],
+) {
+  require main.is_sound(stage, targets), placements.size == targets.size
+  require every target in targets { target.is_valid() }
+  require every room in stage.rooms { is_clear(room, stage.screen, panels) }
+  require every index, placement in placements { (placement is :framed) == main.members.has(index) }
+
+  claim every index, target in targets {
+    if placements[index] is :framed { is_clear(main.view.footprint(target), stage.screen, panels) }
+  }
+
+  claim any box: Rect {
+    box.has_area() and is_clear(box, stage.screen, panels) and every index, target in targets {
+      if placements[index] is :framed {
+        box.shrunk(max(0, stage.padding - 0.01)).contains(main.view.footprint(target))
+      }
+    }
+  }
 }
 
 spec fn is_listed_rightly(index: Int, placement: Placement, layout: insets.Layout) -> Bool {

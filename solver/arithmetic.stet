@@ -30,18 +30,20 @@ proof fn start_sums_up(
   require 1e-3 <= size <= 1e6,
     axis.low.abs() <= size,
     axis.high.abs() <= size,
-    axis.middle.abs() <= size
+    axis.middle.abs() <= size,
+    0 <= axis.padding <= size
   require 0 <= before <= 2 * size, 0 <= after <= 2 * size, 0 <= reach <= 2 * size
   require is_short(span, size), 0 <= blur <= 2.05 * size, drawn.abs() <= 8 * size
   require is_lead(lead, first_at, start_at, size), first_at - before <= start_at - reach
   require leaves_room(axis, size, span + blur, before, after)
   require (drawn + (lead + span / 2 + shift)).abs() <= blur / 2 + 24 * epsilon * size
 
-  claim axis.low <= drawn + axis.middle - reach
+  claim axis.low + axis.padding <= drawn + axis.middle - reach
 
   prove lead <= before - reach + 24 * epsilon * size
-  prove (span + blur) / 2 + shift <= axis.middle - axis.low - before - 80 * epsilon * size
-  prove drawn >= axis.low - axis.middle + reach + 8 * epsilon * size
+  prove (span + blur) / 2 + shift
+    <= axis.middle - axis.low - axis.padding - before - 80 * epsilon * size
+  prove drawn >= axis.low + axis.padding - axis.middle + reach + 8 * epsilon * size
 }
 
 proof fn end_sums_up(
@@ -62,18 +64,20 @@ proof fn end_sums_up(
   require 1e-3 <= size <= 1e6,
     axis.low.abs() <= size,
     axis.high.abs() <= size,
-    axis.middle.abs() <= size
+    axis.middle.abs() <= size,
+    0 <= axis.padding <= size
   require 0 <= before <= 2 * size, 0 <= after <= 2 * size, 0 <= reach <= 2 * size
   require is_short(span, size), 0 <= blur <= 2.05 * size, drawn.abs() <= 8 * size
   require is_lead(lead, last_at, end_at, size), end_at + reach <= last_at + after
   require leaves_room(axis, size, span + blur, before, after)
   require (drawn + (lead - span / 2 + shift)).abs() <= blur / 2 + 24 * epsilon * size
 
-  claim drawn + axis.middle + reach <= axis.high
+  claim drawn + axis.middle + reach <= axis.high - axis.padding
 
   prove lead >= reach - after - 24 * epsilon * size
-  prove (span + blur) / 2 - shift <= axis.high - axis.middle - after - 80 * epsilon * size
-  prove drawn <= axis.high - axis.middle - reach - 8 * epsilon * size
+  prove (span + blur) / 2 - shift
+    <= axis.high - axis.padding - axis.middle - after - 80 * epsilon * size
+  prove drawn <= axis.high - axis.padding - axis.middle - reach - 8 * epsilon * size
 }
 
 // At a scale that a gap allows, neither the group nor the world's allowance outgrows the room.

@@ -5,7 +5,7 @@ import ./rooms { is_in_any }
 import ./scene { Target, View }
 import ./shots { Shot, are_indexes }
 import ./spots
-import ./stage { Stage, ZoomLimits }
+import ./stage { Stage, ZoomLimits, part_of_room_is_enough }
 
 // The pixels short of a room's side that a pan stops, since rounding could spoil an exact fit.
 const play = 0.01
@@ -37,7 +37,7 @@ fn Format.outer_height(self) -> F64 { @height + 2 * @padding }
 // Adds insets for the targets that aren't in the main shot. That may be panned to make way, but it
 // keeps its targets and its scale.
 pub fn arrange(stage: Stage, targets: [Target], main: Shot, options: InsetOptions) -> Layout {
-  proved require main.is_sound(stage, targets) and options.is_valid()
+  proved require main.is_sound(stage, targets) and stage.padding.is_finite() and options.is_valid()
   proved require every target in targets { target.is_valid() }
   claim result.is_sound(stage, targets) and result.keeps(main)
   claim result.insets.size <= options.limit
@@ -85,7 +85,7 @@ fn formats(viewport: Rect, options: InsetOptions) -> List<Format> {
 
 // Returns the main shot moved so as to free a lane, which is as near to the wish as it can be.
 fn free_a_lane(stage: Stage, main: Shot, format: Format, wish: Point) -> Shot? {
-  proved require stage.presents(main.view, main.group)
+  proved require stage.presents(main.view, main.group) and stage.padding.is_finite()
   claim if result is some(panned) { is_pan_of(panned, main, stage) }
 
   lanes = spots.lanes(stage.rooms, format.outer_width(), format.outer_height())
@@ -99,7 +99,7 @@ fn free_a_lane(stage: Stage, main: Shot, format: Format, wish: Point) -> Shot? {
 // Returns the main shot pushed against a side of some room, away from the wish if it can be, so as
 // to free a spot. That may be in a corner that its targets don't reach, or in another room.
 fn free_a_spot(stage: Stage, targets: [Target], main: Shot, format: Format, wish: Point) -> Shot? {
-  proved require main.is_sound(stage, targets)
+  proved require main.is_sound(stage, targets) and stage.padding.is_finite()
   claim if result is some(panned) { is_pan_of(panned, main, stage) }
 
   (width, height) = (format.outer_width(), format.outer_height())
@@ -124,11 +124,14 @@ fn free_a_spot(stage: Stage, targets: [Target], main: Shot, format: Format, wish
 
 // Returns the main shot moved to the middle of a box, if it fits there at the same scale.
 fn pan_into(stage: Stage, main: Shot, box: Rect) -> Shot? {
-  proved require stage.presents(main.view, main.group) and is_in_any(box, stage.rooms)
+  proved require stage.presents(main.view, main.group) and stage.padding.is_finite()
+  proved require is_in_any(box, stage.rooms)
   claim if result is some(panned) { is_pan_of(panned, main, stage) }
 
   same_scale = ZoomLimits { min: main.view.scale, max: main.view.scale }
-  Shot { ..main, view: try stage.view_in(box, main.group, same_scale) }
+  view = try stage.view_in(box, main.group, same_scale)
+  proof part_of_room_is_enough(stage, box, view, main.group)
+  Shot { ..main, view }
 }
 
 fn footprints(shot: Shot, targets: [Target]) -> List<Rect> {

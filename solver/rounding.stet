@@ -36,6 +36,22 @@ proof fn end_is_drawn_inside(outer: Edge, inner: Edge, center: F64, scale: F64, 
   prove b + inner.reach <= a + inner.reach
 }
 
+// A group that's kept in part of a room is kept in the room.
+pub proof fn part_of_room_is_enough(stage: Stage, box: Rect, view: View, group: Outline) {
+  require stage.padding.is_finite(), is_in_any(box, stage.rooms), stage.keeps_in(box, view, group)
+  claim any room in stage.rooms { stage.keeps_in(room, view, group) }
+
+  if stage.rooms.first_where(room => room.contains(box)) is some(room) {
+    shrinking_keeps_order(room, box, least_padding(stage.padding))
+    prove stage.keeps_in(room, view, group)
+  }
+}
+
+proof fn shrinking_keeps_order(outer: Rect, inner: Rect, by: F64) {
+  require outer.contains(inner), by.is_finite()
+  claim outer.shrunk(by).contains(inner.shrunk(by))
+}
+
 // The rest bounds the errors. It needs numbers that neither overflow nor underflow, and measures
 // each error against `size`, which is the largest coordinate of the room.
 
@@ -81,10 +97,10 @@ spec fn Axis.keeps_inside(self, profile: Profile, center: F64, scale: F64) -> Bo
   center.is_finite()
     and @middle.is_finite()
     and (every start in profile.starts {
-      @low <= project(start.position, center, scale, @middle) - start.reach
+      @inner_low() <= project(start.position, center, scale, @middle) - start.reach
     })
     and (every end in profile.ends {
-      project(end.position, center, scale, @middle) + end.reach <= @high
+      project(end.position, center, scale, @middle) + end.reach <= @inner_high()
     })
 }
 
@@ -120,11 +136,11 @@ proof fn allowances_are_enough(axis: Axis, profile: Profile, scale: F64) {
   fit_is_settled(fit, gap)
   prove identical(center, fit.center())
   center_is_finite(fit)
-  prove every start in profile.starts { axis.low <= fit.draw(start) - start.reach } by {
+  prove every start in profile.starts { axis.inner_low() <= fit.draw(start) - start.reach } by {
     start_is_inside(fit, start, origin)
   }
 
-  prove every end in profile.ends { fit.draw(end) + end.reach <= axis.high } by {
+  prove every end in profile.ends { fit.draw(end) + end.reach <= axis.inner_high() } by {
     end_is_inside(fit, end, origin)
   }
 }
@@ -179,7 +195,7 @@ spec fn Fit.is_settled(self) -> Bool {
 }
 
 spec fn leaves_room(axis: Axis, size: F64, pixels: F64, before: F64, after: F64) -> Bool {
-  pixels + before + after <= axis.high - axis.low - 200 * epsilon * size
+  pixels + before + after <= axis.high - axis.low - 2 * axis.padding - 200 * epsilon * size
 }
 
 proof fn fit_is_settled(fit: Fit, gap: Gap) {
@@ -226,10 +242,11 @@ proof fn start_is_inside(fit: Fit, start: Edge, origin: F64) {
   require fit.is_bounded(), fit.is_settled(), fit.covers(start), fit.low <= origin <= fit.high
   require not (start_at - start.reach < first_at - first.reach)
 
-  claim fit.axis.low <= fit.draw(start) - start.reach
+  claim fit.axis.inner_low() <= fit.draw(start) - start.reach
 
   spec lead = (first.position - start.position) * fit.scale
   spec drawn = (start.position - fit.center()) * fit.scale
+  whole_padding_is_enough(fit.axis)
   edge_is_measured(fit, start, first, origin)
   offset_from_first(
     first.position,
@@ -263,10 +280,11 @@ proof fn end_is_inside(fit: Fit, end: Edge, origin: F64) {
   require fit.is_bounded(), fit.is_settled(), fit.covers(end), fit.low <= origin <= fit.high
   require not (end_at + end.reach > last_at + last.reach)
 
-  claim fit.draw(end) + end.reach <= fit.axis.high
+  claim fit.draw(end) + end.reach <= fit.axis.inner_high()
 
   spec lead = (last.position - end.position) * fit.scale
   spec drawn = (end.position - fit.center()) * fit.scale
+  whole_padding_is_enough(fit.axis)
   edge_is_measured(fit, end, last, origin)
   offset_from_last(
     fit.first.position,
@@ -290,6 +308,14 @@ proof fn end_is_inside(fit: Fit, end: Edge, origin: F64) {
     last.reach,
     end.reach,
   )
+}
+
+proof fn whole_padding_is_enough(axis: Axis) {
+  require is_pixel(axis.low), is_pixel(axis.high), is_length(axis.padding)
+  claim axis.inner_low() <= axis.low + axis.padding
+  claim axis.high - axis.padding <= axis.inner_high()
+
+  prove 0 <= least_padding(axis.padding) <= axis.padding
 }
 
 proof fn edge_is_measured(fit: Fit, edge: Edge, outer: Edge, origin: F64) {

@@ -76,11 +76,7 @@ pub fn Stage.view_in(self, room: Rect, group: Outline, zoom: ZoomLimits) -> View
   proved require zoom.is_valid()
   claim if result is some(view) { identical(view.screen, @screen) and zoom.allows(view.scale) }
 
-  claim if result is some(view) {
-    every target: Target {
-      if target.is_valid() and group.encloses(target) { room.contains(view.footprint(target)) }
-    }
-  }
+  claim if result is some(view) { @keeps_in(room, view, group) }
 
   claim every rival: Rival {
     if @admits_in(room, zoom, rival) and rival.holds(group) { is_as_close(result, rival.view) }
@@ -146,6 +142,14 @@ pub fn Stage.view_in(self, room: Rect, group: Outline, zoom: ZoomLimits) -> View
 
 // A room as it's seen along one axis. The middle is that of the whole stage.
 data Axis { low: F64, high: F64, middle: F64, padding: F64 }
+
+// These are the limits of what's drawn, once rounding has taken all that it may.
+fn Axis.inner_low(self) -> F64 { @low + least_padding(@padding) }
+fn Axis.inner_high(self) -> F64 { @high - least_padding(@padding) }
+
+// Rounding may take a little of the padding, so that an exact fit isn't refused. But at a huge
+// scale it can move a view by hundreds of pixels, and then the scale has to give way.
+fn least_padding(padding: F64) -> F64 { max(0, padding - 0.01) }
 
 fn Axis.magnitude(self) -> F64 { max(max(@low.abs(), @high.abs()), @middle.abs()) }
 
@@ -235,7 +239,7 @@ fn Axis.center_for(self, profile: Profile, scale: F64) -> F64 {
   halfway(first.position, last.position) + shift / scale
 }
 
-// Whether the group is in the room as it will really be drawn. Rounding may use up some padding.
+// Whether the group is inside the room's padding, as it will really be drawn.
 fn Axis.shows(self, profile: Profile, center: F64, scale: F64) -> Bool {
   proved require scale > 0 and scale.is_finite()
 
@@ -244,7 +248,7 @@ fn Axis.shows(self, profile: Profile, center: F64, scale: F64) -> Bool {
   // This also covers the edges that the outline has forgotten.
   claim every edge: Edge {
     if result and is_at_least(edge.reach, 0) and profile.encloses_start(edge) {
-      @low <= project(edge.position, center, scale, @middle) - edge.reach
+      @inner_low() <= project(edge.position, center, scale, @middle) - edge.reach
     }
   } by {
     if profile.starts.first_where(outer => starts_outside(outer, edge)) is some(outer) {
@@ -254,7 +258,7 @@ fn Axis.shows(self, profile: Profile, center: F64, scale: F64) -> Bool {
 
   claim every edge: Edge {
     if result and is_at_least(edge.reach, 0) and profile.encloses_end(edge) {
-      project(edge.position, center, scale, @middle) + edge.reach <= @high
+      project(edge.position, center, scale, @middle) + edge.reach <= @inner_high()
     }
   } by {
     if profile.ends.first_where(outer => ends_outside(outer, edge)) is some(outer) {
@@ -265,17 +269,27 @@ fn Axis.shows(self, profile: Profile, center: F64, scale: F64) -> Bool {
   center.is_finite()
     and @middle.is_finite()
     and profile.starts.all(
-      edge => @low <= project(edge.position, center, scale, @middle) - edge.reach
+      edge => @inner_low() <= project(edge.position, center, scale, @middle) - edge.reach
     )
     and profile.ends.all(
-      edge => project(edge.position, center, scale, @middle) + edge.reach <= @high
+      edge => project(edge.position, center, scale, @middle) + edge.reach <= @inner_high()
     )
 }
 
-// Whether a view is one that this stage allows, and has each target of the group in a room.
+// Whether a view is one that this stage allows, and has the whole group in one room.
 pub spec fn Stage.presents(self, view: View, group: Outline) -> Bool {
-  identical(view.screen, @screen) and @zoom.allows(view.scale) and every target: Target {
-    if target.is_valid() and group.encloses(target) { is_in_any(view.footprint(target), @rooms) }
+  identical(view.screen, @screen)
+    and @zoom.allows(view.scale)
+    and any room in @rooms { @keeps_in(room, view, group) }
+}
+
+// Whether a view has each target of the group in this room, and inside its padding.
+pub spec fn Stage.keeps_in(self, room: Rect, view: View, group: Outline) -> Bool {
+  every target: Target {
+    if target.is_valid() and group.encloses(target) {
+      room.contains(view.footprint(target))
+        and room.shrunk(least_padding(@padding)).contains(view.footprint(target))
+    }
   }
 }
 
