@@ -68,6 +68,12 @@ test "distant targets get an inset on their own side, and the main view doesn't 
     == [View { screen: Rect(8, 442, 200, 150), center: Point { x: -4977, y: 5000 }, scale: 4 }]
 }
 
+test "an inset is on its own side, with no real limit on zoom" {
+  zoom = ZoomLimits { min: 1, max: each(1e18, F64.max_value()) }
+  framing = frame([point(0, 0, 1), point(0, 5000)], screen, [], zoom)
+  expect framing.insets.map(inset => inset.screen) == [Rect(300, 442, 200, 150)]
+}
+
 test "insets go to the most important of the rest, up to the limit" {
   targets = [point(0, 0, 9), point(5000, 0, 1), point(5000, 5000, 3), point(0, 5000, 2)]
   expect frame(targets, screen, [], limits).placements == [:framed, :dropped, :inset(0), :dropped]
