@@ -10,6 +10,9 @@ import ./stage { Stage, ZoomLimits, part_of_room_is_enough }
 // The pixels short of a room's side that a pan stops, since rounding could spoil an exact fit.
 const play = 0.01
 
+// From many more pixels away than this, floats can't tell which of two spots is the nearer.
+const horizon = 1e12
+
 pub data InsetOptions {
   // The most insets to propose. With 0, every target that isn't framed is dropped.
   limit: Size = 1,
@@ -50,7 +53,7 @@ pub fn arrange(stage: Stage, targets: [Target], main: Shot, options: InsetOption
     trial = trial_shot(stage, targets, waiting, format) else continue
     if fill(stage, targets, main, waiting, format, options.limit) is some(layout) { return layout }
 
-    wish = main.view.to_screen(trial.view.center)
+    wish = wish_for(trial, main.view)
     unmet.push((format, wish))
     panned = free_a_lane(stage, main, format, wish) else continue
     if fill(stage, targets, panned, waiting, format, options.limit) is some(layout) {
@@ -191,7 +194,7 @@ fn next_inset(
   }
 
   trial = try trial_shot(stage, targets, waiting, format)
-  wish = main.to_screen(trial.view.center)
+  wish = wish_for(trial, main)
   spot = try spots.find(stage.rooms, obstacles, format.outer_width(), format.outer_height(), wish)
   box = spot.shrunk(format.padding)
   prove spot.contains(box)
@@ -211,6 +214,13 @@ fn trial_shot(stage: Stage, targets: [Target], waiting: [Int], format: Format) -
 
   nowhere = Stage(Rect(0, 0, format.width, format.height), [], stage.zoom, format.padding)
   shots.compose(nowhere, targets, waiting)
+}
+
+// Returns the point of the screen that an inset should be near, which is where the main view draws
+// its targets. If that's beyond the horizon, it's brought nearer in the same direction.
+fn wish_for(trial: Shot, main: View) -> Point {
+  place = trial.view.center
+  View { ..main, scale: min(main.scale, horizon / main.center.distance_to(place)) }.to_screen(place)
 }
 
 fn without(indexes: [Int], removed: [Int]) -> List<Int> {
