@@ -94,6 +94,7 @@ proof fn rival_is_workable(axis: Axis, profile: Profile, sight: Sight) {
   // Each edge has one opposite it, and the two fit in the room, so neither marker outgrows it.
   prove every end in profile.ends { is_roomy(axis, end) } by {
     if profile.starts.first_where(start => start.position <= end.position) is some(start) {
+      // This mirrors the step for the starts.
       pair_is_modest(axis, sight, start, end)
     }
   }

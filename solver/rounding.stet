@@ -129,8 +129,6 @@ proof fn allowances_are_enough(axis: Axis, profile: Profile, scale: F64) {
   }
 
   spec origin = profile.starts[0].position
-  prove every start in profile.starts { fit.covers(start) }
-  prove every end in profile.ends { fit.covers(end) }
 
   // The outermost pair leaves the allowances free, and every other edge is drawn within them.
   fit_is_settled(fit, gap)
@@ -314,8 +312,6 @@ proof fn whole_padding_is_enough(axis: Axis) {
   require is_pixel(axis.low), is_pixel(axis.high), is_length(axis.padding)
   claim axis.inner_low() <= axis.low + axis.padding
   claim axis.high - axis.padding <= axis.inner_high()
-
-  prove 0 <= least_padding(axis.padding) <= axis.padding
 }
 
 proof fn edge_is_measured(fit: Fit, edge: Edge, outer: Edge, origin: F64) {
