@@ -42,8 +42,10 @@ demo/main.stet draws a map with panels, labels and two insets: `stet run demo/ma
 | `Marker { left, top, right, bottom }` | How many pixels a pin and its label reach beyond each edge of the target. `Marker.pin(width, height)` stands on a point, and `Marker.centered(width, height)` surrounds it. |
 | `viewport`, `panels` | Rectangles in screen pixels. Panels may overlap, or stick out of the viewport. |
 | `ZoomLimits { min, max }` | In pixels for each unit of the world. A target is only left out if it can't be framed within them, so `min` decides what counts as distant. |
-| `Options { padding, insets }` | Optional. The padding is the pixels to leave around the framed targets, 0 by default. |
+| `Options { padding, insets }` | Optional. The padding is the pixels to leave between the framed targets and any panel or edge, 0 by default. An inset only keeps its own padding from them. |
 | `InsetOptions { limit, width, height, padding }` | By default there's at most one inset, with 8 pixels on both sides of its border. It's a quarter as wide and high as the viewport, or down to an eighth if space is short. `limit: 0` turns insets off. |
+
+If your least scale is the one at which the whole world just fits, pass a padding of at least 0.01, and work the scale out from the pixels inside it. With none, rounding can leave no view at all.
 
 The world is flat, and y grows downward as on the screen. So project a map's coordinates first, and negate y if it grows upward.
 
@@ -83,10 +85,14 @@ The proofs take some of Stet's own library on trust.
 These are checked on random scenes, against a slow model that shares no code with the package. The scenes have up to 90 targets, and include a least scale of 0 and a map's coordinates.
 - An inset keeps its padding, and both paddings are kept to within rounding.
 - The two comparisons above hold to within rounding, which is 1e-9 of a pixel near the origin, and not just to 0.01. With a greatest scale above 1e20, the view is at least as good as a lower limit would allow.
-- An inset is offered whenever there's space along an edge of a clear rectangle, or a pan can make space for the first. It has the largest size that fits, takes every target that it can, and shows them as closely as it can. The proofs would allow no insets at all.
+- If something is framed, an inset is offered whenever there's space along an edge of a clear rectangle, or a pan to one side of one makes space for the first. It has the size that rule 7 in NOTES.md gives, takes every target that it can, and shows them as closely as it can. The proofs would allow no insets at all.
 - `footprint`, and the functions that shrink rectangles and say whether they overlap, mean what they should. The proofs rely on them.
 
-Other random scenes check that the thickest of several crowds is the one that's framed. Examples test the other ties, and which side an inset goes on.
+Other random scenes check that an inset goes on its targets' side, and that the largest of several crowds is framed, if it's within a third of a view across. Examples test the other ties, and which input counts as invalid.
 
 ## Speed
-test/large.stet times these. A million targets that all fit take about 0.1 s. Choosing among 100,000 that don't takes about 0.3 s, and 1,000 panels take 0.15 s. The worst case is quadratic, when thousands of labels all differ in length and get shorter toward the edge: 10,000 of those take 0.7 s.
+test/large.stet times these. A million targets that all fit take about 0.1 s. Choosing among 100,000 that don't takes about 0.3 s, and 1,000 panels take 0.15 s.
+
+Two kinds of scene are much slower. These were timed by hand.
+- **Thousands of markers that all differ in size, and get smaller toward one edge,** as in a bubble chart, take quadratic time. 10,000 take up to 3 s, 30,000 take up to 30 s, and 100,000 take minutes. Round their sizes up to whole pixels, and 100,000 take half a second.
+- **Many panels** multiply the cost of choosing. 100,000 targets that don't all fit take 5 s among 100 panels, and 27 s among 1,000. Panels in two diagonal rows are slow by themselves, and 400 of those take 3 s.

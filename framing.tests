@@ -205,6 +205,14 @@ test "there's no view if nothing can be framed" {
   expect frame([point(0, 0)], screen, [], limits, Options { padding: 301 }) == nothing
 }
 
+test "a world that just fits at the least scale is framed, given a hair of padding" {
+  for width in 1000..5000 {
+    world = Target { bounds: Rect(0, 0, F64(width), 100) }
+    zoom = ZoomLimits { min: (800 - 2 * 0.01) / F64(width), max: 10 }
+    expect frame([world], screen, [], zoom, Options { padding: 0.01 }).placements == [:framed]
+  }
+}
+
 test "a negative size, or a number that isn't finite, is refused" {
   bad = each(-1.0, F64.nan(), F64.infinity())
   box = each(Rect(0, 0, bad, 1), Rect(0, 0, 1, bad))
