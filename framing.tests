@@ -213,6 +213,41 @@ test "a world that just fits at the least scale is framed, given a hair of paddi
   }
 }
 
+const just_fits = ZoomLimits { min: 800.0 / 1060, max: 8 }
+
+fn expect_view(framing: Framing, x: F64, y: F64, scale: F64) {
+  expect framing.view is some(view)
+    and view.scale == scale
+    and view.center.distance_to(Point { x, y }) < 1e-9
+}
+
+test "a picture that just fits at the least scale is framed" {
+  framing = frame([Target { bounds: Rect(0, 0, 1060, 100) }], screen, [], just_fits)
+  expect framing.placements == [:framed]
+  expect_view(framing, 530, 50, just_fits.min)
+}
+
+test "so are two points that just fit, with no inset" {
+  framing = frame([point(0, 0), point(1060, 0)], screen, [], just_fits)
+  expect framing.placements == [:framed, :framed] and framing.insets.is_empty()
+  expect_view(framing, 530, 0, just_fits.min)
+}
+
+test "so is a picture that just fits beside a sidebar" {
+  picture = Target { bounds: Rect(-473, 123, 92, 208) }
+  zoom = ZoomLimits { min: 3, max: 12 }
+  framing = frame([picture], Rect(0, 0, 476, 624), [Rect(0, 0, 200, 624)], zoom)
+  expect framing.placements == [:framed]
+  expect_view(framing, -460 - 1.0 / 3, 227, 3)
+}
+
+test "a thousandth of a pixel too much doesn't fit, and doesn't come out of the padding" {
+  padding = each(0.0, 10.0)
+  picture = Target { bounds: Rect(0, 0, 800.001 - 2 * padding, 100) }
+  expect frame([picture], screen, [], ZoomLimits { min: 1, max: 8 }, Options { padding })
+    == Framing { view: none, insets: [], placements: [:dropped] }
+}
+
 test "a negative size, or a number that isn't finite, is refused" {
   bad = each(-1.0, F64.nan(), F64.infinity())
   box = each(Rect(0, 0, bad, 1), Rect(0, 0, 1, bad))
