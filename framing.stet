@@ -118,7 +118,8 @@ pub fn frame(
   }
 
   // A target is only left out if no view shows it along with the framed ones that are at least as
-  // important. So something is framed whenever anything can be.
+  // important. So something is framed whenever anything can be. At the least scale, that includes a
+  // view that has nothing to spare, or is over by a rounding error.
   claim if succeeds {
     every rival: Rival {
       if rival.is_fair(viewport, zoom, options.padding) and is_clear(rival.box, viewport, panels) {

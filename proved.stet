@@ -19,3 +19,17 @@ pub proof fn a_lone_pin_is_framed(x: F64, y: F64) {
   spec rival = Rival { view: centered, box: screen, padding: 0 }
   prove rival.is_fair(screen, zoom, 0) and rival.shows(pin)
 }
+
+// A picture is framed at the scale at which it just fits, whatever its width.
+pub proof fn a_picture_that_just_fits_is_framed(width: F64) {
+  require 1 <= width <= 1e8
+
+  spec picture = Target { bounds: Rect { left: 0, top: 0, right: width, bottom: width / 2 } }
+  spec limits = ZoomLimits { min: 800 / width, max: 1000 }
+  claim frame([picture], screen, [], limits, Options {}).placements[0] is :framed
+
+  spec center = framing.Point { x: width / 2, y: width / 4 }
+  spec centered = View { screen, center, scale: limits.min }
+  spec rival = Rival { view: centered, box: screen, padding: 0, is_tight: true }
+  prove rival.is_fair(screen, limits, 0) and rival.shows(picture)
+}

@@ -22,7 +22,8 @@ spec fn Axis.is_rivaled(self, profile: Profile, sight: Sight) -> Bool {
 }
 
 spec fn Axis.admits(self, sight: Sight) -> Bool {
-  is_pixel(@low)
+  not sight.is_tight
+    and is_pixel(@low)
     and is_pixel(@high)
     and is_pixel(@middle)
     and is_length(@padding)
@@ -37,7 +38,10 @@ spec fn Axis.admits(self, sight: Sight) -> Bool {
 proof fn sights_are_admitted(rival: Rival, room: Rect, x: Axis, y: Axis) {
   spec middle = rival.view.screen.middle()
 
-  require rival.is_ordinary(), rival.view.screen.contains(room), room.contains(rival.box)
+  require not rival.is_tight,
+    rival.is_ordinary(),
+    rival.view.screen.contains(room),
+    room.contains(rival.box)
   require identical(x, Axis {
     low: room.left,
     high: room.right,
@@ -149,8 +153,8 @@ proof fn allowances_are_small(axis: Axis, low: F64, high: F64, scale: F64, gap: 
 
 proof fn space_is_enough(axis: Axis, gap: Gap, start: Edge, end: Edge, scale: F64) {
   require is_pixel(axis.low), is_pixel(axis.high), is_length(axis.padding), 1e-12 <= scale <= 1e20
-  require is_ordinary_edge(start.position, start.reach, scale),
-    is_ordinary_edge(end.position, end.reach, scale)
+  require is_ordinary_edge(start.position, start.reach, scale, false),
+    is_ordinary_edge(end.position, end.reach, scale, false)
   require axis.has_space(start, end, scale), gap.is_nearly_all_of(axis, scale)
   claim gap.spans(start, end, scale)
 

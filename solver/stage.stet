@@ -299,7 +299,10 @@ pub spec fn Stage.admits(self, rival: Rival) -> Bool {
 }
 
 pub spec fn Stage.admits_in(self, room: Rect, zoom: ZoomLimits, rival: Rival) -> Bool {
-  rival.is_fair(@screen, zoom, @padding) and @screen.contains(room) and room.contains(rival.box)
+  not rival.is_tight
+    and rival.is_fair(@screen, zoom, @padding)
+    and @screen.contains(room)
+    and room.contains(rival.box)
 }
 
 pub spec fn is_as_close(view: View?, rival: View?) -> Bool {

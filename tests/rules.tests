@@ -320,6 +320,42 @@ test "the rules hold far from the origin" (seed: u32) {
   }
 }
 
+// Returns a scene whose least scale is the one at which its targets just fit in one of its rooms,
+// or are too large by just under a billionth of a pixel.
+fn scene_that_just_fits(edit rng: Rng) -> Scene? {
+  var scene = random_scene(edit rng)
+  scene.targets.truncate(rng.between(1, 4))
+  if rng.chance(0.5) { scene = moved_far_away(edit rng, scene) }
+
+  room = try rng.choice(model.rooms(scene.viewport, scene.panels))
+  margin = scene.options.padding - if rng.chance(0.5) { 0 } else { 0.499e-9 }
+  least = try model.largest_scale(scene.targets, [room], ZoomLimits { min: 0, max: 1000 }, margin)
+  scene.zoom = ZoomLimits { min: least, max: least * [1.0, 8.0][rng.below(2)] }
+
+  reach = 1e8 / least
+  range = Rect { left: -reach, top: -reach, right: reach, bottom: reach }
+  if scene.targets.all(target => model.is_visible(target.bounds, range, [])) { scene } else { none }
+}
+
+test "whatever just fits at the least scale is framed" (seed: u32) {
+  var rng = random.new(seed)
+  for _ in 0..30 {
+    var scene = scene_that_just_fits(edit rng) else continue
+    count = scene.targets.size
+
+    // Lesser targets mustn't displace them, and may want insets.
+    for _ in 0..rng.below(3) {
+      distance = 2000 / scene.zoom.min
+      x = distance * F64(rng.between(-2, 2))
+      scene.targets.push(Target.at(x, distance * F64(rng.between(-2, 2)), importance: -1))
+    }
+
+    framing = frame(scene.targets, scene.viewport, scene.panels, scene.zoom, scene.options)
+    expect framing.placements[..count].all(placement => placement is :framed)
+    expect_every_rule(scene)
+  }
+}
+
 // The proofs of rules 3 and 5 stop at a greatest scale of 1e20.
 test "lifting the greatest scale loses nothing" (seed: u32) {
   var rng = random.new(seed)
