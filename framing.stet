@@ -9,7 +9,7 @@ import ./solver/rivals { Rival }
 import ./solver/rooms { is_clear }
 import ./solver/scene
 import ./solver/shots { Shot, are_indexes }
-import ./solver/stage { Stage }
+import ./solver/stage { Stage, squeezing_takes_little }
 
 pub type Point = geometry.Point
 pub type Rect = geometry.Rect
@@ -83,22 +83,24 @@ pub fn frame(
     identical(view.screen, viewport) and zoom.allows(view.scale)
   }
 
-  // A framed target and its marker are in the viewport, and aren't under a panel or an inset.
+  // A framed target and its marker aren't under an inset. Above the least scale, they're exactly in
+  // the viewport and clear of the panels.
   claim if succeeds and result.view is some(view) {
     every index, target in targets {
       if result.placements[index] is :framed {
-        is_clear(view.footprint(target), viewport, panels)
+        (view.scale == zoom.min or is_clear(view.footprint(target), viewport, panels))
           and every inset in result.insets { inset.screen.is_apart_from(view.footprint(target)) }
       }
     }
   }
 
-  // The framed targets share one clear rectangle, and rounding takes little of their padding.
+  // The framed targets share one clear rectangle, and rounding takes little of their padding. At
+  // the least scale, they may reach a millionth of a pixel beyond it.
   claim if succeeds and result.view is some(view) {
     any box: Rect {
       box.has_area() and is_clear(box, viewport, panels) and every index, target in targets {
         if result.placements[index] is :framed {
-          box.shrunk(max(0, options.padding - 0.01)).contains(view.footprint(target))
+          box.shrunk(least_margin(view, zoom, options.padding)).contains(view.footprint(target))
         }
       }
     }
@@ -156,7 +158,7 @@ pub fn frame(
 
   if first_fault(targets, viewport, panels, zoom, options) is some(fault) { fail fault }
 
-  main_stage = Stage(viewport, panels, zoom, options.padding)
+  main_stage = Stage(viewport, panels, zoom, options.padding, may_squeeze: true)
   everything = List.filled_by(targets.size, index => index)
   shot = shots.compose(main_stage, targets, everything)
     else return Framing { view: none, insets: [], placements: List.filled(targets.size, :dropped) }
@@ -200,6 +202,11 @@ fn placements_in(layout: insets.Layout, count: Size) -> List<Placement> {
   placements
 }
 
+// Returns the pixels that a framed target is sure to keep from the edges of its clear rectangle.
+spec fn least_margin(view: View, zoom: ZoomLimits, padding: F64) -> F64 {
+  max(if view.scale == zoom.min { -1e-6 } else { 0 }, padding - 0.01)
+}
+
 proof fn framed_share_a_room(
   stage: Stage,
   main: Shot,
@@ -207,19 +214,43 @@ proof fn framed_share_a_room(
   placements: [Placement],
   panels: [Rect],
 ) {
-  require main.is_sound(stage, targets), placements.size == targets.size
+  require main.is_sound(stage, targets),
+    placements.size == targets.size,
+    is_at_least(stage.padding, 0)
   require every target in targets { target.is_valid() }
   require every room in stage.rooms { is_clear(room, stage.screen, panels) }
   require every index, placement in placements { (placement is :framed) == main.members.has(index) }
 
   claim every index, target in targets {
-    if placements[index] is :framed { is_clear(main.view.footprint(target), stage.screen, panels) }
+    if placements[index] is :framed and main.view.scale != stage.zoom.min {
+      is_clear(main.view.footprint(target), stage.screen, panels)
+    }
   }
 
   claim any box: Rect {
     box.has_area() and is_clear(box, stage.screen, panels) and every index, target in targets {
       if placements[index] is :framed {
-        box.shrunk(max(0, stage.padding - 0.01)).contains(main.view.footprint(target))
+        box.shrunk(least_margin(main.view, stage.zoom, stage.padding))
+          .contains(main.view.footprint(target))
+      }
+    }
+  }
+
+  if stage.rooms.first_where(room => stage.squeezes_in(room, main.view, main.group)) is some(room) {
+    squeezing_takes_little(stage, room, main.view, main.group)
+    prove every index, target in targets {
+      if placements[index] is :framed {
+        room.shrunk(least_margin(main.view, stage.zoom, stage.padding))
+          .contains(main.view.footprint(target))
+      }
+    }
+  } else if stage.rooms.first_where(room => stage.keeps_in(room, main.view, main.group))
+      is some(room) {
+    prove least_margin(main.view, stage.zoom, stage.padding) <= max(0, stage.padding - 0.01)
+    prove every index, target in targets {
+      if placements[index] is :framed {
+        room.shrunk(least_margin(main.view, stage.zoom, stage.padding))
+          .contains(main.view.footprint(target))
       }
     }
   }

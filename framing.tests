@@ -241,6 +241,29 @@ test "so is a picture that just fits beside a sidebar" {
   expect_view(framing, -460 - 1.0 / 3, 227, 3)
 }
 
+test "a picture that just fits still pans aside for an inset" {
+  // It's 453 pixels high, which leaves space for an inset on one side, but not on both.
+  picture = Target { bounds: Rect(0, 0, 1060, 600), importance: 1 }
+  framing = frame([picture, point(530, 9000)], screen, [], just_fits)
+  expect framing.view?.scale == just_fits.min
+  expect framing.insets.map(inset => inset.screen.top) == [492.0]
+}
+
+test "an exact fit in a smaller clear rectangle beats one that's over in a larger" {
+  // The picture fills the width beside the panel, but for rounding, and the height below it.
+  picture = Target { bounds: Rect(-473, 123, 92, 100) }
+  zoom = ZoomLimits { min: 3, max: 12 }
+  framing = frame([picture], Rect(0, 0, 476, 624), [Rect(0, 0, 200, 324)], zoom)
+  expect framing.view?.footprint(picture) == Rect(100, 324, 276, 300)
+}
+
+test "an inset gets no allowance for rounding" {
+  options = Options { insets: InsetOptions { width: 100, height: 80, padding: 0 } }
+  region = Target { bounds: Rect(5000, 0, 100 + 1e-10, 10) }
+  expect frame([point(0, 0, 1), region], screen, [], limits, options).placements
+    == [:framed, :dropped]
+}
+
 test "a thousandth of a pixel too much doesn't fit, and doesn't come out of the padding" {
   padding = each(0.0, 10.0)
   picture = Target { bounds: Rect(0, 0, 800.001 - 2 * padding, 100) }

@@ -40,7 +40,9 @@ fn Format.outer_height(self) -> F64 { @height + 2 * @padding }
 // Adds insets for the targets that aren't in the main shot. That may be panned to make way, but it
 // keeps its targets and its scale.
 pub fn arrange(stage: Stage, targets: [Target], main: Shot, options: InsetOptions) -> Layout {
-  proved require main.is_sound(stage, targets) and stage.padding.is_finite() and options.is_valid()
+  proved require main.is_sound(stage, targets)
+    and is_at_least(stage.padding, 0)
+    and options.is_valid()
   proved require every target in targets { target.is_valid() }
   claim result.is_sound(stage, targets) and result.keeps(main)
   claim result.insets.size <= options.limit
@@ -55,7 +57,7 @@ pub fn arrange(stage: Stage, targets: [Target], main: Shot, options: InsetOption
 
     wish = wish_for(trial, main.view)
     unmet.push((format, wish))
-    panned = free_a_lane(stage, main, format, wish) else continue
+    panned = free_a_lane(stage, targets, main, format, wish) else continue
     if fill(stage, targets, panned, waiting, format, options.limit) is some(layout) {
       return layout
     }
@@ -87,13 +89,16 @@ fn formats(viewport: Rect, options: InsetOptions) -> List<Format> {
 }
 
 // Returns the main shot moved so as to free a lane, which is as near to the wish as it can be.
-fn free_a_lane(stage: Stage, main: Shot, format: Format, wish: Point) -> Shot? {
-  proved require stage.presents(main.view, main.group) and stage.padding.is_finite()
+fn free_a_lane(stage: Stage, targets: [Target], main: Shot, format: Format, wish: Point) -> Shot? {
+  proved require main.is_sound(stage, targets) and is_at_least(stage.padding, 0)
   claim if result is some(panned) { is_pan_of(panned, main, stage) }
 
   lanes = spots.lanes(stage.rooms, format.outer_width(), format.outer_height())
   for lane in lanes.sorted_by(lane => lane.strip.middle().distance_to(wish)) {
-    if pan_into(stage, main, lane.rest) is some(panned) { return panned }
+    panned = pan_into(stage, main, lane.rest) else continue
+
+    // A squeezed view could overhang the lane.
+    if footprints(panned, targets).all(box => box.is_apart_from(lane.strip)) { return panned }
   }
 
   none
@@ -102,7 +107,7 @@ fn free_a_lane(stage: Stage, main: Shot, format: Format, wish: Point) -> Shot? {
 // Returns the main shot pushed against a side of some room, away from the wish if it can be, so as
 // to free a spot. That may be in a corner that its targets don't reach, or in another room.
 fn free_a_spot(stage: Stage, targets: [Target], main: Shot, format: Format, wish: Point) -> Shot? {
-  proved require main.is_sound(stage, targets) and stage.padding.is_finite()
+  proved require main.is_sound(stage, targets) and is_at_least(stage.padding, 0)
   claim if result is some(panned) { is_pan_of(panned, main, stage) }
 
   (width, height) = (format.outer_width(), format.outer_height())
@@ -127,12 +132,18 @@ fn free_a_spot(stage: Stage, targets: [Target], main: Shot, format: Format, wish
 
 // Returns the main shot moved to the middle of a box, if it fits there at the same scale.
 fn pan_into(stage: Stage, main: Shot, box: Rect) -> Shot? {
-  proved require stage.presents(main.view, main.group) and stage.padding.is_finite()
+  proved require stage.presents(main.view, main.group) and is_at_least(stage.padding, 0)
+  proved require not main.is_squeezed or main.view.scale == stage.zoom.min
   proved require is_in_any(box, stage.rooms)
   claim if result is some(panned) { is_pan_of(panned, main, stage) }
 
   same_scale = ZoomLimits { min: main.view.scale, max: main.view.scale }
-  view = try stage.view_in(box, main.group, same_scale)
+  view = try if main.is_squeezed {
+    stage.squeeze_into(box, main.group)
+  } else {
+    stage.view_in(box, main.group, same_scale)
+  }
+
   proof part_of_room_is_enough(stage, box, view, main.group)
   Shot { ..main, view }
 }

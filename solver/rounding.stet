@@ -38,12 +38,45 @@ proof fn end_is_drawn_inside(outer: Edge, inner: Edge, center: F64, scale: F64, 
 
 // A group that's kept in part of a room is kept in the room.
 pub proof fn part_of_room_is_enough(stage: Stage, box: Rect, view: View, group: Outline) {
-  require stage.padding.is_finite(), is_in_any(box, stage.rooms), stage.keeps_in(box, view, group)
-  claim any room in stage.rooms { stage.keeps_in(room, view, group) }
+  require is_at_least(stage.padding, 0), is_in_any(box, stage.rooms)
+  require stage.keeps_in(box, view, group) or stage.squeezes_in(box, view, group)
+  claim any room in stage.rooms {
+    stage.keeps_in(room, view, group) or stage.squeezes_in(room, view, group)
+  }
 
   if stage.rooms.first_where(room => room.contains(box)) is some(room) {
     shrinking_keeps_order(room, box, least_padding(stage.padding))
-    prove stage.keeps_in(room, view, group)
+    less_overhang_is_finite(stage.padding)
+    shrinking_keeps_order(room, box, stage.padding - overhang)
+    prove if stage.keeps_in(box, view, group) { stage.keeps_in(room, view, group) }
+    prove if stage.squeezes_in(box, view, group) { stage.squeezes_in(room, view, group) }
+  }
+}
+
+proof fn less_overhang_is_finite(padding: F64) {
+  require is_at_least(padding, 0)
+  claim (padding - overhang).is_finite()
+
+  prove -1 <= padding - overhang <= padding
+}
+
+// A group that's squeezed into a room keeps its padding but for the overhang.
+pub proof fn squeezing_takes_little(stage: Stage, room: Rect, view: View, group: Outline) {
+  require is_at_least(stage.padding, 0), stage.squeezes_in(room, view, group)
+  claim every target: Target {
+    if target.is_valid() and group.encloses(target) {
+      room.shrunk(max(-1e-6, stage.padding - 0.01)).contains(view.footprint(target))
+    }
+  }
+
+  less_overhang_is_finite(stage.padding)
+  shrinking_less_keeps_more(room, max(-1e-6, stage.padding - 0.01), stage.padding - overhang)
+}
+
+pub proof fn shrinking_less_keeps_more(room: Rect, less: F64, more: F64) {
+  require less <= more, less.is_finite(), more.is_finite()
+  claim every box: Rect {
+    if room.shrunk(more).contains(box) { room.shrunk(less).contains(box) }
   }
 }
 

@@ -6,8 +6,9 @@ import ./rivals { Rival }
 import ./scene { Target, View }
 import ./stage { Stage }
 
-// A view, with the indexes and the outline of the targets that it was made to show.
-pub data Shot { view: View, members: List<Int>, group: Outline }
+// A view, with the indexes and the outline of the targets that it was made to show. It's squeezed
+// if they only fit with the allowance for rounding at the least scale.
+pub data Shot { view: View, members: List<Int>, group: Outline, is_squeezed: Bool = false }
 
 // Shows all the candidates, which are indexes of targets, or else the most important ones that fit.
 // Returns none if not even one does.
@@ -24,7 +25,7 @@ pub fn compose(stage: Stage, targets: [Target], candidates: [Int]) -> Shot? {
   of_all(stage, targets, candidates) else of_most_important(stage, targets, candidates)
 }
 
-// Shows all the candidates, or returns none if they don't fit together.
+// Shows all the candidates, or returns none if they don't fit together without squeezing.
 pub fn of_all(stage: Stage, targets: [Target], candidates: [Int]) -> Shot? {
   proved require every target in targets { target.is_valid() }
   proved require are_indexes(candidates, targets.size)
@@ -84,8 +85,10 @@ fn of_most_important(stage: Stage, targets: [Target], candidates: [Int]) -> Shot
     members.push(index)
   }
 
-  view = stage.closest_view(group) else panic("the group only grew while the stage could show it")
-  Shot { view, members, group }
+  // Squeezing comes last, so that it never displaces a view that has no need of it.
+  if stage.closest_view(group) is some(view) { return Shot { view, members, group } }
+  view = stage.squeezed_view(group) else panic("the group only grew while the stage could show it")
+  Shot { view, members, group, is_squeezed: true }
 }
 
 // The most important come first. Equals go by their distance from the thickest crowd of the most
@@ -118,6 +121,7 @@ pub spec fn Shot.is_sound(self, stage: Stage, targets: [Target]) -> Bool {
   not @members.is_empty()
     and encloses_all(@group, targets, @members)
     and stage.presents(@view, @group)
+    and (not @is_squeezed or @view.scale == stage.zoom.min)
 }
 
 // Whether no rival shows the shot's targets at a larger scale.

@@ -9,9 +9,15 @@ part closest, rounding, arithmetic
 
 import ./geometry { Point, Rect, halfway, is_at_least }
 import ./outline { Edge, Outline, Profile, ends_outside, is_among, starts_outside }
-import ./rivals { Rival, Sight, is_length, is_ordinary_edge, is_pixel, is_position }
+import ./rivals {
+  Rival, Sight, is_length, is_ordinary_edge, is_pixel, is_position, is_within_range,
+}
 import ./rooms { is_clear, is_in_any }
 import ./scene { Target, View, project }
+
+// The pixels by which a squeezed view may overhang its room, or its padding. It's half of the
+// millionth that callers are told, so that rounding the room's edges can't take it past that.
+const overhang = 0.5e-6
 
 // The least and the greatest scale, in pixels for each unit of the world. A least scale of 0 sets
 // no limit.
@@ -28,21 +34,29 @@ pub type Stage {
   pub readonly rooms: List<Rect>,
   pub readonly zoom: ZoomLimits,
   pub readonly padding: F64,
+  // Whether a fit that's over by a rounding error counts at the least scale.
+  pub readonly may_squeeze: Bool,
 }
   claim @zoom.is_valid()
   claim every room in @rooms { room.has_area() and @screen.contains(room) }
 
-pub fn Stage.new(screen: Rect, panels: [Rect], zoom: ZoomLimits, padding: F64) -> Stage {
+pub fn Stage.new(
+  screen: Rect,
+  panels: [Rect],
+  zoom: ZoomLimits,
+  padding: F64,
+  may_squeeze: Bool = false,
+) -> Stage {
   proved require zoom.is_valid()
   claim identical(result.screen, screen) and identical(result.zoom, zoom)
-  claim identical(result.padding, padding)
+  claim identical(result.padding, padding) and result.may_squeeze == may_squeeze
   claim every room in result.rooms { is_clear(room, screen, panels) }
   claim every box: Rect {
     if box.has_area() and is_clear(box, screen, panels) { is_in_any(box, result.rooms) }
   }
 
   largest_first = rooms.find(screen, panels).sorted_by(room => -room.width() * room.height())
-  Stage { screen, rooms: largest_first, zoom, padding }
+  Stage { screen, rooms: largest_first, zoom, padding, may_squeeze }
 }
 
 // Returns the closest view that shows the group in one room. The larger room wins a tie.
@@ -50,7 +64,9 @@ pub fn Stage.closest_view(self, group: Outline) -> View? {
   claim if result is some(view) { @presents(view, group) }
   claim every room in @rooms { is_as_close(result, @view_in(room, group, @zoom)) }
   claim every rival: Rival {
-    if @admits(rival) and rival.holds(group) { is_as_close(result, rival.view) }
+    if @admits(rival) and not rival.is_tight and rival.holds(group) {
+      is_as_close(result, rival.view)
+    }
   }
 
   var closest: View? = none
@@ -68,8 +84,74 @@ pub fn Stage.can_show(self, group: Outline) -> Bool {
     if @admits(rival) and rival.holds(group) { result }
   }
 
-  @rooms.any(room => @view_in(room, group, @zoom) is not none)
+  @squeezed_view(group) is not none or @rooms.any(room => @view_in(room, group, @zoom) is not none)
 }
+
+// Returns a view at the least scale, in the largest room that the group overhangs by no more than a
+// rounding error. At any other scale, closest_view zooms out a little instead.
+pub fn Stage.squeezed_view(self, group: Outline) -> View? {
+  claim if result is some(view) { @presents(view, group) and view.scale == @zoom.min }
+  claim every rival: Rival {
+    if @admits(rival) and rival.is_tight and rival.holds(group) { result is not none }
+  }
+
+  // Measuring the group once rules out most rooms cheaply.
+  (width, height) = (group.x.span(@zoom.min), group.y.span(@zoom.min))
+  for room in @rooms {
+    box = @squeezing_box(room)
+    prove every rival: Rival {
+      if @admits_tight_in(room, rival) and rival.holds(group) {
+        width <= box.width() and height <= box.height()
+      }
+    } by {
+      tight_rival_fits(rival, room, group)
+    }
+
+    if not (width <= box.width() and height <= box.height()) { continue }
+    if @squeeze_into(room, group) is some(view) { return view }
+  }
+
+  none
+}
+
+// Returns the view at the least scale that has the group in the middle of this room, if it
+// overhangs by no more than a rounding error.
+pub fn Stage.squeeze_into(self, room: Rect, group: Outline) -> View? {
+  claim if result is some(view) {
+    identical(view.screen, @screen) and @zoom.allows(view.scale) and @squeezes_in(room, view, group)
+  }
+
+  claim every rival: Rival {
+    if @admits_tight_in(room, rival) and rival.holds(group) { result is not none }
+  }
+
+  scale = @zoom.min
+  if not @may_squeeze or scale == 0 { return none }
+
+  box = @squeezing_box(room)
+  middle = @screen.middle()
+  x = Axis { low: box.left, high: box.right, middle: middle.x, padding: 0 }
+  y = Axis { low: box.top, high: box.bottom, middle: middle.y, padding: 0 }
+  center = Point { x: x.center_for(group.x, scale), y: y.center_for(group.y, scale) }
+
+  prove every rival: Rival {
+    if @admits_tight_in(room, rival) and rival.holds(group) {
+      x.keeps_inside(group.x, center.x, scale) and y.keeps_inside(group.y, center.y, scale)
+    }
+  } by {
+    tight_sights_are_admitted(rival, room, x, y)
+    rival_is_matched(x, group.x, rival.across())
+    rival_is_matched(y, group.y, rival.down())
+  }
+
+  if x.shows(group.x, center.x, scale) and y.shows(group.y, center.y, scale) {
+    return View { screen: @screen, center, scale }
+  }
+
+  none
+}
+
+fn Stage.squeezing_box(self, room: Rect) -> Rect { room.shrunk(@padding - overhang) }
 
 // Returns the closest view within these limits that has the group in the middle of this room.
 pub fn Stage.view_in(self, room: Rect, group: Outline, zoom: ZoomLimits) -> View? {
@@ -278,9 +360,9 @@ fn Axis.shows(self, profile: Profile, center: F64, scale: F64) -> Bool {
 
 // Whether a view is one that this stage allows, and has the whole group in one room.
 pub spec fn Stage.presents(self, view: View, group: Outline) -> Bool {
-  identical(view.screen, @screen)
-    and @zoom.allows(view.scale)
-    and any room in @rooms { @keeps_in(room, view, group) }
+  identical(view.screen, @screen) and @zoom.allows(view.scale) and any room in @rooms {
+    @keeps_in(room, view, group) or @squeezes_in(room, view, group)
+  }
 }
 
 // Whether a view has each target of the group in this room, and inside its padding.
@@ -293,14 +375,33 @@ pub spec fn Stage.keeps_in(self, room: Rect, view: View, group: Outline) -> Bool
   }
 }
 
+// Whether a view may be squeezed, and has each target of the group in this room but for that.
+pub spec fn Stage.squeezes_in(self, room: Rect, view: View, group: Outline) -> Bool {
+  @may_squeeze and view.scale == @zoom.min and every target: Target {
+    if target.is_valid() and group.encloses(target) {
+      @squeezing_box(room).contains(view.footprint(target))
+    }
+  }
+}
+
 // Whether a rival keeps to this stage's screen, limits and padding, and its box is in a room.
 pub spec fn Stage.admits(self, rival: Rival) -> Bool {
-  any room in @rooms { @admits_in(room, @zoom, rival) }
+  any room in @rooms {
+    @admits_in(room, @zoom, rival) or @admits_tight_in(room, rival)
+  }
 }
 
 pub spec fn Stage.admits_in(self, room: Rect, zoom: ZoomLimits, rival: Rival) -> Bool {
   not rival.is_tight
     and rival.is_fair(@screen, zoom, @padding)
+    and @screen.contains(room)
+    and room.contains(rival.box)
+}
+
+pub spec fn Stage.admits_tight_in(self, room: Rect, rival: Rival) -> Bool {
+  @may_squeeze
+    and rival.is_tight
+    and rival.is_fair(@screen, @zoom, @padding)
     and @screen.contains(room)
     and room.contains(rival.box)
 }

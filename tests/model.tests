@@ -21,19 +21,20 @@ pub fn drawn(view: View, target: Target) -> Rect {
   }
 }
 
-pub fn is_visible(box: Rect, viewport: Rect, covers: [Rect]) -> Bool {
-  viewport.left <= box.left <= box.right <= viewport.right
-    and viewport.top <= box.top <= box.bottom <= viewport.bottom
-    and not covers.any(cover => hides(cover, box))
+// The box may reach past the viewport, or under a cover, by the allowance.
+pub fn is_visible(box: Rect, viewport: Rect, covers: [Rect], allowance: F64 = 0) -> Bool {
+  viewport.left - allowance <= box.left <= box.right <= viewport.right + allowance
+    and viewport.top - allowance <= box.top <= box.bottom <= viewport.bottom + allowance
+    and not covers.any(cover => hides(cover, box, allowance))
 }
 
-fn hides(cover: Rect, box: Rect) -> Bool {
+pub fn hides(cover: Rect, box: Rect, allowance: F64 = 0) -> Bool {
   cover.left < cover.right
     and cover.top < cover.bottom
-    and box.right > cover.left
-    and box.left < cover.right
-    and box.bottom > cover.top
-    and box.top < cover.bottom
+    and box.right > cover.left + allowance
+    and box.left < cover.right - allowance
+    and box.bottom > cover.top + allowance
+    and box.top < cover.bottom - allowance
 }
 
 // Tries every rectangle whose sides lie along those of the viewport or the panels.

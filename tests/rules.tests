@@ -6,7 +6,8 @@ import framing {
 import random { Rng }
 import ./model { Scene }
 
-// Whether a fit to within this many pixels counts is up to rounding. Visibility gets no such slack.
+// Whether a fit to within this many pixels counts is up to rounding. Visibility gets no such slack,
+// but for a millionth of a pixel at the least scale.
 // Far from the origin, the centers that a view can have are further apart.
 fn Scene.hair(self) -> F64 {
   farthest = @targets.map(target => max(target.bounds.left.abs(), target.bounds.top.abs())).max()
@@ -98,8 +99,9 @@ fn expect_nothing_hidden(scene: Scene, framing: Framing) {
   view = framing.view else return
   expect view.screen == scene.viewport
   expect scene.zoom.min <= view.scale <= scene.zoom.max and view.scale > 0
+  allowance = if view.scale == scene.zoom.min { 1e-6 } else { 0.0 }
   for target in framed {
-    expect model.is_visible(model.drawn(view, target), scene.viewport, scene.panels)
+    expect model.is_visible(model.drawn(view, target), scene.viewport, scene.panels, allowance)
   }
 }
 
@@ -118,7 +120,7 @@ fn expect_sound_insets(scene: Scene, framing: Framing) {
     match framing.placements[index] {
       :framed => {
         expect framing.view is some(view)
-          and model.is_visible(model.drawn(view, target), scene.viewport, boxes)
+          and not boxes.any(box => model.hides(box, model.drawn(view, target)))
       }
       :inset(number) => {
         expect model.is_visible(model.drawn(framing.insets[number], target), boxes[number], [])
