@@ -164,6 +164,45 @@ test "an inset shrinks to fit, unless its size was given" {
   expect frame(targets, screen, [], limits, options).placements == [:framed, :dropped]
 }
 
+// The two regions leave one corner free, which holds one inset of a quarter, or two of a sixth.
+fn beside_one_corner(options: InsetOptions, more: [Target] = []) -> Framing {
+  targets = [
+    Target { bounds: Rect(0, 0, 800, 400), importance: 3 },
+    Target { bounds: Rect(0, 400, 480, 200), importance: 3 },
+    point(90000, 90000, 1),
+    point(-90000, 90000),
+  ]
+  frame(targets + more, screen, [], ZoomLimits { min: 0.5, max: 20 }, Options { insets: options })
+}
+
+fn expect_inset_size(framing: Framing, width: F64, height: F64) {
+  for inset in framing.insets {
+    expect (inset.screen.width() - width).abs() < 1e-9
+    expect (inset.screen.height() - height).abs() < 1e-9
+  }
+}
+
+test "two smaller insets beat one large one" {
+  framing = beside_one_corner(InsetOptions { limit: 2 })
+  expect framing.placements == [:framed, :framed, :inset(0), :inset(1)]
+  expect_view(framing, 400, 300, 1)
+  expect_inset_size(framing, 800.0 / 6, 100)
+}
+
+test "the large one stays if the limit is one, or its size was given" {
+  options = each(InsetOptions { limit: 1 }, InsetOptions { limit: 2, width: 200, height: 150 })
+  framing = beside_one_corner(options)
+  expect framing.placements == [:framed, :framed, :inset(0), :dropped]
+  expect_inset_size(framing, 200, 150)
+}
+
+test "it also stays if only it can hold a more important target" {
+  labeled = Target.at(90000, -90000, Marker.centered(150, 20), importance: 2)
+  framing = beside_one_corner(InsetOptions { limit: 2 }, [labeled])
+  expect framing.placements == [:framed, :framed, :dropped, :dropped, :inset(0)]
+  expect_inset_size(framing, 200, 150)
+}
+
 test "a distant target is dropped if an inset would hide a framed one" {
   region = Target { bounds: Rect(0, 0, 80, 60), importance: 1 }
   framing = frame([region, point(5000, 0)], screen, [], limits)
