@@ -287,6 +287,30 @@ fn expect_insets_where_there_is_space(scene: Scene, framing: Framing) {
   expect framing.insets.is_empty()
 }
 
+// Returns the answer that I get if I ask for insets of this size.
+fn framed_with(scene: Scene, size: Rect) -> Framing {
+  insets = InsetOptions { ..scene.options.insets, width: size.right, height: size.bottom }
+  options = Options { ..scene.options, insets }
+  frame(scene.targets, scene.viewport, scene.panels, scene.zoom, options)
+}
+
+// Whether a drops fewer targets than b, at the highest importance where their counts differ.
+fn drops_less(scene: Scene, a: Framing, b: Framing) -> Bool {
+  for importance in scene.targets.map(target => target.importance).sorted().reversed() {
+    by_a = placed(scene, a, :dropped).count(target => target.importance == importance)
+    by_b = placed(scene, b, :dropped).count(target => target.importance == importance)
+    if by_a != by_b { return by_a < by_b }
+  }
+
+  false
+}
+
+fn expect_best_size(scene: Scene, framing: Framing) {
+  answers = inset_sizes(scene).map(size => framed_with(scene, size))
+  expect answers.has(framing)
+  expect not answers.any(answer => drops_less(scene, answer, framing))
+}
+
 fn expect_every_rule(scene: Scene) {
   framing = frame(scene.targets, scene.viewport, scene.panels, scene.zoom, scene.options)
   expect_nothing_hidden(scene, framing)
@@ -297,6 +321,7 @@ fn expect_every_rule(scene: Scene) {
   expect_no_needless_loss(scene, framing)
   expect_full_insets(scene, framing)
   expect_insets_where_there_is_space(scene, framing)
+  expect_best_size(scene, framing)
 }
 
 test "the rules hold in random scenes" (seed: u32) {
