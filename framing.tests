@@ -136,14 +136,14 @@ test "it gives its clear rectangle up to an inset, if it fits as well in another
   expect framing.insets.map(inset => inset.screen) == [Rect(592, 225, 200, 150)]
 }
 
-fn beside_a_cross(upright_width: F64) -> Framing {
+fn beside_a_cross(upright_width: F64, limit: Size = 2, label: Marker = Marker {}) -> Framing {
   targets = [
     Target { bounds: Rect(-350, -50, 700, 100), importance: 1 },
     Target { bounds: Rect(-upright_width / 2, -300, upright_width, 600), importance: 1 },
-    point(5000, -5000),
+    Target.at(5000, -5000, label),
     point(-5000, 5000),
   ]
-  frame(targets, screen, [], limits, Options { insets: InsetOptions { limit: 2 } })
+  frame(targets, screen, [], limits, Options { insets: InsetOptions { limit } })
 }
 
 test "it's only pushed to one side if no size has space otherwise, and then for the largest" {
@@ -153,6 +153,15 @@ test "it's only pushed to one side if no size has space otherwise, and then for 
 
   // An eighth would have needed the push too.
   expect beside_a_cross(600).insets.first()?.screen.height() == 100.0
+}
+
+test "it's pushed aside for a larger size if that drops less, and not for a tie" {
+  expect beside_a_cross(440, limit: 1).insets.map(inset => inset.screen.height()) == [100.0]
+
+  // Only a quarter holds this label.
+  framing = beside_a_cross(440, label: Marker.centered(150, 20))
+  expect framing.placements == [:framed, :framed, :inset(0), :inset(1)]
+  expect_inset_size(framing, 200, 150)
 }
 
 test "an inset shrinks to fit, unless its size was given" {

@@ -16,8 +16,8 @@ const horizon = 1e12
 pub data InsetOptions {
   // The most insets to propose. With 0, every target that isn't framed is dropped.
   limit: Size = 1,
-  // An inset's size in pixels. By default, each is a quarter of the viewport's, or a sixth or an
-  // eighth if that's all there's space for.
+  // An inset's size in pixels. By default, each is a quarter, a sixth or an eighth of the
+  // viewport's, whichever drops the least.
   width: F64? = none,
   height: F64? = none,
   // The pixels to leave on both sides of an inset's border.
@@ -50,28 +50,78 @@ pub fn arrange(stage: Stage, targets: [Target], main: Shot, options: InsetOption
   if options.limit == 0 { return Layout { main, insets: [] } }
 
   waiting = without(List.filled_by(targets.size, index => index), main.members)
+  choices = formats(stage.screen, options)
+  (first_format, first) = first_with_space(stage, targets, main, waiting, choices, options.limit)
+    else return Layout { main, insets: [] }
+
+  // Another format has to drop less to displace it, so the larger of two such wins a tie.
+  var best = first, least = loss(first, targets, waiting)
+  for format in choices {
+    if least.is_empty() { break }
+    if format == first_format { continue }
+
+    (_, layout) =
+      first_with_space(stage, targets, main, waiting, [format], options.limit) else continue
+    lost = loss(layout, targets, waiting)
+    if lost < least {
+      best = layout
+      least = lost
+    }
+  }
+
+  best
+}
+
+// Returns the importances of the waiting targets that no inset shows, from the highest down. Of two
+// such lists, the lesser has fewer of the highest importance at which they differ.
+fn loss(layout: Layout, targets: [Target], waiting: [Int]) -> List<Int> {
+  proved require are_indexes(waiting, targets.size)
+
+  dropped = without(waiting, layout.insets.flat_map(inset => inset.members))
+  dropped.map(index => targets[index].importance).sorted().reversed()
+}
+
+// Returns the first of these formats for which an inset has space, and the layout that it gives.
+fn first_with_space(
+  stage: Stage,
+  targets: [Target],
+  main: Shot,
+  waiting: [Int],
+  choices: [Format],
+  limit: Size,
+) -> (Format, Layout)? {
+  proved require main.is_sound(stage, targets) and is_at_least(stage.padding, 0)
+  proved require every target in targets { target.is_valid() }
+  proved require are_indexes(waiting, targets.size)
+  proved require every format in choices { is_at_least(format.padding, 0) }
+  claim if result is some((_, layout)) {
+    layout.is_sound(stage, targets) and layout.keeps(main) and layout.insets.size <= limit
+  }
+
   var unmet = List<(Format, Point)>()
-  for format in formats(stage.screen, options) {
+  for format in choices {
     trial = trial_shot(stage, targets, waiting, format) else continue
-    if fill(stage, targets, main, waiting, format, options.limit) is some(layout) { return layout }
+    if fill(stage, targets, main, waiting, format, limit) is some(layout) {
+      return (format, layout)
+    }
 
     wish = wish_for(trial, main.view)
     unmet.push((format, wish))
     panned = free_a_lane(stage, targets, main, format, wish) else continue
-    if fill(stage, targets, panned, waiting, format, options.limit) is some(layout) {
-      return layout
+    if fill(stage, targets, panned, waiting, format, limit) is some(layout) {
+      return (format, layout)
     }
   }
 
-  // This comes last, since it may free just one spot where several smaller insets had space.
+  // This comes last, since it moves the main view the furthest.
   for (format, wish) in unmet {
     panned = free_a_spot(stage, targets, main, format, wish) else continue
-    if fill(stage, targets, panned, waiting, format, options.limit) is some(layout) {
-      return layout
+    if fill(stage, targets, panned, waiting, format, limit) is some(layout) {
+      return (format, layout)
     }
   }
 
-  Layout { main, insets: [] }
+  none
 }
 
 // Returns the formats to try, from the largest down.

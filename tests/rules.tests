@@ -277,9 +277,12 @@ fn expect_insets_where_there_is_space(scene: Scene, framing: Framing) {
       return
     }
 
-    // This size was passed over.
+    // This size was passed over, so it has no space, or else it drops more.
     if is_wanted(scene, bare, size) {
-      expect not has_spot(scene, bare, size) and not can_make_way(scene, bare, size)
+      if has_spot(scene, bare, size) or can_make_way(scene, bare, size) {
+        expect drops_less(scene, framing, framed_with(scene, size))
+      }
+
       if framing.insets.is_empty() { expect not has_spot_if_pushed_aside(scene, bare, size) }
     }
   }
