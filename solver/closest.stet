@@ -344,6 +344,62 @@ proof fn markers_only_lower_the_limit(
   }
 }
 
+proof fn shown_targets_are_near(rival: Rival, a: Target, b: Target, least: F64) {
+  spec screen = rival.view.screen
+  spec scale = rival.view.scale
+
+  require rival.is_ordinary(), 0 <= least <= scale
+  require a.is_valid(), b.is_valid(), rival.shows(a), rival.shows(b)
+
+  claim (a.bounds.left - b.bounds.left).abs() * least <= screen.width() + 1
+  claim (a.bounds.top - b.bounds.top).abs() * least <= screen.height() + 1
+
+  is_drawn_between(rival.across(), screen.left, screen.right, left_edge(a), right_edge(a))
+  is_drawn_between(rival.across(), screen.left, screen.right, left_edge(b), right_edge(b))
+  is_drawn_between(rival.down(), screen.top, screen.bottom, top_edge(a), bottom_edge(a))
+  is_drawn_between(rival.down(), screen.top, screen.bottom, top_edge(b), bottom_edge(b))
+  drawn_points_are_near(
+    rival.across(),
+    screen.left,
+    screen.right,
+    a.bounds.left,
+    b.bounds.left,
+    least,
+  )
+  drawn_points_are_near(rival.down(), screen.top, screen.bottom, a.bounds.top, b.bounds.top, least)
+}
+
+// Whether a rival draws a position between two edges of its screen, give or take a little.
+spec fn draws_between(sight: Sight, low: F64, high: F64, position: F64) -> Bool {
+  is_position(position, sight.scale)
+    and low - 0.1 <= project(position, sight.center, sight.scale, sight.middle) <= high + 0.1
+}
+
+spec fn is_in_range(sight: Sight, low: F64, high: F64) -> Bool {
+  1e-12 <= sight.scale <= 1e20
+    and is_position(sight.center, sight.scale)
+    and is_pixel(sight.middle)
+    and is_pixel(low)
+    and is_pixel(high)
+}
+
+proof fn is_drawn_between(sight: Sight, low: F64, high: F64, start: Edge, end: Edge) {
+  require is_in_range(sight, low, high), low - 0.01 <= sight.low, sight.high <= high + 0.01
+  require sight.holds_start(start), sight.holds_end(end), start.position <= end.position
+  claim draws_between(sight, low, high, start.position)
+
+  project_keeps_order(start.position, end.position, sight.center, sight.scale, sight.middle)
+}
+
+proof fn drawn_points_are_near(sight: Sight, low: F64, high: F64, a: F64, b: F64, least: F64) {
+  require is_in_range(sight, low, high), 0 <= least <= sight.scale
+  require draws_between(sight, low, high, a), draws_between(sight, low, high, b)
+  claim (a - b).abs() * least <= high - low + 1
+
+  prove (a - b).abs() * sight.scale <= high - low + 1 by { cases a - b >= 0.0 }
+  prove (a - b).abs() * least <= (a - b).abs() * sight.scale
+}
+
 proof fn quotient_keeps_order(a: F64, b: F64, divisor: F64) {
   require a <= b, divisor > 0, divisor.is_finite()
   claim a / divisor <= b / divisor

@@ -36,10 +36,12 @@ pub fn of_all(stage: Stage, targets: [Target], candidates: [Int]) -> Shot? {
 
   claim if result is some(shot) { shot.members == candidates }
 
-  var group = Outline(targets[try candidates.first()])
+  first = targets[try candidates.first()]
+  var group = Outline(first)
   for done, index in candidates {
     invariant is_made_of(group, targets, candidates[..max(done, 1)])
 
+    if stage.separates(first, targets[index]) { return none }
     group = group.including(targets[index])
   }
 
@@ -59,9 +61,17 @@ fn of_most_important(stage: Stage, targets: [Target], candidates: [Int]) -> Shot
   possible = candidates.filter(index => stage.can_show(Outline(targets[index])))
   queue = in_order_of_preference(stage, targets, possible)
 
-  prove every index in candidates { queue.has(index) or is_never_shown(index, stage, targets) }
+  prove every index in candidates { possible.has(index) or is_never_shown(index, stage, targets) }
 
   first = try queue.first()
+  prove every index in candidates {
+    queue.has(index) or is_accounted_for(index, [first], stage, targets)
+  } by {
+    if possible.has(index) and not queue.has(index) {
+      far_target_is_accounted_for(index, first, stage, targets)
+    }
+  }
+
   var group = Outline(targets[first]), members: List<Int> = [first]
   for done, index in queue[1..] {
     invariant every member in members {
@@ -70,6 +80,10 @@ fn of_most_important(stage: Stage, targets: [Target], candidates: [Int]) -> Shot
 
     invariant every earlier in queue[..done + 1] {
       is_accounted_for(earlier, members, stage, targets)
+    }
+
+    invariant every other in candidates {
+      queue.has(other) or is_accounted_for(other, members, stage, targets)
     }
 
     invariant not members.is_empty() and encloses_all(group, targets, members)
@@ -92,28 +106,40 @@ fn of_most_important(stage: Stage, targets: [Target], candidates: [Int]) -> Shot
 }
 
 // The most important come first. Equals go by their distance from the thickest crowd of the most
-// important, so that a stray can't win the view just by being first in the list.
+// important, so that a stray can't win the view just by being first in the list. Those that are
+// too far from the first to join it are left out, which saves sorting them.
 fn in_order_of_preference(stage: Stage, targets: [Target], candidates: [Int]) -> List<Int> {
   proved require are_indexes(candidates, targets.size)
   proved require candidates.is_empty() or not stage.rooms.is_empty()
   claim never panics
-  claim is_permutation(result, candidates)
+  claim result.is_empty() == candidates.is_empty()
+    and every index in result { candidates.has(index) }
+  claim every index in candidates {
+    targets[result[0]].importance >= targets[index].importance
+      and (result.has(index) or stage.separates(targets[result[0]], targets[index]))
+  }
+
   claim every i in 1..result.size {
     targets[result[i - 1]].importance >= targets[result[i]].importance
   }
 
   highest = candidates.map(index => targets[index].importance).max() else return []
-  leaders = candidates
-    .filter(index => targets[index].importance == highest)
-    .map(index => targets[index].bounds.middle())
+  leaders = candidates.filter(index => targets[index].importance == highest)
+  places = leaders.map(index => targets[index].bounds.middle())
 
   room = stage.rooms.first() else panic("a stage that can show a target has a room")
-  focus = crowd.heart(leaders, room.width() / stage.zoom.min, room.height() / stage.zoom.min)
+  focus = crowd.heart(places, room.width() / stage.zoom.min, room.height() / stage.zoom.min)
     else panic("some candidate has the highest importance")
 
-  var queue = candidates.sorted_by(index => targets[index].bounds.middle().distance_to(focus))
-  queue.sort_with((a, b) => targets[a].importance > targets[b].importance)
-  queue
+  first = leaders.min_by(index => targets[index].bounds.middle().distance_to(focus))
+    else panic("some candidate has the highest importance")
+
+  var rest = candidates.filter(
+    index => index != first and not stage.separates(targets[first], targets[index])
+  )
+  rest.sort_by(index => targets[index].bounds.middle().distance_to(focus))
+  rest.sort_with((a, b) => targets[a].importance > targets[b].importance)
+  [first] + rest
 }
 
 // Whether a shot has some targets, and its view shows each of them in one of the stage's rooms.
@@ -146,6 +172,14 @@ pub spec fn is_accounted_for(index: Int, members: [Int], stage: Stage, targets: 
         }
       }
     })
+}
+
+proof fn far_target_is_accounted_for(index: Int, first: Int, stage: Stage, targets: [Target]) {
+  require 0 <= index < targets.size, 0 <= first < targets.size
+  require targets[first].is_valid(), targets[index].is_valid()
+  require targets[first].importance >= targets[index].importance
+  require stage.separates(targets[first], targets[index])
+  claim is_accounted_for(index, [first], stage, targets)
 }
 
 spec fn is_never_shown(index: Int, stage: Stage, targets: [Target]) -> Bool {

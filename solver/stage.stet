@@ -8,7 +8,10 @@
 part closest, rounding, arithmetic
 
 import ./geometry { Point, Rect, halfway, is_at_least }
-import ./outline { Edge, Outline, Profile, ends_outside, is_among, starts_outside }
+import ./outline {
+  Edge, Outline, Profile, bottom_edge, ends_outside, is_among, left_edge, right_edge,
+  starts_outside, top_edge,
+}
 import ./rivals {
   Rival, Sight, is_length, is_ordinary_edge, is_pixel, is_position, is_within_range,
 }
@@ -87,6 +90,21 @@ pub fn Stage.can_show(self, group: Outline) -> Bool {
   @squeezed_view(group) is not none or @rooms.any(room => @view_in(room, group, @zoom) is not none)
 }
 
+// Whether two targets are plainly too far apart for one view. It's much cheaper than can_show.
+pub fn Stage.separates(self, a: Target, b: Target) -> Bool {
+  claim every rival: Rival {
+    if result and a.is_valid() and b.is_valid() and @admits(rival) {
+      not (rival.shows(a) and rival.shows(b))
+    }
+  } by {
+    if rival.shows(a) and rival.shows(b) { shown_targets_are_near(rival, a, b, @zoom.min) }
+  }
+
+  // The extra pixel is far more than rounding could matter.
+  (a.bounds.left - b.bounds.left).abs() * @zoom.min > @screen.width() + 1
+    or (a.bounds.top - b.bounds.top).abs() * @zoom.min > @screen.height() + 1
+}
+
 // Returns a view at the least scale, in the largest room that the group overhangs by no more than a
 // rounding error. At any other scale, closest_view zooms out a little instead.
 pub fn Stage.squeezed_view(self, group: Outline) -> View? {
@@ -94,6 +112,8 @@ pub fn Stage.squeezed_view(self, group: Outline) -> View? {
   claim every rival: Rival {
     if @admits(rival) and rival.is_tight and rival.holds(group) { result is not none }
   }
+
+  if not @may_squeeze { return none }
 
   // Measuring the group once rules out most rooms cheaply.
   (width, height) = (group.x.span(@zoom.min), group.y.span(@zoom.min))
