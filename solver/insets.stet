@@ -98,25 +98,28 @@ fn first_with_space(
     layout.is_sound(stage, targets) and layout.keeps(main) and layout.insets.size <= limit
   }
 
-  var unmet = List<(Format, Point)>()
+  var unmet = List<(Format, Shot)>()
   for format in choices {
+    invariant every attempt in unmet {
+      is_at_least(attempt.0.padding, 0) and are_indexes(attempt.1.members, targets.size)
+    }
+
     trial = trial_shot(stage, targets, waiting, format) else continue
-    if fill(stage, targets, main, waiting, format, limit) is some(layout) {
+    if fill(stage, targets, main, waiting, trial, format, limit) is some(layout) {
       return (format, layout)
     }
 
-    wish = wish_for(trial, main.view)
-    unmet.push((format, wish))
-    panned = free_a_lane(stage, targets, main, format, wish) else continue
-    if fill(stage, targets, panned, waiting, format, limit) is some(layout) {
+    unmet.push((format, trial))
+    panned = free_a_lane(stage, targets, main, format, wish_for(trial, main.view)) else continue
+    if fill(stage, targets, panned, waiting, trial, format, limit) is some(layout) {
       return (format, layout)
     }
   }
 
   // This comes last, since it moves the main view the furthest.
-  for (format, wish) in unmet {
-    panned = free_a_spot(stage, targets, main, format, wish) else continue
-    if fill(stage, targets, panned, waiting, format, limit) is some(layout) {
+  for (format, trial) in unmet {
+    panned = free_a_spot(stage, targets, main, format, wish_for(trial, main.view)) else continue
+    if fill(stage, targets, panned, waiting, trial, format, limit) is some(layout) {
       return (format, layout)
     }
   }
@@ -204,18 +207,21 @@ fn footprints(shot: Shot, targets: [Target]) -> List<Rect> {
   shot.members.map(index => shot.view.footprint(targets[index]))
 }
 
-// Adds insets in the space that the main shot leaves free. Returns none if there wouldn't be any.
+// Adds insets in the space that the main shot leaves free, given the trial shot for the first.
+// Returns none if there wouldn't be any.
 fn fill(
   stage: Stage,
   targets: [Target],
   main: Shot,
   left_out: [Int],
+  first_trial: Shot,
   format: Format,
   limit: Size,
 ) -> Layout? {
   proved require main.is_sound(stage, targets) and is_at_least(format.padding, 0)
   proved require every target in targets { target.is_valid() }
   proved require are_indexes(left_out, targets.size)
+    and are_indexes(first_trial.members, targets.size)
   claim if result is some(layout) {
     layout.is_sound(stage, targets) and identical(layout.main, main) and layout.insets.size <= limit
   }
@@ -230,7 +236,13 @@ fn fill(
     invariant obstacles.size == framed + insets.size
     invariant every i, inset in insets { identical(obstacles[framed + i], inset.view.screen) }
 
-    inset = next_inset(stage, targets, main.view, obstacles, waiting, format) else break
+    trial = if insets.is_empty() {
+      first_trial
+    } else {
+      trial_shot(stage, targets, waiting, format) else break
+    }
+
+    inset = next_inset(stage, targets, main.view, obstacles, waiting, trial, format) else break
     waiting = without(waiting, inset.members)
     obstacles.push(inset.view.screen)
     insets.push(inset)
@@ -245,16 +257,16 @@ fn next_inset(
   main: View,
   obstacles: [Rect],
   waiting: [Int],
+  trial: Shot,
   format: Format,
 ) -> Shot? {
   proved require is_at_least(format.padding, 0) and every target in targets { target.is_valid() }
-  proved require are_indexes(waiting, targets.size)
+  proved require are_indexes(waiting, targets.size) and are_indexes(trial.members, targets.size)
   claim if result is some(inset) {
     spots.is_free(inset.view.screen, stage.rooms, obstacles)
       and shows_members(inset, stage.zoom, targets)
   }
 
-  trial = try trial_shot(stage, targets, waiting, format)
   wish = wish_for(trial, main)
   spot = try spots.find(stage.rooms, obstacles, format.outer_width(), format.outer_height(), wish)
   box = spot.shrunk(format.padding)
