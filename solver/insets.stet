@@ -4,7 +4,7 @@ import ./geometry { Point, Rect, is_at_least }
 import ./rooms { is_in_any }
 import ./scene { Target, View }
 import ./shots { Shot, are_indexes }
-import ./spots
+import ./spots { Vacancies }
 import ./stage { Stage, ZoomLimits, part_of_room_is_enough }
 
 // The pixels short of a room's side that a pan stops, since rounding could spoil an exact fit.
@@ -175,7 +175,7 @@ fn free_a_spot(stage: Stage, targets: [Target], main: Shot, format: Format, wish
 
   for side in sides.sorted_by(side => -side.middle().distance_to(wish)) {
     panned = pan_into(stage, main, side) else continue
-    if spots.find(stage.rooms, footprints(panned, targets), width, height, wish) is not none {
+    if not Vacancies(stage.rooms, footprints(panned, targets), width, height).is_empty() {
       return panned
     }
   }
@@ -227,14 +227,14 @@ fn fill(
   }
 
   var insets = List<Shot>(), waiting = copy left_out
-  var obstacles = footprints(main, targets)
-  spec framed = main.members.size
-  while insets.size < limit {
+  var vacancies =
+    Vacancies(stage.rooms, footprints(main, targets), format.outer_width(), format.outer_height())
+  while insets.size < limit and not vacancies.is_empty() {
     decreases limit - insets.size
     invariant insets.size <= limit and are_apart(insets)
     invariant every inset in insets { is_sound_inset(inset, main, stage, targets) }
-    invariant obstacles.size == framed + insets.size
-    invariant every i, inset in insets { identical(obstacles[framed + i], inset.view.screen) }
+    invariant vacancies.are_free(stage.rooms, footprints(main, targets))
+    invariant vacancies.are_free(stage.rooms, insets.map(inset => inset.view.screen))
 
     trial = if insets.is_empty() {
       first_trial
@@ -242,9 +242,9 @@ fn fill(
       trial_shot(stage, targets, waiting, format) else break
     }
 
-    inset = next_inset(stage, targets, main.view, obstacles, waiting, trial, format) else break
+    inset = next_inset(stage, targets, main.view, vacancies, waiting, trial, format) else break
     waiting = without(waiting, inset.members)
-    obstacles.push(inset.view.screen)
+    vacancies = vacancies.without([inset.view.screen])
     insets.push(inset)
   }
 
@@ -255,20 +255,20 @@ fn next_inset(
   stage: Stage,
   targets: [Target],
   main: View,
-  obstacles: [Rect],
+  vacancies: Vacancies,
   waiting: [Int],
   trial: Shot,
   format: Format,
 ) -> Shot? {
   proved require is_at_least(format.padding, 0) and every target in targets { target.is_valid() }
   proved require are_indexes(waiting, targets.size) and are_indexes(trial.members, targets.size)
+  proved require vacancies.are_free(stage.rooms, [])
   claim if result is some(inset) {
-    spots.is_free(inset.view.screen, stage.rooms, obstacles)
+    (any track in vacancies.tracks { is_in_any(inset.view.screen, track.stretches) })
       and shows_members(inset, stage.zoom, targets)
   }
 
-  wish = wish_for(trial, main)
-  spot = try spots.find(stage.rooms, obstacles, format.outer_width(), format.outer_height(), wish)
+  spot = try vacancies.nearest(wish_for(trial, main))
   box = spot.shrunk(format.padding)
   prove spot.contains(box)
 

@@ -5,18 +5,63 @@
 import ./geometry { Point, Rect }
 import ./rooms { carve, is_in_any }
 
-// Returns the rectangle of this size that's nearest to the wish, and overlaps no obstacle.
-pub fn find(rooms: [Rect], obstacles: [Rect], width: F64, height: F64, wish: Point) -> Rect? {
+// Where a rectangle of this size can still go. Keeping it from one inset to the next saves going
+// through all the obstacles again.
+pub data Vacancies { width: F64, height: F64, tracks: List<Track> }
+
+// A lane's strip, and the stretches of it that are free and large enough. They may overlap.
+pub data Track { strip: Rect, stretches: List<Rect> }
+
+pub fn Vacancies.new(rooms: [Rect], obstacles: [Rect], width: F64, height: F64) -> Vacancies {
   proved require every room in rooms { room.has_area() }
-  claim if result is some(spot) { is_free(spot, rooms, obstacles) }
+  claim result.are_free(rooms, obstacles)
+
+  tracks = lanes(rooms, width, height)
+    .filter(lane => lane.strip.has_area())
+    .map(lane => Track { strip: lane.strip, stretches: [lane.strip] })
+
+  Vacancies { width, height, tracks }.without(obstacles)
+}
+
+pub fn Vacancies.without(self, obstacles: [Rect]) -> Vacancies {
+  proved require every track in @tracks {
+    every stretch in track.stretches { stretch.has_area() }
+  }
+
+  claim every track in result.tracks {
+    every stretch in track.stretches {
+      stretch.has_area() and any before in @tracks { is_free(stretch, before.stretches, obstacles) }
+    }
+  }
+
+  var tracks = List<Track>()
+  for track in @tracks {
+    stretches = free_stretches(track, obstacles, @width, @height)
+    if not stretches.is_empty() { tracks.push(Track { strip: track.strip, stretches }) }
+  }
+
+  Vacancies { width: @width, height: @height, tracks }
+}
+
+pub fn Vacancies.is_empty(self) -> Bool { @tracks.is_empty() }
+
+// Returns the spot that's nearest to the wish.
+pub fn Vacancies.nearest(self, wish: Point) -> Rect? {
+  proved require every track in @tracks {
+    every stretch in track.stretches { stretch.has_area() }
+  }
+
+  claim if result is some(spot) {
+    any track in @tracks { is_in_any(spot, track.stretches) }
+  }
 
   var spots = List<Rect>()
-  for lane in lanes(rooms, width, height) {
-    invariant every spot in spots { is_free(spot, rooms, obstacles) }
-
-    for stretch in free_stretches(lane.strip, obstacles, width, height) {
-      spots.push(nearest_in(stretch, width, height, wish))
+  for track in @tracks {
+    invariant every spot in spots {
+      any other in @tracks { is_in_any(spot, other.stretches) }
     }
+
+    for stretch in track.stretches { spots.push(nearest_in(stretch, @width, @height, wish)) }
   }
 
   spots.min_by(spot => spot.middle().distance_to(wish))
@@ -56,18 +101,20 @@ fn lanes_in(room: Rect, width: F64, height: F64) -> List<Lane> {
   ]
 }
 
-fn free_stretches(lane: Rect, obstacles: [Rect], width: F64, height: F64) -> List<Rect> {
-  claim every stretch in result { stretch.has_area() and is_free(stretch, [lane], obstacles) }
+fn free_stretches(track: Track, obstacles: [Rect], width: F64, height: F64) -> List<Rect> {
+  proved require every stretch in track.stretches { stretch.has_area() }
+  claim every stretch in result {
+    stretch.has_area() and is_free(stretch, track.stretches, obstacles)
+  }
 
   // Rounding may have left the lane a little thinner than the inset.
-  least_width = min(width, lane.width())
-  least_height = min(height, lane.height())
+  least_width = min(width, track.strip.width())
+  least_height = min(height, track.strip.height())
 
-  var stretches = List<Rect>()
-  if lane.has_area() { stretches.push(lane) }
+  var stretches = track.stretches
   for done, obstacle in obstacles {
     invariant every stretch in stretches {
-      stretch.has_area() and is_free(stretch, [lane], obstacles[..done])
+      stretch.has_area() and is_free(stretch, track.stretches, obstacles[..done])
     }
 
     if stretches.all(stretch => stretch.is_apart_from(obstacle)) { continue }
@@ -101,4 +148,10 @@ fn confine(edge: F64, low: F64, high: F64) -> F64 {
 // Whether a box is in one of the rooms, and overlaps no obstacle.
 pub spec fn is_free(box: Rect, rooms: [Rect], obstacles: [Rect]) -> Bool {
   is_in_any(box, rooms) and every obstacle in obstacles { box.is_apart_from(obstacle) }
+}
+
+pub spec fn Vacancies.are_free(self, rooms: [Rect], obstacles: [Rect]) -> Bool {
+  every track in @tracks {
+    every stretch in track.stretches { stretch.has_area() and is_free(stretch, rooms, obstacles) }
+  }
 }

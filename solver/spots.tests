@@ -1,5 +1,9 @@
 const screen = Rect(0, 0, 800, 600)
 
+fn find(rooms: [Rect], obstacles: [Rect], width: F64, height: F64, wish: Point) -> Rect? {
+  Vacancies(rooms, obstacles, width, height).nearest(wish)
+}
+
 fn spot_toward(x: F64, y: F64, obstacles: [Rect] = []) -> Rect? {
   find([screen], obstacles, 200, 100, Point { x, y })
 }
