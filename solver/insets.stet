@@ -110,7 +110,7 @@ fn first_with_space(
     }
 
     unmet.push((format, trial))
-    panned = free_a_lane(stage, targets, main, format, wish_for(trial, main.view)) else continue
+    panned = free_a_lane(stage, main, format, wish_for(trial, main.view)) else continue
     if fill(stage, targets, panned, waiting, trial, format, limit) is some(layout) {
       return (format, layout)
     }
@@ -142,16 +142,13 @@ fn formats(viewport: Rect, options: InsetOptions) -> List<Format> {
 }
 
 // Returns the main shot moved so as to free a lane, which is as near to the wish as it can be.
-fn free_a_lane(stage: Stage, targets: [Target], main: Shot, format: Format, wish: Point) -> Shot? {
-  proved require main.is_sound(stage, targets) and is_at_least(stage.padding, 0)
+fn free_a_lane(stage: Stage, main: Shot, format: Format, wish: Point) -> Shot? {
+  proved require main.is_staged(stage) and is_at_least(stage.padding, 0)
   claim if result is some(panned) { is_pan_of(panned, main, stage) }
 
   lanes = spots.lanes(stage.rooms, format.outer_width(), format.outer_height())
   for lane in lanes.sorted_by(lane => lane.strip.middle().distance_to(wish)) {
-    panned = pan_into(stage, main, lane.rest) else continue
-
-    // A squeezed view could overhang the lane.
-    if footprints(panned, targets).all(box => box.is_apart_from(lane.strip)) { return panned }
+    if pan_into(stage, main, lane.rest) is some(panned) { return panned }
   }
 
   none
@@ -185,8 +182,7 @@ fn free_a_spot(stage: Stage, targets: [Target], main: Shot, format: Format, wish
 
 // Returns the main shot moved to the middle of a box, if it fits there at the same scale.
 fn pan_into(stage: Stage, main: Shot, box: Rect) -> Shot? {
-  proved require stage.presents(main.view, main.group) and is_at_least(stage.padding, 0)
-  proved require not main.is_squeezed or main.view.scale == stage.zoom.min
+  proved require main.is_staged(stage) and is_at_least(stage.padding, 0)
   proved require is_in_any(box, stage.rooms)
   claim if result is some(panned) { is_pan_of(panned, main, stage) }
 

@@ -144,10 +144,11 @@ fn in_order_of_preference(stage: Stage, targets: [Target], candidates: [Int]) ->
 
 // Whether a shot has some targets, and its view shows each of them in one of the stage's rooms.
 pub spec fn Shot.is_sound(self, stage: Stage, targets: [Target]) -> Bool {
-  not @members.is_empty()
-    and encloses_all(@group, targets, @members)
-    and stage.presents(@view, @group)
-    and (not @is_squeezed or @view.scale == stage.zoom.min)
+  not @members.is_empty() and encloses_all(@group, targets, @members) and @is_staged(stage)
+}
+
+pub spec fn Shot.is_staged(self, stage: Stage) -> Bool {
+  stage.presents(@view, @group) and (not @is_squeezed or @view.scale == stage.zoom.min)
 }
 
 // Whether no rival shows the shot's targets at a larger scale.
