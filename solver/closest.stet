@@ -197,16 +197,7 @@ proof fn pair_has_space(axis: Axis, sight: Sight, start: Edge, end: Edge) {
   require axis.admits(sight), sight.holds_start(start), sight.holds_end(end)
   claim axis.has_space(start, end, sight.scale, sight.is_tight)
 
-  if sight.is_tight {
-    tight_pair_has_space(axis, sight, start, end)
-  } else {
-    loose_pair_has_space(axis, sight, start, end)
-  }
-}
-
-proof fn loose_pair_has_space(axis: Axis, sight: Sight, start: Edge, end: Edge) {
-  require not sight.is_tight, axis.admits(sight), sight.holds_start(start), sight.holds_end(end)
-  claim axis.has_space(start, end, sight.scale, false)
+  if sight.is_tight { tight_pair_has_space(axis, sight, start, end) }
 }
 
 proof fn tight_pair_has_space(axis: Axis, sight: Sight, start: Edge, end: Edge) {
@@ -216,7 +207,6 @@ proof fn tight_pair_has_space(axis: Axis, sight: Sight, start: Edge, end: Edge) 
   spec first = (start.position - sight.center) * sight.scale
   spec last = (end.position - sight.center) * sight.scale
   spec pixels = (end.position - start.position) * sight.scale
-  prove first >= -5e6 and last <= 5e6
   center_cancels(start.position, end.position, sight.center, sight.scale)
   ends_leave_space(axis, sight.middle, first, last, pixels, start.reach, end.reach)
 }
@@ -239,10 +229,7 @@ proof fn ends_leave_space(
   require axis.low + (axis.padding + 3.9e-7) <= first + middle - before
   require last + middle + after <= axis.high - (axis.padding + 3.9e-7)
 
-  claim pixels + before + after + 2 * axis.padding + 3.9e-7 <= axis.high - axis.low by {
-    cases first >= 2e7
-    cases last <= -2e7
-  }
+  claim pixels + before + after + 2 * axis.padding + 3.9e-7 <= axis.high - axis.low
 }
 
 proof fn center_cancels(a: F64, b: F64, center: F64, scale: F64) {
@@ -253,7 +240,6 @@ proof fn center_cancels(a: F64, b: F64, center: F64, scale: F64) {
   claim (b - a) * scale <= (b - center) * scale - (a - center) * scale + 2e-7 by {
     cases a - center >= 0.0
     cases b - center >= 0.0
-    cases b - a >= 0.0
   }
 }
 
@@ -387,8 +373,6 @@ proof fn is_drawn_between(sight: Sight, low: F64, high: F64, start: Edge, end: E
   require is_in_range(sight, low, high), low - 0.01 <= sight.low, sight.high <= high + 0.01
   require sight.holds_start(start), sight.holds_end(end), start.position <= end.position
   claim draws_between(sight, low, high, start.position)
-
-  project_keeps_order(start.position, end.position, sight.center, sight.scale, sight.middle)
 }
 
 proof fn drawn_points_are_near(sight: Sight, low: F64, high: F64, a: F64, b: F64, least: F64) {
@@ -396,8 +380,7 @@ proof fn drawn_points_are_near(sight: Sight, low: F64, high: F64, a: F64, b: F64
   require draws_between(sight, low, high, a), draws_between(sight, low, high, b)
   claim (a - b).abs() * least <= high - low + 1
 
-  prove (a - b).abs() * sight.scale <= high - low + 1 by { cases a - b >= 0.0 }
-  prove (a - b).abs() * least <= (a - b).abs() * sight.scale
+  prove (a - b).abs() * sight.scale <= high - low + 1
 }
 
 proof fn quotient_keeps_order(a: F64, b: F64, divisor: F64) {

@@ -227,6 +227,8 @@ fn fill(
     Vacancies(stage.rooms, footprints(main, targets), format.outer_width(), format.outer_height())
   while insets.size < limit and not vacancies.is_empty() {
     decreases limit - insets.size
+
+    // The insets so far are sound, and no spot that's left overlaps one of them or a framed target.
     invariant insets.size <= limit and are_apart(insets)
     invariant every inset in insets { is_sound_inset(inset, main, stage, targets) }
     invariant vacancies.are_free(stage.rooms, footprints(main, targets))

@@ -56,8 +56,6 @@ pub proof fn part_of_room_is_enough(stage: Stage, box: Rect, view: View, group: 
 proof fn less_overhang_is_finite(padding: F64) {
   require is_at_least(padding, 0)
   claim (padding - overhang).is_finite()
-
-  prove -1 <= padding - overhang <= padding
 }
 
 // A group that's squeezed into a room keeps its padding but for the overhang.
@@ -69,7 +67,6 @@ pub proof fn squeezing_takes_little(stage: Stage, room: Rect, view: View, group:
     }
   }
 
-  less_overhang_is_finite(stage.padding)
   shrinking_less_keeps_more(room, max(-1e-6, stage.padding - 0.01), stage.padding - overhang)
 }
 
