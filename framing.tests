@@ -253,11 +253,23 @@ test "there's no view if nothing can be framed" {
   expect frame([point(0, 0)], screen, [], limits, Options { padding: 301 }) == nothing
 }
 
-test "a world that just fits at the least scale is framed, given a hair of padding" {
+test "a world that just fits at the least scale is framed, with or without padding" {
+  padding = each(0.0, 0.01)
   for width in 1000..5000 {
     world = Target { bounds: Rect(0, 0, F64(width), 100) }
-    zoom = ZoomLimits { min: (800 - 2 * 0.01) / F64(width), max: 10 }
-    expect frame([world], screen, [], zoom, Options { padding: 0.01 }).placements == [:framed]
+    zoom = ZoomLimits { min: (800 - 2 * padding) / F64(width), max: 10 }
+    expect frame([world], screen, [], zoom, Options { padding }).placements == [:framed]
+  }
+}
+
+// The proofs stop at a viewport that reaches a million pixels.
+test "it's framed up to a hundred million pixels out, in the world and on the screen" {
+  viewport = each(screen, Rect(-1e8, 0, 800, 600), Rect(0, 0, 1e8, 1e8))
+  for width in 1000..1500 {
+    least = viewport.width() / F64(width)
+    world = Target { bounds: Rect((-1e8 / least).ceil(), 0, F64(width), 100) }
+    expect frame([world], viewport, [], ZoomLimits { min: least, max: 1e30 }).placements
+      == [:framed]
   }
 }
 
