@@ -43,9 +43,9 @@ demo/main.stet draws a map with panels, labels and two insets: `stet run demo/ma
 | `viewport`, `panels` | Rectangles in screen pixels. Panels may overlap, or stick out of the viewport. |
 | `ZoomLimits { min, max }` | In pixels for each unit of the world. A target is only left out if it can't be framed within them, so `min` decides what counts as distant. |
 | `Options { padding, insets }` | Optional. The padding is the pixels to leave between the framed targets and any panel or edge, 0 by default. An inset only keeps its own padding from them. |
-| `InsetOptions { limit, width, height, padding }` | By default there's at most one inset, with 8 pixels on both sides of its border. It's a quarter as wide and high as the viewport, or down to an eighth if space is short. `limit: 0` turns insets off. |
+| `InsetOptions { limit, width, height, padding }` | By default there's at most one inset, with 8 pixels on both sides of its border. It's a quarter, a sixth or an eighth as wide and high as the viewport, whichever drops the least by importance. All insets share one size, and a width or a height that you give is obeyed. `limit: 0` turns insets off. |
 
-If your least scale is the one at which the whole world just fits, pass a padding of at least 0.01, and work the scale out from the pixels inside it. With none, rounding can leave no view at all.
+Your least scale may be the one at which your picture just fits. Targets that are too large at that scale by a billionth of a pixel or less are still framed, within a hundred million pixels of the origin. To allow that, when the main view's scale is exactly your least, a framed target may reach past the viewport or under a panel by up to a millionth of a pixel. There's no such allowance at any other scale, or for an inset.
 
 The world is flat, and y grows downward as on the screen. So project a map's coordinates first, and negate y if it grows upward.
 
@@ -60,8 +60,8 @@ The main view pans to make way for an inset, but never zooms out for one. So if 
 
 ## What's proved
 These hold for every input, with the rounding of floats included, where `view.footprint` puts each target.
-- A framed target is in the viewport with its whole marker, and no panel or inset covers any of it.
-- The framed targets are all in one clear rectangle, and keep your padding from its edges, to within 0.01 of a pixel.
+- A framed target is in the viewport with its whole marker, and no panel covers any of it, but for a millionth of a pixel at your least scale. No inset covers any of it, at any scale.
+- With that same allowance, the framed targets are all in one clear rectangle. They keep your padding from its edges, to within 0.01 of a pixel.
 - A target in an inset is all inside it. Each inset is in the viewport, and overlaps no panel and no other inset. There are no more than your limit.
 - Every scale is above 0 and within your limits.
 - Each target is listed once, and there's a view exactly when one is framed.
@@ -79,20 +79,25 @@ Those two stop where floats get too coarse. The other view has to have 0.01 of a
 | Its scale, and your greatest | From 1e-12 to 1e20. Your least may be 0. |
 | Its center, and its targets' coordinates | Within 1e20 of the origin, and within 1e12 pixels of it at that scale. That allows 40 pixels to the millimeter on a map of the world. |
 
+The second also holds for an exact fit. At your least scale, the other view needs nothing to spare, and may be over by a ten-millionth of a pixel on each side. Then its targets have to be within a hundred million pixels of the origin, the viewport within 999,999, and the clear rectangle over 0.02 of a pixel across inside your padding. Your greatest scale doesn't matter.
+
 The proofs take some of Stet's own library on trust.
 
 ## What's only tested
 These are checked on random scenes, against a slow model that shares no code with the package. The scenes have up to 90 targets, and include a least scale of 0 and a map's coordinates.
 - An inset keeps its padding, and both paddings are kept to within rounding.
 - The two comparisons above hold to within rounding, which is 1e-9 of a pixel near the origin, and not just to 0.01. With a greatest scale above 1e20, the view is at least as good as a lower limit would allow.
-- If something is framed, an inset is offered whenever there's space along an edge of a clear rectangle, or a pan to one side of one makes space for the first. It has the size that rule 7 in NOTES.md gives, takes every target that it can, and shows them as closely as it can. The proofs would allow no insets at all.
+- If something is framed, an inset is offered whenever there's space along an edge of a clear rectangle, or a pan to one side of one makes space for the first. It takes every target that it can, and shows them as closely as it can. The proofs would allow no insets at all.
+- Leaving the insets' size to the package never drops more, by importance, than asking for one of its three sizes would. A larger size that has space is only passed over if it drops more.
 - `footprint`, and the functions that shrink rectangles and say whether they overlap, mean what they should. The proofs rely on them.
 
-Other random scenes check that an inset goes on its targets' side, and that the largest of several crowds is framed, if it's within a third of a view across. Examples test the other ties, and which input counts as invalid.
+Other random scenes check that an inset goes on its targets' side, and that the largest of several crowds is framed, if it's within a third of a view across. Examples test the other ties, including those between sizes of inset, an exact fit in a viewport beyond a million pixels, and which input counts as invalid.
 
 ## Speed
-test/large.stet times these. A million targets that all fit take about 0.1 s. Choosing among 100,000 that don't takes about 0.3 s, and 1,000 panels take 0.15 s.
+test/large.stet times these. A million targets that all fit take about 0.1 s. Choosing among 100,000 that don't takes about 0.2 s, and 1,000 panels take 0.15 s.
+
+If a target is dropped and the insets' size is left to the package, all three sizes are laid out. Each inset of each size takes a pass over the targets that are left, so a high limit costs more: 30,000 scattered targets take 0.03 s with one inset, and 0.3 s with 24. Give a size to have just that one tried.
 
 Two kinds of scene are much slower. These were timed by hand.
 - **Thousands of markers that all differ in size, and get smaller toward one edge,** as in a bubble chart, take quadratic time. 10,000 take up to 3 s, 30,000 take up to 30 s, and 100,000 take minutes. Round their sizes up to whole pixels, and 100,000 take half a second.
-- **Many panels** multiply the cost of choosing. 100,000 targets that don't all fit take 5 s among 100 panels, and 27 s among 1,000. Panels in two diagonal rows are slow by themselves, and 400 of those take 3 s.
+- **Many panels** multiply the cost of choosing. 100,000 targets that don't all fit take up to 5 s among 100 panels, and up to 27 s among 1,000. Panels in two diagonal rows are slow by themselves, and 400 of those take 3 s.
