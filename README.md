@@ -85,7 +85,7 @@ The proofs take some of Stet's own library on trust.
 
 ## What's only tested
 These are checked on random scenes, against a slow model that shares no code with the package. The scenes have up to 90 targets, and include a least scale of 0 and a map's coordinates.
-- An inset keeps its padding, and both paddings are kept to within rounding.
+- An inset keeps its padding, and both paddings are kept to within rounding, or the main one to that millionth at your least scale.
 - The two comparisons above hold to within rounding, which is 1e-9 of a pixel near the origin, and not just to 0.01. With a greatest scale above 1e20, the view is at least as good as a lower limit would allow.
 - If something is framed, an inset is offered whenever there's space along an edge of a clear rectangle, or a pan to one side of one makes space for the first. It takes every target that it can, and shows them as closely as it can. The proofs would allow no insets at all.
 - Leaving the insets' size to the package never drops more, by importance, than asking for one of its three sizes would. A larger size that has space is only passed over if it drops more.

@@ -14,6 +14,11 @@ fn Scene.hair(self) -> F64 {
   max(1e-9, 4 * F64.epsilon() * (farthest else 0) * @zoom.max)
 }
 
+// Returns the pixels by which rule 1 lets a framed target be over, in this main view.
+fn Scene.allowance(self, view: View) -> F64 {
+  if view.scale == @zoom.min { 1e-6 } else { 0 }
+}
+
 // Screen sizes are multiples of 10, so that edges often meet, and markers often fit exactly.
 fn tens(edit rng: Rng, low: Int, high: Int) -> F64 { F64(10 * rng.between(low, high)) }
 
@@ -99,7 +104,7 @@ fn expect_nothing_hidden(scene: Scene, framing: Framing) {
   view = framing.view else return
   expect view.screen == scene.viewport
   expect scene.zoom.min <= view.scale <= scene.zoom.max and view.scale > 0
-  allowance = if view.scale == scene.zoom.min { 1e-6 } else { 0.0 }
+  allowance = scene.allowance(view)
   for target in framed {
     expect model.is_visible(model.drawn(view, target), scene.viewport, scene.panels, allowance)
   }
@@ -135,9 +140,9 @@ fn expect_closest_view(scene: Scene, framing: Framing) {
   framed = placed(scene, framing, :framed)
   clear = model.clear_rectangles(scene.viewport, scene.panels)
   padding = scene.options.padding
-  expect_largest_scale(scene, view.scale, framed, clear, padding)
+  expect_largest_scale(scene, view.scale, framed, clear, padding, scene.allowance(view))
 
-  margin = padding - scene.hair()
+  margin = padding - max(scene.hair(), scene.allowance(view))
   expect clear.any(box => framed.all(target => has_margin(model.drawn(view, target), box, margin)))
 }
 
@@ -164,9 +169,17 @@ fn expect_closest_insets(scene: Scene, framing: Framing) {
   }
 }
 
-fn expect_largest_scale(scene: Scene, scale: F64, targets: [Target], clear: [Rect], padding: F64) {
+fn expect_largest_scale(
+  scene: Scene,
+  scale: F64,
+  targets: [Target],
+  clear: [Rect],
+  padding: F64,
+  allowance: F64 = 0,
+) {
   (zoom, hair) = (scene.zoom, scene.hair())
-  expect model.largest_scale(targets, clear, zoom, padding - hair) is some(most) and scale <= most
+  margin = padding - max(hair, allowance)
+  expect model.largest_scale(targets, clear, zoom, margin) is some(most) and scale <= most
   if model.largest_scale(targets, clear, zoom, padding + hair) is some(least) {
     expect scale >= least
   }
@@ -384,6 +397,19 @@ test "whatever just fits at the least scale is framed" (seed: u32) {
     expect framing.placements[..count].all(placement => placement is :framed)
     expect_every_rule(scene)
   }
+}
+
+test "the rules hold when the targets are over by five billionths of a pixel" {
+  expect_every_rule(Scene {
+    targets: [
+      Target { bounds: Rect(0, -50.0 / 3, 20, 10), marker: Marker { top: 60 } },
+      Target.at(0, 0),
+    ],
+    viewport: Rect(0, 0, 210, 180),
+    panels: [],
+    zoom: ZoomLimits { min: 6.0000000003, max: 6.0000000003 },
+    options: Options { padding: 10 },
+  })
 }
 
 // The proofs of rules 3 and 5 stop at a greatest scale of 1e20.
