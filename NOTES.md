@@ -1,32 +1,44 @@
 # Notes
 
 ## Open questions
-- **May the search for the best size of inset take over three times as long as taking the first with space?** That's the limit for a scene that drops targets, and most keep well within it. Two kinds don't, since a smaller size has far more places to try. With a limit of eight insets or more, where a quarter has space for just a few, scattered targets take up to six times as long. Thousands of framed targets among panels in two diagonal rows take nearly four times. We put dropping the least first. The alternative is to give up on a size partway, or to redesign how each inset's targets are chosen.
+None.
 
 ## Rules that must always hold
+Here "today" means the same call with no gain, and without making room. A stray is a target that's framed today, and is set aside for a gain.
+
 1. A target that's reported as framed is fully visible, with its marker, and no panel hides any of it. When the scale is exactly my least, it may reach past the viewport or under a panel by up to a millionth of a pixel.
 2. The scale is within my zoom limits.
-3. The view is as close as it can be: no one clear rectangle shows the framed targets at a larger scale.
+3. The view is as close as it can be: no one clear rectangle shows the framed targets at a larger scale. If it gives up a strip for an inset, it's as close as the rest of that rectangle allows.
 4. Each of my targets is listed once, as framed, inset or dropped.
-5. A target is left out of the main view only if it can't be shown together with the framed targets that are at least as important.
+5. A target is left out of the main view only if it can't be shown together with the framed targets that are at least as important. Strays count as framed.
 6. An inset shows the whole of each of its targets. It's inside the viewport, and doesn't overlap a panel, a framed target or another inset.
 7. Once something is framed, and up to my limit, a distant target that fits in an inset isn't dropped while there's space for one along an edge of a clear rectangle. If there's no space for any, the main view pans to one side of a clear rectangle when that makes some. It's only pushed right up to a side, to free a corner or another clear rectangle, if it can't free a whole edge for that size.
 8. A target is left out of an inset only if it's in an earlier one, or can't be shown there together with that inset's targets that are at least as important.
-9. What fits exactly at my least scale is framed. Targets that are too large for a clear rectangle at that scale by a billionth of a pixel or less, with their markers and the padding, fit in it. This need only hold within a hundred million pixels of the origin.
+9. What fits exactly at my least scale is framed. Targets that are too large for a clear rectangle at that scale by a billionth of a pixel or less, with their markers and the padding, fit in it. This need only hold within a hundred million pixels of the origin. Strays count as framed.
 10. Leaving the insets' width or height to the package never drops more than asking for one of its three sizes would. To compare two answers, count the dropped targets of the highest importance, and if those tie, of the next, and so on. All insets share one size, and a size that I give is obeyed.
+11. Making room and a gain never drop a target that's framed today, and never drop more by importance.
+12. If any target is set aside, the main view is at least my gain times as close as today's.
+13. The main view only zooms out to drop less or to show strays, and no further than one strip needs.
 
 ## Other rules
 - Targets are taken from the most important down, and each is kept if it fits with those kept so far. So a minor target nearby stays framed though a greater, distant one can't be.
-- The main view may pan for an inset, but doesn't zoom out for one. If the framed targets leave no space, the distant ones are dropped.
+- The main view may pan for an inset, but only zooms out for one if I ask it to make room, or give a gain. Otherwise, if the framed targets leave no space, the distant ones are dropped.
 - When nothing can be framed there's no view, and no inset, even if one's smaller padding would let a target in.
 - The main padding doesn't keep insets away. An inset may come within its own padding of a framed target.
 - Crowds are counted roughly, on a coarse grid, so four targets in one spot can beat six that are just over a third of a view across.
-- The first choice of size for insets is the largest for which one has space, as things lie or with a whole edge freed, or failing that with a push to one side. It stands if no size drops less. Otherwise the largest of the best sizes wins.
+- The first choice of size for insets is the largest for which one has space, as things lie or with a whole edge freed, or failing that with a push to one side. It stands if no size drops less. Otherwise the largest of the best sizes wins. Dropping the least comes before speed.
 - Among targets of equal importance, those nearest to the thickest crowd of the most important targets are kept first. If that's a tie too, the earlier in the list is.
 - If several clear rectangles allow the same scale, the targets go in the middle of the one with the largest area, unless they have to make way for an inset. Scales are compared exactly, so a smaller rectangle can win by rounding alone.
-- Rules 3, 5, 7 and 8 hold to within the rounding of floats. Rule 6 is always exact, and so is rule 1 above the least scale. So with no padding, an inset or a pan that has nothing at all to spare is passed over if rounding would put it over the edge. With padding, the rounding comes out of that, up to 0.01 of a pixel. A push to one side stops 0.01 of a pixel short.
-- Rule 1's allowance is only used if no clear rectangle holds the framed targets without it, and then a pan for an inset may use it too. Targets that are too large by between a billionth and a millionth of a pixel may be framed as well.
+- Rules 3, 5, 7, 8 and 13 hold to within the rounding of floats. Rule 6 is always exact, and so is rule 1 above the least scale. So with no padding, an inset or a pan that has nothing at all to spare is passed over if rounding would put it over the edge. With padding, the rounding comes out of that, up to 0.01 of a pixel. A push to one side stops 0.01 of a pixel short.
+- Rule 1's allowance is only used if no clear rectangle holds the framed targets without it, and then a pan for an inset may use it too. So may a view that only just fits beside a strip. Targets that are too large by between a billionth and a millionth of a pixel may be framed as well.
 - A target may touch a panel or the viewport's edge. A panel with no area hides nothing.
 - A target that doesn't share the framed targets' clear rectangle isn't reported as framed, even if it happens to be visible in another.
 - A target is distant when it can't be framed within the zoom limits. An inset keeps to the same limits, and chooses among the targets that are left as the main view does.
 - An inset lies along an edge of a clear rectangle, as near to its targets' direction as there's space. It may cover a target that isn't framed. If rounding keeps out the targets that it was placed for, it stays there and takes the next ones.
+- Making room gives up a strip along one edge of a clear rectangle, just deep enough for an inset and its padding. The framed targets go in the middle of the rest, and keep the main padding from the strip too. Insets go in any free space as usual, which needn't be the strip.
+- Each size of inset has one strip, which leaves the largest scale. Among equals, it's the nearest to the first inset's targets.
+- A gain has to be finite and at least 2, and turns on making room.
+- For a gain, today's framed targets are ranked by the straight distance of their middles from the median of those middles. That's taken on each axis, and is the greater of two. In a tie, the later in the list is further.
+- Each step sets aside the fewest more of the furthest that multiply the scale by the gain, or more, ignoring insets. Steps stop before the strays would be over a third of today's framed targets, or one would be more important than all that stay. A step's strays get insets along with the targets that are left out today.
+- Today's framed targets and each step are tried with each size of inset, with its strip and without. An answer with strays only counts if each is in an inset, and rule 12 holds. The one that drops the least wins, then the closest, then one with no strip. Then sizes tie as above, and then the fewest strays win.
+- Between strips, and between those answers, scales within a ten-millionth of each other are equal, so that rounding doesn't choose. A gain gets no such allowance, so one that's met with nothing to spare can be missed by rounding.
