@@ -98,6 +98,9 @@ test/large.stet times these. A million targets that all fit take about 0.1 s. Ch
 
 If a target is dropped and the insets' size is left to the package, all three sizes are laid out. Each inset of each size takes a pass over the targets that are left, so a high limit costs more: 30,000 scattered targets take 0.03 s with one inset, and 0.3 s with 24. Give a size to have just that one tried.
 
-Two kinds of scene are much slower. These were timed by hand.
+### Limits
+These kinds of scene are much slower. They were timed by hand.
 - **Thousands of markers that all differ in size, and get smaller toward one edge,** as in a bubble chart, take quadratic time. 10,000 take up to 3 s, 30,000 take up to 30 s, and 100,000 take minutes. Round their sizes up to whole pixels, and 100,000 take half a second.
 - **Many panels** multiply the cost of choosing. 100,000 targets that don't all fit take up to 5 s among 100 panels, and up to 27 s among 1,000. Panels in two diagonal rows are slow by themselves, and 400 of those take 3 s.
+- **A limit of eight insets or more, where a quarter has space for just a few.** The smaller sizes have far more places to try, and dropping the least comes before speed. So scattered targets take up to six times as long as with the first size that has space, which is about 0.2 s for 30,000 targets and 24 insets.
+- **Thousands of framed targets among panels in two diagonal rows** take nearly four times as long as with the first size, for the same reason, if any target is dropped.
