@@ -3,6 +3,7 @@
 
 pub module
 
+import ./solver/answers
 import ./solver/geometry { is_at_least }
 import ./solver/insets
 import ./solver/rivals { Rival }
@@ -106,8 +107,11 @@ pub fn frame(
     }
   }
 
-  // No view shows the framed targets at a larger scale, in any one clear rectangle.
-  claim if succeeds and result.view is some(view) {
+  // No view shows the framed targets at a larger scale, in any one clear rectangle, unless this one
+  // has made room for an inset.
+  claim if succeeds
+      and result.view is some(view)
+      and (not options.insets.may_zoom_out() or result.insets.is_empty()) {
     every rival: Rival {
       if rival.is_fair(viewport, zoom, options.padding)
           and is_clear(rival.box, viewport, panels)
@@ -163,7 +167,7 @@ pub fn frame(
   shot = shots.compose(main_stage, targets, everything)
     else return Framing { view: none, insets: [], placements: List.filled(targets.size, :dropped) }
 
-  layout = insets.arrange(main_stage, targets, shot, options.insets)
+  layout = answers.best(main_stage, targets, shot, options.insets)
   placements = placements_in(layout, targets.size)
   proof framed_share_a_room(main_stage, layout.main, targets, placements, panels)
   prove every inset in layout.insets { is_clear(inset.view.screen, viewport, panels) }

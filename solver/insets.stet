@@ -1,11 +1,11 @@
 // Proposes insets for the targets that the main view leaves out.
 
 import ./geometry { Point, Rect, is_at_least }
-import ./rooms { is_in_any }
+import ./rooms { carve, is_in_any }
 import ./scene { Target, View }
 import ./shots { Shot, are_indexes }
-import ./spots { Vacancies }
-import ./stage { Stage, ZoomLimits, part_of_room_is_enough }
+import ./spots { Lane, Vacancies }
+import ./stage { Stage, ZoomLimits, overhang, part_of_room_is_enough }
 
 // The pixels short of a room's side that a pan stops, since rounding could spoil an exact fit.
 const play = 0.01
@@ -22,17 +22,21 @@ pub data InsetOptions {
   height: F64? = none,
   // The pixels to leave on both sides of an inset's border.
   padding: F64 = 8,
+  // Whether the main view may zoom out to leave a strip for an inset, if that drops less.
+  make_room: Bool = false,
 }
 
 pub fn InsetOptions.is_valid(self) -> Bool {
   is_at_least(@padding, 0) and is_at_least(@width else 0, 0) and is_at_least(@height else 0, 0)
 }
 
+pub fn InsetOptions.may_zoom_out(self) -> Bool { @make_room }
+
 // The main shot, and the insets that are drawn over it, with the most important first.
 pub data Layout { main: Shot, insets: List<Shot> }
 
 // An inset's size and padding, in pixels.
-data Format { width: F64, height: F64, padding: F64 }
+pub data Format { width: F64, height: F64, padding: F64 }
 
 fn Format.outer_width(self) -> F64 { @width + 2 * @padding }
 fn Format.outer_height(self) -> F64 { @height + 2 * @padding }
@@ -49,7 +53,7 @@ pub fn arrange(stage: Stage, targets: [Target], main: Shot, options: InsetOption
 
   if options.limit == 0 { return Layout { main, insets: [] } }
 
-  waiting = without(List.filled_by(targets.size, index => index), main.members)
+  waiting = left_out_of(main, targets)
   choices = formats(stage.screen, options)
   (first_format, first) = first_with_space(stage, targets, main, waiting, choices, options.limit)
     else return Layout { main, insets: [] }
@@ -72,9 +76,15 @@ pub fn arrange(stage: Stage, targets: [Target], main: Shot, options: InsetOption
   best
 }
 
+pub fn left_out_of(main: Shot, targets: [Target]) -> List<Int> {
+  claim are_indexes(result, targets.size)
+
+  without(List.filled_by(targets.size, index => index), main.members)
+}
+
 // Returns the importances of the waiting targets that no inset shows, from the highest down. Of two
 // such lists, the lesser has fewer of the highest importance at which they differ.
-fn loss(layout: Layout, targets: [Target], waiting: [Int]) -> List<Int> {
+pub fn loss(layout: Layout, targets: [Target], waiting: [Int]) -> List<Int> {
   proved require are_indexes(waiting, targets.size)
 
   dropped = without(waiting, layout.insets.flat_map(inset => inset.members))
@@ -127,8 +137,31 @@ fn first_with_space(
   none
 }
 
+// Returns the layout in which the main shot gives up this format's strip, if it has any insets.
+pub fn beside_a_strip(
+  stage: Stage,
+  targets: [Target],
+  main: Shot,
+  waiting: [Int],
+  format: Format,
+  limit: Size,
+) -> Layout? {
+  proved require main.is_sound(stage, targets) and is_at_least(stage.padding, 0)
+  proved require every target in targets { target.is_valid() }
+  proved require are_indexes(waiting, targets.size) and is_at_least(format.padding, 0)
+  claim if result is some(layout) {
+    layout.is_sound(stage, targets)
+      and layout.main.members == main.members
+      and 0 < layout.insets.size <= limit
+  }
+
+  trial = try trial_shot(stage, targets, waiting, format)
+  moved = try give_up_a_strip(stage, main, format, wish_for(trial, main.view))
+  fill(stage, targets, moved, waiting, trial, format, limit)
+}
+
 // Returns the formats to try, from the largest down.
-fn formats(viewport: Rect, options: InsetOptions) -> List<Format> {
+pub fn formats(viewport: Rect, options: InsetOptions) -> List<Format> {
   claim every format in result { identical(format.padding, options.padding) }
 
   var all = [4.0, 6.0, 8.0].map(parts => Format {
@@ -179,6 +212,37 @@ fn free_a_spot(stage: Stage, targets: [Target], main: Shot, format: Format, wish
 
   none
 }
+
+// Returns the main shot beside the strip that leaves it the largest scale. Among equals, that's the
+// nearest to the wish.
+fn give_up_a_strip(stage: Stage, main: Shot, format: Format, wish: Point) -> Shot? {
+  proved require main.is_staged(stage) and is_at_least(stage.padding, 0)
+
+  lanes = spots.lanes(stage.rooms, format.outer_width(), format.outer_height())
+    .sorted_by(lane => lane.strip.middle().distance_to(wish))
+  views = lanes.filter_map(lane => view_beside(stage, main, lane))
+  closest = try views.max_by(view => view.scale)
+  view = try views.first_where(view => not is_closer(closest.scale, view.scale))
+  Shot { ..main, view, is_squeezed: view.scale == stage.zoom.min }
+}
+
+// Returns the closest view that has the main shot's targets in the rest of a lane's room.
+fn view_beside(stage: Stage, main: Shot, lane: Lane) -> View? {
+  proved require main.is_staged(stage) and is_at_least(stage.padding, 0)
+  proved require is_in_any(lane.rest, stage.rooms)
+
+  // Only rounding could let part of a room give a closer view than the whole.
+  no_closer = ZoomLimits { min: stage.zoom.min, max: main.view.scale }
+  if stage.view_in(lane.rest, main.group, no_closer) is some(view) { return view }
+
+  // A squeezed view mustn't overhang the strip, which has nothing to spare.
+  if not lane.rest.has_area() { return none }
+  stage.squeeze_into(try carve([lane.rest], lane.strip.shrunk(-overhang)).first(), main.group)
+}
+
+// Whether one scale is larger than another by more than rounding. Without that allowance, opposite
+// strips would often not tie, and an inset would end up on the side away from its targets.
+pub fn is_closer(scale: F64, other: F64) -> Bool { scale > other * (1 + 1e-7) }
 
 // Returns the main shot moved to the middle of a box, if it fits there at the same scale.
 fn pan_into(stage: Stage, main: Shot, box: Rect) -> Shot? {

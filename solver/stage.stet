@@ -20,7 +20,7 @@ import ./scene { Target, View, project }
 
 // The pixels by which a squeezed view may overhang its room, or its padding. It's half of the
 // millionth that callers are told, so that rounding the room's edges can't take it past that.
-const overhang = 0.5e-6
+pub const overhang = 0.5e-6
 
 // The least and the greatest scale, in pixels for each unit of the world. A least scale of 0 sets
 // no limit.
