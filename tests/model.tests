@@ -10,6 +10,19 @@ pub data Scene {
   options: Options,
 }
 
+// Whether a fit to within this many pixels counts is up to rounding. Visibility gets no such slack,
+// but for a millionth of a pixel at the least scale.
+// Far from the origin, the centers that a view can have are further apart.
+pub fn Scene.hair(self) -> F64 {
+  farthest = @targets.map(target => max(target.bounds.left.abs(), target.bounds.top.abs())).max()
+  max(1e-9, 4 * F64.epsilon() * (farthest else 0) * @zoom.max)
+}
+
+// Returns the pixels by which rule 1 lets a framed target be over, in this main view.
+pub fn Scene.allowance(self, view: View) -> F64 {
+  if view.scale == @zoom.min { 1e-6 } else { 0 }
+}
+
 pub fn drawn(view: View, target: Target) -> Rect {
   x = view.screen.left / 2 + view.screen.right / 2
   y = view.screen.top / 2 + view.screen.bottom / 2
@@ -133,6 +146,17 @@ fn pushed_sideways(room: Rect, drawn: [Rect], padding: F64, hair: F64) -> List<L
     right: box.right + across + play,
     bottom: box.bottom + down + hair,
   }))
+}
+
+// Returns what's left of the room after a strip along each edge, for a box of this size.
+pub fn rests(room: Rect, width: F64, height: F64) -> List<Rect> {
+  if room.right - room.left < width or room.bottom - room.top < height { return [] }
+  [
+    Rect { ..room, left: room.left + width },
+    Rect { ..room, right: room.right - width },
+    Rect { ..room, top: room.top + height },
+    Rect { ..room, bottom: room.bottom - height },
+  ]
 }
 
 fn transposed(box: Rect) -> Rect {

@@ -6,19 +6,6 @@ import framing {
 import random { Rng }
 import ./model { Scene }
 
-// Whether a fit to within this many pixels counts is up to rounding. Visibility gets no such slack,
-// but for a millionth of a pixel at the least scale.
-// Far from the origin, the centers that a view can have are further apart.
-fn Scene.hair(self) -> F64 {
-  farthest = @targets.map(target => max(target.bounds.left.abs(), target.bounds.top.abs())).max()
-  max(1e-9, 4 * F64.epsilon() * (farthest else 0) * @zoom.max)
-}
-
-// Returns the pixels by which rule 1 lets a framed target be over, in this main view.
-fn Scene.allowance(self, view: View) -> F64 {
-  if view.scale == @zoom.min { 1e-6 } else { 0 }
-}
-
 // Screen sizes are multiples of 10, so that edges often meet, and markers often fit exactly.
 fn tens(edit rng: Rng, low: Int, high: Int) -> F64 { F64(10 * rng.between(low, high)) }
 
@@ -55,7 +42,7 @@ fn random_rect(edit rng: Rng, least_size: Int, most_size: Int) -> Rect {
   )
 }
 
-fn random_scene(edit rng: Rng) -> Scene {
+pub fn random_scene(edit rng: Rng) -> Scene {
   least = [0.01, 0.5, 1.0, 3.0][rng.below(4)]
   Scene {
     targets: List.filled_by(rng.below(9), _ => random_target(edit rng)),
@@ -75,7 +62,7 @@ fn random_scene(edit rng: Rng) -> Scene {
 }
 
 // Moves the targets to where a map's might be: in degrees, in meters or in a tile's pixels.
-fn moved_far_away(edit rng: Rng, take scene: Scene) -> Scene {
+pub fn moved_far_away(edit rng: Rng, take scene: Scene) -> Scene {
   origins = [0.0, -122.3, 4_649_776.2, -20_037_508.3, 268_435_456.0]
   x = origins[rng.below(origins.size)]
   y = origins[rng.below(origins.size)]
@@ -87,7 +74,7 @@ fn moved_far_away(edit rng: Rng, take scene: Scene) -> Scene {
   scene
 }
 
-fn placed(scene: Scene, framing: Framing, wanted: Placement) -> List<Target> {
+pub fn placed(scene: Scene, framing: Framing, wanted: Placement) -> List<Target> {
   var found = List<Target>()
   for index, placement in framing.placements {
     if placement == wanted { found.push(scene.targets[index]) }
@@ -96,7 +83,7 @@ fn placed(scene: Scene, framing: Framing, wanted: Placement) -> List<Target> {
   found
 }
 
-fn expect_nothing_hidden(scene: Scene, framing: Framing) {
+pub fn expect_nothing_hidden(scene: Scene, framing: Framing) {
   expect framing.placements.size == scene.targets.size
   framed = placed(scene, framing, :framed)
   expect (framing.view is none) == framed.is_empty()
@@ -110,7 +97,7 @@ fn expect_nothing_hidden(scene: Scene, framing: Framing) {
   }
 }
 
-fn expect_sound_insets(scene: Scene, framing: Framing) {
+pub fn expect_sound_insets(scene: Scene, framing: Framing) {
   expect framing.insets.size <= scene.options.insets.limit
   for number, inset in framing.insets {
     expect framing.placements.has(:inset(number))
@@ -147,7 +134,7 @@ fn expect_closest_view(scene: Scene, framing: Framing) {
 }
 
 // However coarse the floats are, rounding takes no more than 0.01 of a pixel.
-fn expect_padded_insets(scene: Scene, framing: Framing) {
+pub fn expect_padded_insets(scene: Scene, framing: Framing) {
   margin = scene.options.insets.padding - 0.01 - 1e-9
   for number, inset in framing.insets {
     for target in placed(scene, framing, :inset(number)) {
@@ -156,12 +143,12 @@ fn expect_padded_insets(scene: Scene, framing: Framing) {
   }
 }
 
-fn has_margin(drawn: Rect, box: Rect, margin: F64) -> Bool {
+pub fn has_margin(drawn: Rect, box: Rect, margin: F64) -> Bool {
   min(drawn.left - box.left, box.right - drawn.right) >= margin
     and min(drawn.top - box.top, box.bottom - drawn.bottom) >= margin
 }
 
-fn expect_closest_insets(scene: Scene, framing: Framing) {
+pub fn expect_closest_insets(scene: Scene, framing: Framing) {
   padding = scene.options.insets.padding
   for number, inset in framing.insets {
     members = placed(scene, framing, :inset(number))
@@ -197,7 +184,7 @@ fn expect_no_needless_loss(scene: Scene, framing: Framing) {
 }
 
 // An inset chooses among the targets that are left as the main view does.
-fn expect_full_insets(scene: Scene, framing: Framing) {
+pub fn expect_full_insets(scene: Scene, framing: Framing) {
   margin = scene.options.insets.padding + scene.hair()
   for number, inset in framing.insets {
     members = placed(scene, framing, :inset(number))
@@ -211,7 +198,7 @@ fn expect_full_insets(scene: Scene, framing: Framing) {
 }
 
 // Returns the sizes that an inset may have, from the largest down.
-fn inset_sizes(scene: Scene) -> List<Rect> {
+pub fn inset_sizes(scene: Scene) -> List<Rect> {
   Rect { left, top, right, bottom } = scene.viewport
   [4.0, 6.0, 8.0].map(parts => Rect {
     left: 0,
@@ -221,13 +208,13 @@ fn inset_sizes(scene: Scene) -> List<Rect> {
   })
 }
 
-fn has_size(inset: View, size: Rect) -> Bool {
+pub fn has_size(inset: View, size: Rect) -> Bool {
   (inset.screen.right - inset.screen.left - size.right).abs() < 1e-9
     and (inset.screen.bottom - inset.screen.top - size.bottom).abs() < 1e-9
 }
 
 // Whether one of the dropped targets would fit in an inset of this size.
-fn is_wanted(scene: Scene, framing: Framing, size: Rect) -> Bool {
+pub fn is_wanted(scene: Scene, framing: Framing, size: Rect) -> Bool {
   margin = scene.options.insets.padding + scene.hair()
   placed(scene, framing, :dropped)
     .any(target => model.largest_scale([target], [size], scene.zoom, margin) is not none)
@@ -244,7 +231,7 @@ fn drawn_framed(scene: Scene, framing: Framing) -> List<Rect> {
   placed(scene, framing, :framed).map(target => model.drawn(view, target))
 }
 
-fn has_spot(scene: Scene, framing: Framing, size: Rect) -> Bool {
+pub fn has_spot(scene: Scene, framing: Framing, size: Rect) -> Bool {
   (width, height) = space_for(scene, size)
   obstacles = drawn_framed(scene, framing) + framing.insets.map(inset => inset.screen)
   model.rooms(scene.viewport, scene.panels)
@@ -311,7 +298,7 @@ fn framed_with(scene: Scene, size: Rect) -> Framing {
 }
 
 // Whether a drops fewer targets than b, at the highest importance where their counts differ.
-fn drops_less(scene: Scene, a: Framing, b: Framing) -> Bool {
+pub fn drops_less(scene: Scene, a: Framing, b: Framing) -> Bool {
   for importance in scene.targets.map(target => target.importance).sorted().reversed() {
     by_a = placed(scene, a, :dropped).count(target => target.importance == importance)
     by_b = placed(scene, b, :dropped).count(target => target.importance == importance)
@@ -321,7 +308,7 @@ fn drops_less(scene: Scene, a: Framing, b: Framing) -> Bool {
   false
 }
 
-fn expect_best_size(scene: Scene, framing: Framing) {
+pub fn expect_best_size(scene: Scene, framing: Framing) {
   answers = inset_sizes(scene).map(size => framed_with(scene, size))
   expect answers.has(framing)
   expect not answers.any(answer => drops_less(scene, answer, framing))
@@ -365,7 +352,7 @@ test "the rules hold far from the origin" (seed: u32) {
 
 // Returns a scene whose least scale is the one at which its targets just fit in one of its rooms,
 // or are too large by just under a billionth of a pixel.
-fn scene_that_just_fits(edit rng: Rng) -> Scene? {
+pub fn scene_that_just_fits(edit rng: Rng) -> Scene? {
   var scene = random_scene(edit rng)
   scene.targets.truncate(rng.between(1, 4))
   if rng.chance(0.5) { scene = moved_far_away(edit rng, scene) }
@@ -444,7 +431,7 @@ test "the rules hold among dozens of targets" (seed: u32) {
 }
 
 // Returns a scene with an important region, and several small clusters too far away to join it.
-fn scene_with_outliers(edit rng: Rng) -> Scene {
+pub fn scene_with_outliers(edit rng: Rng) -> Scene {
   var scene = random_scene(edit rng)
   region = Rect(0, 0, tens(edit rng, 0, 20), tens(edit rng, 0, 20))
   scene.targets = [Target { bounds: region, importance: 3 }]
@@ -501,25 +488,28 @@ fn extreme_target(edit rng: Rng) -> Target {
   }
 }
 
+pub fn extreme_scene(edit rng: Rng) -> Scene {
+  least = extreme(edit rng)
+  Scene {
+    targets: List.filled_by(rng.below(6), _ => extreme_target(edit rng)),
+    viewport: extreme_rect(edit rng),
+    panels: List.filled_by(rng.below(3), _ => extreme_rect(edit rng)),
+    zoom: ZoomLimits { min: least, max: max(max(least, 5e-324), extreme(edit rng)) },
+    options: Options {
+      padding: if rng.chance(0.8) { 0 } else { extreme(edit rng) },
+      insets: InsetOptions {
+        limit: 3,
+        width: if rng.chance(0.5) { none } else { extreme(edit rng) },
+        padding: if rng.chance(0.5) { 0 } else { extreme(edit rng) },
+      },
+    },
+  }
+}
+
 test "nothing is hidden, however extreme the numbers" (seed: u32) {
   var rng = random.new(seed)
   for _ in 0..200 {
-    least = extreme(edit rng)
-    scene = Scene {
-      targets: List.filled_by(rng.below(6), _ => extreme_target(edit rng)),
-      viewport: extreme_rect(edit rng),
-      panels: List.filled_by(rng.below(3), _ => extreme_rect(edit rng)),
-      zoom: ZoomLimits { min: least, max: max(max(least, 5e-324), extreme(edit rng)) },
-      options: Options {
-        padding: if rng.chance(0.8) { 0 } else { extreme(edit rng) },
-        insets: InsetOptions {
-          limit: 3,
-          width: if rng.chance(0.5) { none } else { extreme(edit rng) },
-          padding: if rng.chance(0.5) { 0 } else { extreme(edit rng) },
-        },
-      },
-    }
-
+    scene = extreme_scene(edit rng)
     framing = frame(scene.targets, scene.viewport, scene.panels, scene.zoom, scene.options)
     expect_nothing_hidden(scene, framing)
     expect_sound_insets(scene, framing)

@@ -1,0 +1,161 @@
+// Checks the rules for the options that let insets change the main view's scale, on random scenes
+// and against the model.
+
+import framing { Framing, InsetOptions, Options, Rect, Target, frame }
+import random { Rng }
+import ./model { Scene }
+import ./rules { drops_less, placed }
+
+// Scales that are this nearly the same count as equal.
+const tie = 1 + 1e-7
+
+fn answer_to(scene: Scene) -> Framing {
+  frame(scene.targets, scene.viewport, scene.panels, scene.zoom, scene.options)
+}
+
+fn answer_today(scene: Scene) -> Framing {
+  insets = InsetOptions { ..scene.options.insets, make_room: false }
+  answer_to(Scene { ..scene, options: Options { ..scene.options, insets } })
+}
+
+// Returns the parts of the rooms that a strip for an inset of this size would leave.
+fn rests_for(scene: Scene, size: Rect) -> List<Rect> {
+  border = 2 * scene.options.insets.padding
+  model.rooms(scene.viewport, scene.panels)
+    .flat_map(room => model.rests(room, size.right + border, size.bottom + border))
+}
+
+// Returns a scale at which the targets are sure to fit in one of the boxes, whatever the rounding.
+fn sure_scale(scene: Scene, targets: [Target], boxes: [Rect]) -> F64? {
+  model.largest_scale(targets, boxes, scene.zoom, scene.options.padding + scene.hair())
+}
+
+fn expect_no_harm(scene: Scene, framing: Framing, today: Framing) {
+  rules.expect_nothing_hidden(scene, framing)
+  rules.expect_sound_insets(scene, framing)
+  expect not drops_less(scene, today, framing)
+  expect placed(scene, framing, :framed) == placed(scene, today, :framed)
+
+  // Unless it drops less, the answer is today's.
+  if not drops_less(scene, framing, today) { expect framing == today }
+}
+
+// The view is as close as any, or else it's in the middle of what its size's best strip leaves.
+fn expect_closest_or_beside_a_strip(scene: Scene, framing: Framing, size: Rect) {
+  view = framing.view else return
+  framed = placed(scene, framing, :framed)
+  margin = scene.options.padding - max(scene.hair(), scene.allowance(view))
+  drawn = framed.map(target => model.drawn(view, target))
+  rooms = model.rooms(scene.viewport, scene.panels)
+  expect rooms.any(room => drawn.all(box => rules.has_margin(box, room, margin)))
+  if view.scale >= (sure_scale(scene, framed, rooms) else 0) { return }
+
+  rests = rests_for(scene, size)
+  expect view.scale * tie >= (sure_scale(scene, framed, rests) else 0)
+  expect rests.any(rest => {
+    drawn.all(box => rules.has_margin(box, rest, margin))
+      and is_centered(drawn, rest, max(scene.hair(), scene.allowance(view)))
+      and view.scale >= (sure_scale(scene, framed, [rest]) else 0)
+  })
+}
+
+fn is_centered(drawn: [Rect], box: Rect, hair: F64) -> Bool {
+  left = drawn.map(part => part.left - box.left).min() else return false
+  right = drawn.map(part => box.right - part.right).min() else return false
+  top = drawn.map(part => part.top - box.top).min() else return false
+  bottom = drawn.map(part => box.bottom - part.bottom).min() else return false
+  (left - right).abs() <= 2 * hair and (top - bottom).abs() <= 2 * hair
+}
+
+// A strip always holds one inset. So if one would do for all the others, the answer drops nothing,
+// and is at least as close as that strip would be.
+fn expect_no_worse_than_a_strip(scene: Scene, framing: Framing, kept: [Int]) {
+  if scene.options.insets.limit == 0 { return }
+
+  others = List
+    .filled_by(scene.targets.size, index => index)
+    .filter(index => not kept.has(index))
+    .map(index => scene.targets[index])
+  margin = scene.options.insets.padding + scene.hair()
+  for size in rules.inset_sizes(scene) {
+    if model.largest_scale(others, [size], scene.zoom, margin) is none { continue }
+    scale = sure_scale(scene, kept.map(index => scene.targets[index]), rests_for(scene, size))
+      else continue
+
+    expect not framing.placements.has(:dropped)
+    expect framing.view is some(view) and view.scale * tie >= scale
+  }
+}
+
+fn framed_indexes(framing: Framing) -> List<Int> {
+  List
+    .filled_by(framing.placements.size, index => index)
+    .filter(index => framing.placements[index] is :framed)
+}
+
+fn expect_every_rule(scene: Scene) {
+  (framing, today) = (answer_to(scene), answer_today(scene))
+  expect_no_harm(scene, framing, today)
+  rules.expect_closest_insets(scene, framing)
+  rules.expect_padded_insets(scene, framing)
+  rules.expect_full_insets(scene, framing)
+  rules.expect_best_size(scene, framing)
+  if today.view is none { return }
+
+  expect_no_worse_than_a_strip(scene, framing, framed_indexes(today))
+
+  first = framing.insets.first() else return
+  size = rules.inset_sizes(scene).first_where(size => rules.has_size(first, size))
+    else panic("the inset has a size that isn't allowed")
+  expect framing.insets.all(inset => rules.has_size(inset, size))
+  expect_closest_or_beside_a_strip(scene, framing, size)
+  if framing.insets.size < scene.options.insets.limit and rules.is_wanted(scene, framing, size) {
+    expect not rules.has_spot(scene, framing, size)
+  }
+}
+
+fn making_room(take scene: Scene) -> Scene {
+  scene.options.insets.make_room = true
+  scene
+}
+
+// Returns a scene whose most important region tends to fill its room, with scope to zoom out.
+fn crowded_scene(edit rng: Rng) -> Scene {
+  var scene = rules.scene_with_outliers(edit rng)
+  scene.targets.truncate(rng.between(2, 12))
+  scene.zoom.min = [0.2, 0.5, 1.0][rng.below(3)]
+  scene.zoom.max = 1000
+  scene
+}
+
+test "the rules hold when making room" (seed: u32) {
+  var rng = random.new(seed)
+  for _ in 0..20 {
+    scene = if rng.chance(0.5) { rules.random_scene(edit rng) } else { crowded_scene(edit rng) }
+    expect_every_rule(
+      making_room(if rng.chance(0.2) { rules.moved_far_away(edit rng, scene) } else { scene })
+    )
+  }
+}
+
+test "they hold for what just fits at the least scale" (seed: u32) {
+  var rng = random.new(seed)
+  for _ in 0..20 {
+    var scene = rules.scene_that_just_fits(edit rng) else continue
+    for _ in 0..rng.between(1, 4) {
+      (x, y) = (F64(rng.between(-2, 2)), F64(rng.between(-2, 2)))
+      distance = 2000 / scene.zoom.min
+      scene.targets.push(Target.at(x * distance, y * distance, importance: -1))
+    }
+
+    expect_every_rule(making_room(scene))
+  }
+}
+
+test "they do no harm, however extreme the numbers" (seed: u32) {
+  var rng = random.new(seed)
+  for _ in 0..100 {
+    scene = making_room(rules.extreme_scene(edit rng))
+    expect_no_harm(scene, answer_to(scene), answer_today(scene))
+  }
+}
