@@ -26,7 +26,7 @@ pub fn heart(points: [Point], width: F64, height: F64) -> Point? {
     if cells.get(key) is some(members) { crowd.extend(members) }
   }
 
-  Point { x: median(crowd.map(point => point.x)), y: median(crowd.map(point => point.y)) }
+  median(crowd)
 }
 
 fn cell(position: F64, size: F64) -> Int {
@@ -37,7 +37,15 @@ fn window(middle: (Int, Int)) -> List<(Int, Int)> {
   List.filled_by(9, i => (middle.0 + (i % 3 - 1), middle.1 + (i / 3 - 1)))
 }
 
-fn median(numbers: [F64]) -> F64 { numbers.sorted()[numbers.size / 2] }
+// Returns the median on each axis. Of two in the middle, that's the greater.
+pub fn median(points: [Point]) -> Point {
+  proved require not points.is_empty()
+
+  Point {
+    x: points.map(point => point.x).sorted()[points.size / 2],
+    y: points.map(point => point.y).sorted()[points.size / 2],
+  }
+}
 
 spec fn is_cell(key: (Int, Int)) -> Bool {
   -last_cell <= key.0 <= last_cell and -last_cell <= key.1 <= last_cell
