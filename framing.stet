@@ -49,14 +49,16 @@ InvalidInput is Shown {
       :panel(index) => "panel {index} has a negative size, or a number that isn't finite"
       :zoom => "the zoom limits have to be finite, with 0 <= min <= max and 0 < max"
       :padding => "the padding is negative, or isn't finite"
-      :insets => "the insets' size or padding is negative, or isn't finite"
+      :insets =>
+        "the insets have a negative size or padding, a gain under 2, or a number that isn't finite"
     }
   }
 }
 
 // Returns the closest view that shows the targets in one clear rectangle of the viewport. If they
 // don't all fit within the zoom limits, the most important ones that do are framed, and the rest
-// are shown in insets or dropped. The viewport and the panels are in screen pixels.
+// are shown in insets or dropped. The options may let insets change the main view's scale. The
+// viewport and the panels are in screen pixels.
 pub fn frame(
   targets: [Target],
   viewport: Rect,
@@ -111,7 +113,7 @@ pub fn frame(
   // has made room for an inset.
   claim if succeeds
       and result.view is some(view)
-      and (not options.insets.may_zoom_out() or result.insets.is_empty()) {
+      and (not options.insets.may_zoom() or result.insets.is_empty()) {
     every rival: Rival {
       if rival.is_fair(viewport, zoom, options.padding)
           and is_clear(rival.box, viewport, panels)
@@ -126,7 +128,7 @@ pub fn frame(
   // A target is only left out if no view shows it along with the framed ones that are at least as
   // important. So something is framed whenever anything can be. At the least scale, that includes a
   // view that has nothing to spare, or is over by a rounding error.
-  claim if succeeds {
+  claim if succeeds and options.insets.gain is none {
     every rival: Rival {
       if rival.is_fair(viewport, zoom, options.padding) and is_clear(rival.box, viewport, panels) {
         every index, target in targets {

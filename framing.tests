@@ -350,6 +350,12 @@ test "so is a bad size or padding for insets" {
   expect frame([], screen, [], limits, Options { insets: bad_insets }) fails :insets
 }
 
+test "so is a gain that's under 2, or isn't finite" {
+  insets = InsetOptions { gain: each(1.5, 1.999, -4.0, F64.infinity(), F64.nan()) }
+  expect frame([point(0, 0)], screen, [], limits, Options { insets }) fails :insets
+  expect "{InvalidInput.insets}".contains("a gain under 2")
+}
+
 test "a least scale of 0 sets no limit, but the scale is never 0 itself" {
   unlimited = ZoomLimits { min: 0, max: 20 }
   expect frame([point(0, 0), point(8e12, 0)], screen, [], unlimited).view?.scale == 1e-10

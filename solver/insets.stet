@@ -24,16 +24,27 @@ pub data InsetOptions {
   padding: F64 = 8,
   // Whether the main view may zoom out to leave a strip for an inset, if that drops less.
   make_room: Bool = false,
+  // How many times closer the main view has to get, for it to be worth moving far targets out of it
+  // and into insets. It's at least 2, and giving one also turns on make_room.
+  gain: F64? = none,
 }
 
 pub fn InsetOptions.is_valid(self) -> Bool {
-  is_at_least(@padding, 0) and is_at_least(@width else 0, 0) and is_at_least(@height else 0, 0)
+  is_at_least(@padding, 0)
+    and is_at_least(@width else 0, 0)
+    and is_at_least(@height else 0, 0)
+    and is_at_least(@gain else 2, 2)
 }
 
-pub fn InsetOptions.may_zoom_out(self) -> Bool { @make_room }
+// Whether insets may change the main view's scale.
+pub fn InsetOptions.may_zoom(self) -> Bool { @make_room or @gain is not none }
 
 // The main shot, and the insets that are drawn over it, with the most important first.
 pub data Layout { main: Shot, insets: List<Shot> }
+
+pub fn Layout.has_insets_for(self, indexes: [Int]) -> Bool {
+  indexes.is_empty() or without(indexes, @insets.flat_map(inset => inset.members)).is_empty()
+}
 
 // An inset's size and padding, in pixels.
 pub data Format { width: F64, height: F64, padding: F64 }
@@ -42,8 +53,14 @@ fn Format.outer_width(self) -> F64 { @width + 2 * @padding }
 fn Format.outer_height(self) -> F64 { @height + 2 * @padding }
 
 // Adds insets for the targets that aren't in the main shot. That may be panned to make way, but it
-// keeps its targets and its scale.
-pub fn arrange(stage: Stage, targets: [Target], main: Shot, options: InsetOptions) -> Layout {
+// keeps its targets and its scale. A format that shows all the strays beats any that doesn't.
+pub fn arrange(
+  stage: Stage,
+  targets: [Target],
+  main: Shot,
+  strays: [Int],
+  options: InsetOptions,
+) -> Layout {
   proved require main.is_sound(stage, targets)
     and is_at_least(stage.padding, 0)
     and options.is_valid()
@@ -67,7 +84,7 @@ pub fn arrange(stage: Stage, targets: [Target], main: Shot, options: InsetOption
     (_, layout) =
       first_with_space(stage, targets, main, waiting, [format], options.limit) else continue
     lost = loss(layout, targets, waiting)
-    if lost < least {
+    if layout.has_insets_for(strays) and (lost < least or not best.has_insets_for(strays)) {
       best = layout
       least = lost
     }
