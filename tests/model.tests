@@ -188,3 +188,33 @@ fn largest_scale_in(targets: [Target], box: Rect, zoom: ZoomLimits, margin: F64)
 
   if least <= most and most > 0 { most } else { none }
 }
+
+// Returns the indexes of the targets that stay at each step, given those that are framed today.
+pub fn steps(scene: Scene, framed: [Int], scale: F64, gain: F64) -> List<List<Int>> {
+  clear = rooms(scene.viewport, scene.panels)
+  var kept = ranked(scene.targets, framed), found = List<List<Int>>(), last_scale = scale
+  var strays = List<Target>()
+  while kept.pop() is some(furthest) {
+    strays.push(scene.targets[furthest])
+    staying = kept.map(index => scene.targets[index])
+    if 3 * strays.size > framed.size { break }
+    if strays.any(stray => staying.all(other => stray.importance > other.importance)) { break }
+
+    next = largest_scale(staying, clear, scene.zoom, scene.options.padding) else continue
+    if next >= gain * last_scale {
+      found.push(kept.sorted())
+      last_scale = next
+    }
+  }
+
+  found
+}
+
+// Orders indexes that are in the order of the list, from the nearest to their median outward.
+fn ranked(targets: [Target], indexes: [Int]) -> List<Int> {
+  xs = targets.map(target => (target.bounds.left + target.bounds.right) / 2)
+  ys = targets.map(target => (target.bounds.top + target.bounds.bottom) / 2)
+  x = indexes.map(index => xs[index]).sorted()[indexes.size / 2]
+  y = indexes.map(index => ys[index]).sorted()[indexes.size / 2]
+  indexes.sorted_by(index => (xs[index] - x).hypot(ys[index] - y))
+}

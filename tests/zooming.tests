@@ -1,7 +1,7 @@
 // Checks the rules for the options that let insets change the main view's scale, on random scenes
 // and against the model.
 
-import framing { Framing, InsetOptions, Options, Rect, Target, frame }
+import framing { Framing, InsetOptions, Marker, Options, Rect, Target, frame }
 import random { Rng }
 import ./model { Scene }
 import ./rules { drops_less, placed }
@@ -14,7 +14,7 @@ fn answer_to(scene: Scene) -> Framing {
 }
 
 fn answer_today(scene: Scene) -> Framing {
-  insets = InsetOptions { ..scene.options.insets, make_room: false }
+  insets = InsetOptions { ..scene.options.insets, make_room: false, gain: none }
   answer_to(Scene { ..scene, options: Options { ..scene.options, insets } })
 }
 
@@ -34,10 +34,19 @@ fn expect_no_harm(scene: Scene, framing: Framing, today: Framing) {
   rules.expect_nothing_hidden(scene, framing)
   rules.expect_sound_insets(scene, framing)
   expect not drops_less(scene, today, framing)
-  expect placed(scene, framing, :framed) == placed(scene, today, :framed)
+  for index, placement in framing.placements {
+    expect (today.placements[index] is :framed) or placement is not :framed
+    expect (today.placements[index] is not :framed) or placement is not :dropped
+  }
 
-  // Unless it drops less, the answer is today's.
-  if not drops_less(scene, framing, today) { expect framing == today }
+  if framed_indexes(framing) != framed_indexes(today) {
+    expect scene.options.insets.gain is some(gain)
+      and framing.view is some(view)
+      and today.view is some(usual)
+      and view.scale >= gain * usual.scale
+  } else if not drops_less(scene, framing, today) {
+    expect framing == today
+  }
 }
 
 // The view is as close as any, or else it's in the middle of what its size's best strip leaves.
@@ -68,8 +77,8 @@ fn is_centered(drawn: [Rect], box: Rect, hair: F64) -> Bool {
 }
 
 // A strip always holds one inset. So if one would do for all the others, the answer drops nothing,
-// and is at least as close as that strip would be.
-fn expect_no_worse_than_a_strip(scene: Scene, framing: Framing, kept: [Int]) {
+// and is at least as close as that strip would be, so long as that counts.
+fn expect_no_worse_than_a_strip(scene: Scene, framing: Framing, kept: [Int], least_scale: F64) {
   if scene.options.insets.limit == 0 { return }
 
   others = List
@@ -81,6 +90,7 @@ fn expect_no_worse_than_a_strip(scene: Scene, framing: Framing, kept: [Int]) {
     if model.largest_scale(others, [size], scene.zoom, margin) is none { continue }
     scale = sure_scale(scene, kept.map(index => scene.targets[index]), rests_for(scene, size))
       else continue
+    if scale < least_scale { continue }
 
     expect not framing.placements.has(:dropped)
     expect framing.view is some(view) and view.scale * tie >= scale
@@ -100,9 +110,15 @@ fn expect_every_rule(scene: Scene) {
   rules.expect_padded_insets(scene, framing)
   rules.expect_full_insets(scene, framing)
   rules.expect_best_size(scene, framing)
-  if today.view is none { return }
-
-  expect_no_worse_than_a_strip(scene, framing, framed_indexes(today))
+  usual = today.view else return
+  expect_no_worse_than_a_strip(scene, framing, framed_indexes(today), 0)
+  if scene.options.insets.gain is some(gain) {
+    steps = model.steps(scene, framed_indexes(today), usual.scale, gain)
+    expect (steps + [framed_indexes(today)]).has(framed_indexes(framing))
+    for kept in steps {
+      expect_no_worse_than_a_strip(scene, framing, kept, gain * usual.scale)
+    }
+  }
 
   first = framing.insets.first() else return
   size = rules.inset_sizes(scene).first_where(size => rules.has_size(first, size))
@@ -138,6 +154,48 @@ test "the rules hold when making room" (seed: u32) {
   }
 }
 
+// Returns a scene with a town, and strays at all sorts of distances, most of which can be framed.
+fn scene_with_strays(edit rng: Rng) -> Scene {
+  var scene = rules.random_scene(edit rng)
+  scene.targets = List.filled_by(rng.between(2, 16), _ => random_place(edit rng, 100))
+  for _ in 0..rng.between(1, 6) {
+    stray = random_place(edit rng, F64(10).pow(2.5 + 3 * rng.float()))
+    for _ in 0..rng.between(1, 2) { scene.targets.push(stray) }
+  }
+
+  rng.shuffle(edit scene.targets)
+  scene.zoom.min = [0.0, 0.0005, 0.005][rng.below(3)]
+  scene.zoom.max = [0.1, 20.0][rng.below(2)]
+  scene.options.insets.limit = rng.between(1, 5)
+  if rng.chance(0.5) {
+    scene.options.insets = InsetOptions { ..scene.options.insets, width: none, height: none }
+  }
+
+  scene
+}
+
+fn random_place(edit rng: Rng, spread: F64) -> Target {
+  (x, y) = ((rng.float() - 0.5) * spread, (rng.float() - 0.5) * spread)
+  size = if rng.chance(0.6) { 0.0 } else { 100 * rng.float() }
+  marker = Marker.pin(F64(rng.below(30)), F64(rng.below(20)))
+  Target { bounds: Rect(x, y, size, size), marker, importance: rng.below(8) / 6 }
+}
+
+test "the rules hold with a gain" (seed: u32) {
+  var rng = random.new(seed)
+  for _ in 0..15 {
+    var scene = if rng.chance(0.2) {
+      rules.random_scene(edit rng)
+    } else {
+      scene_with_strays(edit rng)
+    }
+
+    // A round gain could be met exactly, and then rounding would decide.
+    scene.options.insets.gain = 2 + 6 * rng.float().powi(2)
+    expect_every_rule(if rng.chance(0.2) { rules.moved_far_away(edit rng, scene) } else { scene })
+  }
+}
+
 test "they hold for what just fits at the least scale" (seed: u32) {
   var rng = random.new(seed)
   for _ in 0..20 {
@@ -155,7 +213,11 @@ test "they hold for what just fits at the least scale" (seed: u32) {
 test "they do no harm, however extreme the numbers" (seed: u32) {
   var rng = random.new(seed)
   for _ in 0..100 {
-    scene = making_room(rules.extreme_scene(edit rng))
+    var scene = making_room(rules.extreme_scene(edit rng))
+    if rng.chance(0.7) {
+      scene.options.insets.gain = [2.0, 1e9, F64.max_value()][rng.below(3)]
+    }
+
     expect_no_harm(scene, answer_to(scene), answer_today(scene))
   }
 }
