@@ -48,10 +48,11 @@ pub fn best(stage: Stage, targets: [Target], usual: Shot, options: InsetOptions)
 
   // The closest step comes first, since the rest can be skipped if it drops nothing.
   for count in strays.steps(stage, targets, ranking, usual.view.scale, gain).reversed() {
-    main = shots.of_all(stage, targets, ranking[..count]) else continue
+    // With the furthest first, the search for spots can soon skip the rest in batches.
+    main = shots.of_all(stage, targets, ranking[..count].reversed()) else continue
     step = Step {
       main,
-      strays: ranking[count..],
+      strays: copy ranking[count..],
       waiting: insets.left_out_of(main, targets),
       least_scale: gain * usual.view.scale,
     }

@@ -5,6 +5,9 @@
 import ./geometry { Point, Rect }
 import ./rooms { carve, is_in_any }
 
+// How many obstacles are taken at a time. A track skips a whole batch that lies away from it.
+const batch_size = 1024
+
 // Where a rectangle of this size can still go. Keeping it from one inset to the next saves going
 // through all the obstacles again.
 pub data Vacancies { width: F64, height: F64, tracks: List<Track> }
@@ -20,7 +23,17 @@ pub fn Vacancies.new(rooms: [Rect], obstacles: [Rect], width: F64, height: F64) 
     .filter(lane => lane.strip.has_area())
     .map(lane => Track { strip: lane.strip, stretches: [lane.strip] })
 
-  Vacancies { width, height, tracks }.without(obstacles)
+  var vacancies = Vacancies { width, height, tracks }, done: Size = 0
+  while done < obstacles.size and not vacancies.is_empty() {
+    decreases obstacles.size - done
+    invariant done <= obstacles.size and vacancies.are_free(rooms, obstacles[..done])
+
+    batch = obstacles[done..].first_items(batch_size)
+    vacancies = vacancies.without(batch)
+    done += batch.size
+  }
+
+  vacancies
 }
 
 pub fn Vacancies.without(self, obstacles: [Rect]) -> Vacancies {
@@ -34,9 +47,16 @@ pub fn Vacancies.without(self, obstacles: [Rect]) -> Vacancies {
     }
   }
 
+  hull = hull_of(obstacles)
   var tracks = List<Track>()
   for track in @tracks {
-    stretches = free_stretches(track, obstacles, @width, @height)
+    is_untouched = track.stretches.all(stretch => stretch.is_apart_from(hull))
+    stretches = if is_untouched {
+      track.stretches
+    } else {
+      free_stretches(track, obstacles, @width, @height)
+    }
+
     if not stretches.is_empty() { tracks.push(Track { strip: track.strip, stretches }) }
   }
 
@@ -124,6 +144,28 @@ fn free_stretches(track: Track, obstacles: [Rect], width: F64, height: F64) -> L
   }
 
   stretches
+}
+
+// Returns the least rectangle that holds all the boxes. With no boxes, it's apart from everything.
+fn hull_of(boxes: [Rect]) -> Rect {
+  claim every other: Rect {
+    if other.is_apart_from(result) {
+      every box in boxes { other.is_apart_from(box) }
+    }
+  }
+
+  far = F64.infinity()
+  var hull = Rect { left: far, top: far, right: -far, bottom: -far }
+  for box in boxes {
+    hull = Rect {
+      left: min(hull.left, box.left),
+      top: min(hull.top, box.top),
+      right: max(hull.right, box.right),
+      bottom: max(hull.bottom, box.bottom),
+    }
+  }
+
+  hull
 }
 
 fn nearest_in(stretch: Rect, width: F64, height: F64, wish: Point) -> Rect {

@@ -36,3 +36,9 @@ test "a size that rounds doesn't lose the spot" {
     expect spot is some(found) and found.left == 400 and found.top == 0.1
   }
 }
+
+test "one obstacle among thousands counts, wherever it is in the list" {
+  var obstacles = List.filled(3 * batch_size + 1, Rect(400, 300, 0, 0))
+  obstacles[each(0, batch_size - 1, batch_size, 3 * batch_size)] = Rect(700, 100, 50, 220)
+  expect spot_toward(5000, 300, obstacles) == Rect(600, 320, 200, 100)
+}

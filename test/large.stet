@@ -4,7 +4,6 @@ import framing { InsetOptions, Marker, Options, Rect, Target, ZoomLimits }
 import random { Rng }
 
 const viewport = Rect(0, 0, 1920, 1080)
-const options = Options { padding: 12, insets: InsetOptions { limit: 3 } }
 
 // The targets fill a square of 1,000 units, so they all fit at the first limits but not the second.
 const loose = ZoomLimits { min: 0.01, max: 100 }
@@ -31,7 +30,17 @@ fn floating_panels(edit rng: Rng, count: Size) -> List<Rect> {
   List.filled_by(count, _ => Rect(1900 * rng.float(), 1060 * rng.float(), 20, 20))
 }
 
-fn run(title: Str, targets: [Target], panels: [Rect], zoom: ZoomLimits) {
+// Each is four times as far as the last, so each makes a step of its own.
+fn strays(count: Size) -> List<Target> {
+  List.filled_by(count, i => {
+    distance = 10_000 * F64(4).powi(i)
+    Target.at(distance * F64(i).cos(), distance * F64(i).sin())
+  })
+}
+
+// Returns how many targets were framed.
+fn timed(title: Str, targets: [Target], panels: [Rect], zoom: ZoomLimits, gain: F64?) -> Int {
+  options = Options { padding: 12, insets: InsetOptions { limit: 3, gain } }
   start = Clock.monotonic()
   plan = framing.frame(targets, viewport, panels, zoom, options)
   elapsed = Clock.monotonic() - start
@@ -47,11 +56,20 @@ fn run(title: Str, targets: [Target], panels: [Rect], zoom: ZoomLimits) {
     framed += 1
   }
 
-  if (framed == targets.size) != (zoom == loose) {
+  Console.print("{title}: {framed} framed, {plan.insets.size} insets, {elapsed.ms()} ms")
+  framed
+}
+
+fn run(title: Str, targets: [Target], panels: [Rect], zoom: ZoomLimits) {
+  if (timed(title, targets, panels, zoom, none) == targets.size) != (zoom == loose) {
     panic("the wrong number of targets were framed")
   }
+}
 
-  Console.print("{title}: {framed} framed, {plan.insets.size} insets, {elapsed.ms()} ms")
+fn run_with_gain(title: Str, city: [Target], others: [Target], panels: [Rect]) {
+  if timed(title, city + others, panels, ZoomLimits { min: 0, max: 100 }, 2) != city.size {
+    panic("the strays weren't set aside")
+  }
 }
 
 fn main() {
@@ -68,4 +86,11 @@ fn main() {
   )
   run("100,000 on a staircase of 200", staircase(100_000, 200), few, tight)
   run("10,000 on a staircase of 10,000", staircase(10_000, 10_000), few, tight)
+
+  city = scattered(edit rng, 100_000)
+  run_with_gain("100,000 and 5 strays", city, strays(5), few)
+
+  // If something is dropped whatever happens, every step has to be tried.
+  too_wide = Target.at(0, 0, Marker.centered(5000, 10))
+  run_with_gain("100,000, 5 strays and one too wide", city, strays(5) + [too_wide], few)
 }
