@@ -7,9 +7,9 @@ import ./solver/answers
 import ./solver/geometry { is_at_least }
 import ./solver/insets
 import ./solver/rivals { Rival }
-import ./solver/rooms { is_clear }
+import ./solver/rooms { is_clear, is_in_any }
 import ./solver/scene
-import ./solver/shots { Shot, are_indexes }
+import ./solver/shots { Shot, are_indexes, is_accounted_for, members_of }
 import ./solver/stage { Stage, squeezing_takes_little }
 
 pub type Point = geometry.Point
@@ -117,11 +117,35 @@ pub fn frame(
     every rival: Rival {
       if rival.is_fair(viewport, zoom, options.padding)
           and is_clear(rival.box, viewport, panels)
-          and (every index, target in targets {
-            if result.placements[index] is :framed { rival.shows(target) }
-          }) {
+          and shows_the_framed(rival, targets, result.placements) {
         rival.view.scale <= view.scale
       }
+    }
+  }
+
+  // Even then, no view that leaves a strip for each allowed size of inset is closer, but for a tie.
+  claim if succeeds and result.view is some(view) {
+    any format in insets.formats(viewport, options.insets) {
+      every rival: Rival {
+        if rival.is_fair(viewport, zoom, options.padding)
+            and leaves_a_clear_strip(rival, format, viewport, panels)
+            and shows_the_framed(rival, targets, result.placements) {
+          not insets.is_closer(rival.view.scale, view.scale)
+        }
+      }
+    }
+  }
+
+  // The usual shot doesn't depend on the insets' options. With a gain, the view may set some of its
+  // targets aside. proved.stet puts this in terms of two calls.
+  claim if succeeds {
+    stage = Stage(viewport, panels, zoom, options.padding, may_squeeze: true)
+    if usual_shot(stage, targets) is some(usual) {
+      result.view is some(view)
+        and follows_from(usual, result.placements, view, options.insets)
+        and (options.insets.may_zoom() or view.scale == usual.view.scale)
+    } else {
+      result.view is none
     }
   }
 
@@ -165,13 +189,15 @@ pub fn frame(
   if first_fault(targets, viewport, panels, zoom, options) is some(fault) { fail fault }
 
   main_stage = Stage(viewport, panels, zoom, options.padding, may_squeeze: true)
-  everything = List.filled_by(targets.size, index => index)
-  shot = shots.compose(main_stage, targets, everything)
+  shot = usual_shot(main_stage, targets)
     else return Framing { view: none, insets: [], placements: List.filled(targets.size, :dropped) }
 
   layout = answers.best(main_stage, targets, shot, options.insets)
   placements = placements_in(layout, targets.size)
   proof framed_share_a_room(main_stage, layout.main, targets, placements, panels)
+  proof view_is_closest(main_stage, layout, targets, placements, panels, options.insets)
+  proof strays_are_in_insets(layout, shot, placements, options.insets)
+  prove placements[layout.main.members[0]] is :framed
   prove every inset in layout.insets { is_clear(inset.view.screen, viewport, panels) }
   prove every rival: Rival {
     if rival.is_fair(viewport, zoom, options.padding) and is_clear(rival.box, viewport, panels) {
@@ -180,6 +206,20 @@ pub fn frame(
   }
 
   Framing { view: layout.main.view, insets: layout.insets.map(inset => inset.view), placements }
+}
+
+// Frames all the targets, or else the most important ones that fit.
+fn usual_shot(stage: Stage, targets: [Target]) -> Shot? {
+  proved require every target in targets { target.is_valid() }
+  claim if result is some(shot) {
+    shot.is_sound(stage, targets) and shot.is_closest(stage, targets) and shot.is_lean(targets)
+  }
+
+  claim every index in 0..targets.size {
+    is_accounted_for(index, members_of(result), stage, targets)
+  }
+
+  shots.compose(stage, targets, List.filled_by(targets.size, index => index))
 }
 
 fn placements_in(layout: insets.Layout, count: Size) -> List<Placement> {
@@ -193,7 +233,26 @@ fn placements_in(layout: insets.Layout, count: Size) -> List<Placement> {
 
   var placements = List.filled(count, Placement.dropped)
   for number, inset in layout.insets {
-    for member in inset.members { placements[member] = :inset(number) }
+    invariant placements.size == count and every index, placement in placements {
+      match placement {
+        :framed => false
+        :inset(_) => is_listed_rightly(index, placement, layout)
+        :dropped => every earlier in layout.insets[..number] { not earlier.members.has(index) }
+      }
+    }
+
+    for done, member in inset.members {
+      invariant placements.size == count and every index, placement in placements {
+        match placement {
+          :framed => false
+          :inset(_) => is_listed_rightly(index, placement, layout)
+          :dropped => not inset.members[..done].has(index)
+            and every earlier in layout.insets[..number] { not earlier.members.has(index) }
+        }
+      }
+
+      placements[member] = :inset(number)
+    }
   }
 
   for done, member in layout.main.members {
@@ -262,7 +321,155 @@ proof fn framed_share_a_room(
   }
 }
 
+proof fn view_is_closest(
+  stage: Stage,
+  layout: insets.Layout,
+  targets: [Target],
+  placements: [Placement],
+  panels: [Rect],
+  options: InsetOptions,
+) {
+  spec main = layout.main
+
+  require answers.is_allowed(layout, stage, targets, options), placements.size == targets.size
+  require every index, placement in placements { (placement is :framed) == main.members.has(index) }
+  require stage.may_squeeze,
+    every box: Rect {
+      if box.has_area() and is_clear(box, stage.screen, panels) { is_in_any(box, stage.rooms) }
+    }
+
+  claim if not options.may_zoom() or layout.insets.is_empty() {
+    every rival: Rival {
+      if rival.is_fair(stage.screen, stage.zoom, stage.padding)
+          and is_clear(rival.box, stage.screen, panels)
+          and shows_the_framed(rival, targets, placements) {
+        rival.view.scale <= main.view.scale
+      }
+    }
+  }
+
+  claim any format in insets.formats(stage.screen, options) {
+    every rival: Rival {
+      if rival.is_fair(stage.screen, stage.zoom, stage.padding)
+          and leaves_a_clear_strip(rival, format, stage.screen, panels)
+          and shows_the_framed(rival, targets, placements) {
+        not insets.is_closer(rival.view.scale, main.view.scale)
+      }
+    }
+  }
+
+  prove every rival: Rival {
+    if shows_the_framed(rival, targets, placements) {
+      shots.shows_all(rival, targets, main.members)
+    }
+  }
+
+  prove every format in insets.formats(stage.screen, options) {
+    every rival: Rival {
+      if rival.is_fair(stage.screen, stage.zoom, stage.padding)
+          and leaves_a_clear_strip(rival, format, stage.screen, panels) {
+        insets.is_beside_a_strip(rival, format, stage)
+      }
+    }
+  } by {
+    clear_strip_is_in_a_room(rival, format, stage, panels)
+  }
+
+  prove not insets.formats(stage.screen, options).is_empty()
+  prove if main.is_closest(stage, targets) {
+    insets.is_closest_beside(main, insets.formats(stage.screen, options)[0], stage, targets)
+  }
+}
+
+proof fn clear_strip_is_in_a_room(
+  rival: Rival,
+  format: insets.Format,
+  stage: Stage,
+  panels: [Rect],
+) {
+  require rival.is_fair(stage.screen, stage.zoom, stage.padding)
+  require leaves_a_clear_strip(rival, format, stage.screen, panels)
+  require stage.may_squeeze,
+    every box: Rect {
+      if box.has_area() and is_clear(box, stage.screen, panels) { is_in_any(box, stage.rooms) }
+    }
+
+  claim insets.is_beside_a_strip(rival, format, stage)
+
+  spec width = format.outer_width()
+  spec height = format.outer_height()
+  prove every box: Rect {
+    if is_clear(box, stage.screen, panels) and rival.leaves_a_strip(box, width, height) {
+      insets.is_beside_a_strip(rival, format, stage)
+    }
+  } by {
+    prove box.has_area() and is_in_any(box, stage.rooms)
+    if stage.rooms.first_where(room => room.contains(box)) is some(room) {
+      larger_room_leaves_a_strip(rival, box, room, width, height)
+    }
+  }
+}
+
+proof fn larger_room_leaves_a_strip(rival: Rival, box: Rect, room: Rect, width: F64, height: F64) {
+  require rival.is_ordinary(), rival.view.screen.contains(room), room.contains(box)
+  require rival.leaves_a_strip(box, width, height)
+  claim rival.leaves_a_strip(room, width, height)
+}
+
+proof fn strays_are_in_insets(
+  layout: insets.Layout,
+  usual: Shot,
+  placements: [Placement],
+  options: InsetOptions,
+) {
+  require answers.keeps_or_insets(layout, usual, options)
+  require every index, placement in placements {
+    (placement is :framed) == layout.main.members.has(index)
+      and is_listed_rightly(index, placement, layout)
+  }
+
+  claim follows_from(usual, placements, layout.main.view, options)
+}
+
+// Whether the usual shot's targets are the ones that are framed, but for strays. Each of those is
+// in an inset, and then the view is closer by the gain.
+spec fn follows_from(
+  usual: Shot,
+  placements: [Placement],
+  view: View,
+  options: InsetOptions,
+) -> Bool {
+  every index, placement in placements {
+    match placement {
+      :framed => usual.members.has(index)
+      :inset(_) => not usual.members.has(index)
+        or (options.gain is some(gain) and view.scale >= gain * usual.view.scale)
+      :dropped => not usual.members.has(index)
+    }
+  }
+}
+
+spec fn shows_the_framed(rival: Rival, targets: [Target], placements: [Placement]) -> Bool {
+  every index, target in targets {
+    if placements.get(index) is some(:framed) { rival.shows(target) }
+  }
+}
+
+// Whether a rival leaves a strip for an inset along one edge of a clear rectangle.
+spec fn leaves_a_clear_strip(
+  rival: Rival,
+  format: insets.Format,
+  viewport: Rect,
+  panels: [Rect],
+) -> Bool {
+  any room: Rect {
+    is_clear(room, viewport, panels)
+      and rival.leaves_a_strip(room, format.outer_width(), format.outer_height())
+  }
+}
+
 spec fn is_listed_rightly(index: Int, placement: Placement, layout: insets.Layout) -> Bool {
+  if placement is :dropped { return not layout.has_inset_for(index) }
   :inset(number) = placement else return true
   0 <= number < layout.insets.size and layout.insets[number].members.has(index)
 }

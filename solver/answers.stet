@@ -1,10 +1,10 @@
-// Chooses between today's answer, which keeps the main view's scale, and those that zoom out to
+// Chooses between the usual answer, which keeps the main view's scale, and those that zoom out to
 // make room for an inset, or zoom in by setting strays aside.
 
 import ./geometry { is_at_least }
-import ./insets { InsetOptions, Layout, is_closer }
+import ./insets { InsetOptions, Layout, is_closer, is_closest_beside }
 import ./scene { Target }
-import ./shots { Shot }
+import ./shots { Shot, are_indexes }
 import ./stage { Stage }
 import ./strays
 
@@ -27,20 +27,20 @@ fn Merit.beats(self, other: Merit) -> Bool {
 
 // Returns the best layout that the options allow, given the shot that frames the most.
 pub fn best(stage: Stage, targets: [Target], usual: Shot, options: InsetOptions) -> Layout {
-  proved require usual.is_sound(stage, targets)
-    and is_at_least(stage.padding, 0)
-    and options.is_valid()
-  proved require every target in targets { target.is_valid() }
-  claim result.is_sound(stage, targets) and result.insets.size <= options.limit
-  claim if options.gain is none { result.main.members == usual.members }
-  claim if not options.may_zoom() or result.insets.is_empty() { result.keeps(usual) }
+  proved require is_fit_to_start(usual, stage, targets) and are_valid(stage, targets, options)
+  claim is_allowed(result, stage, targets, options) and keeps_or_insets(result, usual, options)
+  claim if not options.may_zoom() { result.keeps(usual) }
 
-  today = insets.arrange(stage, targets, usual, [], options)
-  if not options.may_zoom() or options.limit == 0 { return today }
+  // It drops no more than the usual answer, and only zooms out to drop less.
+  spec usual_loss = loss_of(insets.arrange(stage, targets, usual, [], options), targets)
+  claim is_no_worse(loss_of(result, targets), result.main.view.scale, usual_loss, usual.view.scale)
 
-  waiting = insets.left_out_of(usual, targets)
+  plain = insets.arrange(stage, targets, usual, [], options)
+  if not options.may_zoom() or options.limit == 0 { return plain }
+
+  waiting = insets.left_out_of(usual.members, targets)
   start = Step { main: usual, strays: [], waiting, least_scale: 0 }
-  var winner = start.answer(targets, today, 0)
+  var winner = start.answer(targets, plain, 0)
   try_strips(edit winner, stage, targets, start, options)
 
   gain = options.gain else return winner.layout
@@ -48,18 +48,27 @@ pub fn best(stage: Stage, targets: [Target], usual: Shot, options: InsetOptions)
 
   // The closest step comes first, since the rest can be skipped if it drops nothing.
   for count in strays.steps(stage, targets, ranking, usual.view.scale, gain).reversed() {
+    invariant winner.is_sound(stage, targets, options)
+      and keeps_or_insets(winner.layout, usual, options)
+    invariant is_no_worse(winner.merit.loss, winner.merit.scale, usual_loss, usual.view.scale)
+
     // With the furthest first, the search for spots can soon skip the rest in batches.
     main = shots.of_all(stage, targets, ranking[..count].reversed()) else continue
     step = Step {
       main,
       strays: copy ranking[count..],
-      waiting: insets.left_out_of(main, targets),
+      waiting: insets.left_out_of(main.members, targets),
       least_scale: gain * usual.view.scale,
     }
 
     if not step.might_beat(winner, 0) { break }
+    spec before = winner
     offer(edit winner, targets, step, insets.arrange(stage, targets, main, step.strays, options), 0)
+    spec between = winner
     try_strips(edit winner, stage, targets, step, options)
+    proof replacing_twice(step, before, between, winner)
+    proof order_is_transitive(winner.merit.loss, before.merit.loss, usual_loss)
+    prove step.least_scale >= usual.view.scale
   }
 
   winner.layout
@@ -72,23 +81,41 @@ fn try_strips(
   step: Step,
   options: InsetOptions,
 ) {
+  proved require is_fit_to_start(step.main, stage, targets) and are_valid(stage, targets, options)
+  proved require step.lists_the_rest(targets) and options.may_zoom()
+  proved require winner.is_sound(stage, targets, options)
+  claim winner.is_sound(stage, targets, options) and step.may_replace(old winner, winner)
+
   for number, format in insets.formats(stage.screen, options) {
+    invariant winner.is_sound(stage, targets, options) and step.may_replace(old winner, winner)
+
     if not step.might_beat(winner, number + 1) { return }
     layout = insets.beside_a_strip(stage, targets, step.main, step.waiting, format, options.limit)
       else continue
+    spec before = winner
     offer(edit winner, targets, step, layout, number + 1)
+    proof replacing_twice(step, old winner, before, winner)
   }
 }
 
 // Makes a step's layout the winner, if it counts and is the best so far.
 fn offer(edit winner: Answer, targets: [Target], step: Step, take layout: Layout, strip: Int) {
-  if layout.main.view.scale < step.least_scale or not layout.has_insets_for(step.strays) { return }
+  proved require step.lists_the_rest(targets) and layout.main.members == step.main.members
+  proved require 0 < layout.main.view.scale <= step.main.view.scale and strip >= 0
+  claim step.may_replace(old winner, winner)
+  claim identical(winner, old winner)
+    or (identical(winner.layout, layout) and winner.is_judged_rightly(targets))
+
+  counts = layout.main.view.scale >= step.least_scale and layout.has_insets_for(step.strays)
+  if not counts { return }
 
   answer = step.answer(targets, layout, strip)
   if answer.merit.beats(winner.merit) { winner = answer }
 }
 
 fn Step.answer(self, targets: [Target], take layout: Layout, strip: Int) -> Answer {
+  proved require are_indexes(@waiting, targets.size)
+
   loss = insets.loss(layout, targets, @waiting)
   merit = Merit { loss, scale: layout.main.view.scale, strip, strays: @strays.size }
   Answer { layout, merit }
@@ -97,4 +124,88 @@ fn Step.answer(self, targets: [Target], take layout: Layout, strip: Int) -> Answ
 // Whether this step would win if it dropped nothing, and lost no scale to its strip.
 fn Step.might_beat(self, winner: Answer, strip: Int) -> Bool {
   Merit { loss: [], scale: @main.view.scale, strip, strays: @strays.size }.beats(winner.merit)
+}
+
+spec fn are_valid(stage: Stage, targets: [Target], options: InsetOptions) -> Bool {
+  is_at_least(stage.padding, 0)
+    and options.is_valid()
+    and every target in targets { target.is_valid() }
+}
+
+spec fn is_fit_to_start(main: Shot, stage: Stage, targets: [Target]) -> Bool {
+  main.is_sound(stage, targets) and main.is_closest(stage, targets) and main.is_lean(targets)
+}
+
+// Whether a layout is sound, and its main view is as close as any, or as one strip allows.
+pub spec fn is_allowed(
+  layout: Layout,
+  stage: Stage,
+  targets: [Target],
+  options: InsetOptions,
+) -> Bool {
+  layout.is_sound(stage, targets)
+    and layout.insets.size <= options.limit
+    and (layout.main.is_closest(stage, targets)
+      or (options.may_zoom()
+        and not layout.insets.is_empty()
+        and any format in insets.formats(stage.screen, options) {
+          is_closest_beside(layout.main, format, stage, targets)
+        }))
+}
+
+// Whether a layout frames the usual targets, but for strays that are in insets and have paid off.
+pub spec fn keeps_or_insets(layout: Layout, usual: Shot, options: InsetOptions) -> Bool {
+  (every index in layout.main.members { usual.members.has(index) })
+    and every index in usual.members {
+      layout.main.members.has(index)
+        or (layout.has_inset_for(index)
+          and options.gain is some(gain)
+          and layout.main.view.scale >= gain * usual.view.scale)
+    }
+}
+
+// Whether an answer drops less than the usual one, or as little at no smaller a scale.
+spec fn is_no_worse(loss: [Int], scale: F64, usual_loss: [Int], usual_scale: F64) -> Bool {
+  loss < usual_loss or (loss == usual_loss and scale >= usual_scale)
+}
+
+spec fn loss_of(layout: Layout, targets: [Target]) -> [Int] {
+  insets.loss(layout, targets, insets.left_out_of(layout.main.members, targets))
+}
+
+spec fn Step.lists_the_rest(self, targets: [Target]) -> Bool {
+  are_indexes(@waiting, targets.size) and @waiting == insets.left_out_of(@main.members, targets)
+}
+
+spec fn Answer.is_sound(self, stage: Stage, targets: [Target], options: InsetOptions) -> Bool {
+  is_allowed(@layout, stage, targets, options) and @is_judged_rightly(targets)
+}
+
+spec fn Answer.is_judged_rightly(self, targets: [Target]) -> Bool {
+  @merit.scale == @layout.main.view.scale and @merit.loss == loss_of(@layout, targets)
+}
+
+// Whether trying this step could turn one winner into the other. A strip never wins a tie in loss
+// from an answer that has none and is as close.
+spec fn Step.may_replace(self, before: Answer, after: Answer) -> Bool {
+  identical(before, after)
+    or (after.layout.main.members == @main.members
+      and after.merit.scale >= @least_scale
+      and (every index in @strays { after.layout.has_inset_for(index) })
+      and (after.merit.loss < before.merit.loss
+        or (after.merit.loss == before.merit.loss
+          and not (before.merit.strip == 0
+            and before.merit.strays == 0
+            and before.merit.scale >= @main.view.scale))))
+}
+
+proof fn order_is_transitive(a: [Int], b: [Int], c: [Int]) {
+  claim if a < b and b < c { a < c }
+}
+
+proof fn replacing_twice(step: Step, a: Answer, b: Answer, c: Answer) {
+  require step.may_replace(a, b), step.may_replace(b, c)
+  claim step.may_replace(a, c)
+
+  order_is_transitive(c.merit.loss, b.merit.loss, a.merit.loss)
 }

@@ -1,11 +1,12 @@
 // Proposes insets for the targets that the main view leaves out.
 
 import ./geometry { Point, Rect, is_at_least }
+import ./rivals { Rival }
 import ./rooms { carve, is_in_any }
 import ./scene { Target, View }
-import ./shots { Shot, are_indexes }
+import ./shots { Shot, are_indexes, shows_all }
 import ./spots { Lane, Vacancies }
-import ./stage { Stage, ZoomLimits, overhang, part_of_room_is_enough }
+import ./stage { Stage, ZoomLimits, is_as_close, overhang, part_of_room_is_enough }
 
 // The pixels short of a room's side that a pan stops, since rounding could spoil an exact fit.
 const play = 0.01
@@ -43,14 +44,16 @@ pub fn InsetOptions.may_zoom(self) -> Bool { @make_room or @gain is not none }
 pub data Layout { main: Shot, insets: List<Shot> }
 
 pub fn Layout.has_insets_for(self, indexes: [Int]) -> Bool {
+  claim result == every index in indexes { @has_inset_for(index) }
+
   indexes.is_empty() or without(indexes, @insets.flat_map(inset => inset.members)).is_empty()
 }
 
 // An inset's size and padding, in pixels.
 pub data Format { width: F64, height: F64, padding: F64 }
 
-fn Format.outer_width(self) -> F64 { @width + 2 * @padding }
-fn Format.outer_height(self) -> F64 { @height + 2 * @padding }
+pub fn Format.outer_width(self) -> F64 { @width + 2 * @padding }
+pub fn Format.outer_height(self) -> F64 { @height + 2 * @padding }
 
 // Adds insets for the targets that aren't in the main shot. That may be panned to make way, but it
 // keeps its targets and its scale. A format that shows all the strays beats any that doesn't.
@@ -70,7 +73,7 @@ pub fn arrange(
 
   if options.limit == 0 { return Layout { main, insets: [] } }
 
-  waiting = left_out_of(main, targets)
+  waiting = left_out_of(main.members, targets)
   choices = formats(stage.screen, options)
   (first_format, first) = first_with_space(stage, targets, main, waiting, choices, options.limit)
     else return Layout { main, insets: [] }
@@ -93,10 +96,10 @@ pub fn arrange(
   best
 }
 
-pub fn left_out_of(main: Shot, targets: [Target]) -> List<Int> {
+pub fn left_out_of(members: [Int], targets: [Target]) -> List<Int> {
   claim are_indexes(result, targets.size)
 
-  without(List.filled_by(targets.size, index => index), main.members)
+  without(List.filled_by(targets.size, index => index), members)
 }
 
 // Returns the importances of the waiting targets that no inset shows, from the highest down. Of two
@@ -164,11 +167,14 @@ pub fn beside_a_strip(
   limit: Size,
 ) -> Layout? {
   proved require main.is_sound(stage, targets) and is_at_least(stage.padding, 0)
+  proved require main.is_closest(stage, targets) and main.is_lean(targets)
   proved require every target in targets { target.is_valid() }
   proved require are_indexes(waiting, targets.size) and is_at_least(format.padding, 0)
   claim if result is some(layout) {
     layout.is_sound(stage, targets)
       and layout.main.members == main.members
+      and layout.main.view.scale <= main.view.scale
+      and is_closest_beside(layout.main, format, stage, targets)
       and 0 < layout.insets.size <= limit
   }
 
@@ -179,6 +185,7 @@ pub fn beside_a_strip(
 
 // Returns the formats to try, from the largest down.
 pub fn formats(viewport: Rect, options: InsetOptions) -> List<Format> {
+  claim not result.is_empty()
   claim every format in result { identical(format.padding, options.padding) }
 
   var all = [4.0, 6.0, 8.0].map(parts => Format {
@@ -234,32 +241,91 @@ fn free_a_spot(stage: Stage, targets: [Target], main: Shot, format: Format, wish
 // nearest to the wish.
 fn give_up_a_strip(stage: Stage, main: Shot, format: Format, wish: Point) -> Shot? {
   proved require main.is_staged(stage) and is_at_least(stage.padding, 0)
+  claim if result is some(moved) {
+    moved.members == main.members
+      and identical(moved.group, main.group)
+      and moved.is_staged(stage)
+      and moved.view.scale <= main.view.scale
+  }
+
+  claim if result is some(moved) {
+    every rival: Rival {
+      if could_replace(rival, main, stage) and is_beside_a_strip(rival, format, stage) {
+        not is_closer(rival.view.scale, moved.view.scale)
+      }
+    }
+  }
 
   lanes = spots.lanes(stage.rooms, format.outer_width(), format.outer_height())
     .sorted_by(lane => lane.strip.middle().distance_to(wish))
-  views = lanes.filter_map(lane => view_beside(stage, main, lane))
-  closest = try views.max_by(view => view.scale)
-  view = try views.first_where(view => not is_closer(closest.scale, view.scale))
+
+  var views = List<View>()
+  for done, lane in lanes {
+    invariant every view in views {
+      stage.presents(view, main.group) and view.scale <= main.view.scale
+    }
+
+    invariant every rival: Rival {
+      if could_replace(rival, main, stage)
+          and (any earlier in lanes[..done] { earlier.rest.contains(rival.box) }) {
+        any view in views { rival.view.scale <= view.scale }
+      }
+    }
+
+    if view_beside(stage, main, lane) is some(view) { views.push(view) }
+  }
+
+  view = try first_of_the_closest(views)
   Shot { ..main, view, is_squeezed: view.scale == stage.zoom.min }
+}
+
+fn first_of_the_closest(views: [View]) -> View? {
+  proved require every view in views { view.scale > 0 }
+  claim if result is some(view) {
+    (any other in views { identical(other, view) })
+      and every other in views { not is_closer(other.scale, view.scale) }
+  }
+
+  largest = try views.map(view => view.scale).max()
+  views.first_where(view => not is_closer(largest, view.scale))
 }
 
 // Returns the closest view that has the main shot's targets in the rest of a lane's room.
 fn view_beside(stage: Stage, main: Shot, lane: Lane) -> View? {
   proved require main.is_staged(stage) and is_at_least(stage.padding, 0)
   proved require is_in_any(lane.rest, stage.rooms)
+  claim if result is some(view) {
+    stage.presents(view, main.group) and view.scale <= main.view.scale
+  }
+
+  claim every rival: Rival {
+    if could_replace(rival, main, stage) and lane.rest.contains(rival.box) {
+      is_as_close(result, rival.view)
+    }
+  }
 
   // Only rounding could let part of a room give a closer view than the whole.
   no_closer = ZoomLimits { min: stage.zoom.min, max: main.view.scale }
-  if stage.view_in(lane.rest, main.group, no_closer) is some(view) { return view }
+  if stage.view_in(lane.rest, main.group, no_closer) is some(view) {
+    proof part_of_room_is_enough(stage, lane.rest, view, main.group)
+    return view
+  }
 
   // A squeezed view mustn't overhang the strip, which has nothing to spare.
   if not lane.rest.has_area() { return none }
-  stage.squeeze_into(try carve([lane.rest], lane.strip.shrunk(-overhang)).first(), main.group)
+  box = try carve([lane.rest], lane.strip.shrunk(-overhang)).first()
+  view = try stage.squeeze_into(box, main.group)
+  proof part_of_room_is_enough(stage, box, view, main.group)
+  view
 }
 
 // Whether one scale is larger than another by more than rounding. Without that allowance, opposite
 // strips would often not tie, and an inset would end up on the side away from its targets.
-pub fn is_closer(scale: F64, other: F64) -> Bool { scale > other * (1 + 1e-7) }
+pub fn is_closer(scale: F64, other: F64) -> Bool {
+  claim if result and other > 0 { scale > other }
+
+  scale > other * (1 + 1e-7)
+}
 
 // Returns the main shot moved to the middle of a box, if it fits there at the same scale.
 fn pan_into(stage: Stage, main: Shot, box: Rect) -> Shot? {
@@ -300,7 +366,9 @@ fn fill(
   proved require are_indexes(left_out, targets.size)
     and are_indexes(first_trial.members, targets.size)
   claim if result is some(layout) {
-    layout.is_sound(stage, targets) and identical(layout.main, main) and layout.insets.size <= limit
+    layout.is_sound(stage, targets)
+      and identical(layout.main, main)
+      and 0 < layout.insets.size <= limit
   }
 
   var insets = List<Shot>(), waiting = copy left_out
@@ -388,6 +456,34 @@ pub spec fn Layout.is_sound(self, stage: Stage, targets: [Target]) -> Bool {
 
 pub spec fn Layout.keeps(self, main: Shot) -> Bool {
   @main.members == main.members and @main.view.scale == main.view.scale
+}
+
+pub spec fn Layout.has_inset_for(self, index: Int) -> Bool {
+  any inset in @insets { inset.members.has(index) }
+}
+
+// Whether no rival that leaves a strip for this format shows the shot's targets any closer.
+pub spec fn is_closest_beside(shot: Shot, format: Format, stage: Stage, targets: [Target]) -> Bool {
+  every rival: Rival {
+    if is_beside_a_strip(rival, format, stage) and shows_all(rival, targets, shot.members) {
+      not is_closer(rival.view.scale, shot.view.scale)
+    }
+  }
+}
+
+pub spec fn is_beside_a_strip(rival: Rival, format: Format, stage: Stage) -> Bool {
+  stage.admits(rival) and any room in stage.rooms {
+    rival.leaves_a_strip(room, format.outer_width(), format.outer_height())
+  }
+}
+
+// Whether a rival shows the main shot's group, no closer than it does. A tight one is left out,
+// since any view is at least as close as that.
+spec fn could_replace(rival: Rival, main: Shot, stage: Stage) -> Bool {
+  stage.admits(rival)
+    and not rival.is_tight
+    and rival.holds(main.group)
+    and rival.view.scale <= main.view.scale
 }
 
 spec fn is_pan_of(panned: Shot, main: Shot, stage: Stage) -> Bool {

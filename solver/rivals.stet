@@ -59,6 +59,17 @@ pub spec fn Rival.shows(self, target: Target) -> Bool {
     and is_ordinary_edge(bounds.bottom, marker.bottom, @view.scale, @is_tight)
 }
 
+// Whether a rival's box leaves a strip free along one edge of a room, for something of this size.
+pub spec fn Rival.leaves_a_strip(self, room: Rect, width: F64, height: F64) -> Bool {
+  room.contains(@box)
+    and room.width() >= width
+    and room.height() >= height
+    and (room.left + width <= @box.left
+      or @box.right <= room.right - width
+      or room.top + height <= @box.top
+      or @box.bottom <= room.bottom - height)
+}
+
 pub spec fn is_pixel(number: F64) -> Bool { number.abs() <= 1e6 }
 pub spec fn is_length(pixels: F64) -> Bool { 0 <= pixels <= 1e6 }
 

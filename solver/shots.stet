@@ -17,7 +17,7 @@ pub fn compose(stage: Stage, targets: [Target], candidates: [Int]) -> Shot? {
   proved require are_indexes(candidates, targets.size)
   claim never panics
   claim if result is some(shot) {
-    shot.is_sound(stage, targets) and shot.is_closest(stage, targets)
+    shot.is_sound(stage, targets) and shot.is_closest(stage, targets) and shot.is_lean(targets)
   }
 
   claim every index in candidates { is_accounted_for(index, members_of(result), stage, targets) }
@@ -31,7 +31,7 @@ pub fn of_all(stage: Stage, targets: [Target], candidates: [Int]) -> Shot? {
   proved require are_indexes(candidates, targets.size)
   claim never panics
   claim if result is some(shot) {
-    shot.is_sound(stage, targets) and shot.is_closest(stage, targets)
+    shot.is_sound(stage, targets) and shot.is_closest(stage, targets) and shot.is_lean(targets)
   }
 
   claim if result is some(shot) { shot.members == candidates }
@@ -53,7 +53,7 @@ fn of_most_important(stage: Stage, targets: [Target], candidates: [Int]) -> Shot
   proved require are_indexes(candidates, targets.size)
   claim never panics
   claim if result is some(shot) {
-    shot.is_sound(stage, targets) and shot.is_closest(stage, targets)
+    shot.is_sound(stage, targets) and shot.is_closest(stage, targets) and shot.is_lean(targets)
   }
 
   claim every index in candidates { is_accounted_for(index, members_of(result), stage, targets) }
@@ -159,6 +159,9 @@ pub spec fn Shot.is_closest(self, stage: Stage, targets: [Target]) -> Bool {
     }
   }
 }
+
+// Whether a shot's outline asks for no more room than its targets do.
+pub spec fn Shot.is_lean(self, targets: [Target]) -> Bool { is_made_of(@group, targets, @members) }
 
 // Whether a target is among the members, or else no rival shows it along with those of them that
 // are at least as important.

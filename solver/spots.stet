@@ -3,6 +3,7 @@
 // for a few insets.
 
 import ./geometry { Point, Rect }
+import ./rivals { Rival }
 import ./rooms { carve, is_in_any }
 
 // How many obstacles are taken at a time. A track skips a whole batch that lies away from it.
@@ -94,6 +95,21 @@ pub fn lanes(rooms: [Rect], width: F64, height: F64) -> List<Lane> {
   proved require every room in rooms { room.has_area() }
   claim every lane in result { is_in_any(lane.strip, rooms) and is_in_any(lane.rest, rooms) }
 
+  // No way of leaving a strip is overlooked.
+  claim every rival: Rival {
+    if rival.box.has_area() and (any room in rooms { rival.leaves_a_strip(room, width, height) }) {
+      any lane in result { lane.rest.contains(rival.box) }
+    }
+  }
+
+  prove every rival: Rival {
+    every room in rooms {
+      if rival.box.has_area() and rival.leaves_a_strip(room, width, height) {
+        any lane in lanes_in(room, width, height) { lane.rest.contains(rival.box) }
+      }
+    }
+  }
+
   rooms
     .filter(room => room.width() >= width and room.height() >= height)
     .flat_map(room => lanes_in(room, width, height))
@@ -109,6 +125,12 @@ pub fn sides(rooms: [Rect], width: F64, height: F64) -> List<Rect> {
 }
 
 fn lanes_in(room: Rect, width: F64, height: F64) -> List<Lane> {
+  claim every rival: Rival {
+    if rival.box.has_area() and rival.leaves_a_strip(room, width, height) {
+      any lane in result { lane.rest.contains(rival.box) }
+    }
+  }
+
   upper = confine(room.top + height, room.top, room.bottom)
   lower = confine(room.bottom - height, room.top, room.bottom)
   near = confine(room.left + width, room.left, room.right)
