@@ -136,14 +136,19 @@ pub fn frame(
     }
   }
 
-  // The usual shot doesn't depend on the insets' options. With a gain, the view may set some of its
-  // targets aside. proved.stet puts this in terms of two calls.
+  // Making room and a gain never do worse than the usual shot and its layout, which don't depend on
+  // them. proved.stet puts this more plainly, in terms of two calls.
   claim if succeeds {
     stage = Stage(viewport, panels, zoom, options.padding, may_squeeze: true)
     if usual_shot(stage, targets) is some(usual) {
+      loss = importances_dropped(targets, result.placements)
+      formats = insets.formats(viewport, options.insets)
+      usual_loss =
+        insets.arrange(stage, targets, usual, [], formats, options.insets.limit).loss(targets)
       result.view is some(view)
         and follows_from(usual, result.placements, view, options.insets)
-        and (options.insets.may_zoom() or view.scale == usual.view.scale)
+        and answers.is_no_worse(loss, view.scale, usual_loss, usual.view.scale)
+        and (options.insets.may_zoom() or (view.scale == usual.view.scale and loss == usual_loss))
     } else {
       result.view is none
     }
@@ -151,7 +156,8 @@ pub fn frame(
 
   // A target is only left out if no view shows it along with the framed ones that are at least as
   // important. So something is framed whenever anything can be. At the least scale, that includes a
-  // view that has nothing to spare, or is over by a rounding error.
+  // view that has nothing to spare, or is over by a rounding error. With a gain, strays count as
+  // framed, as proved.stet says.
   claim if succeeds and options.insets.gain is none {
     every rival: Rival {
       if rival.is_fair(viewport, zoom, options.padding) and is_clear(rival.box, viewport, panels) {
@@ -197,6 +203,7 @@ pub fn frame(
   proof framed_share_a_room(main_stage, layout.main, targets, placements, panels)
   proof view_is_closest(main_stage, layout, targets, placements, panels, options.insets)
   proof strays_are_in_insets(layout, shot, placements, options.insets)
+  proof loss_is_what_is_dropped(layout, targets, placements)
   prove placements[layout.main.members[0]] is :framed
   prove every inset in layout.insets { is_clear(inset.view.screen, viewport, panels) }
   prove every rival: Rival {
@@ -429,6 +436,35 @@ proof fn strays_are_in_insets(
   }
 
   claim follows_from(usual, placements, layout.main.view, options)
+}
+
+// Returns the importances of the dropped targets, from the highest down. Of two such lists, the
+// lesser has fewer of the highest importance at which they differ.
+internal spec fn importances_dropped(targets: [Target], placements: [Placement]) -> [Int] {
+  insets.importances(
+    targets,
+    range_list(0, targets.size).filter(index => placements.get(index) is some(:dropped)),
+  )
+}
+
+proof fn loss_is_what_is_dropped(
+  layout: insets.Layout,
+  targets: [Target],
+  placements: [Placement],
+) {
+  require placements.size == targets.size
+  require every index, placement in placements {
+    (placement is :framed) == layout.main.members.has(index)
+      and is_listed_rightly(index, placement, layout)
+  }
+
+  claim layout.loss(targets) == importances_dropped(targets, placements)
+
+  filter_same(
+    range_list(0, targets.size),
+    index => layout.drops(index),
+    index => placements.get(index) is some(:dropped),
+  )
 }
 
 // Whether the usual shot's targets are the ones that are framed, but for strays. Each of those is

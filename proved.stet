@@ -1,7 +1,9 @@
-// The claims about rivals would say nothing if no view were fair enough to be one. This draws a
-// plain consequence from them, and so fails if their terms are ever made too strict.
+// Plain consequences of frame's claims. Those about rivals would say nothing if no view were fair
+// enough to be one, so the first two here fail if their terms are ever made too strict.
 
-import ./framing { Marker, Options, Rect, Target, View, ZoomLimits, frame }
+import ./framing {
+  InsetOptions, Marker, Options, Rect, Target, View, ZoomLimits, frame, importances_dropped,
+}
 import ./solver/rivals { Rival }
 
 const screen = Rect(0, 0, 800, 600)
@@ -32,4 +34,48 @@ pub proof fn a_picture_that_just_fits_is_framed(width: F64) {
   spec centered = View { screen, center, scale: limits.min }
   spec rival = Rival { view: centered, box: screen, padding: 0, is_tight: true }
   prove rival.is_fair(screen, limits, 0) and rival.shows(picture)
+}
+
+// Making room and a gain are held to the usual answer, which is that of the same call without them.
+pub proof fn zooming_for_insets_does_no_harm(
+  targets: [Target],
+  viewport: Rect,
+  panels: [Rect],
+  limits: ZoomLimits,
+  options: Options,
+) {
+  spec insets = InsetOptions { ..options.insets, make_room: false, gain: none }
+  spec without = Options { ..options, insets }
+
+  // A target that's usually framed is never dropped, and only goes in an inset for the whole gain.
+  claim if frame(targets, viewport, panels, limits, options) returns plan
+      and frame(targets, viewport, panels, limits, without) returns usual {
+    every index in 0..targets.size {
+      if usual.placements[index] is :framed and plan.placements[index] is not :framed {
+        plan.placements[index] is :inset(_)
+          and options.insets.gain is some(gain)
+          and plan.view is some(view)
+          and usual.view is some(other)
+          and view.scale >= gain * other.scale
+      }
+    }
+  }
+
+  // They never drop more by importance, and only zoom out if they drop less.
+  claim if frame(targets, viewport, panels, limits, options) returns plan
+      and frame(targets, viewport, panels, limits, without) returns usual {
+    loss = importances_dropped(targets, plan.placements)
+    usual_loss = importances_dropped(targets, usual.placements)
+    loss < usual_loss
+      or (loss == usual_loss and (plan.view?.scale else 0) >= (usual.view?.scale else 0))
+  }
+
+  // The framed targets and the strays are together just those that are usually framed. So what
+  // frame claims about the targets that it leaves out holds with a gain too, if strays count.
+  claim if frame(targets, viewport, panels, limits, options) returns plan
+      and frame(targets, viewport, panels, limits, without) returns usual {
+    every index in 0..targets.size {
+      if plan.placements[index] is :framed { usual.placements[index] is :framed }
+    }
+  }
 }

@@ -29,13 +29,22 @@ fn Merit.beats(self, other: Merit) -> Bool {
 pub fn best(stage: Stage, targets: [Target], usual: Shot, options: InsetOptions) -> Layout {
   proved require is_fit_to_start(usual, stage, targets) and are_valid(stage, targets, options)
   claim is_allowed(result, stage, targets, options) and keeps_or_insets(result, usual, options)
-  claim if not options.may_zoom() { result.keeps(usual) }
 
   // It drops no more than the usual answer, and only zooms out to drop less.
-  spec usual_loss = loss_of(insets.arrange(stage, targets, usual, [], options), targets)
-  claim is_no_worse(loss_of(result, targets), result.main.view.scale, usual_loss, usual.view.scale)
+  spec usual_loss = insets.arrange(
+    stage,
+    targets,
+    usual,
+    [],
+    insets.formats(stage.screen, options),
+    options.limit,
+  ).loss(targets)
+  claim if not options.may_zoom() { result.keeps(usual) and result.loss(targets) == usual_loss }
 
-  plain = insets.arrange(stage, targets, usual, [], options)
+  claim is_no_worse(result.loss(targets), result.main.view.scale, usual_loss, usual.view.scale)
+
+  formats = insets.formats(stage.screen, options)
+  plain = insets.arrange(stage, targets, usual, [], formats, options.limit)
   if not options.may_zoom() or options.limit == 0 { return plain }
 
   waiting = insets.left_out_of(usual.members, targets)
@@ -62,8 +71,9 @@ pub fn best(stage: Stage, targets: [Target], usual: Shot, options: InsetOptions)
     }
 
     if not step.might_beat(winner, 0) { break }
+    layout = insets.arrange(stage, targets, main, step.strays, formats, options.limit)
     spec before = winner
-    offer(edit winner, targets, step, insets.arrange(stage, targets, main, step.strays, options), 0)
+    offer(edit winner, targets, step, layout, 0)
     spec between = winner
     try_strips(edit winner, stage, targets, step, options)
     proof replacing_twice(step, before, between, winner)
@@ -165,16 +175,12 @@ pub spec fn keeps_or_insets(layout: Layout, usual: Shot, options: InsetOptions) 
 }
 
 // Whether an answer drops less than the usual one, or as little at no smaller a scale.
-spec fn is_no_worse(loss: [Int], scale: F64, usual_loss: [Int], usual_scale: F64) -> Bool {
+pub spec fn is_no_worse(loss: [Int], scale: F64, usual_loss: [Int], usual_scale: F64) -> Bool {
   loss < usual_loss or (loss == usual_loss and scale >= usual_scale)
 }
 
-spec fn loss_of(layout: Layout, targets: [Target]) -> [Int] {
-  insets.loss(layout, targets, insets.left_out_of(layout.main.members, targets))
-}
-
 spec fn Step.lists_the_rest(self, targets: [Target]) -> Bool {
-  are_indexes(@waiting, targets.size) and @waiting == insets.left_out_of(@main.members, targets)
+  are_indexes(@waiting, targets.size) and @waiting == insets.all_but(@main.members, targets)
 }
 
 spec fn Answer.is_sound(self, stage: Stage, targets: [Target], options: InsetOptions) -> Bool {
@@ -182,7 +188,7 @@ spec fn Answer.is_sound(self, stage: Stage, targets: [Target], options: InsetOpt
 }
 
 spec fn Answer.is_judged_rightly(self, targets: [Target]) -> Bool {
-  @merit.scale == @layout.main.view.scale and @merit.loss == loss_of(@layout, targets)
+  @merit.scale == @layout.main.view.scale and @merit.loss == @layout.loss(targets)
 }
 
 // Whether trying this step could turn one winner into the other. A strip never wins a tie in loss

@@ -62,20 +62,19 @@ pub fn arrange(
   targets: [Target],
   main: Shot,
   strays: [Int],
-  options: InsetOptions,
+  choices: [Format],
+  limit: Size,
 ) -> Layout {
-  proved require main.is_sound(stage, targets)
-    and is_at_least(stage.padding, 0)
-    and options.is_valid()
+  proved require main.is_sound(stage, targets) and is_at_least(stage.padding, 0)
+  proved require every format in choices { is_at_least(format.padding, 0) }
   proved require every target in targets { target.is_valid() }
   claim result.is_sound(stage, targets) and result.keeps(main)
-  claim result.insets.size <= options.limit
+  claim result.insets.size <= limit
 
-  if options.limit == 0 { return Layout { main, insets: [] } }
+  if limit == 0 { return Layout { main, insets: [] } }
 
   waiting = left_out_of(main.members, targets)
-  choices = formats(stage.screen, options)
-  (first_format, first) = first_with_space(stage, targets, main, waiting, choices, options.limit)
+  (first_format, first) = first_with_space(stage, targets, main, waiting, choices, limit)
     else return Layout { main, insets: [] }
 
   // Another format has to drop less to displace it, so the larger of two such wins a tie.
@@ -84,8 +83,7 @@ pub fn arrange(
     if least.is_empty() { break }
     if format == first_format { continue }
 
-    (_, layout) =
-      first_with_space(stage, targets, main, waiting, [format], options.limit) else continue
+    (_, layout) = first_with_space(stage, targets, main, waiting, [format], limit) else continue
     lost = loss(layout, targets, waiting)
     if layout.has_insets_for(strays) and (lost < least or not best.has_insets_for(strays)) {
       best = layout
@@ -97,7 +95,7 @@ pub fn arrange(
 }
 
 pub fn left_out_of(members: [Int], targets: [Target]) -> List<Int> {
-  claim are_indexes(result, targets.size)
+  claim are_indexes(result, targets.size) and result == all_but(members, targets)
 
   without(List.filled_by(targets.size, index => index), members)
 }
@@ -106,8 +104,15 @@ pub fn left_out_of(members: [Int], targets: [Target]) -> List<Int> {
 // such lists, the lesser has fewer of the highest importance at which they differ.
 pub fn loss(layout: Layout, targets: [Target], waiting: [Int]) -> List<Int> {
   proved require are_indexes(waiting, targets.size)
+  claim if waiting == all_but(layout.main.members, targets) { result == layout.loss(targets) }
 
   dropped = without(waiting, layout.insets.flat_map(inset => inset.members))
+  proof filter_same(
+    waiting,
+    index => not layout.insets.flat_map(inset => inset.members).has(index),
+    index => not layout.has_inset_for(index),
+  )
+  proof filters_combine(layout, range_list(0, targets.size))
   dropped.map(index => targets[index].importance).sorted().reversed()
 }
 
@@ -444,6 +449,8 @@ fn wish_for(trial: Shot, main: View) -> Point {
 }
 
 fn without(indexes: [Int], removed: [Int]) -> List<Int> {
+  claim result == indexes.filter(index => not removed.has(index))
+
   gone = Set.of(removed)
   indexes.filter(index => not gone.has(index))
 }
@@ -460,6 +467,34 @@ pub spec fn Layout.keeps(self, main: Shot) -> Bool {
 
 pub spec fn Layout.has_inset_for(self, index: Int) -> Bool {
   any inset in @insets { inset.members.has(index) }
+}
+
+pub spec fn all_but(members: [Int], targets: [Target]) -> [Int] {
+  range_list(0, targets.size).filter(index => not members.has(index))
+}
+
+pub spec fn Layout.drops(self, index: Int) -> Bool {
+  not @main.members.has(index) and not @has_inset_for(index)
+}
+
+pub spec fn Layout.loss(self, targets: [Target]) -> [Int] {
+  importances(targets, range_list(0, targets.size).filter(index => @drops(index)))
+}
+
+// Returns the importances of these targets, from the highest down.
+pub spec fn importances(targets: [Target], indexes: [Int]) -> [Int] {
+  require are_indexes(indexes, targets.size)
+
+  indexes.map(index => targets[index].importance).sorted().reversed()
+}
+
+proof fn filters_combine(layout: Layout, indexes: [Int]) {
+  claim indexes
+      .filter(index => not layout.main.members.has(index))
+      .filter(index => not layout.has_inset_for(index))
+    == indexes.filter(index => layout.drops(index))
+
+  if not indexes.is_empty() { filters_combine(layout, indexes[..indexes.size - 1]) }
 }
 
 // Whether no rival that leaves a strip for this format shows the shot's targets any closer.
