@@ -190,7 +190,7 @@ fn largest_scale_in(targets: [Target], box: Rect, zoom: ZoomLimits, margin: F64)
 }
 
 // Returns the indexes of the targets that stay at each step, given those that are framed today.
-pub fn steps(scene: Scene, framed: [Int], scale: F64, gain: F64) -> List<List<Int>> {
+pub fn steps(scene: Scene, framed: [Int], scale: F64, gain: F64, margin: F64) -> List<List<Int>> {
   clear = rooms(scene.viewport, scene.panels)
   var kept = ranked(scene.targets, framed), found = List<List<Int>>(), last_scale = scale
   var strays = List<Target>()
@@ -200,7 +200,7 @@ pub fn steps(scene: Scene, framed: [Int], scale: F64, gain: F64) -> List<List<In
     if 3 * strays.size > framed.size { break }
     if strays.any(stray => staying.all(other => stray.importance > other.importance)) { break }
 
-    next = largest_scale(staying, clear, scene.zoom, scene.options.padding) else continue
+    next = largest_scale(staying, clear, scene.zoom, margin) else continue
     if next >= gain * last_scale {
       found.push(kept.sorted())
       last_scale = next

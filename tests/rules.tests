@@ -238,7 +238,7 @@ pub fn has_spot(scene: Scene, framing: Framing, size: Rect) -> Bool {
     .any(room => model.has_spot(room, obstacles, width, height))
 }
 
-fn can_make_way(scene: Scene, framing: Framing, size: Rect) -> Bool {
+pub fn can_make_way(scene: Scene, framing: Framing, size: Rect) -> Bool {
   (width, height) = space_for(scene, size)
   drawn = drawn_framed(scene, framing)
   model.rooms(scene.viewport, scene.panels).any(

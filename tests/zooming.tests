@@ -1,7 +1,7 @@
 // Checks the rules for the options that let insets change the main view's scale, on random scenes
 // and against the model.
 
-import framing { Framing, InsetOptions, Marker, Options, Rect, Target, frame }
+import framing { Framing, InsetOptions, Marker, Options, Rect, Target, ZoomLimits, frame }
 import random { Rng }
 import ./model { Scene }
 import ./rules { drops_less, placed }
@@ -76,20 +76,30 @@ fn is_centered(drawn: [Rect], box: Rect, hair: F64) -> Bool {
   (left - right).abs() <= 2 * hair and (top - bottom).abs() <= 2 * hair
 }
 
-// A strip always holds one inset. So if one would do for all the others, the answer drops nothing,
-// and is at least as close as that strip would be, so long as that counts.
-fn expect_no_worse_than_a_strip(scene: Scene, framing: Framing, kept: [Int], least_scale: F64) {
+// If one inset would do for all the others, the answer drops nothing. It's at least as close as a
+// view of those that are kept, beside that size's strip or with none, so long as that view counts.
+fn expect_no_worse_than(scene: Scene, framing: Framing, kept: [Int], least_scale: F64) {
   if scene.options.insets.limit == 0 { return }
 
   others = List
     .filled_by(scene.targets.size, index => index)
     .filter(index => not kept.has(index))
     .map(index => scene.targets[index])
+  alone = Scene { ..scene, targets: kept.map(index => scene.targets[index]) }
+  bare = answer_today(alone)
+
   margin = scene.options.insets.padding + scene.hair()
   for size in rules.inset_sizes(scene) {
     if model.largest_scale(others, [size], scene.zoom, margin) is none { continue }
-    scale = sure_scale(scene, kept.map(index => scene.targets[index]), rests_for(scene, size))
-      else continue
+
+    has_space = rules.has_spot(alone, bare, size) or rules.can_make_way(alone, bare, size)
+    boxes = if has_space {
+      model.rooms(scene.viewport, scene.panels)
+    } else {
+      rests_for(scene, size)
+    }
+
+    scale = sure_scale(scene, alone.targets, boxes) else continue
     if scale < least_scale { continue }
 
     expect not framing.placements.has(:dropped)
@@ -111,12 +121,15 @@ fn expect_every_rule(scene: Scene) {
   rules.expect_full_insets(scene, framing)
   rules.expect_best_size(scene, framing)
   usual = today.view else return
-  expect_no_worse_than_a_strip(scene, framing, framed_indexes(today), 0)
+  expect_no_worse_than(scene, framing, framed_indexes(today), 0)
   if scene.options.insets.gain is some(gain) {
-    steps = model.steps(scene, framed_indexes(today), usual.scale, gain)
-    expect (steps + [framed_indexes(today)]).has(framed_indexes(framing))
-    for kept in steps {
-      expect_no_worse_than_a_strip(scene, framing, kept, gain * usual.scale)
+    // These only differ if a step's targets fit with nothing to spare, which is up to rounding.
+    (framed, padding) = (framed_indexes(today), scene.options.padding)
+    sure = model.steps(scene, framed, usual.scale, gain, padding + scene.hair())
+    possible = model.steps(scene, framed, usual.scale, gain, padding - scene.hair())
+    expect (sure + possible + [framed]).has(framed_indexes(framing))
+    for kept in sure.filter(kept => possible.has(kept)) {
+      expect_no_worse_than(scene, framing, kept, gain * usual.scale)
     }
   }
 
@@ -194,6 +207,24 @@ test "the rules hold with a gain" (seed: u32) {
     scene.options.insets.gain = 2 + 6 * rng.float().powi(2)
     expect_every_rule(if rng.chance(0.2) { rules.moved_far_away(edit rng, scene) } else { scene })
   }
+}
+
+test "they hold when a step's labels just fit, at the greatest scale alone" {
+  expect_every_rule(Scene {
+    targets: [
+      Target { bounds: Rect(-70.0 / 3, -20.0 / 3, 0, 80.0 / 3), marker: Marker { left: 20 } },
+      Target.at(-20.0 / 3, -40.0 / 3, Marker { left: 20, top: 120 }),
+      Target.at(10.0 / 3, -20.0 / 3, Marker { right: 10, bottom: 20 }),
+      Target {
+        bounds: Rect(20, -70.0 / 3, 0, 10.0 / 3),
+        marker: Marker { top: 10, right: 20, bottom: 140 },
+      },
+    ],
+    viewport: Rect(10, 70, 250, 280),
+    panels: [Rect(150, 80, 60, 30), Rect(100, 120, 10, 60), Rect(60, 0, 100, 90)],
+    zoom: ZoomLimits { min: 1, max: 3 },
+    options: Options { insets: InsetOptions { width: 90, height: 50, padding: 2, gain: 2.03 } },
+  })
 }
 
 test "they hold for what just fits at the least scale" (seed: u32) {
