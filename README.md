@@ -34,16 +34,16 @@ center 22, 17 at scale 5
 demo/main.stet draws a map with panels, labels and two insets: `stet run demo/main.stet > map.svg`.
 
 ## What you pass
-`frame(targets, viewport, panels, zoom, options)` fails with an `InvalidInput` that names the culprit if a size is negative, a number isn't finite or the zoom limits allow no scale.
+`frame(targets, viewport, panels, zoom, options)` fails with an `InvalidInput` that names the culprit if a size is negative, a number isn't finite, the zoom limits allow no scale or a gain is under 2.
 
 | | |
 |-|-|
 | `Target { bounds, marker, importance }` | A rectangle of the world, or with `Target.at(x, y)` a point. A higher importance is kept first. |
 | `Marker { left, top, right, bottom }` | How many pixels a pin and its label reach beyond each edge of the target. `Marker.pin(width, height)` stands on a point, and `Marker.centered(width, height)` surrounds it. |
 | `viewport`, `panels` | Rectangles in screen pixels. Panels may overlap, or stick out of the viewport. |
-| `ZoomLimits { min, max }` | In pixels for each unit of the world. A target is only left out if it can't be framed within them, so `min` decides what counts as distant. |
+| `ZoomLimits { min, max }` | In pixels for each unit of the world. A target is only left out if it can't be framed within them, so `min` decides what counts as distant, unless you give a gain. |
 | `Options { padding, insets }` | Optional. The padding is the pixels to leave between the framed targets and any panel or edge, 0 by default. An inset only keeps its own padding from them. |
-| `InsetOptions { limit, width, height, padding }` | By default there's at most one inset, with 8 pixels on both sides of its border. It's a quarter, a sixth or an eighth as wide and high as the viewport, whichever drops the least by importance. All insets share one size, and a width or a height that you give is obeyed. `limit: 0` turns insets off. |
+| `InsetOptions { limit, width, height, padding, make_room, gain }` | By default there's at most one inset, with 8 pixels on both sides of its border. It's a quarter, a sixth or an eighth as wide and high as the viewport, whichever drops the least by importance. All insets share one size, and a width or a height that you give is obeyed. `limit: 0` turns insets off. `make_room` and `gain` are off by default, and are described below. |
 
 Your least scale may be the one at which your picture just fits. Targets that are too large at that scale by a billionth of a pixel or less are still framed, within a hundred million pixels of the origin. To allow that, when the main view's scale is exactly your least, a framed target may reach past the viewport or under a panel by up to a millionth of a pixel. There's no such allowance at any other scale, or for an inset.
 
@@ -56,7 +56,50 @@ The world is flat, and y grows downward as on the screen. So project a map's coo
 | `insets` | A View for each inset, to draw over the main one in its own `screen` rectangle. |
 | `placements` | For each target, in order: `:framed`, `:inset(index)` or `:dropped`. |
 
-The main view pans to make way for an inset, but never zooms out for one. So if the framed targets fill the screen, distant ones are dropped. To be sure of the space, pass a corner as a panel, and then frame the dropped targets with that corner as the viewport.
+## Making room, and setting strays aside
+By default, the main view pans to make way for an inset, but keeps its scale. So one far pin can crush a city into a few pixels, and if the framed targets fill the screen, distant ones are dropped. Two options change that. Below, "usual" means the same call without them.
+
+```stet
+import local/framing { InsetOptions, Marker, Options, Rect, Target, ZoomLimits }
+
+fn show(title: Str, targets: [Target], zoom: ZoomLimits, insets: InsetOptions) {
+  plan = framing.frame(targets, Rect(0, 0, 800, 600), [], zoom, Options { insets })
+  Console.print("{title}: scale {(plan.view?.scale else 0).to_fixed(0)}, {plan.placements}")
+}
+
+fn main() {
+  // North is up, so y is the latitude negated.
+  pin = Marker.pin(20, 30)
+  louvre = Target.at(2.338, -48.861, pin)
+  eiffel_tower = Target.at(2.294, -48.858, pin)
+  new_york = Target.at(-74.006, -40.713, pin)
+  paris = Target { bounds: Rect(2.22, -48.91, 0.2, 0.15), importance: 1 }
+
+  // At this least scale the whole world fits, so New York isn't distant.
+  world = ZoomLimits { min: 2, max: 50_000 }
+  show("as usual", [louvre, eiffel_tower, new_york], world, InsetOptions {})
+  show("with a gain", [louvre, eiffel_tower, new_york], world, InsetOptions { gain: 4 })
+
+  // At this one it is, but Paris fills the screen.
+  city = ZoomLimits { min: 1000, max: 50_000 }
+  show("as usual", [paris, new_york], city, InsetOptions {})
+  show("making room", [paris, new_york], city, InsetOptions { make_room: true })
+}
+```
+```
+as usual: scale 10, [framed, framed, framed]
+with a gain: scale 17727, [framed, framed, inset(0)]
+as usual: scale 4000, [framed, dropped]
+making room: scale 3420, [framed, inset(0)]
+```
+
+**`make_room: true`** lets the main view give up a strip along one edge of a clear rectangle, just deep enough for an inset and its padding. The framed targets go in the middle of the rest. Each size of inset has one strip, which is the one that leaves the largest scale.
+
+**`gain: 4`** moves far targets, or *strays*, into insets if that brings the main view at least 4 times as close. A gain is at least 2, and also turns on making room. Strays are taken in steps, from the furthest from the median of the usually framed targets. Each step takes the fewest that multiply the scale by the gain again. They're never over a third of those targets, or more important than all that stay, and a step only counts if every stray gets an inset.
+
+The answer that drops the least by importance wins, then the closest, and then one with no strip. NOTES.md has the ties.
+
+With a least scale of 0, one inset holds strays however far apart they are. To keep it closer, raise the least scale, and the limit of insets with it.
 
 ## What's proved
 These hold for every input, with the rounding of floats included, where `view.footprint` puts each target.
@@ -65,11 +108,13 @@ These hold for every input, with the rounding of floats included, where `view.fo
 - A target in an inset is all inside it. Each inset is in the viewport, and overlaps no panel and no other inset. There are no more than your limit.
 - Every scale is above 0 and within your limits.
 - Each target is listed once, and there's a view exactly when one is framed.
+- Making room and a gain never drop a target that's usually framed, and never drop more by importance. The main view is only further out than usual if it drops less.
+- A target that's usually framed is only put in an inset if you give a gain, and the main view is at least that many times as close as usual.
 - A call always ends, never panics, and only fails for the invalid input above. That supposes that memory doesn't run out.
 
 Two more compare the main view with every other view that keeps to your zoom limits, and shows its targets in one clear rectangle. They hold for any number of targets and panels.
-- No other view shows the framed targets at a larger scale.
-- A target is only left out if no other view shows it together with the framed targets that are at least as important. So something is framed whenever anything can be.
+- No other view shows the framed targets at a larger scale. If making room is on and there's an inset, that's only proved of views that leave a strip for the largest size of inset that you allow, and to within a ten-millionth of the scale.
+- A target is only left out if no other view shows it together with the framed targets that are at least as important, counting strays as framed. So something is framed whenever anything can be.
 
 Those two stop where floats get too coarse. The other view has to have 0.01 of a pixel to spare on each side, beyond your padding, and its numbers have to be in these ranges (solver/rivals.stet):
 
@@ -89,12 +134,14 @@ These are checked on random scenes, against a slow model that shares no code wit
 - The two comparisons above hold to within rounding, which is 1e-9 of a pixel near the origin, and not just to 0.01. With a greatest scale above 1e20, the view is at least as good as a lower limit would allow.
 - If something is framed, an inset is offered whenever there's space along an edge of a clear rectangle, or a pan to one side of one makes space for the first. It takes every target that it can, and shows them as closely as it can. The proofs would allow no insets at all.
 - Leaving the insets' size to the package never drops more, by importance, than asking for one of its three sizes would. A larger size that has space is only passed over if it drops more.
+- A view that makes room is in the middle of what the best strip leaves, for the size that its insets have, and is as close as that allows.
+- The strays are those of one of the steps. If one inset would hold all that a step leaves out, and that step counts, nothing is dropped and the view is at least as close as that step's. The proofs would allow the usual answer every time.
 - `footprint`, and the functions that shrink rectangles and say whether they overlap, mean what they should. The proofs rely on them.
 
-Other random scenes check that an inset goes on its targets' side, and that the largest of several crowds is framed, if it's within a third of a view across. Examples test the other ties, including those between sizes of inset, an exact fit in a viewport beyond a million pixels, and which input counts as invalid.
+Other random scenes check that an inset goes on its targets' side, and that the largest of several crowds is framed, if it's within a third of a view across. Examples test the other ties, including those between sizes of inset and between strips, which step wins when it takes several insets, an exact fit in a viewport beyond a million pixels, and which input counts as invalid.
 
 ## Speed
-test/large.stet times these. A million targets that all fit take about 0.1 s. Choosing among 100,000 that don't takes about 0.2 s, and 1,000 panels take 0.15 s.
+test/large.stet times these. A million targets that all fit take about 0.1 s. Choosing among 100,000 that don't takes about 0.2 s, and 1,000 panels take 0.15 s. With a gain, 100,000 pins and five strays take under 0.1 s, or about 0.2 s if some target is dropped whatever happens, since every step is then laid out.
 
 If a target is dropped and the insets' size is left to the package, all three sizes are laid out. Each inset of each size takes a pass over the targets that are left, so a high limit costs more: 30,000 scattered targets take 0.03 s with one inset, and 0.3 s with 24. Give a size to have just that one tried.
 

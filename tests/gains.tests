@@ -110,3 +110,19 @@ test "a stray is never dropped, even if that would let in more of the distant ta
   targets = town + [tall, Target.at(-90000, 25), Target.at(-90001, 25)]
   expect_town_and(with_gain(targets, least: 1), [:framed, :dropped, :dropped])
 }
+
+test "the README's map sets New York aside, or makes room for it" {
+  pin = Marker.pin(20, 30)
+  new_york = Target.at(-74.006, -40.713, pin)
+  sights = [Target.at(2.338, -48.861, pin), Target.at(2.294, -48.858, pin), new_york]
+  world = ZoomLimits { min: 2, max: 50_000 }
+  closer = frame(sights, screen, [], world, Options { insets: InsetOptions { gain: 4 } })
+  expect closer.placements == [:framed, :framed, :inset(0)]
+  expect closer.view?.scale.round() == 17727.0
+
+  paris = Target { bounds: Rect(2.22, -48.91, 0.2, 0.15), importance: 1 }
+  options = Options { insets: InsetOptions { make_room: true } }
+  further = frame([paris, new_york], screen, [], ZoomLimits { ..world, min: 1000 }, options)
+  expect further.placements == [:framed, :inset(0)]
+  expect further.view?.scale.round() == 3420.0
+}
