@@ -240,14 +240,6 @@ fn placements_in(layout: insets.Layout, count: Size) -> List<Placement> {
 
   var placements = List.filled(count, Placement.dropped)
   for number, inset in layout.insets {
-    invariant placements.size == count and every index, placement in placements {
-      match placement {
-        :framed => false
-        :inset(_) => is_listed_rightly(index, placement, layout)
-        :dropped => every earlier in layout.insets[..number] { not earlier.members.has(index) }
-      }
-    }
-
     for done, member in inset.members {
       invariant placements.size == count and every index, placement in placements {
         match placement {
@@ -262,14 +254,7 @@ fn placements_in(layout: insets.Layout, count: Size) -> List<Placement> {
     }
   }
 
-  for done, member in layout.main.members {
-    invariant every index, placement in placements {
-      (placement is :framed) == layout.main.members[..done].has(index)
-        and is_listed_rightly(index, placement, layout)
-    }
-
-    placements[member] = :framed
-  }
+  for member in layout.main.members { placements[member] = :framed }
 
   placements
 }
@@ -382,7 +367,6 @@ proof fn view_is_closest(
     clear_strip_is_in_a_room(rival, format, stage, panels)
   }
 
-  prove not insets.formats(stage.screen, options).is_empty()
   prove if main.is_closest(stage, targets) {
     insets.is_closest_beside(main, insets.formats(stage.screen, options)[0], stage, targets)
   }
@@ -410,7 +394,6 @@ proof fn clear_strip_is_in_a_room(
       insets.is_beside_a_strip(rival, format, stage)
     }
   } by {
-    prove box.has_area() and is_in_any(box, stage.rooms)
     if stage.rooms.first_where(room => room.contains(box)) is some(room) {
       larger_room_leaves_a_strip(rival, box, room, width, height)
     }

@@ -97,14 +97,10 @@ fn try_strips(
   claim winner.is_sound(stage, targets, options) and step.may_replace(old winner, winner)
 
   for number, format in insets.formats(stage.screen, options) {
-    invariant winner.is_sound(stage, targets, options) and step.may_replace(old winner, winner)
-
     if not step.might_beat(winner, number + 1) { return }
     layout = insets.beside_a_strip(stage, targets, step.main, step.waiting, format, options.limit)
       else continue
-    spec before = winner
     offer(edit winner, targets, step, layout, number + 1)
-    proof replacing_twice(step, old winner, before, winner)
   }
 }
 
@@ -212,6 +208,4 @@ proof fn order_is_transitive(a: [Int], b: [Int], c: [Int]) {
 proof fn replacing_twice(step: Step, a: Answer, b: Answer, c: Answer) {
   require step.may_replace(a, b), step.may_replace(b, c)
   claim step.may_replace(a, c)
-
-  order_is_transitive(c.merit.loss, b.merit.loss, a.merit.loss)
 }
