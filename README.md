@@ -151,3 +151,4 @@ These kinds of scene are much slower. They were timed by hand.
 - **Many panels** multiply the cost of choosing. 100,000 targets that don't all fit take up to 5 s among 100 panels, and up to 27 s among 1,000. Panels in two diagonal rows are slow by themselves, and 400 of those take 3 s.
 - **A limit of eight insets or more, where a quarter has space for just a few.** The smaller sizes have far more places to try, and dropping the least comes before speed. So scattered targets take up to six times as long as with the first size that has space, which is about 0.2 s for 30,000 targets and 24 insets.
 - **Thousands of framed targets among panels in two diagonal rows** take nearly four times as long as with the first size, for the same reason, if any target is dropped.
+- **Hundreds of steps for a gain,** from strays that are each that many times as far as the last. If a target is dropped or a stray can't have an inset, each step takes 10 to 40 ms for 100,000 pins, so 500 take 6 s. A million pins with eight such strays take 4 s.
