@@ -1,14 +1,14 @@
 # Notes
 
 ## Open questions
-None.
+- **What should a view do when it can't be rounded down to a level?** The level below may be under my least scale, which would break rule 2. Or the targets may not fit there, as with long labels that point at each other, which would break rule 1 or 6. Leaving targets out would break rules 5 and 15. For now those rules win, and that one view keeps its scale, between two levels. A least scale that's a level rules out the first case.
 
 ## Rules that must always hold
-Here "today" means the same call with no gain, and without making room. A stray is a target that's framed today, and is set aside for a gain.
+Here "today" means the same call with no gain, and without making room. It keeps any level. A stray is a target that's framed today, and is set aside for a gain.
 
 1. A target that's reported as framed is fully visible, with its marker, and no panel hides any of it. When the scale is exactly my least, it may reach past the viewport or under a panel by up to a millionth of a pixel.
 2. The scale is within my zoom limits.
-3. The view is as close as it can be: no one clear rectangle shows the framed targets at a larger scale. If it gives up a strip for an inset, it's as close as the rest of that rectangle allows.
+3. The view is as close as it can be: no one clear rectangle shows the framed targets at a larger scale. If it gives up a strip for an inset, it's as close as the rest of that rectangle allows. With a level, that's its scale before rounding.
 4. Each of my targets is listed once, as framed, inset or dropped.
 5. A target is left out of the main view only if it can't be shown together with the framed targets that are at least as important. Strays count as framed.
 6. An inset shows the whole of each of its targets. It's inside the viewport, and doesn't overlap a panel, a framed target or another inset.
@@ -18,7 +18,9 @@ Here "today" means the same call with no gain, and without making room. A stray 
 10. Leaving the insets' width or height to the package never drops more than asking for one of its three sizes would. To compare two answers, count the dropped targets of the highest importance, and if those tie, of the next, and so on. All insets share one size, and a size that I give is obeyed.
 11. Making room and a gain never drop a target that's framed today, and never drop more by importance.
 12. If any target is set aside, the main view is at least my gain times as close as today's.
-13. The main view only zooms out to drop less or to show strays, and no further than one strip needs.
+13. Apart from rounding down to a level, the main view only zooms out to drop less or to show strays, and no further than one strip needs.
+14. With a level, the main view's scale and each inset's are rounded down to the nearest level, unless the view would then break another rule or lose its padding. A rounded scale is exactly a level, and is more than half of what it was.
+15. A level never drops a target that's framed without it.
 
 ## Other rules
 - Targets are taken from the most important down, and each is kept if it fits with those kept so far. So a minor target nearby stays framed though a greater, distant one can't be.
@@ -42,3 +44,8 @@ Here "today" means the same call with no gain, and without making room. A stray 
 - Each step sets aside the fewest more of the furthest that multiply the scale by the gain, or more, ignoring insets. Steps stop before the strays would be over a third of today's framed targets, or one would be more important than all that stay. A step's strays get insets along with the targets that are left out today.
 - Today's framed targets and each step are tried with each size of inset, with its strip and without. An answer with strays only counts if each is in an inset, and rule 12 holds. The one that drops the least wins, then the closest, then one with no strip. Then sizes tie as above, and then the fewest strays win.
 - Between strips, and between those answers, scales within a ten-millionth of each other are equal, so that rounding doesn't choose. A gain gets no such allowance, so one that's met with nothing to spare can be missed by rounding.
+- A level has to be finite and above 0. The levels are that number, doubled or halved any number of times, so far as a float can hold them exactly.
+- The targets, the clear rectangle, any strip and a gain's steps are chosen before rounding. The targets go in the middle of that rectangle, or of what the strip leaves. If they don't fit there at the level, no other rectangle is tried.
+- Rounding down is exact. A scale that falls short of a level by a rounding error goes to the level below, as can happen to an exact fit.
+- Insets are laid out around the rounded view, and it pans for them at that scale. An inset's size isn't rounded. Rounding can close a gap between framed targets, so a level may drop a target that has an inset without it.
+- Answers are compared by their rounded scales. One whose targets don't fit at its level still counts as that level, so it can't win by being blurred. Rule 12 compares the scales that I really get, so a gain of 3 usually takes two levels.
