@@ -47,7 +47,7 @@ InvalidInput is Shown {
       :target(index) => "target {index} has a negative size, or a number that isn't finite"
       :viewport => "the viewport has a negative size, or a number that isn't finite"
       :panel(index) => "panel {index} has a negative size, or a number that isn't finite"
-      :zoom => "the zoom limits have to be finite, with 0 <= min <= max and 0 < max"
+      :zoom => "the zoom limits have to be finite, with 0 <= min <= max, 0 < max and 0 < level"
       :padding => "the padding is negative, or isn't finite"
       :insets =>
         "the insets have a negative size or padding, a gain under 2, or a number that isn't finite"

@@ -371,6 +371,13 @@ test "zoom limits have to be finite and in order, and allow some scale" {
   expect frame([], screen, [], ZoomLimits { min: least, max: most }) fails :zoom
 }
 
+test "a level has to be finite, and above 0" {
+  zoom = ZoomLimits { min: 0.001, max: 20, level: each(0.0, -1.0, F64.infinity(), F64.nan()) }
+  expect frame([point(0, 0)], screen, [], zoom) fails :zoom
+  expect "{InvalidInput.zoom}".contains("the zoom limits")
+    and "{InvalidInput.zoom}".contains("level")
+}
+
 test "a refusal says which input is at fault" {
   expect "{InvalidInput.panel(2)}" == "panel 2 has a negative size, or a number that isn't finite"
 }

@@ -8,6 +8,7 @@
 part closest, rounding, arithmetic
 
 import ./geometry { Point, Rect, halfway, is_at_least }
+import ./levels
 import ./outline {
   Edge, Outline, Profile, bottom_edge, ends_outside, is_among, left_edge, right_edge,
   starts_outside, top_edge,
@@ -23,11 +24,24 @@ import ./scene { Target, View, project }
 pub const overhang = 0.5e-6
 
 // The least and the greatest scale, in pixels for each unit of the world. A least scale of 0 sets
-// no limit.
-pub data ZoomLimits { min: F64, max: F64 }
+// no limit. The level is the scale of any one of a tile map's zoom levels, each of which is twice
+// the last. If there's one, views are rounded down to those levels.
+pub data ZoomLimits { min: F64, max: F64, level: F64? = none }
 
 // An infinite limit is refused because a lone point would then have no largest scale.
-pub fn ZoomLimits.is_valid(self) -> Bool { 0 <= @min <= @max and @max > 0 and @max.is_finite() }
+pub fn ZoomLimits.is_valid(self) -> Bool {
+  level = @level else 1
+  0 <= @min <= @max and @max > 0 and @max.is_finite() and level > 0 and level.is_finite()
+}
+
+// Returns the nearest level at or below a scale, or the scale itself if these limits allow none.
+internal fn ZoomLimits.rounded(self, scale: F64) -> F64 {
+  proved require @is_valid() and @allows(scale)
+
+  level = @level else return scale
+  lower = levels.at_or_below(scale, level) else return scale
+  if lower >= @min { lower } else { scale }
+}
 
 pub spec fn ZoomLimits.allows(self, scale: F64) -> Bool { @min <= scale <= @max and scale > 0 }
 
