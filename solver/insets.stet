@@ -6,7 +6,7 @@ import ./rooms { carve, is_in_any }
 import ./scene { Target, View }
 import ./shots { Shot, are_indexes, shows_all }
 import ./spots { Lane, Vacancies }
-import ./stage { Stage, ZoomLimits, is_as_close, overhang, part_of_room_is_enough }
+import ./stage { Pose, Stage, ZoomLimits, is_as_close, overhang, part_of_room_is_enough }
 
 // The pixels short of a room's side that a pan stops, since rounding could spoil an exact fit.
 const play = 0.01
@@ -264,35 +264,37 @@ fn give_up_a_strip(stage: Stage, main: Shot, format: Format, wish: Point) -> Sho
   lanes = spots.lanes(stage.rooms, format.outer_width(), format.outer_height())
     .sorted_by(lane => lane.strip.middle().distance_to(wish))
 
-  var views = List<View>()
+  var poses = List<Pose>()
   for done, lane in lanes {
-    invariant every view in views {
-      stage.presents(view, main.group) and view.scale <= main.view.scale
+    invariant every pose in poses {
+      stage.presents(pose.view, main.group)
+        and pose.view.scale <= main.view.scale
+        and is_in_any(pose.box, stage.rooms)
     }
 
     invariant every rival: Rival {
       if could_replace(rival, main, stage)
           and (any earlier in lanes[..done] { earlier.rest.contains(rival.box) }) {
-        any view in views { rival.view.scale <= view.scale }
+        any pose in poses { rival.view.scale <= pose.view.scale }
       }
     }
 
-    if view_beside(stage, main, lane) is some(view) { views.push(view) }
+    if view_beside(stage, main, lane) is some(view) { poses.push(Pose { view, box: lane.rest }) }
   }
 
-  view = try first_of_the_closest(views)
-  Shot { ..main, view, is_squeezed: view.scale == stage.zoom.min }
+  Pose { view, box } = try first_of_the_closest(poses)
+  Shot { ..main, view, box, is_squeezed: view.scale == stage.zoom.min }
 }
 
-fn first_of_the_closest(views: [View]) -> View? {
-  proved require every view in views { view.scale > 0 }
-  claim if result is some(view) {
-    (any other in views { identical(other, view) })
-      and every other in views { not is_closer(other.scale, view.scale) }
+fn first_of_the_closest(poses: [Pose]) -> Pose? {
+  proved require every pose in poses { pose.view.scale > 0 }
+  claim if result is some(pose) {
+    (any other in poses { identical(other, pose) })
+      and every other in poses { not is_closer(other.view.scale, pose.view.scale) }
   }
 
-  largest = try views.map(view => view.scale).max()
-  views.first_where(view => not is_closer(largest, view.scale))
+  largest = try poses.map(pose => pose.view.scale).max()
+  poses.first_where(pose => not is_closer(largest, pose.view.scale))
 }
 
 // Returns the closest view that has the main shot's targets in the rest of a lane's room.
@@ -346,7 +348,7 @@ fn pan_into(stage: Stage, main: Shot, box: Rect) -> Shot? {
   }
 
   proof part_of_room_is_enough(stage, box, view, main.group)
-  Shot { ..main, view }
+  Shot { ..main, view, box }
 }
 
 fn footprints(shot: Shot, targets: [Target]) -> List<Rect> {
@@ -522,7 +524,8 @@ spec fn could_replace(rival: Rival, main: Shot, stage: Stage) -> Bool {
 }
 
 spec fn is_pan_of(panned: Shot, main: Shot, stage: Stage) -> Bool {
-  identical(panned, Shot { ..main, view: panned.view })
+  identical(panned, Shot { ..main, view: panned.view, box: panned.box })
+    and is_in_any(panned.box, stage.rooms)
     and stage.presents(panned.view, main.group)
     and panned.view.scale == main.view.scale
 }

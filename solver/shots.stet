@@ -1,14 +1,22 @@
 // Chooses which targets to show when a stage can't show them all.
 
 import ./crowd
+import ./geometry { Rect }
 import ./outline { Outline }
 import ./rivals { Rival }
+import ./rooms { is_in_any }
 import ./scene { Target, View }
-import ./stage { Stage }
+import ./stage { Pose, Stage }
 
-// A view, with the indexes and the outline of the targets that it was made to show. It's squeezed
-// if they only fit with the allowance for rounding at the least scale.
-pub data Shot { view: View, members: List<Int>, group: Outline, is_squeezed: Bool = false }
+// A view, with the indexes and the outline of the targets that it shows in the middle of its box.
+// It's squeezed if they only fit with the allowance for rounding at the least scale.
+pub data Shot {
+  view: View,
+  box: Rect,
+  members: List<Int>,
+  group: Outline,
+  is_squeezed: Bool = false,
+}
 
 // Shows all the candidates, which are indexes of targets, or else the most important ones that fit.
 // Returns none if not even one does.
@@ -45,7 +53,8 @@ pub fn of_all(stage: Stage, targets: [Target], candidates: [Int]) -> Shot? {
     group = group.including(targets[index])
   }
 
-  Shot { view: try stage.closest_view(group), members: candidates, group }
+  Pose { view, box } = try stage.closest_view(group)
+  Shot { view, box, members: candidates, group }
 }
 
 fn of_most_important(stage: Stage, targets: [Target], candidates: [Int]) -> Shot? {
@@ -100,9 +109,13 @@ fn of_most_important(stage: Stage, targets: [Target], candidates: [Int]) -> Shot
   }
 
   // Squeezing comes last, so that it never displaces a view that has no need of it.
-  if stage.closest_view(group) is some(view) { return Shot { view, members, group } }
-  view = stage.squeezed_view(group) else panic("the group only grew while the stage could show it")
-  Shot { view, members, group, is_squeezed: true }
+  if stage.closest_view(group) is some(Pose { view, box }) {
+    return Shot { view, box, members, group }
+  }
+
+  Pose { view, box } =
+    stage.squeezed_view(group) else panic("the group only grew while the stage could show it")
+  Shot { view, box, members, group, is_squeezed: true }
 }
 
 // The most important come first. Equals go by their distance from the thickest crowd of the most
@@ -148,7 +161,9 @@ pub spec fn Shot.is_sound(self, stage: Stage, targets: [Target]) -> Bool {
 }
 
 pub spec fn Shot.is_staged(self, stage: Stage) -> Bool {
-  stage.presents(@view, @group) and (not @is_squeezed or @view.scale == stage.zoom.min)
+  stage.presents(@view, @group)
+    and is_in_any(@box, stage.rooms)
+    and (not @is_squeezed or @view.scale == stage.zoom.min)
 }
 
 // Whether no rival shows the shot's targets at a larger scale.

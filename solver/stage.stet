@@ -45,6 +45,9 @@ internal fn ZoomLimits.rounded(self, scale: F64) -> F64 {
 
 pub spec fn ZoomLimits.allows(self, scale: F64) -> Bool { @min <= scale <= @max and scale > 0 }
 
+// A view, and the room or part of a room that it has a group in the middle of.
+pub data Pose { view: View, box: Rect }
+
 // A rectangle of the screen in which to show targets, with its rooms from the largest down.
 pub type Stage {
   pub readonly screen: Rect,
@@ -77,20 +80,20 @@ pub fn Stage.new(
 }
 
 // Returns the closest view that shows the group in one room. The larger room wins a tie.
-pub fn Stage.closest_view(self, group: Outline) -> View? {
-  claim if result is some(view) { @presents(view, group) }
-  claim every room in @rooms { is_as_close(result, @view_in(room, group, @zoom)) }
+pub fn Stage.closest_view(self, group: Outline) -> Pose? {
+  claim if result is some(pose) { @presents(pose.view, group) and is_in_any(pose.box, @rooms) }
+  claim every room in @rooms { is_as_close(result?.view, @view_in(room, group, @zoom)) }
   claim every rival: Rival {
     if @admits(rival) and not rival.is_tight and rival.holds(group) {
-      is_as_close(result, rival.view)
+      is_as_close(result?.view, rival.view)
     }
   }
 
-  var closest: View? = none
+  var closest: Pose? = none
   for room in @rooms {
     view = @view_in(room, group, @zoom) else continue
-    if closest is some(best) and best.scale >= view.scale { continue }
-    closest = view
+    if closest is some(best) and best.view.scale >= view.scale { continue }
+    closest = Pose { view, box: room }
   }
 
   closest
@@ -121,8 +124,11 @@ pub fn Stage.separates(self, a: Target, b: Target) -> Bool {
 
 // Returns a view at the least scale, in the largest room that the group overhangs by no more than a
 // rounding error. At any other scale, closest_view zooms out a little instead.
-pub fn Stage.squeezed_view(self, group: Outline) -> View? {
-  claim if result is some(view) { @presents(view, group) and view.scale == @zoom.min }
+pub fn Stage.squeezed_view(self, group: Outline) -> Pose? {
+  claim if result is some(pose) {
+    @presents(pose.view, group) and pose.view.scale == @zoom.min and is_in_any(pose.box, @rooms)
+  }
+
   claim every rival: Rival {
     if @admits(rival) and rival.is_tight and rival.holds(group) { result is not none }
   }
@@ -142,7 +148,7 @@ pub fn Stage.squeezed_view(self, group: Outline) -> View? {
     }
 
     if not (width <= box.width() and height <= box.height()) { continue }
-    if @squeeze_into(room, group) is some(view) { return view }
+    if @squeeze_into(room, group) is some(view) { return Pose { view, box: room } }
   }
 
   none

@@ -11,7 +11,7 @@ fn closest(
 ) -> View? {
   var group = Outline(targets[0])
   for target in targets { group = group.including(target) }
-  Stage(screen, panels, zoom, padding).closest_view(group)
+  Stage(screen, panels, zoom, padding).closest_view(group)?.view
 }
 
 fn view_of(x: F64, y: F64, scale: F64) -> View { View { screen, center: Point { x, y }, scale } }

@@ -55,7 +55,7 @@ fn most_that_fit(
   proved require are_indexes(extras, targets.size)
   claim if result is some((count, _)) { count <= extras.size }
 
-  var scale = try stage.closest_view(core)?.scale
+  var scale = try stage.closest_view(core)?.view.scale
   if scale < wanted { return none }
 
   // Adding a target never lets a view come closer, so this can bisect.
@@ -65,7 +65,7 @@ fn most_that_fit(
 
     middle = high - (high - low) / 2
     larger = grown(group, targets, extras[low..middle])
-    if stage.closest_view(larger) is some(view) and view.scale >= wanted {
+    if stage.closest_view(larger)?.view is some(view) and view.scale >= wanted {
       group = larger
       scale = view.scale
       low = middle
