@@ -44,7 +44,7 @@ pub fn best(stage: Stage, targets: [Target], usual: Shot, options: InsetOptions)
   claim is_no_worse(result.loss(targets), result.main.view.scale, usual_loss, usual.view.scale)
 
   formats = insets.formats(stage.screen, options)
-  plain = insets.arrange(stage, targets, usual, [], formats, options.limit)
+  plain = insets.arrange(stage, targets, usual.rounded(stage), [], formats, options.limit)
   if not options.may_zoom() or options.limit == 0 { return plain }
 
   waiting = insets.left_out_of(usual.members, targets)

@@ -430,8 +430,9 @@ fn next_inset(
   // and if it still doesn't hold the trial's targets, the box chooses again.
   shortfall = max(0, max(format.width - box.width(), format.height - box.height()))
   inset_stage = Stage(box, [], stage.zoom, max(0, format.padding - shortfall))
-  shots.of_all(inset_stage, targets, trial.members)
-    else shots.compose(inset_stage, targets, waiting)
+  inset = try (shots.of_all(inset_stage, targets, trial.members)
+    else shots.compose(inset_stage, targets, waiting))
+  inset.rounded(inset_stage)
 }
 
 // An inset goes on the side where its targets lie, so those are chosen before it has a place.

@@ -1,12 +1,12 @@
 // Chooses which targets to show when a stage can't show them all.
 
 import ./crowd
-import ./geometry { Rect }
+import ./geometry { Rect, is_at_least }
 import ./outline { Outline }
 import ./rivals { Rival }
 import ./rooms { is_in_any }
 import ./scene { Target, View }
-import ./stage { Pose, Stage }
+import ./stage { Pose, Stage, ZoomLimits }
 
 // A view, with the indexes and the outline of the targets that it shows in the middle of its box.
 // It's squeezed if they only fit with the allowance for rounding at the least scale.
@@ -16,6 +16,18 @@ pub data Shot {
   members: List<Int>,
   group: Outline,
   is_squeezed: Bool = false,
+}
+
+// Returns the shot zoomed out to the nearest level, with its targets in the middle of the same box.
+// It stays as it is if they don't fit there, as when two long labels point at each other.
+pub fn Shot.rounded(take self, stage: Stage) -> Shot {
+  proved require @is_staged(stage) and is_at_least(stage.padding, 0)
+
+  scale = stage.zoom.rounded(@view.scale)
+  if scale == @view.scale { return self }
+
+  view = stage.view_in(@box, @group, ZoomLimits { min: scale, max: scale }) else return self
+  Shot { ..self, view }
 }
 
 // Shows all the candidates, which are indexes of targets, or else the most important ones that fit.
