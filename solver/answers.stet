@@ -14,7 +14,8 @@ data Step { main: Shot, strays: List<Int>, waiting: List<Int>, least_scale: F64 
 
 data Answer { layout: Layout, merit: Merit }
 
-// What an answer is judged by, in order. Its strip is 0 if it has none, and otherwise counts the
+// What an answer is judged by, in order. Its scale is rounded to a level even if its view can't be,
+// so that it doesn't win by being blurred. Its strip is 0 if it has none, and otherwise counts the
 // sizes of inset from the largest down.
 data Merit { loss: List<Int>, scale: F64, strip: Int, strays: Size }
 
@@ -47,9 +48,10 @@ pub fn best(stage: Stage, targets: [Target], usual: Shot, options: InsetOptions)
   plain = insets.arrange(stage, targets, usual.rounded(stage), [], formats, options.limit)
   if not options.may_zoom() or options.limit == 0 { return plain }
 
+  usual_scale = plain.main.view.scale
   waiting = insets.left_out_of(usual.members, targets)
   start = Step { main: usual, strays: [], waiting, least_scale: 0 }
-  var winner = start.answer(targets, plain, 0)
+  var winner = start.answer(stage, targets, plain, 0)
   try_strips(edit winner, stage, targets, start, options)
 
   gain = options.gain else return winner.layout
@@ -67,13 +69,14 @@ pub fn best(stage: Stage, targets: [Target], usual: Shot, options: InsetOptions)
       main,
       strays: copy ranking[count..],
       waiting: insets.left_out_of(main.members, targets),
-      least_scale: gain * usual.view.scale,
+      least_scale: gain * usual_scale,
     }
 
-    if not step.might_beat(winner, 0) { break }
-    layout = insets.arrange(stage, targets, main, step.strays, formats, options.limit)
+    if not step.might_beat(winner, stage, 0) { break }
+    layout =
+      insets.arrange(stage, targets, main.rounded(stage), step.strays, formats, options.limit)
     spec before = winner
-    offer(edit winner, targets, step, layout, 0)
+    offer(edit winner, stage, targets, step, layout, 0)
     spec between = winner
     try_strips(edit winner, stage, targets, step, options)
     proof replacing_twice(step, before, between, winner)
@@ -97,15 +100,22 @@ fn try_strips(
   claim winner.is_sound(stage, targets, options) and step.may_replace(old winner, winner)
 
   for number, format in insets.formats(stage.screen, options) {
-    if not step.might_beat(winner, number + 1) { return }
+    if not step.might_beat(winner, stage, number + 1) { return }
     layout = insets.beside_a_strip(stage, targets, step.main, step.waiting, format, options.limit)
       else continue
-    offer(edit winner, targets, step, layout, number + 1)
+    offer(edit winner, stage, targets, step, layout, number + 1)
   }
 }
 
 // Makes a step's layout the winner, if it counts and is the best so far.
-fn offer(edit winner: Answer, targets: [Target], step: Step, take layout: Layout, strip: Int) {
+fn offer(
+  edit winner: Answer,
+  stage: Stage,
+  targets: [Target],
+  step: Step,
+  take layout: Layout,
+  strip: Int,
+) {
   proved require step.lists_the_rest(targets) and layout.main.members == step.main.members
   proved require 0 < layout.main.view.scale <= step.main.view.scale and strip >= 0
   claim step.may_replace(old winner, winner)
@@ -115,21 +125,22 @@ fn offer(edit winner: Answer, targets: [Target], step: Step, take layout: Layout
   counts = layout.main.view.scale >= step.least_scale and layout.has_insets_for(step.strays)
   if not counts { return }
 
-  answer = step.answer(targets, layout, strip)
+  answer = step.answer(stage, targets, layout, strip)
   if answer.merit.beats(winner.merit) { winner = answer }
 }
 
-fn Step.answer(self, targets: [Target], take layout: Layout, strip: Int) -> Answer {
+fn Step.answer(self, stage: Stage, targets: [Target], take layout: Layout, strip: Int) -> Answer {
   proved require are_indexes(@waiting, targets.size)
 
   loss = insets.loss(layout, targets, @waiting)
-  merit = Merit { loss, scale: layout.main.view.scale, strip, strays: @strays.size }
-  Answer { layout, merit }
+  scale = stage.zoom.rounded(layout.main.view.scale)
+  Answer { layout, merit: Merit { loss, scale, strip, strays: @strays.size } }
 }
 
 // Whether this step would win if it dropped nothing, and lost no scale to its strip.
-fn Step.might_beat(self, winner: Answer, strip: Int) -> Bool {
-  Merit { loss: [], scale: @main.view.scale, strip, strays: @strays.size }.beats(winner.merit)
+fn Step.might_beat(self, winner: Answer, stage: Stage, strip: Int) -> Bool {
+  scale = stage.zoom.rounded(@main.view.scale)
+  Merit { loss: [], scale, strip, strays: @strays.size }.beats(winner.merit)
 }
 
 spec fn are_valid(stage: Stage, targets: [Target], options: InsetOptions) -> Bool {

@@ -162,7 +162,8 @@ fn first_with_space(
   none
 }
 
-// Returns the layout in which the main shot gives up this format's strip, if it has any insets.
+// Returns the layout in which the main shot gives up this format's strip and is then rounded, if it
+// has any insets.
 pub fn beside_a_strip(
   stage: Stage,
   targets: [Target],
@@ -185,7 +186,7 @@ pub fn beside_a_strip(
 
   trial = try trial_shot(stage, targets, waiting, format)
   moved = try give_up_a_strip(stage, main, format, wish_for(trial, main.view))
-  fill(stage, targets, moved, waiting, trial, format, limit)
+  fill(stage, targets, moved.rounded(stage), waiting, trial, format, limit)
 }
 
 // Returns the formats to try, from the largest down.

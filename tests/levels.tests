@@ -126,3 +126,76 @@ test "so does an inset, whatever the main view does" {
   expect_view(framing.view, 0, 0, 16)
   expect_view(framing.insets[0], 90050, 0, 1.84)
 }
+
+const region = Target { bounds: screen, importance: 1 }
+const making_room = Options { insets: InsetOptions { make_room: true } }
+
+test "a view that makes room is rounded, in the middle of what the strip leaves" {
+  targets = [region, Target.at(90000, 300)]
+  options = Options { insets: InsetOptions { width: 100, height: 75, make_room: true } }
+  framing = frame(targets, screen, [], near_limits, options)
+  expect framing.placements == [:framed, :inset(0)]
+  expect_view(framing.view, 516, 300, 0.5)
+  expect_inset(framing, Rect(692, 262.5, 100, 75))
+  expect_view(framing.insets[0], 90000, 300, 16)
+  expect frame(targets, screen, [], unleveled(near_limits), options).view?.scale == 0.855
+}
+
+test "strips that round to the same level tie, so the largest inset wins" {
+  framing = frame([region, Target.at(90000, 300)], screen, [], near_limits, making_room)
+  expect_view(framing.view, 616, 300, 0.5)
+  expect_inset(framing, Rect(592, 225, 200, 150))
+}
+
+test "the closest strip wins if the level below is under the least scale" {
+  targets = [region, Target.at(90000, 300)]
+  framing = frame(targets, screen, [], ZoomLimits { ..limits, min: 0.6 }, making_room)
+  expect framing.view?.scale == 0.855
+  expect_inset(framing, Rect(692, 262.5, 100, 75))
+}
+
+test "no room is made if rounding frees enough" {
+  targets = [Target { bounds: Rect(0, 0, 500, 375), importance: 1 }, Target.at(90000, 187.5)]
+  expect frame(targets, screen, [], near_limits, making_room)
+    == frame(targets, screen, [], near_limits)
+}
+
+test "a strip doesn't win by keeping its view from being rounded" {
+  // At scale 4 the labels span 700 pixels. A strip at the side leaves 684, where the scale is 6.84.
+  targets = facing_labels(0, 100, 550) + [
+    Target { bounds: Rect(50, -40, 0, 80), importance: 1 },
+    Target.at(90000, 0),
+    Target.at(0, 0, Marker.centered(900, 10)),
+  ]
+  options = Options { insets: InsetOptions { width: 100, height: 75, make_room: true } }
+  framing = frame(targets, screen, [], near_limits, options)
+  expect framing.placements == [:framed, :framed, :framed, :inset(0), :dropped]
+  expect framing.view?.scale == 4.0
+}
+
+fn with_gain(targets: [Target], gain: F64, zoom: ZoomLimits = limits) -> Framing {
+  frame(targets, screen, [], zoom, Options { insets: InsetOptions { gain } })
+}
+
+test "a view that sets strays aside is rounded" {
+  framing = with_gain(town + [Target.at(80000, 25)], 4, ZoomLimits { ..limits, level: 3 })
+  expect framing.placements[4] is :inset(0)
+  expect_view(framing.view, 50, 25, 6)
+  expect_view(framing.insets[0], 80000, 25, 12)
+}
+
+test "a stray stays if rounding would take away its gain" {
+  // Setting it aside takes the scale from 2.5 to 8, which round to 2.25 and 4.5.
+  targets = town + [Target.at(320, 25)]
+  zoom = ZoomLimits { ..limits, level: 4.5 }
+  expect with_gain(targets, 3, unleveled(zoom)).placements[4] is :inset(0)
+  expect with_gain(targets, 3, zoom) == frame(targets, screen, [], zoom)
+  expect with_gain(targets, 2, zoom).view?.scale == 4.5
+}
+
+test "the steps are found before rounding" {
+  // Here 2.5 and 8 round to 2 and 8.
+  targets = town + [Target.at(320, 25)]
+  expect with_gain(targets, 3).view?.scale == 8.0
+  expect with_gain(targets, 4) == frame(targets, screen, [], limits)
+}
