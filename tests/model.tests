@@ -189,6 +189,25 @@ fn largest_scale_in(targets: [Target], box: Rect, zoom: ZoomLimits, margin: F64)
   if least <= most and most > 0 { most } else { none }
 }
 
+// Whether the targets fit in the box at just this scale.
+pub fn fits_at(targets: [Target], box: Rect, scale: F64, margin: F64) -> Bool {
+  largest_scale_in(targets, box, ZoomLimits { min: scale, max: scale }, margin) is not none
+}
+
+// Doubling and halving only change a float's exponent.
+pub fn is_level(scale: F64, zoom: ZoomLimits) -> Bool {
+  zoom.level is some(level) and scale.frexp().0 == level.frexp().0
+}
+
+// Returns the level at or below a scale, or the scale itself if the limits have no such level.
+pub fn rounded(scale: F64, zoom: ZoomLimits) -> F64 {
+  fraction = (zoom.level else return scale).frexp().0
+  exponent = scale.frexp().1
+  [fraction.ldexp(exponent), fraction.ldexp(exponent - 1)].first_where(
+    level => zoom.min <= level <= scale and is_level(level, zoom)
+  ) else scale
+}
+
 // Returns the indexes of the targets that stay at each step, given those that are framed today.
 pub fn steps(scene: Scene, framed: [Int], scale: F64, gain: F64, margin: F64) -> List<List<Int>> {
   clear = rooms(scene.viewport, scene.panels)

@@ -74,6 +74,17 @@ pub fn moved_far_away(edit rng: Rng, take scene: Scene) -> Scene {
   scene
 }
 
+// Some of these levels meet the limits, or the scales of exact fits.
+pub fn with_a_level(edit rng: Rng, take scene: Scene) -> Scene {
+  scene.zoom.level = rng.choice([1.0, 3.0, 0.01, 256 / 40075016.686, 1 + rng.float()])
+  scene
+}
+
+pub fn without_a_level(take scene: Scene) -> Scene {
+  scene.zoom.level = none
+  scene
+}
+
 pub fn placed(scene: Scene, framing: Framing, wanted: Placement) -> List<Target> {
   var found = List<Target>()
   for index, placement in framing.placements {
@@ -153,7 +164,19 @@ pub fn expect_closest_insets(scene: Scene, framing: Framing) {
   for number, inset in framing.insets {
     members = placed(scene, framing, :inset(number))
     expect_largest_scale(scene, inset.scale, members, [inset.screen], padding)
+    expect is_rounded_if_it_can_be(scene, inset.scale, members, inset.screen, padding)
   }
+}
+
+pub fn is_rounded_if_it_can_be(
+  scene: Scene,
+  scale: F64,
+  targets: [Target],
+  box: Rect,
+  padding: F64,
+) -> Bool {
+  level = model.rounded(scale, scene.zoom)
+  scale == level or not model.fits_at(targets, box, level, padding + scene.hair())
 }
 
 fn expect_largest_scale(
@@ -168,8 +191,16 @@ fn expect_largest_scale(
   margin = padding - max(hair, allowance)
   expect model.largest_scale(targets, clear, zoom, margin) is some(most) and scale <= most
   if model.largest_scale(targets, clear, zoom, padding + hair) is some(least) {
-    expect scale >= least
+    expect scale >= least or (model.is_level(scale, zoom) and 2 * scale > least)
   }
+}
+
+pub fn is_centered(drawn: [Rect], box: Rect, hair: F64) -> Bool {
+  left = drawn.map(part => part.left - box.left).min() else return false
+  right = drawn.map(part => box.right - part.right).min() else return false
+  top = drawn.map(part => part.top - box.top).min() else return false
+  bottom = drawn.map(part => box.bottom - part.bottom).min() else return false
+  (left - right).abs() <= 2 * hair and (top - bottom).abs() <= 2 * hair
 }
 
 fn expect_no_needless_loss(scene: Scene, framing: Framing) {
@@ -256,8 +287,7 @@ fn has_spot_if_pushed_aside(scene: Scene, framing: Framing, size: Rect) -> Bool 
 }
 
 fn expect_insets_where_there_is_space(scene: Scene, framing: Framing) {
-  no_insets = Options { ..scene.options, insets: InsetOptions { limit: 0 } }
-  bare = frame(scene.targets, scene.viewport, scene.panels, scene.zoom, no_insets)
+  bare = framed_with_no_insets(scene)
   expect placed(scene, framing, :framed) == placed(scene, bare, :framed)
   expect framing.view?.scale == bare.view?.scale
   if framing.insets.is_empty() { expect framing == bare }
@@ -288,6 +318,11 @@ fn expect_insets_where_there_is_space(scene: Scene, framing: Framing) {
   }
 
   expect framing.insets.is_empty()
+}
+
+fn framed_with_no_insets(scene: Scene) -> Framing {
+  options = Options { ..scene.options, insets: InsetOptions { limit: 0 } }
+  frame(scene.targets, scene.viewport, scene.panels, scene.zoom, options)
 }
 
 // Returns the answer that I get if I ask for insets of this size.
@@ -463,6 +498,43 @@ test "the rules hold when many insets are wanted" (seed: u32) {
   }
 }
 
+// Before any pan, the view is the one without a level, zoomed out in the same clear rectangle.
+fn expect_rounded_in_place(scene: Scene) {
+  after = framed_with_no_insets(scene)
+  before = framed_with_no_insets(without_a_level(scene))
+  expect after.placements == before.placements
+  view = after.view else return
+  exact = before.view else panic("the same targets are framed")
+  expect view == exact or view.scale == model.rounded(exact.scale, scene.zoom)
+  expect exact.scale / 2 < view.scale <= exact.scale
+
+  framed = placed(scene, after, :framed)
+  hair = max(scene.hair(), scene.allowance(exact))
+  expect model.rooms(scene.viewport, scene.panels).any(room => {
+    is_centered(drawn_framed(scene, before), room, hair)
+      and is_centered(drawn_framed(scene, after), room, hair)
+      and drawn_framed(scene, after).all(box => has_margin(box, room, scene.options.padding - hair))
+      and is_rounded_if_it_can_be(scene, view.scale, framed, room, scene.options.padding)
+  })
+}
+
+test "the rules hold with a level" (seed: u32) {
+  var rng = random.new(seed)
+  for _ in 0..30 {
+    var scene = match rng.below(4) {
+      0 => scene_with_outliers(edit rng)
+      1 => scene_that_just_fits(edit rng) else continue
+      2 => moved_far_away(edit rng, random_scene(edit rng))
+      else => random_scene(edit rng)
+    }
+
+    if rng.chance(0.2) { scene.zoom.min = 0 }
+    scene = with_a_level(edit rng, scene)
+    expect_every_rule(scene)
+    expect_rounded_in_place(scene)
+  }
+}
+
 // Returns a number that may be tiny or huge enough to underflow or overflow.
 fn extreme(edit rng: Rng) -> F64 {
   sizes = [0.0, 5e-324, 1e-300, 1e-9, 0.1, 1.0, 30.0, 800.0, 1e17, 1e300, F64.max_value()]
@@ -513,5 +585,24 @@ test "nothing is hidden, however extreme the numbers" (seed: u32) {
     framing = frame(scene.targets, scene.viewport, scene.panels, scene.zoom, scene.options)
     expect_nothing_hidden(scene, framing)
     expect_sound_insets(scene, framing)
+  }
+}
+
+pub fn extreme_level(edit rng: Rng) -> F64 { max(5e-324, extreme(edit rng)) }
+
+test "a level hides nothing and frames the same, however extreme the numbers" (seed: u32) {
+  var rng = random.new(seed)
+  for _ in 0..100 {
+    var scene = extreme_scene(edit rng)
+    before = frame(scene.targets, scene.viewport, scene.panels, scene.zoom, scene.options)
+    scene.zoom.level = extreme_level(edit rng)
+    after = frame(scene.targets, scene.viewport, scene.panels, scene.zoom, scene.options)
+    expect_nothing_hidden(scene, after)
+    expect_sound_insets(scene, after)
+    expect placed(scene, after, :framed) == placed(scene, before, :framed)
+    if after.view is some(view) and before.view is some(exact) {
+      expect view.scale == exact.scale or view.scale == model.rounded(exact.scale, scene.zoom)
+      expect 2 * view.scale > exact.scale
+    }
   }
 }

@@ -25,9 +25,11 @@ fn rests_for(scene: Scene, size: Rect) -> List<Rect> {
     .flat_map(room => model.rests(room, size.right + border, size.bottom + border))
 }
 
-// Returns a scale at which the targets are sure to fit in one of the boxes, whatever the rounding.
+// Returns a scale that the targets are sure to get in one of the boxes, however floats round. With
+// a level, it's rounded down.
 fn sure_scale(scene: Scene, targets: [Target], boxes: [Rect]) -> F64? {
   model.largest_scale(targets, boxes, scene.zoom, scene.options.padding + scene.hair())
+    .map(scale => model.rounded(scale, scene.zoom))
 }
 
 fn expect_no_harm(scene: Scene, framing: Framing, today: Framing) {
@@ -56,24 +58,21 @@ fn expect_closest_or_beside_a_strip(scene: Scene, framing: Framing, size: Rect) 
   margin = scene.options.padding - max(scene.hair(), scene.allowance(view))
   drawn = framed.map(target => model.drawn(view, target))
   rooms = model.rooms(scene.viewport, scene.panels)
+  rests = rests_for(scene, size)
   expect rooms.any(room => drawn.all(box => rules.has_margin(box, room, margin)))
+  expect (rooms + rests).any(box => {
+    model.fits_at(framed, box, view.scale, margin)
+      and rules.is_rounded_if_it_can_be(scene, view.scale, framed, box, scene.options.padding)
+  })
+
   if view.scale >= (sure_scale(scene, framed, rooms) else 0) { return }
 
-  rests = rests_for(scene, size)
   expect view.scale * tie >= (sure_scale(scene, framed, rests) else 0)
   expect rests.any(rest => {
     drawn.all(box => rules.has_margin(box, rest, margin))
-      and is_centered(drawn, rest, max(scene.hair(), scene.allowance(view)))
+      and rules.is_centered(drawn, rest, max(scene.hair(), scene.allowance(view)))
       and view.scale >= (sure_scale(scene, framed, [rest]) else 0)
   })
-}
-
-fn is_centered(drawn: [Rect], box: Rect, hair: F64) -> Bool {
-  left = drawn.map(part => part.left - box.left).min() else return false
-  right = drawn.map(part => box.right - part.right).min() else return false
-  top = drawn.map(part => part.top - box.top).min() else return false
-  bottom = drawn.map(part => box.bottom - part.bottom).min() else return false
-  (left - right).abs() <= 2 * hair and (top - bottom).abs() <= 2 * hair
 }
 
 // If one inset would do for all the others, the answer drops nothing. It's at least as close as a
@@ -125,8 +124,9 @@ fn expect_every_rule(scene: Scene) {
   if scene.options.insets.gain is some(gain) {
     // These only differ if a step's targets fit with nothing to spare, which is up to rounding.
     (framed, padding) = (framed_indexes(today), scene.options.padding)
-    sure = model.steps(scene, framed, usual.scale, gain, padding + scene.hair())
-    possible = model.steps(scene, framed, usual.scale, gain, padding - scene.hair())
+    exact = answer_today(rules.without_a_level(scene)).view else panic("a level drops nothing")
+    sure = model.steps(scene, framed, exact.scale, gain, padding + scene.hair())
+    possible = model.steps(scene, framed, exact.scale, gain, padding - scene.hair())
     expect (sure + possible + [framed]).has(framed_indexes(framing))
     for kept in sure.filter(kept => possible.has(kept)) {
       expect_no_worse_than(scene, framing, kept, gain * usual.scale)
@@ -209,6 +209,25 @@ test "the rules hold with a gain" (seed: u32) {
   }
 }
 
+test "the rules hold with a level, which drops nothing that's framed without it" (seed: u32) {
+  var rng = random.new(seed)
+  for _ in 0..20 {
+    var scene = making_room(match rng.below(3) {
+      0 => rules.random_scene(edit rng)
+      1 => crowded_scene(edit rng)
+      else => scene_with_strays(edit rng)
+    })
+
+    if rng.chance(0.5) { scene.options.insets.gain = 2 + 6 * rng.float().powi(2) }
+    if rng.chance(0.2) { scene = rules.moved_far_away(edit rng, scene) }
+    leveled = rules.with_a_level(edit rng, scene)
+    expect_every_rule(leveled)
+
+    placements = answer_to(leveled).placements
+    expect framed_indexes(answer_to(scene)).all(index => placements[index] is not :dropped)
+  }
+}
+
 test "they hold when a step's labels just fit, at the greatest scale alone" {
   expect_every_rule(Scene {
     targets: [
@@ -249,6 +268,8 @@ test "they do no harm, however extreme the numbers" (seed: u32) {
       scene.options.insets.gain = [2.0, 1e9, F64.max_value()][rng.below(3)]
     }
 
+    expect_no_harm(scene, answer_to(scene), answer_today(scene))
+    scene.zoom.level = rules.extreme_level(edit rng)
     expect_no_harm(scene, answer_to(scene), answer_today(scene))
   }
 }
