@@ -60,7 +60,7 @@ pub fn Format.outer_height(self) -> F64 { @height + 2 * @padding }
 pub fn arrange(
   stage: Stage,
   targets: [Target],
-  main: Shot,
+  take main: Shot,
   strays: [Int],
   choices: [Format],
   limit: Size,

@@ -46,6 +46,10 @@ fn timed(title: Str, targets: [Target], panels: [Rect], zoom: ZoomLimits, gain: 
   elapsed = Clock.monotonic() - start
 
   view = plan.view else panic("nothing was framed")
+  if zoom.level is some(level) and view.scale.frexp().0 != level.frexp().0 {
+    panic("the scale isn't a level")
+  }
+
   covers = panels + plan.insets.map(inset => inset.screen)
   var framed = 0
   for index, target in targets {
@@ -61,13 +65,13 @@ fn timed(title: Str, targets: [Target], panels: [Rect], zoom: ZoomLimits, gain: 
 }
 
 fn run(title: Str, targets: [Target], panels: [Rect], zoom: ZoomLimits) {
-  if (timed(title, targets, panels, zoom, none) == targets.size) != (zoom == loose) {
+  if (timed(title, targets, panels, zoom, none) == targets.size) != (zoom.min == loose.min) {
     panic("the wrong number of targets were framed")
   }
 }
 
-fn run_with_gain(title: Str, city: [Target], others: [Target], panels: [Rect]) {
-  if timed(title, city + others, panels, ZoomLimits { min: 0, max: 100 }, 2) != city.size {
+fn run_with_gain(title: Str, city: [Target], others: [Target], panels: [Rect], level: F64? = none) {
+  if timed(title, city + others, panels, ZoomLimits { min: 0, max: 100, level }, 2) != city.size {
     panic("the strays weren't set aside")
   }
 }
@@ -93,4 +97,12 @@ fn main() {
   // If something is dropped whatever happens, every step has to be tried.
   too_wide = Target.at(0, 0, Marker.centered(5000, 10))
   run_with_gain("100,000, 5 strays and one too wide", city, strays(5) + [too_wide], few)
+
+  run("1,000,000 that fit, with a level", scattered(edit rng, 1_000_000), few, ZoomLimits {
+    ..loose,
+    level: 1,
+  })
+
+  run("100,000 that don't, with a level", city, few, ZoomLimits { ..tight, level: 1 })
+  run_with_gain("100,000, 5 strays, one too wide and a level", city, strays(5) + [too_wide], few, 1)
 }
