@@ -57,8 +57,9 @@ InvalidInput is Shown {
 
 // Returns the closest view that shows the targets in one clear rectangle of the viewport. If they
 // don't all fit within the zoom limits, the most important ones that do are framed, and the rest
-// are shown in insets or dropped. The options may let insets change the main view's scale. The
-// viewport and the panels are in screen pixels.
+// are shown in insets or dropped. The options may let insets change the main view's scale. If the
+// zoom limits have a level, each view is rounded down to one where it can be. The viewport and the
+// panels are in screen pixels.
 pub fn frame(
   targets: [Target],
   viewport: Rect,
@@ -110,7 +111,7 @@ pub fn frame(
   }
 
   // No view shows the framed targets at a larger scale, in any one clear rectangle, unless this one
-  // has made room for an inset.
+  // has made room for an inset. If it's at a level, none reaches the next level.
   claim if succeeds
       and result.view is some(view)
       and (not options.insets.may_zoom() or result.insets.is_empty()) {
@@ -118,19 +119,20 @@ pub fn frame(
       if rival.is_fair(viewport, zoom, options.padding)
           and is_clear(rival.box, viewport, panels)
           and shows_the_framed(rival, targets, result.placements) {
-        rival.view.scale <= view.scale
+        zoom.is_as_close(view.scale, rival.view.scale)
       }
     }
   }
 
-  // Even then, no view that leaves a strip for each allowed size of inset is closer, but for a tie.
+  // Even then, no view that leaves a strip for each allowed size of inset is closer, but for a tie
+  // or a level.
   claim if succeeds and result.view is some(view) {
     any format in insets.formats(viewport, options.insets) {
       every rival: Rival {
         if rival.is_fair(viewport, zoom, options.padding)
             and leaves_a_clear_strip(rival, format, viewport, panels)
             and shows_the_framed(rival, targets, result.placements) {
-          not insets.is_closer(rival.view.scale, view.scale)
+          not insets.is_closer_despite_levels(rival.view.scale, view.scale, zoom)
         }
       }
     }
@@ -140,7 +142,8 @@ pub fn frame(
   // them. proved.stet puts this more plainly, in terms of two calls.
   claim if succeeds {
     stage = Stage(viewport, panels, zoom, options.padding, may_squeeze: true)
-    if usual_shot(stage, targets) is some(usual) {
+    if usual_shot(stage, targets) is some(shot) {
+      usual = shot.rounded(stage)
       loss = importances_dropped(targets, result.placements)
       formats = insets.formats(viewport, options.insets)
       usual_loss =
@@ -202,7 +205,7 @@ pub fn frame(
   placements = placements_in(layout, targets.size)
   proof framed_share_a_room(main_stage, layout.main, targets, placements, panels)
   proof view_is_closest(main_stage, layout, targets, placements, panels, options.insets)
-  proof strays_are_in_insets(layout, shot, placements, options.insets)
+  proof strays_are_in_insets(layout, shot.rounded(main_stage), placements, options.insets)
   proof loss_is_what_is_dropped(layout, targets, placements)
   prove placements[layout.main.members[0]] is :framed
   prove every inset in layout.insets { is_clear(inset.view.screen, viewport, panels) }
@@ -335,7 +338,7 @@ proof fn view_is_closest(
       if rival.is_fair(stage.screen, stage.zoom, stage.padding)
           and is_clear(rival.box, stage.screen, panels)
           and shows_the_framed(rival, targets, placements) {
-        rival.view.scale <= main.view.scale
+        stage.zoom.is_as_close(main.view.scale, rival.view.scale)
       }
     }
   }
@@ -345,7 +348,7 @@ proof fn view_is_closest(
       if rival.is_fair(stage.screen, stage.zoom, stage.padding)
           and leaves_a_clear_strip(rival, format, stage.screen, panels)
           and shows_the_framed(rival, targets, placements) {
-        not insets.is_closer(rival.view.scale, main.view.scale)
+        not insets.is_closer_despite_levels(rival.view.scale, main.view.scale, stage.zoom)
       }
     }
   }
@@ -367,7 +370,7 @@ proof fn view_is_closest(
     clear_strip_is_in_a_room(rival, format, stage, panels)
   }
 
-  prove if main.is_closest(stage, targets) {
+  prove if main.is_closest_but_for_levels(stage, targets) {
     insets.is_closest_beside(main, insets.formats(stage.screen, options)[0], stage, targets)
   }
 }

@@ -4,8 +4,8 @@
 import ./geometry { is_at_least }
 import ./insets { InsetOptions, Layout, is_closer, is_closest_beside }
 import ./scene { Target }
-import ./shots { Shot, are_indexes }
-import ./stage { Stage }
+import ./shots { Shot, are_indexes, rounding_keeps_closest }
+import ./stage { Stage, rounding_keeps_order }
 import ./strays
 
 // The targets that stay in the main view, those that are set aside, and all that want an inset.
@@ -29,26 +29,32 @@ fn Merit.beats(self, other: Merit) -> Bool {
 // Returns the best layout that the options allow, given the shot that frames the most.
 pub fn best(stage: Stage, targets: [Target], usual: Shot, options: InsetOptions) -> Layout {
   proved require is_fit_to_start(usual, stage, targets) and are_valid(stage, targets, options)
-  claim is_allowed(result, stage, targets, options) and keeps_or_insets(result, usual, options)
+  proved require usual.is_staged(stage)
+
+  spec today = usual.rounded(stage)
+  claim is_allowed(result, stage, targets, options) and keeps_or_insets(result, today, options)
 
   // It drops no more than the usual answer, and only zooms out to drop less.
   spec usual_loss = insets.arrange(
     stage,
     targets,
-    usual,
+    today,
     [],
     insets.formats(stage.screen, options),
     options.limit,
   ).loss(targets)
-  claim if not options.may_zoom() { result.keeps(usual) and result.loss(targets) == usual_loss }
+  claim if not options.may_zoom() { result.keeps(today) and result.loss(targets) == usual_loss }
 
-  claim is_no_worse(result.loss(targets), result.main.view.scale, usual_loss, usual.view.scale)
+  claim is_no_worse(result.loss(targets), result.main.view.scale, usual_loss, today.view.scale)
 
   formats = insets.formats(stage.screen, options)
   plain = insets.arrange(stage, targets, usual.rounded(stage), [], formats, options.limit)
+  proof rounding_keeps_closest(usual, plain.main, stage, targets)
   if not options.may_zoom() or options.limit == 0 { return plain }
 
   usual_scale = plain.main.view.scale
+  prove usual_scale == today.view.scale and usual_scale > 0
+  prove stage.zoom.rounded(usual_scale) >= stage.zoom.rounded(usual.view.scale)
   waiting = insets.left_out_of(usual.members, targets)
   start = Step { main: usual, strays: [], waiting, least_scale: 0 }
   var winner = start.answer(stage, targets, plain, 0)
@@ -60,8 +66,8 @@ pub fn best(stage: Stage, targets: [Target], usual: Shot, options: InsetOptions)
   // The closest step comes first, since the rest can be skipped if it drops nothing.
   for count in strays.steps(stage, targets, ranking, usual.view.scale, gain).reversed() {
     invariant winner.is_sound(stage, targets, options)
-      and keeps_or_insets(winner.layout, usual, options)
-    invariant is_no_worse(winner.merit.loss, winner.merit.scale, usual_loss, usual.view.scale)
+      and keeps_or_insets(winner.layout, today, options)
+    invariant is_no_worse(winner.merit.loss, winner.layout.main.view.scale, usual_loss, usual_scale)
 
     // With the furthest first, the search for spots can soon skip the rest in batches.
     main = shots.of_all(stage, targets, ranking[..count].reversed()) else continue
@@ -75,13 +81,14 @@ pub fn best(stage: Stage, targets: [Target], usual: Shot, options: InsetOptions)
     if not step.might_beat(winner, stage, 0) { break }
     layout =
       insets.arrange(stage, targets, main.rounded(stage), step.strays, formats, options.limit)
+    proof rounding_keeps_closest(step.main, layout.main, stage, targets)
     spec before = winner
     offer(edit winner, stage, targets, step, layout, 0)
     spec between = winner
     try_strips(edit winner, stage, targets, step, options)
-    proof replacing_twice(step, before, between, winner)
+    proof replacing_twice(step, stage, before, between, winner)
     proof order_is_transitive(winner.merit.loss, before.merit.loss, usual_loss)
-    prove step.least_scale >= usual.view.scale
+    prove step.least_scale >= usual_scale by { gain_is_no_loss(gain, usual_scale) }
   }
 
   winner.layout
@@ -97,7 +104,7 @@ fn try_strips(
   proved require is_fit_to_start(step.main, stage, targets) and are_valid(stage, targets, options)
   proved require step.lists_the_rest(targets) and options.may_zoom()
   proved require winner.is_sound(stage, targets, options)
-  claim winner.is_sound(stage, targets, options) and step.may_replace(old winner, winner)
+  claim winner.is_sound(stage, targets, options) and step.may_replace(stage, old winner, winner)
 
   for number, format in insets.formats(stage.screen, options) {
     if not step.might_beat(winner, stage, number + 1) { return }
@@ -117,20 +124,23 @@ fn offer(
   strip: Int,
 ) {
   proved require step.lists_the_rest(targets) and layout.main.members == step.main.members
-  proved require 0 < layout.main.view.scale <= step.main.view.scale and strip >= 0
-  claim step.may_replace(old winner, winner)
+  proved require stage.zoom.allows(layout.main.view.scale)
+    and stage.zoom.allows(step.main.view.scale)
+  proved require layout.main.view.scale <= step.main.view.scale and strip >= 0
+  claim step.may_replace(stage, old winner, winner)
   claim identical(winner, old winner)
     or (identical(winner.layout, layout) and winner.is_judged_rightly(targets))
 
   counts = layout.main.view.scale >= step.least_scale and layout.has_insets_for(step.strays)
   if not counts { return }
 
+  proof rounding_keeps_order(stage.zoom, layout.main.view.scale, step.main.view.scale)
   answer = step.answer(stage, targets, layout, strip)
   if answer.merit.beats(winner.merit) { winner = answer }
 }
 
 fn Step.answer(self, stage: Stage, targets: [Target], take layout: Layout, strip: Int) -> Answer {
-  proved require are_indexes(@waiting, targets.size)
+  proved require are_indexes(@waiting, targets.size) and stage.zoom.allows(layout.main.view.scale)
 
   loss = insets.loss(layout, targets, @waiting)
   scale = stage.zoom.rounded(layout.main.view.scale)
@@ -139,6 +149,8 @@ fn Step.answer(self, stage: Stage, targets: [Target], take layout: Layout, strip
 
 // Whether this step would win if it dropped nothing, and lost no scale to its strip.
 fn Step.might_beat(self, winner: Answer, stage: Stage, strip: Int) -> Bool {
+  proved require stage.zoom.allows(@main.view.scale)
+
   scale = stage.zoom.rounded(@main.view.scale)
   Merit { loss: [], scale, strip, strays: @strays.size }.beats(winner.merit)
 }
@@ -153,7 +165,8 @@ spec fn is_fit_to_start(main: Shot, stage: Stage, targets: [Target]) -> Bool {
   main.is_sound(stage, targets) and main.is_closest(stage, targets) and main.is_lean(targets)
 }
 
-// Whether a layout is sound, and its main view is as close as any, or as one strip allows.
+// Whether a layout is sound, and its main view is as close as any, or as one strip allows,
+// but for rounding down to a level.
 pub spec fn is_allowed(
   layout: Layout,
   stage: Stage,
@@ -162,7 +175,7 @@ pub spec fn is_allowed(
 ) -> Bool {
   layout.is_sound(stage, targets)
     and layout.insets.size <= options.limit
-    and (layout.main.is_closest(stage, targets)
+    and (layout.main.is_closest_but_for_levels(stage, targets)
       or (options.may_zoom()
         and not layout.insets.is_empty()
         and any format in insets.formats(stage.screen, options) {
@@ -195,28 +208,37 @@ spec fn Answer.is_sound(self, stage: Stage, targets: [Target], options: InsetOpt
 }
 
 spec fn Answer.is_judged_rightly(self, targets: [Target]) -> Bool {
-  @merit.scale == @layout.main.view.scale and @merit.loss == @layout.loss(targets)
+  @merit.loss == @layout.loss(targets)
 }
 
 // Whether trying this step could turn one winner into the other. A strip never wins a tie in loss
 // from an answer that has none and is as close.
-spec fn Step.may_replace(self, before: Answer, after: Answer) -> Bool {
+spec fn Step.may_replace(self, stage: Stage, before: Answer, after: Answer) -> Bool {
+  require stage.zoom.allows(@main.view.scale)
+
   identical(before, after)
     or (after.layout.main.members == @main.members
-      and after.merit.scale >= @least_scale
+      and after.layout.main.view.scale >= @least_scale
       and (every index in @strays { after.layout.has_inset_for(index) })
       and (after.merit.loss < before.merit.loss
         or (after.merit.loss == before.merit.loss
           and not (before.merit.strip == 0
             and before.merit.strays == 0
-            and before.merit.scale >= @main.view.scale))))
+            and before.merit.scale >= stage.zoom.rounded(@main.view.scale)))))
+}
+
+proof fn gain_is_no_loss(gain: F64, scale: F64) {
+  require is_at_least(gain, 2), scale > 0
+  claim gain * scale >= scale
 }
 
 proof fn order_is_transitive(a: [Int], b: [Int], c: [Int]) {
   claim if a < b and b < c { a < c }
 }
 
-proof fn replacing_twice(step: Step, a: Answer, b: Answer, c: Answer) {
-  require step.may_replace(a, b), step.may_replace(b, c)
-  claim step.may_replace(a, c)
+proof fn replacing_twice(step: Step, stage: Stage, a: Answer, b: Answer, c: Answer) {
+  require stage.zoom.allows(step.main.view.scale),
+    step.may_replace(stage, a, b),
+    step.may_replace(stage, b, c)
+  claim step.may_replace(stage, a, c)
 }

@@ -186,7 +186,17 @@ pub fn beside_a_strip(
 
   trial = try trial_shot(stage, targets, waiting, format)
   moved = try give_up_a_strip(stage, main, format, wish_for(trial, main.view))
-  fill(stage, targets, moved.rounded(stage), waiting, trial, format, limit)
+  spec moved_scale = moved.view.scale
+  rounded = moved.rounded(stage)
+  prove every rival: Rival {
+    if is_beside_a_strip(rival, format, stage) and shows_all(rival, targets, main.members) {
+      not is_closer(rival.view.scale, moved_scale)
+    }
+  }
+
+  proof rounding_leaves_none_closer(stage.zoom, rounded.view.scale, moved_scale)
+  prove is_closest_beside(rounded, format, stage, targets)
+  fill(stage, targets, rounded, waiting, trial, format, limit)
 }
 
 // Returns the formats to try, from the largest down.
@@ -501,12 +511,25 @@ proof fn filters_combine(layout: Layout, indexes: [Int]) {
   if not indexes.is_empty() { filters_combine(layout, indexes[..indexes.size - 1]) }
 }
 
-// Whether no rival that leaves a strip for this format shows the shot's targets any closer.
+// Whether no rival that leaves a strip for this format shows the shot's targets any closer, but for
+// rounding down to a level.
 pub spec fn is_closest_beside(shot: Shot, format: Format, stage: Stage, targets: [Target]) -> Bool {
   every rival: Rival {
     if is_beside_a_strip(rival, format, stage) and shows_all(rival, targets, shot.members) {
-      not is_closer(rival.view.scale, shot.view.scale)
+      not is_closer_despite_levels(rival.view.scale, shot.view.scale, stage.zoom)
     }
+  }
+}
+
+// Whether one scale is closer than another, and than the next level if that other is at one.
+pub spec fn is_closer_despite_levels(scale: F64, other: F64, zoom: ZoomLimits) -> Bool {
+  is_closer(scale, other) and (not zoom.is_level(other) or is_closer(scale, 2 * other))
+}
+
+proof fn rounding_leaves_none_closer(zoom: ZoomLimits, rounded: F64, exact: F64) {
+  require zoom.is_as_close(rounded, exact)
+  claim every scale: F64 {
+    if is_closer_despite_levels(scale, rounded, zoom) { is_closer(scale, exact) }
   }
 }
 

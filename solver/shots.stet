@@ -6,7 +6,7 @@ import ./outline { Outline }
 import ./rivals { Rival }
 import ./rooms { is_in_any }
 import ./scene { Target, View }
-import ./stage { Pose, Stage, ZoomLimits }
+import ./stage { Pose, Stage, ZoomLimits, part_of_room_is_enough }
 
 // A view, with the indexes and the outline of the targets that it shows in the middle of its box.
 // It's squeezed if they only fit with the allowance for rounding at the least scale.
@@ -21,12 +21,22 @@ pub data Shot {
 // Returns the shot zoomed out to the nearest level, with its targets in the middle of the same box.
 // It stays as it is if they don't fit there, as when two long labels point at each other.
 pub fn Shot.rounded(take self, stage: Stage) -> Shot {
-  proved require @is_staged(stage) and is_at_least(stage.padding, 0)
+  proved require @is_staged(stage)
+  claim result.members == @members and identical(result.group, @group)
+  claim if is_at_least(stage.padding, 0) { result.is_staged(stage) }
+  claim identical(result.view, @view)
+    or (identical(result.view.screen, stage.screen) and stage.keeps_in(@box, result.view, @group))
+  claim result.view.scale == @view.scale or result.view.scale == stage.zoom.rounded(@view.scale)
+  claim result.view.scale <= @view.scale and stage.zoom.is_as_close(result.view.scale, @view.scale)
 
   scale = stage.zoom.rounded(@view.scale)
   if scale == @view.scale { return self }
 
   view = stage.view_in(@box, @group, ZoomLimits { min: scale, max: scale }) else return self
+  prove if is_at_least(stage.padding, 0) { stage.presents(view, @group) } by {
+    part_of_room_is_enough(stage, @box, view, @group)
+  }
+
   Shot { ..self, view }
 }
 
@@ -185,6 +195,21 @@ pub spec fn Shot.is_closest(self, stage: Stage, targets: [Target]) -> Bool {
       rival.view.scale <= @view.scale
     }
   }
+}
+
+// Whether no rival shows them at a larger scale, short of the next level if the shot is at one.
+pub spec fn Shot.is_closest_but_for_levels(self, stage: Stage, targets: [Target]) -> Bool {
+  every rival: Rival {
+    if stage.admits(rival) and shows_all(rival, targets, @members) {
+      stage.zoom.is_as_close(@view.scale, rival.view.scale)
+    }
+  }
+}
+
+pub proof fn rounding_keeps_closest(exact: Shot, rounded: Shot, stage: Stage, targets: [Target]) {
+  require exact.is_closest(stage, targets), rounded.members == exact.members
+  require stage.zoom.is_as_close(rounded.view.scale, exact.view.scale)
+  claim rounded.is_closest_but_for_levels(stage, targets)
 }
 
 // Whether a shot's outline asks for no more room than its targets do.

@@ -37,6 +37,10 @@ pub fn ZoomLimits.is_valid(self) -> Bool {
 // Returns the nearest level at or below a scale, or the scale itself if these limits allow none.
 internal fn ZoomLimits.rounded(self, scale: F64) -> F64 {
   proved require @is_valid() and @allows(scale)
+  claim @allows(result) and result <= scale and @is_as_close(result, scale)
+  claim every other: F64 {
+    if @is_level(other) and @min <= other <= scale < 2 * other { result == other }
+  }
 
   level = @level else return scale
   lower = levels.at_or_below(scale, level) else return scale
@@ -44,6 +48,20 @@ internal fn ZoomLimits.rounded(self, scale: F64) -> F64 {
 }
 
 pub spec fn ZoomLimits.allows(self, scale: F64) -> Bool { @min <= scale <= @max and scale > 0 }
+
+pub spec fn ZoomLimits.is_level(self, scale: F64) -> Bool {
+  @level is some(level) and levels.is_level(scale, level)
+}
+
+// Whether a scale is at least as close as another, or else is the level just below it.
+pub spec fn ZoomLimits.is_as_close(self, scale: F64, other: F64) -> Bool {
+  other <= scale or (@is_level(scale) and other < 2 * scale)
+}
+
+pub proof fn rounding_keeps_order(zoom: ZoomLimits, scale: F64, closer: F64) {
+  require zoom.is_valid(), zoom.allows(scale), zoom.allows(closer), scale <= closer
+  claim zoom.rounded(scale) <= zoom.rounded(closer)
+}
 
 // A view, and the room or part of a room that it has a group in the middle of.
 pub data Pose { view: View, box: Rect }
