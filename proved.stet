@@ -79,3 +79,41 @@ pub proof fn zooming_for_insets_does_no_harm(
     }
   }
 }
+
+// A level is held to the same call without one.
+pub proof fn a_level_does_no_harm(
+  targets: [Target],
+  viewport: Rect,
+  panels: [Rect],
+  limits: ZoomLimits,
+  options: Options,
+) {
+  spec without = ZoomLimits { ..limits, level: none }
+
+  // It never drops a target that's framed without it.
+  claim if frame(targets, viewport, panels, limits, options) returns plan
+      and frame(targets, viewport, panels, without, options) returns exact {
+    every index in 0..targets.size {
+      if exact.placements[index] is :framed { plan.placements[index] is not :dropped }
+    }
+  }
+
+  // With no gain, it frames just the same targets.
+  claim if options.insets.gain is none
+      and frame(targets, viewport, panels, limits, options) returns plan
+      and frame(targets, viewport, panels, without, options) returns exact {
+    every index in 0..targets.size {
+      (plan.placements[index] is :framed) == (exact.placements[index] is :framed)
+    }
+  }
+
+  // Unless it may make room, the main view keeps its scale, or is at the level just below that.
+  claim if not options.insets.may_zoom()
+      and frame(targets, viewport, panels, limits, options) returns plan
+      and frame(targets, viewport, panels, without, options) returns exact
+      and plan.view is some(view)
+      and exact.view is some(other) {
+    view.scale == other.scale
+      or (limits.is_level(view.scale) and view.scale < other.scale < 2 * view.scale)
+  }
+}
