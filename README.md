@@ -34,14 +34,14 @@ center 22, 17 at scale 5
 demo/main.stet draws a map with panels, labels and two insets: `stet run demo/main.stet > map.svg`.
 
 ## What you pass
-`frame(targets, viewport, panels, zoom, options)` fails with an `InvalidInput` that names the culprit if a size is negative, a number isn't finite, the zoom limits allow no scale or a gain is under 2.
+`frame(targets, viewport, panels, zoom, options)` fails with an `InvalidInput` that names the culprit if a size is negative, a number isn't finite, the zoom limits allow no scale, a level isn't above 0 or a gain is under 2.
 
 | | |
 |-|-|
 | `Target { bounds, marker, importance }` | A rectangle of the world, or with `Target.at(x, y)` a point. A higher importance is kept first. |
 | `Marker { left, top, right, bottom }` | How many pixels a pin and its label reach beyond each edge of the target. `Marker.pin(width, height)` stands on a point, and `Marker.centered(width, height)` surrounds it. |
 | `viewport`, `panels` | Rectangles in screen pixels. Panels may overlap, or stick out of the viewport. |
-| `ZoomLimits { min, max }` | In pixels for each unit of the world. A target is only left out if it can't be framed within them, so `min` decides what counts as distant, unless you give a gain. |
+| `ZoomLimits { min, max, level }` | In pixels for each unit of the world. A target is only left out if it can't be framed within them, so `min` decides what counts as distant, unless you give a gain. `level` is optional, and is for a tile map, as described below. |
 | `Options { padding, insets }` | Optional. The padding is the pixels to leave between the framed targets and any panel or edge, 0 by default. An inset only keeps its own padding from them. |
 | `InsetOptions { limit, width, height, padding, make_room, gain }` | By default there's at most one inset, with 8 pixels on both sides of its border. It's a quarter, a sixth or an eighth as wide and high as the viewport, whichever drops the least by importance. All insets share one size, and a width or a height that you give is obeyed. `limit: 0` turns insets off. `make_room` and `gain` are off by default, and are described below. |
 
@@ -57,7 +57,7 @@ The world is flat, and y grows downward as on the screen. So project a map's coo
 | `placements` | For each target, in order: `:framed`, `:inset(index)` or `:dropped`. |
 
 ## Making room, and setting strays aside
-By default, the main view pans to make way for an inset, but keeps its scale. So one far pin can crush a city into a few pixels, and if the framed targets fill the screen, distant ones are dropped. Two options change that. Below, "usual" means the same call without them.
+By default, the main view pans to make way for an inset, but keeps its scale. So one far pin can crush a city into a few pixels, and if the framed targets fill the screen, distant ones are dropped. Two options change that. Below, "usual" means the same call without them, but with any level.
 
 ```stet
 import local/framing { InsetOptions, Marker, Options, Rect, Target, ZoomLimits }
@@ -101,6 +101,42 @@ The answer that drops the least by importance wins, then the closest, and then o
 
 With a least scale of 0, one inset holds strays however far apart they are. To keep it closer, raise the least scale, and the limit of insets with it.
 
+## A tile map's levels
+A tile map is only sharp at its zoom levels, each twice as close as the last. Give the scale of any one of them as `level`, and the main view and each inset are rounded down to the nearest. A rounded scale is exactly that number, doubled or halved, so you can look up its tiles. Here's a web map in meters.
+
+```stet
+import local/framing { Marker, Rect, Target, ZoomLimits }
+
+// At level 0, one tile of 256 pixels spans the equator.
+const level = 256 / 40075016.686
+
+fn main() {
+  // These are Web Mercator meters, with y negated.
+  pin = Marker.pin(20, 30)
+  louvre = Target.at(260_265, -6_251_310, pin)
+  eiffel_tower = Target.at(255_367, -6_250_803, pin)
+
+  // The tiles go from level 0 to level 19.
+  zoom = ZoomLimits { min: level, max: level * F64(2).powi(19), level }
+  plan = framing.frame([louvre, eiffel_tower], Rect(0, 0, 800, 600), [Rect(0, 0, 280, 600)], zoom)
+  if plan.view is some(view) {
+    center = "{view.center.x.to_fixed(0)}, {view.center.y.to_fixed(0)}"
+    Console.print("level {(view.scale / level).log2()}, centered on {center}")
+  }
+}
+```
+```
+level 13, centered on 255141, -6251343
+```
+
+The targets, the clear rectangle, any strip and a gain's steps are chosen before rounding. The targets then go in the middle, and insets are laid out around the rounded view. Answers that make room are compared by their rounded scales, and a gain has to be met after rounding. An inset's size on the screen isn't rounded.
+
+**A view keeps its scale, between two levels, if it can't be rounded down.** There are two ways for that to happen:
+- The level below is under your least scale. Make `min` a level, as above, to rule that out.
+- The targets don't fit at that level, with their padding. Two long labels that point at each other can stick out further as a view zooms out. A marker with nothing at all to spare can also be pushed over by a rounding error.
+
+Rounding down is exact, so targets that would just fit at a level, but for a rounding error, get the level below. It usually frees space for insets, but it can also close a gap between framed targets that had held one.
+
 ## What's proved
 These hold for every input, with the rounding of floats included, where `view.footprint` puts each target.
 - A framed target is in the viewport with its whole marker, and no panel covers any of it, but for a millionth of a pixel at your least scale. No inset covers any of it, at any scale.
@@ -110,10 +146,12 @@ These hold for every input, with the rounding of floats included, where `view.fo
 - Each target is listed once, and there's a view exactly when one is framed.
 - Making room and a gain never drop a target that's usually framed, and never drop more by importance. The main view is only further out than usual if it drops less.
 - A target that's usually framed is only put in an inset if you give a gain, and the main view is at least that many times as close as usual.
+- A level never drops a target that's framed without it. With no gain, it frames just the same targets.
+- With no gain and without making room, a level leaves the main view's scale as it was, or makes it exactly a level that's less than that and more than half of it.
 - A call always ends, never panics, and only fails for the invalid input above. That supposes that memory doesn't run out.
 
 Two more compare the main view with every other view that keeps to your zoom limits, and shows its targets in one clear rectangle. They hold for any number of targets and panels.
-- No other view shows the framed targets at a larger scale. If making room is on and there's an inset, that's only proved of views that leave a strip for the largest size of inset that you allow, and to within a ten-millionth of the scale.
+- No other view shows the framed targets at a larger scale. If the main view is at one of your levels, that becomes: none reaches the next level. If making room is on and there's an inset, that's only proved of views that leave a strip for the largest size of inset that you allow, and to within a ten-millionth of the scale.
 - A target is only left out if no other view shows it together with the framed targets that are at least as important, counting strays as framed. So something is framed whenever anything can be.
 
 Those two stop where floats get too coarse. The other view has to have 0.01 of a pixel to spare on each side, beyond your padding, and its numbers have to be in these ranges (solver/rivals.stet):
@@ -136,12 +174,13 @@ These are checked on random scenes, against a slow model that shares no code wit
 - Leaving the insets' size to the package never drops more, by importance, than asking for one of its three sizes would. A larger size that has space is only passed over if it drops more.
 - A view that makes room is in the middle of what the best strip leaves, for the size that its insets have, and is as close as that allows.
 - The strays are those of one of the steps. If one inset would hold all that a step leaves out, and that step counts, nothing is dropped and the view is at least as close as that step's. The proofs would allow the usual answer every time.
+- With a level, each view is rounded down unless it can't be, and has its targets in the middle. An inset's rounded scale is exactly a level, and more than half of what it could have. The proofs would allow no rounding at all.
 - `footprint`, and the functions that shrink rectangles and say whether they overlap, mean what they should. The proofs rely on them.
 
-Other random scenes check that an inset goes on its targets' side, and that the largest of several crowds is framed, if it's within a third of a view across. Examples test the other ties, including those between sizes of inset and between strips, which step wins when it takes several insets, an exact fit in a viewport beyond a million pixels, and which input counts as invalid.
+Other random scenes check that an inset goes on its targets' side, and that the largest of several crowds is framed, if it's within a third of a view across. Examples test the other ties, including those between sizes of inset and between strips, which step wins when it takes several insets, how rounded answers tie, an exact fit in a viewport beyond a million pixels, and which input counts as invalid.
 
 ## Speed
-test/large.stet times these. A million targets that all fit take about 0.1 s. Choosing among 100,000 that don't takes about 0.2 s, and 1,000 panels take 0.15 s. With a gain, 100,000 pins and five strays take under 0.1 s, or about 0.2 s if some target is dropped whatever happens, since every step is then laid out.
+test/large.stet times these. A million targets that all fit take about 0.1 s. Choosing among 100,000 that don't takes about 0.2 s, and 1,000 panels take 0.15 s. With a gain, 100,000 pins and five strays take under 0.1 s, or about 0.2 s if some target is dropped whatever happens, since every step is then laid out. A level makes little difference to these.
 
 If a target is dropped and the insets' size is left to the package, all three sizes are laid out. Each inset of each size takes a pass over the targets that are left, so a high limit costs more: 30,000 scattered targets take 0.03 s with one inset, and 0.3 s with 24. Give a size to have just that one tried.
 

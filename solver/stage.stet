@@ -25,7 +25,7 @@ pub const overhang = 0.5e-6
 
 // The least and the greatest scale, in pixels for each unit of the world. A least scale of 0 sets
 // no limit. The level is the scale of any one of a tile map's zoom levels, each of which is twice
-// the last. If there's one, views are rounded down to those levels.
+// the last. If there's one, views are rounded down to those levels where they can be.
 pub data ZoomLimits { min: F64, max: F64, level: F64? = none }
 
 // An infinite limit is refused because a lone point would then have no largest scale.

@@ -199,3 +199,33 @@ test "the steps are found before rounding" {
   expect with_gain(targets, 3).view?.scale == 8.0
   expect with_gain(targets, 4) == frame(targets, screen, [], limits)
 }
+
+test "a scale that's short of a level by a rounding error goes to the level below" {
+  targets = [Target.at(28.3, 0), Target.at(128.3, 0)]
+  expect frame(targets, screen, [], unleveled(limits)).view is some(view)
+    and 8 - 1e-9 < view.scale < 8
+  expect frame(targets, screen, [], limits).view?.scale == 4.0
+}
+
+test "rounding can close the gap that an inset had" {
+  // Two towers stand 300 pixels apart, or 200 once the scale goes from 1.5 to 1.
+  tower = Marker { left: 250, top: 300, bottom: 300 }
+  targets = [
+    Target.at(0, 0, tower, importance: 1),
+    Target.at(200, 0, Marker { ..tower, left: 0, right: 250 }, importance: 1),
+    Target.at(90000, 0),
+  ]
+  options = Options { insets: InsetOptions { width: 200, height: 150 } }
+  expect frame(targets, screen, [], unleveled(near_limits), options).placements[2] is :inset(0)
+  expect frame(targets, screen, [], near_limits, options).placements[2] is :dropped
+}
+
+test "the README's web map is at level 13" {
+  level = 256 / 40075016.686
+  pin = Marker.pin(20, 30)
+  sights = [Target.at(260_265, -6_251_310, pin), Target.at(255_367, -6_250_803, pin)]
+  zoom = ZoomLimits { min: level, max: level * F64(2).powi(19), level }
+  view = frame(sights, screen, [Rect(0, 0, 280, 600)], zoom).view else panic("they fit")
+  expect (view.scale / level).log2() == 13
+  expect view.center.x.round() == 255_141 and view.center.y.round() == -6_251_343
+}
