@@ -134,6 +134,7 @@ fn offer(
   counts = layout.main.view.scale >= step.least_scale and layout.has_insets_for(step.strays)
   if not counts { return }
 
+  // A strip's scale never rounds to more than its step's, so it can't win on scale alone.
   proof rounding_keeps_order(stage.zoom, layout.main.view.scale, step.main.view.scale)
   answer = step.answer(stage, targets, layout, strip)
   if answer.merit.beats(winner.merit) { winner = answer }

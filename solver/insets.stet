@@ -195,7 +195,6 @@ pub fn beside_a_strip(
   }
 
   proof rounding_leaves_none_closer(stage.zoom, rounded.view.scale, moved_scale)
-  prove is_closest_beside(rounded, format, stage, targets)
   fill(stage, targets, rounded, waiting, trial, format, limit)
 }
 

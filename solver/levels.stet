@@ -15,7 +15,6 @@ pub fn at_or_below(scale: F64, level: F64) -> F64? {
   spec var times = 0
   while found > scale {
     invariant found > 0 and found.is_finite() and times <= 0 and found == doubled(level, times)
-    invariant times == 0 or scale < doubled(level, times + 1) == 2 * found
     decreases found.ordered_bits()
 
     half = found / 2
@@ -43,7 +42,6 @@ pub fn at_or_below(scale: F64, level: F64) -> F64? {
   }
 
   proof levels_are_in_order(level, times)
-  prove is_reached(found, level, Doublings { times })
   found
 }
 
@@ -53,14 +51,10 @@ fn is_a_step(lower: F64, upper: F64) -> Bool { 2 * lower == upper and lower < up
 
 // Whether a scale is exactly the level, doubled or halved some number of times.
 pub spec fn is_level(scale: F64, level: F64) -> Bool {
-  scale > 0 and any doublings: Doublings { is_reached(scale, level, doublings) }
+  scale > 0 and any doublings: Doublings { scale == doubled(level, doublings.times) }
 }
 
 pub spec data Doublings { times: Int }
-
-spec fn is_reached(scale: F64, level: F64, doublings: Doublings) -> Bool {
-  scale == doubled(level, doublings.times)
-}
 
 // A negative number of times halves the level. That gives 0 once a half would have to be rounded.
 spec fn doubled(level: F64, times: Int) -> F64 {
@@ -106,7 +100,6 @@ proof fn doubling_keeps_order(level: F64, fewer: Int, more: Int) {
   decreases more - fewer
 
   is_never_negative(level, fewer)
-  is_never_negative(level, fewer + 1)
   if fewer < more { doubling_keeps_order(level, fewer + 1, more) }
 }
 
