@@ -144,14 +144,22 @@ These hold for every input, with the rounding of floats included, where `view.fo
 - A target in an inset is all inside it. Each inset is in the viewport, and overlaps no panel and no other inset. There are no more than your limit.
 - Every scale is above 0 and within your limits.
 - Each target is listed once, and there's a view exactly when one is framed.
-- Making room and a gain never drop a target that's usually framed, and never drop more by importance. The main view is only further out than usual if it drops less.
+- A call always ends, never panics, and only fails for invalid input. That supposes that memory doesn't run out. Which input counts as invalid is only tested.
+
+These compare making room and a gain with the usual answer, which is that of the same call without them.
+- They never drop a target that's usually framed, and never drop more by importance. The main view is only further out than usual if it drops less.
 - A target that's usually framed is only put in an inset if you give a gain, and the main view is at least that many times as close as usual.
-- A level never drops a target that's framed without it. With no gain, it frames just the same targets.
-- With no gain and without making room, a level leaves the main view's scale as it was, or makes it exactly a level that's less than that and more than half of it.
-- A call always ends, never panics, and only fails for the invalid input above. That supposes that memory doesn't run out.
+
+These compare a level with the same call without one.
+- It never drops a target that was framed, and with no gain it frames just the same targets. It can drop one that had an inset.
+- With no gain and without making room, the main view either keeps its scale, or is exactly at the level just below, which is more than half as close. With either option, a level can change which answer wins, and leave the main view less than half as close.
+
+That a view does get rounded, and that a distant target does get an inset, are only tested.
 
 Two more compare the main view with every other view that keeps to your zoom limits, and shows its targets in one clear rectangle. They hold for any number of targets and panels.
-- No other view shows the framed targets at a larger scale. If the main view is at one of your levels, that becomes: none reaches the next level. If making room is on and there's an inset, that's only proved of views that leave a strip for the largest size of inset that you allow, and to within a ten-millionth of the scale.
+- No other view shows the framed targets at a larger scale.
+  - If the main view is at one of your levels, another may be closer, but can't reach the next level.
+  - If you make room or give a gain, and there's an inset, the only views compared are those that leave a strip for your largest size of inset. They may be closer by a ten-millionth of the scale.
 - A target is only left out if no other view shows it together with the framed targets that are at least as important, counting strays as framed. So something is framed whenever anything can be.
 
 Those two stop where floats get too coarse. The other view has to have 0.01 of a pixel to spare on each side, beyond your padding, and its numbers have to be in these ranges (solver/rivals.stet):
@@ -174,7 +182,7 @@ These are checked on random scenes, against a slow model that shares no code wit
 - Leaving the insets' size to the package never drops more, by importance, than asking for one of its three sizes would. A larger size that has space is only passed over if it drops more.
 - A view that makes room is in the middle of what the best strip leaves, for the size that its insets have, and is as close as that allows.
 - The strays are those of one of the steps. If one inset would hold all that a step leaves out, and that step counts, nothing is dropped and the view is at least as close as that step's. The proofs would allow the usual answer every time.
-- With a level, each view is rounded down unless it can't be, and has its targets in the middle. An inset's rounded scale is exactly a level, and more than half of what it could have. The proofs would allow no rounding at all.
+- With a level, each view is rounded down unless it can't be, and has its targets in the middle. An inset's rounded scale is exactly a level, and more than half of what it could have. The main view's is exactly a level when you make room or give a gain, too. The proofs would allow no rounding at all.
 - `footprint`, and the functions that shrink rectangles and say whether they overlap, mean what they should. The proofs rely on them.
 
 Other random scenes check that an inset goes on its targets' side, and that the largest of several crowds is framed, if it's within a third of a view across. Examples test the other ties, including those between sizes of inset and between strips, which step wins when it takes several insets, how rounded answers tie, an exact fit in a viewport beyond a million pixels, and which input counts as invalid.
