@@ -200,11 +200,72 @@ test "the steps are found before rounding" {
   expect with_gain(targets, 4) == frame(targets, screen, [], limits)
 }
 
-test "a scale that's short of a level by a rounding error goes to the level below" {
+const equator = 256 / 40075016.686
+pub const web_map = ZoomLimits { min: equator, max: equator * 524_288, level: equator }
+
+test "the bounds that are on screen at a level are framed at that level" {
+  scale = 8192 * equator
+  bounds = Rect {
+    left: 260_265 - 400 / scale,
+    top: -6_251_310 - 300 / scale,
+    right: 260_265 + 400 / scale,
+    bottom: -6_251_310 + 300 / scale,
+  }
+
+  expect_view(frame([Target { bounds }], screen, [], web_map).view, 260_265, -6_251_310, scale)
+}
+
+test "so is an exact fit beside a panel" {
+  targets = [Target.at(100, 0), Target.at(200, 0)]
+  framing = frame(targets, screen, [Rect(0, 0, 200, 600)], ZoomLimits { ..limits, level: 6 })
+  expect_view(framing.view, 400.0 / 3, 0, 6)
+}
+
+test "a scale that's short of a level by a rounding error gets it, if the limits allow" {
   targets = [Target.at(28.3, 0), Target.at(128.3, 0)]
   expect frame(targets, screen, [], unleveled(limits)).view is some(view)
     and 8 - 1e-9 < view.scale < 8
+  expect_view(frame(targets, screen, [], limits).view, 78.3, 0, 8)
+  expect frame(targets, screen, [], ZoomLimits { ..limits, max: 8 - 1e-12 }).view?.scale == 4.0
+}
+
+test "what's too large by more than the allowance gets the level below" {
+  targets = [Target.at(0, 0), Target.at(each(100.001, 100.0000002), 0)]
   expect frame(targets, screen, [], limits).view?.scale == 4.0
+}
+
+const eighth_strip = Options { insets: InsetOptions { width: 100, height: 75, make_room: true } }
+
+test "an exact fit beside a strip keeps its level" {
+  bounds = Rect { left: 340.4, top: 0, right: 1024.4, bottom: 590 }
+  targets = [Target { bounds, importance: 1 }, Target.at(90000, 295)]
+  framing = frame(targets, screen, [], near_limits, eighth_strip)
+  expect framing.placements == [:framed, :inset(0)]
+  expect_view(framing.view, 740.4, 295, 1)
+  expect_inset(framing, Rect(692, 262.5, 100, 75))
+}
+
+test "a strip that only just misses a level doesn't tie with one that has it" {
+  // The strips at the sides leave 684 pixels, and those at the top and the bottom leave 509.
+  bounds = Rect(0, 0, 684.00001, 509 + 1e-8)
+  targets = [Target { bounds, importance: 1 }, Target.at(90000, 0)]
+  zoom = ZoomLimits { ..limits, min: each(0.25, 0.6) }
+  framing = frame(targets, screen, [], zoom, eighth_strip)
+  expect framing.placements == [:framed, :inset(0)] and framing.view?.scale == 1.0
+}
+
+test "a view that only just gets its level still pans aside for an inset" {
+  bounds = Rect { left: 28.3, top: 0, right: 128.3, bottom: 50 }
+  framing =
+    frame([Target { bounds, importance: 1 }, Target.at(78.3, 9000)], screen, [], near_limits)
+  expect framing.view?.scale == 8.0
+  expect_inset(framing, Rect(300, 442, 200, 150))
+}
+
+test "an inset gets no allowance to reach a level" {
+  options = Options { insets: InsetOptions { width: 100, height: 80, padding: 0 } }
+  targets = [Target.at(0, 0, importance: 1), Target { bounds: Rect(5000, 0, 100 + 1e-10, 10) }]
+  expect frame(targets, screen, [], near_limits, options).insets.map(inset => inset.scale) == [0.5]
 }
 
 test "rounding can close the gap that an inset had" {
