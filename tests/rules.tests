@@ -17,7 +17,7 @@ fn random_size(edit rng: Rng) -> F64 {
   if rng.chance(0.7) { 0 } else { tens(edit rng, 0, 9) / 3 }
 }
 
-fn random_target(edit rng: Rng) -> Target {
+pub fn random_target(edit rng: Rng) -> Target {
   spread = if rng.chance(0.2) { 90 } else { 9 }
   x = tens(edit rng, -spread, spread) / 3
   y = tens(edit rng, -spread, spread) / 3
@@ -349,7 +349,7 @@ pub fn expect_best_size(scene: Scene, framing: Framing) {
   expect not answers.any(answer => drops_less(scene, answer, framing))
 }
 
-fn expect_every_rule(scene: Scene) {
+pub fn expect_every_rule(scene: Scene) {
   framing = frame(scene.targets, scene.viewport, scene.panels, scene.zoom, scene.options)
   expect_nothing_hidden(scene, framing)
   expect_sound_insets(scene, framing)

@@ -9,7 +9,7 @@ import ./rules { drops_less, placed }
 // Scales that are this nearly the same count as equal.
 const tie = 1 + 1e-7
 
-fn answer_to(scene: Scene) -> Framing {
+pub fn answer_to(scene: Scene) -> Framing {
   frame(scene.targets, scene.viewport, scene.panels, scene.zoom, scene.options)
 }
 
@@ -19,7 +19,7 @@ fn answer_today(scene: Scene) -> Framing {
 }
 
 // Returns the parts of the rooms that a strip for an inset of this size would leave.
-fn rests_for(scene: Scene, size: Rect) -> List<Rect> {
+pub fn rests_for(scene: Scene, size: Rect) -> List<Rect> {
   border = 2 * scene.options.insets.padding
   model.rooms(scene.viewport, scene.panels)
     .flat_map(room => model.rests(room, size.right + border, size.bottom + border))
@@ -112,7 +112,7 @@ fn framed_indexes(framing: Framing) -> List<Int> {
     .filter(index => framing.placements[index] is :framed)
 }
 
-fn expect_every_rule(scene: Scene) {
+pub fn expect_every_rule(scene: Scene) {
   (framing, today) = (answer_to(scene), answer_today(scene))
   expect_no_harm(scene, framing, today)
   rules.expect_closest_insets(scene, framing)
