@@ -1,12 +1,12 @@
 # Notes
 
 ## Open questions
-- **What should a view do when it can't be rounded down to a level?** The level below may be under my least scale, which would break rule 2. Or the targets may not fit there, as with long labels that point at each other, which would break rule 1 or 6. Leaving targets out would break rules 5 and 15. For now those rules win, and that one view keeps its scale, between two levels. A least scale that's a level rules out the first case.
+None.
 
 ## Rules that must always hold
 Here "today" means the same call with no gain, and without making room. It keeps any level. A stray is a target that's framed today, and is set aside for a gain.
 
-1. A target that's reported as framed is fully visible, with its marker, and no panel hides any of it. When the scale is exactly my least, it may reach past the viewport or under a panel by up to a millionth of a pixel.
+1. A target that's reported as framed is fully visible, with its marker, and no panel hides any of it. It may reach past the viewport or under a panel by up to a millionth of a pixel when the scale is exactly my least, or where rule 16 needs that.
 2. The scale is within my zoom limits.
 3. The view is as close as it can be: no one clear rectangle shows the framed targets at a larger scale. If it gives up a strip for an inset, it's as close as the rest of that rectangle allows. With a level, that's its scale before rounding.
 4. Each of my targets is listed once, as framed, inset or dropped.
@@ -19,8 +19,9 @@ Here "today" means the same call with no gain, and without making room. It keeps
 11. Making room and a gain never drop a target that's framed today, and never drop more by importance.
 12. If any target is set aside, the main view is at least my gain times as close as today's.
 13. Apart from rounding down to a level, the main view only zooms out to drop less or to show strays, and no further than one strip needs.
-14. With a level, the main view's scale and each inset's are rounded down to the nearest level, unless the view would then break another rule or lose its padding. A rounded scale is exactly a level, and is more than half of what it was.
+14. With a level, the main view's scale and each inset's are rounded down to the nearest level, unless the view would then break another rule or lose its padding. Then it keeps its scale. Rule 16 may take the main view up a hair instead. A rounded scale is exactly a level, and is more than half of what it was.
 15. A level never drops a target that's framed without it.
+16. Targets that fit the main view at a level within my limits get it, also beside a strip. Those that are too large by a ten-millionth of a pixel or less, with their markers and the padding, fit. This need only hold within a hundred million pixels of the origin.
 
 ## Other rules
 - Targets are taken from the most important down, and each is kept if it fits with those kept so far. So a minor target nearby stays framed though a greater, distant one can't be.
@@ -31,8 +32,8 @@ Here "today" means the same call with no gain, and without making room. It keeps
 - The first choice of size for insets is the largest for which one has space, as things lie or with a whole edge freed, or failing that with a push to one side. It stands if no size drops less. Otherwise the largest of the best sizes wins. Dropping the least comes before speed.
 - Among targets of equal importance, those nearest to the thickest crowd of the most important targets are kept first. If that's a tie too, the earlier in the list is.
 - If several clear rectangles allow the same scale, the targets go in the middle of the one with the largest area, unless they have to make way for an inset. Scales are compared exactly, so a smaller rectangle can win by rounding alone.
-- Rules 3, 5, 7, 8 and 13 hold to within the rounding of floats. Rule 6 is always exact, and so is rule 1 above the least scale. So with no padding, an inset or a pan that has nothing at all to spare is passed over if rounding would put it over the edge. With padding, the rounding comes out of that, up to 0.01 of a pixel. A push to one side stops 0.01 of a pixel short.
-- Rule 1's allowance is only used if no clear rectangle holds the framed targets without it, and then a pan for an inset may use it too. So may a view that only just fits beside a strip. Targets that are too large by between a billionth and a millionth of a pixel may be framed as well.
+- Rules 3, 5, 7, 8 and 13 hold to within the rounding of floats. Rule 6 is always exact, and so is rule 1 for a view that needs no allowance. So with no padding, an inset or a pan that has nothing at all to spare is passed over if rounding would put it over the edge. With padding, the rounding comes out of that, up to 0.01 of a pixel. A push to one side stops 0.01 of a pixel short.
+- At the least scale, rule 1's allowance is only used if no clear rectangle holds the framed targets without it. At a level, it's only used if the chosen rectangle doesn't. Then a pan for an inset may use it too. So may a view that only just fits beside a strip, which leans away from the strip by as much as it's over. Targets that are too large by more than rules 9 and 16 allow, up to a millionth of a pixel, may count as fitting as well.
 - A target may touch a panel or the viewport's edge. A panel with no area hides nothing.
 - A target that doesn't share the framed targets' clear rectangle isn't reported as framed, even if it happens to be visible in another.
 - A target is distant when it can't be framed within the zoom limits. An inset keeps to the same limits, and chooses among the targets that are left as the main view does.
@@ -43,9 +44,9 @@ Here "today" means the same call with no gain, and without making room. It keeps
 - For a gain, today's framed targets are ranked by the straight distance of their middles from the median of those middles. That's taken on each axis, and is the greater of two. In a tie, the later in the list is further.
 - Each step sets aside the fewest more of the furthest that multiply the scale by the gain, or more, ignoring insets. Steps stop before the strays would be over a third of today's framed targets, or one would be more important than all that stay. A step's strays get insets along with the targets that are left out today.
 - Today's framed targets and each step are tried with each size of inset, with its strip and without. An answer with strays only counts if each is in an inset, and rule 12 holds. The one that drops the least wins, then the closest, then one with no strip. Then sizes tie as above, and then the fewest strays win.
-- Between strips, and between those answers, scales within a ten-millionth of each other are equal, so that rounding doesn't choose. A gain gets no such allowance, so one that's met with nothing to spare can be missed by rounding.
+- Between strips, and between those answers, scales within a ten-millionth of each other are equal, so that rounding doesn't choose. But a strip that reaches a level beats one that doesn't. A gain gets no such allowance, so one that's met with nothing to spare can be missed by rounding.
 - A level has to be finite and above 0. The levels are that number, doubled or halved any number of times, so far as a float can hold them exactly.
-- The targets, the clear rectangle, any strip and a gain's steps are chosen before rounding. The targets go in the middle of that rectangle, or of what the strip leaves. If they don't fit there at the level, no other rectangle is tried.
-- Rounding down is exact. A scale that falls short of a level by a rounding error goes to the level below, as can happen to an exact fit.
+- The targets, the clear rectangle, any strip and a gain's steps are chosen before rounding. The targets go in the middle of that rectangle, or of what the strip leaves. If they don't fit there at the level below, no other rectangle is tried. Another is only used to reach the level above.
+- An inset gets no allowance, so one that falls short of a level by a rounding error goes to the level below.
 - Insets are laid out around the rounded view, and it pans for them at that scale. An inset's size isn't rounded. Rounding can close a gap between framed targets, so a level may drop a target that has an inset without it.
 - Answers are compared by their rounded scales. One whose targets don't fit at its level still counts as that level, so it can't win by being blurred. Rule 12 compares the scales that I really get, so a gain of 3 usually takes two levels.

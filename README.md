@@ -45,7 +45,7 @@ demo/main.stet draws a map with panels, labels and two insets: `stet run demo/ma
 | `Options { padding, insets }` | Optional. The padding is the pixels to leave between the framed targets and any panel or edge, 0 by default. An inset only keeps its own padding from them. |
 | `InsetOptions { limit, width, height, padding, make_room, gain }` | By default there's at most one inset, with 8 pixels on both sides of its border. It's a quarter, a sixth or an eighth as wide and high as the viewport, whichever drops the least by importance. All insets share one size, and a width or a height that you give is obeyed. `limit: 0` turns insets off. `make_room` and `gain` are off by default, and are described below. |
 
-Your least scale may be the one at which your picture just fits. Targets that are too large at that scale by a billionth of a pixel or less are still framed, within a hundred million pixels of the origin. To allow that, when the main view's scale is exactly your least, a framed target may reach past the viewport or under a panel by up to a millionth of a pixel. There's no such allowance at any other scale, or for an inset.
+Your least scale may be the one at which your picture just fits. Targets that are too large at that scale by a billionth of a pixel or less are still framed, within a hundred million pixels of the origin. To allow that, when the main view's scale is exactly your least, a framed target may reach past the viewport or under a panel by up to a millionth of a pixel. It may do the same where it needs that to keep a level, as described below. Any other view is exact, and an inset gets no allowance.
 
 The world is flat, and y grows downward as on the screen. So project a map's coordinates first, and negate y if it grows upward.
 
@@ -133,9 +133,11 @@ The targets, the clear rectangle, any strip and a gain's steps are chosen before
 
 **A view keeps its scale, between two levels, if it can't be rounded down.** There are two ways for that to happen:
 - The level below is under your least scale. Make `min` a level, as above, to rule that out.
-- The targets don't fit at that level, with their padding. Two long labels that point at each other can stick out further as a view zooms out. A marker with nothing at all to spare can also be pushed over by a rounding error.
+- The targets don't fit at that level, with their padding. Two long labels that point at each other can stick out further as a view zooms out. In an inset, a marker with nothing at all to spare can also be pushed over by a rounding error.
 
-Rounding down is exact, so targets that would just fit at a level, but for a rounding error, get the level below. It usually frees space for insets, but it can also close a gap between framed targets that had held one.
+**An exact fit keeps its level,** so you can save the bounds that are on screen and frame them again. Targets that are too large for the main view by a ten-millionth of a pixel or less count as fitting, also beside a strip, within a hundred million pixels of the origin. That can be a hair closer than they'd be without a level. An inset gets no such allowance.
+
+Rounding down usually frees space for insets, but it can also close a gap between framed targets that had held one.
 
 ## What's proved
 These hold for every input, with the rounding of floats included, where `view.footprint` puts each target.

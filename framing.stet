@@ -143,7 +143,7 @@ pub fn frame(
   claim if succeeds {
     stage = Stage(viewport, panels, zoom, options.padding, may_squeeze: true)
     if usual_shot(stage, targets) is some(shot) {
-      usual = shot.rounded(stage)
+      usual = shot.raised(stage).rounded(stage)
       loss = importances_dropped(targets, result.placements)
       formats = insets.formats(viewport, options.insets)
       usual_loss =
@@ -205,7 +205,12 @@ pub fn frame(
   placements = placements_in(layout, targets.size)
   proof framed_share_a_room(main_stage, layout.main, targets, placements, panels)
   proof view_is_closest(main_stage, layout, targets, placements, panels, options.insets)
-  proof strays_are_in_insets(layout, shot.rounded(main_stage), placements, options.insets)
+  proof strays_are_in_insets(
+    layout,
+    shot.raised(main_stage).rounded(main_stage),
+    placements,
+    options.insets,
+  )
   proof loss_is_what_is_dropped(layout, targets, placements)
   prove placements[layout.main.members[0]] is :framed
   prove every inset in layout.insets { is_clear(inset.view.screen, viewport, panels) }

@@ -27,11 +27,11 @@ fn Merit.beats(self, other: Merit) -> Bool {
 }
 
 // Returns the best layout that the options allow, given the shot that frames the most.
-pub fn best(stage: Stage, targets: [Target], usual: Shot, options: InsetOptions) -> Layout {
-  proved require is_fit_to_start(usual, stage, targets) and are_valid(stage, targets, options)
-  proved require usual.is_staged(stage)
+pub fn best(stage: Stage, targets: [Target], exact: Shot, options: InsetOptions) -> Layout {
+  proved require is_fit_to_start(exact, stage, targets) and are_valid(stage, targets, options)
+  proved require exact.is_staged(stage)
 
-  spec today = usual.rounded(stage)
+  spec today = exact.raised(stage).rounded(stage)
   claim is_allowed(result, stage, targets, options) and keeps_or_insets(result, today, options)
 
   // It drops no more than the usual answer, and only zooms out to drop less.
@@ -47,6 +47,7 @@ pub fn best(stage: Stage, targets: [Target], usual: Shot, options: InsetOptions)
 
   claim is_no_worse(result.loss(targets), result.main.view.scale, usual_loss, today.view.scale)
 
+  usual = exact.raised(stage)
   formats = insets.formats(stage.screen, options)
   plain = insets.arrange(stage, targets, usual.rounded(stage), [], formats, options.limit)
   proof rounding_keeps_closest(usual, plain.main, stage, targets)
@@ -64,13 +65,13 @@ pub fn best(stage: Stage, targets: [Target], usual: Shot, options: InsetOptions)
   ranking = strays.ranked(targets, usual.members)
 
   // The closest step comes first, since the rest can be skipped if it drops nothing.
-  for count in strays.steps(stage, targets, ranking, usual.view.scale, gain).reversed() {
+  for count in strays.steps(stage, targets, ranking, exact.view.scale, gain).reversed() {
     invariant winner.is_sound(stage, targets, options)
       and keeps_or_insets(winner.layout, today, options)
     invariant is_no_worse(winner.merit.loss, winner.layout.main.view.scale, usual_loss, usual_scale)
 
     // With the furthest first, the search for spots can soon skip the rest in batches.
-    main = shots.of_all(stage, targets, ranking[..count].reversed()) else continue
+    main = (shots.of_all(stage, targets, ranking[..count].reversed()) else continue).raised(stage)
     step = Step {
       main,
       strays: copy ranking[count..],

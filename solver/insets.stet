@@ -2,11 +2,11 @@
 
 import ./geometry { Point, Rect, is_at_least }
 import ./rivals { Rival }
-import ./rooms { carve, is_in_any }
+import ./rooms { is_in_any }
 import ./scene { Target, View }
 import ./shots { Shot, are_indexes, shows_all }
 import ./spots { Lane, Vacancies }
-import ./stage { Pose, Stage, ZoomLimits, is_as_close, overhang, part_of_room_is_enough }
+import ./stage { Pose, Slot, Stage, ZoomLimits, is_as_close }
 
 // The pixels short of a room's side that a pan stops, since rounding could spoil an exact fit.
 const play = 0.01
@@ -220,7 +220,7 @@ fn free_a_lane(stage: Stage, main: Shot, format: Format, wish: Point) -> Shot? {
 
   lanes = spots.lanes(stage.rooms, format.outer_width(), format.outer_height())
   for lane in lanes.sorted_by(lane => lane.strip.middle().distance_to(wish)) {
-    if pan_into(stage, main, lane.rest) is some(panned) { return panned }
+    if pan_into(stage, main, slot_beside(lane)) is some(panned) { return panned }
   }
 
   none
@@ -243,7 +243,7 @@ fn free_a_spot(stage: Stage, targets: [Target], main: Shot, format: Format, wish
   )
 
   for side in sides.sorted_by(side => -side.middle().distance_to(wish)) {
-    panned = pan_into(stage, main, side) else continue
+    panned = pan_into(stage, main, Slot { box: side }) else continue
     if not Vacancies(stage.rooms, footprints(panned, targets), width, height).is_empty() {
       return panned
     }
@@ -279,7 +279,7 @@ fn give_up_a_strip(stage: Stage, main: Shot, format: Format, wish: Point) -> Sho
     invariant every pose in poses {
       stage.presents(pose.view, main.group)
         and pose.view.scale <= main.view.scale
-        and is_in_any(pose.box, stage.rooms)
+        and is_in_any(pose.slot.box, stage.rooms)
     }
 
     invariant every rival: Rival {
@@ -289,52 +289,52 @@ fn give_up_a_strip(stage: Stage, main: Shot, format: Format, wish: Point) -> Sho
       }
     }
 
-    if view_beside(stage, main, lane) is some(view) { poses.push(Pose { view, box: lane.rest }) }
+    if pose_beside(stage, main, lane) is some(pose) { poses.push(pose) }
   }
 
-  Pose { view, box } = try first_of_the_closest(poses)
-  Shot { ..main, view, box, is_squeezed: view.scale == stage.zoom.min }
+  main.posed(try first_of_the_closest(poses, stage.zoom))
 }
 
-fn first_of_the_closest(poses: [Pose]) -> Pose? {
-  proved require every pose in poses { pose.view.scale > 0 }
+// Two scales don't tie if only one of them reaches a level.
+fn first_of_the_closest(poses: [Pose], zoom: ZoomLimits) -> Pose? {
+  proved require zoom.is_valid() and every pose in poses { zoom.allows(pose.view.scale) }
   claim if result is some(pose) {
     (any other in poses { identical(other, pose) })
       and every other in poses { not is_closer(other.view.scale, pose.view.scale) }
   }
 
   largest = try poses.map(pose => pose.view.scale).max()
-  poses.first_where(pose => not is_closer(largest, pose.view.scale))
+  poses.first_where(
+    pose => not is_closer(largest, pose.view.scale)
+      and zoom.next_level(pose.view.scale) == zoom.next_level(largest)
+  )
 }
 
-// Returns the closest view that has the main shot's targets in the rest of a lane's room.
-fn view_beside(stage: Stage, main: Shot, lane: Lane) -> View? {
+// Returns the closest pose that has the main shot's targets in the rest of a lane's room.
+fn pose_beside(stage: Stage, main: Shot, lane: Lane) -> Pose? {
   proved require main.is_staged(stage) and is_at_least(stage.padding, 0)
   proved require is_in_any(lane.rest, stage.rooms)
-  claim if result is some(view) {
-    stage.presents(view, main.group) and view.scale <= main.view.scale
+  claim if result is some(pose) {
+    stage.presents(pose.view, main.group)
+      and pose.view.scale <= main.view.scale
+      and is_in_any(pose.slot.box, stage.rooms)
   }
 
   claim every rival: Rival {
     if could_replace(rival, main, stage) and lane.rest.contains(rival.box) {
-      is_as_close(result, rival.view)
+      is_as_close(result?.view, rival.view)
     }
   }
 
   // Only rounding could let part of a room give a closer view than the whole.
-  no_closer = ZoomLimits { min: stage.zoom.min, max: main.view.scale }
-  if stage.view_in(lane.rest, main.group, no_closer) is some(view) {
-    proof part_of_room_is_enough(stage, lane.rest, view, main.group)
-    return view
-  }
-
-  // A squeezed view mustn't overhang the strip, which has nothing to spare.
-  if not lane.rest.has_area() { return none }
-  box = try carve([lane.rest], lane.strip.shrunk(-overhang)).first()
-  view = try stage.squeeze_into(box, main.group)
-  proof part_of_room_is_enough(stage, box, view, main.group)
-  view
+  no_closer = ZoomLimits { ..stage.zoom, max: main.view.scale }
+  slot = slot_beside(lane)
+  pose = try (stage.view_in(slot.box, main.group, no_closer).map(view => Pose { view, slot })
+    else stage.squeezed_in(slot, main.group, stage.zoom.min))
+  stage.raised(pose, main.group, no_closer)
 }
+
+fn slot_beside(lane: Lane) -> Slot { Slot { box: lane.rest, strip: lane.strip } }
 
 // Whether one scale is larger than another by more than rounding. Without that allowance, opposite
 // strips would often not tie, and an inset would end up on the side away from its targets.
@@ -344,21 +344,15 @@ pub fn is_closer(scale: F64, other: F64) -> Bool {
   scale > other * (1 + 1e-7)
 }
 
-// Returns the main shot moved to the middle of a box, if it fits there at the same scale.
-fn pan_into(stage: Stage, main: Shot, box: Rect) -> Shot? {
+// Returns the main shot moved to the middle of a slot, if it fits there at the same scale. It's
+// only squeezed if it already was.
+fn pan_into(stage: Stage, main: Shot, slot: Slot) -> Shot? {
   proved require main.is_staged(stage) and is_at_least(stage.padding, 0)
-  proved require is_in_any(box, stage.rooms)
+  proved require is_in_any(slot.box, stage.rooms)
   claim if result is some(panned) { is_pan_of(panned, main, stage) }
 
-  same_scale = ZoomLimits { min: main.view.scale, max: main.view.scale }
-  view = try if main.is_squeezed {
-    stage.squeeze_into(box, main.group)
-  } else {
-    stage.view_in(box, main.group, same_scale)
-  }
-
-  proof part_of_room_is_enough(stage, box, view, main.group)
-  Shot { ..main, view, box }
+  pose = try stage.pose_at(slot, main.group, main.view.scale)
+  if pose.is_squeezed and not main.is_squeezed { none } else { main.posed(pose) }
 }
 
 fn footprints(shot: Shot, targets: [Target]) -> List<Rect> {
@@ -548,9 +542,9 @@ spec fn could_replace(rival: Rival, main: Shot, stage: Stage) -> Bool {
 }
 
 spec fn is_pan_of(panned: Shot, main: Shot, stage: Stage) -> Bool {
-  identical(panned, Shot { ..main, view: panned.view, box: panned.box })
-    and is_in_any(panned.box, stage.rooms)
-    and stage.presents(panned.view, main.group)
+  panned.members == main.members
+    and identical(panned.group, main.group)
+    and panned.is_staged(stage)
     and panned.view.scale == main.view.scale
 }
 

@@ -6,38 +6,47 @@ import ./outline { Outline }
 import ./rivals { Rival }
 import ./rooms { is_in_any }
 import ./scene { Target, View }
-import ./stage { Pose, Stage, ZoomLimits, part_of_room_is_enough }
+import ./stage { Pose, Slot, Stage }
 
-// A view, with the indexes and the outline of the targets that it shows in the middle of its box.
-// It's squeezed if they only fit with the allowance for rounding at the least scale.
-pub data Shot {
-  view: View,
-  box: Rect,
-  members: List<Int>,
-  group: Outline,
-  is_squeezed: Bool = false,
+// A pose, with the indexes and the outline of the targets that it shows.
+pub data Shot { view: View, slot: Slot, is_squeezed: Bool, members: List<Int>, group: Outline }
+
+fn Shot.new(pose: Pose, take members: List<Int>, take group: Outline) -> Shot {
+  Shot { view: pose.view, slot: pose.slot, is_squeezed: pose.is_squeezed, members, group }
 }
 
-// Returns the shot zoomed out to the nearest level, with its targets in the middle of the same box.
-// It stays as it is if they don't fit there, as when two long labels point at each other.
+// Returns a shot of the same targets in another pose.
+pub fn Shot.posed(take self, pose: Pose) -> Shot {
+  Shot { ..self, view: pose.view, slot: pose.slot, is_squeezed: pose.is_squeezed }
+}
+
+// Returns the shot at the level above, if it's only short of that by a rounding error.
+pub fn Shot.raised(take self, stage: Stage) -> Shot {
+  proved require @is_staged(stage)
+
+  pose = Pose { view: @view, slot: @slot, is_squeezed: @is_squeezed }
+  raised = stage.raised(pose, @group, stage.zoom)
+  @posed(raised)
+}
+
+// Returns the shot zoomed out to the nearest level, with its targets in the middle of the same
+// slot. It stays as it is if they don't fit there, as when two long labels point at each other.
 pub fn Shot.rounded(take self, stage: Stage) -> Shot {
   proved require @is_staged(stage)
   claim result.members == @members and identical(result.group, @group)
   claim if is_at_least(stage.padding, 0) { result.is_staged(stage) }
   claim identical(result.view, @view)
-    or (identical(result.view.screen, stage.screen) and stage.keeps_in(@box, result.view, @group))
+    or stage.may_squeeze
+    or (identical(result.view.screen, stage.screen)
+      and stage.keeps_in(@slot.box, result.view, @group))
   claim result.view.scale == @view.scale or result.view.scale == stage.zoom.rounded(@view.scale)
   claim result.view.scale <= @view.scale and stage.zoom.is_as_close(result.view.scale, @view.scale)
 
   scale = stage.zoom.rounded(@view.scale)
   if scale == @view.scale { return self }
 
-  view = stage.view_in(@box, @group, ZoomLimits { min: scale, max: scale }) else return self
-  prove if is_at_least(stage.padding, 0) { stage.presents(view, @group) } by {
-    part_of_room_is_enough(stage, @box, view, @group)
-  }
-
-  Shot { ..self, view }
+  pose = stage.pose_at(@slot, @group, scale) else return self
+  @posed(pose)
 }
 
 // Shows all the candidates, which are indexes of targets, or else the most important ones that fit.
@@ -75,8 +84,7 @@ pub fn of_all(stage: Stage, targets: [Target], candidates: [Int]) -> Shot? {
     group = group.including(targets[index])
   }
 
-  Pose { view, box } = try stage.closest_view(group)
-  Shot { view, box, members: candidates, group }
+  Shot(try stage.closest_view(group), candidates, group)
 }
 
 fn of_most_important(stage: Stage, targets: [Target], candidates: [Int]) -> Shot? {
@@ -131,13 +139,10 @@ fn of_most_important(stage: Stage, targets: [Target], candidates: [Int]) -> Shot
   }
 
   // Squeezing comes last, so that it never displaces a view that has no need of it.
-  if stage.closest_view(group) is some(Pose { view, box }) {
-    return Shot { view, box, members, group }
-  }
-
-  Pose { view, box } =
-    stage.squeezed_view(group) else panic("the group only grew while the stage could show it")
-  Shot { view, box, members, group, is_squeezed: true }
+  pose = stage.closest_view(group)
+    else stage.squeezed_view(group, stage.zoom.min)
+    else panic("the group only grew while the stage could show it")
+  Shot(pose, members, group)
 }
 
 // The most important come first. Equals go by their distance from the thickest crowd of the most
@@ -183,9 +188,7 @@ pub spec fn Shot.is_sound(self, stage: Stage, targets: [Target]) -> Bool {
 }
 
 pub spec fn Shot.is_staged(self, stage: Stage) -> Bool {
-  stage.presents(@view, @group)
-    and is_in_any(@box, stage.rooms)
-    and (not @is_squeezed or @view.scale == stage.zoom.min)
+  stage.presents(@view, @group) and is_in_any(@slot.box, stage.rooms)
 }
 
 // Whether no rival shows the shot's targets at a larger scale.

@@ -16,12 +16,12 @@ import ./outline {
 import ./rivals {
   Rival, Sight, is_length, is_ordinary_edge, is_pixel, is_position, is_within_range,
 }
-import ./rooms { is_clear, is_in_any }
+import ./rooms { carve, is_clear, is_in_any }
 import ./scene { Target, View, project }
 
 // The pixels by which a squeezed view may overhang its room, or its padding. It's half of the
 // millionth that callers are told, so that rounding the room's edges can't take it past that.
-pub const overhang = 0.5e-6
+const overhang = 0.5e-6
 
 // The least and the greatest scale, in pixels for each unit of the world. A least scale of 0 sets
 // no limit. The level is the scale of any one of a tile map's zoom levels, each of which is twice
@@ -47,6 +47,18 @@ internal fn ZoomLimits.rounded(self, scale: F64) -> F64 {
   if lower >= @min { lower } else { scale }
 }
 
+// Returns the nearest level above a scale, if these limits allow it.
+internal fn ZoomLimits.next_level(self, scale: F64) -> F64? {
+  proved require @is_valid() and @allows(scale)
+  claim if result is some(next) { @allows(next) and @is_level(next) and next > scale }
+  claim every other: F64 {
+    if @is_level(other) and scale < other <= min(2 * scale, @max) { result == other }
+  }
+
+  next = try levels.at_or_below(min(2 * scale, @max), try @level)
+  if next > scale { next } else { none }
+}
+
 pub spec fn ZoomLimits.allows(self, scale: F64) -> Bool { @min <= scale <= @max and scale > 0 }
 
 pub spec fn ZoomLimits.is_level(self, scale: F64) -> Bool {
@@ -63,8 +75,12 @@ pub proof fn rounding_keeps_order(zoom: ZoomLimits, scale: F64, closer: F64) {
   claim zoom.rounded(scale) <= zoom.rounded(closer)
 }
 
-// A view, and the room or part of a room that it has a group in the middle of.
-pub data Pose { view: View, box: Rect }
+// A room or part of a room, with the strip for an inset if it's what one leaves.
+pub data Slot { box: Rect, strip: Rect? = none }
+
+// A view, and the slot that it has a group in the middle of. It's squeezed if the group only fits
+// there with the allowance for rounding.
+pub data Pose { view: View, slot: Slot, is_squeezed: Bool = false }
 
 // A rectangle of the screen in which to show targets, with its rooms from the largest down.
 pub type Stage {
@@ -72,7 +88,7 @@ pub type Stage {
   pub readonly rooms: List<Rect>,
   pub readonly zoom: ZoomLimits,
   pub readonly padding: F64,
-  // Whether a fit that's over by a rounding error counts at the least scale.
+  // Whether a fit that's over by a rounding error counts, at the least scale or at a level.
   pub readonly may_squeeze: Bool,
 }
   claim @zoom.is_valid()
@@ -99,7 +115,10 @@ pub fn Stage.new(
 
 // Returns the closest view that shows the group in one room. The larger room wins a tie.
 pub fn Stage.closest_view(self, group: Outline) -> Pose? {
-  claim if result is some(pose) { @presents(pose.view, group) and is_in_any(pose.box, @rooms) }
+  claim if result is some(pose) {
+    @presents(pose.view, group) and is_in_any(pose.slot.box, @rooms)
+  }
+
   claim every room in @rooms { is_as_close(result?.view, @view_in(room, group, @zoom)) }
   claim every rival: Rival {
     if @admits(rival) and not rival.is_tight and rival.holds(group) {
@@ -111,7 +130,7 @@ pub fn Stage.closest_view(self, group: Outline) -> Pose? {
   for room in @rooms {
     view = @view_in(room, group, @zoom) else continue
     if closest is some(best) and best.view.scale >= view.scale { continue }
-    closest = Pose { view, box: room }
+    closest = Pose { view, slot: Slot { box: room } }
   }
 
   closest
@@ -122,7 +141,8 @@ pub fn Stage.can_show(self, group: Outline) -> Bool {
     if @admits(rival) and rival.holds(group) { result }
   }
 
-  @squeezed_view(group) is not none or @rooms.any(room => @view_in(room, group, @zoom) is not none)
+  @squeezed_view(group, @zoom.min) is not none
+    or @rooms.any(room => @view_in(room, group, @zoom) is not none)
 }
 
 // Whether two targets are plainly too far apart for one view. It's much cheaper than can_show.
@@ -140,25 +160,53 @@ pub fn Stage.separates(self, a: Target, b: Target) -> Bool {
     or (a.bounds.top - b.bounds.top).abs() * @zoom.min > @screen.height() + 1
 }
 
-// Returns a view at the least scale, in the largest room that the group overhangs by no more than a
-// rounding error. At any other scale, closest_view zooms out a little instead.
-pub fn Stage.squeezed_view(self, group: Outline) -> Pose? {
+// Returns the pose moved up to the next level, for as long as the group fits there but for a
+// rounding error. It keeps to its slot if it can, and always if that's beside a strip.
+pub fn Stage.raised(self, take pose: Pose, group: Outline, zoom: ZoomLimits) -> Pose {
+  proved require zoom.is_valid() and zoom.allows(pose.view.scale)
+
+  while zoom.next_level(pose.view.scale) is some(scale) {
+    decreases zoom.max.ordered_bits() - pose.view.scale.ordered_bits()
+
+    var next = @pose_at(pose.slot, group, scale)
+    if next is none and pose.slot.strip is none { next = @squeezed_view(group, scale) }
+    pose = next else break
+  }
+
+  pose
+}
+
+// Returns the pose in this slot at just this scale. It's only squeezed if it has to be.
+pub fn Stage.pose_at(self, slot: Slot, group: Outline, scale: F64) -> Pose? {
+  proved require @zoom.allows(scale)
+
+  view = @view_in(slot.box, group, ZoomLimits { min: scale, max: scale })
+    else return @squeezed_in(slot, group, scale)
+  Pose { view, slot }
+}
+
+// Returns a view at this scale, in the largest room that the group overhangs by no more than a
+// rounding error.
+pub fn Stage.squeezed_view(self, group: Outline, scale: F64) -> Pose? {
+  proved require @zoom.min <= scale <= @zoom.max
   claim if result is some(pose) {
-    @presents(pose.view, group) and pose.view.scale == @zoom.min and is_in_any(pose.box, @rooms)
+    @presents(pose.view, group) and pose.view.scale == scale and is_in_any(pose.slot.box, @rooms)
   }
 
   claim every rival: Rival {
-    if @admits(rival) and rival.is_tight and rival.holds(group) { result is not none }
+    if @admits(rival) and rival.is_tight and rival.view.scale == scale and rival.holds(group) {
+      result is not none
+    }
   }
 
   if not @may_squeeze { return none }
 
   // Measuring the group once rules out most rooms cheaply.
-  (width, height) = (group.x.span(@zoom.min), group.y.span(@zoom.min))
+  (width, height) = (group.x.span(scale), group.y.span(scale))
   for room in @rooms {
     box = @squeezing_box(room)
     prove every rival: Rival {
-      if @admits_tight_in(room, rival) and rival.holds(group) {
+      if @admits_tight_in(room, rival) and rival.view.scale == scale and rival.holds(group) {
         width <= box.width() and height <= box.height()
       }
     } by {
@@ -166,24 +214,43 @@ pub fn Stage.squeezed_view(self, group: Outline) -> Pose? {
     }
 
     if not (width <= box.width() and height <= box.height()) { continue }
-    if @squeeze_into(room, group) is some(view) { return Pose { view, box: room } }
+    if @squeezed_in(Slot { box: room }, group, scale) is some(pose) { return pose }
   }
 
   none
 }
 
-// Returns the view at the least scale that has the group in the middle of this room, if it
-// overhangs by no more than a rounding error.
-pub fn Stage.squeeze_into(self, room: Rect, group: Outline) -> View? {
+// Returns the pose in this slot at this scale, if the group overhangs by no more than a rounding
+// error. It mustn't overhang a strip, which has nothing to spare, so it leans away from one.
+pub fn Stage.squeezed_in(self, slot: Slot, group: Outline, scale: F64) -> Pose? {
+  proved require @zoom.min <= scale <= @zoom.max
+
+  var box = slot.box
+  if slot.strip is some(strip) {
+    if not box.has_area() { return none }
+    (x, y) = @axes_of(box)
+    lean = max(x.excess(group.x, scale), y.excess(group.y, scale))
+    box = try carve([box], strip.shrunk(-max(0, min(lean, overhang)))).first()
+  }
+
+  Pose { view: try @squeeze_into(box, group, scale), slot, is_squeezed: true }
+}
+
+fn Stage.squeeze_into(self, room: Rect, group: Outline, scale: F64) -> View? {
+  proved require @zoom.min <= scale <= @zoom.max
   claim if result is some(view) {
-    identical(view.screen, @screen) and @zoom.allows(view.scale) and @squeezes_in(room, view, group)
+    identical(view.screen, @screen)
+      and view.scale == scale
+      and scale > 0
+      and @squeezes_in(room, view, group)
   }
 
   claim every rival: Rival {
-    if @admits_tight_in(room, rival) and rival.holds(group) { result is not none }
+    if @admits_tight_in(room, rival) and rival.view.scale == scale and rival.holds(group) {
+      result is not none
+    }
   }
 
-  scale = @zoom.min
   if not @may_squeeze or scale == 0 { return none }
 
   box = @squeezing_box(room)
@@ -193,7 +260,7 @@ pub fn Stage.squeeze_into(self, room: Rect, group: Outline) -> View? {
   center = Point { x: x.center_for(group.x, scale), y: y.center_for(group.y, scale) }
 
   prove every rival: Rival {
-    if @admits_tight_in(room, rival) and rival.holds(group) {
+    if @admits_tight_in(room, rival) and rival.view.scale == scale and rival.holds(group) {
       x.keeps_inside(group.x, center.x, scale) and y.keeps_inside(group.y, center.y, scale)
     }
   } by {
@@ -222,10 +289,7 @@ pub fn Stage.view_in(self, room: Rect, group: Outline, zoom: ZoomLimits) -> View
     if @admits_in(room, zoom, rival) and rival.holds(group) { is_as_close(result, rival.view) }
   }
 
-  middle = @screen.middle()
-  x = Axis { low: room.left, high: room.right, middle: middle.x, padding: @padding }
-  y = Axis { low: room.top, high: room.bottom, middle: middle.y, padding: @padding }
-
+  (x, y) = @axes_of(room)
   prove every rival: Rival {
     if @admits_in(room, zoom, rival) { x.admits(rival.across()) and y.admits(rival.down()) }
   } by {
@@ -283,6 +347,13 @@ pub fn Stage.view_in(self, room: Rect, group: Outline, zoom: ZoomLimits) -> View
 // A room as it's seen along one axis. The middle is that of the whole stage.
 data Axis { low: F64, high: F64, middle: F64, padding: F64 }
 
+fn Stage.axes_of(self, room: Rect) -> (Axis, Axis) {
+  middle = @screen.middle()
+  x = Axis { low: room.left, high: room.right, middle: middle.x, padding: @padding }
+  y = Axis { low: room.top, high: room.bottom, middle: middle.y, padding: @padding }
+  (x, y)
+}
+
 // These are the limits of what's drawn, once rounding has taken all that it may.
 fn Axis.inner_low(self) -> F64 { @low + least_padding(@padding) }
 fn Axis.inner_high(self) -> F64 { @high - least_padding(@padding) }
@@ -306,6 +377,12 @@ fn Axis.gap(self, profile: Profile, is_exact: Bool) -> Gap {
   screen_error = 256 * F64.epsilon() * @magnitude()
   world_error = 4 * F64.epsilon() * max(low.abs(), high.abs())
   Gap { pixels: pixels - screen_error, world_error }
+}
+
+// Returns the most pixels that a group can be too large by at this scale, with the roundings.
+fn Axis.excess(self, profile: Profile, scale: F64) -> F64 {
+  gap = @gap(profile, false)
+  profile.span(scale) + gap.world_error * scale - gap.pixels
 }
 
 // Starts above the answer, and keeps dropping to the scale at which the widest pair of edges just
@@ -435,7 +512,7 @@ pub spec fn Stage.keeps_in(self, room: Rect, view: View, group: Outline) -> Bool
 
 // Whether a view may be squeezed, and has each target of the group in this room but for that.
 pub spec fn Stage.squeezes_in(self, room: Rect, view: View, group: Outline) -> Bool {
-  @may_squeeze and view.scale == @zoom.min and every target: Target {
+  @may_squeeze and every target: Target {
     if target.is_valid() and group.encloses(target) {
       @squeezing_box(room).contains(view.footprint(target))
     }

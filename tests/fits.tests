@@ -53,7 +53,7 @@ fn with_distant_targets(edit rng: Rng, take scene: Scene, count: Int) -> Scene {
 
 // Returns a box that the strip for some size of inset leaves.
 fn random_rest(edit rng: Rng, scene: Scene) -> Rect? {
-  rng.choice(zooming.rests_for(scene, rules.inset_sizes(scene)[rng.below(3)]))
+  rng.choice(scene.rests_for(scene.inset_sizes()[rng.below(3)]))
 }
 
 fn making_room(take scene: Scene) -> Scene {

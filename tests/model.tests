@@ -11,16 +11,51 @@ pub data Scene {
 }
 
 // Whether a fit to within this many pixels counts is up to rounding. Visibility gets no such slack,
-// but for a millionth of a pixel at the least scale.
-// Far from the origin, the centers that a view can have are further apart.
+// but for the allowance below. Far from the origin, the centers that a view can have are further
+// apart.
 pub fn Scene.hair(self) -> F64 {
   farthest = @targets.map(target => max(target.bounds.left.abs(), target.bounds.top.abs())).max()
   max(1e-9, 4 * F64.epsilon() * (farthest else 0) * @zoom.max)
 }
 
-// Returns the pixels by which rule 1 lets a framed target be over, in this main view.
-pub fn Scene.allowance(self, view: View) -> F64 {
-  if view.scale == @zoom.min { 1e-6 } else { 0 }
+// Returns the pixels by which rule 1 lets the framed targets be over, in this main view. Above the
+// least scale, it has to be at a level, in a box where they have nothing to spare.
+pub fn Scene.allowance(self, view: View, framed: [Target]) -> F64 {
+  if view.scale == @zoom.min { return 1e-6 }
+
+  var boxes = rooms(@viewport, @panels)
+  if @options.insets.make_room or @options.insets.gain is not none {
+    boxes += @inset_sizes().flat_map(size => @rests_for(size))
+  }
+
+  // A huge viewport's pixels are coarse too.
+  Rect { left, top, right, bottom } = @viewport
+  padding = @options.padding
+  hair = max(@hair(), 4 * F64.epsilon() * max(right - left, bottom - top))
+  is_needed = boxes.any(box => {
+    is_level(view.scale, @zoom)
+      and fits_at(framed, box, view.scale, padding - max(1e-6, hair))
+      and not fits_at(framed, box, view.scale, padding + hair)
+  })
+
+  if is_needed { 1e-6 } else { 0 }
+}
+
+// Returns the sizes that an inset may have, from the largest down.
+pub fn Scene.inset_sizes(self) -> List<Rect> {
+  Rect { left, top, right, bottom } = @viewport
+  [4.0, 6.0, 8.0].map(parts => Rect {
+    left: 0,
+    top: 0,
+    right: @options.insets.width else ((right - left) / parts),
+    bottom: @options.insets.height else ((bottom - top) / parts),
+  })
+}
+
+// Returns the parts of the rooms that a strip for an inset of this size would leave.
+pub fn Scene.rests_for(self, size: Rect) -> List<Rect> {
+  border = 2 * @options.insets.padding
+  rooms(@viewport, @panels).flat_map(room => rests(room, size.right + border, size.bottom + border))
 }
 
 pub fn drawn(view: View, target: Target) -> Rect {
@@ -149,7 +184,7 @@ fn pushed_sideways(room: Rect, drawn: [Rect], padding: F64, hair: F64) -> List<L
 }
 
 // Returns what's left of the room after a strip along each edge, for a box of this size.
-pub fn rests(room: Rect, width: F64, height: F64) -> List<Rect> {
+fn rests(room: Rect, width: F64, height: F64) -> List<Rect> {
   if room.right - room.left < width or room.bottom - room.top < height { return [] }
   [
     Rect { ..room, left: room.left + width },

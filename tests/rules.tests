@@ -102,7 +102,7 @@ pub fn expect_nothing_hidden(scene: Scene, framing: Framing) {
   view = framing.view else return
   expect view.screen == scene.viewport
   expect scene.zoom.min <= view.scale <= scene.zoom.max and view.scale > 0
-  allowance = scene.allowance(view)
+  allowance = scene.allowance(view, framed)
   for target in framed {
     expect model.is_visible(model.drawn(view, target), scene.viewport, scene.panels, allowance)
   }
@@ -138,9 +138,10 @@ fn expect_closest_view(scene: Scene, framing: Framing) {
   framed = placed(scene, framing, :framed)
   clear = model.clear_rectangles(scene.viewport, scene.panels)
   padding = scene.options.padding
-  expect_largest_scale(scene, view.scale, framed, clear, padding, scene.allowance(view))
+  allowance = scene.allowance(view, framed)
+  expect_largest_scale(scene, view.scale, framed, clear, padding, allowance)
 
-  margin = padding - max(scene.hair(), scene.allowance(view))
+  margin = padding - max(scene.hair(), allowance)
   expect clear.any(box => framed.all(target => has_margin(model.drawn(view, target), box, margin)))
 }
 
@@ -228,17 +229,6 @@ pub fn expect_full_insets(scene: Scene, framing: Framing) {
   }
 }
 
-// Returns the sizes that an inset may have, from the largest down.
-pub fn inset_sizes(scene: Scene) -> List<Rect> {
-  Rect { left, top, right, bottom } = scene.viewport
-  [4.0, 6.0, 8.0].map(parts => Rect {
-    left: 0,
-    top: 0,
-    right: scene.options.insets.width else ((right - left) / parts),
-    bottom: scene.options.insets.height else ((bottom - top) / parts),
-  })
-}
-
 pub fn has_size(inset: View, size: Rect) -> Bool {
   (inset.screen.right - inset.screen.left - size.right).abs() < 1e-9
     and (inset.screen.bottom - inset.screen.top - size.bottom).abs() < 1e-9
@@ -293,7 +283,7 @@ fn expect_insets_where_there_is_space(scene: Scene, framing: Framing) {
   if framing.insets.is_empty() { expect framing == bare }
   if framing.view is none or scene.options.insets.limit == 0 { return }
 
-  for size in inset_sizes(scene) {
+  for size in scene.inset_sizes() {
     if framing.insets.first() is some(first) and has_size(first, size) {
       expect framing.insets.all(inset => has_size(inset, size))
       if is_wanted(scene, bare, size) and has_spot(scene, bare, size) {
@@ -344,7 +334,7 @@ pub fn drops_less(scene: Scene, a: Framing, b: Framing) -> Bool {
 }
 
 pub fn expect_best_size(scene: Scene, framing: Framing) {
-  answers = inset_sizes(scene).map(size => framed_with(scene, size))
+  answers = scene.inset_sizes().map(size => framed_with(scene, size))
   expect answers.has(framing)
   expect not answers.any(answer => drops_less(scene, answer, framing))
 }
@@ -498,18 +488,26 @@ test "the rules hold when many insets are wanted" (seed: u32) {
   }
 }
 
-// Before any pan, the view is the one without a level, zoomed out in the same clear rectangle.
+// A view keeps its scale, or goes to the level just below, or to one above at which it still fits.
+fn expect_rounded_from(scene: Scene, view: View, exact: View) {
+  expect view.scale == exact.scale
+    or view.scale == model.rounded(exact.scale, scene.zoom)
+    or (view.scale > exact.scale and model.is_level(view.scale, scene.zoom))
+  expect 2 * view.scale > exact.scale
+}
+
+// Before any pan, the view is the one without a level, rounded in the same clear rectangle.
 fn expect_rounded_in_place(scene: Scene) {
   after = framed_with_no_insets(scene)
   before = framed_with_no_insets(without_a_level(scene))
   expect after.placements == before.placements
   view = after.view else return
   exact = before.view else panic("the same targets are framed")
-  expect view == exact or view.scale == model.rounded(exact.scale, scene.zoom)
-  expect exact.scale / 2 < view.scale <= exact.scale
+  expect_rounded_from(scene, view, exact)
+  expect view.scale != exact.scale or view == exact
 
   framed = placed(scene, after, :framed)
-  hair = max(scene.hair(), scene.allowance(exact))
+  hair = max(scene.hair(), max(scene.allowance(exact, framed), scene.allowance(view, framed)))
   expect model.rooms(scene.viewport, scene.panels).any(room => {
     is_centered(drawn_framed(scene, before), room, hair)
       and is_centered(drawn_framed(scene, after), room, hair)
@@ -601,8 +599,7 @@ test "a level hides nothing and frames the same, however extreme the numbers" (s
     expect_sound_insets(scene, after)
     expect placed(scene, after, :framed) == placed(scene, before, :framed)
     if after.view is some(view) and before.view is some(exact) {
-      expect view.scale == exact.scale or view.scale == model.rounded(exact.scale, scene.zoom)
-      expect 2 * view.scale > exact.scale
+      expect_rounded_from(scene, view, exact)
     }
   }
 }

@@ -18,13 +18,6 @@ fn answer_today(scene: Scene) -> Framing {
   answer_to(Scene { ..scene, options: Options { ..scene.options, insets } })
 }
 
-// Returns the parts of the rooms that a strip for an inset of this size would leave.
-pub fn rests_for(scene: Scene, size: Rect) -> List<Rect> {
-  border = 2 * scene.options.insets.padding
-  model.rooms(scene.viewport, scene.panels)
-    .flat_map(room => model.rests(room, size.right + border, size.bottom + border))
-}
-
 // Returns a scale that the targets are sure to get in one of the boxes, however floats round. With
 // a level, it's rounded down.
 fn sure_scale(scene: Scene, targets: [Target], boxes: [Rect]) -> F64? {
@@ -55,10 +48,11 @@ fn expect_no_harm(scene: Scene, framing: Framing, today: Framing) {
 fn expect_closest_or_beside_a_strip(scene: Scene, framing: Framing, size: Rect) {
   view = framing.view else return
   framed = placed(scene, framing, :framed)
-  margin = scene.options.padding - max(scene.hair(), scene.allowance(view))
+  hair = max(scene.hair(), scene.allowance(view, framed))
+  margin = scene.options.padding - hair
   drawn = framed.map(target => model.drawn(view, target))
   rooms = model.rooms(scene.viewport, scene.panels)
-  rests = rests_for(scene, size)
+  rests = scene.rests_for(size)
   expect rooms.any(room => drawn.all(box => rules.has_margin(box, room, margin)))
   expect (rooms + rests).any(box => {
     model.fits_at(framed, box, view.scale, margin)
@@ -70,7 +64,7 @@ fn expect_closest_or_beside_a_strip(scene: Scene, framing: Framing, size: Rect) 
   expect view.scale * tie >= (sure_scale(scene, framed, rests) else 0)
   expect rests.any(rest => {
     drawn.all(box => rules.has_margin(box, rest, margin))
-      and rules.is_centered(drawn, rest, max(scene.hair(), scene.allowance(view)))
+      and rules.is_centered(drawn, rest, hair)
       and view.scale >= (sure_scale(scene, framed, [rest]) else 0)
   })
 }
@@ -88,14 +82,14 @@ fn expect_no_worse_than(scene: Scene, framing: Framing, kept: [Int], least_scale
   bare = answer_today(alone)
 
   margin = scene.options.insets.padding + scene.hair()
-  for size in rules.inset_sizes(scene) {
+  for size in scene.inset_sizes() {
     if model.largest_scale(others, [size], scene.zoom, margin) is none { continue }
 
     has_space = rules.has_spot(alone, bare, size) or rules.can_make_way(alone, bare, size)
     boxes = if has_space {
       model.rooms(scene.viewport, scene.panels)
     } else {
-      rests_for(scene, size)
+      scene.rests_for(size)
     }
 
     scale = sure_scale(scene, alone.targets, boxes) else continue
@@ -134,7 +128,7 @@ pub fn expect_every_rule(scene: Scene) {
   }
 
   first = framing.insets.first() else return
-  size = rules.inset_sizes(scene).first_where(size => rules.has_size(first, size))
+  size = scene.inset_sizes().first_where(size => rules.has_size(first, size))
     else panic("the inset has a size that isn't allowed")
   expect framing.insets.all(inset => rules.has_size(inset, size))
   expect_closest_or_beside_a_strip(scene, framing, size)
