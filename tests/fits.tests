@@ -1,7 +1,7 @@
 // Checks on random scenes that what fits with nothing to spare gets the view that it would have if
 // it were a little smaller, however the floats round.
 
-import framing { Rect, Target, ZoomLimits }
+import framing { Framing, Rect, Target, ZoomLimits }
 import random { Rng }
 import ./model { Scene }
 import ./rules
@@ -88,6 +88,81 @@ test "whatever just fits beside a strip at a level gets it, and its inset" (seed
     framing = answer_to(scene)
     expect not framing.placements.has(:dropped)
     expect framing.view is some(view) and scene.zoom.level is some(level) and view.scale >= level
+    zooming.expect_every_rule(scene)
+  }
+}
+
+// Returns a scene whose sizes aren't whole numbers, so that even a sum of them can round.
+fn uneven(edit rng: Rng, take scene: Scene) -> Scene {
+  scene.viewport = scene.viewport.shrunk(F64(rng.below(3)) / 10)
+  scene.options.padding += F64(rng.below(2)) * 0.3
+  if rng.chance(0.3) { scene.zoom.min = 0 }
+  if rng.chance(0.3) { rules.with_a_level(edit rng, scene) } else { scene }
+}
+
+// Adds markers that exactly fill the box's width, its height or both, inside the padding. They're
+// on one point, or are shared between two in the same place. Returns the scale that the targets
+// would have if those markers were slightly smaller.
+fn fill_with_markers(edit rng: Rng, edit scene: Scene, box: Rect) -> F64? {
+  inner = box.shrunk(scene.options.padding)
+  if not inner.has_area() { return none }
+
+  place = scene.targets[0].bounds.middle()
+  var cards = List.filled(rng.between(1, 2), Target.at(place.x, place.y))
+  (last, share, axes) = (cards.size - 1, F64(rng.below(8)) / 7, rng.below(3))
+  if axes != 0 {
+    cards[0].marker.left = share * inner.width()
+    cards[last].marker.right = (1 - share) * inner.width()
+  }
+
+  if axes != 1 {
+    cards[0].marker.top = share * inner.height()
+    cards[last].marker.bottom = (1 - share) * inner.height()
+  }
+
+  scene.targets = cards + scene.targets[..rng.below(scene.targets.size + 1)]
+  scale = try model.largest_scale(scene.targets, [box], scene.zoom, scene.options.padding - 1e-11)
+
+  // At a tiny scale, the targets only fit because the markers were made smaller.
+  if scale > 1e-3 and is_in_range(scene, scale) { scale } else { none }
+}
+
+fn expect_as_close(scene: Scene, framing: Framing, scale: F64) {
+  expect framing.view is some(view) and view.scale * (1 + 2e-7) >= model.rounded(scale, scene.zoom)
+}
+
+test "markers that fill a room are framed as closely as slightly smaller ones" (seed: u32) {
+  var rng = random.new(seed)
+  for _ in 0..30 {
+    var tight = uneven(edit rng, few_targets(edit rng))
+    room = rng.choice(model.rooms(tight.viewport, tight.panels)) else continue
+    scale = fill_with_markers(edit rng, edit tight, room) else continue
+    scene = with_distant_targets(edit rng, tight, if tight.zoom.min > 0 { rng.below(3) } else { 0 })
+
+    framing = answer_to(scene)
+    expect framing.placements[..tight.targets.size].all(placement => placement is :framed)
+    expect_as_close(scene, framing, scale)
+    rules.expect_every_rule(scene)
+
+    // A card that can be framed at a level isn't left between two.
+    if tight.targets.size == 1 and model.is_level(model.rounded(scale, scene.zoom), scene.zoom) {
+      expect framing.view is some(view) and model.is_level(view.scale, scene.zoom)
+    }
+  }
+}
+
+test "so are markers that fill what a strip leaves, and the inset has its space" (seed: u32) {
+  var rng = random.new(seed)
+  for _ in 0..30 {
+    var tight = making_room(uneven(edit rng, few_targets(edit rng)))
+    if tight.zoom.min == 0 { continue }
+    rest = random_rest(edit rng, tight) else continue
+    scale = fill_with_markers(edit rng, edit tight, rest) else continue
+    scene = with_distant_targets(edit rng, tight, 1)
+
+    framing = answer_to(scene)
+    expect not framing.placements.has(:dropped)
+    expect_as_close(scene, framing, scale)
     zooming.expect_every_rule(scene)
   }
 }
