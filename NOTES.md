@@ -6,7 +6,7 @@ None.
 ## Rules that must always hold
 Here "today" means the same call with no gain, and without making room. It keeps any level. A stray is a target that's framed today, and is set aside for a gain.
 
-1. A target that's reported as framed is fully visible, with its marker, and no panel hides any of it. It may reach past the viewport or under a panel by up to a millionth of a pixel when the scale is exactly my least, or where rule 16 needs that.
+1. A target that's reported as framed is fully visible, with its marker, and no panel hides any of it. It may reach past the viewport or under a panel by up to a millionth of a pixel when the scale is exactly my least, or where rule 16 or 17 needs that.
 2. The scale is within my zoom limits.
 3. The view is as close as it can be: no one clear rectangle shows the framed targets at a larger scale. If it gives up a strip for an inset, it's as close as the rest of that rectangle allows. With a level, that's its scale before rounding.
 4. Each of my targets is listed once, as framed, inset or dropped.
@@ -22,6 +22,7 @@ Here "today" means the same call with no gain, and without making room. It keeps
 14. With a level, the main view's scale and each inset's are rounded down to the nearest level, unless the view would then break another rule or lose its padding. Then it keeps its scale. Rule 16 may take the main view up a hair instead. A rounded scale is exactly a level, and is more than half of what it was.
 15. A level never drops a target that's framed without it.
 16. Targets that fit the main view at a level within my limits get it, also beside a strip. Those that are too large by a ten-millionth of a pixel or less, with their markers and the padding, fit. This need only hold within a hundred million pixels of the origin.
+17. Markers that exactly fill a clear rectangle's width or height, inside the padding, are framed as closely as slightly smaller ones would be. So are those that fill what a strip leaves. This too need only hold within a hundred million pixels of the origin.
 
 ## Other rules
 - Targets are taken from the most important down, and each is kept if it fits with those kept so far. So a minor target nearby stays framed though a greater, distant one can't be.
@@ -33,7 +34,8 @@ Here "today" means the same call with no gain, and without making room. It keeps
 - Among targets of equal importance, those nearest to the thickest crowd of the most important targets are kept first. If that's a tie too, the earlier in the list is.
 - If several clear rectangles allow the same scale, the targets go in the middle of the one with the largest area, unless they have to make way for an inset. Scales are compared exactly, so a smaller rectangle can win by rounding alone.
 - Rules 3, 5, 7, 8 and 13 hold to within the rounding of floats. Rule 6 is always exact, and so is rule 1 for a view that needs no allowance. So with no padding, an inset or a pan that has nothing at all to spare is passed over if rounding would put it over the edge. With padding, the rounding comes out of that, up to 0.01 of a pixel. A push to one side stops 0.01 of a pixel short.
-- At the least scale, rule 1's allowance is only used if no clear rectangle holds the framed targets without it. At a level, it's only used if the chosen rectangle doesn't. Then a pan for an inset may use it too. So may a view that only just fits beside a strip, which leans away from the strip by as much as it's over. Targets that are too large by more than rules 9 and 16 allow, up to a millionth of a pixel, may count as fitting as well.
+- At the least scale, rule 1's allowance is only used if no clear rectangle holds the framed targets without it. For markers that fill one, it's only used if none holds them as closely without it, to within a ten-millionth of the scale. At a level, it's only used if the chosen rectangle doesn't hold them. Then a pan for an inset may use it too. So may a view that only just fits beside a strip, which leans away from the strip by as much as it's over. Targets that are too large by more than rules 9, 16 and 17 allow, up to a millionth of a pixel, may count as fitting as well.
+- Markers that fill a clear rectangle have to be in line. Two such cards side by side don't share a view, though they'd be within the allowance at a tiny scale. If my greatest scale is too great for a card's center to be precise, it gets the scale at which it's a hundred million pixels from the origin.
 - A target may touch a panel or the viewport's edge. A panel with no area hides nothing.
 - A target that doesn't share the framed targets' clear rectangle isn't reported as framed, even if it happens to be visible in another.
 - A target is distant when it can't be framed within the zoom limits. An inset keeps to the same limits, and chooses among the targets that are left as the main view does.

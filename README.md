@@ -45,7 +45,9 @@ demo/main.stet draws a map with panels, labels and two insets: `stet run demo/ma
 | `Options { padding, insets }` | Optional. The padding is the pixels to leave between the framed targets and any panel or edge, 0 by default. An inset only keeps its own padding from them. |
 | `InsetOptions { limit, width, height, padding, make_room, gain }` | By default there's at most one inset, with 8 pixels on both sides of its border. It's a quarter, a sixth or an eighth as wide and high as the viewport, whichever drops the least by importance. All insets share one size, and a width or a height that you give is obeyed. `limit: 0` turns insets off. `make_room` and `gain` are off by default, and are described below. |
 
-Your least scale may be the one at which your picture just fits. Targets that are too large at that scale by a billionth of a pixel or less are still framed, within a hundred million pixels of the origin. To allow that, when the main view's scale is exactly your least, a framed target may reach past the viewport or under a panel by up to a millionth of a pixel. It may do the same where it needs that to keep a level, as described below. Any other view is exact, and an inset gets no allowance.
+Your least scale may be the one at which your picture just fits. Targets that are too large at that scale by a billionth of a pixel or less are still framed, within a hundred million pixels of the origin. To allow that, when the main view's scale is exactly your least, a framed target may reach past the viewport or under a panel by up to a millionth of a pixel.
+
+A marker may also fill a clear rectangle's whole width or height, inside the padding, as a card beside a sidebar does. It's framed as closely as a slightly smaller one would be, within the same hundred million pixels. That may take the same allowance at any scale, and so may an exact fit at a level. A view that needs no allowance is exact, and an inset never gets one.
 
 The world is flat, and y grows downward as on the screen. So project a map's coordinates first, and negate y if it grows upward.
 

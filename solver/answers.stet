@@ -2,10 +2,10 @@
 // make room for an inset, or zoom in by setting strays aside.
 
 import ./geometry { is_at_least }
-import ./insets { InsetOptions, Layout, is_closer, is_closest_beside }
+import ./insets { InsetOptions, Layout, is_closest_beside }
 import ./scene { Target }
 import ./shots { Shot, are_indexes, rounding_keeps_closest }
-import ./stage { Stage, rounding_keeps_order }
+import ./stage { Stage, is_closer, rounding_keeps_order }
 import ./strays
 
 // The targets that stay in the main view, those that are set aside, and all that want an inset.

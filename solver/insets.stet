@@ -6,7 +6,7 @@ import ./rooms { is_in_any }
 import ./scene { Target, View }
 import ./shots { Shot, are_indexes, shows_all }
 import ./spots { Lane, Vacancies }
-import ./stage { Pose, Slot, Stage, ZoomLimits, is_as_close }
+import ./stage { Pose, Slot, Stage, ZoomLimits, is_as_close, is_closer }
 
 // The pixels short of a room's side that a pan stops, since rounding could spoil an exact fit.
 const play = 0.01
@@ -329,20 +329,14 @@ fn pose_beside(stage: Stage, main: Shot, lane: Lane) -> Pose? {
   // Only rounding could let part of a room give a closer view than the whole.
   no_closer = ZoomLimits { ..stage.zoom, max: main.view.scale }
   slot = slot_beside(lane)
-  pose = try (stage.view_in(slot.box, main.group, no_closer).map(view => Pose { view, slot })
+  exact = stage.view_in(slot.box, main.group, no_closer).map(view => Pose { view, slot })
+  pose = try (stage.filled_view([slot.box], slot.strip, main.group, no_closer, exact)
+    else exact
     else stage.squeezed_in(slot, main.group, stage.zoom.min))
   stage.raised(pose, main.group, no_closer)
 }
 
 fn slot_beside(lane: Lane) -> Slot { Slot { box: lane.rest, strip: lane.strip } }
-
-// Whether one scale is larger than another by more than rounding. Without that allowance, opposite
-// strips would often not tie, and an inset would end up on the side away from its targets.
-pub fn is_closer(scale: F64, other: F64) -> Bool {
-  claim if result and other > 0 { scale > other }
-
-  scale > other * (1 + 1e-7)
-}
 
 // Returns the main shot moved to the middle of a slot, if it fits there at the same scale. It's
 // only squeezed if it already was.

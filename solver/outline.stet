@@ -95,6 +95,26 @@ pub fn Profile.extent(self) -> (F64, F64) {
   (low, high)
 }
 
+// Returns the distance in the world from the lowest position to the highest.
+pub fn Profile.length(self) -> F64 {
+  (low, high) = @extent()
+  high - low
+}
+
+// Returns the greatest distance of a position from the world's origin.
+pub fn Profile.farthest(self) -> F64 {
+  (low, high) = @extent()
+  max(low.abs(), high.abs())
+}
+
+// Returns the pixels that the longest markers on both sides add up to.
+pub fn Profile.reach(self) -> F64 {
+  var before = 0.0, after = 0.0
+  for start in @starts { before = max(before, start.reach) }
+  for end in @ends { after = max(after, end.reach) }
+  before + after
+}
+
 // Returns the start and the end whose markers stick out furthest at this scale. Each edge is
 // measured from the same origin, since comparing them in pairs would let the roundings add up.
 pub fn Profile.outermost(self, scale: F64) -> (Edge, Edge) {

@@ -23,6 +23,9 @@ import ./scene { Target, View, project }
 // millionth that callers are told, so that rounding the room's edges can't take it past that.
 const overhang = 0.5e-6
 
+// Up to this many pixels from the origin, a center can be precise to well within the overhang.
+const precise_range = 1e8
+
 // The least and the greatest scale, in pixels for each unit of the world. A least scale of 0 sets
 // no limit. The level is the scale of any one of a tile map's zoom levels, each of which is twice
 // the last. If there's one, views are rounded down to those levels where they can be.
@@ -75,6 +78,14 @@ pub proof fn rounding_keeps_order(zoom: ZoomLimits, scale: F64, closer: F64) {
   claim zoom.rounded(scale) <= zoom.rounded(closer)
 }
 
+// Whether one scale is larger than another by more than rounding. Without that allowance, opposite
+// strips would often not tie, and an inset would end up on the side away from its targets.
+pub fn is_closer(scale: F64, other: F64) -> Bool {
+  claim if result and other > 0 { scale > other }
+
+  scale > other * (1 + 1e-7)
+}
+
 // A room or part of a room, with the strip for an inset if it's what one leaves.
 pub data Slot { box: Rect, strip: Rect? = none }
 
@@ -88,7 +99,8 @@ pub type Stage {
   pub readonly rooms: List<Rect>,
   pub readonly zoom: ZoomLimits,
   pub readonly padding: F64,
-  // Whether a fit that's over by a rounding error counts, at the least scale or at a level.
+  // Whether a fit that's over by a rounding error counts, where zooming out can't mend it, or
+  // would cost a level.
   pub readonly may_squeeze: Bool,
 }
   claim @zoom.is_valid()
@@ -113,7 +125,8 @@ pub fn Stage.new(
   Stage { screen, rooms: largest_first, zoom, padding, may_squeeze }
 }
 
-// Returns the closest view that shows the group in one room. The larger room wins a tie.
+// Returns the closest view that shows the group in one room. In a tie, one that isn't squeezed
+// wins, and then the larger room.
 pub fn Stage.closest_view(self, group: Outline) -> Pose? {
   claim if result is some(pose) {
     @presents(pose.view, group) and is_in_any(pose.slot.box, @rooms)
@@ -133,7 +146,7 @@ pub fn Stage.closest_view(self, group: Outline) -> Pose? {
     closest = Pose { view, slot: Slot { box: room } }
   }
 
-  closest
+  @filled_view(@rooms, none, group, @zoom, closest) else closest
 }
 
 pub fn Stage.can_show(self, group: Outline) -> Bool {
@@ -143,6 +156,7 @@ pub fn Stage.can_show(self, group: Outline) -> Bool {
 
   @squeezed_view(group, @zoom.min) is not none
     or @rooms.any(room => @view_in(room, group, @zoom) is not none)
+    or @filled_view(@rooms, none, group, @zoom, none) is not none
 }
 
 // Whether two targets are plainly too far apart for one view. It's much cheaper than can_show.
@@ -158,6 +172,57 @@ pub fn Stage.separates(self, a: Target, b: Target) -> Bool {
   // The extra pixel is far more than rounding could matter.
   (a.bounds.left - b.bounds.left).abs() * @zoom.min > @screen.width() + 1
     or (a.bounds.top - b.bounds.top).abs() * @zoom.min > @screen.height() + 1
+}
+
+// Returns the closest squeezed view in one of the boxes that the group's markers fill by
+// themselves, if it's closer than the pose to beat. Zooming out can't make space for a rounding
+// error there.
+pub fn Stage.filled_view(
+  self,
+  boxes: [Rect],
+  strip: Rect?,
+  group: Outline,
+  zoom: ZoomLimits,
+  to_beat: Pose?,
+) -> Pose? {
+  proved require zoom.is_valid() and @zoom.min <= zoom.min and zoom.max <= @zoom.max
+
+  if not @may_squeeze { return none }
+
+  // Measuring the group once rules out most boxes cheaply.
+  (across, down) = (group.x.reach(), group.y.reach())
+  (width, height) = (group.x.length() * zoom.min, group.y.length() * zoom.min)
+  var closest: Pose? = none
+  for box in boxes {
+    (inner, outer) = (box.shrunk(@padding + overhang), @squeezing_box(box))
+    if across < inner.width() and down < inner.height() { continue }
+    if width > outer.width() or height > outer.height() { continue }
+
+    pose = @filling(Slot { box, strip }, group, zoom) else continue
+    if (closest else to_beat) is some(best) and not is_closer(pose.view.scale, best.view.scale) {
+      continue
+    }
+
+    closest = pose
+  }
+
+  closest
+}
+
+// Returns the group squeezed into a slot, at the scale that slightly smaller markers would have.
+fn Stage.filling(self, slot: Slot, group: Outline, zoom: ZoomLimits) -> Pose? {
+  proved require zoom.is_valid() and @zoom.min <= zoom.min and zoom.max <= @zoom.max
+
+  (x, y) = @axes_of(slot.box)
+  x_gap = Gap { ..x.gap(group.x, true), may_be_filled: true }
+  y_gap = Gap { ..y.gap(group.y, true), may_be_filled: true }
+  scale = try largest_scale(group, x_gap, y_gap, zoom)
+  if @squeezed_in(slot, group, scale) is some(pose) { return pose }
+
+  // At a huge scale, there may be no center that's precise enough.
+  greatest = min(scale, precise_range / max(group.x.farthest(), group.y.farthest()))
+  lower = try largest_scale(group, x_gap, y_gap, ZoomLimits { ..zoom, max: greatest })
+  @squeezed_in(slot, group, lower)
 }
 
 // Returns the pose moved up to the next level, for as long as the group fits there but for a
@@ -365,17 +430,17 @@ fn least_padding(padding: F64) -> F64 { max(0, padding - 0.01) }
 fn Axis.magnitude(self) -> F64 { max(max(@low.abs(), @high.abs()), @middle.abs()) }
 
 // The pixels that a group may fill along one axis. Each distance in the world is taken to be longer
-// by world_error, since a center can only be as precise as the positions around it.
-data Gap { pixels: F64, world_error: F64 }
+// by world_error, since a center can only be as precise as the positions around it. If the gap may
+// be filled, markers that take up all of it may overhang it.
+data Gap { pixels: F64, world_error: F64, may_be_filled: Bool = false }
 
 fn Axis.gap(self, profile: Profile, is_exact: Bool) -> Gap {
   pixels = @high - @low - 2 * @padding
   if is_exact { return Gap { pixels, world_error: 0 } }
 
   // These cover all that the roundings can add up to, as allowances_are_enough proves.
-  (low, high) = profile.extent()
   screen_error = 256 * F64.epsilon() * @magnitude()
-  world_error = 4 * F64.epsilon() * max(low.abs(), high.abs())
+  world_error = 4 * F64.epsilon() * profile.farthest()
   Gap { pixels: pixels - screen_error, world_error }
 }
 
@@ -388,8 +453,9 @@ fn Axis.excess(self, profile: Profile, scale: F64) -> F64 {
 // Starts above the answer, and keeps dropping to the scale at which the widest pair of edges just
 // fits. That's Newton's method on a convex function, so it never drops past the answer.
 fn largest_scale(group: Outline, x_gap: Gap, y_gap: Gap, zoom: ZoomLimits) -> F64? {
-  claim if result is some(scale) {
-    zoom.allows(scale) and x_gap.settles_at(group.x, scale) and y_gap.settles_at(group.y, scale)
+  claim if result is some(scale) { zoom.allows(scale) }
+  claim if result is some(scale) and not x_gap.may_be_filled and not y_gap.may_be_filled {
+    x_gap.settles_at(group.x, scale) and y_gap.settles_at(group.y, scale)
   }
 
   claim every other: F64 {
@@ -419,14 +485,13 @@ fn largest_scale(group: Outline, x_gap: Gap, y_gap: Gap, zoom: ZoomLimits) -> F6
 // Returns the scale at which the targets would fill the gap without their markers. Starting from
 // there keeps a huge zoom limit from overflowing.
 fn Gap.scale_limit(self, profile: Profile) -> F64 {
-  (low, high) = profile.extent()
-  distance = high - low + @world_error
+  distance = profile.length() + @world_error
   if distance > 0 { @pixels / distance } else { F64.infinity() }
 }
 
 // Returns the largest scale, up to this one, that suits the pair of edges that's now widest.
 fn Gap.next_scale(self, profile: Profile, scale: F64) -> F64? {
-  claim if result is some(next) and next >= scale {
+  claim if result is some(next) and next >= scale and not @may_be_filled {
     @spans(profile.outermost(scale).0, profile.outermost(scale).1, scale)
   }
 
@@ -443,6 +508,8 @@ fn Gap.next_scale(self, profile: Profile, scale: F64) -> F64? {
   (first, last) = profile.outermost(scale)
   distance = last.position - first.position + @world_error
   spare = @pixels - first.reach - last.reach
+  is_filled = @may_be_filled and spare <= 2 * overhang
+  if is_filled and distance * scale <= spare + 2 * overhang { return scale }
   if distance > 0 { return min(scale, spare / distance) }
 
   // Zooming out wouldn't bring these two any closer.

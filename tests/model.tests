@@ -19,7 +19,8 @@ pub fn Scene.hair(self) -> F64 {
 }
 
 // Returns the pixels by which rule 1 lets the framed targets be over, in this main view. Above the
-// least scale, it has to be at a level, in a box where they have nothing to spare.
+// least scale, that takes a box where they have nothing to spare, and a level or markers that fill
+// it.
 pub fn Scene.allowance(self, view: View, framed: [Target]) -> F64 {
   if view.scale == @zoom.min { return 1e-6 }
 
@@ -33,12 +34,19 @@ pub fn Scene.allowance(self, view: View, framed: [Target]) -> F64 {
   padding = @options.padding
   hair = max(@hair(), 4 * F64.epsilon() * max(right - left, bottom - top))
   is_needed = boxes.any(box => {
-    is_level(view.scale, @zoom)
+    (is_level(view.scale, @zoom) or is_filled_by_markers(box, framed, padding + max(1e-6, hair)))
       and fits_at(framed, box, view.scale, padding - max(1e-6, hair))
       and not fits_at(framed, box, view.scale, padding + hair)
   })
 
   if is_needed { 1e-6 } else { 0 }
+}
+
+fn is_filled_by_markers(box: Rect, targets: [Target], margin: F64) -> Bool {
+  targets.any(a => targets.any(b => {
+    a.marker.left + b.marker.right + 2 * margin >= box.right - box.left
+      or a.marker.top + b.marker.bottom + 2 * margin >= box.bottom - box.top
+  }))
 }
 
 // Returns the sizes that an inset may have, from the largest down.
