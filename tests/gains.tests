@@ -111,6 +111,34 @@ test "a stray is never dropped, even if that would let in more of the distant ta
   expect_town_and(with_gain(targets, least: 1), [:framed, :dropped, :dropped])
 }
 
+test "if rounding takes away the only step's gain, more strays are set aside" {
+  // Without the furthest the scale is 3.2, which rounds to 2.
+  targets = town + [Target.at(250, 25), Target.at(780, 25)]
+  options = Options { insets: InsetOptions { gain: each(3.0, 4.0) } }
+  framing = frame(targets, screen, [], ZoomLimits { min: 0.001, max: 20, level: 1 }, options)
+  expect_town_and(framing, [:inset(0), :inset(0)])
+  expect_view(framing, 50, 25, 8)
+  expect_inset(framing, Rect(592, 225, 200, 150))
+}
+
+test "so they are if a strip takes it away" {
+  // Without the point the scale is 3.33, but beside a strip it's 2.85 at best.
+  targets = List.filled(4, Target { bounds: Rect(0, 0, 80, 60) })
+    + [Target { bounds: Rect(0, 0, 240, 180) }, Target.at(1000, 30)]
+  framing = with_gain(targets, gain: each(2.0, 4.0, 5.0, 10.0))
+  expect_town_and(framing, [:inset(0), :inset(0)])
+  expect_view(framing, 400 / 8.55, 30, 8.55)
+  expect framing.insets[0].screen.width() == 100 and framing.insets[0].screen.height() == 75
+}
+
+test "a gain that no strays could meet after rounding still does nothing" {
+  options = Options { insets: InsetOptions { gain: 10 } }
+  zoom = ZoomLimits { min: 0.001, max: 20, level: 5 }
+  framing = frame(town + [Target.at(1200, 25)], screen, [], zoom, options)
+  expect_town_and(framing, [:framed])
+  expect_view(framing, 600, 25, 0.625)
+}
+
 test "the README's map sets New York aside, or makes room for it" {
   pin = Marker.pin(20, 30)
   new_york = Target.at(-74.006, -40.713, pin)

@@ -193,11 +193,11 @@ test "a stray stays if rounding would take away its gain" {
   expect with_gain(targets, 2, zoom).view?.scale == 4.5
 }
 
-test "the steps are found before rounding" {
+test "a gain that's only met after rounding is enough" {
   // Here 2.5 and 8 round to 2 and 8.
   targets = town + [Target.at(320, 25)]
-  expect with_gain(targets, 3).view?.scale == 8.0
-  expect with_gain(targets, 4) == frame(targets, screen, [], limits)
+  expect with_gain(targets, each(3.0, 4.0)).view?.scale == 8.0
+  expect with_gain(targets, 4.5) == frame(targets, screen, [], limits)
 }
 
 const equator = 256 / 40075016.686
