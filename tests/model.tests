@@ -254,22 +254,48 @@ pub fn rounded(scale: F64, zoom: ZoomLimits) -> F64 {
 // Returns the indexes of the targets that stay at each step, given those that are framed today.
 pub fn steps(scene: Scene, framed: [Int], scale: F64, gain: F64, margin: F64) -> List<List<Int>> {
   clear = rooms(scene.viewport, scene.panels)
-  var kept = ranked(scene.targets, framed), found = List<List<Int>>(), last_scale = scale
-  var strays = List<Target>()
-  while kept.pop() is some(furthest) {
-    strays.push(scene.targets[furthest])
+  var found = List<List<Int>>(), last_scale = scale
+  for kept in ways_to_stay(scene, framed) {
     staying = kept.map(index => scene.targets[index])
-    if 3 * strays.size > framed.size { break }
-    if strays.any(stray => staying.all(other => stray.importance > other.importance)) { break }
-
     next = largest_scale(staying, clear, scene.zoom, margin) else continue
     if next >= gain * last_scale {
-      found.push(kept.sorted())
+      found.push(kept)
       last_scale = next
     }
   }
 
   found
+}
+
+// Returns those that stay at the extra step for this size of inset. They're the most that have the
+// wanted scale beside its strip, after any rounding.
+pub fn extra_step(scene: Scene, framed: [Int], size: Rect, wanted: F64, margin: F64) -> List<Int>? {
+  rests = scene.rests_for(size)
+  ways_to_stay(scene, framed).first_where(kept => {
+    staying = kept.map(index => scene.targets[index])
+    scale = largest_scale(staying, rests, scene.zoom, margin) else return false
+    level = rounded(scale, scene.zoom)
+    is_rounded = rests.any(rest => {
+      largest_scale_in(staying, rest, scene.zoom, margin) == scale
+        and fits_at(staying, rest, level, margin)
+    })
+
+    (if is_rounded { level } else { scale }) >= wanted
+  })
+}
+
+// Returns the indexes that stay with one stray, then with two, and so on up to the limits.
+fn ways_to_stay(scene: Scene, framed: [Int]) -> List<List<Int>> {
+  var kept = ranked(scene.targets, framed), ways = List<List<Int>>(), strays = List<Target>()
+  while kept.pop() is some(furthest) {
+    strays.push(scene.targets[furthest])
+    staying = kept.map(index => scene.targets[index])
+    if 3 * strays.size > framed.size { break }
+    if strays.any(stray => staying.all(other => stray.importance > other.importance)) { break }
+    ways.push(kept.sorted())
+  }
+
+  ways
 }
 
 // Orders indexes that are in the order of the list, from the nearest to their median outward.

@@ -333,8 +333,12 @@ pub fn drops_less(scene: Scene, a: Framing, b: Framing) -> Bool {
   false
 }
 
+pub fn answers_by_size(scene: Scene) -> List<Framing> {
+  scene.inset_sizes().map(size => framed_with(scene, size))
+}
+
 pub fn expect_best_size(scene: Scene, framing: Framing) {
-  answers = scene.inset_sizes().map(size => framed_with(scene, size))
+  answers = answers_by_size(scene)
   expect answers.has(framing)
   expect not answers.any(answer => drops_less(scene, answer, framing))
 }

@@ -71,8 +71,9 @@ fn expect_closest_or_beside_a_strip(scene: Scene, framing: Framing, size: Rect) 
 
 // If one inset would do for all the others, the answer drops nothing. It's at least as close as a
 // view of those that are kept, beside that size's strip or with none, so long as that view counts.
-fn expect_no_worse_than(scene: Scene, framing: Framing, kept: [Int], least_scale: F64) {
-  if scene.options.insets.limit == 0 { return }
+// Returns whether one is sure to.
+fn expect_no_worse_than(scene: Scene, framing: Framing, kept: [Int], least_scale: F64) -> Bool {
+  if scene.options.insets.limit == 0 { return false }
 
   others = List
     .filled_by(scene.targets.size, index => index)
@@ -82,6 +83,7 @@ fn expect_no_worse_than(scene: Scene, framing: Framing, kept: [Int], least_scale
   bare = answer_today(alone)
 
   margin = scene.options.insets.padding + scene.hair()
+  var counts = false
   for size in scene.inset_sizes() {
     if model.largest_scale(others, [size], scene.zoom, margin) is none { continue }
 
@@ -97,7 +99,10 @@ fn expect_no_worse_than(scene: Scene, framing: Framing, kept: [Int], least_scale
 
     expect not framing.placements.has(:dropped)
     expect framing.view is some(view) and view.scale * tie >= scale
+    counts = true
   }
+
+  counts
 }
 
 fn framed_indexes(framing: Framing) -> List<Int> {
@@ -106,26 +111,61 @@ fn framed_indexes(framing: Framing) -> List<Int> {
     .filter(index => framing.placements[index] is :framed)
 }
 
+// The strays are those of a step, or of an extra step if none counts, and no other does better.
+fn expect_best_step(scene: Scene, framing: Framing, framed: [Int], gain: F64, wanted: F64) {
+  // These only differ if a step's targets fit with nothing to spare, which is up to rounding.
+  (loose, tight) = (scene.options.padding - scene.hair(), scene.options.padding + scene.hair())
+  exact = answer_today(rules.without_a_level(scene)).view else panic("a level drops nothing")
+  sure = model.steps(scene, framed, exact.scale, gain, tight)
+  possible = model.steps(scene, framed, exact.scale, gain, loose)
+  extras = scene.inset_sizes().map(
+    size => (
+      model.extra_step(scene, framed, size, wanted, tight),
+      model.extra_step(scene, framed, size, wanted, loose),
+    )
+  )
+
+  (steps, chosen) = (sure + possible, framed_indexes(framing))
+  expect chosen == framed or steps.has(chosen) or extras.any(((a, b)) => a == chosen or b == chosen)
+
+  // If everything is framed today, any step that counts beats that.
+  is_all_framed = framed.size == scene.targets.size
+  for kept in sure.filter(kept => possible.has(kept)) {
+    counts = expect_no_worse_than(scene, framing, kept, wanted)
+    if counts { expect steps.has(chosen) }
+  }
+
+  if steps.is_empty() or (is_all_framed and not steps.has(chosen)) {
+    for (kept, if_loose) in extras {
+      if kept is some(staying) and kept == if_loose {
+        _ = expect_no_worse_than(scene, framing, staying, wanted)
+      }
+    }
+  }
+
+  // A size that's asked for has just its own extra step, which it may take when another size's step
+  // counts. Otherwise the answer is that of one of the sizes.
+  answers = rules.answers_by_size(scene)
+  expect not answers.any(answer => drops_less(scene, answer, framing))
+  if (answers + [framing]).all(answer => (steps + [framed]).has(framed_indexes(answer))) {
+    expect answers.has(framing)
+  }
+}
+
 pub fn expect_every_rule(scene: Scene) {
   (framing, today) = (answer_to(scene), answer_today(scene))
   expect_no_harm(scene, framing, today)
   rules.expect_closest_insets(scene, framing)
   rules.expect_padded_insets(scene, framing)
   rules.expect_full_insets(scene, framing)
-  rules.expect_best_size(scene, framing)
-  usual = today.view else return
-  expect_no_worse_than(scene, framing, framed_indexes(today), 0)
-  if scene.options.insets.gain is some(gain) {
-    // These only differ if a step's targets fit with nothing to spare, which is up to rounding.
-    (framed, padding) = (framed_indexes(today), scene.options.padding)
-    exact = answer_today(rules.without_a_level(scene)).view else panic("a level drops nothing")
-    sure = model.steps(scene, framed, exact.scale, gain, padding + scene.hair())
-    possible = model.steps(scene, framed, exact.scale, gain, padding - scene.hair())
-    expect (sure + possible + [framed]).has(framed_indexes(framing))
-    for kept in sure.filter(kept => possible.has(kept)) {
-      expect_no_worse_than(scene, framing, kept, gain * usual.scale)
-    }
+  if today.view is some(usual) and scene.options.insets.gain is some(gain) {
+    expect_best_step(scene, framing, framed_indexes(today), gain, gain * usual.scale)
+  } else {
+    rules.expect_best_size(scene, framing)
   }
+
+  if today.view is none { return }
+  _ = expect_no_worse_than(scene, framing, framed_indexes(today), 0)
 
   first = framing.insets.first() else return
   size = scene.inset_sizes().first_where(size => rules.has_size(first, size))
@@ -201,6 +241,24 @@ test "the rules hold with a gain" (seed: u32) {
     scene.options.insets.gain = 2 + 6 * rng.float().powi(2)
     expect_every_rule(if rng.chance(0.2) { rules.moved_far_away(edit rng, scene) } else { scene })
   }
+}
+
+// Returns a scene whose strays are near enough that a strip or a level can cost a step its gain.
+fn scene_with_near_strays(edit rng: Rng) -> Scene {
+  var scene = scene_with_strays(edit rng)
+  scene.targets = List.filled_by(rng.between(6, 12), _ => random_place(edit rng, 100))
+  for _ in 0..rng.between(2, 4) {
+    scene.targets.push(random_place(edit rng, 200 * F64(30).pow(rng.float())))
+  }
+
+  scene.zoom.max = 20
+  scene.options.insets.gain = 2 + 4 * rng.float()
+  if rng.chance(0.5) { rules.with_a_level(edit rng, scene) } else { scene }
+}
+
+test "a gain that some strays can meet beside a strip is met" (seed: u32) {
+  var rng = random.new(seed)
+  for _ in 0..15 { expect_every_rule(scene_with_near_strays(edit rng)) }
 }
 
 test "the rules hold with a level, which drops nothing that's framed without it" (seed: u32) {
