@@ -1,7 +1,7 @@
 # Notes
 
 ## Open questions
-None.
+- **Should a size of inset get its extra step when only another size's step counts?** The ticket only gives extra steps "if no step counts". But I'd get that size's extra step by asking for the size, and it can drop less, so rule 10 would break. For now rule 10 wins: that extra step is taken if it drops less, and never just because it's closer. tests/gains.tests has such a scene.
 
 ## Rules that must always hold
 Here "today" means the same call with no gain, and without making room. It keeps any level. A stray is a target that's framed today, and is set aside for a gain.
@@ -45,10 +45,11 @@ Here "today" means the same call with no gain, and without making room. It keeps
 - A gain has to be finite and at least 2, and turns on making room.
 - For a gain, today's framed targets are ranked by the straight distance of their middles from the median of those middles. That's taken on each axis, and is the greater of two. In a tie, the later in the list is further.
 - Each step sets aside the fewest more of the furthest that multiply the scale by the gain, or more, ignoring insets. Steps stop before the strays would be over a third of today's framed targets, or one would be more important than all that stay. A step's strays get insets along with the targets that are left out today.
+- If no step counts, each size of inset has one extra step. It sets aside the fewest of the furthest that meet the gain beside that size's strip, after any rounding, within the same limits. It's then a step like any other.
 - Today's framed targets and each step are tried with each size of inset, with its strip and without. An answer with strays only counts if each is in an inset, and rule 12 holds. The one that drops the least wins, then the closest, then one with no strip. Then sizes tie as above, and then the fewest strays win.
 - Between strips, and between those answers, scales within a ten-millionth of each other are equal, so that rounding doesn't choose. But a strip that reaches a level beats one that doesn't. A gain gets no such allowance, so one that's met with nothing to spare can be missed by rounding.
 - A level has to be finite and above 0. The levels are that number, doubled or halved any number of times, so far as a float can hold them exactly.
-- The targets, the clear rectangle, any strip and a gain's steps are chosen before rounding. The targets go in the middle of that rectangle, or of what the strip leaves. If they don't fit there at the level below, no other rectangle is tried. Another is only used to reach the level above.
+- The targets, the clear rectangle, any strip and a gain's steps are chosen before rounding, apart from the extra steps. The targets go in the middle of that rectangle, or of what the strip leaves. If they don't fit there at the level below, no other rectangle is tried. Another is only used to reach the level above.
 - An inset gets no allowance, so one that falls short of a level by a rounding error goes to the level below.
 - Insets are laid out around the rounded view, and it pans for them at that scale. An inset's size isn't rounded. Rounding can close a gap between framed targets, so a level may drop a target that has an inset without it.
 - Answers are compared by their rounded scales. One whose targets don't fit at its level still counts as that level, so it can't win by being blurred. Rule 12 compares the scales that I really get, so a gain of 3 usually takes two levels.

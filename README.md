@@ -97,7 +97,13 @@ making room: scale 3420, [framed, inset(0)]
 
 **`make_room: true`** lets the main view give up a strip along one edge of a clear rectangle, just deep enough for an inset and its padding. The framed targets go in the middle of the rest. Each size of inset has one strip, which is the one that leaves the largest scale.
 
-**`gain: 4`** moves far targets, or *strays*, into insets if that brings the main view at least 4 times as close. A gain is at least 2, and also turns on making room. Strays are taken in steps, from the furthest from the median of the usually framed targets. Each step takes the fewest that multiply the scale by the gain again. They're never over a third of those targets, or more important than all that stay, and a step only counts if every stray gets an inset.
+**`gain: 4`** moves far targets, or *strays*, into insets if that brings the main view at least 4 times as close. A gain is at least 2, and also turns on making room. Strays are taken in steps, from the furthest from the median of the usually framed targets. Each step takes the fewest that multiply the scale by the gain again. They're never over a third of those targets, or more important than all that stay, and a step only counts if every stray gets an inset, and the view that you get is closer by the gain. If none counts, one extra step is tried for each size of inset. It sets aside the fewest of the furthest that meet the gain beside that size's strip, after any rounding.
+
+A gain can still do nothing, in these cases:
+- It can't be met within those limits on strays and your greatest scale, after rounding. With a level of 5, a view that would go from 0.67 to 8 goes from 0.625 to 5, which isn't a gain of 10.
+- No step counts, and the gain can't be met beside any strip. That includes strays that would only meet it with their inset in a gap between the framed targets, so a greater gain can still work where a smaller one doesn't.
+- The strays don't all get insets, because they're too large, too far apart at your least scale or too many for your limit, or because distant targets take the insets first.
+- Setting them aside would drop more by importance. Such a step still counts, so it gets no extra one.
 
 The answer that drops the least by importance wins, then the closest, and then one with no strip. NOTES.md has the ties.
 
@@ -131,7 +137,7 @@ fn main() {
 level 13, centered on 255141, -6251343
 ```
 
-The targets, the clear rectangle, any strip and a gain's steps are chosen before rounding. The targets then go in the middle, and insets are laid out around the rounded view. Answers that make room are compared by their rounded scales, and a gain has to be met after rounding. An inset's size on the screen isn't rounded.
+The targets, the clear rectangle, any strip and a gain's steps are chosen before rounding, apart from its extra steps. The targets then go in the middle, and insets are laid out around the rounded view. Answers that make room are compared by their rounded scales, and a gain has to be met after rounding. An inset's size on the screen isn't rounded.
 
 **A view keeps its scale, between two levels, if it can't be rounded down.** There are two ways for that to happen:
 - The level below is under your least scale. Make `min` a level, as above, to rule that out.

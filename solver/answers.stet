@@ -2,15 +2,19 @@
 // make room for an inset, or zoom in by setting strays aside.
 
 import ./geometry { is_at_least }
-import ./insets { InsetOptions, Layout, is_closest_beside }
+import ./insets { Format, InsetOptions, Layout, is_closest_beside }
 import ./scene { Target }
 import ./shots { Shot, are_indexes, rounding_keeps_closest }
 import ./stage { Stage, is_closer, rounding_keeps_order }
-import ./strays
+import ./strays { Ranking }
 
 // The targets that stay in the main view, those that are set aside, and all that want an inset.
 // Setting the strays aside is only worth it at the least scale or closer.
 data Step { main: Shot, strays: List<Int>, waiting: List<Int>, least_scale: F64 }
+
+// What a gain has to work with: how many of the ranked targets stay at each step, from the fewest
+// up, and the least scale at which a step counts.
+data Gain { ranking: Ranking, counts: List<Size>, least_scale: F64 }
 
 data Answer { layout: Layout, merit: Merit }
 
@@ -59,63 +63,112 @@ pub fn best(stage: Stage, targets: [Target], exact: Shot, options: InsetOptions)
   waiting = insets.left_out_of(usual.members, targets)
   start = Step { main: usual, strays: [], waiting, least_scale: 0 }
   var winner = start.answer(stage, targets, plain, 0)
-  try_strips(edit winner, stage, targets, start, options)
+  _ = try_strips(edit winner, stage, targets, start, formats, options)
 
-  gain = options.gain else return winner.layout
-  ranking = strays.ranked(targets, usual.members)
+  factor = options.gain else return winner.layout
+  ranking = Ranking(targets, usual.members)
+  counts = strays.steps(stage, targets, ranking, exact.view.scale, factor).reversed()
+  gain = Gain { ranking, counts, least_scale: factor * usual_scale }
+  counted = try_gain(edit winner, stage, targets, gain, formats, options)
+  if counted.is_empty() { return winner.layout }
 
-  // The closest step comes first, since the rest can be skipped if it drops nothing.
-  for count in strays.steps(stage, targets, ranking, exact.view.scale, gain).reversed() {
-    invariant winner.is_sound(stage, targets, options)
-      and keeps_or_insets(winner.layout, today, options)
-    invariant is_no_worse(winner.merit.loss, winner.layout.main.view.scale, usual_loss, usual_scale)
+  // A size with which no step counts would get its extra step if it were asked for. Leaving the
+  // size open mustn't drop more than that, though it's no reason to come closer.
+  for number, format in formats {
+    if winner.merit.loss.is_empty() or counted.has(number + 1) { continue }
 
-    // With the furthest first, the search for spots can soon skip the rest in batches.
-    main = (shots.of_all(stage, targets, ranking[..count].reversed()) else continue).raised(stage)
-    step = Step {
-      main,
-      strays: copy ranking[count..],
-      waiting: insets.left_out_of(main.members, targets),
-      least_scale: gain * usual_scale,
-    }
-
-    if not step.might_beat(winner, stage, 0) { break }
-    layout =
-      insets.arrange(stage, targets, main.rounded(stage), step.strays, formats, options.limit)
-    proof rounding_keeps_closest(step.main, layout.main, stage, targets)
-    spec before = winner
-    offer(edit winner, stage, targets, step, layout, 0)
-    spec between = winner
-    try_strips(edit winner, stage, targets, step, options)
-    proof replacing_twice(step, stage, before, between, winner)
-    proof order_is_transitive(winner.merit.loss, before.merit.loss, usual_loss)
-    prove step.least_scale >= usual_scale by { gain_is_no_loss(gain, usual_scale) }
+    var alone = winner
+    _ = try_gain(edit alone, stage, targets, gain, [format], options)
+    if alone.merit.loss < winner.merit.loss { winner = alone }
   }
 
   winner.layout
 }
 
+// Tries the gain's steps with these formats, and if none counts, each format's extra step. Returns
+// the strips, as Merit numbers them, with which one of the first kind counted.
+fn try_gain(
+  edit winner: Answer,
+  stage: Stage,
+  targets: [Target],
+  gain: Gain,
+  formats: [Format],
+  options: InsetOptions,
+) -> List<Int> {
+  counted = try_steps(edit winner, stage, targets, gain, gain.counts, formats, options)
+  if not counted.is_empty() { return counted }
+
+  var extras = formats
+    .filter_map(format => strays.extra_step(stage, targets, gain.ranking, format, gain.least_scale))
+    .filter(count => not gain.counts.has(count))
+    .sorted()
+  extras.dedup()
+  _ = try_steps(edit winner, stage, targets, gain, extras, formats, options)
+  []
+}
+
+// Tries a step for each of the counts, and returns the strips with which one counted. The closest
+// step comes first, since the rest can be skipped if it drops nothing.
+fn try_steps(
+  edit winner: Answer,
+  stage: Stage,
+  targets: [Target],
+  gain: Gain,
+  counts: [Size],
+  formats: [Format],
+  options: InsetOptions,
+) -> List<Int> {
+  proved require are_valid(stage, targets, options) and gain.ranking.is_of(targets)
+
+  var counted = List<Int>()
+  for count in counts {
+    // With the furthest first, the search for spots can soon skip the rest in batches.
+    exact = shots.of_all(stage, targets, gain.ranking.order[..count].reversed()) else continue
+    main = exact.raised(stage)
+    step = Step {
+      main,
+      strays: copy gain.ranking.order[count..],
+      waiting: insets.left_out_of(main.members, targets),
+      least_scale: gain.least_scale,
+    }
+
+    if not step.might_beat(winner, stage, 0) { break }
+    layout =
+      insets.arrange(stage, targets, main.rounded(stage), step.strays, formats, options.limit)
+    if offer(edit winner, stage, targets, step, layout, 0) { counted.push(0) }
+    counted += try_strips(edit winner, stage, targets, step, formats, options)
+  }
+
+  counted
+}
+
+// Tries a step beside each of these formats' strips, and returns the strips with which it counted.
 fn try_strips(
   edit winner: Answer,
   stage: Stage,
   targets: [Target],
   step: Step,
+  formats: [Format],
   options: InsetOptions,
-) {
+) -> List<Int> {
   proved require is_fit_to_start(step.main, stage, targets) and are_valid(stage, targets, options)
   proved require step.lists_the_rest(targets) and options.may_zoom()
   proved require winner.is_sound(stage, targets, options)
   claim winner.is_sound(stage, targets, options) and step.may_replace(stage, old winner, winner)
 
+  var counted = List<Int>()
   for number, format in insets.formats(stage.screen, options) {
-    if not step.might_beat(winner, stage, number + 1) { return }
+    if not formats.has(format) { continue }
+    if not step.might_beat(winner, stage, number + 1) { break }
     layout = insets.beside_a_strip(stage, targets, step.main, step.waiting, format, options.limit)
       else continue
-    offer(edit winner, stage, targets, step, layout, number + 1)
+    if offer(edit winner, stage, targets, step, layout, number + 1) { counted.push(number + 1) }
   }
+
+  counted
 }
 
-// Makes a step's layout the winner, if it counts and is the best so far.
+// Makes a step's layout the winner, if it counts and is the best so far. Returns whether it counts.
 fn offer(
   edit winner: Answer,
   stage: Stage,
@@ -123,7 +176,7 @@ fn offer(
   step: Step,
   take layout: Layout,
   strip: Int,
-) {
+) -> Bool {
   proved require step.lists_the_rest(targets) and layout.main.members == step.main.members
   proved require stage.zoom.allows(layout.main.view.scale)
     and stage.zoom.allows(step.main.view.scale)
@@ -133,12 +186,13 @@ fn offer(
     or (identical(winner.layout, layout) and winner.is_judged_rightly(targets))
 
   counts = layout.main.view.scale >= step.least_scale and layout.has_insets_for(step.strays)
-  if not counts { return }
+  if not counts { return false }
 
   // A strip's scale never rounds to more than its step's, so it can't win on scale alone.
   proof rounding_keeps_order(stage.zoom, layout.main.view.scale, step.main.view.scale)
   answer = step.answer(stage, targets, layout, strip)
   if answer.merit.beats(winner.merit) { winner = answer }
+  true
 }
 
 fn Step.answer(self, stage: Stage, targets: [Target], take layout: Layout, strip: Int) -> Answer {

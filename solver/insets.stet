@@ -1,6 +1,7 @@
 // Proposes insets for the targets that the main view leaves out.
 
 import ./geometry { Point, Rect, is_at_least }
+import ./outline { Outline }
 import ./rivals { Rival }
 import ./rooms { is_in_any }
 import ./scene { Target, View }
@@ -196,6 +197,24 @@ pub fn beside_a_strip(
 
   proof rounding_leaves_none_closer(stage.zoom, rounded.view.scale, moved_scale)
   fill(stage, targets, rounded, waiting, trial, format, limit)
+}
+
+// Whether a group would have the wanted scale beside this format's strip.
+pub fn reaches_beside_a_strip(
+  stage: Stage,
+  group: Outline,
+  format: Format,
+  wanted: F64,
+  is_rounded: Bool,
+) -> Bool {
+  proved require is_at_least(stage.padding, 0)
+
+  main = Shot(stage.closest_view(group) else return false, [], group).raised(stage)
+  if main.view.scale < wanted { return false }
+
+  // The wish only chooses among strips that are as good.
+  moved = give_up_a_strip(stage, main, format, wish: stage.screen.middle()) else return false
+  (if is_rounded { moved.rounded(stage) } else { moved }).view.scale >= wanted
 }
 
 // Returns the formats to try, from the largest down.

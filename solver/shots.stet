@@ -11,7 +11,7 @@ import ./stage { Pose, Slot, Stage }
 // A pose, with the indexes and the outline of the targets that it shows.
 pub data Shot { view: View, slot: Slot, is_squeezed: Bool, members: List<Int>, group: Outline }
 
-fn Shot.new(pose: Pose, take members: List<Int>, take group: Outline) -> Shot {
+pub fn Shot.new(pose: Pose, take members: List<Int>, take group: Outline) -> Shot {
   Shot { view: pose.view, slot: pose.slot, is_squeezed: pose.is_squeezed, members, group }
 }
 

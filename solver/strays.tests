@@ -12,7 +12,7 @@ fn steps_of(targets: [Target], gain: F64, greatest: F64 = 1000) -> List<Size> {
   stage = Stage(Rect(0, 0, 800, 600), [], ZoomLimits { min: 0, max: greatest }, 0)
   ranking = ranking_of(targets)
   shot = shots.of_all(stage, targets, ranking) else panic("there's no least scale")
-  steps(stage, targets, ranking, shot.view.scale, gain)
+  steps(stage, targets, Ranking(targets, ranking), shot.view.scale, gain)
 }
 
 // Twelve points that span 100, and then the others.
@@ -62,4 +62,28 @@ test "steps stop before a stray would be more important than all that stay" {
 
   targets[0].importance = 1
   expect steps_of(targets, 4) == [13, 12]
+}
+
+fn extra_step_of(targets: [Target], wanted: F64, level: F64? = none) -> Size? {
+  stage = Stage(Rect(0, 0, 800, 600), [], ZoomLimits { min: 0, max: 1000, level }, 1)
+
+  // A strip at the side leaves 700 pixels, and one at the top leaves none inside the padding.
+  format = Format { width: 98, height: 600, padding: 0 }
+  extra_step(stage, targets, Ranking(targets, ranking_of(targets)), format, wanted)
+}
+
+test "an extra step sets aside the fewest that leave the wanted scale beside the strip" {
+  targets = beside_a_town([170, 200, 700, 80000])
+  expect [0.9, 3.0, 4.0, 6.9, 7.5].map(wanted => extra_step_of(targets, wanted) else 0)
+    == [15, 14, 13, 12, 0]
+  expect extra_step_of(targets, 3, level: 1) == 13
+}
+
+test "a group that can't be rounded down counts at its own scale, though a smaller one is rounded" {
+  // With the last point, the labels point at each other, and only fit from a scale of 5 up.
+  var targets = beside_a_town([100, 100, 100, 80000])
+  targets[0].marker = Marker { right: 600 }
+  targets[14].marker = Marker { left: 600 }
+  expect extra_step_of(targets, 6, level: 1) == 15
+  expect extra_step_of(targets, 7.5, level: 1) is none
 }

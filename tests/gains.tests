@@ -139,6 +139,28 @@ test "a gain that no strays could meet after rounding still does nothing" {
   expect_view(framing, 600, 25, 0.625)
 }
 
+// An inset is as high as the viewport here, so it needs a gap in the row of points, or a strip. The
+// only step leaves a gap for the smaller sizes. Just a quarter's extra step has space for a
+// quarter.
+fn in_a_row(others: [Target], width: F64? = none) -> Framing {
+  row = List.filled(8, Target.at(0, 0, Marker { left: 360, top: 10 }))
+    + [60.0, 120.0, 170.0, 260.0, 350.0].map(x => Target.at(x, 0, Marker { top: 10 }))
+  insets = InsetOptions { limit: 2, width, height: 584, gain: 2 }
+  frame(row + others, screen, [], ZoomLimits { min: 0.65, max: 5 }, Options { insets })
+}
+
+test "there's no extra step if a step counts, though it would be closer" {
+  expect in_a_row([]).placements.count(placement => placement is :framed) == 11
+  expect in_a_row([], width: 200).placements.count(placement => placement is :framed) == 9
+}
+
+test "but there is if asking for its size would otherwise drop less" {
+  only_for_a_quarter = Target.at(9000, 0, Marker.centered(150, 20), importance: -1)
+  framing = in_a_row([only_for_a_quarter])
+  expect not framing.placements.has(:dropped)
+  expect framing == in_a_row([only_for_a_quarter], width: 200)
+}
+
 test "the README's map sets New York aside, or makes room for it" {
   pin = Marker.pin(20, 30)
   new_york = Target.at(-74.006, -40.713, pin)
