@@ -73,10 +73,10 @@ fn extra_step_of(targets: [Target], wanted: F64, level: F64? = none) -> Size? {
 }
 
 test "an extra step sets aside the fewest that leave the wanted scale beside the strip" {
-  targets = beside_a_town([170, 200, 700, 80000])
-  expect [0.9, 3.0, 4.0, 6.9, 7.5].map(wanted => extra_step_of(targets, wanted) else 0)
+  targets = beside_a_town([210, 230, 700, 80000])
+  expect [0.9, 3.0, 3.2, 6.9, 7.5].map(wanted => extra_step_of(targets, wanted) else 0)
     == [15, 14, 13, 12, 0]
-  expect extra_step_of(targets, 3, level: 1) == 13
+  expect extra_step_of(targets, 3, level: 1) == 12
 }
 
 test "a group that can't be rounded down counts at its own scale, though a smaller one is rounded" {
