@@ -1,9 +1,12 @@
-// Checks that an inset goes on the side where its targets lie.
+// Checks that an inset's place points to its targets.
 
-import framing { InsetOptions, Marker, Options, Rect, Target, ZoomLimits, frame }
+import framing { Framing, InsetOptions, Marker, Options, Point, Rect, Target, ZoomLimits, frame }
 import math { tau }
 import random
+import ./model { Scene }
+import ./rules
 import ./strips { expect_inset }
+import ./zooming
 
 const screen = Rect(0, 0, 800, 600)
 const limits = ZoomLimits { min: 0.25, max: 20 }
@@ -21,15 +24,47 @@ test "an inset lies toward its target, at any distance and any scale" (seed: u32
     Target.at(x + distance * angle.cos(), y + distance * angle.sin()),
   ]
 
-  [inset] =
-    frame(targets, Rect(0, 0, 800, 600), [], zoom).insets else panic("there's space for one")
+  framing = frame(targets, screen, [], zoom)
+  [inset] = framing.insets else panic("there's space for one")
+  view = framing.view else panic("the pin is framed")
 
-  // Unless the target is nearly straight along one axis, the inset is against both edges that it's
-  // beyond.
-  if angle.cos() > 0.1 { expect inset.screen.right == 792 }
-  if angle.cos() < -0.1 { expect inset.screen.left == 8 }
-  if angle.sin() > 0.1 { expect inset.screen.bottom == 592 }
-  if angle.sin() < -0.1 { expect inset.screen.top == 8 }
+  // At a low scale, the line starts a few units from the pin's point.
+  from = model.middle_of([model.drawn(view, targets[0])])
+  toward = Point { x: from.x + angle.cos(), y: from.y + angle.sin() }
+  expect model.angle_at(from, toward, inset.screen.middle()) < 0.002
+}
+
+// No place with space along an edge is at a smaller angle from the line toward an inset's view.
+fn expect_least_angles(scene: Scene, framing: Framing) {
+  view = framing.view else return
+  var obstacles = rules.placed(scene, framing, :framed).map(target => model.drawn(view, target))
+  from = model.middle_of(obstacles)
+  for inset in framing.insets {
+    toward = model.drawn(view, Target.at(inset.center.x, inset.center.y)).middle()
+    angle = model.angle_at(from, toward, inset.screen.middle())
+    outer = inset.screen.shrunk(-scene.options.insets.padding)
+    for room in model.rooms(scene.viewport, scene.panels) {
+      for spot in model.some_spots(room, obstacles, outer.width(), outer.height()) {
+        expect angle <= model.angle_at(from, toward, spot.middle()) + 1e-7
+      }
+    }
+
+    obstacles.push(inset.screen)
+  }
+}
+
+test "each inset takes the place at the least angle, among panels and other insets" (seed: u32) {
+  var rng = random.new(seed)
+  for _ in 0..10 {
+    var scene = rules.scene_with_outliers(edit rng)
+    if rng.chance(0.5) { scene = rules.with_a_level(edit rng, scene) }
+    scene.options.insets.make_room = rng.chance(0.3)
+    scene.zoom.min = 0.5
+
+    // An inset's targets mustn't fit it exactly, or rounding could change them once it's placed.
+    scene.options.insets.padding += 0.1 + rng.float() / 3
+    expect_least_angles(scene, zooming.answer_to(scene))
+  }
 }
 
 test "an inset's middle is on the line toward its target" {

@@ -1,6 +1,7 @@
 // A slow, plain reading of the spec. It uses the package's records, but none of its code.
 
-import framing { Options, Rect, Target, View, ZoomLimits }
+import framing { Options, Point, Rect, Target, View, ZoomLimits }
+import math { tau }
 
 pub data Scene {
   targets: List<Target>,
@@ -132,6 +133,34 @@ fn has_spot_in_row(room: Rect, obstacles: [Rect], width: F64, height: F64) -> Bo
   }
 
   false
+}
+
+// Returns places for a box of this size along the room's edges, which cover no obstacle. They're at
+// even steps, and just beside each obstacle.
+pub fn some_spots(room: Rect, obstacles: [Rect], width: F64, height: F64) -> List<Rect> {
+  some_spots_in_row(room, obstacles, width, height)
+    + some_spots_in_row(transposed(room), obstacles.map(transposed), height, width).map(transposed)
+}
+
+fn some_spots_in_row(room: Rect, obstacles: [Rect], width: F64, height: F64) -> List<Rect> {
+  lefts = List.filled_by(41, i => room.left + (room.right - room.left - width) * F64(i) / 40)
+    + obstacles.flat_map(obstacle => [obstacle.right + 1e-6, obstacle.left - width - 1e-6])
+  [room.top + 1e-9, room.bottom - height - 1e-9]
+    .flat_map(top => lefts.map(left => Rect(left, top, width, height)))
+    .filter(spot => is_visible(spot, room, []) and not obstacles.any(box => hides(spot, box)))
+}
+
+// Returns the middle of the least rectangle that holds the boxes.
+pub fn middle_of(boxes: [Rect]) -> Point {
+  xs = boxes.flat_map(box => [box.left, box.right]).sorted()
+  ys = boxes.flat_map(box => [box.top, box.bottom]).sorted()
+  Point { x: (xs[0] + xs[xs.size - 1]) / 2, y: (ys[0] + ys[ys.size - 1]) / 2 }
+}
+
+// Returns the angle between the lines from a corner to two points, in radians.
+pub fn angle_at(corner: Point, a: Point, b: Point) -> F64 {
+  turn = ((a.y - corner.y).atan2(a.x - corner.x) - (b.y - corner.y).atan2(b.x - corner.x)).abs()
+  min(turn, tau - turn)
 }
 
 // Whether what's drawn could be moved to one side of the room, with this padding, so as to leave
