@@ -39,7 +39,9 @@ Here "today" means the same call with no gain, and without making room. It keeps
 - A target may touch a panel or the viewport's edge. A panel with no area hides nothing.
 - A target that doesn't share the framed targets' clear rectangle isn't reported as framed, even if it happens to be visible in another.
 - A target is distant when it can't be framed within the zoom limits. An inset keeps to the same limits, and chooses among the targets that are left as the main view does.
-- An inset lies along an edge of a clear rectangle, as near to its targets' direction as there's space. It may cover a target that isn't framed. If rounding keeps out the targets that it was placed for, it stays there and takes the next ones.
+- An inset lies along an edge of a clear rectangle. Take the line from the middle of the framed targets, as drawn with their markers, toward the center of the inset's view, after any rounding. Of the places with space, the inset takes the one whose middle is at the least angle from that line. Angles within a billionth of a radian tie. In a tie, or with no direction, it takes the nearest to its targets. A line under a millionth of a pixel long has no direction, and a place at the line's very start counts as a right angle.
+- Later insets take the space that's left, even if moving an earlier one would make more. Pans and strips go by distance from the inset's targets, and not by angle.
+- An inset may cover a target that isn't framed. If rounding keeps out the targets that it was placed for, it stays there and takes the next ones.
 - Making room gives up a strip along one edge of a clear rectangle, just deep enough for an inset and its padding. The framed targets go in the middle of the rest, and keep the main padding from the strip too. Insets go in any free space as usual, which needn't be the strip.
 - Each size of inset has one strip, which leaves the largest scale. Among equals, it's the nearest to the first inset's targets.
 - A gain has to be finite and at least 2, and turns on making room.

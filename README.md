@@ -58,6 +58,8 @@ The world is flat, and y grows downward as on the screen. So project a map's coo
 | `insets` | A View for each inset, to draw over the main one in its own `screen` rectangle. |
 | `placements` | For each target, in order: `:framed`, `:inset(index)` or `:dropped`. |
 
+An inset's place points to its targets. It lies along an edge of a clear rectangle, with its middle as near in angle as there's space to the line from the middle of the framed targets toward its own center. Later insets take the space that's left.
+
 ## Making room, and setting strays aside
 By default, the main view pans to make way for an inset, but keeps its scale. So one far pin can crush a city into a few pixels, and if the framed targets fill the screen, distant ones are dropped. Two options change that. Below, "usual" means the same call without them, but with any level.
 

@@ -64,8 +64,12 @@ test "distant targets get an inset on their own side, and the main view doesn't 
   framing = frame(targets, screen, [], limits)
   expect framing.placements == [:framed, :framed, :inset(0), :inset(0)]
   expect framing.view == frame(targets[..2], screen, [], limits).view
-  expect framing.insets
-    == [View { screen: Rect(8, 442, 200, 150), center: Point { x: -4977, y: 5000 }, scale: 4 }]
+
+  // The line from the framed targets goes 5,027 to the left for 5,000 down.
+  [inset] = framing.insets else panic("there's one inset")
+  expect inset.center == Point { x: -4977, y: 5000 } and inset.scale == 4
+  expect inset.screen.middle().distance_to(Point { x: 400 - 217 * 5027.0 / 5000, y: 517 }) < 1e-9
+  expect_inset_size(framing, 200, 150)
 }
 
 test "an inset is on its own side, with no real limit on zoom" {
@@ -124,7 +128,7 @@ test "it pans to one side if that frees a corner, though not a whole edge" {
   options = Options { insets: InsetOptions { width: 150, height: 100 } }
   framing = frame(targets, screen, [], limits, options)
   expect framing.placements == [:framed, :framed, :inset(0)]
-  expect framing.insets.map(inset => inset.screen) == [Rect(642, 8, 150, 100)]
+  expect framing.insets.map(inset => inset.screen) == [Rect(642, 142, 150, 100)]
 }
 
 test "it gives its clear rectangle up to an inset, if it fits as well in another" {
@@ -173,7 +177,8 @@ test "an inset shrinks to fit, unless its size was given" {
   expect frame(targets, screen, [], limits, options).placements == [:framed, :dropped]
 }
 
-// The two regions leave one corner free, which holds one inset of a quarter, or two of a sixth.
+// The two regions leave one corner free. With the first inset on its line, that holds one of a
+// quarter or a sixth, or two of an eighth.
 fn beside_one_corner(options: InsetOptions, more: [Target] = []) -> Framing {
   targets = [
     Target { bounds: Rect(0, 0, 800, 400), importance: 3 },
@@ -195,7 +200,7 @@ test "two smaller insets beat one large one" {
   framing = beside_one_corner(InsetOptions { limit: 2 })
   expect framing.placements == [:framed, :framed, :inset(0), :inset(1)]
   expect_view(framing, 400, 300, 1)
-  expect_inset_size(framing, 800.0 / 6, 100)
+  expect_inset_size(framing, 100, 75)
 }
 
 test "the large one stays if the limit is one, or its size was given" {
@@ -225,22 +230,24 @@ test "a target that's too large for an inset leaves it to one that fits" {
 }
 
 // An inset's edges round when it slides to a fractional position, which can make it narrower.
-fn beside_a_tight_label(x: F64, padding: F64) -> List<Placement> {
-  options = Options { insets: InsetOptions { width: 100, height: 80, padding } }
-  label = Marker.centered(100 - 2 * padding, 10)
+fn beside_a_tight_label(x: F64, padding: F64, width: F64 = 100) -> List<Placement> {
+  options = Options { insets: InsetOptions { width, height: 80, padding } }
+  label = Marker.centered(width - 2 * padding, 10)
   targets = [point(0, 0, 2), Target.at(x, 5000, label, 1), point(x, -5000)]
   frame(targets, screen, [], limits, options).placements
 }
 
 test "a label that just fits inside an inset's padding gets it, wherever the inset lies" {
+  (padding, width) = each((8.0, 100.0), (8.0, 100.5), (0.0, 100.0))
   for step in -300..300 {
-    expect beside_a_tight_label(F64(step) / 30, 8) == [:framed, :inset(0), :dropped]
+    expect beside_a_tight_label(F64(step) / 30, padding, width) == [:framed, :inset(0), :dropped]
   }
 }
 
 test "a label that rounding keeps out of an inset leaves it to the next target" {
+  width = each(100.0, 100.1, 100.3)
   for step in -300..300 {
-    expect beside_a_tight_label(F64(step) / 30, 0).has(:inset(0))
+    expect beside_a_tight_label(F64(step) / 30, 0, width).has(:inset(0))
   }
 }
 

@@ -6,7 +6,7 @@ import ./rivals { Rival }
 import ./rooms { is_in_any }
 import ./scene { Target, View }
 import ./shots { Shot, are_indexes, shows_all }
-import ./spots { Lane, Vacancies }
+import ./spots { Bearing, Lane, Vacancies }
 import ./stage { Pose, Slot, Stage, ZoomLimits, is_as_close, is_closer }
 
 // The pixels short of a room's side that a pan stops, since rounding could spoil an exact fit.
@@ -55,6 +55,9 @@ pub data Format { width: F64, height: F64, padding: F64 }
 
 pub fn Format.outer_width(self) -> F64 { @width + 2 * @padding }
 pub fn Format.outer_height(self) -> F64 { @height + 2 * @padding }
+
+// The targets that an inset is meant for, and its view's center before and after any rounding.
+data Trial { members: List<Int>, center: Point, rounded_center: Point }
 
 // Adds insets for the targets that aren't in the main shot. That may be panned to make way, but it
 // keeps its targets and its scale. A format that shows all the strays beats any that doesn't.
@@ -134,19 +137,19 @@ fn first_with_space(
     layout.is_sound(stage, targets) and layout.keeps(main) and layout.insets.size <= limit
   }
 
-  var unmet = List<(Format, Shot)>()
+  var unmet = List<(Format, Trial)>()
   for format in choices {
     invariant every attempt in unmet {
       is_at_least(attempt.0.padding, 0) and are_indexes(attempt.1.members, targets.size)
     }
 
-    trial = trial_shot(stage, targets, waiting, format) else continue
+    trial = trial_for(stage, targets, waiting, format) else continue
     if fill(stage, targets, main, waiting, trial, format, limit) is some(layout) {
       return (format, layout)
     }
 
     unmet.push((format, trial))
-    panned = free_a_lane(stage, main, format, wish_for(trial, main.view)) else continue
+    panned = free_a_lane(stage, main, format, wish_for(trial.center, main.view)) else continue
     if fill(stage, targets, panned, waiting, trial, format, limit) is some(layout) {
       return (format, layout)
     }
@@ -154,7 +157,8 @@ fn first_with_space(
 
   // This comes last, since it moves the main view the furthest.
   for (format, trial) in unmet {
-    panned = free_a_spot(stage, targets, main, format, wish_for(trial, main.view)) else continue
+    panned =
+      free_a_spot(stage, targets, main, format, wish_for(trial.center, main.view)) else continue
     if fill(stage, targets, panned, waiting, trial, format, limit) is some(layout) {
       return (format, layout)
     }
@@ -185,8 +189,8 @@ pub fn beside_a_strip(
       and 0 < layout.insets.size <= limit
   }
 
-  trial = try trial_shot(stage, targets, waiting, format)
-  moved = try give_up_a_strip(stage, main, format, wish_for(trial, main.view))
+  trial = try trial_for(stage, targets, waiting, format)
+  moved = try give_up_a_strip(stage, main, format, wish_for(trial.center, main.view))
   spec moved_scale = moved.view.scale
   rounded = moved.rounded(stage)
   prove every rival: Rival {
@@ -374,14 +378,14 @@ fn footprints(shot: Shot, targets: [Target]) -> List<Rect> {
   shot.members.map(index => shot.view.footprint(targets[index]))
 }
 
-// Adds insets in the space that the main shot leaves free, given the trial shot for the first.
+// Adds insets in the space that the main shot leaves free, given the trial for the first.
 // Returns none if there wouldn't be any.
 fn fill(
   stage: Stage,
   targets: [Target],
   main: Shot,
   left_out: [Int],
-  first_trial: Shot,
+  first_trial: Trial,
   format: Format,
   limit: Size,
 ) -> Layout? {
@@ -396,24 +400,28 @@ fn fill(
   }
 
   var insets = List<Shot>(), waiting = copy left_out
-  var vacancies =
-    Vacancies(stage.rooms, footprints(main, targets), format.outer_width(), format.outer_height())
+  drawn = footprints(main, targets)
+  var vacancies = Vacancies(stage.rooms, drawn, format.outer_width(), format.outer_height())
+  if vacancies.is_empty() { return none }
+
+  from = spots.hull_of(drawn).middle()
   while insets.size < limit and not vacancies.is_empty() {
     decreases limit - insets.size
 
     // The insets so far are sound, and no spot that's left overlaps one of them or a framed target.
     invariant insets.size <= limit and are_apart(insets)
     invariant every inset in insets { is_sound_inset(inset, main, stage, targets) }
-    invariant vacancies.are_free(stage.rooms, footprints(main, targets))
+    invariant vacancies.are_free(stage.rooms, drawn)
     invariant vacancies.are_free(stage.rooms, insets.map(inset => inset.view.screen))
 
     trial = if insets.is_empty() {
       first_trial
     } else {
-      trial_shot(stage, targets, waiting, format) else break
+      trial_for(stage, targets, waiting, format) else break
     }
 
-    inset = next_inset(stage, targets, main.view, vacancies, waiting, trial, format) else break
+    bearing = Bearing { from, toward: wish_for(trial.rounded_center, main.view) }
+    inset = next_inset(stage, targets, bearing, vacancies, waiting, trial, format) else break
     waiting = without(waiting, inset.members)
     vacancies = vacancies.without([inset.view.screen])
     insets.push(inset)
@@ -425,10 +433,10 @@ fn fill(
 fn next_inset(
   stage: Stage,
   targets: [Target],
-  main: View,
+  bearing: Bearing,
   vacancies: Vacancies,
   waiting: [Int],
-  trial: Shot,
+  trial: Trial,
   format: Format,
 ) -> Shot? {
   proved require is_at_least(format.padding, 0) and every target in targets { target.is_valid() }
@@ -439,7 +447,7 @@ fn next_inset(
       and shows_members(inset, stage.zoom, targets)
   }
 
-  spot = try vacancies.nearest(wish_for(trial, main))
+  spot = try vacancies.best_for(bearing)
   box = spot.shrunk(format.padding)
   prove spot.contains(box)
 
@@ -452,19 +460,21 @@ fn next_inset(
   inset.rounded(inset_stage)
 }
 
-// An inset goes on the side where its targets lie, so those are chosen before it has a place.
-fn trial_shot(stage: Stage, targets: [Target], waiting: [Int], format: Format) -> Shot? {
+// An inset's place points to its targets, so those are chosen before it has a place.
+fn trial_for(stage: Stage, targets: [Target], waiting: [Int], format: Format) -> Trial? {
   proved require every target in targets { target.is_valid() }
   proved require are_indexes(waiting, targets.size)
 
   nowhere = Stage(Rect(0, 0, format.width, format.height), [], stage.zoom, format.padding)
-  shots.compose(nowhere, targets, waiting)
+  shot = try shots.compose(nowhere, targets, waiting)
+  center = shot.view.center
+  Shot { view, members, .. } = shot.rounded(nowhere)
+  Trial { members, center, rounded_center: view.center }
 }
 
-// Returns the point of the screen that an inset should be near, which is where the main view draws
-// its targets. If that's beyond the horizon, it's brought nearer in the same direction.
-fn wish_for(trial: Shot, main: View) -> Point {
-  place = trial.view.center
+// Returns the point of the screen that an inset should be toward, which is where the main view
+// draws its center. If that's beyond the horizon, it's brought nearer in the same direction.
+fn wish_for(place: Point, main: View) -> Point {
   View { ..main, scale: min(main.scale, horizon / main.center.distance_to(place)) }.to_screen(place)
 }
 

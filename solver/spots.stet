@@ -2,12 +2,44 @@
 // way. That also keeps the search linear in the number of obstacles, since an edge only has space
 // for a few insets.
 
+import math { pi }
 import ./geometry { Point, Rect }
 import ./rivals { Rival }
 import ./rooms { carve, is_in_any }
 
 // How many obstacles are taken at a time. A track skips a whole batch that lies away from it.
 const batch_size = 1024
+
+// Two angles, in radians, or two points, in pixels, may differ by this much from rounding alone.
+const same_angle = 1e-9
+const same_point = 1e-6
+
+// The line on the screen that an inset should lie on, from the framed targets toward its own.
+pub data Bearing { from: Point, toward: Point }
+
+// Returns the angle between the line and the way to a point. If either has no direction, it's a
+// right angle, which is neither toward the targets nor away.
+fn Bearing.angle_to(self, point: Point) -> F64 {
+  if min(@from.distance_to(@toward), @from.distance_to(point)) <= same_point { return pi / 2 }
+
+  (dx, dy) = (@toward.x - @from.x, @toward.y - @from.y)
+  (x, y) = (point.x - @from.x, point.y - @from.y)
+  (dx * y - dy * x).abs().atan2(dx * x + dy * y)
+}
+
+// Returns the points that the best spot in a stretch may be nearest to. The angle is least where
+// the line crosses the stretch, or else at one end, and a tie goes to the nearest.
+fn Bearing.aims_in(self, stretch: Rect) -> [Point; 5] {
+  (dx, dy) = (@toward.x - @from.x, @toward.y - @from.y)
+  Point { x, y } = stretch.middle()
+  [
+    @toward,
+    Point { x: @from.x + (y - @from.y) * dx / dy, y },
+    Point { x, y: @from.y + (x - @from.x) * dy / dx },
+    Point { x: stretch.left, y: stretch.top },
+    Point { x: stretch.right, y: stretch.bottom },
+  ]
+}
 
 // Where a rectangle of this size can still go. Keeping it from one inset to the next saves going
 // through all the obstacles again.
@@ -66,8 +98,9 @@ pub fn Vacancies.without(self, obstacles: [Rect]) -> Vacancies {
 
 pub fn Vacancies.is_empty(self) -> Bool { @tracks.is_empty() }
 
-// Returns the spot that's nearest to the wish.
-pub fn Vacancies.nearest(self, wish: Point) -> Rect? {
+// Returns the spot whose middle is at the least angle from a bearing, and in a tie the nearest to
+// its targets.
+pub fn Vacancies.best_for(self, bearing: Bearing) -> Rect? {
   proved require every track in @tracks {
     every stretch in track.stretches { stretch.has_area() }
   }
@@ -82,10 +115,15 @@ pub fn Vacancies.nearest(self, wish: Point) -> Rect? {
       any other in @tracks { is_in_any(spot, other.stretches) }
     }
 
-    for stretch in track.stretches { spots.push(nearest_in(stretch, @width, @height, wish)) }
+    for stretch in track.stretches {
+      for aim in bearing.aims_in(stretch) { spots.push(nearest_in(stretch, @width, @height, aim)) }
+    }
   }
 
-  spots.min_by(spot => spot.middle().distance_to(wish))
+  least = try spots.map(spot => bearing.angle_to(spot.middle())).min()
+  spots
+    .filter(spot => not (bearing.angle_to(spot.middle()) > least + same_angle))
+    .min_by(spot => spot.middle().distance_to(bearing.toward))
 }
 
 // A strip along one edge of a room that an inset could slide in, and the rest of that room.
@@ -169,7 +207,7 @@ fn free_stretches(track: Track, obstacles: [Rect], width: F64, height: F64) -> L
 }
 
 // Returns the least rectangle that holds all the boxes. With no boxes, it's apart from everything.
-fn hull_of(boxes: [Rect]) -> Rect {
+pub fn hull_of(boxes: [Rect]) -> Rect {
   claim every other: Rect {
     if other.is_apart_from(result) {
       every box in boxes { other.is_apart_from(box) }
@@ -198,8 +236,10 @@ fn nearest_in(stretch: Rect, width: F64, height: F64, wish: Point) -> Rect {
 
 // Returns the interval of this length, between low and high, whose middle is nearest to the wish.
 fn slide(low: F64, high: F64, length: F64, wish: F64) -> (F64, F64) {
-  start = wish - length / 2
-  if start > low and start + length < high { return (start, start + length) }
+  // Working back from the end keeps a whole length exact, for targets that need all of it.
+  end = wish + length / 2
+  start = end - length
+  if low < start <= end < high { return (start, end) }
   if start > low { return (confine(high - length, low, high), high) }
   (low, confine(low + length, low, high))
 }

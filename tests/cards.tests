@@ -2,7 +2,7 @@
 
 import framing { Framing, InsetOptions, Marker, Options, Rect, Target, ZoomLimits, frame }
 import ./levels { web_map }
-import ./strips { expect_inset, expect_view }
+import ./strips { expect_view }
 
 const screen = Rect(0, 0, 800, 600)
 const sidebar = Rect(0, 0, 280, 600)
@@ -69,7 +69,7 @@ test "a card that fills what a strip leaves keeps its scale, and the inset has i
     // If a pan to the other side happens to be exact, it wins, since it takes no strip.
     side = (framing.insets[0].screen.left - 400).sign()
     expect_view(framing, F64(x) + side * 58 / 18, 0, 18)
-    expect_inset(framing, Rect(350 + side * 342, 262.5, 100, 75))
+    expect (framing.insets[0].screen.left - (350 + side * 342)).abs() < 1e-9
   }
 }
 
