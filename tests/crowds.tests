@@ -1,7 +1,8 @@
 // Checks that among equally important targets, the thickest crowd is the one that's framed.
 
-import framing { InsetOptions, Options, Placement, Rect, Target, ZoomLimits, frame }
+import framing { InsetOptions, Marker, Options, Placement, Rect, Target, ZoomLimits, frame }
 import random
+import ./strips { expect_view }
 
 const no_insets = Options { insets: InsetOptions { limit: 0 } }
 
@@ -31,4 +32,56 @@ test "the largest of several crowds is framed, wherever it lies" (seed: u32) {
   zoom = ZoomLimits { min: least, max: 1000 }
   framing = frame(cases.map(case => case.0), Rect(0, 0, width, height), [], zoom, no_insets)
   expect framing.placements == cases.map(case => case.1)
+}
+
+const phone = Rect(0, 0, 375, 812)
+const limits = ZoomLimits { min: 1, max: 20 }
+const label = Marker { top: 10, right: 200, bottom: 10 }
+
+// Three crowds of 17 at these places, and then one of 50.
+fn crowds_at(xs: [F64], marker: Marker) -> List<Target> {
+  xs.flat_map(x => List.filled(17, Target.at(x, 0, marker)))
+    + List.filled(50, Target.at(5000, 0, marker))
+}
+
+const the_fifty = List.filled(51, Placement.dropped) + List.filled(50, Placement.framed)
+
+test "crowds that long labels keep apart don't count as one" {
+  framing = frame(crowds_at([0, 180, 360], label), phone, [], limits)
+  expect framing.placements == the_fifty
+  expect_view(framing, 5005, 0, 20)
+}
+
+test "nor do those that the padding keeps apart" {
+  options = Options { ..no_insets, padding: 100 }
+  expect frame(crowds_at([0, 180, 360], Marker {}), phone, [], limits, options).placements
+    == the_fifty
+}
+
+test "nor do cards that fill the width, and aren't in line" {
+  (width, least) = each((375.0, 1.0), (375.0, 0.0), (375 - 1e-13, 1.0), (375 + 1e-13, 1.0))
+  (card, zoom) = (Marker.pin(width, 30), ZoomLimits { ..limits, min: least })
+  expect frame(crowds_at([1, 2, 3], card), phone, [], zoom).placements == the_fifty
+}
+
+test "mixed markers are measured by their average" {
+  labels = crowds_at([0, 180, 360], label)
+  bare = List.filled_by(9000, i => Target.at(9000 + 1000 * F64(i), 0))
+  expect frame(labels + bare[..1], phone, [], limits, no_insets).placements[..101] == the_fifty
+
+  // Among this many bare points, the average leaves space for all three of the small crowds.
+  expect frame(labels + bare, phone, [], limits, no_insets).placements[100] is :dropped
+
+  // Lesser targets don't count.
+  lesser = bare.map(target => Target { ..target, importance: -1 })
+  expect frame(labels + lesser, phone, [], limits, no_insets).placements[..101] == the_fifty
+}
+
+test "labels that only fit a smaller clear rectangle are measured against that" {
+  // The largest is 275 wide. The one above the panel leaves 75 pixels beside a label.
+  wide = Marker { ..label, right: 300 }
+  spread = List.filled_by(5, i => Target.at(5000 + 5 * F64(i), 0, wide))
+  targets = List.filled(2, Target.at(0, 0, wide)) + spread
+  expect frame(targets, phone, [Rect(0, 100, 100, 712)], limits).placements
+    == List.filled(2, Placement.dropped) + List.filled(5, Placement.framed)
 }
