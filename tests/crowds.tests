@@ -1,16 +1,13 @@
 // Checks that among equally important targets, the thickest crowd is the one that's framed.
 
 import framing { InsetOptions, Marker, Options, Placement, Rect, Target, ZoomLimits, frame }
-import random
+import random { Rng }
 import ./strips { expect_view }
 
 const no_insets = Options { insets: InsetOptions { limit: 0 } }
 
-test "the largest of several crowds is framed, wherever it lies" (seed: u32) {
-  var rng = random.new(seed)
-  (width, height) = each((800.0, 600.0), (1600.0, 100.0), (100.0, 1600.0))
-  least = each(0.25, 4.0)
-
+// Returns crowds for a view that spans this much of the world, and where each point should go.
+fn crowds(edit rng: Rng, width: F64, height: F64, marker: Marker) -> List<(Target, Placement)> {
   // The crowds lie on a grid, just too far apart to share a view at the least scale. Each is up to
   // a third of a view across, and the smaller ones are tighter, so they'd win in a smaller window.
   var places = List.filled_by(16, i => (F64(i % 4) * 1.4, F64(i / 4) * 1.4))
@@ -22,16 +19,61 @@ test "the largest of several crowds is framed, wherever it lies" (seed: u32) {
   for number, place in places.first_items(rng.between(2, 8)) {
     (count, spread) = if number == 0 { (largest, 0.33) } else { (rng.between(1, largest - 1), 0.0) }
     for _ in 0..count {
-      x = (offset.0 + place.0 + spread * rng.float()) * width / least
-      y = (offset.1 + place.1 + spread * rng.float()) * height / least
-      cases.push((Target.at(x, y), if number == 0 { :framed } else { :dropped }))
+      x = (offset.0 + place.0 + spread * rng.float()) * width
+      y = (offset.1 + place.1 + spread * rng.float()) * height
+      cases.push((Target.at(x, y, marker), if number == 0 { :framed } else { :dropped }))
     }
   }
 
   rng.shuffle(edit cases)
+  cases
+}
+
+test "the largest of several crowds is framed, wherever it lies" (seed: u32) {
+  var rng = random.new(seed)
+  (width, height) = each((800.0, 600.0), (1600.0, 100.0), (100.0, 1600.0))
+  least = each(0.25, 4.0)
+  cases = crowds(edit rng, width / least, height / least, Marker {})
+
   zoom = ZoomLimits { min: least, max: 1000 }
   framing = frame(cases.map(case => case.0), Rect(0, 0, width, height), [], zoom, no_insets)
   expect framing.placements == cases.map(case => case.1)
+}
+
+// Returns a marker that takes up any part of this space, and the width and height that it leaves.
+fn random_marker(edit rng: Rng, width: F64, height: F64) -> (Marker, F64, F64) {
+  (across, down) = (0.999 * width * rng.float(), 0.999 * height * rng.float())
+  (left, top) = (across * rng.float(), down * rng.float())
+  (Marker { left, top, right: across - left, bottom: down - top }, width - across, height - down)
+}
+
+test "so it is in what any marker, padding and sidebar leave" (seed: u32) {
+  var rng = random.new(seed)
+  (least, padding, sidebar) = (each(0.25, 4.0), each(0.0, 200 * rng.float()), 300 * rng.float())
+  (marker, width, height) = random_marker(edit rng, 800 - sidebar - 2 * padding, 600 - 2 * padding)
+  cases = crowds(edit rng, width / least, height / least, marker)
+
+  framing = frame(
+    cases.map(case => case.0),
+    Rect(0, 0, 800, 600),
+    [Rect(0, 0, sidebar, 600)],
+    ZoomLimits { min: least, max: 1000 },
+    Options { ..no_insets, padding },
+  )
+  expect framing.placements == cases.map(case => case.1)
+}
+
+test "so it is in an inset" (seed: u32) {
+  var rng = random.new(seed)
+  padding = 30 * rng.float()
+  (marker, width, height) = random_marker(edit rng, 200 - 2 * padding, 150 - 2 * padding)
+  cases = crowds(edit rng, width, height, marker)
+
+  targets = cases.map(case => case.0) + [Target.at(1e6, 0, importance: 1)]
+  options = Options { insets: InsetOptions { width: 200, height: 150, padding } }
+  framing = frame(targets, Rect(0, 0, 800, 600), [], limits, options)
+  expect framing.placements[..cases.size].map(placement => placement is :inset(0))
+    == cases.map(case => case.1 is :framed)
 }
 
 const phone = Rect(0, 0, 375, 812)
