@@ -29,7 +29,8 @@ Here "today" means the same call with no gain, and without making room. It keeps
 - The main view may pan for an inset, but only zooms out for one if I ask it to make room, or give a gain. Otherwise, if the framed targets leave no space, the distant ones are dropped.
 - When nothing can be framed there's no view, and no inset, even if one's smaller padding would let a target in.
 - The main padding doesn't keep insets away. An inset may come within its own padding of a framed target.
-- Crowds are counted roughly, on a coarse grid, so four targets in one spot can beat six that are just over a third of a view across.
+- Crowds are measured against the space that the padding and the markers leave in the largest clear rectangle, at the least scale. Of equally important points with the same marker, in crowds that can't share a view, the largest is framed if it spans at most a third of that space. They're counted roughly, on a coarse grid, so four targets in one spot can beat six that span just over that.
+- If the marker is too large for the largest clear rectangle, crowds are measured in the largest that holds it. If it leaves no space, only points that are in line count as a crowd. An inset measures crowds against its own size and padding.
 - The first choice of size for insets is the largest for which one has space, as things lie or with a whole edge freed, or failing that with a push to one side. It stands if no size drops less. Otherwise the largest of the best sizes wins. Dropping the least comes before speed.
 - Among targets of equal importance, those nearest to the thickest crowd of the most important targets are kept first. If that's a tie too, the earlier in the list is.
 - If several clear rectangles allow the same scale, the targets go in the middle of the one with the largest area, unless they have to make way for an inset. Scales are compared exactly, so a smaller rectangle can win by rounding alone.

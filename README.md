@@ -49,6 +49,8 @@ Your least scale may be the one at which your picture just fits. Targets that ar
 
 A marker may also fill a clear rectangle's whole width or height, inside the padding, as a card beside a sidebar does. It's framed as closely as a slightly smaller one would be, within the same hundred million pixels. That may take the same allowance at any scale, and so may an exact fit at a level. A view that needs no allowance is exact, and an inset never gets one.
 
+If equally important targets can't all be framed, the largest crowd of the most important is preferred. Crowds are measured against the space that the padding and the markers leave in the largest clear rectangle, at your least scale, and one that spans at most a third of that is counted in full. Mixed markers count as the average width and height of those of the most important targets.
+
 The world is flat, and y grows downward as on the screen. So project a map's coordinates first, and negate y if it grows upward.
 
 ## What you get

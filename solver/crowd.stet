@@ -30,6 +30,9 @@ pub fn heart(points: [Point], width: F64, height: F64) -> Point? {
 }
 
 fn cell(position: F64, size: F64) -> Int {
+  // With no size, a cell is a few floats wide.
+  if size == 0 { return Int(position.ordered_bits() / 4) }
+
   (position / size).floor().to_int_clamped(-last_cell, last_cell)
 }
 

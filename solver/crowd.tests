@@ -25,3 +25,9 @@ test "a crowd counts as one across the corners of its cells" {
   spread = [Point { x: 5, y: 5 }, Point { x: each(-5.0, 15.0), y: each(-5.0, 15.0) }]
   expect heart([Point { x: 900, y: 900 }] + spread, 30, 30) is some(found) and found.x < 900
 }
+
+test "in a window with no width, only points that are in line are a crowd" {
+  xs: [F64] = [1, 2, 3, 4, -7, -7, 0, -0.0, 0]
+  expect heart(xs[..6].map(x => Point { x, y: 7 }), 0, 30)?.x == -7.0
+  expect heart(xs.map(x => Point { x, y: 7 }), 0, 30)?.x == 0.0
+}

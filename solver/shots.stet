@@ -8,6 +8,9 @@ import ./rooms { is_in_any }
 import ./scene { Target, View }
 import ./stage { Pose, Slot, Stage }
 
+// Markers that are within this many pixels of a room's size fill it.
+const no_space = 1e-6
+
 // A pose, with the indexes and the outline of the targets that it shows.
 pub data Shot { view: View, slot: Slot, is_squeezed: Bool, members: List<Int>, group: Outline }
 
@@ -167,9 +170,8 @@ fn in_order_of_preference(stage: Stage, targets: [Target], candidates: [Int]) ->
   leaders = candidates.filter(index => targets[index].importance == highest)
   places = leaders.map(index => targets[index].bounds.middle())
 
-  room = stage.rooms.first() else panic("a stage that can show a target has a room")
-  focus = crowd.heart(places, room.width() / stage.zoom.min, room.height() / stage.zoom.min)
-    else panic("some candidate has the highest importance")
+  (width, height) = crowd_window(stage, targets, leaders)
+  focus = crowd.heart(places, width, height) else panic("some candidate has the highest importance")
 
   first = leaders.min_by(index => targets[index].bounds.middle().distance_to(focus))
     else panic("some candidate has the highest importance")
@@ -180,6 +182,33 @@ fn in_order_of_preference(stage: Stage, targets: [Target], candidates: [Int]) ->
   rest.sort_by(index => targets[index].bounds.middle().distance_to(focus))
   rest.sort_with((a, b) => targets[a].importance > targets[b].importance)
   [first] + rest
+}
+
+// Returns the width and height of the world in which these targets count as one crowd. It's what
+// the padding and their average marker leave of the largest room that holds those, at the least
+// scale.
+fn crowd_window(stage: Stage, targets: [Target], indexes: [Int]) -> (F64, F64) {
+  proved require are_indexes(indexes, targets.size) and not stage.rooms.is_empty()
+
+  var across = 0.0, down = 0.0
+  for index in indexes {
+    marker = targets[index].marker
+    across += marker.left + marker.right
+    down += marker.top + marker.bottom
+  }
+
+  across = across / F64(indexes.size) + 2 * stage.padding
+  down = down / F64(indexes.size) + 2 * stage.padding
+  room = stage.rooms.first_where(
+    room => min(room.width() - across, room.height() - down) >= -no_space
+  ) else stage.rooms[0]
+
+  (in_the_world(room.width() - across, stage), in_the_world(room.height() - down, stage))
+}
+
+// Markers that fill a room only share a view if they're in line, even with a least scale of 0.
+fn in_the_world(pixels: F64, stage: Stage) -> F64 {
+  if pixels > no_space { pixels / stage.zoom.min } else { 0 }
 }
 
 // Whether a shot has some targets, and its view shows each of them in one of the stage's rooms.
