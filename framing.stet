@@ -6,11 +6,12 @@ pub module
 import ./solver/answers
 import ./solver/geometry { is_at_least }
 import ./solver/insets
+import ./solver/outline { is_within }
 import ./solver/rivals { Rival }
 import ./solver/rooms { is_clear, is_in_any }
 import ./solver/scene
 import ./solver/shots { Shot, are_indexes, is_accounted_for, members_of }
-import ./solver/stage { Stage, squeezing_takes_little }
+import ./solver/stage { Pose, Stage, part_of_box_is_enough, squeezing_takes_little }
 
 pub type Point = geometry.Point
 pub type Rect = geometry.Rect
@@ -58,8 +59,8 @@ InvalidInput is Shown {
 // Returns the closest view that shows the targets in one clear rectangle of the viewport. If they
 // don't all fit within the zoom limits, the most important ones that do are framed, and the rest
 // are shown in insets or dropped. The options may let insets change the main view's scale. If the
-// zoom limits have a level, each view is rounded down to one where it can be. The viewport and the
-// panels are in screen pixels.
+// zoom limits have a level, each view is rounded down to one where it can be, and an exact fit
+// keeps its level. The viewport and the panels are in screen pixels.
 pub fn frame(
   targets: [Target],
   viewport: Rect,
@@ -87,27 +88,40 @@ pub fn frame(
     identical(view.screen, viewport) and zoom.allows(view.scale)
   }
 
-  // A framed target and its marker aren't under an inset. Above the least scale, they're exactly in
-  // the viewport and clear of the panels.
+  // A framed target and its marker aren't under an inset.
   claim if succeeds and result.view is some(view) {
     every index, target in targets {
       if result.placements[index] is :framed {
-        (view.scale == zoom.min or is_clear(view.footprint(target), viewport, panels))
-          and every inset in result.insets { inset.screen.is_apart_from(view.footprint(target)) }
+        every inset in result.insets { inset.screen.is_apart_from(view.footprint(target)) }
       }
     }
   }
 
-  // The framed targets share one clear rectangle, and rounding takes little of their padding. At
-  // the least scale, they may reach a millionth of a pixel beyond it.
+  // The framed targets share one clear rectangle, and rounding takes little of their padding. They
+  // may reach a millionth of a pixel beyond it.
   claim if succeeds and result.view is some(view) {
     any box: Rect {
       box.has_area() and is_clear(box, viewport, panels) and every index, target in targets {
         if result.placements[index] is :framed {
-          box.shrunk(least_margin(view, zoom, options.padding)).contains(view.footprint(target))
+          box.shrunk(least_margin(options.padding)).contains(view.footprint(target))
         }
       }
     }
+  }
+
+  // They're exactly in the viewport and clear of the panels, unless they need that allowance.
+  claim if succeeds and result.view is some(view) {
+    stage = Stage(viewport, panels, zoom, options.padding, may_squeeze: true)
+    view.scale == zoom.min
+      or (every index, target in targets {
+        if result.placements[index] is :framed {
+          is_clear(view.footprint(target), viewport, panels)
+        }
+      })
+      or any box: Rect {
+        answers.is_a_room_or_rest(box, stage, options.insets)
+          and only_just_fit(box, view.scale, stage, targets, result.placements)
+      }
   }
 
   // No view shows the framed targets at a larger scale, in any one clear rectangle, unless this one
@@ -124,8 +138,21 @@ pub fn frame(
     }
   }
 
-  // Even then, no view that leaves a strip for each allowed size of inset is closer, but for a tie
-  // or a level.
+  // Nor does any show them at the next level, even with nothing to spare, or over by a rounding
+  // error.
+  claim if succeeds
+      and result.view is some(view)
+      and (not options.insets.may_zoom() or result.insets.is_empty()) {
+    every rival: Rival {
+      if is_tight_at_next_level(rival, view, zoom, options.padding)
+          and is_clear(rival.box, viewport, panels) {
+        not shows_the_framed(rival, targets, result.placements)
+      }
+    }
+  }
+
+  // Even with an inset, no view that leaves a strip for each allowed size of inset is closer, but
+  // for a tie or a level.
   claim if succeeds and result.view is some(view) {
     any format in insets.formats(viewport, options.insets) {
       every rival: Rival {
@@ -204,6 +231,7 @@ pub fn frame(
   layout = answers.best(main_stage, targets, shot, options.insets)
   placements = placements_in(layout, targets.size)
   proof framed_share_a_room(main_stage, layout.main, targets, placements, panels)
+  proof allowance_is_needed(main_stage, layout.main, targets, placements, options.insets)
   proof view_is_closest(main_stage, layout, targets, placements, panels, options.insets)
   proof strays_are_in_insets(
     layout,
@@ -226,9 +254,7 @@ pub fn frame(
 // Frames all the targets, or else the most important ones that fit.
 fn usual_shot(stage: Stage, targets: [Target]) -> Shot? {
   proved require every target in targets { target.is_valid() }
-  claim if result is some(shot) {
-    shot.is_sound(stage, targets) and shot.is_closest(stage, targets) and shot.is_lean(targets)
-  }
+  claim if result is some(shot) { shot.is_composed(stage, targets) }
 
   claim every index in 0..targets.size {
     is_accounted_for(index, members_of(result), stage, targets)
@@ -268,8 +294,51 @@ fn placements_in(layout: insets.Layout, count: Size) -> List<Placement> {
 }
 
 // Returns the pixels that a framed target is sure to keep from the edges of its clear rectangle.
-spec fn least_margin(view: View, zoom: ZoomLimits, padding: F64) -> F64 {
-  max(if view.scale == zoom.min { -1e-6 } else { 0 }, padding - 0.01)
+spec fn least_margin(padding: F64) -> F64 { max(-1e-6, padding - 0.01) }
+
+// Whether the framed targets fit in a box at this scale, if only with the allowance, and either
+// their longest markers fill it, or the scale is a level at which they've nothing to spare.
+spec fn only_just_fit(
+  box: Rect,
+  scale: F64,
+  stage: Stage,
+  targets: [Target],
+  placements: [Placement],
+) -> Bool {
+  fit = any view: View {
+    view.scale == scale and every index, target in targets {
+      if placements.get(index) is some(:framed) {
+        box.shrunk(least_margin(stage.padding)).contains(view.footprint(target))
+      }
+    }
+  }
+
+  is_filled = every bound: Marker {
+    if bounds_the_framed(bound, targets, placements) {
+      stage.is_filled(box, bound.left + bound.right, bound.top + bound.bottom)
+    }
+  }
+
+  has_no_rival = every rival: Rival {
+    if stage.admits_in(box, ZoomLimits { min: scale, max: scale }, rival) {
+      not shows_the_framed(rival, targets, placements)
+    }
+  }
+
+  fit and (is_filled or (stage.zoom.is_level(scale) and has_no_rival))
+}
+
+spec fn bounds_the_framed(bound: Marker, targets: [Target], placements: [Placement]) -> Bool {
+  every index, target in targets {
+    if placements.get(index) is some(:framed) { is_within(target.marker, bound) }
+  }
+}
+
+spec fn is_tight_at_next_level(rival: Rival, view: View, zoom: ZoomLimits, padding: F64) -> Bool {
+  scale = rival.view.scale
+  rival.is_tight
+    and zoom.is_next_level(scale, view.scale)
+    and rival.is_fair(view.screen, ZoomLimits { min: scale, max: scale }, padding)
 }
 
 proof fn framed_share_a_room(
@@ -287,7 +356,7 @@ proof fn framed_share_a_room(
   require every index, placement in placements { (placement is :framed) == main.members.has(index) }
 
   claim every index, target in targets {
-    if placements[index] is :framed and main.view.scale != stage.zoom.min {
+    if placements[index] is :framed and not main.is_squeezed {
       is_clear(main.view.footprint(target), stage.screen, panels)
     }
   }
@@ -295,27 +364,67 @@ proof fn framed_share_a_room(
   claim any box: Rect {
     box.has_area() and is_clear(box, stage.screen, panels) and every index, target in targets {
       if placements[index] is :framed {
-        box.shrunk(least_margin(main.view, stage.zoom, stage.padding))
-          .contains(main.view.footprint(target))
+        box.shrunk(least_margin(stage.padding)).contains(main.view.footprint(target))
       }
     }
   }
 
-  if stage.rooms.first_where(room => stage.squeezes_in(room, main.view, main.group)) is some(room) {
-    squeezing_takes_little(stage, room, main.view, main.group)
+  if stage.rooms.first_where(room => room.contains(main.slot.box)) is some(room) {
+    part_of_box_is_enough(stage, room, main.slot.box, main.view, main.group)
+    if main.is_squeezed { squeezing_takes_little(stage, room, main.view, main.group) }
+    prove least_margin(stage.padding) <= max(0, stage.padding - 0.01)
     prove every index, target in targets {
       if placements[index] is :framed {
-        room.shrunk(least_margin(main.view, stage.zoom, stage.padding))
-          .contains(main.view.footprint(target))
+        room.shrunk(least_margin(stage.padding)).contains(main.view.footprint(target))
       }
     }
-  } else if stage.rooms.first_where(room => stage.keeps_in(room, main.view, main.group))
-      is some(room) {
-    prove least_margin(main.view, stage.zoom, stage.padding) <= max(0, stage.padding - 0.01)
+  }
+}
+
+proof fn allowance_is_needed(
+  stage: Stage,
+  main: Shot,
+  targets: [Target],
+  placements: [Placement],
+  options: InsetOptions,
+) {
+  require main.is_sound(stage, targets), main.is_lean(targets), placements.size == targets.size
+  require answers.is_exact_unless_tight(main, stage, options)
+  require every target in targets { target.is_valid() }
+  require every index, placement in placements { (placement is :framed) == main.members.has(index) }
+
+  claim if main.is_squeezed and main.view.scale != stage.zoom.min {
+    any box: Rect {
+      answers.is_a_room_or_rest(box, stage, options)
+        and only_just_fit(box, main.view.scale, stage, targets, placements)
+    }
+  }
+
+  prove every rival: Rival {
+    if shows_the_framed(rival, targets, placements) {
+      shots.shows_all(rival, targets, main.members)
+    }
+  }
+
+  prove every bound: Marker {
+    if bounds_the_framed(bound, targets, placements) {
+      shots.are_within(bound, targets, main.members)
+    }
+  }
+
+  prove every pose: Pose {
+    if pose.is_squeezed
+        and pose.view.scale == main.view.scale
+        and pose.view.scale != stage.zoom.min
+        and stage.presents(pose, main.group)
+        and stage.is_excused(pose, main.group) {
+      only_just_fit(pose.slot.box, main.view.scale, stage, targets, placements)
+    }
+  } by {
+    squeezing_takes_little(stage, pose.slot.box, pose.view, main.group)
     prove every index, target in targets {
-      if placements[index] is :framed {
-        room.shrunk(least_margin(main.view, stage.zoom, stage.padding))
-          .contains(main.view.footprint(target))
+      if placements.get(index) is some(:framed) {
+        pose.slot.box.shrunk(least_margin(stage.padding)).contains(pose.view.footprint(target))
       }
     }
   }
@@ -344,6 +453,15 @@ proof fn view_is_closest(
           and is_clear(rival.box, stage.screen, panels)
           and shows_the_framed(rival, targets, placements) {
         stage.zoom.is_as_close(main.view.scale, rival.view.scale)
+      }
+    }
+  }
+
+  claim if not options.may_zoom() or layout.insets.is_empty() {
+    every rival: Rival {
+      if is_tight_at_next_level(rival, main.view, stage.zoom, stage.padding)
+          and is_clear(rival.box, stage.screen, panels) {
+        not shows_the_framed(rival, targets, placements)
       }
     }
   }

@@ -107,13 +107,15 @@ pub proof fn a_level_does_no_harm(
     }
   }
 
-  // Unless it may make room, the main view keeps its scale, or is at the level just below that.
+  // Unless it may make room, the main view keeps its scale, or is at the level just below that, or
+  // at one above, where frame's claims say that its targets still fit.
   claim if not options.insets.may_zoom()
       and frame(targets, viewport, panels, limits, options) returns plan
       and frame(targets, viewport, panels, without, options) returns exact
       and plan.view is some(view)
       and exact.view is some(other) {
     view.scale == other.scale
-      or (limits.is_level(view.scale) and view.scale < other.scale < 2 * view.scale)
+      or (limits.is_level(view.scale)
+        and (view.scale > other.scale or other.scale < 2 * view.scale))
   }
 }

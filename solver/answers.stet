@@ -1,11 +1,12 @@
 // Chooses between the usual answer, which keeps the main view's scale, and those that zoom out to
 // make room for an inset, or zoom in by setting strays aside.
 
-import ./geometry { is_at_least }
+import ./geometry { Rect, is_at_least }
 import ./insets { Format, InsetOptions, Layout, is_closest_beside }
+import ./rooms { is_one_of }
 import ./scene { Target }
 import ./shots { Shot, are_indexes, rounding_keeps_closest }
-import ./stage { Stage, is_closer, rounding_keeps_order }
+import ./stage { Pose, Stage, is_closer, rounding_keeps_order }
 import ./strays { Ranking }
 
 // The targets that stay in the main view, those that are set aside, and all that want an inset.
@@ -32,7 +33,7 @@ fn Merit.beats(self, other: Merit) -> Bool {
 
 // Returns the best layout that the options allow, given the shot that frames the most.
 pub fn best(stage: Stage, targets: [Target], exact: Shot, options: InsetOptions) -> Layout {
-  proved require is_fit_to_start(exact, stage, targets) and are_valid(stage, targets, options)
+  proved require exact.is_composed(stage, targets) and are_valid(targets, options)
   proved require exact.is_staged(stage)
 
   spec today = exact.raised(stage).rounded(stage)
@@ -54,7 +55,7 @@ pub fn best(stage: Stage, targets: [Target], exact: Shot, options: InsetOptions)
   usual = exact.raised(stage)
   formats = insets.formats(stage.screen, options)
   plain = insets.arrange(stage, targets, usual.rounded(stage), [], formats, options.limit)
-  proof rounding_keeps_closest(usual, plain.main, stage, targets)
+  proof pan_is_allowed(plain, usual, stage, targets, options)
   if not options.may_zoom() or options.limit == 0 { return plain }
 
   usual_scale = plain.main.view.scale
@@ -69,16 +70,22 @@ pub fn best(stage: Stage, targets: [Target], exact: Shot, options: InsetOptions)
   ranking = Ranking(targets, usual.members)
   counts = strays.steps(stage, targets, ranking, exact.view.scale, factor).reversed()
   gain = Gain { ranking, counts, least_scale: factor * usual_scale }
+  spec before = winner
   counted = try_gain(edit winner, stage, targets, gain, formats, options)
+  proof gain_does_no_harm(gain, before, winner, today, usual_loss, options)
   if counted.is_empty() { return winner.layout }
 
   // A size with which no step counts would get its extra step if it were asked for. Leaving the
   // size open mustn't drop more than that, though it's no reason to come closer.
   for number, format in formats {
+    invariant winner.is_sound(stage, targets, options)
+      and winner.does_no_harm(today, usual_loss, options)
+
     if winner.merit.loss.is_empty() or counted.has(number + 1) { continue }
 
     var alone = winner
     _ = try_gain(edit alone, stage, targets, gain, [format], options)
+    proof gain_does_no_harm(gain, winner, alone, today, usual_loss, options)
     if alone.merit.loss < winner.merit.loss { winner = alone }
   }
 
@@ -95,6 +102,11 @@ fn try_gain(
   formats: [Format],
   options: InsetOptions,
 ) -> List<Int> {
+  proved require are_valid(targets, options) and options.may_zoom() and gain.is_of(targets)
+  proved require winner.is_sound(stage, targets, options)
+  proved require every format in formats { is_at_least(format.padding, 0) }
+  claim winner.is_sound(stage, targets, options) and gain.may_replace(old winner, winner)
+
   counted = try_steps(edit winner, stage, targets, gain, gain.counts, formats, options)
   if not counted.is_empty() { return counted }
 
@@ -103,7 +115,9 @@ fn try_gain(
     .filter(count => not gain.counts.has(count))
     .sorted()
   extras.dedup()
+  spec between = winner
   _ = try_steps(edit winner, stage, targets, gain, extras, formats, options)
+  proof gaining_twice(gain, old winner, between, winner)
   []
 }
 
@@ -118,10 +132,16 @@ fn try_steps(
   formats: [Format],
   options: InsetOptions,
 ) -> List<Int> {
-  proved require are_valid(stage, targets, options) and gain.ranking.is_of(targets)
+  proved require are_valid(targets, options) and options.may_zoom() and gain.is_of(targets)
+  proved require winner.is_sound(stage, targets, options)
+  proved require every format in formats { is_at_least(format.padding, 0) }
+  proved require every count in counts { count <= gain.ranking.order.size }
+  claim winner.is_sound(stage, targets, options) and gain.may_replace(old winner, winner)
 
   var counted = List<Int>()
   for count in counts {
+    invariant winner.is_sound(stage, targets, options) and gain.may_replace(old winner, winner)
+
     // With the furthest first, the search for spots can soon skip the rest in batches.
     exact = shots.of_all(stage, targets, gain.ranking.order[..count].reversed()) else continue
     main = exact.raised(stage)
@@ -135,8 +155,14 @@ fn try_steps(
     if not step.might_beat(winner, stage, 0) { break }
     layout =
       insets.arrange(stage, targets, main.rounded(stage), step.strays, formats, options.limit)
+    proof pan_is_allowed(layout, step.main, stage, targets, options)
+    spec before = winner
     if offer(edit winner, stage, targets, step, layout, 0) { counted.push(0) }
+    spec between = winner
     counted += try_strips(edit winner, stage, targets, step, formats, options)
+    proof replacing_twice(step, stage, before, between, winner)
+    prove gain.may_replace(before, winner)
+    proof gaining_twice(gain, old winner, before, winner)
   }
 
   counted
@@ -151,7 +177,7 @@ fn try_strips(
   formats: [Format],
   options: InsetOptions,
 ) -> List<Int> {
-  proved require is_fit_to_start(step.main, stage, targets) and are_valid(stage, targets, options)
+  proved require step.main.is_composed(stage, targets) and are_valid(targets, options)
   proved require step.lists_the_rest(targets) and options.may_zoom()
   proved require winner.is_sound(stage, targets, options)
   claim winner.is_sound(stage, targets, options) and step.may_replace(stage, old winner, winner)
@@ -211,14 +237,8 @@ fn Step.might_beat(self, winner: Answer, stage: Stage, strip: Int) -> Bool {
   Merit { loss: [], scale, strip, strays: @strays.size }.beats(winner.merit)
 }
 
-spec fn are_valid(stage: Stage, targets: [Target], options: InsetOptions) -> Bool {
-  is_at_least(stage.padding, 0)
-    and options.is_valid()
-    and every target in targets { target.is_valid() }
-}
-
-spec fn is_fit_to_start(main: Shot, stage: Stage, targets: [Target]) -> Bool {
-  main.is_sound(stage, targets) and main.is_closest(stage, targets) and main.is_lean(targets)
+spec fn are_valid(targets: [Target], options: InsetOptions) -> Bool {
+  options.is_valid() and every target in targets { target.is_valid() }
 }
 
 // Whether a layout is sound, and its main view is as close as any, or as one strip allows,
@@ -231,12 +251,49 @@ pub spec fn is_allowed(
 ) -> Bool {
   layout.is_sound(stage, targets)
     and layout.insets.size <= options.limit
+    and layout.main.is_lean(targets)
+    and is_exact_unless_tight(layout.main, stage, options)
     and (layout.main.is_closest_but_for_levels(stage, targets)
       or (options.may_zoom()
         and not layout.insets.is_empty()
         and any format in insets.formats(stage.screen, options) {
           is_closest_beside(layout.main, format, stage, targets)
         }))
+}
+
+// Whether a shot is exact, or its group has a reason not to be at that scale, in a room or beside a
+// strip. It may have been panned away from there.
+pub spec fn is_exact_unless_tight(main: Shot, stage: Stage, options: InsetOptions) -> Bool {
+  not main.is_squeezed or any pose: Pose {
+    pose.is_squeezed
+      and pose.view.scale == main.view.scale
+      and stage.presents(pose, main.group)
+      and stage.is_excused(pose, main.group)
+      and is_a_room_or_rest(pose.slot.box, stage, options)
+  }
+}
+
+pub spec fn is_a_room_or_rest(box: Rect, stage: Stage, options: InsetOptions) -> Bool {
+  is_one_of(box, stage.rooms)
+    or (options.may_zoom() and any format in insets.formats(stage.screen, options) {
+      insets.is_a_rest(box, format, stage)
+    })
+}
+
+proof fn pan_is_allowed(
+  layout: Layout,
+  main: Shot,
+  stage: Stage,
+  targets: [Target],
+  options: InsetOptions,
+) {
+  require main.is_composed(stage, targets), main.has_its_level(stage)
+  require layout.is_sound(stage, targets), layout.insets.size <= options.limit
+  require layout.keeps(main.rounded(stage))
+  claim is_allowed(layout, stage, targets, options)
+
+  rounding_keeps_closest(main, layout.main, stage, targets)
+  prove stage.presents_in_a_room(main.rounded(stage).pose(), main.group)
 }
 
 // Whether a layout frames the usual targets, but for strays that are in insets and have paid off.
@@ -281,6 +338,57 @@ spec fn Step.may_replace(self, stage: Stage, before: Answer, after: Answer) -> B
           and not (before.merit.strip == 0
             and before.merit.strays == 0
             and before.merit.scale >= stage.zoom.rounded(@main.view.scale)))))
+}
+
+spec fn Gain.is_of(self, targets: [Target]) -> Bool {
+  @ranking.is_of(targets) and every count in @counts { count <= @ranking.order.size }
+}
+
+// Whether trying some of this gain's steps could turn one winner into the other.
+spec fn Gain.may_replace(self, before: Answer, after: Answer) -> Bool {
+  Layout { main, .. } = after.layout
+  identical(before, after)
+    or (main.view.scale >= @least_scale
+      and (after.merit.loss < before.merit.loss or after.merit.loss == before.merit.loss)
+      and (every index in main.members { @ranking.order.has(index) })
+      and every index in @ranking.order {
+        main.members.has(index) or after.layout.has_inset_for(index)
+      })
+}
+
+spec fn Answer.does_no_harm(self, usual: Shot, usual_loss: [Int], options: InsetOptions) -> Bool {
+  keeps_or_insets(@layout, usual, options)
+    and is_no_worse(@merit.loss, @layout.main.view.scale, usual_loss, usual.view.scale)
+}
+
+proof fn gain_does_no_harm(
+  gain: Gain,
+  before: Answer,
+  after: Answer,
+  usual: Shot,
+  usual_loss: [Int],
+  options: InsetOptions,
+) {
+  spec factor = options.gain else 0
+
+  require is_at_least(factor, 2),
+    usual.view.scale > 0,
+    gain.least_scale == factor * usual.view.scale
+  require every index in gain.ranking.order { usual.members.has(index) }
+  require every index in usual.members { gain.ranking.order.has(index) }
+  require before.does_no_harm(usual, usual_loss, options), gain.may_replace(before, after)
+
+  claim after.does_no_harm(usual, usual_loss, options)
+
+  gain_is_no_loss(factor, usual.view.scale)
+  order_is_transitive(after.merit.loss, before.merit.loss, usual_loss)
+}
+
+proof fn gaining_twice(gain: Gain, a: Answer, b: Answer, c: Answer) {
+  require gain.may_replace(a, b), gain.may_replace(b, c)
+  claim gain.may_replace(a, c)
+
+  order_is_transitive(c.merit.loss, b.merit.loss, a.merit.loss)
 }
 
 proof fn gain_is_no_loss(gain: F64, scale: F64) {

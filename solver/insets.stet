@@ -69,7 +69,7 @@ pub fn arrange(
   choices: [Format],
   limit: Size,
 ) -> Layout {
-  proved require main.is_sound(stage, targets) and is_at_least(stage.padding, 0)
+  proved require main.is_sound(stage, targets)
   proved require every format in choices { is_at_least(format.padding, 0) }
   proved require every target in targets { target.is_valid() }
   claim result.is_sound(stage, targets) and result.keeps(main)
@@ -129,7 +129,7 @@ fn first_with_space(
   choices: [Format],
   limit: Size,
 ) -> (Format, Layout)? {
-  proved require main.is_sound(stage, targets) and is_at_least(stage.padding, 0)
+  proved require main.is_sound(stage, targets)
   proved require every target in targets { target.is_valid() }
   proved require are_indexes(waiting, targets.size)
   proved require every format in choices { is_at_least(format.padding, 0) }
@@ -177,14 +177,17 @@ pub fn beside_a_strip(
   format: Format,
   limit: Size,
 ) -> Layout? {
-  proved require main.is_sound(stage, targets) and is_at_least(stage.padding, 0)
+  proved require main.is_sound(stage, targets)
   proved require main.is_closest(stage, targets) and main.is_lean(targets)
   proved require every target in targets { target.is_valid() }
   proved require are_indexes(waiting, targets.size) and is_at_least(format.padding, 0)
   claim if result is some(layout) {
     layout.is_sound(stage, targets)
       and layout.main.members == main.members
+      and identical(layout.main.group, main.group)
       and layout.main.view.scale <= main.view.scale
+      and stage.is_excused(layout.main.pose(), main.group)
+      and is_a_rest(layout.main.slot.box, format, stage)
       and is_closest_beside(layout.main, format, stage, targets)
       and 0 < layout.insets.size <= limit
   }
@@ -211,8 +214,6 @@ pub fn reaches_beside_a_strip(
   wanted: F64,
   is_rounded: Bool,
 ) -> Bool {
-  proved require is_at_least(stage.padding, 0)
-
   main = Shot(stage.closest_view(group) else return false, [], group).raised(stage)
   if main.view.scale < wanted { return false }
 
@@ -238,8 +239,8 @@ pub fn formats(viewport: Rect, options: InsetOptions) -> List<Format> {
 
 // Returns the main shot moved so as to free a lane, which is as near to the wish as it can be.
 fn free_a_lane(stage: Stage, main: Shot, format: Format, wish: Point) -> Shot? {
-  proved require main.is_staged(stage) and is_at_least(stage.padding, 0)
-  claim if result is some(panned) { is_pan_of(panned, main, stage) }
+  proved require main.is_staged(stage)
+  claim if result is some(panned) { is_pan_of(panned, main) and panned.is_staged(stage) }
 
   lanes = spots.lanes(stage.rooms, format.outer_width(), format.outer_height())
   for lane in lanes.sorted_by(lane => lane.strip.middle().distance_to(wish)) {
@@ -252,8 +253,8 @@ fn free_a_lane(stage: Stage, main: Shot, format: Format, wish: Point) -> Shot? {
 // Returns the main shot pushed against a side of some room, away from the wish if it can be, so as
 // to free a spot. That may be in a corner that its targets don't reach, or in another room.
 fn free_a_spot(stage: Stage, targets: [Target], main: Shot, format: Format, wish: Point) -> Shot? {
-  proved require main.is_sound(stage, targets) and is_at_least(stage.padding, 0)
-  claim if result is some(panned) { is_pan_of(panned, main, stage) }
+  proved require main.is_sound(stage, targets)
+  claim if result is some(panned) { is_pan_of(panned, main) and panned.is_staged(stage) }
 
   (width, height) = (format.outer_width(), format.outer_height())
   if spots.lanes(stage.rooms, width, height).is_empty() { return none }
@@ -278,11 +279,13 @@ fn free_a_spot(stage: Stage, targets: [Target], main: Shot, format: Format, wish
 // Returns the main shot beside the strip that leaves it the largest scale. Among equals, that's the
 // nearest to the wish.
 fn give_up_a_strip(stage: Stage, main: Shot, format: Format, wish: Point) -> Shot? {
-  proved require main.is_staged(stage) and is_at_least(stage.padding, 0)
+  proved require main.is_staged(stage)
   claim if result is some(moved) {
     moved.members == main.members
       and identical(moved.group, main.group)
       and moved.is_staged(stage)
+      and stage.is_excused(moved.pose(), main.group)
+      and is_a_rest(moved.slot.box, format, stage)
       and moved.view.scale <= main.view.scale
   }
 
@@ -300,9 +303,11 @@ fn give_up_a_strip(stage: Stage, main: Shot, format: Format, wish: Point) -> Sho
   var poses = List<Pose>()
   for done, lane in lanes {
     invariant every pose in poses {
-      stage.presents(pose.view, main.group)
+      stage.presents(pose, main.group)
+        and stage.is_excused(pose, main.group)
         and pose.view.scale <= main.view.scale
         and is_in_any(pose.slot.box, stage.rooms)
+        and is_a_rest(pose.slot.box, format, stage)
     }
 
     invariant every rival: Rival {
@@ -335,12 +340,13 @@ fn first_of_the_closest(poses: [Pose], zoom: ZoomLimits) -> Pose? {
 
 // Returns the closest pose that has the main shot's targets in the rest of a lane's room.
 fn pose_beside(stage: Stage, main: Shot, lane: Lane) -> Pose? {
-  proved require main.is_staged(stage) and is_at_least(stage.padding, 0)
+  proved require main.is_staged(stage)
   proved require is_in_any(lane.rest, stage.rooms)
   claim if result is some(pose) {
-    stage.presents(pose.view, main.group)
+    stage.presents(pose, main.group)
+      and stage.is_excused(pose, main.group)
       and pose.view.scale <= main.view.scale
-      and is_in_any(pose.slot.box, stage.rooms)
+      and identical(pose.slot.box, lane.rest)
   }
 
   claim every rival: Rival {
@@ -356,7 +362,7 @@ fn pose_beside(stage: Stage, main: Shot, lane: Lane) -> Pose? {
   pose = try (stage.filled_view([slot.box], slot.strip, main.group, no_closer, exact)
     else exact
     else stage.squeezed_in(slot, main.group, stage.zoom.min))
-  stage.raised(pose, main.group, no_closer)
+  stage.raised(pose, main.group, no_closer) else pose
 }
 
 fn slot_beside(lane: Lane) -> Slot { Slot { box: lane.rest, strip: lane.strip } }
@@ -364,9 +370,9 @@ fn slot_beside(lane: Lane) -> Slot { Slot { box: lane.rest, strip: lane.strip } 
 // Returns the main shot moved to the middle of a slot, if it fits there at the same scale. It's
 // only squeezed if it already was.
 fn pan_into(stage: Stage, main: Shot, slot: Slot) -> Shot? {
-  proved require main.is_staged(stage) and is_at_least(stage.padding, 0)
+  proved require main.is_staged(stage)
   proved require is_in_any(slot.box, stage.rooms)
-  claim if result is some(panned) { is_pan_of(panned, main, stage) }
+  claim if result is some(panned) { is_pan_of(panned, main) and panned.is_staged(stage) }
 
   pose = try stage.pose_at(slot, main.group, main.view.scale)
   if pose.is_squeezed and not main.is_squeezed { none } else { main.posed(pose) }
@@ -491,9 +497,7 @@ pub spec fn Layout.is_sound(self, stage: Stage, targets: [Target]) -> Bool {
     and every inset in @insets { is_sound_inset(inset, @main, stage, targets) }
 }
 
-pub spec fn Layout.keeps(self, main: Shot) -> Bool {
-  @main.members == main.members and @main.view.scale == main.view.scale
-}
+pub spec fn Layout.keeps(self, main: Shot) -> Bool { is_pan_of(@main, main) }
 
 pub spec fn Layout.has_inset_for(self, index: Int) -> Bool {
   any inset in @insets { inset.members.has(index) }
@@ -549,6 +553,11 @@ proof fn rounding_leaves_none_closer(zoom: ZoomLimits, rounded: F64, exact: F64)
   }
 }
 
+// Whether a box is what this format's strip leaves of a room.
+pub spec fn is_a_rest(box: Rect, format: Format, stage: Stage) -> Bool {
+  spots.is_a_rest(box, stage.rooms, format.outer_width(), format.outer_height())
+}
+
 pub spec fn is_beside_a_strip(rival: Rival, format: Format, stage: Stage) -> Bool {
   stage.admits(rival) and any room in stage.rooms {
     rival.leaves_a_strip(room, format.outer_width(), format.outer_height())
@@ -564,11 +573,11 @@ spec fn could_replace(rival: Rival, main: Shot, stage: Stage) -> Bool {
     and rival.view.scale <= main.view.scale
 }
 
-spec fn is_pan_of(panned: Shot, main: Shot, stage: Stage) -> Bool {
+pub spec fn is_pan_of(panned: Shot, main: Shot) -> Bool {
   panned.members == main.members
     and identical(panned.group, main.group)
-    and panned.is_staged(stage)
     and panned.view.scale == main.view.scale
+    and (main.is_squeezed or not panned.is_squeezed)
 }
 
 // Whether an inset is in a room, shows its own targets, and hides none of the main shot's.

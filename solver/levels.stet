@@ -70,6 +70,18 @@ spec fn doubled(level: F64, times: Int) -> F64 {
   if 2 * (above / 2) == above and above / 2 < above { above / 2 } else { 0 }
 }
 
+pub proof fn twice_is_a_level(scale: F64, level: F64) {
+  require is_level(scale, level), scale < 2 * scale
+  claim is_level(2 * scale, level)
+
+  prove every doublings: Doublings {
+    if scale == doubled(level, doublings.times) { is_level(2 * scale, level) }
+  } by {
+    spec more = Doublings { times: doublings.times + 1 }
+    prove 2 * scale == doubled(level, more.times)
+  }
+}
+
 // Any other level is at most half of this one, or at least the next.
 proof fn levels_are_in_order(level: F64, times: Int) {
   require level > 0

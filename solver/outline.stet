@@ -5,7 +5,7 @@
 // as long a marker. That leaves at most one edge for each length of marker, on each side.
 
 import ./rivals { Rival, Sight }
-import ./scene { Target }
+import ./scene { Marker, Target }
 
 // An edge's position is in the world, and its marker reaches that many pixels further out.
 pub data Edge { position: F64, reach: F64 }
@@ -23,6 +23,10 @@ pub fn Outline.new(target: Target) -> Outline {
     if target.is_valid() and rival.shows(target) { rival.holds(result) }
   }
 
+  claim every bound: Marker {
+    if is_within(target.marker, bound) { result.is_within(bound) }
+  }
+
   Outline {
     x: Profile { starts: [left_edge(target)], ends: [right_edge(target)] },
     y: Profile { starts: [top_edge(target)], ends: [bottom_edge(target)] },
@@ -38,6 +42,10 @@ pub fn Outline.including(self, target: Target) -> Outline {
 
   claim every rival: Rival {
     if target.is_valid() and rival.shows(target) and rival.holds(self) { rival.holds(result) }
+  }
+
+  claim every bound: Marker {
+    if is_within(target.marker, bound) and @is_within(bound) { result.is_within(bound) }
   }
 
   Outline {
@@ -65,6 +73,9 @@ fn Profile.including(self, start: Edge, end: Edge) -> Profile {
       sight.holds(result)
     }
   }
+
+  claim every edge in result.starts { identical(edge, start) or is_among(edge, @starts) }
+  claim every edge in result.ends { identical(edge, end) or is_among(edge, @ends) }
 
   Profile { starts: merge(@starts, start, starts_outside), ends: merge(@ends, end, ends_outside) }
 }
@@ -109,10 +120,22 @@ pub fn Profile.farthest(self) -> F64 {
 
 // Returns the pixels that the longest markers on both sides add up to.
 pub fn Profile.reach(self) -> F64 {
-  var before = 0.0, after = 0.0
-  for start in @starts { before = max(before, start.reach) }
-  for end in @ends { after = max(after, end.reach) }
-  before + after
+  claim every bound: Marker {
+    (not @is_within(bound.left, bound.right) or result <= bound.left + bound.right)
+      and (not @is_within(bound.top, bound.bottom) or result <= bound.top + bound.bottom)
+  } by {
+    sum_keeps_order(longest(@starts), longest(@ends), bound.left, bound.right)
+    sum_keeps_order(longest(@starts), longest(@ends), bound.top, bound.bottom)
+  }
+
+  longest(@starts) + longest(@ends)
+}
+
+fn longest(edges: [Edge]) -> F64 {
+  proved require not edges.is_empty()
+  claim any edge in edges { identical(edge.reach, result) }
+
+  edges.max_by(edge => edge.reach)?.reach else panic("there's an edge")
 }
 
 // Returns the start and the end whose markers stick out furthest at this scale. Each edge is
@@ -178,6 +201,23 @@ pub spec fn Profile.encloses_end(self, inner: Edge) -> Bool {
   any edge in @ends { ends_outside(edge, inner) }
 }
 
+// These say whether no marker reaches further than a bound does, on any side.
+pub spec fn is_within(marker: Marker, bound: Marker) -> Bool {
+  0 <= marker.left <= bound.left
+    and 0 <= marker.top <= bound.top
+    and 0 <= marker.right <= bound.right
+    and 0 <= marker.bottom <= bound.bottom
+}
+
+pub spec fn Outline.is_within(self, bound: Marker) -> Bool {
+  @x.is_within(bound.left, bound.right) and @y.is_within(bound.top, bound.bottom)
+}
+
+pub spec fn Profile.is_within(self, before: F64, after: F64) -> Bool {
+  (every start in @starts { 0 <= start.reach <= before })
+    and (every end in @ends { 0 <= end.reach <= after })
+}
+
 pub spec fn is_among(edge: Edge, edges: [Edge]) -> Bool {
   any other in edges { identical(other, edge) }
 }
@@ -203,4 +243,10 @@ pub spec fn is_highest(high: F64, edges: [Edge]) -> Bool {
   (any edge in edges { edge.position.is_nan() })
     or ((any edge in edges { edge.position == high })
       and every edge in edges { high >= edge.position })
+}
+
+proof fn sum_keeps_order(a: F64, b: F64, c: F64, d: F64) {
+  claim if 0 <= a <= c and 0 <= b <= d { a + b <= c + d }
+
+  prove if 0 <= a <= c and 0 <= b <= d { a + b <= c + b }
 }

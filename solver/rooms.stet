@@ -72,7 +72,7 @@ fn sides(room: Rect, cover: Rect) -> List<Rect> {
 
 // Adds new pieces, and leaves out any piece that another contains.
 fn add_all(edit pieces: List<Rect>, new: [Rect]) {
-  claim every piece in pieces { is_among(piece, old pieces) or is_among(piece, new) }
+  claim every piece in pieces { is_one_of(piece, old pieces) or is_one_of(piece, new) }
   claim every box: Rect {
     if is_in_any(box, old pieces) or is_in_any(box, new) { is_in_any(box, pieces) }
   }
@@ -99,6 +99,6 @@ pub spec fn is_remnant(box: Rect, rooms: [Rect], cover: Rect) -> Bool {
   box.has_area() and box.is_apart_from(cover) and is_in_any(box, rooms)
 }
 
-spec fn is_among(box: Rect, boxes: [Rect]) -> Bool {
+pub spec fn is_one_of(box: Rect, boxes: [Rect]) -> Bool {
   any other in boxes { identical(other, box) }
 }

@@ -36,21 +36,21 @@ proof fn end_is_drawn_inside(outer: Edge, inner: Edge, center: F64, scale: F64, 
   prove b + inner.reach <= a + inner.reach
 }
 
-// A group that's kept in part of a room is kept in the room.
-pub proof fn part_of_room_is_enough(stage: Stage, box: Rect, view: View, group: Outline) {
-  require is_at_least(stage.padding, 0), is_in_any(box, stage.rooms)
-  require stage.keeps_in(box, view, group) or stage.squeezes_in(box, view, group)
-  claim any room in stage.rooms {
-    stage.keeps_in(room, view, group) or stage.squeezes_in(room, view, group)
-  }
+// A group that's kept in part of a box is kept in the box.
+pub proof fn part_of_box_is_enough(
+  stage: Stage,
+  box: Rect,
+  piece: Rect,
+  view: View,
+  group: Outline,
+) {
+  require is_at_least(stage.padding, 0), box.contains(piece)
+  claim if stage.keeps_in(piece, view, group) { stage.keeps_in(box, view, group) }
+  claim if stage.squeezes_in(piece, view, group) { stage.squeezes_in(box, view, group) }
 
-  if stage.rooms.first_where(room => room.contains(box)) is some(room) {
-    shrinking_keeps_order(room, box, least_padding(stage.padding))
-    less_overhang_is_finite(stage.padding)
-    shrinking_keeps_order(room, box, stage.padding - overhang)
-    prove if stage.keeps_in(box, view, group) { stage.keeps_in(room, view, group) }
-    prove if stage.squeezes_in(box, view, group) { stage.squeezes_in(room, view, group) }
-  }
+  shrinking_keeps_order(box, piece, least_padding(stage.padding))
+  less_overhang_is_finite(stage.padding)
+  shrinking_keeps_order(box, piece, stage.padding - overhang)
 }
 
 proof fn less_overhang_is_finite(padding: F64) {

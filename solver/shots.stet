@@ -1,12 +1,11 @@
 // Chooses which targets to show when a stage can't show them all.
 
 import ./crowd
-import ./geometry { Rect, is_at_least }
-import ./outline { Outline }
+import ./outline { Outline, is_within }
 import ./rivals { Rival }
 import ./rooms { is_in_any }
-import ./scene { Target, View }
-import ./stage { Pose, Slot, Stage }
+import ./scene { Marker, Target, View }
+import ./stage { Pose, Slot, Stage, rounding_keeps_next_level }
 
 // Markers that are within this many pixels of a room's size fill it.
 const no_space = 1e-6
@@ -18,6 +17,8 @@ pub fn Shot.new(pose: Pose, take members: List<Int>, take group: Outline) -> Sho
   Shot { view: pose.view, slot: pose.slot, is_squeezed: pose.is_squeezed, members, group }
 }
 
+pub fn Shot.pose(self) -> Pose { Pose { view: @view, slot: @slot, is_squeezed: @is_squeezed } }
+
 // Returns a shot of the same targets in another pose.
 pub fn Shot.posed(take self, pose: Pose) -> Shot {
   Shot { ..self, view: pose.view, slot: pose.slot, is_squeezed: pose.is_squeezed }
@@ -26,10 +27,17 @@ pub fn Shot.posed(take self, pose: Pose) -> Shot {
 // Returns the shot at the level above, if it's only short of that by a rounding error.
 pub fn Shot.raised(take self, stage: Stage) -> Shot {
   proved require @is_staged(stage)
+  claim result.members == @members and identical(result.group, @group)
+  claim result.is_staged(stage)
+  claim if stage.presents_in_a_room(@pose(), @group) {
+    stage.presents_in_a_room(result.pose(), @group) and result.has_its_level(stage)
+  }
 
-  pose = Pose { view: @view, slot: @slot, is_squeezed: @is_squeezed }
-  raised = stage.raised(pose, @group, stage.zoom)
-  @posed(raised)
+  claim identical(result.view, @view)
+    or (result.view.scale > @view.scale and stage.zoom.is_level(result.view.scale))
+
+  higher = stage.raised(@pose(), @group, stage.zoom) else return self
+  @posed(higher)
 }
 
 // Returns the shot zoomed out to the nearest level, with its targets in the middle of the same
@@ -37,11 +45,8 @@ pub fn Shot.raised(take self, stage: Stage) -> Shot {
 pub fn Shot.rounded(take self, stage: Stage) -> Shot {
   proved require @is_staged(stage)
   claim result.members == @members and identical(result.group, @group)
-  claim if is_at_least(stage.padding, 0) { result.is_staged(stage) }
-  claim identical(result.view, @view)
-    or stage.may_squeeze
-    or (identical(result.view.screen, stage.screen)
-      and stage.keeps_in(@slot.box, result.view, @group))
+  claim result.is_staged(stage) and identical(result.slot, @slot)
+  claim if stage.is_excused(@pose(), @group) { stage.is_excused(result.pose(), @group) }
   claim result.view.scale == @view.scale or result.view.scale == stage.zoom.rounded(@view.scale)
   claim result.view.scale <= @view.scale and stage.zoom.is_as_close(result.view.scale, @view.scale)
 
@@ -58,9 +63,7 @@ pub fn compose(stage: Stage, targets: [Target], candidates: [Int]) -> Shot? {
   proved require every target in targets { target.is_valid() }
   proved require are_indexes(candidates, targets.size)
   claim never panics
-  claim if result is some(shot) {
-    shot.is_sound(stage, targets) and shot.is_closest(stage, targets) and shot.is_lean(targets)
-  }
+  claim if result is some(shot) { shot.is_composed(stage, targets) }
 
   claim every index in candidates { is_accounted_for(index, members_of(result), stage, targets) }
 
@@ -72,9 +75,7 @@ pub fn of_all(stage: Stage, targets: [Target], candidates: [Int]) -> Shot? {
   proved require every target in targets { target.is_valid() }
   proved require are_indexes(candidates, targets.size)
   claim never panics
-  claim if result is some(shot) {
-    shot.is_sound(stage, targets) and shot.is_closest(stage, targets) and shot.is_lean(targets)
-  }
+  claim if result is some(shot) { shot.is_composed(stage, targets) }
 
   claim if result is some(shot) { shot.members == candidates }
 
@@ -94,9 +95,7 @@ fn of_most_important(stage: Stage, targets: [Target], candidates: [Int]) -> Shot
   proved require every target in targets { target.is_valid() }
   proved require are_indexes(candidates, targets.size)
   claim never panics
-  claim if result is some(shot) {
-    shot.is_sound(stage, targets) and shot.is_closest(stage, targets) and shot.is_lean(targets)
-  }
+  claim if result is some(shot) { shot.is_composed(stage, targets) }
 
   claim every index in candidates { is_accounted_for(index, members_of(result), stage, targets) }
 
@@ -217,7 +216,22 @@ pub spec fn Shot.is_sound(self, stage: Stage, targets: [Target]) -> Bool {
 }
 
 pub spec fn Shot.is_staged(self, stage: Stage) -> Bool {
-  stage.presents(@view, @group) and is_in_any(@slot.box, stage.rooms)
+  stage.presents(@pose(), @group) and is_in_any(@slot.box, stage.rooms)
+}
+
+// Whether a shot is the closest of its targets in any whole room, before it's rounded down.
+pub spec fn Shot.is_composed(self, stage: Stage, targets: [Target]) -> Bool {
+  @is_sound(stage, targets)
+    and @is_closest(stage, targets)
+    and @is_lean(targets)
+    and stage.presents_in_a_room(@pose(), @group)
+}
+
+// Whether no rival shows the shot's group at the next level, even with nothing to spare.
+pub spec fn Shot.has_its_level(self, stage: Stage) -> Bool {
+  every rival: Rival {
+    if stage.admits_above(@view.scale, stage.zoom, rival) { not rival.holds(@group) }
+  }
 }
 
 // Whether no rival shows the shot's targets at a larger scale.
@@ -231,7 +245,7 @@ pub spec fn Shot.is_closest(self, stage: Stage, targets: [Target]) -> Bool {
 
 // Whether no rival shows them at a larger scale, short of the next level if the shot is at one.
 pub spec fn Shot.is_closest_but_for_levels(self, stage: Stage, targets: [Target]) -> Bool {
-  every rival: Rival {
+  @has_its_level(stage) and every rival: Rival {
     if stage.admits(rival) and shows_all(rival, targets, @members) {
       stage.zoom.is_as_close(@view.scale, rival.view.scale)
     }
@@ -239,9 +253,22 @@ pub spec fn Shot.is_closest_but_for_levels(self, stage: Stage, targets: [Target]
 }
 
 pub proof fn rounding_keeps_closest(exact: Shot, rounded: Shot, stage: Stage, targets: [Target]) {
-  require exact.is_closest(stage, targets), rounded.members == exact.members
-  require stage.zoom.is_as_close(rounded.view.scale, exact.view.scale)
+  require exact.is_closest(stage, targets), exact.has_its_level(stage)
+  require rounded.members == exact.members, identical(rounded.group, exact.group)
+  require stage.zoom.allows(exact.view.scale)
+  require rounded.view.scale == exact.view.scale
+    or rounded.view.scale == stage.zoom.rounded(exact.view.scale)
   claim rounded.is_closest_but_for_levels(stage, targets)
+
+  prove every rival: Rival {
+    if stage.admits_above(rounded.view.scale, stage.zoom, rival) {
+      stage.admits_above(exact.view.scale, stage.zoom, rival)
+    }
+  } by {
+    if rounded.view.scale != exact.view.scale {
+      rounding_keeps_next_level(stage.zoom, exact.view.scale, rival.view.scale)
+    }
+  }
 }
 
 // Whether a shot's outline asks for no more room than its targets do.
@@ -280,8 +307,17 @@ pub spec fn members_of(shot: Shot?) -> [Int] {
 
 // Whether an outline asks for no more room than these targets do.
 spec fn is_made_of(group: Outline, targets: [Target], indexes: [Int]) -> Bool {
-  every rival: Rival {
+  (every rival: Rival {
     if shows_all(rival, targets, indexes) { rival.holds(group) }
+  })
+    and (every bound: Marker {
+      if are_within(bound, targets, indexes) { group.is_within(bound) }
+    })
+}
+
+pub spec fn are_within(bound: Marker, targets: [Target], indexes: [Int]) -> Bool {
+  every index in indexes {
+    0 <= index < targets.size and is_within(targets[index].marker, bound)
   }
 }
 

@@ -132,6 +132,7 @@ pub data Lane { strip: Rect, rest: Rect }
 pub fn lanes(rooms: [Rect], width: F64, height: F64) -> List<Lane> {
   proved require every room in rooms { room.has_area() }
   claim every lane in result { is_in_any(lane.strip, rooms) and is_in_any(lane.rest, rooms) }
+  claim every lane in result { is_a_rest(lane.rest, rooms, width, height) }
 
   // No way of leaving a strip is overlooked.
   claim every rival: Rival {
@@ -247,6 +248,17 @@ fn slide(low: F64, high: F64, length: F64, wish: F64) -> (F64, F64) {
 // Brings an edge that rounding has pushed out of its interval back to the end of it.
 fn confine(edge: F64, low: F64, high: F64) -> F64 {
   if edge > high { high } else if edge > low { edge } else { low }
+}
+
+// Whether a box is what's left of a room beside a strip of this width or height.
+pub spec fn is_a_rest(box: Rect, rooms: [Rect], width: F64, height: F64) -> Bool {
+  any room in rooms {
+    Rect { left, top, right, bottom } = room
+    identical(box, Rect { ..room, top: confine(top + height, top, bottom) })
+      or identical(box, Rect { ..room, bottom: confine(bottom - height, top, bottom) })
+      or identical(box, Rect { ..room, left: confine(left + width, left, right) })
+      or identical(box, Rect { ..room, right: confine(right - width, left, right) })
+  }
 }
 
 // Whether a box is in one of the rooms, and overlaps no obstacle.

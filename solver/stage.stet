@@ -16,7 +16,7 @@ import ./outline {
 import ./rivals {
   Rival, Sight, is_length, is_ordinary_edge, is_pixel, is_position, is_within_range,
 }
-import ./rooms { carve, is_clear, is_in_any }
+import ./rooms { carve, is_clear, is_in_any, is_one_of }
 import ./scene { Target, View, project }
 
 // The pixels by which a squeezed view may overhang its room, or its padding. It's half of the
@@ -55,11 +55,13 @@ internal fn ZoomLimits.next_level(self, scale: F64) -> F64? {
   proved require @is_valid() and @allows(scale)
   claim if result is some(next) { @allows(next) and @is_level(next) and next > scale }
   claim every other: F64 {
-    if @is_level(other) and scale < other <= min(2 * scale, @max) { result == other }
+    if @is_next_level(other, scale) { result == other }
   }
 
-  next = try levels.at_or_below(min(2 * scale, @max), try @level)
-  if next > scale { next } else { none }
+  level = try @level
+  lower = try levels.at_or_below(scale, level)
+  proof levels.twice_is_a_level(lower, level)
+  if 2 * lower <= @max { 2 * lower } else { none }
 }
 
 pub spec fn ZoomLimits.allows(self, scale: F64) -> Bool { @min <= scale <= @max and scale > 0 }
@@ -68,9 +70,26 @@ pub spec fn ZoomLimits.is_level(self, scale: F64) -> Bool {
   @level is some(level) and levels.is_level(scale, level)
 }
 
+pub spec fn ZoomLimits.is_next_level(self, next: F64, scale: F64) -> Bool {
+  scale < next <= @max
+    and any lower: F64 { @is_level(lower) and lower <= scale and next == 2 * lower }
+}
+
 // Whether a scale is at least as close as another, or else is the level just below it.
 pub spec fn ZoomLimits.is_as_close(self, scale: F64, other: F64) -> Bool {
   other <= scale or (@is_level(scale) and other < 2 * scale)
+}
+
+// Rounding a scale down doesn't change which level is the next.
+pub proof fn rounding_keeps_next_level(zoom: ZoomLimits, scale: F64, next: F64) {
+  require zoom.is_valid(), zoom.allows(scale), zoom.is_next_level(next, zoom.rounded(scale))
+  claim zoom.is_next_level(next, scale)
+
+  spec rounded = zoom.rounded(scale)
+  if rounded < scale and zoom.level is some(level) {
+    prove levels.at_or_below(rounded, level) == rounded
+    prove next == 2 * rounded
+  }
 }
 
 pub proof fn rounding_keeps_order(zoom: ZoomLimits, scale: F64, closer: F64) {
@@ -103,7 +122,7 @@ pub type Stage {
   // would cost a level.
   pub readonly may_squeeze: Bool,
 }
-  claim @zoom.is_valid()
+  claim @zoom.is_valid() and (not @may_squeeze or is_at_least(@padding, 0))
   claim every room in @rooms { room.has_area() and @screen.contains(room) }
 
 pub fn Stage.new(
@@ -113,7 +132,7 @@ pub fn Stage.new(
   padding: F64,
   may_squeeze: Bool = false,
 ) -> Stage {
-  proved require zoom.is_valid()
+  proved require zoom.is_valid() and (not may_squeeze or is_at_least(padding, 0))
   claim identical(result.screen, screen) and identical(result.zoom, zoom)
   claim identical(result.padding, padding) and result.may_squeeze == may_squeeze
   claim every room in result.rooms { is_clear(room, screen, panels) }
@@ -128,10 +147,9 @@ pub fn Stage.new(
 // Returns the closest view that shows the group in one room. In a tie, one that isn't squeezed
 // wins, and then the larger room.
 pub fn Stage.closest_view(self, group: Outline) -> Pose? {
-  claim if result is some(pose) {
-    @presents(pose.view, group) and is_in_any(pose.slot.box, @rooms)
-  }
+  claim if result is some(pose) { @presents_in_a_room(pose, group) }
 
+  claim result is not none or @filled_view(@rooms, none, group, @zoom, none) is none
   claim every room in @rooms { is_as_close(result?.view, @view_in(room, group, @zoom)) }
   claim every rival: Rival {
     if @admits(rival) and not rival.is_tight and rival.holds(group) {
@@ -185,7 +203,16 @@ pub fn Stage.filled_view(
   zoom: ZoomLimits,
   to_beat: Pose?,
 ) -> Pose? {
-  proved require zoom.is_valid() and @zoom.min <= zoom.min and zoom.max <= @zoom.max
+  proved require if to_beat is some(other) { other.view.scale > 0 }
+  proved require zoom.is_valid() and @is_capped_by(zoom)
+  claim if result is some(pose) {
+    @presents(pose, group)
+      and @is_excused(pose, group)
+      and zoom.allows(pose.view.scale)
+      and is_one_of(pose.slot.box, boxes)
+      and identical(pose.slot.strip, strip)
+      and is_as_close(pose.view, to_beat?.view)
+  }
 
   if not @may_squeeze { return none }
 
@@ -211,7 +238,10 @@ pub fn Stage.filled_view(
 
 // Returns the group squeezed into a slot, at the scale that slightly smaller markers would have.
 fn Stage.filling(self, slot: Slot, group: Outline, zoom: ZoomLimits) -> Pose? {
-  proved require zoom.is_valid() and @zoom.min <= zoom.min and zoom.max <= @zoom.max
+  proved require zoom.is_valid() and @is_capped_by(zoom)
+  claim if result is some(pose) {
+    @presents(pose, group) and zoom.allows(pose.view.scale) and identical(pose.slot, slot)
+  }
 
   (x, y) = @axes_of(slot.box)
   x_gap = Gap { ..x.gap(group.x, true), may_be_filled: true }
@@ -225,25 +255,58 @@ fn Stage.filling(self, slot: Slot, group: Outline, zoom: ZoomLimits) -> Pose? {
   @squeezed_in(slot, group, lower)
 }
 
-// Returns the pose moved up to the next level, for as long as the group fits there but for a
-// rounding error. It keeps to its slot if it can, and always if that's beside a strip.
-pub fn Stage.raised(self, take pose: Pose, group: Outline, zoom: ZoomLimits) -> Pose {
-  proved require zoom.is_valid() and zoom.allows(pose.view.scale)
+// Returns the pose at the next level up, if the group fits there but for a rounding error. It keeps
+// to its slot if it can, and always if that's beside a strip.
+fn Stage.one_level_up(self, pose: Pose, group: Outline, zoom: ZoomLimits) -> Pose? {
+  proved require zoom.is_valid() and zoom.allows(pose.view.scale) and @is_capped_by(zoom)
 
-  while zoom.next_level(pose.view.scale) is some(scale) {
-    decreases zoom.max.ordered_bits() - pose.view.scale.ordered_bits()
+  scale = try zoom.next_level(pose.view.scale)
+  if @pose_at(pose.slot, group, scale) is some(next) { return next }
+  if pose.slot.strip is not none { return none }
+  @pose_at(try @squeezed_view(group, scale)?.slot, group, scale)
+}
 
-    var next = @pose_at(pose.slot, group, scale)
-    if next is none and pose.slot.strip is none { next = @squeezed_view(group, scale) }
-    pose = next else break
+// Returns the pose at the highest level above its own scale that the group fits at, if there's one.
+pub fn Stage.raised(self, pose: Pose, group: Outline, zoom: ZoomLimits) -> Pose? {
+  proved require zoom.is_valid() and zoom.allows(pose.view.scale) and @is_capped_by(zoom)
+  claim if result is some(higher) {
+    @presents(higher, group)
+      and @is_excused(higher, group)
+      and zoom.allows(higher.view.scale)
+      and zoom.is_level(higher.view.scale)
+      and higher.view.scale > pose.view.scale
+      and (identical(higher.slot, pose.slot)
+        or (pose.slot.strip is none and @presents_in_a_room(higher, group)))
   }
 
-  pose
+  claim every rival: Rival {
+    if pose.slot.strip is none and @admits_above((result else pose).view.scale, zoom, rival) {
+      not rival.holds(group)
+    }
+  }
+
+  var highest = try @one_level_up(pose, group, zoom)
+  while @one_level_up(highest, group, zoom) is some(next) {
+    decreases zoom.max.ordered_bits() - highest.view.scale.ordered_bits()
+
+    highest = next
+  }
+
+  highest
 }
 
 // Returns the pose in this slot at just this scale. It's only squeezed if it has to be.
 pub fn Stage.pose_at(self, slot: Slot, group: Outline, scale: F64) -> Pose? {
   proved require @zoom.allows(scale)
+  claim if result is some(pose) {
+    @presents(pose, group) and pose.view.scale == scale and identical(pose.slot, slot)
+  }
+
+  claim if result is some(pose) and pose.is_squeezed {
+    @has_nothing_to_spare(slot.box, group, scale)
+  }
+
+  claim if result is none { @squeezed_in(slot, group, scale) is none }
 
   view = @view_in(slot.box, group, ZoomLimits { min: scale, max: scale })
     else return @squeezed_in(slot, group, scale)
@@ -255,11 +318,15 @@ pub fn Stage.pose_at(self, slot: Slot, group: Outline, scale: F64) -> Pose? {
 pub fn Stage.squeezed_view(self, group: Outline, scale: F64) -> Pose? {
   proved require @zoom.min <= scale <= @zoom.max
   claim if result is some(pose) {
-    @presents(pose.view, group) and pose.view.scale == scale and is_in_any(pose.slot.box, @rooms)
+    @squeezed_in(pose.slot, group, scale) is not none
+      and @presents(pose, group)
+      and pose.view.scale == scale
+      and is_one_of(pose.slot.box, @rooms)
+      and pose.slot.strip is none
   }
 
   claim every rival: Rival {
-    if @admits(rival) and rival.is_tight and rival.view.scale == scale and rival.holds(group) {
+    if (any room in @rooms { @admits_tight_in(room, scale, rival) }) and rival.holds(group) {
       result is not none
     }
   }
@@ -271,7 +338,7 @@ pub fn Stage.squeezed_view(self, group: Outline, scale: F64) -> Pose? {
   for room in @rooms {
     box = @squeezing_box(room)
     prove every rival: Rival {
-      if @admits_tight_in(room, rival) and rival.view.scale == scale and rival.holds(group) {
+      if @admits_tight_in(room, scale, rival) and rival.holds(group) {
         width <= box.width() and height <= box.height()
       }
     } by {
@@ -289,6 +356,15 @@ pub fn Stage.squeezed_view(self, group: Outline, scale: F64) -> Pose? {
 // error. It mustn't overhang a strip, which has nothing to spare, so it leans away from one.
 pub fn Stage.squeezed_in(self, slot: Slot, group: Outline, scale: F64) -> Pose? {
   proved require @zoom.min <= scale <= @zoom.max
+  claim if result is some(pose) {
+    @presents(pose, group) and pose.view.scale == scale and identical(pose.slot, slot)
+  }
+
+  claim every rival: Rival {
+    if slot.strip is none and @admits_tight_in(slot.box, scale, rival) and rival.holds(group) {
+      result is not none
+    }
+  }
 
   var box = slot.box
   if slot.strip is some(strip) {
@@ -298,7 +374,12 @@ pub fn Stage.squeezed_in(self, slot: Slot, group: Outline, scale: F64) -> Pose? 
     box = try carve([box], strip.shrunk(-max(0, min(lean, overhang)))).first()
   }
 
-  Pose { view: try @squeeze_into(box, group, scale), slot, is_squeezed: true }
+  view = try @squeeze_into(box, group, scale)
+  prove @squeezes_in(slot.box, view, group) by {
+    if slot.strip is not none { part_of_box_is_enough(self, slot.box, box, view, group) }
+  }
+
+  Pose { view, slot, is_squeezed: true }
 }
 
 fn Stage.squeeze_into(self, room: Rect, group: Outline, scale: F64) -> View? {
@@ -311,9 +392,7 @@ fn Stage.squeeze_into(self, room: Rect, group: Outline, scale: F64) -> View? {
   }
 
   claim every rival: Rival {
-    if @admits_tight_in(room, rival) and rival.view.scale == scale and rival.holds(group) {
-      result is not none
-    }
+    if @admits_tight_in(room, scale, rival) and rival.holds(group) { result is not none }
   }
 
   if not @may_squeeze or scale == 0 { return none }
@@ -325,7 +404,7 @@ fn Stage.squeeze_into(self, room: Rect, group: Outline, scale: F64) -> View? {
   center = Point { x: x.center_for(group.x, scale), y: y.center_for(group.y, scale) }
 
   prove every rival: Rival {
-    if @admits_tight_in(room, rival) and rival.view.scale == scale and rival.holds(group) {
+    if @admits_tight_in(room, scale, rival) and rival.holds(group) {
       x.keeps_inside(group.x, center.x, scale) and y.keeps_inside(group.y, center.y, scale)
     }
   } by {
@@ -560,10 +639,47 @@ fn Axis.shows(self, profile: Profile, center: F64, scale: F64) -> Bool {
     )
 }
 
-// Whether a view is one that this stage allows, and has the whole group in one room.
-pub spec fn Stage.presents(self, view: View, group: Outline) -> Bool {
-  identical(view.screen, @screen) and @zoom.allows(view.scale) and any room in @rooms {
-    @keeps_in(room, view, group) or @squeezes_in(room, view, group)
+// Whether some limits are this stage's own, but for a greatest scale that may be lower.
+pub spec fn Stage.is_capped_by(self, zoom: ZoomLimits) -> Bool {
+  identical(zoom, ZoomLimits { ..@zoom, max: zoom.max }) and zoom.max <= @zoom.max
+}
+
+// Whether a pose is one that this stage allows, and has the whole group in its slot.
+pub spec fn Stage.presents(self, pose: Pose, group: Outline) -> Bool {
+  identical(pose.view.screen, @screen)
+    and @zoom.allows(pose.view.scale)
+    and if pose.is_squeezed {
+      @squeezes_in(pose.slot.box, pose.view, group)
+    } else {
+      @keeps_in(pose.slot.box, pose.view, group)
+    }
+}
+
+pub spec fn Stage.presents_in_a_room(self, pose: Pose, group: Outline) -> Bool {
+  @presents(pose, group)
+    and @is_excused(pose, group)
+    and is_one_of(pose.slot.box, @rooms)
+    and pose.slot.strip is none
+}
+
+// Whether a pose is exact, or else has one of the three reasons not to be.
+pub spec fn Stage.is_excused(self, pose: Pose, group: Outline) -> Bool {
+  (box, scale) = (pose.slot.box, pose.view.scale)
+  not pose.is_squeezed
+    or scale == @zoom.min
+    or @is_filled(box, group.x.reach(), group.y.reach())
+    or (@zoom.is_level(scale) and @has_nothing_to_spare(box, group, scale))
+}
+
+// Whether this many pixels take up all of a box's width or height, inside the padding.
+pub spec fn Stage.is_filled(self, box: Rect, across: F64, down: F64) -> Bool {
+  inner = box.shrunk(@padding + overhang)
+  not (across < inner.width() and down < inner.height())
+}
+
+pub spec fn Stage.has_nothing_to_spare(self, box: Rect, group: Outline, scale: F64) -> Bool {
+  every rival: Rival {
+    if @admits_in(box, ZoomLimits { min: scale, max: scale }, rival) { not rival.holds(group) }
   }
 }
 
@@ -589,8 +705,14 @@ pub spec fn Stage.squeezes_in(self, room: Rect, view: View, group: Outline) -> B
 // Whether a rival keeps to this stage's screen, limits and padding, and its box is in a room.
 pub spec fn Stage.admits(self, rival: Rival) -> Bool {
   any room in @rooms {
-    @admits_in(room, @zoom, rival) or @admits_tight_in(room, rival)
+    @admits_in(room, @zoom, rival) or @admits_tight_in(room, @zoom.min, rival)
   }
+}
+
+// Whether a rival is a tight one at the next level above a scale, and its box is in a room.
+pub spec fn Stage.admits_above(self, scale: F64, zoom: ZoomLimits, rival: Rival) -> Bool {
+  zoom.is_next_level(rival.view.scale, scale)
+    and any room in @rooms { @admits_tight_in(room, rival.view.scale, rival) }
 }
 
 pub spec fn Stage.admits_in(self, room: Rect, zoom: ZoomLimits, rival: Rival) -> Bool {
@@ -600,10 +722,10 @@ pub spec fn Stage.admits_in(self, room: Rect, zoom: ZoomLimits, rival: Rival) ->
     and room.contains(rival.box)
 }
 
-pub spec fn Stage.admits_tight_in(self, room: Rect, rival: Rival) -> Bool {
+pub spec fn Stage.admits_tight_in(self, room: Rect, scale: F64, rival: Rival) -> Bool {
   @may_squeeze
     and rival.is_tight
-    and rival.is_fair(@screen, @zoom, @padding)
+    and rival.is_fair(@screen, ZoomLimits { min: scale, max: scale }, @padding)
     and @screen.contains(room)
     and room.contains(rival.box)
 }

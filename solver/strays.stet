@@ -1,7 +1,6 @@
 // Finds the framed targets that are so far from the rest that it may be worth setting them aside.
 
 import ./crowd
-import ./geometry { is_at_least }
 import ./insets { Format }
 import ./outline { Outline }
 import ./scene { Target }
@@ -76,7 +75,7 @@ pub fn extra_step(
   format: Format,
   wanted: F64,
 ) -> Size? {
-  proved require ranking.is_of(targets) and is_at_least(stage.padding, 0)
+  proved require ranking.is_of(targets)
   claim if result is some(count) { count < ranking.order.size }
 
   // A group that doesn't fit at its level keeps its scale, and so can be closer than a smaller one.
