@@ -1,9 +1,10 @@
 // Plain consequences of frame's claims. Those about rivals would say nothing if no view were fair
-// enough to be one, so the first two here fail if their terms are ever made too strict.
+// enough to be one, so the first three here fail if their terms are ever made too strict.
 
 import ./framing {
   InsetOptions, Marker, Options, Rect, Target, View, ZoomLimits, frame, importances_dropped,
 }
+import ./solver/levels
 import ./solver/rivals { Rival }
 
 const screen = Rect(0, 0, 800, 600)
@@ -34,6 +35,39 @@ pub proof fn a_picture_that_just_fits_is_framed(width: F64) {
   spec centered = View { screen, center, scale: limits.min }
   spec rival = Rival { view: centered, box: screen, padding: 0, is_tight: true }
   prove rival.is_fair(screen, limits, 0) and rival.shows(picture)
+}
+
+// The bounds that are on screen at a level are framed at that level, wherever they are.
+pub proof fn saved_bounds_keep_their_level(x: F64, y: F64, level: F64) {
+  require x.abs() <= 2e7, y.abs() <= 2e7, 0.001 <= level <= 1
+
+  spec scale = 2 * level
+  spec bounds = Rect {
+    left: x - 400 / scale,
+    top: y - 300 / scale,
+    right: x + 400 / scale,
+    bottom: y + 300 / scale,
+  }
+
+  spec limits = ZoomLimits { min: level, max: scale, level }
+  spec plan = frame([Target { bounds }], screen, [], limits, Options {})
+  claim plan.view is some(view) and view.scale == scale
+
+  spec center = framing.Point { x, y }
+  spec lower = Rival { view: View { screen, center, scale: level }, box: screen, padding: 0 }
+  prove lower.is_fair(screen, limits, 0) and lower.shows(Target { bounds })
+
+  spec rival = Rival {
+    view: View { screen, center, scale },
+    box: screen,
+    padding: 0,
+    is_tight: true,
+  }
+
+  prove rival.is_fair(screen, ZoomLimits { min: scale, max: scale }, 0)
+  prove rival.shows(Target { bounds })
+  spec undoubled = levels.Doublings { times: 0 }
+  prove limits.is_level(level)
 }
 
 // Making room and a gain are held to the usual answer, which is that of the same call without them.
