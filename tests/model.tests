@@ -248,8 +248,10 @@ fn largest_scale_in(targets: [Target], box: Rect, zoom: ZoomLimits, margin: F64)
   var least = zoom.min, most = zoom.max
   for a in targets {
     for b in targets {
-      across = (b.bounds.right - a.bounds.left, width - a.marker.left - b.marker.right)
-      down = (b.bounds.bottom - a.bounds.top, height - a.marker.top - b.marker.bottom)
+      // Everything is halved, so that a distance can't overflow.
+      across =
+        (b.bounds.right / 2 - a.bounds.left / 2, (width - a.marker.left - b.marker.right) / 2)
+      down = (b.bounds.bottom / 2 - a.bounds.top / 2, (height - a.marker.top - b.marker.bottom) / 2)
       for (distance, pixels) in [across, down] {
         if distance > 0 { most = min(most, pixels / distance) }
         if distance < 0 { least = max(least, pixels / distance) }
