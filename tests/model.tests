@@ -135,8 +135,8 @@ fn has_spot_in_row(room: Rect, obstacles: [Rect], width: F64, height: F64) -> Bo
   false
 }
 
-// Returns places for a box of this size along the room's edges, which cover no obstacle. They're at
-// even steps, and just beside each obstacle.
+// Returns places for a box of this size along the room's edges, which miss each obstacle by a hair.
+// They're at even steps, and just beside each obstacle.
 pub fn some_spots(room: Rect, obstacles: [Rect], width: F64, height: F64) -> List<Rect> {
   some_spots_in_row(room, obstacles, width, height)
     + some_spots_in_row(transposed(room), obstacles.map(transposed), height, width).map(transposed)
@@ -147,7 +147,8 @@ fn some_spots_in_row(room: Rect, obstacles: [Rect], width: F64, height: F64) -> 
     + obstacles.flat_map(obstacle => [obstacle.right + 1e-6, obstacle.left - width - 1e-6])
   [room.top + 1e-9, room.bottom - height - 1e-9]
     .flat_map(top => lefts.map(left => Rect(left, top, width, height)))
-    .filter(spot => is_visible(spot, room, []) and not obstacles.any(box => hides(spot, box)))
+    .filter(spot => is_visible(spot, room, []))
+    .filter(spot => not obstacles.any(box => hides(spot.shrunk(-1e-9), box)))
 }
 
 // Returns the middle of the least rectangle that holds the boxes.
