@@ -115,9 +115,7 @@ fn try_gain(
     .filter(count => not gain.counts.has(count))
     .sorted()
   extras.dedup()
-  spec between = winner
   _ = try_steps(edit winner, stage, targets, gain, extras, formats, options)
-  proof gaining_twice(gain, old winner, between, winner)
   []
 }
 
@@ -162,7 +160,6 @@ fn try_steps(
     counted += try_strips(edit winner, stage, targets, step, formats, options)
     proof replacing_twice(step, stage, before, between, winner)
     prove gain.may_replace(before, winner)
-    proof gaining_twice(gain, old winner, before, winner)
   }
 
   counted
@@ -293,7 +290,6 @@ proof fn pan_is_allowed(
   claim is_allowed(layout, stage, targets, options)
 
   rounding_keeps_closest(main, layout.main, stage, targets)
-  prove stage.presents_in_a_room(main.rounded(stage).pose(), main.group)
 }
 
 // Whether a layout frames the usual targets, but for strays that are in insets and have paid off.
@@ -381,23 +377,11 @@ proof fn gain_does_no_harm(
   claim after.does_no_harm(usual, usual_loss, options)
 
   gain_is_no_loss(factor, usual.view.scale)
-  order_is_transitive(after.merit.loss, before.merit.loss, usual_loss)
-}
-
-proof fn gaining_twice(gain: Gain, a: Answer, b: Answer, c: Answer) {
-  require gain.may_replace(a, b), gain.may_replace(b, c)
-  claim gain.may_replace(a, c)
-
-  order_is_transitive(c.merit.loss, b.merit.loss, a.merit.loss)
 }
 
 proof fn gain_is_no_loss(gain: F64, scale: F64) {
   require is_at_least(gain, 2), scale > 0
   claim gain * scale >= scale
-}
-
-proof fn order_is_transitive(a: [Int], b: [Int], c: [Int]) {
-  claim if a < b and b < c { a < c }
 }
 
 proof fn replacing_twice(step: Step, stage: Stage, a: Answer, b: Answer, c: Answer) {

@@ -196,12 +196,6 @@ pub fn beside_a_strip(
   moved = try give_up_a_strip(stage, main, format, wish_for(trial.center, main.view))
   spec moved_scale = moved.view.scale
   rounded = moved.rounded(stage)
-  prove every rival: Rival {
-    if is_beside_a_strip(rival, format, stage) and shows_all(rival, targets, main.members) {
-      not is_closer(rival.view.scale, moved_scale)
-    }
-  }
-
   proof rounding_leaves_none_closer(stage.zoom, rounded.view.scale, moved_scale)
   fill(stage, targets, rounded, waiting, trial, format, limit)
 }

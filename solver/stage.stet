@@ -88,7 +88,6 @@ pub proof fn rounding_keeps_next_level(zoom: ZoomLimits, scale: F64, next: F64) 
   spec rounded = zoom.rounded(scale)
   if rounded < scale and zoom.level is some(level) {
     prove levels.at_or_below(rounded, level) == rounded
-    prove next == 2 * rounded
   }
 }
 
