@@ -105,4 +105,11 @@ fn main() {
 
   run("100,000 that don't, with a level", city, few, ZoomLimits { ..tight, level: 1 })
   run_with_gain("100,000, 5 strays, one too wide and a level", city, strays(5) + [too_wide], few, 1)
+
+  // The only step loses its gain to rounding, so each size of inset looks for an extra one.
+  suburbs = [Target.at(500, 2500), Target.at(500, 8200)]
+  zoom = ZoomLimits { min: 0, max: 100, level: 0.5 }
+  if timed("100,000, 2 strays and an extra step", city + suburbs, [], zoom, 3) != city.size {
+    panic("the extra step wasn't taken")
+  }
 }
