@@ -36,7 +36,7 @@ Here "today" means the same call with no gain, and without making room. It keeps
 - If several clear rectangles allow the same scale, the targets go in the middle of the one with the largest area, unless they have to make way for an inset. Scales are compared exactly, so a smaller rectangle can win by rounding alone.
 - Rules 3, 5, 7, 8 and 13 hold to within the rounding of floats. Rule 6 is always exact, and so is rule 1 for a view that needs no allowance. So with no padding, an inset or a pan that has nothing at all to spare is passed over if rounding would put it over the edge. With padding, the rounding comes out of that, up to 0.01 of a pixel. A push to one side stops 0.01 of a pixel short.
 - At the least scale, rule 1's allowance is only used if no clear rectangle holds the framed targets without it. For markers that fill one, it's only used if none holds them as closely without it, to within a ten-millionth of the scale. At a level, it's only used if the chosen rectangle doesn't hold them. Then a pan for an inset may use it too. So may a view that only just fits beside a strip, which leans away from the strip by as much as it's over. Targets that are too large by more than rules 9, 16 and 17 allow, up to a millionth of a pixel, may count as fitting as well.
-- Markers that fill a clear rectangle have to be in line. Two such cards side by side don't share a view, though they'd be within the allowance at a tiny scale. If my greatest scale is too great for a card's center to be precise, it gets the scale at which it's a hundred million pixels from the origin.
+- Markers that fill a clear rectangle have to be in line. The view doesn't zoom out to the tiny scale at which two such cards side by side would be within the allowance, unless that's my least. If my greatest scale is too great for a card's center to be precise, it gets the scale at which it's a hundred million pixels from the origin.
 - A target may touch a panel or the viewport's edge. A panel with no area hides nothing.
 - A target that doesn't share the framed targets' clear rectangle isn't reported as framed, even if it happens to be visible in another.
 - A target is distant when it can't be framed within the zoom limits. An inset keeps to the same limits, and chooses among the targets that are left as the main view does.

@@ -109,7 +109,7 @@ A gain can still do nothing, in these cases:
 - The strays don't all get insets, because they're too large, too far apart at your least scale or too many for your limit, or because distant targets take the insets first.
 - Setting them aside would drop more by importance. Such a step still counts, so it gets no extra one.
 
-The answer that drops the least by importance wins, then the closest, and then one with no strip. NOTES.md has the ties.
+The answer that drops the least by importance wins, then the closest, and then one with no strip. NOTES.md has the ties, and one case in which an extra step is taken so as to drop less.
 
 With a least scale of 0, one inset holds strays however far apart they are. To keep it closer, raise the least scale, and the limit of insets with it.
 
@@ -153,7 +153,8 @@ Rounding down usually frees space for insets, but it can also close a gap betwee
 
 ## What's proved
 These hold for every input, with the rounding of floats included, where `view.footprint` puts each target.
-- A framed target is in the viewport with its whole marker, and no panel covers any of it, but for a millionth of a pixel at your least scale. No inset covers any of it, at any scale.
+- A framed target is in the viewport with its whole marker, and no panel covers any of it, but for a millionth of a pixel. No inset covers any of it at all.
+- Above your least scale, that millionth is only used if the framed targets only just fit some clear rectangle, or what a strip leaves of one. That means that their longest markers on opposite sides add up to all of its width or height inside the padding, or that the scale is a level at which they don't have 0.01 of a pixel to spare on each side.
 - With that same allowance, the framed targets are all in one clear rectangle. They keep your padding from its edges, to within 0.01 of a pixel.
 - A target in an inset is all inside it. Each inset is in the viewport, and overlaps no panel and no other inset. There are no more than your limit.
 - Every scale is above 0 and within your limits.
@@ -166,7 +167,7 @@ These compare making room and a gain with the usual answer, which is that of the
 
 These compare a level with the same call without one.
 - It never drops a target that was framed, and with no gain it frames just the same targets. It can drop one that had an inset.
-- With no gain and without making room, the main view either keeps its scale, or is exactly at the level just below, which is more than half as close. With either option, a level can change which answer wins, and leave the main view less than half as close.
+- With no gain and without making room, the main view either keeps its scale, or is exactly at a level that's more than half as close. That's the one just below, or one above at which its targets still fit. With either option, a level can change which answer wins, and leave the main view less than half as close.
 
 That a view does get rounded, and that a distant target does get an inset, are only tested.
 
@@ -186,23 +187,26 @@ Those two stop where floats get too coarse. The other view has to have 0.01 of a
 
 The second also holds for an exact fit. At your least scale, the other view needs nothing to spare, and may be over by a ten-millionth of a pixel on each side. Then its targets have to be within a hundred million pixels of the origin, the viewport within 999,999, and the clear rectangle over 0.02 of a pixel across inside your padding. Your greatest scale doesn't matter.
 
+An exact fit also keeps its level. No view that's as tight as that shows the framed targets at the level just above the main view's scale, if your limits allow that level. This leaves out a call that makes room or gives a gain, and has an inset. So the level beside a strip is only tested.
+
 The proofs take some of Stet's own library on trust.
 
 ## What's only tested
 These are checked on random scenes, against a slow model that shares no code with the package. The scenes have up to 90 targets, and include a least scale of 0 and a map's coordinates.
-- An inset keeps its padding, and both paddings are kept to within rounding, or the main one to that millionth at your least scale.
+- An inset keeps its padding, and both paddings are kept to within rounding, or the main one to that millionth where it's used.
 - The two comparisons above hold to within rounding, which is 1e-9 of a pixel near the origin, and not just to 0.01. With a greatest scale above 1e20, the view is at least as good as a lower limit would allow.
+- Markers that exactly fill a clear rectangle, or what a strip leaves, are framed as closely as slightly smaller ones. What just fits beside a strip at a level gets that level, and its inset.
 - If something is framed, an inset is offered whenever there's space along an edge of a clear rectangle, or a pan to one side of one makes space for the first. It takes every target that it can, and shows them as closely as it can. The proofs would allow no insets at all.
 - Leaving the insets' size to the package never drops more, by importance, than asking for one of its three sizes would. A larger size that has space is only passed over if it drops more.
 - A view that makes room is in the middle of what the best strip leaves, for the size that its insets have, and is as close as that allows.
-- The strays are those of one of the steps. If one inset would hold all that a step leaves out, and that step counts, nothing is dropped and the view is at least as close as that step's. The proofs would allow the usual answer every time.
+- The strays are those of one of the steps, or of an extra step. If one inset would hold all that a step leaves out, and that step counts, nothing is dropped and the view is at least as close as that step's. So it is for an extra step, if no other counts. The proofs would allow the usual answer every time.
 - With a level, each view is rounded down unless it can't be, and has its targets in the middle. An inset's rounded scale is exactly a level, and more than half of what it could have. The main view's is exactly a level when you make room or give a gain, too. The proofs would allow no rounding at all.
 - `footprint`, and the functions that shrink rectangles and say whether they overlap, mean what they should. The proofs rely on them.
 
-Other random scenes check that an inset goes on its targets' side, and that the largest of several crowds is framed, if it's within a third of a view across. Examples test the other ties, including those between sizes of inset and between strips, which step wins when it takes several insets, how rounded answers tie, an exact fit in a viewport beyond a million pixels, and which input counts as invalid.
+Other random scenes check that no free place is at a smaller angle from an inset's line than its own, and that the largest of several crowds with one marker is framed, if it spans at most a third of the space that's left. Examples test the other ties, including those between sizes of inset, between strips and between places for an inset, crowds with mixed markers, which step wins when it takes several insets, how rounded answers tie, an exact fit in a viewport beyond a million pixels, and which input counts as invalid.
 
 ## Speed
-test/large.stet times these. A million targets that all fit take about 0.1 s. Choosing among 100,000 that don't takes about 0.2 s, and 1,000 panels take 0.15 s. With a gain, 100,000 pins and five strays take under 0.1 s, or about 0.2 s if some target is dropped whatever happens, since every step is then laid out. A level makes little difference to these.
+test/large.stet times these. A million targets that all fit take about 0.1 s. Choosing among 100,000 that don't takes about 0.2 s, and 1,000 panels take 0.15 s. With a gain, 100,000 pins and five strays take under 0.1 s, or about 0.2 s if some target is dropped whatever happens, since every step is then laid out. A level makes little difference to these, and nor does looking for extra steps.
 
 If a target is dropped and the insets' size is left to the package, all three sizes are laid out. Each inset of each size takes a pass over the targets that are left, so a high limit costs more: 30,000 scattered targets take 0.03 s with one inset, and 0.3 s with 24. Give a size to have just that one tried.
 
