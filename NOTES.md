@@ -1,8 +1,5 @@
 # Notes
 
-## Open questions
-- **Should a size of inset get its extra step when only another size's step counts?** The ticket only gives extra steps "if no step counts". But I'd get that size's extra step by asking for the size, and it can drop less, so rule 10 would break. For now rule 10 wins: that extra step is taken if it drops less, and never just because it's closer. tests/gains.tests has such a scene.
-
 ## Rules that must always hold
 Here "today" means the same call with no gain, and without making room. It keeps any level. A stray is a target that's framed today, and is set aside for a gain.
 
@@ -48,7 +45,7 @@ Here "today" means the same call with no gain, and without making room. It keeps
 - A gain has to be finite and at least 2, and turns on making room.
 - For a gain, today's framed targets are ranked by the straight distance of their middles from the median of those middles. That's taken on each axis, and is the greater of two. In a tie, the later in the list is further.
 - Each step sets aside the fewest more of the furthest that multiply the scale by the gain, or more, ignoring insets. Steps stop before the strays would be over a third of today's framed targets, or one would be more important than all that stay. A step's strays get insets along with the targets that are left out today.
-- If no step counts, each size of inset has one extra step. It sets aside the fewest of the furthest that meet the gain beside that size's strip, after any rounding, within the same limits. It's then a step like any other.
+- If no step counts, each size of inset has one extra step. It sets aside the fewest of the furthest that meet the gain beside that size's strip, after any rounding, within the same limits. It's then a step like any other. If a step counts with only some sizes, each other size's extra step is tried with that size alone, for rule 10's sake. It's taken only if it drops less, and never just because it's closer.
 - Today's framed targets and each step are tried with each size of inset, with its strip and without. An answer with strays only counts if each is in an inset, and rule 12 holds. The one that drops the least wins, then the closest, then one with no strip. Then sizes tie as above, and then the fewest strays win.
 - Between strips, and between those answers, scales within a ten-millionth of each other are equal, so that rounding doesn't choose. But a strip that reaches a level beats one that doesn't. A gain gets no such allowance, so one that's met with nothing to spare can be missed by rounding.
 - A level has to be finite and above 0. The levels are that number, doubled or halved any number of times, so far as a float can hold them exactly.
