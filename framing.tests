@@ -1,6 +1,6 @@
-const screen = Rect(0, 0, 800, 600)
+import ./tests/examples { expect_exact_view, expect_inset_size, no_insets, screen }
+
 const limits = ZoomLimits { min: 1, max: 20 }
-const no_insets = Options { insets: InsetOptions { limit: 0 } }
 
 fn point(x: F64, y: F64, importance: Int = 0) -> Target { Target.at(x, y, importance: importance) }
 
@@ -189,17 +189,10 @@ fn beside_one_corner(options: InsetOptions, more: [Target] = []) -> Framing {
   frame(targets + more, screen, [], ZoomLimits { min: 0.5, max: 20 }, Options { insets: options })
 }
 
-fn expect_inset_size(framing: Framing, width: F64, height: F64) {
-  for inset in framing.insets {
-    expect (inset.screen.width() - width).abs() < 1e-9
-    expect (inset.screen.height() - height).abs() < 1e-9
-  }
-}
-
 test "two smaller insets beat one large one" {
   framing = beside_one_corner(InsetOptions { limit: 2 })
   expect framing.placements == [:framed, :framed, :inset(0), :inset(1)]
-  expect_view(framing, 400, 300, 1)
+  expect_exact_view(framing.view, 400, 300, 1)
   expect_inset_size(framing, 100, 75)
 }
 
@@ -282,22 +275,16 @@ test "it's framed up to a hundred million pixels out, in the world and on the sc
 
 const just_fits = ZoomLimits { min: 800.0 / 1060, max: 8 }
 
-fn expect_view(framing: Framing, x: F64, y: F64, scale: F64) {
-  expect framing.view is some(view)
-    and view.scale == scale
-    and view.center.distance_to(Point { x, y }) < 1e-9
-}
-
 test "a picture that just fits at the least scale is framed" {
   framing = frame([Target { bounds: Rect(0, 0, 1060, 100) }], screen, [], just_fits)
   expect framing.placements == [:framed]
-  expect_view(framing, 530, 50, just_fits.min)
+  expect_exact_view(framing.view, 530, 50, just_fits.min)
 }
 
 test "so are two points that just fit, with no inset" {
   framing = frame([point(0, 0), point(1060, 0)], screen, [], just_fits)
   expect framing.placements == [:framed, :framed] and framing.insets.is_empty()
-  expect_view(framing, 530, 0, just_fits.min)
+  expect_exact_view(framing.view, 530, 0, just_fits.min)
 }
 
 test "so is a picture that just fits beside a sidebar" {
@@ -305,7 +292,7 @@ test "so is a picture that just fits beside a sidebar" {
   zoom = ZoomLimits { min: 3, max: 12 }
   framing = frame([picture], Rect(0, 0, 476, 624), [Rect(0, 0, 200, 624)], zoom)
   expect framing.placements == [:framed]
-  expect_view(framing, -460 - 1.0 / 3, 227, 3)
+  expect_exact_view(framing.view, -460 - 1.0 / 3, 227, 3)
 }
 
 test "a picture that just fits still pans aside for an inset" {

@@ -1,10 +1,8 @@
 // Examples of markers that exactly fill a clear rectangle.
 
 import framing { Framing, InsetOptions, Marker, Options, Rect, Target, ZoomLimits, frame }
-import ./levels { web_map }
-import ./strips { expect_view }
+import ./examples { expect_view, screen, web_map }
 
-const screen = Rect(0, 0, 800, 600)
 const sidebar = Rect(0, 0, 280, 600)
 const limits = ZoomLimits { min: 0.001, max: 18 }
 
@@ -18,12 +16,12 @@ fn beside_the_sidebar(targets: [Target], zoom: ZoomLimits = limits) -> Framing {
 
 test "a card that fills the map beside a sidebar is framed at the greatest scale" {
   framing = beside_the_sidebar([card(100, 0)], ZoomLimits { ..limits, min: each(0.001, 0.0) })
-  expect_view(framing, 100 - 140.0 / 18, -15.0 / 18, 18)
+  expect_view(framing.view, 100 - 140.0 / 18, -15.0 / 18, 18)
 }
 
 test "two such cards are as close as their height allows" {
   expect_view(
-    beside_the_sidebar([card(300, 0), card(300, 60)]),
+    beside_the_sidebar([card(300, 0), card(300, 60)]).view,
     300 - 140 / 9.5,
     30 - 15 / 9.5,
     9.5,
@@ -56,7 +54,7 @@ test "with no real limit on zoom, a card is at least a hundred million pixels ou
 test "a card still pans aside for an inset" {
   tall = Target { ..card(100, 0), marker: Marker.pin(520, 400) }
   framing = beside_the_sidebar([tall, Target.at(100, 9e6)])
-  expect_view(framing, 100 - 140.0 / 18, -117.0 / 18, 18)
+  expect_view(framing.view, 100 - 140.0 / 18, -117.0 / 18, 18)
   expect framing.insets.map(inset => inset.screen.top) == [442.0]
 }
 
@@ -68,7 +66,7 @@ test "a card that fills what a strip leaves keeps its scale, and the inset has i
 
     // If a pan to the other side happens to be exact, it wins, since it takes no strip.
     side = (framing.insets[0].screen.left - 400).sign()
-    expect_view(framing, F64(x) + side * 58 / 18, 0, 18)
+    expect_view(framing.view, F64(x) + side * 58 / 18, 0, 18)
     expect (framing.insets[0].screen.left - (350 + side * 342)).abs() < 1e-9
   }
 }
@@ -76,5 +74,5 @@ test "a card that fills what a strip leaves keeps its scale, and the inset has i
 test "a card that needs no allowance in a smaller clear rectangle goes there" {
   // It fills the width beside the panel, and has space to spare below it.
   framing = frame([card(100, 0)], screen, [Rect(0, 0, 280, 500)], limits)
-  expect_view(framing, 100, -265.0 / 18, 18)
+  expect_view(framing.view, 100, -265.0 / 18, 18)
 }

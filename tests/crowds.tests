@@ -2,9 +2,7 @@
 
 import framing { InsetOptions, Marker, Options, Placement, Rect, Target, ZoomLimits, frame }
 import random { Rng }
-import ./strips { expect_view }
-
-const no_insets = Options { insets: InsetOptions { limit: 0 } }
+import ./examples { expect_view, no_insets }
 
 // Returns crowds for a view that spans this much of the world, and where each point should go.
 fn crowds(edit rng: Rng, width: F64, height: F64, marker: Marker) -> List<(Target, Placement)> {
@@ -91,7 +89,7 @@ const the_fifty = List.filled(51, Placement.dropped) + List.filled(50, Placement
 test "crowds that long labels keep apart don't count as one" {
   framing = frame(crowds_at([0, 180, 360], label), phone, [], limits)
   expect framing.placements == the_fifty
-  expect_view(framing, 5005, 0, 20)
+  expect_view(framing.view, 5005, 0, 20)
 }
 
 test "nor do those that the padding keeps apart" {

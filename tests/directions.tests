@@ -3,12 +3,11 @@
 import framing { Framing, InsetOptions, Marker, Options, Point, Rect, Target, ZoomLimits, frame }
 import math { tau }
 import random
+import ./examples { expect_inset, screen }
 import ./model { Scene }
 import ./rules
-import ./strips { expect_inset }
 import ./zooming
 
-const screen = Rect(0, 0, 800, 600)
 const limits = ZoomLimits { min: 0.25, max: 20 }
 const home = Target.at(0, 0, importance: 1)
 

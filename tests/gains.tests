@@ -3,24 +3,12 @@
 import framing {
   Framing, InsetOptions, Marker, Options, Placement, Rect, Target, ZoomLimits, frame,
 }
-import ./strips { expect_inset, expect_view }
-
-const screen = Rect(0, 0, 800, 600)
-
-const town: List<Target> = [
-  Target.at(0, 0),
-  Target.at(100, 0),
-  Target.at(0, 50),
-  Target.at(100, 50),
-]
+import ./examples { expect_inset, expect_view, screen, town, wide_limits, with_gain }
 
 const stray = Target.at(80000, 25)
 const neighbor = Target.at(2000, 25)
 
-fn with_gain(targets: [Target], gain: F64? = 4, least: F64 = 0.001, limit: Size = 1) -> Framing {
-  options = Options { insets: InsetOptions { limit, gain } }
-  frame(targets, screen, [], ZoomLimits { min: least, max: 20 }, options)
-}
+fn down_to(least: F64) -> ZoomLimits { ZoomLimits { ..wide_limits, min: least } }
 
 fn expect_town_and(framing: Framing, others: [Placement]) {
   expect framing.placements == List.filled(4, Placement.framed) + others
@@ -29,12 +17,12 @@ fn expect_town_and(framing: Framing, others: [Placement]) {
 test "a far stray goes in an inset, and the town fills the view" {
   framing = with_gain(town + [stray])
   expect_town_and(framing, [:inset(0)])
-  expect_view(framing, 50, 25, 8)
+  expect_view(framing.view, 50, 25, 8)
   expect_inset(framing, Rect(592, 225, 200, 150))
 
   today = with_gain(town + [stray], gain: none)
   expect_town_and(today, [:framed])
-  expect_view(today, 40000, 25, 0.01)
+  expect_view(today.view, 40000, 25, 0.01)
 }
 
 test "it stays if it gains too little, is too important, can't have an inset or is one of many" {
@@ -58,19 +46,19 @@ test "exactly the gain is enough" {
 test "a second step wins if its strays share an inset" {
   framing = with_gain(town + [stray, neighbor])
   expect_town_and(framing, [:inset(0), :inset(0)])
-  expect_view(framing, 50, 25, 8)
+  expect_view(framing.view, 50, 25, 8)
   expect_inset(framing, Rect(592, 225, 200, 150))
   expect (framing.insets[0].scale - 184.0 / 78000).abs() < 1e-15
 }
 
 test "the first step wins if they can't, unless each may have its own" {
-  framing = with_gain(town + [stray, neighbor], least: 0.005)
+  framing = with_gain(town + [stray, neighbor], zoom: down_to(0.005))
   expect_town_and(framing, [:inset(0), :framed])
-  expect_view(framing, 1000, 25, 0.4)
+  expect_view(framing.view, 1000, 25, 0.4)
 
-  with_two = with_gain(town + [stray, neighbor], least: 0.005, limit: 2)
+  with_two = with_gain(town + [stray, neighbor], zoom: down_to(0.005), limit: 2)
   expect_town_and(with_two, [:inset(0), :inset(1)])
-  expect_view(with_two, 50, 25, 8)
+  expect_view(with_two.view, 50, 25, 8)
 }
 
 test "a gain makes room for its strays, if the view is still that much closer" {
@@ -81,34 +69,34 @@ test "a gain makes room for its strays, if the view is still that much closer" {
   ]
   framing = with_gain(targets)
   expect framing.placements == [:framed, :framed, :inset(0)]
-  expect_view(framing, 400 / 8.55, 30, 8.55)
+  expect_view(framing.view, 400 / 8.55, 30, 8.55)
   expect_inset(framing, Rect(692, 262.5, 100, 75))
 
   expect with_gain(targets, gain: 900) == with_gain(targets, gain: none)
-  expect_view(with_gain(targets, gain: 900), 40000, 30, 0.01)
+  expect_view(with_gain(targets, gain: 900).view, 40000, 30, 0.01)
 }
 
 test "a gain makes room when there are no strays, too" {
   targets = [Target { bounds: screen, importance: 1 }, Target.at(90000, 300)]
-  expect_view(with_gain(targets, least: 0.5), 400 / 0.855, 300, 0.855)
+  expect_view(with_gain(targets, zoom: down_to(0.5)).view, 400 / 0.855, 300, 0.855)
 }
 
 test "a stray doesn't take the only inset from a distant target" {
   targets = town + [stray, Target.at(-900000, 25)]
-  framing = with_gain(targets, least: 0.005)
+  framing = with_gain(targets, zoom: down_to(0.005))
   expect_town_and(framing, [:framed, :inset(0)])
-  expect framing == with_gain(targets, gain: none, least: 0.005)
+  expect framing == with_gain(targets, gain: none, zoom: down_to(0.005))
 
-  with_two = with_gain(targets, least: 0.005, limit: 2)
+  with_two = with_gain(targets, zoom: down_to(0.005), limit: 2)
   expect_town_and(with_two, [:inset(0), :inset(1)])
-  expect_view(with_two, 50, 25, 8)
+  expect_view(with_two.view, 50, 25, 8)
 }
 
 test "a stray is never dropped, even if that would let in more of the distant targets" {
   // The stray's label fills the height, so it fits no inset, and leaves no space for one today.
   tall = Target.at(750, 25, Marker { left: 700, top: 300, bottom: 300 })
   targets = town + [tall, Target.at(-90000, 25), Target.at(-90001, 25)]
-  expect_town_and(with_gain(targets, least: 1), [:framed, :dropped, :dropped])
+  expect_town_and(with_gain(targets, zoom: down_to(1)), [:framed, :dropped, :dropped])
 }
 
 test "if rounding takes away the only step's gain, more strays are set aside" {
@@ -117,7 +105,7 @@ test "if rounding takes away the only step's gain, more strays are set aside" {
   options = Options { insets: InsetOptions { gain: each(3.0, 4.0) } }
   framing = frame(targets, screen, [], ZoomLimits { min: 0.001, max: 20, level: 1 }, options)
   expect_town_and(framing, [:inset(0), :inset(0)])
-  expect_view(framing, 50, 25, 8)
+  expect_view(framing.view, 50, 25, 8)
   expect_inset(framing, Rect(592, 225, 200, 150))
 }
 
@@ -127,7 +115,7 @@ test "so they are if a strip takes it away" {
     + [Target { bounds: Rect(0, 0, 240, 180) }, Target.at(1000, 30)]
   framing = with_gain(targets, gain: each(2.0, 4.0, 5.0, 10.0))
   expect_town_and(framing, [:inset(0), :inset(0)])
-  expect_view(framing, 400 / 8.55, 30, 8.55)
+  expect_view(framing.view, 400 / 8.55, 30, 8.55)
   expect framing.insets[0].screen.width() == 100 and framing.insets[0].screen.height() == 75
 }
 
@@ -136,7 +124,7 @@ test "a gain that no strays could meet after rounding still does nothing" {
   zoom = ZoomLimits { min: 0.001, max: 20, level: 5 }
   framing = frame(town + [Target.at(1200, 25)], screen, [], zoom, options)
   expect_town_and(framing, [:framed])
-  expect_view(framing, 600, 25, 0.625)
+  expect_view(framing.view, 600, 25, 0.625)
 }
 
 // An inset is as high as the viewport here, so it needs a gap in the row of points, or a strip. The

@@ -1,56 +1,42 @@
 // Examples of rounding down to a tile map's levels.
 
-import framing {
-  Framing, InsetOptions, Marker, Options, Point, Rect, Target, View, ZoomLimits, frame,
+import framing { InsetOptions, Marker, Options, Rect, Target, ZoomLimits, frame }
+import ./examples {
+  equator, expect_exact_view, expect_inset, making_room, screen, screenful, town, web_map,
+  with_gain,
 }
-import ./strips { expect_inset }
 
-const screen = Rect(0, 0, 800, 600)
 const limits = ZoomLimits { min: 0.001, max: 20, level: 1 }
 const near_limits = ZoomLimits { ..limits, min: 0.25 }
 
-const town: List<Target> = [
-  Target.at(0, 0),
-  Target.at(100, 0),
-  Target.at(0, 50),
-  Target.at(100, 50),
-]
-
 fn unleveled(zoom: ZoomLimits) -> ZoomLimits { ZoomLimits { ..zoom, level: none } }
 
-// The scale has to be exact.
-fn expect_view(view: View?, x: F64, y: F64, scale: F64) {
-  expect view is some(found)
-    and found.scale == scale
-    and found.center.distance_to(Point { x, y }) < 1e-9
-}
-
 test "a scale that's a level stays, and any other is rounded down" {
-  expect_view(frame(town, screen, [], limits).view, 50, 25, 8)
+  expect_exact_view(frame(town, screen, [], limits).view, 50, 25, 8)
   expect frame(town, screen, [], limits) == frame(town, screen, [], unleveled(limits))
 
   zoom = ZoomLimits { ..limits, level: each(3.0, 768.0) }
-  expect_view(frame(town, screen, [], zoom).view, 50, 25, 6)
+  expect_exact_view(frame(town, screen, [], zoom).view, 50, 25, 6)
 }
 
 test "pins stay in the middle of what a panel leaves" {
   pins = town.map(target => Target { ..target, marker: Marker.pin(20, 30) })
   sidebar = Rect(0, 0, 280, 600)
-  expect_view(frame(pins, screen, [sidebar], limits).view, 15, 21.25, 4)
-  expect_view(frame(pins, screen, [sidebar], unleveled(limits)).view, 22, 22, 5)
+  expect_exact_view(frame(pins, screen, [sidebar], limits).view, 15, 21.25, 4)
+  expect_exact_view(frame(pins, screen, [sidebar], unleveled(limits)).view, 22, 22, 5)
 }
 
 test "a lone point is at the greatest level that the limits allow" {
   zoom = ZoomLimits { ..limits, max: each(20.0, 16.0) }
-  expect_view(frame([Target.at(7, 9)], screen, [], zoom).view, 7, 9, 16)
+  expect_exact_view(frame([Target.at(7, 9)], screen, [], zoom).view, 7, 9, 16)
 }
 
 test "a web map in meters gets one of its levels exactly" {
   level = 256 / 40075016.686
   targets = [Target.at(0, 0), Target.at(10000, 5000)]
   framing = frame(targets, screen, [], ZoomLimits { ..limits, level })
-  expect_view(framing.view, 5000, 2500, 8192 * level)
-  expect_view(frame(targets, screen, [], unleveled(limits)).view, 5000, 2500, 0.08)
+  expect_exact_view(framing.view, 5000, 2500, 8192 * level)
+  expect_exact_view(frame(targets, screen, [], unleveled(limits)).view, 5000, 2500, 0.08)
 }
 
 test "the clear rectangle is chosen before rounding" {
@@ -64,23 +50,23 @@ test "an inset's scale is rounded, and its size isn't" {
   targets = town + [Target.at(90000, 25), Target.at(90100, 25)]
   framing = frame(targets, screen, [], near_limits)
   expect framing.placements == [:framed, :framed, :framed, :framed, :inset(0), :inset(0)]
-  expect_view(framing.view, 50, 25, 8)
+  expect_exact_view(framing.view, 50, 25, 8)
   expect_inset(framing, Rect(592, 225, 200, 150))
-  expect_view(framing.insets[0], 90050, 25, 1)
-  expect_view(frame(targets, screen, [], unleveled(near_limits)).insets[0], 90050, 25, 1.84)
+  expect_exact_view(framing.insets[0], 90050, 25, 1)
+  expect_exact_view(frame(targets, screen, [], unleveled(near_limits)).insets[0], 90050, 25, 1.84)
 }
 
 test "an inset uses the space that rounding frees" {
   targets = [Target { bounds: Rect(0, 0, 500, 375), importance: 1 }, Target.at(90000, 187.5)]
   framing = frame(targets, screen, [], near_limits)
   expect framing.placements == [:framed, :inset(0)]
-  expect_view(framing.view, 358, 187.5, 1)
+  expect_exact_view(framing.view, 358, 187.5, 1)
   expect_inset(framing, Rect(592, 225, 200, 150))
-  expect_view(framing.insets[0], 90000, 187.5, 16)
+  expect_exact_view(framing.insets[0], 90000, 187.5, 16)
 
   today = frame(targets, screen, [], unleveled(near_limits))
   expect today.placements == [:framed, :dropped]
-  expect_view(today.view, 250, 187.5, 1.6)
+  expect_exact_view(today.view, 250, 187.5, 1.6)
 }
 
 test "a view keeps its scale if the level below is under the least" {
@@ -101,7 +87,7 @@ test "a view keeps its scale if the level below is under the least" {
 test "what just fits at the least scale is still framed" {
   zoom = ZoomLimits { min: 800.0 / 1060, max: 8, level: each(1.0, 800.0 / 1060) }
   framing = frame([Target { bounds: Rect(0, 0, 1060, 100) }], screen, [], zoom)
-  expect_view(framing.view, 530, 50, zoom.min)
+  expect_exact_view(framing.view, 530, 50, zoom.min)
 }
 
 // Returns two points whose labels point at each other, and so stick out more as a view zooms out.
@@ -112,43 +98,40 @@ fn facing_labels(x: F64, distance: F64, length: F64) -> List<Target> {
 test "a view keeps its scale if its labels would be hidden at the level, or lose their padding" {
   // These fit from a scale of 6 up, or of 6.4 with the padding.
   targets = facing_labels(0, 100, 700)
-  expect_view(frame(targets, screen, [], ZoomLimits { ..limits, level: 5 }).view, 50, 0, 8)
+  expect_exact_view(frame(targets, screen, [], ZoomLimits { ..limits, level: 5 }).view, 50, 0, 8)
 
   zoom = ZoomLimits { ..limits, level: 6 }
-  expect_view(frame(targets, screen, [], zoom).view, 50, 0, 6)
-  expect_view(frame(targets, screen, [], zoom, Options { padding: 20 }).view, 50, 0, 7.6)
+  expect_exact_view(frame(targets, screen, [], zoom).view, 50, 0, 6)
+  expect_exact_view(frame(targets, screen, [], zoom, Options { padding: 20 }).view, 50, 0, 7.6)
 }
 
 test "so does an inset, whatever the main view does" {
   targets = [Target.at(0, 0, importance: 1)] + facing_labels(90000, 100, 170)
   framing = frame(targets, screen, [], near_limits)
   expect framing.placements == [:framed, :inset(0), :inset(0)]
-  expect_view(framing.view, 0, 0, 16)
-  expect_view(framing.insets[0], 90050, 0, 1.84)
+  expect_exact_view(framing.view, 0, 0, 16)
+  expect_exact_view(framing.insets[0], 90050, 0, 1.84)
 }
 
-const region = Target { bounds: screen, importance: 1 }
-const making_room = Options { insets: InsetOptions { make_room: true } }
-
 test "a view that makes room is rounded, in the middle of what the strip leaves" {
-  targets = [region, Target.at(90000, 300)]
+  targets = [screenful, Target.at(90000, 300)]
   options = Options { insets: InsetOptions { width: 100, height: 75, make_room: true } }
   framing = frame(targets, screen, [], near_limits, options)
   expect framing.placements == [:framed, :inset(0)]
-  expect_view(framing.view, 516, 300, 0.5)
+  expect_exact_view(framing.view, 516, 300, 0.5)
   expect_inset(framing, Rect(692, 262.5, 100, 75))
-  expect_view(framing.insets[0], 90000, 300, 16)
+  expect_exact_view(framing.insets[0], 90000, 300, 16)
   expect frame(targets, screen, [], unleveled(near_limits), options).view?.scale == 0.855
 }
 
 test "strips that round to the same level tie, so the largest inset wins" {
-  framing = frame([region, Target.at(90000, 300)], screen, [], near_limits, making_room)
-  expect_view(framing.view, 616, 300, 0.5)
+  framing = frame([screenful, Target.at(90000, 300)], screen, [], near_limits, making_room)
+  expect_exact_view(framing.view, 616, 300, 0.5)
   expect_inset(framing, Rect(592, 225, 200, 150))
 }
 
 test "the closest strip wins if the level below is under the least scale" {
-  targets = [region, Target.at(90000, 300)]
+  targets = [screenful, Target.at(90000, 300)]
   framing = frame(targets, screen, [], ZoomLimits { ..limits, min: 0.6 }, making_room)
   expect framing.view?.scale == 0.855
   expect_inset(framing, Rect(692, 262.5, 100, 75))
@@ -173,15 +156,11 @@ test "a strip doesn't win by keeping its view from being rounded" {
   expect framing.view?.scale == 4.0
 }
 
-fn with_gain(targets: [Target], gain: F64, zoom: ZoomLimits = limits) -> Framing {
-  frame(targets, screen, [], zoom, Options { insets: InsetOptions { gain } })
-}
-
 test "a view that sets strays aside is rounded" {
   framing = with_gain(town + [Target.at(80000, 25)], 4, ZoomLimits { ..limits, level: 3 })
   expect framing.placements[4] is :inset(0)
-  expect_view(framing.view, 50, 25, 6)
-  expect_view(framing.insets[0], 80000, 25, 12)
+  expect_exact_view(framing.view, 50, 25, 6)
+  expect_exact_view(framing.insets[0], 80000, 25, 12)
 }
 
 test "a stray stays if rounding would take away its gain" {
@@ -196,12 +175,9 @@ test "a stray stays if rounding would take away its gain" {
 test "a gain that's only met after rounding is enough" {
   // Here 2.5 and 8 round to 2 and 8.
   targets = town + [Target.at(320, 25)]
-  expect with_gain(targets, each(3.0, 4.0)).view?.scale == 8.0
-  expect with_gain(targets, 4.5) == frame(targets, screen, [], limits)
+  expect with_gain(targets, each(3.0, 4.0), limits).view?.scale == 8.0
+  expect with_gain(targets, 4.5, limits) == frame(targets, screen, [], limits)
 }
-
-const equator = 256 / 40075016.686
-pub const web_map = ZoomLimits { min: equator, max: equator * 524_288, level: equator }
 
 test "the bounds that are on screen at a level are framed at that level" {
   scale = 8192 * equator
@@ -212,20 +188,25 @@ test "the bounds that are on screen at a level are framed at that level" {
     bottom: -6_251_310 + 300 / scale,
   }
 
-  expect_view(frame([Target { bounds }], screen, [], web_map).view, 260_265, -6_251_310, scale)
+  expect_exact_view(
+    frame([Target { bounds }], screen, [], web_map).view,
+    260_265,
+    -6_251_310,
+    scale,
+  )
 }
 
 test "so is an exact fit beside a panel" {
   targets = [Target.at(100, 0), Target.at(200, 0)]
   framing = frame(targets, screen, [Rect(0, 0, 200, 600)], ZoomLimits { ..limits, level: 6 })
-  expect_view(framing.view, 400.0 / 3, 0, 6)
+  expect_exact_view(framing.view, 400.0 / 3, 0, 6)
 }
 
 test "a scale that's short of a level by a rounding error gets it, if the limits allow" {
   targets = [Target.at(28.3, 0), Target.at(128.3, 0)]
   expect frame(targets, screen, [], unleveled(limits)).view is some(view)
     and 8 - 1e-9 < view.scale < 8
-  expect_view(frame(targets, screen, [], limits).view, 78.3, 0, 8)
+  expect_exact_view(frame(targets, screen, [], limits).view, 78.3, 0, 8)
   expect frame(targets, screen, [], ZoomLimits { ..limits, max: 8 - 1e-12 }).view?.scale == 4.0
 }
 
@@ -241,7 +222,7 @@ test "an exact fit beside a strip keeps its level" {
   targets = [Target { bounds, importance: 1 }, Target.at(90000, 295)]
   framing = frame(targets, screen, [], near_limits, eighth_strip)
   expect framing.placements == [:framed, :inset(0)]
-  expect_view(framing.view, 740.4, 295, 1)
+  expect_exact_view(framing.view, 740.4, 295, 1)
   expect_inset(framing, Rect(692, 262.5, 100, 75))
 }
 

@@ -1,52 +1,38 @@
 // Examples of making room for an inset.
 
-import framing { Framing, InsetOptions, Marker, Options, Point, Rect, Target, ZoomLimits, frame }
+import framing { InsetOptions, Marker, Options, Rect, Target, ZoomLimits, frame }
+import ./examples { expect_inset, expect_view, making_room, screen, screenful }
 
-const screen = Rect(0, 0, 800, 600)
 const limits = ZoomLimits { min: 0.5, max: 20 }
-const making_room = Options { insets: InsetOptions { make_room: true } }
-const region = Target { bounds: screen, importance: 1 }
-
-pub fn expect_view(framing: Framing, x: F64, y: F64, scale: F64) {
-  expect framing.view is some(view)
-    and (view.scale / scale - 1).abs() < 1e-12
-    and view.center.distance_to(Point { x, y }) < 1e-9
-}
-
-pub fn expect_inset(framing: Framing, box: Rect) {
-  expect framing.insets.size == 1
-  actual = framing.insets[0].screen
-  expect actual.shrunk(-1e-9).contains(box) and box.shrunk(-1e-9).contains(actual)
-}
 
 test "the main view zooms out just enough for the smallest inset" {
-  targets = [region, Target.at(90000, 300)]
+  targets = [screenful, Target.at(90000, 300)]
   framing = frame(targets, screen, [], limits, making_room)
   expect framing.placements == [:framed, :inset(0)]
-  expect_view(framing, 400 / 0.855, 300, 0.855)
+  expect_view(framing.view, 400 / 0.855, 300, 0.855)
   expect_inset(framing, Rect(692, 262.5, 100, 75))
 }
 
 test "it doesn't unless it's asked to, or if that would pass the least scale" {
-  targets = [region, Target.at(90000, 300)]
+  targets = [screenful, Target.at(90000, 300)]
   today = frame(targets, screen, [], limits)
   expect today.placements == [:framed, :dropped]
-  expect_view(today, 400, 300, 1)
+  expect_view(today.view, 400, 300, 1)
   expect frame(targets, screen, [], ZoomLimits { min: 0.9, max: 20 }, making_room) == today
 }
 
 test "it zooms out further if only a larger inset holds the target" {
-  targets = [region, Target.at(90000, 300, Marker.centered(150, 20))]
+  targets = [screenful, Target.at(90000, 300, Marker.centered(150, 20))]
   framing = frame(targets, screen, [], limits, making_room)
   expect framing.placements == [:framed, :inset(0)]
-  expect_view(framing, 400 / 0.73, 300, 0.73)
+  expect_view(framing.view, 400 / 0.73, 300, 0.73)
   expect_inset(framing, Rect(592, 225, 200, 150))
 }
 
 test "it doesn't move if that would drop no less" {
   targets = each(
-    [region, Target.at(400, 300)],
-    [region, Target.at(90000, 300, Marker.centered(300, 20))],
+    [screenful, Target.at(400, 300)],
+    [screenful, Target.at(90000, 300, Marker.centered(300, 20))],
     [Target { bounds: Rect(0, 0, 300, 600), importance: 1 }, Target.at(90000, 300)],
   )
   expect frame(targets, screen, [], limits, making_room) == frame(targets, screen, [], limits)
@@ -54,8 +40,8 @@ test "it doesn't move if that would drop no less" {
 
 test "the strip that leaves the largest scale wins, though it's not on the target's side" {
   // One along the bottom would leave 509 of 600 pixels, and one at the side leaves 684 of 800.
-  framing = frame([region, Target.at(500, 90000)], screen, [], limits, making_room)
-  expect_view(framing, 400 / 0.855, 300, 0.855)
+  framing = frame([screenful, Target.at(500, 90000)], screen, [], limits, making_room)
+  expect_view(framing.view, 400 / 0.855, 300, 0.855)
   expect_inset(framing, Rect(692, 517, 100, 75))
 }
 
@@ -79,14 +65,14 @@ test "the strip lies along a panel, and the main padding is kept from it" {
   framing = frame(targets, screen, [Rect(0, 0, 200, 600)], limits, options)
 
   // A strip along the top leaves 489 pixels inside the padding, and one by the panel leaves 464.
-  expect_view(framing, 290 - 100 / (489.0 / 580), 290 - 45.5 / (489.0 / 580), 489.0 / 580)
+  expect_view(framing.view, 290 - 100 / (489.0 / 580), 290 - 45.5 / (489.0 / 580), 489.0 / 580)
 
   // As usual, the inset slides toward its target, into the main padding.
   expect_inset(framing, Rect(208, 18, 100, 75))
 }
 
 test "one strip holds several insets" {
-  targets = [region, Target.at(90000, 0), Target.at(0, 90000), Target.at(-90000, 0)]
+  targets = [screenful, Target.at(90000, 0), Target.at(0, 90000), Target.at(-90000, 0)]
   options = Options { insets: InsetOptions { limit: 3, make_room: true } }
   framing = frame(targets, screen, [], limits, options)
   expect framing.placements == [:framed, :inset(0), :inset(1), :inset(2)]
