@@ -1,4 +1,6 @@
-import ./tests/examples { expect_exact_view, expect_inset_size, no_insets, screen }
+import ./tests/examples {
+  expect_exact_view, expect_inset, expect_inset_size, expect_view, no_insets, screen, wide_limits,
+}
 
 const limits = ZoomLimits { min: 1, max: 20 }
 
@@ -20,6 +22,16 @@ test "a lone pin keeps its padding, with no real limit on zoom" {
   zoom = ZoomLimits { min: 1, max: each(1e18, F64.max_value()) }
   framing = frame([pin], screen, [Rect(0, 0, 390, 600)], zoom, Options { padding: 40 })
   expect framing.view is some(view) and view.footprint(pin).left >= 430
+}
+
+test "a thin row is framed in the margin above a floating panel, unless there's enough padding" {
+  dot = Marker.centered(10, 10)
+  row = [Target.at(0, 0, dot), Target.at(100, 0, dot)]
+  panels = [Rect(16, 16, 200, 568)]
+  expect_view(frame(row, screen, panels, wide_limits).view, 50, 292 / 7.9, 7.9)
+
+  padded = frame(row, screen, panels, wide_limits, Options { padding: 8 })
+  expect_view(padded.view, 50 - 108 / 5.58, 0, 5.58)
 }
 
 test "the least important target gives way, wherever it is in the list" {
@@ -91,6 +103,37 @@ test "an inset has the size that's asked for, and keeps off the panels" {
   panel = Rect(700, 0, 100, 600)
   framing = frame([point(0, 0, 1), point(5000, 0)], screen, [panel], limits, options)
   expect framing.insets.map(inset => inset.screen) == [Rect(580, 260, 120, 80)]
+}
+
+test "an inset that's only given a width takes the largest height that has space" {
+  targets = [Target { bounds: Rect(0, 0, 800, 480), importance: 1 }, point(400, 90000)]
+  options = Options { insets: InsetOptions { width: 300 } }
+  framing = frame(targets, screen, [], ZoomLimits { ..limits, min: 0.25 }, options)
+  expect framing.placements == [:framed, :inset(0)]
+  expect_view(framing.view, 400, 298, 1)
+  expect_inset(framing, Rect(250, 492, 300, 100))
+}
+
+test "the viewport needn't start at the origin, and a panel may stick out of it" {
+  targets = [point(0, 0, 1), point(130, 0, 1), point(90000, 0)]
+  zoom = ZoomLimits { ..limits, min: 0.25 }
+  framing = frame(targets, Rect(100, 50, 800, 600), [Rect(0, 0, 380, 700)], zoom)
+  expect framing.placements == [:framed, :framed, :inset(0)]
+  expect_view(framing.view, 30, 0, 4)
+  expect_inset(framing, Rect(692, 275, 200, 150))
+}
+
+test "a target that's visible in another clear rectangle isn't framed, and an inset may cover it" {
+  targets = [point(0, 0, 1), point(-460, 0)]
+  (panels, zoom) = ([Rect(300, 0, 100, 600)], ZoomLimits { min: 1, max: 1 })
+  bare = frame(targets, screen, panels, zoom, no_insets)
+  expect bare.placements == [:framed, :dropped]
+  expect_exact_view(bare.view, -200, 0, 1)
+  expect bare.view?.footprint(targets[1]) == Rect(140, 300, 0, 0)
+
+  framing = frame(targets, screen, panels, zoom)
+  expect framing.placements == [:framed, :inset(0)] and framing.view == bare.view
+  expect_inset(framing, Rect(8, 225, 200, 150))
 }
 
 test "the main view pans aside for an inset, at the same scale" {

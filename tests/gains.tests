@@ -3,7 +3,9 @@
 import framing {
   Framing, InsetOptions, Marker, Options, Placement, Rect, Target, ZoomLimits, frame,
 }
-import ./examples { expect_inset, expect_view, screen, town, wide_limits, with_gain }
+import ./examples {
+  expect_inset, expect_inset_size, expect_view, screen, town, wide_limits, with_gain,
+}
 
 const stray = Target.at(80000, 25)
 const neighbor = Target.at(2000, 25)
@@ -117,6 +119,26 @@ test "so they are if a strip takes it away" {
   expect_town_and(framing, [:inset(0), :inset(0)])
   expect_view(framing.view, 400 / 8.55, 30, 8.55)
   expect framing.insets[0].screen.width() == 100 and framing.insets[0].screen.height() == 75
+}
+
+// Six targets in one place, then a larger one, one that's larger still, and a point.
+fn beside_six(larger: Target) -> Framing {
+  six = List.filled(6, Target { bounds: Rect(0, 0, 80, 60) })
+  with_gain(six + [larger, Target { bounds: Rect(0, 0, 240, 180) }, Target.at(1000, 30)])
+}
+
+test "of two extra steps that count, the closer wins" {
+  framing = beside_six(Target { bounds: Rect(0, 0, 200, 150) })
+  expect framing.placements == List.filled(6, Placement.framed) + [:inset(0), :inset(0), :inset(0)]
+  expect_view(framing.view, 400 / 8.55, 30, 8.55)
+  expect_inset_size(framing, 100, 75)
+}
+
+test "an extra step whose stray fits no inset leaves the win to another" {
+  framing = beside_six(Target { bounds: Rect(0, 0, 140, 150), marker: Marker { right: 194 } })
+  expect framing.placements == List.filled(7, Placement.framed) + [:inset(0), :inset(0)]
+  expect_view(framing.view, 400 / 3.5, 75, 3.5)
+  expect_inset_size(framing, 100, 75)
 }
 
 test "a gain that no strays could meet after rounding still does nothing" {

@@ -1,6 +1,6 @@
 // Examples of rounding down to a tile map's levels.
 
-import framing { InsetOptions, Marker, Options, Rect, Target, ZoomLimits, frame }
+import framing { InsetOptions, Marker, Options, Point, Rect, Target, ZoomLimits, frame }
 import ./examples {
   equator, expect_exact_view, expect_inset, making_room, screen, screenful, town, web_map,
   with_gain,
@@ -208,6 +208,17 @@ test "a scale that's short of a level by a rounding error gets it, if the limits
     and 8 - 1e-9 < view.scale < 8
   expect_exact_view(frame(targets, screen, [], limits).view, 78.3, 0, 8)
   expect frame(targets, screen, [], ZoomLimits { ..limits, max: 8 - 1e-12 }).view?.scale == 4.0
+}
+
+test "another clear rectangle is used if only it reaches the level above" {
+  targets = [Target { bounds: Rect(0, 0, 500.000002, 10.00000008), marker: Marker { top: 90 } }]
+  panels = [Rect(0, 100, 300, 500)]
+  expect frame(targets, screen, panels, unleveled(limits)).view is some(beside)
+    and 1 - 1e-6 < beside.scale < 1
+    and beside.center.distance_to(Point { x: 100, y: -40 }) < 1e-6
+  expect frame(targets, screen, panels, limits).view is some(above)
+    and above.scale == 1
+    and above.center.distance_to(Point { x: 250.000001, y: 210 }) < 1e-6
 }
 
 test "what's too large by more than the allowance gets the level below" {
