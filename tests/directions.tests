@@ -6,6 +6,7 @@ import random
 import ./examples { expect_inset, screen }
 import ./model { Scene }
 import ./rules
+import ./scenes
 import ./zooming
 
 const limits = ZoomLimits { min: 0.25, max: 20 }
@@ -55,8 +56,8 @@ fn expect_least_angles(scene: Scene, framing: Framing) {
 test "each inset takes the place at the least angle, among panels and other insets" (seed: u32) {
   var rng = random.new(seed)
   for _ in 0..10 {
-    var scene = rules.scene_with_outliers(edit rng)
-    if rng.chance(0.5) { scene = rules.with_a_level(edit rng, scene) }
+    var scene = scenes.scene_with_outliers(edit rng)
+    if rng.chance(0.5) { scene = scenes.with_a_level(edit rng, scene) }
     scene.options.insets.make_room = rng.chance(0.3)
     scene.zoom.min = 0.5
 

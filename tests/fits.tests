@@ -5,18 +5,13 @@ import framing { Framing, Rect, Target, ZoomLimits }
 import random { Rng }
 import ./model { Scene }
 import ./rules
+import ./scenes { is_in_range, with_make_room, with_one_more_inset }
 import ./zooming { answer_to }
 
 fn few_targets(edit rng: Rng) -> Scene {
-  var scene = rules.random_scene(edit rng)
-  scene.targets = List.filled_by(rng.between(1, 4), _ => rules.random_target(edit rng))
-  if rng.chance(0.5) { rules.moved_far_away(edit rng, scene) } else { scene }
-}
-
-// Whether the targets are within a hundred million pixels of the origin.
-fn is_in_range(scene: Scene, scale: F64) -> Bool {
-  range = Rect { left: -1e8 / scale, top: -1e8 / scale, right: 1e8 / scale, bottom: 1e8 / scale }
-  scene.targets.all(target => model.is_visible(target.bounds, range, []))
+  var scene = scenes.random_scene(edit rng)
+  scene.targets = List.filled_by(rng.between(1, 4), _ => scenes.random_target(edit rng))
+  if rng.chance(0.5) { scenes.moved_far_away(edit rng, scene) } else { scene }
 }
 
 // Returns the scene with a level at which its targets just fit in the box, or are too large by
@@ -56,12 +51,6 @@ fn random_rest(edit rng: Rng, scene: Scene) -> Rect? {
   rng.choice(scene.rests_for(scene.inset_sizes()[rng.below(3)]))
 }
 
-fn making_room(take scene: Scene) -> Scene {
-  scene.options.insets.make_room = true
-  scene.options.insets.limit += 1
-  scene
-}
-
 test "whatever just fits at a level gets it" (seed: u32) {
   var rng = random.new(seed)
   for _ in 0..30 {
@@ -80,7 +69,7 @@ test "whatever just fits at a level gets it" (seed: u32) {
 test "whatever just fits beside a strip at a level gets it, and its inset" (seed: u32) {
   var rng = random.new(seed)
   for _ in 0..30 {
-    drawn = making_room(few_targets(edit rng))
+    drawn = with_make_room(with_one_more_inset(few_targets(edit rng)))
     rest = random_rest(edit rng, drawn) else continue
     tight = leveled_to_fit(edit rng, drawn, rest) else continue
     scene = with_distant_targets(edit rng, tight, 1)
@@ -97,7 +86,7 @@ fn uneven(edit rng: Rng, take scene: Scene) -> Scene {
   scene.viewport = scene.viewport.shrunk(F64(rng.below(3)) / 10)
   scene.options.padding += F64(rng.below(2)) * 0.3
   if rng.chance(0.3) { scene.zoom.min = 0 }
-  if rng.chance(0.3) { rules.with_a_level(edit rng, scene) } else { scene }
+  if rng.chance(0.3) { scenes.with_a_level(edit rng, scene) } else { scene }
 }
 
 // Adds markers that exactly fill the box's width, its height or both, inside the padding. They're
@@ -154,7 +143,7 @@ test "markers that fill a room are framed as closely as slightly smaller ones" (
 test "so are markers that fill what a strip leaves, and the inset has its space" (seed: u32) {
   var rng = random.new(seed)
   for _ in 0..30 {
-    var tight = making_room(uneven(edit rng, few_targets(edit rng)))
+    var tight = with_make_room(with_one_more_inset(uneven(edit rng, few_targets(edit rng))))
     if tight.zoom.min == 0 { continue }
     rest = random_rest(edit rng, tight) else continue
     scale = fill_with_markers(edit rng, edit tight, rest) else continue

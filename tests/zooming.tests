@@ -5,6 +5,7 @@ import framing { Framing, InsetOptions, Marker, Options, Rect, Target, ZoomLimit
 import random { Rng }
 import ./model { Scene }
 import ./rules { drops_less, placed }
+import ./scenes { with_make_room }
 
 // Scales that are this nearly the same count as equal.
 const tie = 1 + 1e-7
@@ -115,7 +116,7 @@ fn framed_indexes(framing: Framing) -> List<Int> {
 fn expect_best_step(scene: Scene, framing: Framing, framed: [Int], gain: F64, wanted: F64) {
   // These only differ if a step's targets fit with nothing to spare, which is up to rounding.
   (loose, tight) = (scene.options.padding - scene.hair(), scene.options.padding + scene.hair())
-  exact = answer_today(rules.without_a_level(scene)).view else panic("a level drops nothing")
+  exact = answer_today(scenes.without_a_level(scene)).view else panic("a level drops nothing")
   sure = model.steps(scene, framed, exact.scale, gain, tight)
   possible = model.steps(scene, framed, exact.scale, gain, loose)
   extras = scene.inset_sizes().map(
@@ -177,14 +178,9 @@ pub fn expect_every_rule(scene: Scene) {
   }
 }
 
-fn making_room(take scene: Scene) -> Scene {
-  scene.options.insets.make_room = true
-  scene
-}
-
 // Returns a scene whose most important region tends to fill its room, with scope to zoom out.
 fn crowded_scene(edit rng: Rng) -> Scene {
-  var scene = rules.scene_with_outliers(edit rng)
+  var scene = scenes.scene_with_outliers(edit rng)
   scene.targets.truncate(rng.between(2, 12))
   scene.zoom.min = [0.2, 0.5, 1.0][rng.below(3)]
   scene.zoom.max = 1000
@@ -194,16 +190,16 @@ fn crowded_scene(edit rng: Rng) -> Scene {
 test "the rules hold when making room" (seed: u32) {
   var rng = random.new(seed)
   for _ in 0..20 {
-    scene = if rng.chance(0.5) { rules.random_scene(edit rng) } else { crowded_scene(edit rng) }
+    scene = if rng.chance(0.5) { scenes.random_scene(edit rng) } else { crowded_scene(edit rng) }
     expect_every_rule(
-      making_room(if rng.chance(0.2) { rules.moved_far_away(edit rng, scene) } else { scene })
+      with_make_room(if rng.chance(0.2) { scenes.moved_far_away(edit rng, scene) } else { scene })
     )
   }
 }
 
 // Returns a scene with a town, and strays at all sorts of distances, most of which can be framed.
 fn scene_with_strays(edit rng: Rng) -> Scene {
-  var scene = rules.random_scene(edit rng)
+  var scene = scenes.random_scene(edit rng)
   scene.targets = List.filled_by(rng.between(2, 16), _ => random_place(edit rng, 100))
   for _ in 0..rng.between(1, 6) {
     stray = random_place(edit rng, F64(10).pow(2.5 + 3 * rng.float()))
@@ -232,14 +228,14 @@ test "the rules hold with a gain" (seed: u32) {
   var rng = random.new(seed)
   for _ in 0..15 {
     var scene = if rng.chance(0.2) {
-      rules.random_scene(edit rng)
+      scenes.random_scene(edit rng)
     } else {
       scene_with_strays(edit rng)
     }
 
     // A round gain could be met exactly, and then rounding would decide.
     scene.options.insets.gain = 2 + 6 * rng.float().powi(2)
-    expect_every_rule(if rng.chance(0.2) { rules.moved_far_away(edit rng, scene) } else { scene })
+    expect_every_rule(if rng.chance(0.2) { scenes.moved_far_away(edit rng, scene) } else { scene })
   }
 }
 
@@ -253,7 +249,7 @@ fn scene_with_near_strays(edit rng: Rng) -> Scene {
 
   scene.zoom.max = 20
   scene.options.insets.gain = 2 + 4 * rng.float()
-  if rng.chance(0.5) { rules.with_a_level(edit rng, scene) } else { scene }
+  if rng.chance(0.5) { scenes.with_a_level(edit rng, scene) } else { scene }
 }
 
 test "a gain that some strays can meet beside a strip is met" (seed: u32) {
@@ -264,15 +260,15 @@ test "a gain that some strays can meet beside a strip is met" (seed: u32) {
 test "the rules hold with a level, which drops nothing that's framed without it" (seed: u32) {
   var rng = random.new(seed)
   for _ in 0..20 {
-    var scene = making_room(match rng.below(3) {
-      0 => rules.random_scene(edit rng)
+    var scene = with_make_room(match rng.below(3) {
+      0 => scenes.random_scene(edit rng)
       1 => crowded_scene(edit rng)
       else => scene_with_strays(edit rng)
     })
 
     if rng.chance(0.5) { scene.options.insets.gain = 2 + 6 * rng.float().powi(2) }
-    if rng.chance(0.2) { scene = rules.moved_far_away(edit rng, scene) }
-    leveled = rules.with_a_level(edit rng, scene)
+    if rng.chance(0.2) { scene = scenes.moved_far_away(edit rng, scene) }
+    leveled = scenes.with_a_level(edit rng, scene)
     expect_every_rule(leveled)
 
     placements = answer_to(leveled).placements
@@ -301,27 +297,27 @@ test "they hold when a step's labels just fit, at the greatest scale alone" {
 test "they hold for what just fits at the least scale" (seed: u32) {
   var rng = random.new(seed)
   for _ in 0..20 {
-    var scene = rules.scene_that_just_fits(edit rng) else continue
+    var scene = scenes.scene_that_just_fits(edit rng) else continue
     for _ in 0..rng.between(1, 4) {
       (x, y) = (F64(rng.between(-2, 2)), F64(rng.between(-2, 2)))
       distance = 2000 / scene.zoom.min
       scene.targets.push(Target.at(x * distance, y * distance, importance: -1))
     }
 
-    expect_every_rule(making_room(scene))
+    expect_every_rule(with_make_room(scene))
   }
 }
 
 test "they do no harm, however extreme the numbers" (seed: u32) {
   var rng = random.new(seed)
   for _ in 0..100 {
-    var scene = making_room(rules.extreme_scene(edit rng))
+    var scene = with_make_room(scenes.extreme_scene(edit rng))
     if rng.chance(0.7) {
       scene.options.insets.gain = [2.0, 1e9, F64.max_value()][rng.below(3)]
     }
 
     expect_no_harm(scene, answer_to(scene), answer_today(scene))
-    scene.zoom.level = rules.extreme_level(edit rng)
+    scene.zoom.level = scenes.extreme_level(edit rng)
     expect_no_harm(scene, answer_to(scene), answer_today(scene))
   }
 }
