@@ -3,11 +3,10 @@
 import framing { Framing, InsetOptions, Marker, Options, Point, Rect, Target, ZoomLimits, frame }
 import math { tau }
 import random
+import ./checks { answer_to, placed }
 import ./examples { expect_inset, screen }
 import ./model { Scene }
-import ./rules
 import ./scenes
-import ./zooming
 
 const limits = ZoomLimits { min: 0.25, max: 20 }
 const home = Target.at(0, 0, importance: 1)
@@ -37,7 +36,7 @@ test "an inset lies toward its target, at any distance and any scale" (seed: u32
 // No place with space along an edge is at a smaller angle from the line toward an inset's view.
 fn expect_least_angles(scene: Scene, framing: Framing) {
   view = framing.view else return
-  var obstacles = rules.placed(scene, framing, :framed).map(target => model.drawn(view, target))
+  var obstacles = placed(scene, framing, :framed).map(target => model.drawn(view, target))
   from = model.middle_of(obstacles)
   for inset in framing.insets {
     toward = model.drawn(view, Target.at(inset.center.x, inset.center.y)).middle()
@@ -63,7 +62,7 @@ test "each inset takes the place at the least angle, among panels and other inse
 
     // An inset's targets mustn't fit it exactly, or rounding could change them once it's placed.
     scene.options.insets.padding += 0.1 + rng.float() / 3
-    expect_least_angles(scene, zooming.answer_to(scene))
+    expect_least_angles(scene, answer_to(scene))
   }
 }
 

@@ -3,10 +3,10 @@
 
 import framing { Framing, Rect, Target, ZoomLimits }
 import random { Rng }
+import ./checks { answer_to, expect_every_rule }
 import ./model { Scene }
-import ./rules
 import ./scenes { is_in_range, with_make_room, with_one_more_inset }
-import ./zooming { answer_to }
+import ./zooming_checks { expect_zooming_rules }
 
 fn few_targets(edit rng: Rng) -> Scene {
   var scene = scenes.random_scene(edit rng)
@@ -62,7 +62,7 @@ test "whatever just fits at a level gets it" (seed: u32) {
     framing = answer_to(scene)
     expect framing.placements[..drawn.targets.size].all(placement => placement is :framed)
     expect framing.view is some(view) and scene.zoom.level is some(level) and view.scale >= level
-    rules.expect_every_rule(scene)
+    expect_every_rule(scene)
   }
 }
 
@@ -77,7 +77,7 @@ test "whatever just fits beside a strip at a level gets it, and its inset" (seed
     framing = answer_to(scene)
     expect not framing.placements.has(:dropped)
     expect framing.view is some(view) and scene.zoom.level is some(level) and view.scale >= level
-    zooming.expect_every_rule(scene)
+    expect_zooming_rules(scene)
   }
 }
 
@@ -131,7 +131,7 @@ test "markers that fill a room are framed as closely as slightly smaller ones" (
     framing = answer_to(scene)
     expect framing.placements[..tight.targets.size].all(placement => placement is :framed)
     expect_as_close(scene, framing, scale)
-    rules.expect_every_rule(scene)
+    expect_every_rule(scene)
 
     // A card that can be framed at a level isn't left between two.
     if tight.targets.size == 1 and model.is_level(model.rounded(scale, scene.zoom), scene.zoom) {
@@ -152,6 +152,6 @@ test "so are markers that fill what a strip leaves, and the inset has its space"
     framing = answer_to(scene)
     expect not framing.placements.has(:dropped)
     expect_as_close(scene, framing, scale)
-    zooming.expect_every_rule(scene)
+    expect_zooming_rules(scene)
   }
 }
