@@ -146,7 +146,7 @@ test "the main view pans aside for an inset, at the same scale" {
   expect framing.insets.map(inset => inset.screen) == [Rect(592, 225, 200, 150)]
 }
 
-test "it moves into a smaller clear rectangle, if only that one can hold an inset too" {
+test "the main view moves into a smaller clear rectangle, if only that one can hold an inset too" {
   // The corners leave a cross. Its upright has the larger area, but is too narrow for the inset.
   corners = [
     Rect(0, 0, 200, 160),
@@ -161,7 +161,7 @@ test "it moves into a smaller clear rectangle, if only that one can hold an inse
   expect framing.insets.map(inset => inset.screen) == [Rect(372, 250, 420, 100)]
 }
 
-test "it pans to one side if that frees a corner, though not a whole edge" {
+test "the main view pans to one side if that frees a corner, though not a whole edge" {
   // A cross leaves corners 150 pixels wide, and the inset needs 166 with its padding.
   targets = [
     Target { bounds: Rect(0, 250, 700, 100), importance: 1 },
@@ -174,7 +174,7 @@ test "it pans to one side if that frees a corner, though not a whole edge" {
   expect framing.insets.map(inset => inset.screen) == [Rect(642, 142, 150, 100)]
 }
 
-test "it gives its clear rectangle up to an inset, if it fits as well in another" {
+test "the main view gives its clear rectangle up to an inset, if it fits as well in another" {
   // Only the right of the panel is wide enough for an inset, and not for the region too.
   targets = [Target { bounds: Rect(0, 0, 190, 600), importance: 1 }, point(5000, 300)]
   options = Options { insets: InsetOptions { width: 200, height: 150 } }
@@ -193,7 +193,7 @@ fn beside_a_cross(upright_width: F64, limit: Size = 2, label: Marker = Marker {}
   frame(targets, screen, [], limits, Options { insets: InsetOptions { limit } })
 }
 
-test "it's only pushed to one side if no size has space otherwise, and then for the largest" {
+test "the view is only pushed aside if no size has space otherwise, and then for the largest" {
   // A push would free a corner for an inset of a quarter, but there's space already for a sixth.
   expect beside_a_cross(440).view?.center == Point { x: 0, y: 0 }
   expect beside_a_cross(440).insets.map(inset => inset.screen.height()) == [100.0, 100.0]
@@ -202,7 +202,7 @@ test "it's only pushed to one side if no size has space otherwise, and then for 
   expect beside_a_cross(600).insets.first()?.screen.height() == 100.0
 }
 
-test "it's pushed aside for a larger size if that drops less, and not for a tie" {
+test "the view is pushed aside for a larger size if that drops less, and not for a tie" {
   expect beside_a_cross(440, limit: 1).insets.map(inset => inset.screen.height()) == [100.0]
 
   // Only a quarter holds this label.
@@ -239,14 +239,14 @@ test "two smaller insets beat one large one" {
   expect_inset_size(framing, 100, 75)
 }
 
-test "the large one stays if the limit is one, or its size was given" {
+test "one large inset stays if the limit is one, or its size was given" {
   options = each(InsetOptions { limit: 1 }, InsetOptions { limit: 2, width: 200, height: 150 })
   framing = beside_one_corner(options)
   expect framing.placements == [:framed, :framed, :inset(0), :dropped]
   expect_inset_size(framing, 200, 150)
 }
 
-test "it also stays if only it can hold a more important target" {
+test "one large inset stays if only it can hold a more important target" {
   labeled = Target.at(90000, -90000, Marker.centered(150, 20), importance: 2)
   framing = beside_one_corner(InsetOptions { limit: 2 }, [labeled])
   expect framing.placements == [:framed, :framed, :dropped, :dropped, :inset(0)]
@@ -306,7 +306,7 @@ test "a world that just fits at the least scale is framed, with or without paddi
 }
 
 // The proofs stop at a viewport that reaches a million pixels.
-test "it's framed up to a hundred million pixels out, in the world and on the screen" {
+test "an exact fit is framed up to a hundred million pixels out, in the world and on the screen" {
   viewport = each(screen, Rect(-1e8, 0, 800, 600), Rect(0, 0, 1e8, 1e8))
   for width in 1000..1500 {
     least = viewport.width() / F64(width)
@@ -324,13 +324,13 @@ test "a picture that just fits at the least scale is framed" {
   expect_exact_view(framing.view, 530, 50, just_fits.min)
 }
 
-test "so are two points that just fit, with no inset" {
+test "two points that just fit at the least scale are framed, with no inset" {
   framing = frame([point(0, 0), point(1060, 0)], screen, [], just_fits)
   expect framing.placements == [:framed, :framed] and framing.insets.is_empty()
   expect_exact_view(framing.view, 530, 0, just_fits.min)
 }
 
-test "so is a picture that just fits beside a sidebar" {
+test "a picture that just fits beside a sidebar at the least scale is framed" {
   picture = Target { bounds: Rect(-473, 123, 92, 208) }
   zoom = ZoomLimits { min: 3, max: 12 }
   framing = frame([picture], Rect(0, 0, 476, 624), [Rect(0, 0, 200, 624)], zoom)
@@ -380,14 +380,14 @@ test "a negative size, or a number that isn't finite, is refused" {
   expect frame([], screen, [], limits, Options { padding: bad }) fails :padding
 }
 
-test "so is a bad size or padding for insets" {
+test "a bad size or padding for insets is refused" {
   bad = each(-1.0, F64.nan(), F64.infinity())
   bad_insets =
     each(InsetOptions { width: bad }, InsetOptions { height: bad }, InsetOptions { padding: bad })
   expect frame([], screen, [], limits, Options { insets: bad_insets }) fails :insets
 }
 
-test "so is a gain that's under 2, or isn't finite" {
+test "a gain that's under 2, or isn't finite, is refused" {
   insets = InsetOptions { gain: each(1.5, 1.999, -4.0, F64.infinity(), F64.nan()) }
   expect frame([point(0, 0)], screen, [], limits, Options { insets }) fails :insets
   expect "{InvalidInput.insets}".contains("a gain under 2")

@@ -15,7 +15,7 @@ test "the spot is on the line toward the wish" {
   expect spot_toward(-600, -4700) == Rect(250, 0, 200, 100)
 }
 
-test "of several spots on the line, it's the nearest to the wish" {
+test "of several spots on the line, the nearest to the wish wins" {
   halves = [Rect(0, 0, 400, 600), Rect(400, 0, 400, 600)]
   expect find(halves, [], 100, 100, Point { x: 5000, y: 300 }) == Rect(700, 250, 100, 100)
   expect find(halves, [], 100, 100, Point { x: 500, y: 300 }) == Rect(400, 250, 100, 100)
@@ -38,17 +38,17 @@ test "angles that only differ by rounding tie, and no others do" {
   expect find(rooms, [], 100, 100, Point { x: 9400, y: 9300 }) == Rect(500, 400, 100, 100)
 }
 
-test "with no direction, it's the nearest" {
+test "with no direction, the nearest spot wins" {
   wish = Point { x: 400 + each(0.0, 1e-9, -1e-9), y: 300 }
   expect find([Rect(0, 0, 800, 500)], [], 200, 100, wish)?.top == 400.0
 }
 
-test "it slides past an obstacle, even a bare point" {
+test "a spot slides past an obstacle, even a bare point" {
   expect spot_toward(5000, 300, [Rect(700, 100, 50, 220)]) == Rect(600, 320, 200, 100)
   expect spot_toward(5000, 300, [Rect(700, 310, 0, 0)]) == Rect(600, 210, 200, 100)
 }
 
-test "it goes to the far side if that's all there is, at the end that points the least away" {
+test "a spot goes to the far side if that's all there is, at the end that points the least away" {
   expect spot_toward(5000, 310, [Rect(200, 0, 600, 600)]) == Rect(0, 500, 200, 100)
 }
 

@@ -19,7 +19,7 @@ test "a card that fills the map beside a sidebar is framed at the greatest scale
   expect_view(framing.view, 100 - 140.0 / 18, -15.0 / 18, 18)
 }
 
-test "two such cards are as close as their height allows" {
+test "two cards that fill the width are as close as their height allows" {
   expect_view(
     beside_the_sidebar([card(300, 0), card(300, 60)]).view,
     300 - 140 / 9.5,

@@ -45,7 +45,7 @@ fn random_marker(edit rng: Rng, width: F64, height: F64) -> (Marker, F64, F64) {
   (Marker { left, top, right: across - left, bottom: down - top }, width - across, height - down)
 }
 
-test "so it is in what any marker, padding and sidebar leave" (seed: u32) {
+test "the largest crowd is framed in what any marker, padding and sidebar leave" (seed: u32) {
   var rng = random.new(seed)
   (least, padding, sidebar) = (each(0.25, 4.0), each(0.0, 200 * rng.float()), 300 * rng.float())
   (marker, width, height) = random_marker(edit rng, 800 - sidebar - 2 * padding, 600 - 2 * padding)
@@ -61,7 +61,7 @@ test "so it is in what any marker, padding and sidebar leave" (seed: u32) {
   expect framing.placements == cases.map(case => case.1)
 }
 
-test "so it is in an inset" (seed: u32) {
+test "the largest of several distant crowds gets the inset" (seed: u32) {
   var rng = random.new(seed)
   padding = 30 * rng.float()
   (marker, width, height) = random_marker(edit rng, 200 - 2 * padding, 150 - 2 * padding)
@@ -92,13 +92,13 @@ test "crowds that long labels keep apart don't count as one" {
   expect_view(framing.view, 5005, 0, 20)
 }
 
-test "nor do those that the padding keeps apart" {
+test "crowds that the padding keeps apart don't count as one" {
   options = Options { ..no_insets, padding: 100 }
   expect frame(crowds_at([0, 180, 360], Marker {}), phone, [], limits, options).placements
     == the_fifty
 }
 
-test "nor do cards that fill the width, and aren't in line" {
+test "cards that fill the width, and aren't in line, don't count as one crowd" {
   (width, least) = each((375.0, 1.0), (375.0, 0.0), (375 - 1e-13, 1.0), (375 + 1e-13, 1.0))
   (card, zoom) = (Marker.pin(width, 30), ZoomLimits { ..limits, min: least })
   expect frame(crowds_at([1, 2, 3], card), phone, [], zoom).placements == the_fifty

@@ -77,12 +77,12 @@ test "an inset's middle is on the line toward its target" {
   expect_inset(framing, Rect(left, top, 200, 150))
 }
 
-test "the line starts at the framed targets, and not at the middle of the viewport" {
+test "an inset's line starts at the framed targets, and not at the middle of the viewport" {
   framing = frame([home, Target.at(-90000, -45000)], screen, [Rect(0, 0, 280, 600)], limits)
   expect_inset(framing, Rect(288, 149, 200, 150))
 }
 
-test "it starts in the middle of their markers, and ends at the center of the rounded inset" {
+test "an inset's line goes from the middle of the framed markers to its own rounded center" {
   // The pin's middle is 5 units up at scale 16, and the label's is 2 units down.
   pin = Target { ..home, marker: Marker.pin(20, 160) }
   targets = [pin, Target.at(7000, 0, Marker { bottom: 64 })]

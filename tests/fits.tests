@@ -140,7 +140,7 @@ test "markers that fill a room are framed as closely as slightly smaller ones" (
   }
 }
 
-test "so are markers that fill what a strip leaves, and the inset has its space" (seed: u32) {
+test "markers that fill what a strip leaves lose no scale, and the inset has space" (seed: u32) {
   var rng = random.new(seed)
   for _ in 0..30 {
     var tight = with_make_room(with_one_more_inset(uneven(edit rng, few_targets(edit rng))))

@@ -27,7 +27,7 @@ test "a far stray goes in an inset, and the town fills the view" {
   expect_view(today.view, 40000, 25, 0.01)
 }
 
-test "it stays if it gains too little, is too important, can't have an inset or is one of many" {
+test "a stray stays if it gains too little, is too important, gets no inset or is one of many" {
   (others, limit) = each(
     (List.filled(1, Target.at(300, 25)), 1),
     (List.filled(1, Target { ..stray, importance: 1 }), 1),
@@ -53,7 +53,7 @@ test "a second step wins if its strays share an inset" {
   expect (framing.insets[0].scale - 184.0 / 78000).abs() < 1e-15
 }
 
-test "the first step wins if they can't, unless each may have its own" {
+test "the first step wins if the strays can't share an inset, unless each may have its own" {
   framing = with_gain(town + [stray, neighbor], zoom: down_to(0.005))
   expect_town_and(framing, [:inset(0), :framed])
   expect_view(framing.view, 1000, 25, 0.4)
@@ -111,7 +111,7 @@ test "if rounding takes away the only step's gain, more strays are set aside" {
   expect_inset(framing, Rect(592, 225, 200, 150))
 }
 
-test "so they are if a strip takes it away" {
+test "if a strip takes away the only step's gain, more strays are set aside" {
   // Without the point the scale is 3.33, but beside a strip it's 2.85 at best.
   targets = List.filled(4, Target { bounds: Rect(0, 0, 80, 60) })
     + [Target { bounds: Rect(0, 0, 240, 180) }, Target.at(1000, 30)]
@@ -164,7 +164,7 @@ test "there's no extra step if a step counts, though it would be closer" {
   expect in_a_row([], width: 200).placements.count(placement => placement is :framed) == 9
 }
 
-test "but there is if asking for its size would otherwise drop less" {
+test "an extra step is taken though a step counts, if asking for its size would drop less" {
   only_for_a_quarter = Target.at(9000, 0, Marker.centered(150, 20), importance: -1)
   framing = in_a_row([only_for_a_quarter])
   expect not framing.placements.has(:dropped)

@@ -105,7 +105,7 @@ test "a view keeps its scale if its labels would be hidden at the level, or lose
   expect_exact_view(frame(targets, screen, [], zoom, Options { padding: 20 }).view, 50, 0, 7.6)
 }
 
-test "so does an inset, whatever the main view does" {
+test "an inset keeps its scale if its labels don't fit at the level, whatever the main view does" {
   targets = [Target.at(0, 0, importance: 1)] + facing_labels(90000, 100, 170)
   framing = frame(targets, screen, [], near_limits)
   expect framing.placements == [:framed, :inset(0), :inset(0)]
@@ -196,7 +196,7 @@ test "the bounds that are on screen at a level are framed at that level" {
   )
 }
 
-test "so is an exact fit beside a panel" {
+test "an exact fit beside a panel keeps its level" {
   targets = [Target.at(100, 0), Target.at(200, 0)]
   framing = frame(targets, screen, [Rect(0, 0, 200, 600)], ZoomLimits { ..limits, level: 6 })
   expect_exact_view(framing.view, 400.0 / 3, 0, 6)

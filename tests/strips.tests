@@ -13,7 +13,7 @@ test "the main view zooms out just enough for the smallest inset" {
   expect_inset(framing, Rect(692, 262.5, 100, 75))
 }
 
-test "it doesn't unless it's asked to, or if that would pass the least scale" {
+test "no room is made unless it's asked for, or if that would pass the least scale" {
   targets = [screenful, Target.at(90000, 300)]
   today = frame(targets, screen, [], limits)
   expect today.placements == [:framed, :dropped]
@@ -21,7 +21,7 @@ test "it doesn't unless it's asked to, or if that would pass the least scale" {
   expect frame(targets, screen, [], ZoomLimits { min: 0.9, max: 20 }, making_room) == today
 }
 
-test "it zooms out further if only a larger inset holds the target" {
+test "the main view zooms out further if only a larger inset holds the target" {
   targets = [screenful, Target.at(90000, 300, Marker.centered(150, 20))]
   framing = frame(targets, screen, [], limits, making_room)
   expect framing.placements == [:framed, :inset(0)]
@@ -29,7 +29,7 @@ test "it zooms out further if only a larger inset holds the target" {
   expect_inset(framing, Rect(592, 225, 200, 150))
 }
 
-test "it doesn't move if that would drop no less" {
+test "no room is made if that would drop no less" {
   targets = each(
     [screenful, Target.at(400, 300)],
     [screenful, Target.at(90000, 300, Marker.centered(300, 20))],

@@ -108,7 +108,7 @@ test "the rules hold with a level, which drops nothing that's framed without it"
   }
 }
 
-test "they hold when a step's labels just fit, at the greatest scale alone" {
+test "the rules hold when a step's labels just fit, at the greatest scale alone" {
   expect_zooming_rules(Scene {
     targets: [
       Target { bounds: Rect(-70.0 / 3, -20.0 / 3, 0, 80.0 / 3), marker: Marker { left: 20 } },
@@ -126,7 +126,7 @@ test "they hold when a step's labels just fit, at the greatest scale alone" {
   })
 }
 
-test "they hold for what just fits at the least scale" (seed: u32) {
+test "the rules for making room hold for what just fits at the least scale" (seed: u32) {
   var rng = random.new(seed)
   for _ in 0..20 {
     var scene = scenes.scene_that_just_fits(edit rng) else continue
@@ -140,7 +140,7 @@ test "they hold for what just fits at the least scale" (seed: u32) {
   }
 }
 
-test "they do no harm, however extreme the numbers" (seed: u32) {
+test "making room and a gain do no harm, however extreme the numbers" (seed: u32) {
   var rng = random.new(seed)
   for _ in 0..100 {
     var scene = with_make_room(scenes.extreme_scene(edit rng))
