@@ -1,7 +1,7 @@
 # Notes
 
 ## Rules that must always hold
-Here "today" means the same call with no gain, and without making room. It keeps any level. A stray is a target that's framed today, and is set aside for a gain.
+Here "usual" means the same call with no gain, and without making room. It keeps any level. A stray is a target that's usually framed, and is set aside for a gain.
 
 1. A target that's reported as framed is fully visible, with its marker, and no panel hides any of it. It may reach past the viewport or under a panel by up to a millionth of a pixel when the scale is exactly my least, or where rule 16 or 17 needs that.
 2. The scale is within my zoom limits.
@@ -13,8 +13,8 @@ Here "today" means the same call with no gain, and without making room. It keeps
 8. A target is left out of an inset only if it's in an earlier one, or can't be shown there together with that inset's targets that are at least as important.
 9. What fits exactly at my least scale is framed. Targets that are too large for a clear rectangle at that scale by a billionth of a pixel or less, with their markers and the padding, fit in it. This need only hold within a hundred million pixels of the origin. Strays count as framed.
 10. Leaving the insets' width or height to the package never drops more than asking for one of its three sizes would. To compare two answers, count the dropped targets of the highest importance, and if those tie, of the next, and so on. All insets share one size, and a size that I give is obeyed.
-11. Making room and a gain never drop a target that's framed today, and never drop more by importance.
-12. If any target is set aside, the main view is at least my gain times as close as today's.
+11. Making room and a gain never drop a target that's usually framed, and never drop more by importance.
+12. If any target is set aside, the main view is at least my gain times as close as usual.
 13. Apart from rounding down to a level, the main view only zooms out to drop less or to show strays, and no further than one strip needs.
 14. With a level, the main view's scale and each inset's are rounded down to the nearest level, unless the view would then break another rule or lose its padding. Then it keeps its scale. Rule 16 may take the main view up a hair instead. A rounded scale is exactly a level, and is more than half of what it was.
 15. A level never drops a target that's framed without it.
@@ -43,10 +43,10 @@ Here "today" means the same call with no gain, and without making room. It keeps
 - Making room gives up a strip along one edge of a clear rectangle, just deep enough for an inset and its padding. The framed targets go in the middle of the rest, and keep the main padding from the strip too. Insets go in any free space as usual, which needn't be the strip.
 - Each size of inset has one strip, which leaves the largest scale. Among equals, it's the nearest to the first inset's targets.
 - A gain has to be finite and at least 2, and turns on making room.
-- For a gain, today's framed targets are ranked by the straight distance of their middles from the median of those middles. That's taken on each axis, and is the greater of two. In a tie, the later in the list is further.
-- Each step sets aside the fewest more of the furthest that multiply the scale by the gain, or more, ignoring insets. Steps stop before the strays would be over a third of today's framed targets, or one would be more important than all that stay. A step's strays get insets along with the targets that are left out today.
+- For a gain, the usually framed targets are ranked by the straight distance of their middles from the median of those middles. That's taken on each axis, and is the greater of two. In a tie, the later in the list is further.
+- Each step sets aside the fewest more of the furthest that multiply the scale by the gain, or more, ignoring insets. Steps stop before the strays would be over a third of the usually framed targets, or one would be more important than all that stay. A step's strays get insets along with the targets that are usually left out.
 - If no step counts, each size of inset has one extra step. It sets aside the fewest of the furthest that meet the gain beside that size's strip, after any rounding, within the same limits. It's then a step like any other. If a step counts with only some sizes, each other size's extra step is tried with that size alone, for rule 10's sake. It's taken only if it drops less, and never just because it's closer.
-- Today's framed targets and each step are tried with each size of inset, with its strip and without. An answer with strays only counts if each is in an inset, and rule 12 holds. The one that drops the least wins, then the closest, then one with no strip. Then sizes tie as above, and then the fewest strays win.
+- The usually framed targets and each step are tried with each size of inset, with its strip and without. An answer with strays only counts if each is in an inset, and rule 12 holds. The one that drops the least wins, then the closest, then one with no strip. Then sizes tie as above, and then the fewest strays win.
 - Between strips, and between those answers, scales within a ten-millionth of each other are equal, so that rounding doesn't choose. But a strip that reaches a level beats one that doesn't. A gain gets no such allowance, so one that's met with nothing to spare can be missed by rounding.
 - A level has to be finite and above 0. The levels are that number, doubled or halved any number of times, so far as a float can hold them exactly.
 - The targets, the clear rectangle, any strip and a gain's steps are chosen before rounding, apart from the extra steps. The targets go in the middle of that rectangle, or of what the strip leaves. If they don't fit there at the level below, no other rectangle is tried. Another is only used to reach the level above.

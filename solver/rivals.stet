@@ -14,8 +14,8 @@ const leeway = 0.01
 // large by a billionth of a pixel, along with the rounding of the rival's own center.
 const excess = 1e-7
 
-// A view, and the rectangle of its screen that it shows targets in. A tight one is at the least
-// scale, where it needs no leeway.
+// A view, and the rectangle of its screen that it shows targets in. A tight one needs no leeway,
+// and is only compared at a scale where an exact fit counts: the least scale, or a level.
 pub data Rival { view: View, box: Rect, padding: F64, is_tight: Bool = false }
 
 // Whether a rival works under the same conditions as the solver.

@@ -70,7 +70,8 @@ pub fn compose(stage: Stage, targets: [Target], candidates: [Int]) -> Shot? {
   of_all(stage, targets, candidates) else of_most_important(stage, targets, candidates)
 }
 
-// Shows all the candidates, or returns none if they don't fit together without squeezing.
+// Shows all the candidates, or returns none if they don't fit together. They may be squeezed if
+// their markers fill a room, but not just to fit at the least scale.
 pub fn of_all(stage: Stage, targets: [Target], candidates: [Int]) -> Shot? {
   proved require every target in targets { target.is_valid() }
   proved require are_indexes(candidates, targets.size)

@@ -22,9 +22,9 @@ test "a far stray goes in an inset, and the town fills the view" {
   expect_view(framing.view, 50, 25, 8)
   expect_inset(framing, Rect(592, 225, 200, 150))
 
-  today = with_gain(town + [stray], gain: none)
-  expect_town_and(today, [:framed])
-  expect_view(today.view, 40000, 25, 0.01)
+  usual = with_gain(town + [stray], gain: none)
+  expect_town_and(usual, [:framed])
+  expect_view(usual.view, 40000, 25, 0.01)
 }
 
 test "a stray stays if it gains too little, is too important, gets no inset or is one of many" {
@@ -95,7 +95,7 @@ test "a stray doesn't take the only inset from a distant target" {
 }
 
 test "a stray is never dropped, even if that would let in more of the distant targets" {
-  // The stray's label fills the height, so it fits no inset, and leaves no space for one today.
+  // The stray's label fills the height, so it fits no inset, and usually leaves no space for one.
   tall = Target.at(750, 25, Marker { left: 700, top: 300, bottom: 300 })
   targets = town + [tall, Target.at(-90000, 25), Target.at(-90001, 25)]
   expect_town_and(with_gain(targets, zoom: down_to(1)), [:framed, :dropped, :dropped])

@@ -64,9 +64,9 @@ test "an inset uses the space that rounding frees" {
   expect_inset(framing, Rect(592, 225, 200, 150))
   expect_exact_view(framing.insets[0], 90000, 187.5, 16)
 
-  today = frame(targets, screen, [], unleveled(near_limits))
-  expect today.placements == [:framed, :dropped]
-  expect_exact_view(today.view, 250, 187.5, 1.6)
+  unrounded = frame(targets, screen, [], unleveled(near_limits))
+  expect unrounded.placements == [:framed, :dropped]
+  expect_exact_view(unrounded.view, 250, 187.5, 1.6)
 }
 
 test "a view keeps its scale if the level below is under the least" {

@@ -283,7 +283,7 @@ pub fn rounded(scale: F64, zoom: ZoomLimits) -> F64 {
   ) else scale
 }
 
-// Returns the indexes of the targets that stay at each step, given those that are framed today.
+// Returns the indexes of the targets that stay at each step, given those that are usually framed.
 pub fn steps(scene: Scene, framed: [Int], scale: F64, gain: F64, margin: F64) -> List<List<Int>> {
   clear = rooms(scene.viewport, scene.panels)
   var found = List<List<Int>>(), last_scale = scale

@@ -15,10 +15,10 @@ test "the main view zooms out just enough for the smallest inset" {
 
 test "no room is made unless it's asked for, or if that would pass the least scale" {
   targets = [screenful, Target.at(90000, 300)]
-  today = frame(targets, screen, [], limits)
-  expect today.placements == [:framed, :dropped]
-  expect_view(today.view, 400, 300, 1)
-  expect frame(targets, screen, [], ZoomLimits { min: 0.9, max: 20 }, making_room) == today
+  usual = frame(targets, screen, [], limits)
+  expect usual.placements == [:framed, :dropped]
+  expect_view(usual.view, 400, 300, 1)
+  expect frame(targets, screen, [], ZoomLimits { min: 0.9, max: 20 }, making_room) == usual
 }
 
 test "the main view zooms out further if only a larger inset holds the target" {

@@ -6,7 +6,7 @@ import random { Rng }
 import ./checks { answer_to }
 import ./model { Scene }
 import ./scenes { with_make_room }
-import ./zooming_checks { answer_today, expect_no_harm, expect_zooming_rules, framed_indexes }
+import ./zooming_checks { expect_no_harm, expect_zooming_rules, framed_indexes, usual_answer }
 
 // Returns a scene whose most important region tends to fill its room, with scope to zoom out.
 fn crowded_scene(edit rng: Rng) -> Scene {
@@ -148,8 +148,8 @@ test "making room and a gain do no harm, however extreme the numbers" (seed: u32
       scene.options.insets.gain = [2.0, 1e9, F64.max_value()][rng.below(3)]
     }
 
-    expect_no_harm(scene, answer_to(scene), answer_today(scene))
+    expect_no_harm(scene, answer_to(scene), usual_answer(scene))
     scene.zoom.level = scenes.extreme_level(edit rng)
-    expect_no_harm(scene, answer_to(scene), answer_today(scene))
+    expect_no_harm(scene, answer_to(scene), usual_answer(scene))
   }
 }

@@ -8,7 +8,7 @@ import ./scenes
 // Scales that are this nearly the same count as equal.
 const tie = 1 + 1e-7
 
-pub fn answer_today(scene: Scene) -> Framing {
+pub fn usual_answer(scene: Scene) -> Framing {
   answer_with(scene, InsetOptions { ..scene.options.insets, make_room: false, gain: none })
 }
 
@@ -25,22 +25,22 @@ fn sure_scale(scene: Scene, targets: [Target], boxes: [Rect]) -> F64? {
     .map(scale => model.rounded(scale, scene.zoom))
 }
 
-pub fn expect_no_harm(scene: Scene, framing: Framing, today: Framing) {
+pub fn expect_no_harm(scene: Scene, framing: Framing, usual: Framing) {
   checks.expect_nothing_hidden(scene, framing)
   checks.expect_sound_insets(scene, framing)
-  expect not drops_less(scene, today, framing)
+  expect not drops_less(scene, usual, framing)
   for index, placement in framing.placements {
-    expect (today.placements[index] is :framed) or placement is not :framed
-    expect (today.placements[index] is not :framed) or placement is not :dropped
+    expect (usual.placements[index] is :framed) or placement is not :framed
+    expect (usual.placements[index] is not :framed) or placement is not :dropped
   }
 
-  if framed_indexes(framing) != framed_indexes(today) {
+  if framed_indexes(framing) != framed_indexes(usual) {
     expect scene.options.insets.gain is some(gain)
       and framing.view is some(view)
-      and today.view is some(usual)
-      and view.scale >= gain * usual.scale
-  } else if not drops_less(scene, framing, today) {
-    expect framing == today
+      and usual.view is some(usual_view)
+      and view.scale >= gain * usual_view.scale
+  } else if not drops_less(scene, framing, usual) {
+    expect framing == usual
   }
 }
 
@@ -80,7 +80,7 @@ fn expect_no_worse_than(scene: Scene, framing: Framing, kept: [Int], least_scale
     .filter(index => not kept.has(index))
     .map(index => scene.targets[index])
   alone = Scene { ..scene, targets: kept.map(index => scene.targets[index]) }
-  bare = answer_today(alone)
+  bare = usual_answer(alone)
 
   margin = scene.options.insets.padding + scene.hair()
   var counts = false
@@ -109,7 +109,7 @@ fn expect_no_worse_than(scene: Scene, framing: Framing, kept: [Int], least_scale
 fn expect_best_step(scene: Scene, framing: Framing, framed: [Int], gain: F64, wanted: F64) {
   // These only differ if a step's targets fit with nothing to spare, which is up to rounding.
   (loose, tight) = (scene.options.padding - scene.hair(), scene.options.padding + scene.hair())
-  exact = answer_today(scenes.without_a_level(scene)).view else panic("a level drops nothing")
+  exact = usual_answer(scenes.without_a_level(scene)).view else panic("a level drops nothing")
   sure = model.steps(scene, framed, exact.scale, gain, tight)
   possible = model.steps(scene, framed, exact.scale, gain, loose)
   extras = scene.inset_sizes().map(
@@ -122,7 +122,7 @@ fn expect_best_step(scene: Scene, framing: Framing, framed: [Int], gain: F64, wa
   (steps, chosen) = (sure + possible, framed_indexes(framing))
   expect chosen == framed or steps.has(chosen) or extras.any(((a, b)) => a == chosen or b == chosen)
 
-  // If everything is framed today, any step that counts beats that.
+  // If everything is usually framed, any step that counts beats that.
   is_all_framed = framed.size == scene.targets.size
   for kept in sure.filter(kept => possible.has(kept)) {
     counts = expect_no_worse_than(scene, framing, kept, wanted)
@@ -147,19 +147,19 @@ fn expect_best_step(scene: Scene, framing: Framing, framed: [Int], gain: F64, wa
 }
 
 pub fn expect_zooming_rules(scene: Scene) {
-  (framing, today) = (answer_to(scene), answer_today(scene))
-  expect_no_harm(scene, framing, today)
+  (framing, usual) = (answer_to(scene), usual_answer(scene))
+  expect_no_harm(scene, framing, usual)
   checks.expect_closest_insets(scene, framing)
   checks.expect_padded_insets(scene, framing)
   checks.expect_full_insets(scene, framing)
-  if today.view is some(usual) and scene.options.insets.gain is some(gain) {
-    expect_best_step(scene, framing, framed_indexes(today), gain, gain * usual.scale)
+  if usual.view is some(usual_view) and scene.options.insets.gain is some(gain) {
+    expect_best_step(scene, framing, framed_indexes(usual), gain, gain * usual_view.scale)
   } else {
     checks.expect_best_size(scene, framing)
   }
 
-  if today.view is none { return }
-  _ = expect_no_worse_than(scene, framing, framed_indexes(today), 0)
+  if usual.view is none { return }
+  _ = expect_no_worse_than(scene, framing, framed_indexes(usual), 0)
 
   first = framing.insets.first() else return
   size = scene.inset_sizes().first_where(size => checks.has_size(first, size))
