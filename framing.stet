@@ -12,13 +12,14 @@ import ./solver/rooms { is_clear, is_in_any }
 import ./solver/scene
 import ./solver/shots { Shot, are_indexes, is_accounted_for, members_of }
 import ./solver/stage { Pose, Stage, part_of_box_is_enough, squeezing_takes_little }
+import ./solver/zoom { is_closer_despite_levels }
 
 pub type Point = geometry.Point
 pub type Rect = geometry.Rect
 pub type Marker = scene.Marker
 pub type Target = scene.Target
 pub type View = scene.View
-pub type ZoomLimits = stage.ZoomLimits
+pub type ZoomLimits = zoom.ZoomLimits
 pub type InsetOptions = insets.InsetOptions
 
 pub data Options {
@@ -133,7 +134,7 @@ pub fn frame(
       if rival.is_fair(viewport, zoom, options.padding)
           and is_clear(rival.box, viewport, panels)
           and shows_the_framed(rival, targets, result.placements) {
-        zoom.is_as_close(view.scale, rival.view.scale)
+        zoom.matches_or_rounds(view.scale, rival.view.scale)
       }
     }
   }
@@ -159,7 +160,7 @@ pub fn frame(
         if rival.is_fair(viewport, zoom, options.padding)
             and leaves_a_clear_strip(rival, format, viewport, panels)
             and shows_the_framed(rival, targets, result.placements) {
-          not insets.is_closer_despite_levels(rival.view.scale, view.scale, zoom)
+          not is_closer_despite_levels(rival.view.scale, view.scale, zoom)
         }
       }
     }
@@ -452,7 +453,7 @@ proof fn view_is_closest(
       if rival.is_fair(stage.screen, stage.zoom, stage.padding)
           and is_clear(rival.box, stage.screen, panels)
           and shows_the_framed(rival, targets, placements) {
-        stage.zoom.is_as_close(main.view.scale, rival.view.scale)
+        stage.zoom.matches_or_rounds(main.view.scale, rival.view.scale)
       }
     }
   }
@@ -471,7 +472,7 @@ proof fn view_is_closest(
       if rival.is_fair(stage.screen, stage.zoom, stage.padding)
           and leaves_a_clear_strip(rival, format, stage.screen, panels)
           and shows_the_framed(rival, targets, placements) {
-        not insets.is_closer_despite_levels(rival.view.scale, main.view.scale, stage.zoom)
+        not is_closer_despite_levels(rival.view.scale, main.view.scale, stage.zoom)
       }
     }
   }

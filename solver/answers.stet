@@ -6,7 +6,8 @@ import ./insets { Format, InsetOptions, Layout, is_closest_beside }
 import ./rooms { is_one_of }
 import ./scene { Target }
 import ./shots { Shot, are_indexes, rounding_keeps_closest }
-import ./stage { Pose, Stage, is_closer, rounding_keeps_order }
+import ./stage { Pose, Stage }
+import ./zoom { is_closer, rounding_keeps_order }
 import ./strays { Ranking }
 
 // The targets that stay in the main view, those that are set aside, and all that want an inset.

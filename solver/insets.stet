@@ -7,7 +7,8 @@ import ./rooms { is_in_any }
 import ./scene { Target, View }
 import ./shots { Shot, are_indexes, shows_all }
 import ./spots { Bearing, Lane, Vacancies }
-import ./stage { Pose, Slot, Stage, ZoomLimits, is_as_close, is_closer }
+import ./stage { Pose, Slot, Stage, is_as_close }
+import ./zoom { ZoomLimits, is_closer, is_closer_despite_levels, rounding_leaves_none_closer }
 
 // The pixels short of a room's side that a pan stops, since rounding could spoil an exact fit.
 const play = 0.01
@@ -532,18 +533,6 @@ pub spec fn is_closest_beside(shot: Shot, format: Format, stage: Stage, targets:
     if is_beside_a_strip(rival, format, stage) and shows_all(rival, targets, shot.members) {
       not is_closer_despite_levels(rival.view.scale, shot.view.scale, stage.zoom)
     }
-  }
-}
-
-// Whether one scale is closer than another, and than the next level if that other is at one.
-pub spec fn is_closer_despite_levels(scale: F64, other: F64, zoom: ZoomLimits) -> Bool {
-  is_closer(scale, other) and (not zoom.is_level(other) or is_closer(scale, 2 * other))
-}
-
-proof fn rounding_leaves_none_closer(zoom: ZoomLimits, rounded: F64, exact: F64) {
-  require zoom.is_as_close(rounded, exact)
-  claim every scale: F64 {
-    if is_closer_despite_levels(scale, rounded, zoom) { is_closer(scale, exact) }
   }
 }
 

@@ -4,7 +4,7 @@
 import ./geometry { Rect }
 import ./outline { Edge, Outline, Profile }
 import ./scene { Target, View, project }
-import ./stage { ZoomLimits }
+import ./zoom { ZoomLimits }
 
 // The pixels that a rival has to have to spare on each side, beyond the padding. Whether a tighter
 // fit counts is up to rounding.

@@ -5,7 +5,8 @@ import ./outline { Outline, is_within }
 import ./rivals { Rival }
 import ./rooms { is_in_any }
 import ./scene { Marker, Target, View }
-import ./stage { Pose, Slot, Stage, rounding_keeps_next_level }
+import ./stage { Pose, Slot, Stage }
+import ./zoom { rounding_keeps_next_level }
 
 // Markers that are within this many pixels of a room's size fill it.
 const no_space = 1e-6
@@ -48,7 +49,8 @@ pub fn Shot.rounded(take self, stage: Stage) -> Shot {
   claim result.is_staged(stage) and identical(result.slot, @slot)
   claim if stage.is_excused(@pose(), @group) { stage.is_excused(result.pose(), @group) }
   claim result.view.scale == @view.scale or result.view.scale == stage.zoom.rounded(@view.scale)
-  claim result.view.scale <= @view.scale and stage.zoom.is_as_close(result.view.scale, @view.scale)
+  claim result.view.scale <= @view.scale
+    and stage.zoom.matches_or_rounds(result.view.scale, @view.scale)
 
   scale = stage.zoom.rounded(@view.scale)
   if scale == @view.scale { return self }
@@ -248,7 +250,7 @@ pub spec fn Shot.is_closest(self, stage: Stage, targets: [Target]) -> Bool {
 pub spec fn Shot.is_closest_but_for_levels(self, stage: Stage, targets: [Target]) -> Bool {
   @has_its_level(stage) and every rival: Rival {
     if stage.admits(rival) and shows_all(rival, targets, @members) {
-      stage.zoom.is_as_close(@view.scale, rival.view.scale)
+      stage.zoom.matches_or_rounds(@view.scale, rival.view.scale)
     }
   }
 }

@@ -16,13 +16,6 @@ fn closest(
 
 fn view_of(x: F64, y: F64, scale: F64) -> View { View { screen, center: Point { x, y }, scale } }
 
-test "a scale is rounded down to a level, but never past the least scale" {
-  zoom = ZoomLimits { min: 0.75, max: 20, level: 1 }
-  expect [20.0, 16.0, 1.9, 0.9].map(scale => zoom.rounded(scale)) == [16.0, 16.0, 1.0, 0.9]
-  expect ZoomLimits { ..zoom, min: 1 }.rounded(1.9) == 1
-  expect ZoomLimits { ..zoom, level: none }.rounded(1.9) == 1.9
-}
-
 test "a box fills the tighter axis, and is centered on the other" {
   expect closest([Target { bounds: Rect(0, 0, 100, 10) }]) == view_of(50, 5, 8)
   expect closest([Target { bounds: Rect(0, 0, 10, 100) }]) == view_of(5, 50, 6)

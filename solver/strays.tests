@@ -1,6 +1,6 @@
 import ./geometry { Rect }
 import ./scene { Marker }
-import ./stage { ZoomLimits }
+import ./zoom { ZoomLimits }
 
 fn in_a_row(xs: [F64]) -> List<Target> { xs.map(x => Target.at(x, 0)) }
 
