@@ -1,7 +1,7 @@
 // The arithmetic behind rounding.stet. Each lemma takes bare numbers, and few roundings, since the
 // prover loses its way in a longer formula. It also needs bounds to be written with abs.
 
-part of stage
+part of axis
 
 // Whether lead is the difference of two short numbers of pixels, to within rounding.
 spec fn is_lead(lead: F64, outer: F64, inner: F64, size: F64) -> Bool {

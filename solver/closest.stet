@@ -1,6 +1,6 @@
 // Proofs that the solver finds a view as close as any rival's. None of this runs.
 
-part of stage
+part of axis
 
 // Whether every pair of edges is within a gap at this scale, by the solver's own arithmetic.
 spec fn Gap.allows(self, profile: Profile, scale: F64) -> Bool {
@@ -9,7 +9,13 @@ spec fn Gap.allows(self, profile: Profile, scale: F64) -> Bool {
   }
 }
 
-spec fn are_allowed(group: Outline, x_gap: Gap, y_gap: Gap, zoom: ZoomLimits, scale: F64) -> Bool {
+pub spec fn are_allowed(
+  group: Outline,
+  x_gap: Gap,
+  y_gap: Gap,
+  zoom: ZoomLimits,
+  scale: F64,
+) -> Bool {
   zoom.is_valid()
     and zoom.allows(scale)
     and x_gap.allows(group.x, scale)
@@ -26,7 +32,7 @@ spec fn leeway_of(is_tight: Bool) -> F64 {
   if is_tight { 3.9e-7 } else { 0.01 }
 }
 
-spec fn Axis.admits(self, sight: Sight) -> Bool {
+pub spec fn Axis.admits(self, sight: Sight) -> Bool {
   is_pixel(@low)
     and is_pixel(@high)
     and is_pixel(@middle)
@@ -40,7 +46,7 @@ spec fn Axis.admits(self, sight: Sight) -> Bool {
     and -3e6 <= sight.high <= @high - (@padding + leeway_of(sight.is_tight))
 }
 
-proof fn sights_are_admitted(rival: Rival, room: Rect, x: Axis, y: Axis) {
+pub proof fn sights_are_admitted(rival: Rival, room: Rect, x: Axis, y: Axis) {
   spec middle = rival.view.screen.middle()
 
   require not rival.is_tight,
@@ -64,7 +70,7 @@ proof fn sights_are_admitted(rival: Rival, room: Rect, x: Axis, y: Axis) {
   claim x.admits(rival.across()) and y.admits(rival.down())
 }
 
-proof fn tight_sights_are_admitted(rival: Rival, room: Rect, x: Axis, y: Axis) {
+pub proof fn tight_sights_are_admitted(rival: Rival, room: Rect, x: Axis, y: Axis) {
   spec middle = rival.view.screen.middle()
   spec box = room.shrunk(rival.padding - overhang)
 
@@ -79,7 +85,7 @@ proof fn tight_sights_are_admitted(rival: Rival, room: Rect, x: Axis, y: Axis) {
 }
 
 // At a tight rival's scale, the group measures no more than the box that it may be squeezed into.
-proof fn tight_rival_fits(rival: Rival, room: Rect, group: Outline) {
+pub proof fn tight_rival_fits(rival: Rival, room: Rect, group: Outline) {
   spec box = room.shrunk(rival.padding - overhang)
 
   require rival.is_tight, rival.is_ordinary(), rival.holds(group)
@@ -117,7 +123,7 @@ proof fn origin_adds_little(axis: Axis, start: Edge, end: Edge, origin: F64, sca
 }
 
 // If a rival shows the group, so does the view at its scale that has the group in the middle.
-proof fn rival_is_matched(axis: Axis, profile: Profile, sight: Sight) {
+pub proof fn rival_is_matched(axis: Axis, profile: Profile, sight: Sight) {
   require axis.is_rivaled(profile, sight)
   claim axis.keeps_inside(profile, axis.center_for(profile, sight.scale), sight.scale)
 
@@ -127,7 +133,7 @@ proof fn rival_is_matched(axis: Axis, profile: Profile, sight: Sight) {
 }
 
 // The leeway is more than the allowances take, so a rival's scale is one that either gap allows.
-proof fn rival_is_allowed(axis: Axis, profile: Profile, sight: Sight, is_exact: Bool) {
+pub proof fn rival_is_allowed(axis: Axis, profile: Profile, sight: Sight, is_exact: Bool) {
   require axis.is_rivaled(profile, sight)
   claim axis.gap(profile, is_exact).allows(profile, sight.scale)
 
@@ -152,7 +158,7 @@ proof fn rival_is_allowed(axis: Axis, profile: Profile, sight: Sight, is_exact: 
   }
 }
 
-proof fn rival_is_workable(axis: Axis, profile: Profile, sight: Sight) {
+pub proof fn rival_is_workable(axis: Axis, profile: Profile, sight: Sight) {
   require axis.is_rivaled(profile, sight)
   claim axis.is_workable(profile)
 
@@ -328,59 +334,6 @@ proof fn markers_only_lower_the_limit(
   if distance > 0 {
     quotient_keeps_order(gap.pixels - start.reach - end.reach, gap.pixels, distance)
   }
-}
-
-proof fn shown_targets_are_near(rival: Rival, a: Target, b: Target, least: F64) {
-  spec screen = rival.view.screen
-  spec scale = rival.view.scale
-
-  require rival.is_ordinary(), 0 <= least <= scale
-  require a.is_valid(), b.is_valid(), rival.shows(a), rival.shows(b)
-
-  claim (a.bounds.left - b.bounds.left).abs() * least <= screen.width() + 1
-  claim (a.bounds.top - b.bounds.top).abs() * least <= screen.height() + 1
-
-  is_drawn_between(rival.across(), screen.left, screen.right, left_edge(a), right_edge(a))
-  is_drawn_between(rival.across(), screen.left, screen.right, left_edge(b), right_edge(b))
-  is_drawn_between(rival.down(), screen.top, screen.bottom, top_edge(a), bottom_edge(a))
-  is_drawn_between(rival.down(), screen.top, screen.bottom, top_edge(b), bottom_edge(b))
-  drawn_points_are_near(
-    rival.across(),
-    screen.left,
-    screen.right,
-    a.bounds.left,
-    b.bounds.left,
-    least,
-  )
-  drawn_points_are_near(rival.down(), screen.top, screen.bottom, a.bounds.top, b.bounds.top, least)
-}
-
-// Whether a rival draws a position between two edges of its screen, give or take a little.
-spec fn draws_between(sight: Sight, low: F64, high: F64, position: F64) -> Bool {
-  is_position(position, sight.scale)
-    and low - 0.1 <= project(position, sight.center, sight.scale, sight.middle) <= high + 0.1
-}
-
-spec fn is_in_range(sight: Sight, low: F64, high: F64) -> Bool {
-  1e-12 <= sight.scale <= 1e20
-    and is_position(sight.center, sight.scale)
-    and is_pixel(sight.middle)
-    and is_pixel(low)
-    and is_pixel(high)
-}
-
-proof fn is_drawn_between(sight: Sight, low: F64, high: F64, start: Edge, end: Edge) {
-  require is_in_range(sight, low, high), low - 0.01 <= sight.low, sight.high <= high + 0.01
-  require sight.holds_start(start), sight.holds_end(end), start.position <= end.position
-  claim draws_between(sight, low, high, start.position)
-}
-
-proof fn drawn_points_are_near(sight: Sight, low: F64, high: F64, a: F64, b: F64, least: F64) {
-  require is_in_range(sight, low, high), 0 <= least <= sight.scale
-  require draws_between(sight, low, high, a), draws_between(sight, low, high, b)
-  claim (a - b).abs() * least <= high - low + 1
-
-  prove (a - b).abs() * sight.scale <= high - low + 1
 }
 
 proof fn quotient_keeps_order(a: F64, b: F64, divisor: F64) {

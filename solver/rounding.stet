@@ -1,6 +1,6 @@
 // Proofs that rounding doesn't spoil the solver's answers. None of this runs.
 
-part of stage
+part of axis
 
 // Rounding never swaps the order of two numbers, so these hold of floats exactly.
 
@@ -34,52 +34,6 @@ proof fn end_is_drawn_inside(outer: Edge, inner: Edge, center: F64, scale: F64, 
 
   project_keeps_order(inner.position, outer.position, center, scale, middle)
   prove b + inner.reach <= a + inner.reach
-}
-
-// A group that's kept in part of a box is kept in the box.
-pub proof fn part_of_box_is_enough(
-  stage: Stage,
-  box: Rect,
-  piece: Rect,
-  view: View,
-  group: Outline,
-) {
-  require is_at_least(stage.padding, 0), box.contains(piece)
-  claim if stage.keeps_in(piece, view, group) { stage.keeps_in(box, view, group) }
-  claim if stage.squeezes_in(piece, view, group) { stage.squeezes_in(box, view, group) }
-
-  shrinking_keeps_order(box, piece, least_padding(stage.padding))
-  less_overhang_is_finite(stage.padding)
-  shrinking_keeps_order(box, piece, stage.padding - overhang)
-}
-
-proof fn less_overhang_is_finite(padding: F64) {
-  require is_at_least(padding, 0)
-  claim (padding - overhang).is_finite()
-}
-
-// A group that's squeezed into a room keeps its padding but for the overhang.
-pub proof fn squeezing_takes_little(stage: Stage, room: Rect, view: View, group: Outline) {
-  require is_at_least(stage.padding, 0), stage.squeezes_in(room, view, group)
-  claim every target: Target {
-    if target.is_valid() and group.encloses(target) {
-      room.shrunk(max(-1e-6, stage.padding - 0.01)).contains(view.footprint(target))
-    }
-  }
-
-  shrinking_less_keeps_more(room, max(-1e-6, stage.padding - 0.01), stage.padding - overhang)
-}
-
-pub proof fn shrinking_less_keeps_more(room: Rect, less: F64, more: F64) {
-  require less <= more, less.is_finite(), more.is_finite()
-  claim every box: Rect {
-    if room.shrunk(more).contains(box) { room.shrunk(less).contains(box) }
-  }
-}
-
-proof fn shrinking_keeps_order(outer: Rect, inner: Rect, by: F64) {
-  require outer.contains(inner), by.is_finite()
-  claim outer.shrunk(by).contains(inner.shrunk(by))
 }
 
 // The rest bounds the errors. It needs numbers that neither overflow nor underflow, and measures
@@ -123,7 +77,7 @@ spec fn Gap.settles_at(self, profile: Profile, scale: F64) -> Bool {
 }
 
 // This is the final check that a view has to pass.
-spec fn Axis.keeps_inside(self, profile: Profile, center: F64, scale: F64) -> Bool {
+pub spec fn Axis.keeps_inside(self, profile: Profile, center: F64, scale: F64) -> Bool {
   center.is_finite()
     and @middle.is_finite()
     and (every start in profile.starts {
@@ -135,7 +89,7 @@ spec fn Axis.keeps_inside(self, profile: Profile, center: F64, scale: F64) -> Bo
 }
 
 // Once an axis has made its allowances for rounding, the view that it gives is never refused.
-proof fn allowances_are_enough(axis: Axis, profile: Profile, scale: F64) {
+pub proof fn allowances_are_enough(axis: Axis, profile: Profile, scale: F64) {
   require axis.is_workable(profile), 1e-12 <= scale <= 1e20
   require axis.gap(profile, false).settles_at(profile, scale)
 

@@ -1,27 +1,16 @@
 // Solves for the closest view of a group of targets.
-//
-// Along one axis, the pixels from a start to an end are a linear function of the scale, and the
-// group needs as many as its widest such pair. That can fall as the scale rises, since two long
-// labels that point at each other pull in as their targets move apart. So a group may fit at one
-// scale and not at a smaller one, and a bisection could miss it.
 
-part closest, rounding, arithmetic
-
-import ./geometry { Point, Rect, halfway, is_at_least }
-import ./outline {
-  Edge, Outline, Profile, bottom_edge, ends_outside, is_among, left_edge, right_edge,
-  starts_outside, top_edge,
+import ./axis {
+  Axis, Gap, allowances_are_enough, are_allowed, largest_scale, least_padding, overhang,
+  rival_is_allowed, rival_is_matched, rival_is_workable, sights_are_admitted, tight_rival_fits,
+  tight_sights_are_admitted,
 }
-import ./rivals {
-  Rival, Sight, is_length, is_ordinary_edge, is_pixel, is_position, is_within_range,
-}
+import ./geometry { Point, Rect, is_at_least }
+import ./outline { Edge, Outline, bottom_edge, left_edge, right_edge, top_edge }
+import ./rivals { Rival, Sight, is_pixel, is_position }
 import ./rooms { carve, is_clear, is_in_any, is_one_of }
 import ./scene { Target, View, project }
 import ./zoom { ZoomLimits, is_closer }
-
-// The pixels by which a squeezed view may overhang its room, or its padding. It's half of the
-// millionth that callers are told, so that rounding the room's edges can't take it past that.
-const overhang = 0.5e-6
 
 // Up to this many pixels from the origin, a center can be precise to well within the overhang.
 const precise_range = 1e8
@@ -409,155 +398,11 @@ pub fn Stage.view_in(self, room: Rect, group: Outline, zoom: ZoomLimits) -> View
   none
 }
 
-// A room as it's seen along one axis. The middle is that of the whole stage.
-data Axis { low: F64, high: F64, middle: F64, padding: F64 }
-
 fn Stage.axes_of(self, room: Rect) -> (Axis, Axis) {
   middle = @screen.middle()
   x = Axis { low: room.left, high: room.right, middle: middle.x, padding: @padding }
   y = Axis { low: room.top, high: room.bottom, middle: middle.y, padding: @padding }
   (x, y)
-}
-
-// These are the limits of what's drawn, once rounding has taken all that it may.
-fn Axis.inner_low(self) -> F64 { @low + least_padding(@padding) }
-fn Axis.inner_high(self) -> F64 { @high - least_padding(@padding) }
-
-// Rounding may take a little of the padding, so that an exact fit isn't refused. But at a huge
-// scale it can move a view by hundreds of pixels, and then the scale has to give way.
-fn least_padding(padding: F64) -> F64 { max(0, padding - 0.01) }
-
-fn Axis.magnitude(self) -> F64 { max(max(@low.abs(), @high.abs()), @middle.abs()) }
-
-// The pixels that a group may fill along one axis. Each distance in the world is taken to be longer
-// by world_error, since a center can only be as precise as the positions around it. If the gap may
-// be filled, markers that take up all of it may overhang it.
-data Gap { pixels: F64, world_error: F64, may_be_filled: Bool = false }
-
-fn Axis.gap(self, profile: Profile, is_exact: Bool) -> Gap {
-  pixels = @high - @low - 2 * @padding
-  if is_exact { return Gap { pixels, world_error: 0 } }
-
-  // These cover all that the roundings can add up to, as allowances_are_enough proves.
-  screen_error = 256 * F64.epsilon() * @magnitude()
-  world_error = 4 * F64.epsilon() * profile.farthest()
-  Gap { pixels: pixels - screen_error, world_error }
-}
-
-// Returns the most pixels that a group can be too large by at this scale, with the roundings.
-fn Axis.excess(self, profile: Profile, scale: F64) -> F64 {
-  gap = @gap(profile, false)
-  profile.span(scale) + gap.world_error * scale - gap.pixels
-}
-
-// Starts above the answer, and keeps dropping to the scale at which the widest pair of edges just
-// fits. That's Newton's method on a convex function, so it never drops past the answer.
-fn largest_scale(group: Outline, x_gap: Gap, y_gap: Gap, zoom: ZoomLimits) -> F64? {
-  claim if result is some(scale) { zoom.allows(scale) }
-  claim if result is some(scale) and not x_gap.may_be_filled and not y_gap.may_be_filled {
-    x_gap.settles_at(group.x, scale) and y_gap.settles_at(group.y, scale)
-  }
-
-  claim every other: F64 {
-    if are_allowed(group, x_gap, y_gap, zoom, other) { result is some(scale) and scale >= other }
-  }
-
-  var scale = min(zoom.max, min(x_gap.scale_limit(group.x), y_gap.scale_limit(group.y)))
-  while scale >= zoom.min and scale > 0 {
-    invariant scale.is_nan()
-      or (scale <= zoom.max
-        and scale <= x_gap.scale_limit(group.x)
-        and scale <= y_gap.scale_limit(group.y))
-    invariant every other: F64 {
-      if are_allowed(group, x_gap, y_gap, zoom, other) { scale >= other }
-    }
-
-    decreases if scale > 0 { scale.ordered_bits() } else { 0 }
-
-    next = min(try x_gap.next_scale(group.x, scale), try y_gap.next_scale(group.y, scale))
-    if next >= scale { return scale }
-    scale = next
-  }
-
-  none
-}
-
-// Returns the scale at which the targets would fill the gap without their markers. Starting from
-// there keeps a huge zoom limit from overflowing.
-fn Gap.scale_limit(self, profile: Profile) -> F64 {
-  distance = profile.length() + @world_error
-  if distance > 0 { @pixels / distance } else { F64.infinity() }
-}
-
-// Returns the largest scale, up to this one, that suits the pair of edges that's now widest.
-fn Gap.next_scale(self, profile: Profile, scale: F64) -> F64? {
-  claim if result is some(next) and next >= scale and not @may_be_filled {
-    @spans(profile.outermost(scale).0, profile.outermost(scale).1, scale)
-  }
-
-  claim every other: F64 {
-    if 0 < other <= scale and scale.is_finite() and @allows(profile, other) {
-      result is some(next) and next >= other
-    }
-  } by {
-    spec outermost = profile.outermost(scale)
-    prove @spans(outermost.0, outermost.1, other)
-    zooming_in_pulls_in(outermost.1.position - outermost.0.position + @world_error, other, scale)
-  }
-
-  (first, last) = profile.outermost(scale)
-  distance = last.position - first.position + @world_error
-  spare = @pixels - first.reach - last.reach
-  is_filled = @may_be_filled and spare <= 2 * overhang
-  if is_filled and distance * scale <= spare + 2 * overhang { return scale }
-  if distance > 0 { return min(scale, spare / distance) }
-
-  // Zooming out wouldn't bring these two any closer.
-  if distance * scale <= spare { scale } else { none }
-}
-
-// Returns the view's center that leaves the same space on both sides of the group.
-fn Axis.center_for(self, profile: Profile, scale: F64) -> F64 {
-  (first, last) = profile.outermost(scale)
-  shift = (last.reach - first.reach) / 2 + (@middle - halfway(@low, @high))
-  halfway(first.position, last.position) + shift / scale
-}
-
-// Whether the group is inside the room's padding, as it will really be drawn.
-fn Axis.shows(self, profile: Profile, center: F64, scale: F64) -> Bool {
-  proved require scale > 0 and scale.is_finite()
-
-  claim result == @keeps_inside(profile, center, scale)
-
-  // This also covers the edges that the outline has forgotten.
-  claim every edge: Edge {
-    if result and is_at_least(edge.reach, 0) and profile.encloses_start(edge) {
-      @inner_low() <= project(edge.position, center, scale, @middle) - edge.reach
-    }
-  } by {
-    if profile.starts.first_where(outer => starts_outside(outer, edge)) is some(outer) {
-      start_is_drawn_inside(outer, edge, center, scale, @middle)
-    }
-  }
-
-  claim every edge: Edge {
-    if result and is_at_least(edge.reach, 0) and profile.encloses_end(edge) {
-      project(edge.position, center, scale, @middle) + edge.reach <= @inner_high()
-    }
-  } by {
-    if profile.ends.first_where(outer => ends_outside(outer, edge)) is some(outer) {
-      end_is_drawn_inside(outer, edge, center, scale, @middle)
-    }
-  }
-
-  center.is_finite()
-    and @middle.is_finite()
-    and profile.starts.all(
-      edge => @inner_low() <= project(edge.position, center, scale, @middle) - edge.reach
-    )
-    and profile.ends.all(
-      edge => project(edge.position, center, scale, @middle) + edge.reach <= @inner_high()
-    )
 }
 
 // Whether some limits are this stage's own, but for a greatest scale that may be lower.
@@ -653,4 +498,103 @@ pub spec fn Stage.admits_tight_in(self, room: Rect, scale: F64, rival: Rival) ->
 
 pub spec fn is_as_close(view: View?, rival: View?) -> Bool {
   if rival is some(other) { view is some(own) and own.scale >= other.scale } else { true }
+}
+
+// A group that's kept in part of a box is kept in the box.
+pub proof fn part_of_box_is_enough(
+  stage: Stage,
+  box: Rect,
+  piece: Rect,
+  view: View,
+  group: Outline,
+) {
+  require is_at_least(stage.padding, 0), box.contains(piece)
+  claim if stage.keeps_in(piece, view, group) { stage.keeps_in(box, view, group) }
+  claim if stage.squeezes_in(piece, view, group) { stage.squeezes_in(box, view, group) }
+
+  shrinking_keeps_order(box, piece, least_padding(stage.padding))
+  less_overhang_is_finite(stage.padding)
+  shrinking_keeps_order(box, piece, stage.padding - overhang)
+}
+
+proof fn less_overhang_is_finite(padding: F64) {
+  require is_at_least(padding, 0)
+  claim (padding - overhang).is_finite()
+}
+
+// A group that's squeezed into a room keeps its padding but for the overhang.
+pub proof fn squeezing_takes_little(stage: Stage, room: Rect, view: View, group: Outline) {
+  require is_at_least(stage.padding, 0), stage.squeezes_in(room, view, group)
+  claim every target: Target {
+    if target.is_valid() and group.encloses(target) {
+      room.shrunk(max(-1e-6, stage.padding - 0.01)).contains(view.footprint(target))
+    }
+  }
+
+  shrinking_less_keeps_more(room, max(-1e-6, stage.padding - 0.01), stage.padding - overhang)
+}
+
+proof fn shrinking_less_keeps_more(room: Rect, less: F64, more: F64) {
+  require less <= more, less.is_finite(), more.is_finite()
+  claim every box: Rect {
+    if room.shrunk(more).contains(box) { room.shrunk(less).contains(box) }
+  }
+}
+
+proof fn shrinking_keeps_order(outer: Rect, inner: Rect, by: F64) {
+  require outer.contains(inner), by.is_finite()
+  claim outer.shrunk(by).contains(inner.shrunk(by))
+}
+
+proof fn shown_targets_are_near(rival: Rival, a: Target, b: Target, least: F64) {
+  spec screen = rival.view.screen
+  spec scale = rival.view.scale
+
+  require rival.is_ordinary(), 0 <= least <= scale
+  require a.is_valid(), b.is_valid(), rival.shows(a), rival.shows(b)
+
+  claim (a.bounds.left - b.bounds.left).abs() * least <= screen.width() + 1
+  claim (a.bounds.top - b.bounds.top).abs() * least <= screen.height() + 1
+
+  is_drawn_between(rival.across(), screen.left, screen.right, left_edge(a), right_edge(a))
+  is_drawn_between(rival.across(), screen.left, screen.right, left_edge(b), right_edge(b))
+  is_drawn_between(rival.down(), screen.top, screen.bottom, top_edge(a), bottom_edge(a))
+  is_drawn_between(rival.down(), screen.top, screen.bottom, top_edge(b), bottom_edge(b))
+  drawn_points_are_near(
+    rival.across(),
+    screen.left,
+    screen.right,
+    a.bounds.left,
+    b.bounds.left,
+    least,
+  )
+  drawn_points_are_near(rival.down(), screen.top, screen.bottom, a.bounds.top, b.bounds.top, least)
+}
+
+// Whether a rival draws a position between two edges of its screen, give or take a little.
+spec fn draws_between(sight: Sight, low: F64, high: F64, position: F64) -> Bool {
+  is_position(position, sight.scale)
+    and low - 0.1 <= project(position, sight.center, sight.scale, sight.middle) <= high + 0.1
+}
+
+spec fn is_in_range(sight: Sight, low: F64, high: F64) -> Bool {
+  1e-12 <= sight.scale <= 1e20
+    and is_position(sight.center, sight.scale)
+    and is_pixel(sight.middle)
+    and is_pixel(low)
+    and is_pixel(high)
+}
+
+proof fn is_drawn_between(sight: Sight, low: F64, high: F64, start: Edge, end: Edge) {
+  require is_in_range(sight, low, high), low - 0.01 <= sight.low, sight.high <= high + 0.01
+  require sight.holds_start(start), sight.holds_end(end), start.position <= end.position
+  claim draws_between(sight, low, high, start.position)
+}
+
+proof fn drawn_points_are_near(sight: Sight, low: F64, high: F64, a: F64, b: F64, least: F64) {
+  require is_in_range(sight, low, high), 0 <= least <= sight.scale
+  require draws_between(sight, low, high, a), draws_between(sight, low, high, b)
+  claim (a - b).abs() * least <= high - low + 1
+
+  prove (a - b).abs() * sight.scale <= high - low + 1
 }
