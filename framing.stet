@@ -178,8 +178,8 @@ pub fn frame(
         insets.arrange(stage, targets, usual, [], formats, options.insets.limit).loss(targets)
       result.view is some(view)
         and follows_from(usual, result.placements, view, options.insets)
-        and answers.is_no_worse(loss, view.scale, usual_loss, usual.view.scale)
-        and (options.insets.may_zoom() or (view.scale == usual.view.scale and loss == usual_loss))
+        and answers.is_no_worse(loss, view.scale, usual_loss, usual.scale())
+        and (options.insets.may_zoom() or (view.scale == usual.scale() and loss == usual_loss))
     } else {
       result.view is none
     }
@@ -242,14 +242,18 @@ pub fn frame(
   )
   proof loss_is_what_is_dropped(layout, targets, placements)
   prove placements[layout.main.members[0]] is :framed
-  prove every inset in layout.insets { is_clear(inset.view.screen, viewport, panels) }
+  prove every inset in layout.insets { is_clear(inset.pose.view.screen, viewport, panels) }
   prove every rival: Rival {
     if rival.is_fair(viewport, zoom, options.padding) and is_clear(rival.box, viewport, panels) {
       main_stage.admits(rival)
     }
   }
 
-  Framing { view: layout.main.view, insets: layout.insets.map(inset => inset.view), placements }
+  Framing {
+    view: layout.main.pose.view,
+    insets: layout.insets.map(inset => inset.pose.view),
+    placements,
+  }
 }
 
 // Frames all the targets, or else the most important ones that fit.
@@ -357,26 +361,29 @@ proof fn framed_share_a_room(
   require every index, placement in placements { (placement is :framed) == main.members.has(index) }
 
   claim every index, target in targets {
-    if placements[index] is :framed and not main.is_squeezed {
-      is_clear(main.view.footprint(target), stage.screen, panels)
+    if placements[index] is :framed and not main.pose.is_squeezed {
+      is_clear(main.pose.view.footprint(target), stage.screen, panels)
     }
   }
 
   claim any box: Rect {
     box.has_area() and is_clear(box, stage.screen, panels) and every index, target in targets {
       if placements[index] is :framed {
-        box.shrunk(least_margin(stage.padding)).contains(main.view.footprint(target))
+        box.shrunk(least_margin(stage.padding)).contains(main.pose.view.footprint(target))
       }
     }
   }
 
-  if stage.rooms.first_where(room => room.contains(main.slot.box)) is some(room) {
-    part_of_box_is_enough(stage, room, main.slot.box, main.view, main.group)
-    if main.is_squeezed { squeezing_takes_little(stage, room, main.view, main.group) }
+  if stage.rooms.first_where(room => room.contains(main.pose.slot.box)) is some(room) {
+    part_of_box_is_enough(stage, room, main.pose.slot.box, main.pose.view, main.group)
+    if main.pose.is_squeezed {
+      squeezing_takes_little(stage, room, main.pose.view, main.group)
+    }
+
     prove least_margin(stage.padding) <= max(0, stage.padding - 0.01)
     prove every index, target in targets {
       if placements[index] is :framed {
-        room.shrunk(least_margin(stage.padding)).contains(main.view.footprint(target))
+        room.shrunk(least_margin(stage.padding)).contains(main.pose.view.footprint(target))
       }
     }
   }
@@ -394,10 +401,10 @@ proof fn allowance_is_needed(
   require every target in targets { target.is_valid() }
   require every index, placement in placements { (placement is :framed) == main.members.has(index) }
 
-  claim if main.is_squeezed and main.view.scale != stage.zoom.min {
+  claim if main.pose.is_squeezed and main.scale() != stage.zoom.min {
     any box: Rect {
       answers.is_a_room_or_rest(box, stage, options)
-        and only_just_fit(box, main.view.scale, stage, targets, placements)
+        and only_just_fit(box, main.scale(), stage, targets, placements)
     }
   }
 
@@ -415,11 +422,11 @@ proof fn allowance_is_needed(
 
   prove every pose: Pose {
     if pose.is_squeezed
-        and pose.view.scale == main.view.scale
+        and pose.view.scale == main.scale()
         and pose.view.scale != stage.zoom.min
         and stage.presents(pose, main.group)
         and stage.is_excused(pose, main.group) {
-      only_just_fit(pose.slot.box, main.view.scale, stage, targets, placements)
+      only_just_fit(pose.slot.box, main.scale(), stage, targets, placements)
     }
   } by {
     squeezing_takes_little(stage, pose.slot.box, pose.view, main.group)
@@ -453,14 +460,14 @@ proof fn view_is_closest(
       if rival.is_fair(stage.screen, stage.zoom, stage.padding)
           and is_clear(rival.box, stage.screen, panels)
           and shows_the_framed(rival, targets, placements) {
-        stage.zoom.matches_or_rounds(main.view.scale, rival.view.scale)
+        stage.zoom.matches_or_rounds(main.scale(), rival.view.scale)
       }
     }
   }
 
   claim if not options.may_zoom() or layout.insets.is_empty() {
     every rival: Rival {
-      if is_tight_at_next_level(rival, main.view, stage.zoom, stage.padding)
+      if is_tight_at_next_level(rival, main.pose.view, stage.zoom, stage.padding)
           and is_clear(rival.box, stage.screen, panels) {
         not shows_the_framed(rival, targets, placements)
       }
@@ -472,7 +479,7 @@ proof fn view_is_closest(
       if rival.is_fair(stage.screen, stage.zoom, stage.padding)
           and leaves_a_clear_strip(rival, format, stage.screen, panels)
           and shows_the_framed(rival, targets, placements) {
-        not is_closer_despite_levels(rival.view.scale, main.view.scale, stage.zoom)
+        not is_closer_despite_levels(rival.view.scale, main.scale(), stage.zoom)
       }
     }
   }
@@ -545,7 +552,7 @@ proof fn strays_are_in_insets(
       and is_listed_rightly(index, placement, layout)
   }
 
-  claim follows_from(usual, placements, layout.main.view, options)
+  claim follows_from(usual, placements, layout.main.pose.view, options)
 }
 
 // Returns the importances of the dropped targets, from the highest down. Of two such lists, the
@@ -589,7 +596,7 @@ spec fn follows_from(
     match placement {
       :framed => usual.members.has(index)
       :inset(_) => not usual.members.has(index)
-        or (options.gain is some(gain) and view.scale >= gain * usual.view.scale)
+        or (options.gain is some(gain) and view.scale >= gain * usual.scale())
       :dropped => not usual.members.has(index)
     }
   }

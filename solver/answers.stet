@@ -51,7 +51,7 @@ pub fn best(stage: Stage, targets: [Target], exact: Shot, options: InsetOptions)
   ).loss(targets)
   claim if not options.may_zoom() { result.keeps(today) and result.loss(targets) == usual_loss }
 
-  claim is_no_worse(result.loss(targets), result.main.view.scale, usual_loss, today.view.scale)
+  claim is_no_worse(result.loss(targets), result.main.scale(), usual_loss, today.scale())
 
   usual = exact.raised(stage)
   formats = insets.formats(stage.screen, options)
@@ -59,9 +59,9 @@ pub fn best(stage: Stage, targets: [Target], exact: Shot, options: InsetOptions)
   proof pan_is_allowed(plain, usual, stage, targets, options)
   if not options.may_zoom() or options.limit == 0 { return plain }
 
-  usual_scale = plain.main.view.scale
-  prove usual_scale == today.view.scale and usual_scale > 0
-  prove stage.zoom.rounded(usual_scale) >= stage.zoom.rounded(usual.view.scale)
+  usual_scale = plain.main.scale()
+  prove usual_scale == today.scale() and usual_scale > 0
+  prove stage.zoom.rounded(usual_scale) >= stage.zoom.rounded(usual.scale())
   waiting = insets.left_out_of(usual.members, targets)
   start = Step { main: usual, strays: [], waiting, least_scale: 0 }
   var winner = start.answer(stage, targets, plain, 0)
@@ -69,7 +69,7 @@ pub fn best(stage: Stage, targets: [Target], exact: Shot, options: InsetOptions)
 
   factor = options.gain else return winner.layout
   ranking = Ranking(targets, usual.members)
-  counts = strays.steps(stage, targets, ranking, exact.view.scale, factor).reversed()
+  counts = strays.steps(stage, targets, ranking, exact.scale(), factor).reversed()
   gain = Gain { ranking, counts, least_scale: factor * usual_scale }
   spec before = winner
   counted = try_gain(edit winner, stage, targets, gain, formats, options)
@@ -202,36 +202,35 @@ fn offer(
   strip: Int,
 ) -> Bool {
   proved require step.lists_the_rest(targets) and layout.main.members == step.main.members
-  proved require stage.zoom.allows(layout.main.view.scale)
-    and stage.zoom.allows(step.main.view.scale)
-  proved require layout.main.view.scale <= step.main.view.scale and strip >= 0
+  proved require stage.zoom.allows(layout.main.scale()) and stage.zoom.allows(step.main.scale())
+  proved require layout.main.scale() <= step.main.scale() and strip >= 0
   claim step.may_replace(stage, old winner, winner)
   claim identical(winner, old winner)
     or (identical(winner.layout, layout) and winner.is_judged_rightly(targets))
 
-  counts = layout.main.view.scale >= step.least_scale and layout.has_insets_for(step.strays)
+  counts = layout.main.scale() >= step.least_scale and layout.has_insets_for(step.strays)
   if not counts { return false }
 
   // A strip's scale never rounds to more than its step's, so it can't win on scale alone.
-  proof rounding_keeps_order(stage.zoom, layout.main.view.scale, step.main.view.scale)
+  proof rounding_keeps_order(stage.zoom, layout.main.scale(), step.main.scale())
   answer = step.answer(stage, targets, layout, strip)
   if answer.merit.beats(winner.merit) { winner = answer }
   true
 }
 
 fn Step.answer(self, stage: Stage, targets: [Target], take layout: Layout, strip: Int) -> Answer {
-  proved require are_indexes(@waiting, targets.size) and stage.zoom.allows(layout.main.view.scale)
+  proved require are_indexes(@waiting, targets.size) and stage.zoom.allows(layout.main.scale())
 
   loss = insets.loss(layout, targets, @waiting)
-  scale = stage.zoom.rounded(layout.main.view.scale)
+  scale = stage.zoom.rounded(layout.main.scale())
   Answer { layout, merit: Merit { loss, scale, strip, strays: @strays.size } }
 }
 
 // Whether this step would win if it dropped nothing, and lost no scale to its strip.
 fn Step.might_beat(self, winner: Answer, stage: Stage, strip: Int) -> Bool {
-  proved require stage.zoom.allows(@main.view.scale)
+  proved require stage.zoom.allows(@main.scale())
 
-  scale = stage.zoom.rounded(@main.view.scale)
+  scale = stage.zoom.rounded(@main.scale())
   Merit { loss: [], scale, strip, strays: @strays.size }.beats(winner.merit)
 }
 
@@ -262,9 +261,9 @@ pub spec fn is_allowed(
 // Whether a shot is exact, or its group has a reason not to be at that scale, in a room or beside a
 // strip. It may have been panned away from there.
 pub spec fn is_exact_unless_tight(main: Shot, stage: Stage, options: InsetOptions) -> Bool {
-  not main.is_squeezed or any pose: Pose {
+  not main.pose.is_squeezed or any pose: Pose {
     pose.is_squeezed
-      and pose.view.scale == main.view.scale
+      and pose.view.scale == main.scale()
       and stage.presents(pose, main.group)
       and stage.is_excused(pose, main.group)
       and is_a_room_or_rest(pose.slot.box, stage, options)
@@ -300,7 +299,7 @@ pub spec fn keeps_or_insets(layout: Layout, usual: Shot, options: InsetOptions) 
       layout.main.members.has(index)
         or (layout.has_inset_for(index)
           and options.gain is some(gain)
-          and layout.main.view.scale >= gain * usual.view.scale)
+          and layout.main.scale() >= gain * usual.scale())
     }
 }
 
@@ -324,17 +323,17 @@ spec fn Answer.is_judged_rightly(self, targets: [Target]) -> Bool {
 // Whether trying this step could turn one winner into the other. A strip never wins a tie in loss
 // from an answer that has none and is as close.
 spec fn Step.may_replace(self, stage: Stage, before: Answer, after: Answer) -> Bool {
-  require stage.zoom.allows(@main.view.scale)
+  require stage.zoom.allows(@main.scale())
 
   identical(before, after)
     or (after.layout.main.members == @main.members
-      and after.layout.main.view.scale >= @least_scale
+      and after.layout.main.scale() >= @least_scale
       and (every index in @strays { after.layout.has_inset_for(index) })
       and (after.merit.loss < before.merit.loss
         or (after.merit.loss == before.merit.loss
           and not (before.merit.strip == 0
             and before.merit.strays == 0
-            and before.merit.scale >= stage.zoom.rounded(@main.view.scale)))))
+            and before.merit.scale >= stage.zoom.rounded(@main.scale())))))
 }
 
 spec fn Gain.is_of(self, targets: [Target]) -> Bool {
@@ -345,7 +344,7 @@ spec fn Gain.is_of(self, targets: [Target]) -> Bool {
 spec fn Gain.may_replace(self, before: Answer, after: Answer) -> Bool {
   Layout { main, .. } = after.layout
   identical(before, after)
-    or (main.view.scale >= @least_scale
+    or (main.scale() >= @least_scale
       and (after.merit.loss < before.merit.loss or after.merit.loss == before.merit.loss)
       and (every index in main.members { @ranking.order.has(index) })
       and every index in @ranking.order {
@@ -355,7 +354,7 @@ spec fn Gain.may_replace(self, before: Answer, after: Answer) -> Bool {
 
 spec fn Answer.does_no_harm(self, usual: Shot, usual_loss: [Int], options: InsetOptions) -> Bool {
   keeps_or_insets(@layout, usual, options)
-    and is_no_worse(@merit.loss, @layout.main.view.scale, usual_loss, usual.view.scale)
+    and is_no_worse(@merit.loss, @layout.main.scale(), usual_loss, usual.scale())
 }
 
 proof fn gain_does_no_harm(
@@ -368,16 +367,14 @@ proof fn gain_does_no_harm(
 ) {
   spec factor = options.gain else 0
 
-  require is_at_least(factor, 2),
-    usual.view.scale > 0,
-    gain.least_scale == factor * usual.view.scale
+  require is_at_least(factor, 2), usual.scale() > 0, gain.least_scale == factor * usual.scale()
   require every index in gain.ranking.order { usual.members.has(index) }
   require every index in usual.members { gain.ranking.order.has(index) }
   require before.does_no_harm(usual, usual_loss, options), gain.may_replace(before, after)
 
   claim after.does_no_harm(usual, usual_loss, options)
 
-  gain_is_no_loss(factor, usual.view.scale)
+  gain_is_no_loss(factor, usual.scale())
 }
 
 proof fn gain_is_no_loss(gain: F64, scale: F64) {
@@ -386,7 +383,7 @@ proof fn gain_is_no_loss(gain: F64, scale: F64) {
 }
 
 proof fn replacing_twice(step: Step, stage: Stage, a: Answer, b: Answer, c: Answer) {
-  require stage.zoom.allows(step.main.view.scale),
+  require stage.zoom.allows(step.main.scale()),
     step.may_replace(stage, a, b),
     step.may_replace(stage, b, c)
   claim step.may_replace(stage, a, c)

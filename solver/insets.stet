@@ -150,7 +150,7 @@ fn first_with_space(
     }
 
     unmet.push((format, trial))
-    panned = free_a_lane(stage, main, format, wish_for(trial.center, main.view)) else continue
+    panned = free_a_lane(stage, main, format, wish_for(trial.center, main.pose.view)) else continue
     if fill(stage, targets, panned, waiting, trial, format, limit) is some(layout) {
       return (format, layout)
     }
@@ -158,8 +158,8 @@ fn first_with_space(
 
   // This comes last, since it moves the main view the furthest.
   for (format, trial) in unmet {
-    panned =
-      free_a_spot(stage, targets, main, format, wish_for(trial.center, main.view)) else continue
+    panned = free_a_spot(stage, targets, main, format, wish_for(trial.center, main.pose.view))
+      else continue
     if fill(stage, targets, panned, waiting, trial, format, limit) is some(layout) {
       return (format, layout)
     }
@@ -186,18 +186,18 @@ pub fn beside_a_strip(
     layout.is_sound(stage, targets)
       and layout.main.members == main.members
       and identical(layout.main.group, main.group)
-      and layout.main.view.scale <= main.view.scale
-      and stage.is_excused(layout.main.pose(), main.group)
-      and is_a_rest(layout.main.slot.box, format, stage)
+      and layout.main.scale() <= main.scale()
+      and stage.is_excused(layout.main.pose, main.group)
+      and is_a_rest(layout.main.pose.slot.box, format, stage)
       and is_closest_beside(layout.main, format, stage, targets)
       and 0 < layout.insets.size <= limit
   }
 
   trial = try trial_for(stage, targets, waiting, format)
-  moved = try give_up_a_strip(stage, main, format, wish_for(trial.center, main.view))
-  spec moved_scale = moved.view.scale
+  moved = try give_up_a_strip(stage, main, format, wish_for(trial.center, main.pose.view))
+  spec moved_scale = moved.scale()
   rounded = moved.rounded(stage)
-  proof rounding_leaves_none_closer(stage.zoom, rounded.view.scale, moved_scale)
+  proof rounding_leaves_none_closer(stage.zoom, rounded.scale(), moved_scale)
   fill(stage, targets, rounded, waiting, trial, format, limit)
 }
 
@@ -209,12 +209,13 @@ pub fn reaches_beside_a_strip(
   wanted: F64,
   is_rounded: Bool,
 ) -> Bool {
-  main = Shot(stage.closest_view(group) else return false, [], group).raised(stage)
-  if main.view.scale < wanted { return false }
+  main =
+    Shot { pose: stage.closest_view(group) else return false, members: [], group }.raised(stage)
+  if main.scale() < wanted { return false }
 
   // The wish only chooses among strips that are as good.
   moved = give_up_a_strip(stage, main, format, wish: stage.screen.middle()) else return false
-  (if is_rounded { moved.rounded(stage) } else { moved }).view.scale >= wanted
+  (if is_rounded { moved.rounded(stage) } else { moved }).scale() >= wanted
 }
 
 // Returns the formats to try, from the largest down.
@@ -257,8 +258,8 @@ fn free_a_spot(stage: Stage, targets: [Target], main: Shot, format: Format, wish
   margins = 2 * (stage.padding + play)
   sides = spots.sides(
     stage.rooms,
-    main.group.x.span(main.view.scale) + margins,
-    main.group.y.span(main.view.scale) + margins,
+    main.group.x.span(main.scale()) + margins,
+    main.group.y.span(main.scale()) + margins,
   )
 
   for side in sides.sorted_by(side => -side.middle().distance_to(wish)) {
@@ -279,15 +280,15 @@ fn give_up_a_strip(stage: Stage, main: Shot, format: Format, wish: Point) -> Sho
     moved.members == main.members
       and identical(moved.group, main.group)
       and moved.is_staged(stage)
-      and stage.is_excused(moved.pose(), main.group)
-      and is_a_rest(moved.slot.box, format, stage)
-      and moved.view.scale <= main.view.scale
+      and stage.is_excused(moved.pose, main.group)
+      and is_a_rest(moved.pose.slot.box, format, stage)
+      and moved.scale() <= main.scale()
   }
 
   claim if result is some(moved) {
     every rival: Rival {
       if could_replace(rival, main, stage) and is_beside_a_strip(rival, format, stage) {
-        not is_closer(rival.view.scale, moved.view.scale)
+        not is_closer(rival.view.scale, moved.scale())
       }
     }
   }
@@ -300,7 +301,7 @@ fn give_up_a_strip(stage: Stage, main: Shot, format: Format, wish: Point) -> Sho
     invariant every pose in poses {
       stage.presents(pose, main.group)
         and stage.is_excused(pose, main.group)
-        and pose.view.scale <= main.view.scale
+        and pose.view.scale <= main.scale()
         and is_in_any(pose.slot.box, stage.rooms)
         and is_a_rest(pose.slot.box, format, stage)
     }
@@ -315,7 +316,7 @@ fn give_up_a_strip(stage: Stage, main: Shot, format: Format, wish: Point) -> Sho
     if pose_beside(stage, main, lane) is some(pose) { poses.push(pose) }
   }
 
-  main.posed(try first_of_the_closest(poses, stage.zoom))
+  Shot { ..main, pose: try first_of_the_closest(poses, stage.zoom) }
 }
 
 // Two scales don't tie if only one of them reaches a level.
@@ -340,7 +341,7 @@ fn pose_beside(stage: Stage, main: Shot, lane: Lane) -> Pose? {
   claim if result is some(pose) {
     stage.presents(pose, main.group)
       and stage.is_excused(pose, main.group)
-      and pose.view.scale <= main.view.scale
+      and pose.view.scale <= main.scale()
       and identical(pose.slot.box, lane.rest)
   }
 
@@ -351,7 +352,7 @@ fn pose_beside(stage: Stage, main: Shot, lane: Lane) -> Pose? {
   }
 
   // Only rounding could let part of a room give a closer view than the whole.
-  no_closer = ZoomLimits { ..stage.zoom, max: main.view.scale }
+  no_closer = ZoomLimits { ..stage.zoom, max: main.scale() }
   slot = slot_beside(lane)
   exact = stage.view_in(slot.box, main.group, no_closer).map(view => Pose { view, slot })
   pose = try (stage.filled_view([slot.box], slot.strip, main.group, no_closer, exact)
@@ -369,14 +370,14 @@ fn pan_into(stage: Stage, main: Shot, slot: Slot) -> Shot? {
   proved require is_in_any(slot.box, stage.rooms)
   claim if result is some(panned) { is_pan_of(panned, main) and panned.is_staged(stage) }
 
-  pose = try stage.pose_at(slot, main.group, main.view.scale)
-  if pose.is_squeezed and not main.is_squeezed { none } else { main.posed(pose) }
+  pose = try stage.pose_at(slot, main.group, main.scale())
+  if pose.is_squeezed and not main.pose.is_squeezed { none } else { Shot { ..main, pose } }
 }
 
 fn footprints(shot: Shot, targets: [Target]) -> List<Rect> {
   proved require are_indexes(shot.members, targets.size)
 
-  shot.members.map(index => shot.view.footprint(targets[index]))
+  shot.members.map(index => shot.pose.view.footprint(targets[index]))
 }
 
 // Adds insets in the space that the main shot leaves free, given the trial for the first.
@@ -413,7 +414,7 @@ fn fill(
     invariant insets.size <= limit and are_apart(insets)
     invariant every inset in insets { is_sound_inset(inset, main, stage, targets) }
     invariant vacancies.are_free(stage.rooms, drawn)
-    invariant vacancies.are_free(stage.rooms, insets.map(inset => inset.view.screen))
+    invariant vacancies.are_free(stage.rooms, insets.map(inset => inset.pose.view.screen))
 
     trial = if insets.is_empty() {
       first_trial
@@ -421,10 +422,10 @@ fn fill(
       trial_for(stage, targets, waiting, format) else break
     }
 
-    bearing = Bearing { from, toward: wish_for(trial.rounded_center, main.view) }
+    bearing = Bearing { from, toward: wish_for(trial.rounded_center, main.pose.view) }
     inset = next_inset(stage, targets, bearing, vacancies, waiting, trial, format) else break
     waiting = without(waiting, inset.members)
-    vacancies = vacancies.without([inset.view.screen])
+    vacancies = vacancies.without([inset.pose.view.screen])
     insets.push(inset)
   }
 
@@ -444,7 +445,7 @@ fn next_inset(
   proved require are_indexes(waiting, targets.size) and are_indexes(trial.members, targets.size)
   proved require vacancies.are_free(stage.rooms, [])
   claim if result is some(inset) {
-    (any track in vacancies.tracks { is_in_any(inset.view.screen, track.stretches) })
+    (any track in vacancies.tracks { is_in_any(inset.pose.view.screen, track.stretches) })
       and shows_members(inset, stage.zoom, targets)
   }
 
@@ -468,9 +469,9 @@ fn trial_for(stage: Stage, targets: [Target], waiting: [Int], format: Format) ->
 
   nowhere = Stage(Rect(0, 0, format.width, format.height), [], stage.zoom, format.padding)
   shot = try shots.compose(nowhere, targets, waiting)
-  center = shot.view.center
-  Shot { view, members, .. } = shot.rounded(nowhere)
-  Trial { members, center, rounded_center: view.center }
+  center = shot.pose.view.center
+  Shot { pose, members, .. } = shot.rounded(nowhere)
+  Trial { members, center, rounded_center: pose.view.center }
 }
 
 // Returns the point of the screen that an inset should be toward, which is where the main view
@@ -531,7 +532,7 @@ proof fn filters_combine(layout: Layout, indexes: [Int]) {
 pub spec fn is_closest_beside(shot: Shot, format: Format, stage: Stage, targets: [Target]) -> Bool {
   every rival: Rival {
     if is_beside_a_strip(rival, format, stage) and shows_all(rival, targets, shot.members) {
-      not is_closer_despite_levels(rival.view.scale, shot.view.scale, stage.zoom)
+      not is_closer_despite_levels(rival.view.scale, shot.scale(), stage.zoom)
     }
   }
 }
@@ -553,34 +554,37 @@ spec fn could_replace(rival: Rival, main: Shot, stage: Stage) -> Bool {
   stage.admits(rival)
     and not rival.is_tight
     and rival.holds(main.group)
-    and rival.view.scale <= main.view.scale
+    and rival.view.scale <= main.scale()
 }
 
 pub spec fn is_pan_of(panned: Shot, main: Shot) -> Bool {
   panned.members == main.members
     and identical(panned.group, main.group)
-    and panned.view.scale == main.view.scale
-    and (main.is_squeezed or not panned.is_squeezed)
+    and panned.scale() == main.scale()
+    and (main.pose.is_squeezed or not panned.pose.is_squeezed)
 }
 
 // Whether an inset is in a room, shows its own targets, and hides none of the main shot's.
 pub spec fn is_sound_inset(inset: Shot, main: Shot, stage: Stage, targets: [Target]) -> Bool {
-  box = inset.view.screen
+  box = inset.pose.view.screen
   is_in_any(box, stage.rooms)
     and shows_members(inset, stage.zoom, targets)
     and every index in main.members {
-      0 <= index < targets.size and box.is_apart_from(main.view.footprint(targets[index]))
+      0 <= index < targets.size and box.is_apart_from(main.pose.view.footprint(targets[index]))
     }
 }
 
 pub spec fn shows_members(inset: Shot, zoom: ZoomLimits, targets: [Target]) -> Bool {
-  zoom.allows(inset.view.scale) and every index in inset.members {
-    0 <= index < targets.size and inset.view.screen.contains(inset.view.footprint(targets[index]))
+  zoom.allows(inset.scale()) and every index in inset.members {
+    0 <= index < targets.size
+      and inset.pose.view.screen.contains(inset.pose.view.footprint(targets[index]))
   }
 }
 
 pub spec fn are_apart(insets: [Shot]) -> Bool {
   every i, inset in insets {
-    every j in 0..i { inset.view.screen.is_apart_from(insets[j].view.screen) }
+    every j in 0..i {
+      inset.pose.view.screen.is_apart_from(insets[j].pose.view.screen)
+    }
   }
 }

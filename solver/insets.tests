@@ -10,5 +10,5 @@ test "a size that shows the strays beats a larger one that drops no more" {
   expect arrange(stage, targets, main, [], sizes, 1).has_insets_for([1])
 
   layout = arrange(stage, targets, main, [2], sizes, 1)
-  expect layout.has_insets_for([2]) and layout.insets[0].view.screen.height() == 100
+  expect layout.has_insets_for([2]) and layout.insets[0].pose.view.screen.height() == 100
 }

@@ -4,41 +4,32 @@ import ./crowd
 import ./outline { Outline, is_within }
 import ./rivals { Rival }
 import ./rooms { is_in_any }
-import ./scene { Marker, Target, View }
-import ./stage { Pose, Slot, Stage }
+import ./scene { Marker, Target }
+import ./stage { Pose, Stage }
 import ./zoom { rounding_keeps_next_level }
 
 // Markers that are within this many pixels of a room's size fill it.
 const no_space = 1e-6
 
 // A pose, with the indexes and the outline of the targets that it shows.
-pub data Shot { view: View, slot: Slot, is_squeezed: Bool, members: List<Int>, group: Outline }
+pub data Shot { pose: Pose, members: List<Int>, group: Outline }
 
-pub fn Shot.new(pose: Pose, take members: List<Int>, take group: Outline) -> Shot {
-  Shot { view: pose.view, slot: pose.slot, is_squeezed: pose.is_squeezed, members, group }
-}
-
-pub fn Shot.pose(self) -> Pose { Pose { view: @view, slot: @slot, is_squeezed: @is_squeezed } }
-
-// Returns a shot of the same targets in another pose.
-pub fn Shot.posed(take self, pose: Pose) -> Shot {
-  Shot { ..self, view: pose.view, slot: pose.slot, is_squeezed: pose.is_squeezed }
-}
+pub fn Shot.scale(self) -> F64 { @pose.view.scale }
 
 // Returns the shot at the level above, if it's only short of that by a rounding error.
 pub fn Shot.raised(take self, stage: Stage) -> Shot {
   proved require @is_staged(stage)
   claim result.members == @members and identical(result.group, @group)
   claim result.is_staged(stage)
-  claim if stage.presents_in_a_room(@pose(), @group) {
-    stage.presents_in_a_room(result.pose(), @group) and result.has_its_level(stage)
+  claim if stage.presents_in_a_room(@pose, @group) {
+    stage.presents_in_a_room(result.pose, @group) and result.has_its_level(stage)
   }
 
-  claim identical(result.view, @view)
-    or (result.view.scale > @view.scale and stage.zoom.is_level(result.view.scale))
+  claim identical(result.pose.view, @pose.view)
+    or (result.scale() > @scale() and stage.zoom.is_level(result.scale()))
 
-  higher = stage.raised(@pose(), @group, stage.zoom) else return self
-  @posed(higher)
+  higher = stage.raised(@pose, @group, stage.zoom) else return self
+  Shot { ..self, pose: higher }
 }
 
 // Returns the shot zoomed out to the nearest level, with its targets in the middle of the same
@@ -46,17 +37,16 @@ pub fn Shot.raised(take self, stage: Stage) -> Shot {
 pub fn Shot.rounded(take self, stage: Stage) -> Shot {
   proved require @is_staged(stage)
   claim result.members == @members and identical(result.group, @group)
-  claim result.is_staged(stage) and identical(result.slot, @slot)
-  claim if stage.is_excused(@pose(), @group) { stage.is_excused(result.pose(), @group) }
-  claim result.view.scale == @view.scale or result.view.scale == stage.zoom.rounded(@view.scale)
-  claim result.view.scale <= @view.scale
-    and stage.zoom.matches_or_rounds(result.view.scale, @view.scale)
+  claim result.is_staged(stage) and identical(result.pose.slot, @pose.slot)
+  claim if stage.is_excused(@pose, @group) { stage.is_excused(result.pose, @group) }
+  claim result.scale() == @scale() or result.scale() == stage.zoom.rounded(@scale())
+  claim result.scale() <= @scale() and stage.zoom.matches_or_rounds(result.scale(), @scale())
 
-  scale = stage.zoom.rounded(@view.scale)
-  if scale == @view.scale { return self }
+  scale = stage.zoom.rounded(@scale())
+  if scale == @scale() { return self }
 
-  pose = stage.pose_at(@slot, @group, scale) else return self
-  @posed(pose)
+  pose = stage.pose_at(@pose.slot, @group, scale) else return self
+  Shot { ..self, pose }
 }
 
 // Shows all the candidates, which are indexes of targets, or else the most important ones that fit.
@@ -91,7 +81,7 @@ pub fn of_all(stage: Stage, targets: [Target], candidates: [Int]) -> Shot? {
     group = group.including(targets[index])
   }
 
-  Shot(try stage.closest_view(group), candidates, group)
+  Shot { pose: try stage.closest_view(group), members: candidates, group }
 }
 
 fn of_most_important(stage: Stage, targets: [Target], candidates: [Int]) -> Shot? {
@@ -147,7 +137,7 @@ fn of_most_important(stage: Stage, targets: [Target], candidates: [Int]) -> Shot
   pose = stage.closest_view(group)
     else stage.squeezed_view(group, stage.zoom.min)
     else panic("the group only grew while the stage could show it")
-  Shot(pose, members, group)
+  Shot { pose, members, group }
 }
 
 // The most important come first. Equals go by their distance from the thickest crowd of the most
@@ -219,7 +209,7 @@ pub spec fn Shot.is_sound(self, stage: Stage, targets: [Target]) -> Bool {
 }
 
 pub spec fn Shot.is_staged(self, stage: Stage) -> Bool {
-  stage.presents(@pose(), @group) and is_in_any(@slot.box, stage.rooms)
+  stage.presents(@pose, @group) and is_in_any(@pose.slot.box, stage.rooms)
 }
 
 // Whether a shot is the closest of its targets in any whole room, before it's rounded down.
@@ -227,22 +217,20 @@ pub spec fn Shot.is_composed(self, stage: Stage, targets: [Target]) -> Bool {
   @is_sound(stage, targets)
     and @is_closest(stage, targets)
     and @is_lean(targets)
-    and stage.presents_in_a_room(@pose(), @group)
+    and stage.presents_in_a_room(@pose, @group)
 }
 
 // Whether no rival shows the shot's group at the next level, even with nothing to spare.
 pub spec fn Shot.has_its_level(self, stage: Stage) -> Bool {
   every rival: Rival {
-    if stage.admits_above(@view.scale, stage.zoom, rival) { not rival.holds(@group) }
+    if stage.admits_above(@scale(), stage.zoom, rival) { not rival.holds(@group) }
   }
 }
 
 // Whether no rival shows the shot's targets at a larger scale.
 pub spec fn Shot.is_closest(self, stage: Stage, targets: [Target]) -> Bool {
   every rival: Rival {
-    if stage.admits(rival) and shows_all(rival, targets, @members) {
-      rival.view.scale <= @view.scale
-    }
+    if stage.admits(rival) and shows_all(rival, targets, @members) { rival.view.scale <= @scale() }
   }
 }
 
@@ -250,7 +238,7 @@ pub spec fn Shot.is_closest(self, stage: Stage, targets: [Target]) -> Bool {
 pub spec fn Shot.is_closest_but_for_levels(self, stage: Stage, targets: [Target]) -> Bool {
   @has_its_level(stage) and every rival: Rival {
     if stage.admits(rival) and shows_all(rival, targets, @members) {
-      stage.zoom.matches_or_rounds(@view.scale, rival.view.scale)
+      stage.zoom.matches_or_rounds(@scale(), rival.view.scale)
     }
   }
 }
@@ -258,18 +246,17 @@ pub spec fn Shot.is_closest_but_for_levels(self, stage: Stage, targets: [Target]
 pub proof fn rounding_keeps_closest(exact: Shot, rounded: Shot, stage: Stage, targets: [Target]) {
   require exact.is_closest(stage, targets), exact.has_its_level(stage)
   require rounded.members == exact.members, identical(rounded.group, exact.group)
-  require stage.zoom.allows(exact.view.scale)
-  require rounded.view.scale == exact.view.scale
-    or rounded.view.scale == stage.zoom.rounded(exact.view.scale)
+  require stage.zoom.allows(exact.scale())
+  require rounded.scale() == exact.scale() or rounded.scale() == stage.zoom.rounded(exact.scale())
   claim rounded.is_closest_but_for_levels(stage, targets)
 
   prove every rival: Rival {
-    if stage.admits_above(rounded.view.scale, stage.zoom, rival) {
-      stage.admits_above(exact.view.scale, stage.zoom, rival)
+    if stage.admits_above(rounded.scale(), stage.zoom, rival) {
+      stage.admits_above(exact.scale(), stage.zoom, rival)
     }
   } by {
-    if rounded.view.scale != exact.view.scale {
-      rounding_keeps_next_level(stage.zoom, exact.view.scale, rival.view.scale)
+    if rounded.scale() != exact.scale() {
+      rounding_keeps_next_level(stage.zoom, exact.scale(), rival.view.scale)
     }
   }
 }

@@ -12,7 +12,7 @@ fn steps_of(targets: [Target], gain: F64, greatest: F64 = 1000) -> List<Size> {
   stage = Stage(Rect(0, 0, 800, 600), [], ZoomLimits { min: 0, max: greatest }, 0)
   ranking = ranking_of(targets)
   shot = shots.of_all(stage, targets, ranking) else panic("there's no least scale")
-  steps(stage, targets, Ranking(targets, ranking), shot.view.scale, gain)
+  steps(stage, targets, Ranking(targets, ranking), shot.scale(), gain)
 }
 
 // Twelve points that span 100, and then the others.
