@@ -2,12 +2,13 @@
 
 import ./geometry { Point, Rect, is_at_least }
 import ./outline { Outline }
+import ./poses
 import ./rivals { Rival }
 import ./rooms { is_in_any }
 import ./scene { Target, View }
 import ./shots { Shot, are_indexes, shows_all }
 import ./spots { Bearing, Lane, Vacancies }
-import ./stage { Pose, Slot, Stage, is_as_close }
+import ./stage { Pose, Slot, Stage }
 import ./zoom { ZoomLimits, is_closer, is_closer_despite_levels, rounding_leaves_none_closer }
 
 // The pixels short of a room's side that a pan stops, since rounding could spoil an exact fit.
@@ -210,7 +211,7 @@ pub fn reaches_beside_a_strip(
   is_rounded: Bool,
 ) -> Bool {
   main =
-    Shot { pose: stage.closest_view(group) else return false, members: [], group }.raised(stage)
+    Shot { pose: poses.closest(stage, group) else return false, members: [], group }.raised(stage)
   if main.scale() < wanted { return false }
 
   // The wish only chooses among strips that are as good.
@@ -296,9 +297,9 @@ fn give_up_a_strip(stage: Stage, main: Shot, format: Format, wish: Point) -> Sho
   lanes = spots.lanes(stage.rooms, format.outer_width(), format.outer_height())
     .sorted_by(lane => lane.strip.middle().distance_to(wish))
 
-  var poses = List<Pose>()
+  var found = List<Pose>()
   for done, lane in lanes {
-    invariant every pose in poses {
+    invariant every pose in found {
       stage.presents(pose, main.group)
         and stage.is_excused(pose, main.group)
         and pose.view.scale <= main.scale()
@@ -309,69 +310,44 @@ fn give_up_a_strip(stage: Stage, main: Shot, format: Format, wish: Point) -> Sho
     invariant every rival: Rival {
       if could_replace(rival, main, stage)
           and (any earlier in lanes[..done] { earlier.rest.contains(rival.box) }) {
-        any pose in poses { rival.view.scale <= pose.view.scale }
+        any pose in found { rival.view.scale <= pose.view.scale }
       }
     }
 
-    if pose_beside(stage, main, lane) is some(pose) { poses.push(pose) }
+    // Only rounding could let part of a room give a closer view than the whole.
+    found.push(
+      poses.beside_a_strip(stage, slot_beside(lane), main.group, main.scale()) else continue
+    )
   }
 
-  Shot { ..main, pose: try first_of_the_closest(poses, stage.zoom) }
+  Shot { ..main, pose: try first_of_the_closest(found, stage.zoom) }
 }
 
 // Two scales don't tie if only one of them reaches a level.
-fn first_of_the_closest(poses: [Pose], zoom: ZoomLimits) -> Pose? {
-  proved require zoom.is_valid() and every pose in poses { zoom.allows(pose.view.scale) }
+fn first_of_the_closest(found: [Pose], zoom: ZoomLimits) -> Pose? {
+  proved require zoom.is_valid() and every pose in found { zoom.allows(pose.view.scale) }
   claim if result is some(pose) {
-    (any other in poses { identical(other, pose) })
-      and every other in poses { not is_closer(other.view.scale, pose.view.scale) }
+    (any other in found { identical(other, pose) })
+      and every other in found { not is_closer(other.view.scale, pose.view.scale) }
   }
 
-  largest = try poses.map(pose => pose.view.scale).max()
-  poses.first_where(
+  largest = try found.map(pose => pose.view.scale).max()
+  found.first_where(
     pose => not is_closer(largest, pose.view.scale)
       and zoom.next_level(pose.view.scale) == zoom.next_level(largest)
   )
 }
 
-// Returns the closest pose that has the main shot's targets in the rest of a lane's room.
-fn pose_beside(stage: Stage, main: Shot, lane: Lane) -> Pose? {
-  proved require main.is_staged(stage)
-  proved require is_in_any(lane.rest, stage.rooms)
-  claim if result is some(pose) {
-    stage.presents(pose, main.group)
-      and stage.is_excused(pose, main.group)
-      and pose.view.scale <= main.scale()
-      and identical(pose.slot.box, lane.rest)
-  }
-
-  claim every rival: Rival {
-    if could_replace(rival, main, stage) and lane.rest.contains(rival.box) {
-      is_as_close(result?.view, rival.view)
-    }
-  }
-
-  // Only rounding could let part of a room give a closer view than the whole.
-  no_closer = ZoomLimits { ..stage.zoom, max: main.scale() }
-  slot = slot_beside(lane)
-  exact = stage.view_in(slot.box, main.group, no_closer).map(view => Pose { view, slot })
-  pose = try (stage.filled_view([slot.box], slot.strip, main.group, no_closer, exact)
-    else exact
-    else stage.squeezed_in(slot, main.group, stage.zoom.min))
-  stage.raised(pose, main.group, no_closer) else pose
-}
-
 fn slot_beside(lane: Lane) -> Slot { Slot { box: lane.rest, strip: lane.strip } }
 
-// Returns the main shot moved to the middle of a slot, if it fits there at the same scale. It's
-// only squeezed if it already was.
+// Returns the main shot moved to the middle of a slot, if it fits there at the same scale.
 fn pan_into(stage: Stage, main: Shot, slot: Slot) -> Shot? {
   proved require main.is_staged(stage)
   proved require is_in_any(slot.box, stage.rooms)
   claim if result is some(panned) { is_pan_of(panned, main) and panned.is_staged(stage) }
 
-  pose = try stage.pose_at(slot, main.group, main.scale())
-  if pose.is_squeezed and not main.pose.is_squeezed { none } else { Shot { ..main, pose } }
+  pose = try poses.panned(stage, main.pose, main.group, slot)
+  Shot { ..main, pose }
 }
 
 fn footprints(shot: Shot, targets: [Target]) -> List<Rect> {

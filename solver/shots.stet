@@ -2,6 +2,7 @@
 
 import ./crowd
 import ./outline { Outline, is_within }
+import ./poses
 import ./rivals { Rival }
 import ./rooms { is_in_any }
 import ./scene { Marker, Target }
@@ -28,12 +29,11 @@ pub fn Shot.raised(take self, stage: Stage) -> Shot {
   claim identical(result.pose.view, @pose.view)
     or (result.scale() > @scale() and stage.zoom.is_level(result.scale()))
 
-  higher = stage.raised(@pose, @group, stage.zoom) else return self
-  Shot { ..self, pose: higher }
+  pose = poses.raised(stage, @pose, @group, stage.zoom)
+  Shot { ..self, pose }
 }
 
-// Returns the shot zoomed out to the nearest level, with its targets in the middle of the same
-// slot. It stays as it is if they don't fit there, as when two long labels point at each other.
+// Returns the shot zoomed out to the nearest level, if its targets fit there.
 pub fn Shot.rounded(take self, stage: Stage) -> Shot {
   proved require @is_staged(stage)
   claim result.members == @members and identical(result.group, @group)
@@ -42,10 +42,7 @@ pub fn Shot.rounded(take self, stage: Stage) -> Shot {
   claim result.scale() == @scale() or result.scale() == stage.zoom.rounded(@scale())
   claim result.scale() <= @scale() and stage.zoom.matches_or_rounds(result.scale(), @scale())
 
-  scale = stage.zoom.rounded(@scale())
-  if scale == @scale() { return self }
-
-  pose = stage.pose_at(@pose.slot, @group, scale) else return self
+  pose = poses.rounded(stage, @pose, @group)
   Shot { ..self, pose }
 }
 
@@ -81,7 +78,7 @@ pub fn of_all(stage: Stage, targets: [Target], candidates: [Int]) -> Shot? {
     group = group.including(targets[index])
   }
 
-  Shot { pose: try stage.closest_view(group), members: candidates, group }
+  Shot { pose: try poses.closest(stage, group), members: candidates, group }
 }
 
 fn of_most_important(stage: Stage, targets: [Target], candidates: [Int]) -> Shot? {
@@ -92,7 +89,7 @@ fn of_most_important(stage: Stage, targets: [Target], candidates: [Int]) -> Shot
 
   claim every index in candidates { is_accounted_for(index, members_of(result), stage, targets) }
 
-  possible = candidates.filter(index => stage.can_show(Outline(targets[index])))
+  possible = candidates.filter(index => poses.can_show(stage, Outline(targets[index])))
   queue = in_order_of_preference(stage, targets, possible)
 
   prove every index in candidates { possible.has(index) or is_never_shown(index, stage, targets) }
@@ -121,10 +118,10 @@ fn of_most_important(stage: Stage, targets: [Target], candidates: [Int]) -> Shot
     }
 
     invariant not members.is_empty() and encloses_all(group, targets, members)
-    invariant stage.can_show(group) and is_made_of(group, targets, members)
+    invariant poses.can_show(stage, group) and is_made_of(group, targets, members)
 
     grown = group.including(targets[index])
-    if not stage.can_show(grown) {
+    if not poses.can_show(stage, grown) {
       prove is_accounted_for(index, members, stage, targets)
       continue
     }
@@ -133,9 +130,7 @@ fn of_most_important(stage: Stage, targets: [Target], candidates: [Int]) -> Shot
     members.push(index)
   }
 
-  // Squeezing comes last, so that it never displaces a view that has no need of it.
-  pose = stage.closest_view(group)
-    else stage.squeezed_view(group, stage.zoom.min)
+  pose = poses.closest_or_least(stage, group)
     else panic("the group only grew while the stage could show it")
   Shot { pose, members, group }
 }

@@ -1,19 +1,16 @@
-// Solves for the closest view of a group of targets.
+// The rectangle of the screen that targets are shown in, and the closest view of a group that
+// keeps exactly to one box of it.
 
 import ./axis {
-  Axis, Gap, allowances_are_enough, are_allowed, largest_scale, least_padding, overhang,
-  rival_is_allowed, rival_is_matched, rival_is_workable, sights_are_admitted, tight_rival_fits,
-  tight_sights_are_admitted,
+  Axis, allowances_are_enough, are_allowed, largest_scale, least_padding, overhang,
+  rival_is_allowed, rival_is_workable, sights_are_admitted,
 }
 import ./geometry { Point, Rect, is_at_least }
 import ./outline { Edge, Outline, bottom_edge, left_edge, right_edge, top_edge }
 import ./rivals { Rival, Sight, is_pixel, is_position }
-import ./rooms { carve, is_clear, is_in_any, is_one_of }
+import ./rooms { is_clear, is_in_any, is_one_of }
 import ./scene { Target, View, project }
-import ./zoom { ZoomLimits, is_closer }
-
-// Up to this many pixels from the origin, a center can be precise to well within the overhang.
-const precise_range = 1e8
+import ./zoom { ZoomLimits }
 
 // A room or part of a room, with the strip for an inset if it's what one leaves.
 pub data Slot { box: Rect, strip: Rect? = none }
@@ -28,8 +25,7 @@ pub type Stage {
   pub readonly rooms: List<Rect>,
   pub readonly zoom: ZoomLimits,
   pub readonly padding: F64,
-  // Whether a fit that's over by a rounding error counts, where zooming out can't mend it, or
-  // would cost a level.
+  // Whether a fit that's over by a rounding error can count. poses.stet says when.
   pub readonly may_squeeze: Bool,
 }
   claim @zoom.is_valid() and (not @may_squeeze or is_at_least(@padding, 0))
@@ -54,40 +50,7 @@ pub fn Stage.new(
   Stage { screen, rooms: largest_first, zoom, padding, may_squeeze }
 }
 
-// Returns the closest view that shows the group in one room. In a tie, one that isn't squeezed
-// wins, and then the larger room.
-pub fn Stage.closest_view(self, group: Outline) -> Pose? {
-  claim if result is some(pose) { @presents_in_a_room(pose, group) }
-
-  claim result is not none or @filled_view(@rooms, none, group, @zoom, none) is none
-  claim every room in @rooms { is_as_close(result?.view, @view_in(room, group, @zoom)) }
-  claim every rival: Rival {
-    if @admits(rival) and not rival.is_tight and rival.holds(group) {
-      is_as_close(result?.view, rival.view)
-    }
-  }
-
-  var closest: Pose? = none
-  for room in @rooms {
-    view = @view_in(room, group, @zoom) else continue
-    if closest is some(best) and best.view.scale >= view.scale { continue }
-    closest = Pose { view, slot: Slot { box: room } }
-  }
-
-  @filled_view(@rooms, none, group, @zoom, closest) else closest
-}
-
-pub fn Stage.can_show(self, group: Outline) -> Bool {
-  claim every rival: Rival {
-    if @admits(rival) and rival.holds(group) { result }
-  }
-
-  @squeezed_view(group, @zoom.min) is not none
-    or @rooms.any(room => @view_in(room, group, @zoom) is not none)
-    or @filled_view(@rooms, none, group, @zoom, none) is not none
-}
-
-// Whether two targets are plainly too far apart for one view. It's much cheaper than can_show.
+// Whether two targets are plainly too far apart for one view. It's much cheaper than solving.
 pub fn Stage.separates(self, a: Target, b: Target) -> Bool {
   claim every rival: Rival {
     if result and a.is_valid() and b.is_valid() and @admits(rival) {
@@ -102,235 +65,8 @@ pub fn Stage.separates(self, a: Target, b: Target) -> Bool {
     or (a.bounds.top - b.bounds.top).abs() * @zoom.min > @screen.height() + 1
 }
 
-// Returns the closest squeezed view in one of the boxes that the group's markers fill by
-// themselves, if it's closer than the pose to beat. Zooming out can't make space for a rounding
-// error there.
-pub fn Stage.filled_view(
-  self,
-  boxes: [Rect],
-  strip: Rect?,
-  group: Outline,
-  zoom: ZoomLimits,
-  to_beat: Pose?,
-) -> Pose? {
-  proved require if to_beat is some(other) { other.view.scale > 0 }
-  proved require zoom.is_valid() and @is_capped_by(zoom)
-  claim if result is some(pose) {
-    @presents(pose, group)
-      and @is_excused(pose, group)
-      and zoom.allows(pose.view.scale)
-      and is_one_of(pose.slot.box, boxes)
-      and identical(pose.slot.strip, strip)
-      and is_as_close(pose.view, to_beat?.view)
-  }
-
-  if not @may_squeeze { return none }
-
-  // Measuring the group once rules out most boxes cheaply.
-  (across, down) = (group.x.reach(), group.y.reach())
-  (width, height) = (group.x.length() * zoom.min, group.y.length() * zoom.min)
-  var closest: Pose? = none
-  for box in boxes {
-    (inner, outer) = (box.shrunk(@padding + overhang), @squeezing_box(box))
-    if across < inner.width() and down < inner.height() { continue }
-    if width > outer.width() or height > outer.height() { continue }
-
-    pose = @filling(Slot { box, strip }, group, zoom) else continue
-    if (closest else to_beat) is some(best) and not is_closer(pose.view.scale, best.view.scale) {
-      continue
-    }
-
-    closest = pose
-  }
-
-  closest
-}
-
-// Returns the group squeezed into a slot, at the scale that slightly smaller markers would have.
-fn Stage.filling(self, slot: Slot, group: Outline, zoom: ZoomLimits) -> Pose? {
-  proved require zoom.is_valid() and @is_capped_by(zoom)
-  claim if result is some(pose) {
-    @presents(pose, group) and zoom.allows(pose.view.scale) and identical(pose.slot, slot)
-  }
-
-  (x, y) = @axes_of(slot.box)
-  x_gap = Gap { ..x.gap(group.x, true), may_be_filled: true }
-  y_gap = Gap { ..y.gap(group.y, true), may_be_filled: true }
-  scale = try largest_scale(group, x_gap, y_gap, zoom)
-  if @squeezed_in(slot, group, scale) is some(pose) { return pose }
-
-  // At a huge scale, there may be no center that's precise enough.
-  greatest = min(scale, precise_range / max(group.x.farthest(), group.y.farthest()))
-  lower = try largest_scale(group, x_gap, y_gap, ZoomLimits { ..zoom, max: greatest })
-  @squeezed_in(slot, group, lower)
-}
-
-// Returns the pose at the next level up, if the group fits there but for a rounding error. It keeps
-// to its slot if it can, and always if that's beside a strip.
-fn Stage.one_level_up(self, pose: Pose, group: Outline, zoom: ZoomLimits) -> Pose? {
-  proved require zoom.is_valid() and zoom.allows(pose.view.scale) and @is_capped_by(zoom)
-
-  scale = try zoom.next_level(pose.view.scale)
-  if @pose_at(pose.slot, group, scale) is some(next) { return next }
-  if pose.slot.strip is not none { return none }
-  @pose_at(try @squeezed_view(group, scale)?.slot, group, scale)
-}
-
-// Returns the pose at the highest level above its own scale that the group fits at, if there's one.
-pub fn Stage.raised(self, pose: Pose, group: Outline, zoom: ZoomLimits) -> Pose? {
-  proved require zoom.is_valid() and zoom.allows(pose.view.scale) and @is_capped_by(zoom)
-  claim if result is some(higher) {
-    @presents(higher, group)
-      and @is_excused(higher, group)
-      and zoom.allows(higher.view.scale)
-      and zoom.is_level(higher.view.scale)
-      and higher.view.scale > pose.view.scale
-      and (identical(higher.slot, pose.slot)
-        or (pose.slot.strip is none and @presents_in_a_room(higher, group)))
-  }
-
-  claim every rival: Rival {
-    if pose.slot.strip is none and @admits_above((result else pose).view.scale, zoom, rival) {
-      not rival.holds(group)
-    }
-  }
-
-  var highest = try @one_level_up(pose, group, zoom)
-  while @one_level_up(highest, group, zoom) is some(next) {
-    decreases zoom.max.ordered_bits() - highest.view.scale.ordered_bits()
-
-    highest = next
-  }
-
-  highest
-}
-
-// Returns the pose in this slot at just this scale. It's only squeezed if it has to be.
-pub fn Stage.pose_at(self, slot: Slot, group: Outline, scale: F64) -> Pose? {
-  proved require @zoom.allows(scale)
-  claim if result is some(pose) {
-    @presents(pose, group) and pose.view.scale == scale and identical(pose.slot, slot)
-  }
-
-  claim if result is some(pose) and pose.is_squeezed {
-    @has_nothing_to_spare(slot.box, group, scale)
-  }
-
-  claim if result is none { @squeezed_in(slot, group, scale) is none }
-
-  view = @view_in(slot.box, group, ZoomLimits { min: scale, max: scale })
-    else return @squeezed_in(slot, group, scale)
-  Pose { view, slot }
-}
-
-// Returns a view at this scale, in the largest room that the group overhangs by no more than a
-// rounding error.
-pub fn Stage.squeezed_view(self, group: Outline, scale: F64) -> Pose? {
-  proved require @zoom.min <= scale <= @zoom.max
-  claim if result is some(pose) {
-    @squeezed_in(pose.slot, group, scale) is not none
-      and @presents(pose, group)
-      and pose.view.scale == scale
-      and is_one_of(pose.slot.box, @rooms)
-      and pose.slot.strip is none
-  }
-
-  claim every rival: Rival {
-    if (any room in @rooms { @admits_tight_in(room, scale, rival) }) and rival.holds(group) {
-      result is not none
-    }
-  }
-
-  if not @may_squeeze { return none }
-
-  // Measuring the group once rules out most rooms cheaply.
-  (width, height) = (group.x.span(scale), group.y.span(scale))
-  for room in @rooms {
-    box = @squeezing_box(room)
-    prove every rival: Rival {
-      if @admits_tight_in(room, scale, rival) and rival.holds(group) {
-        width <= box.width() and height <= box.height()
-      }
-    } by {
-      tight_rival_fits(rival, room, group)
-    }
-
-    if not (width <= box.width() and height <= box.height()) { continue }
-    if @squeezed_in(Slot { box: room }, group, scale) is some(pose) { return pose }
-  }
-
-  none
-}
-
-// Returns the pose in this slot at this scale, if the group overhangs by no more than a rounding
-// error. It mustn't overhang a strip, which has nothing to spare, so it leans away from one.
-pub fn Stage.squeezed_in(self, slot: Slot, group: Outline, scale: F64) -> Pose? {
-  proved require @zoom.min <= scale <= @zoom.max
-  claim if result is some(pose) {
-    @presents(pose, group) and pose.view.scale == scale and identical(pose.slot, slot)
-  }
-
-  claim every rival: Rival {
-    if slot.strip is none and @admits_tight_in(slot.box, scale, rival) and rival.holds(group) {
-      result is not none
-    }
-  }
-
-  var box = slot.box
-  if slot.strip is some(strip) {
-    if not box.has_area() { return none }
-    (x, y) = @axes_of(box)
-    lean = max(x.excess(group.x, scale), y.excess(group.y, scale))
-    box = try carve([box], strip.shrunk(-max(0, min(lean, overhang)))).first()
-  }
-
-  view = try @squeeze_into(box, group, scale)
-  prove @squeezes_in(slot.box, view, group) by {
-    if slot.strip is not none { part_of_box_is_enough(self, slot.box, box, view, group) }
-  }
-
-  Pose { view, slot, is_squeezed: true }
-}
-
-fn Stage.squeeze_into(self, room: Rect, group: Outline, scale: F64) -> View? {
-  proved require @zoom.min <= scale <= @zoom.max
-  claim if result is some(view) {
-    identical(view.screen, @screen)
-      and view.scale == scale
-      and scale > 0
-      and @squeezes_in(room, view, group)
-  }
-
-  claim every rival: Rival {
-    if @admits_tight_in(room, scale, rival) and rival.holds(group) { result is not none }
-  }
-
-  if not @may_squeeze or scale == 0 { return none }
-
-  box = @squeezing_box(room)
-  middle = @screen.middle()
-  x = Axis { low: box.left, high: box.right, middle: middle.x, padding: 0 }
-  y = Axis { low: box.top, high: box.bottom, middle: middle.y, padding: 0 }
-  center = Point { x: x.center_for(group.x, scale), y: y.center_for(group.y, scale) }
-
-  prove every rival: Rival {
-    if @admits_tight_in(room, scale, rival) and rival.holds(group) {
-      x.keeps_inside(group.x, center.x, scale) and y.keeps_inside(group.y, center.y, scale)
-    }
-  } by {
-    tight_sights_are_admitted(rival, room, x, y)
-    rival_is_matched(x, group.x, rival.across())
-    rival_is_matched(y, group.y, rival.down())
-  }
-
-  if x.shows(group.x, center.x, scale) and y.shows(group.y, center.y, scale) {
-    return View { screen: @screen, center, scale }
-  }
-
-  none
-}
-
-fn Stage.squeezing_box(self, room: Rect) -> Rect { room.shrunk(@padding - overhang) }
+// Returns the rectangle that a group has to stay in when it's squeezed into this box.
+pub fn Stage.outer_limit(self, box: Rect) -> Rect { box.shrunk(@padding - overhang) }
 
 // Returns the closest view within these limits that has the group in the middle of this room.
 pub fn Stage.view_in(self, room: Rect, group: Outline, zoom: ZoomLimits) -> View? {
@@ -398,7 +134,7 @@ pub fn Stage.view_in(self, room: Rect, group: Outline, zoom: ZoomLimits) -> View
   none
 }
 
-fn Stage.axes_of(self, room: Rect) -> (Axis, Axis) {
+pub fn Stage.axes_of(self, room: Rect) -> (Axis, Axis) {
   middle = @screen.middle()
   x = Axis { low: room.left, high: room.right, middle: middle.x, padding: @padding }
   y = Axis { low: room.top, high: room.bottom, middle: middle.y, padding: @padding }
@@ -415,7 +151,7 @@ pub spec fn Stage.presents(self, pose: Pose, group: Outline) -> Bool {
   identical(pose.view.screen, @screen)
     and @zoom.allows(pose.view.scale)
     and if pose.is_squeezed {
-      @squeezes_in(pose.slot.box, pose.view, group)
+      @nearly_keeps_in(pose.slot.box, pose.view, group)
     } else {
       @keeps_in(pose.slot.box, pose.view, group)
     }
@@ -460,10 +196,10 @@ pub spec fn Stage.keeps_in(self, room: Rect, view: View, group: Outline) -> Bool
 }
 
 // Whether a view may be squeezed, and has each target of the group in this room but for that.
-pub spec fn Stage.squeezes_in(self, room: Rect, view: View, group: Outline) -> Bool {
+pub spec fn Stage.nearly_keeps_in(self, room: Rect, view: View, group: Outline) -> Bool {
   @may_squeeze and every target: Target {
     if target.is_valid() and group.encloses(target) {
-      @squeezing_box(room).contains(view.footprint(target))
+      @outer_limit(room).contains(view.footprint(target))
     }
   }
 }
@@ -510,7 +246,7 @@ pub proof fn part_of_box_is_enough(
 ) {
   require is_at_least(stage.padding, 0), box.contains(piece)
   claim if stage.keeps_in(piece, view, group) { stage.keeps_in(box, view, group) }
-  claim if stage.squeezes_in(piece, view, group) { stage.squeezes_in(box, view, group) }
+  claim if stage.nearly_keeps_in(piece, view, group) { stage.nearly_keeps_in(box, view, group) }
 
   shrinking_keeps_order(box, piece, least_padding(stage.padding))
   less_overhang_is_finite(stage.padding)
@@ -524,7 +260,7 @@ proof fn less_overhang_is_finite(padding: F64) {
 
 // A group that's squeezed into a room keeps its padding but for the overhang.
 pub proof fn squeezing_takes_little(stage: Stage, room: Rect, view: View, group: Outline) {
-  require is_at_least(stage.padding, 0), stage.squeezes_in(room, view, group)
+  require is_at_least(stage.padding, 0), stage.nearly_keeps_in(room, view, group)
   claim every target: Target {
     if target.is_valid() and group.encloses(target) {
       room.shrunk(max(-1e-6, stage.padding - 0.01)).contains(view.footprint(target))

@@ -3,6 +3,7 @@
 import ./crowd
 import ./insets { Format }
 import ./outline { Outline }
+import ./poses
 import ./scene { Target }
 import ./shots { are_indexes }
 import ./stage { Stage }
@@ -64,7 +65,7 @@ pub fn steps(
   counts
 }
 
-fn scale_of(stage: Stage, group: Outline) -> F64 { stage.closest_view(group)?.view.scale else 0 }
+fn scale_of(stage: Stage, group: Outline) -> F64 { poses.closest(stage, group)?.view.scale else 0 }
 
 // Returns how many stay at a format's extra step. That sets aside the fewest that leave the wanted
 // scale beside its strip, after any rounding.
