@@ -374,8 +374,8 @@ proof fn framed_share_a_room(
     }
   }
 
-  if stage.rooms.first_where(room => room.contains(main.pose.slot.box)) is some(room) {
-    part_of_box_is_enough(stage, room, main.pose.slot.box, main.pose.view, main.group)
+  if stage.rooms.first_where(room => room.contains(main.pose.slot.box())) is some(room) {
+    part_of_box_is_enough(stage, room, main.pose.slot.box(), main.pose.view, main.group)
     if main.pose.is_squeezed {
       squeezing_takes_little(stage, room, main.pose.view, main.group)
     }
@@ -426,13 +426,13 @@ proof fn allowance_is_needed(
         and pose.view.scale != stage.zoom.min
         and stage.presents(pose, main.group)
         and stage.is_excused(pose, main.group) {
-      only_just_fit(pose.slot.box, main.scale(), stage, targets, placements)
+      only_just_fit(pose.slot.box(), main.scale(), stage, targets, placements)
     }
   } by {
-    squeezing_takes_little(stage, pose.slot.box, pose.view, main.group)
+    squeezing_takes_little(stage, pose.slot.box(), pose.view, main.group)
     prove every index, target in targets {
       if placements.get(index) is some(:framed) {
-        pose.slot.box.shrunk(least_margin(stage.padding)).contains(pose.view.footprint(target))
+        pose.slot.box().shrunk(least_margin(stage.padding)).contains(pose.view.footprint(target))
       }
     }
   }

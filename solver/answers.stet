@@ -266,7 +266,7 @@ pub spec fn is_exact_unless_tight(main: Shot, stage: Stage, options: InsetOption
       and pose.view.scale == main.scale()
       and stage.presents(pose, main.group)
       and stage.is_excused(pose, main.group)
-      and is_a_room_or_rest(pose.slot.box, stage, options)
+      and is_a_room_or_rest(pose.slot.box(), stage, options)
   }
 }
 

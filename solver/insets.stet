@@ -189,7 +189,7 @@ pub fn beside_a_strip(
       and identical(layout.main.group, main.group)
       and layout.main.scale() <= main.scale()
       and stage.is_excused(layout.main.pose, main.group)
-      and is_a_rest(layout.main.pose.slot.box, format, stage)
+      and is_a_rest(layout.main.pose.slot.box(), format, stage)
       and is_closest_beside(layout.main, format, stage, targets)
       and 0 < layout.insets.size <= limit
   }
@@ -241,7 +241,7 @@ fn free_a_lane(stage: Stage, main: Shot, format: Format, wish: Point) -> Shot? {
 
   lanes = spots.lanes(stage.rooms, format.outer_width(), format.outer_height())
   for lane in lanes.sorted_by(lane => lane.strip.middle().distance_to(wish)) {
-    if pan_into(stage, main, slot_beside(lane)) is some(panned) { return panned }
+    if pan_into(stage, main, :beside(lane)) is some(panned) { return panned }
   }
 
   none
@@ -264,7 +264,7 @@ fn free_a_spot(stage: Stage, targets: [Target], main: Shot, format: Format, wish
   )
 
   for side in sides.sorted_by(side => -side.middle().distance_to(wish)) {
-    panned = pan_into(stage, main, Slot { box: side }) else continue
+    panned = pan_into(stage, main, :inside(side)) else continue
     if not Vacancies(stage.rooms, footprints(panned, targets), width, height).is_empty() {
       return panned
     }
@@ -282,7 +282,7 @@ fn give_up_a_strip(stage: Stage, main: Shot, format: Format, wish: Point) -> Sho
       and identical(moved.group, main.group)
       and moved.is_staged(stage)
       and stage.is_excused(moved.pose, main.group)
-      and is_a_rest(moved.pose.slot.box, format, stage)
+      and is_a_rest(moved.pose.slot.box(), format, stage)
       and moved.scale() <= main.scale()
   }
 
@@ -303,8 +303,8 @@ fn give_up_a_strip(stage: Stage, main: Shot, format: Format, wish: Point) -> Sho
       stage.presents(pose, main.group)
         and stage.is_excused(pose, main.group)
         and pose.view.scale <= main.scale()
-        and is_in_any(pose.slot.box, stage.rooms)
-        and is_a_rest(pose.slot.box, format, stage)
+        and is_in_any(pose.slot.box(), stage.rooms)
+        and is_a_rest(pose.slot.box(), format, stage)
     }
 
     invariant every rival: Rival {
@@ -315,9 +315,7 @@ fn give_up_a_strip(stage: Stage, main: Shot, format: Format, wish: Point) -> Sho
     }
 
     // Only rounding could let part of a room give a closer view than the whole.
-    found.push(
-      poses.beside_a_strip(stage, slot_beside(lane), main.group, main.scale()) else continue
-    )
+    found.push(poses.beside_a_strip(stage, lane, main.group, main.scale()) else continue)
   }
 
   Shot { ..main, pose: try first_of_the_closest(found, stage.zoom) }
@@ -338,12 +336,10 @@ fn first_of_the_closest(found: [Pose], zoom: ZoomLimits) -> Pose? {
   )
 }
 
-fn slot_beside(lane: Lane) -> Slot { Slot { box: lane.rest, strip: lane.strip } }
-
 // Returns the main shot moved to the middle of a slot, if it fits there at the same scale.
 fn pan_into(stage: Stage, main: Shot, slot: Slot) -> Shot? {
   proved require main.is_staged(stage)
-  proved require is_in_any(slot.box, stage.rooms)
+  proved require is_in_any(slot.box(), stage.rooms)
   claim if result is some(panned) { is_pan_of(panned, main) and panned.is_staged(stage) }
 
   pose = try poses.panned(stage, main.pose, main.group, slot)

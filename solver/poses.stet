@@ -8,6 +8,7 @@
 
 import ./outline { Outline }
 import ./rivals { Rival }
+import ./spots { Lane }
 import ./squeeze
 import ./stage { Pose, Slot, Stage, is_as_close }
 import ./zoom { ZoomLimits, is_closer }
@@ -32,11 +33,11 @@ pub fn closest(stage: Stage, group: Outline) -> Pose? {
   for room in stage.rooms {
     view = stage.view_in(room, group, stage.zoom) else continue
     if best is some(other) and other.view.scale >= view.scale { continue }
-    best = Pose { view, slot: Slot { box: room } }
+    best = Pose { view, slot: :inside(room) }
   }
 
   for room in squeeze.filled_boxes(stage, stage.rooms, group) {
-    best = closer_if_squeezed(stage, Slot { box: room }, group, stage.zoom, best)
+    best = closer_if_squeezed(stage, :inside(room), group, stage.zoom, best)
   }
 
   best
@@ -60,31 +61,32 @@ pub fn can_show(stage: Stage, group: Outline) -> Bool {
 
 fn fills_a_room(stage: Stage, group: Outline) -> Bool {
   squeeze.filled_boxes(stage, stage.rooms, group).any(
-    room => squeeze.as_closely_as_possible(stage, Slot { box: room }, group, stage.zoom) is not none
+    room => squeeze.as_closely_as_possible(stage, :inside(room), group, stage.zoom) is not none
   )
 }
 
 // Returns the closest pose in what a strip leaves, up to this scale. It does for that one slot what
 // closest_or_least and raised do for the rooms.
-pub fn beside_a_strip(stage: Stage, slot: Slot, group: Outline, greatest: F64) -> Pose? {
-  proved require stage.zoom.allows(greatest) and slot.strip is not none
+pub fn beside_a_strip(stage: Stage, lane: Lane, group: Outline, greatest: F64) -> Pose? {
+  proved require stage.zoom.allows(greatest)
   claim if result is some(pose) {
     stage.presents(pose, group)
       and stage.is_excused(pose, group)
       and pose.view.scale <= greatest
-      and identical(pose.slot.box, slot.box)
+      and identical(pose.slot.box(), lane.rest)
   }
 
   claim every rival: Rival {
-    if stage.admits_in(slot.box, ZoomLimits { ..stage.zoom, max: greatest }, rival)
+    if stage.admits_in(lane.rest, ZoomLimits { ..stage.zoom, max: greatest }, rival)
         and rival.holds(group) {
       is_as_close(result?.view, rival.view)
     }
   }
 
   zoom = ZoomLimits { ..stage.zoom, max: greatest }
-  var best = stage.view_in(slot.box, group, zoom).map(view => Pose { view, slot })
-  if not squeeze.filled_boxes(stage, [slot.box], group).is_empty() {
+  slot = Slot.beside(lane)
+  var best = stage.view_in(lane.rest, group, zoom).map(view => Pose { view, slot })
+  if not squeeze.filled_boxes(stage, [lane.rest], group).is_empty() {
     best = closer_if_squeezed(stage, slot, group, zoom, best)
   }
 
@@ -102,7 +104,7 @@ fn closer_if_squeezed(
   best: Pose?,
 ) -> Pose? {
   proved require zoom.is_valid() and stage.is_capped_by(zoom)
-  proved require stage.is_filled(slot.box, group.x.reach(), group.y.reach())
+  proved require stage.is_filled(slot.box(), group.x.reach(), group.y.reach())
 
   squeezed = squeeze.as_closely_as_possible(stage, slot, group, zoom) else return best
   if best is some(other) and not is_closer(squeezed.view.scale, other.view.scale) { return best }
@@ -115,7 +117,7 @@ pub fn raised(stage: Stage, pose: Pose, group: Outline, zoom: ZoomLimits) -> Pos
   proved require zoom.is_valid() and zoom.allows(pose.view.scale) and stage.is_capped_by(zoom)
   claim identical(result, pose) or is_raised(result, pose, stage, group, zoom)
   claim every rival: Rival {
-    if pose.slot.strip is none and stage.admits_above(result.view.scale, zoom, rival) {
+    if pose.slot is :inside(_) and stage.admits_above(result.view.scale, zoom, rival) {
       not rival.holds(group)
     }
   }
@@ -138,7 +140,7 @@ fn one_level_up(stage: Stage, pose: Pose, group: Outline, zoom: ZoomLimits) -> P
 
   scale = try zoom.next_level(pose.view.scale)
   if at_scale(stage, pose.slot, group, scale) is some(next) { return next }
-  if pose.slot.strip is not none { return none }
+  if pose.slot is :beside(_) { return none }
   at_scale(stage, try squeeze.into_any_room(stage, group, scale)?.slot, group, scale)
 }
 
@@ -169,12 +171,12 @@ fn at_scale(stage: Stage, slot: Slot, group: Outline, scale: F64) -> Pose? {
   }
 
   claim if result is some(pose) and pose.is_squeezed {
-    stage.has_nothing_to_spare(slot.box, group, scale)
+    stage.has_nothing_to_spare(slot.box(), group, scale)
   }
 
   claim if result is none { squeeze.into_slot(stage, slot, group, scale) is none }
 
-  view = stage.view_in(slot.box, group, ZoomLimits { min: scale, max: scale })
+  view = stage.view_in(slot.box(), group, ZoomLimits { min: scale, max: scale })
     else return squeeze.into_slot(stage, slot, group, scale)
   Pose { view, slot }
 }
@@ -193,5 +195,5 @@ spec fn is_raised(
     and zoom.is_level(higher.view.scale)
     and higher.view.scale > pose.view.scale
     and (identical(higher.slot, pose.slot)
-      or (pose.slot.strip is none and stage.presents_in_a_room(higher, group)))
+      or (pose.slot is :inside(_) and stage.presents_in_a_room(higher, group)))
 }

@@ -204,7 +204,7 @@ pub spec fn Shot.is_sound(self, stage: Stage, targets: [Target]) -> Bool {
 }
 
 pub spec fn Shot.is_staged(self, stage: Stage) -> Bool {
-  stage.presents(@pose, @group) and is_in_any(@pose.slot.box, stage.rooms)
+  stage.presents(@pose, @group) and is_in_any(@pose.slot.box(), stage.rooms)
 }
 
 // Whether a shot is the closest of its targets in any whole room, before it's rounded down.

@@ -24,22 +24,24 @@ pub fn into_slot(stage: Stage, slot: Slot, group: Outline, scale: F64) -> Pose? 
   }
 
   claim every rival: Rival {
-    if slot.strip is none and stage.admits_tight_in(slot.box, scale, rival) and rival.holds(group) {
+    if slot is :inside(_)
+        and stage.admits_tight_in(slot.box(), scale, rival)
+        and rival.holds(group) {
       result is not none
     }
   }
 
-  var box = slot.box
-  if slot.strip is some(strip) {
+  var box = slot.box()
+  if slot is :beside(lane) {
     if not box.has_area() { return none }
     (x, y) = stage.axes_of(box)
     lean = max(x.excess(group.x, scale), y.excess(group.y, scale))
-    box = try carve([box], strip.shrunk(-max(0, min(lean, overhang)))).first()
+    box = try carve([box], lane.strip.shrunk(-max(0, min(lean, overhang)))).first()
   }
 
   view = try centered_view(stage, box, group, scale)
-  prove stage.nearly_keeps_in(slot.box, view, group) by {
-    if slot.strip is not none { part_of_box_is_enough(stage, slot.box, box, view, group) }
+  prove stage.nearly_keeps_in(slot.box(), view, group) by {
+    if slot is :beside(_) { part_of_box_is_enough(stage, slot.box(), box, view, group) }
   }
 
   Pose { view, slot, is_squeezed: true }
@@ -53,8 +55,8 @@ pub fn into_any_room(stage: Stage, group: Outline, scale: F64) -> Pose? {
     into_slot(stage, pose.slot, group, scale) is not none
       and stage.presents(pose, group)
       and pose.view.scale == scale
-      and is_one_of(pose.slot.box, stage.rooms)
-      and pose.slot.strip is none
+      and is_one_of(pose.slot.box(), stage.rooms)
+      and pose.slot is :inside(_)
   }
 
   claim every rival: Rival {
@@ -79,7 +81,7 @@ pub fn into_any_room(stage: Stage, group: Outline, scale: F64) -> Pose? {
     }
 
     if not (width <= box.width() and height <= box.height()) { continue }
-    if into_slot(stage, Slot { box: room }, group, scale) is some(pose) { return pose }
+    if into_slot(stage, :inside(room), group, scale) is some(pose) { return pose }
   }
 
   none
@@ -92,7 +94,7 @@ pub fn as_closely_as_possible(stage: Stage, slot: Slot, group: Outline, zoom: Zo
     stage.presents(pose, group) and zoom.allows(pose.view.scale) and identical(pose.slot, slot)
   }
 
-  (x, y) = stage.axes_of(slot.box)
+  (x, y) = stage.axes_of(slot.box())
   x_gap = Gap { ..x.gap(group.x, true), may_be_filled: true }
   y_gap = Gap { ..y.gap(group.y, true), may_be_filled: true }
   scale = try largest_scale(group, x_gap, y_gap, zoom)

@@ -10,10 +10,18 @@ import ./outline { Edge, Outline, bottom_edge, left_edge, right_edge, top_edge }
 import ./rivals { Rival, Sight, is_pixel, is_position }
 import ./rooms { is_clear, is_in_any, is_one_of }
 import ./scene { Target, View, project }
+import ./spots { Lane }
 import ./zoom { ZoomLimits }
 
-// A room or part of a room, with the strip for an inset if it's what one leaves.
-pub data Slot { box: Rect, strip: Rect? = none }
+// Where a group goes: in a room or part of one, or in what a lane leaves beside its strip.
+pub type Slot = inside(Rect) | beside(Lane)
+
+pub fn Slot.box(self) -> Rect {
+  match self {
+    :inside(box) => box
+    :beside(lane) => lane.rest
+  }
+}
 
 // A view, and the slot that it has a group in the middle of. It's squeezed if the group only fits
 // there with the allowance for rounding.
@@ -151,22 +159,22 @@ pub spec fn Stage.presents(self, pose: Pose, group: Outline) -> Bool {
   identical(pose.view.screen, @screen)
     and @zoom.allows(pose.view.scale)
     and if pose.is_squeezed {
-      @nearly_keeps_in(pose.slot.box, pose.view, group)
+      @nearly_keeps_in(pose.slot.box(), pose.view, group)
     } else {
-      @keeps_in(pose.slot.box, pose.view, group)
+      @keeps_in(pose.slot.box(), pose.view, group)
     }
 }
 
 pub spec fn Stage.presents_in_a_room(self, pose: Pose, group: Outline) -> Bool {
   @presents(pose, group)
     and @is_excused(pose, group)
-    and is_one_of(pose.slot.box, @rooms)
-    and pose.slot.strip is none
+    and is_one_of(pose.slot.box(), @rooms)
+    and pose.slot is :inside(_)
 }
 
 // Whether a pose is exact, or else has one of the three reasons not to be.
 pub spec fn Stage.is_excused(self, pose: Pose, group: Outline) -> Bool {
-  (box, scale) = (pose.slot.box, pose.view.scale)
+  (box, scale) = (pose.slot.box(), pose.view.scale)
   not pose.is_squeezed
     or scale == @zoom.min
     or @is_filled(box, group.x.reach(), group.y.reach())
