@@ -6,6 +6,7 @@ pub module
 import ./solver/answers
 import ./solver/geometry { is_at_least }
 import ./solver/insets
+import ./solver/options
 import ./solver/outline { is_within }
 import ./solver/rivals { Rival }
 import ./solver/rooms { is_clear, is_in_any }
@@ -14,13 +15,15 @@ import ./solver/shots { Shot, are_indexes, is_accounted_for, members_of }
 import ./solver/stage { Pose, Stage, part_of_box_is_enough, squeezing_takes_little }
 import ./solver/zoom { is_closer_despite_levels }
 
+pub type InsetSize = options.InsetSize
+
 pub type Point = geometry.Point
 pub type Rect = geometry.Rect
 pub type Marker = scene.Marker
 pub type Target = scene.Target
 pub type View = scene.View
 pub type ZoomLimits = zoom.ZoomLimits
-pub type InsetOptions = insets.InsetOptions
+pub type InsetOptions = options.InsetOptions
 
 pub data Options {
   // The pixels to leave between the markers and any panel or edge.
@@ -155,10 +158,10 @@ pub fn frame(
   // Even with an inset, no view that leaves a strip for each allowed size of inset is closer, but
   // for a tie or a level.
   claim if succeeds and result.view is some(view) {
-    any format in insets.formats(viewport, options.insets) {
+    any size in options.insets.sizes(viewport) {
       every rival: Rival {
         if rival.is_fair(viewport, zoom, options.padding)
-            and leaves_a_clear_strip(rival, format, viewport, panels)
+            and leaves_a_clear_strip(rival, size, viewport, panels)
             and shows_the_framed(rival, targets, result.placements) {
           not is_closer_despite_levels(rival.view.scale, view.scale, zoom)
         }
@@ -173,9 +176,9 @@ pub fn frame(
     if usual_shot(stage, targets) is some(shot) {
       usual = shot.raised(stage).rounded(stage)
       loss = importances_dropped(targets, result.placements)
-      formats = insets.formats(viewport, options.insets)
+      sizes = options.insets.sizes(viewport)
       usual_loss =
-        insets.arrange(stage, targets, usual, [], formats, options.insets.limit).loss(targets)
+        insets.arrange(stage, targets, usual, [], sizes, options.insets.limit).loss(targets)
       result.view is some(view)
         and follows_from(usual, result.placements, view, options.insets)
         and answers.is_no_worse(loss, view.scale, usual_loss, usual.scale())
@@ -474,10 +477,10 @@ proof fn view_is_closest(
     }
   }
 
-  claim any format in insets.formats(stage.screen, options) {
+  claim any size in options.sizes(stage.screen) {
     every rival: Rival {
       if rival.is_fair(stage.screen, stage.zoom, stage.padding)
-          and leaves_a_clear_strip(rival, format, stage.screen, panels)
+          and leaves_a_clear_strip(rival, size, stage.screen, panels)
           and shows_the_framed(rival, targets, placements) {
         not is_closer_despite_levels(rival.view.scale, main.scale(), stage.zoom)
       }
@@ -490,42 +493,37 @@ proof fn view_is_closest(
     }
   }
 
-  prove every format in insets.formats(stage.screen, options) {
+  prove every size in options.sizes(stage.screen) {
     every rival: Rival {
       if rival.is_fair(stage.screen, stage.zoom, stage.padding)
-          and leaves_a_clear_strip(rival, format, stage.screen, panels) {
-        insets.is_beside_a_strip(rival, format, stage)
+          and leaves_a_clear_strip(rival, size, stage.screen, panels) {
+        insets.is_beside_a_strip(rival, size, stage)
       }
     }
   } by {
-    clear_strip_is_in_a_room(rival, format, stage, panels)
+    clear_strip_is_in_a_room(rival, size, stage, panels)
   }
 
   prove if main.is_closest_but_for_levels(stage, targets) {
-    insets.is_closest_beside(main, insets.formats(stage.screen, options)[0], stage, targets)
+    insets.is_closest_beside(main, options.sizes(stage.screen)[0], stage, targets)
   }
 }
 
-proof fn clear_strip_is_in_a_room(
-  rival: Rival,
-  format: insets.Format,
-  stage: Stage,
-  panels: [Rect],
-) {
+proof fn clear_strip_is_in_a_room(rival: Rival, size: InsetSize, stage: Stage, panels: [Rect]) {
   require rival.is_fair(stage.screen, stage.zoom, stage.padding)
-  require leaves_a_clear_strip(rival, format, stage.screen, panels)
+  require leaves_a_clear_strip(rival, size, stage.screen, panels)
   require stage.may_squeeze,
     every box: Rect {
       if box.has_area() and is_clear(box, stage.screen, panels) { is_in_any(box, stage.rooms) }
     }
 
-  claim insets.is_beside_a_strip(rival, format, stage)
+  claim insets.is_beside_a_strip(rival, size, stage)
 
-  spec width = format.outer_width()
-  spec height = format.outer_height()
+  spec width = size.outer_width()
+  spec height = size.outer_height()
   prove every box: Rect {
     if is_clear(box, stage.screen, panels) and rival.leaves_a_strip(box, width, height) {
-      insets.is_beside_a_strip(rival, format, stage)
+      insets.is_beside_a_strip(rival, size, stage)
     }
   } by {
     if stage.rooms.first_where(room => room.contains(box)) is some(room) {
@@ -611,13 +609,13 @@ spec fn shows_the_framed(rival: Rival, targets: [Target], placements: [Placement
 // Whether a rival leaves a strip for an inset along one edge of a clear rectangle.
 spec fn leaves_a_clear_strip(
   rival: Rival,
-  format: insets.Format,
+  size: InsetSize,
   viewport: Rect,
   panels: [Rect],
 ) -> Bool {
   any room: Rect {
     is_clear(room, viewport, panels)
-      and rival.leaves_a_strip(room, format.outer_width(), format.outer_height())
+      and rival.leaves_a_strip(room, size.outer_width(), size.outer_height())
   }
 }
 

@@ -2,7 +2,8 @@
 // make room for an inset, or zoom in by setting strays aside.
 
 import ./geometry { Rect, is_at_least }
-import ./insets { Format, InsetOptions, Layout, is_closest_beside }
+import ./insets { Layout, is_closest_beside }
+import ./options { InsetOptions, InsetSize }
 import ./rooms { is_one_of }
 import ./scene { Target }
 import ./shots { Shot, are_indexes, rounding_keeps_closest }
@@ -46,7 +47,7 @@ pub fn best(stage: Stage, targets: [Target], exact: Shot, options: InsetOptions)
     targets,
     today,
     [],
-    insets.formats(stage.screen, options),
+    options.sizes(stage.screen),
     options.limit,
   ).loss(targets)
   claim if not options.may_zoom() { result.keeps(today) and result.loss(targets) == usual_loss }
@@ -54,8 +55,8 @@ pub fn best(stage: Stage, targets: [Target], exact: Shot, options: InsetOptions)
   claim is_no_worse(result.loss(targets), result.main.scale(), usual_loss, today.scale())
 
   usual = exact.raised(stage)
-  formats = insets.formats(stage.screen, options)
-  plain = insets.arrange(stage, targets, usual.rounded(stage), [], formats, options.limit)
+  sizes = options.sizes(stage.screen)
+  plain = insets.arrange(stage, targets, usual.rounded(stage), [], sizes, options.limit)
   proof pan_is_allowed(plain, usual, stage, targets, options)
   if not options.may_zoom() or options.limit == 0 { return plain }
 
@@ -65,27 +66,27 @@ pub fn best(stage: Stage, targets: [Target], exact: Shot, options: InsetOptions)
   waiting = insets.left_out_of(usual.members, targets)
   start = Step { main: usual, strays: [], waiting, least_scale: 0 }
   var winner = start.answer(stage, targets, plain, 0)
-  _ = try_strips(edit winner, stage, targets, start, formats, options)
+  _ = try_strips(edit winner, stage, targets, start, sizes, options)
 
   factor = options.gain else return winner.layout
   ranking = Ranking(targets, usual.members)
   counts = strays.steps(stage, targets, ranking, exact.scale(), factor).reversed()
   gain = Gain { ranking, counts, least_scale: factor * usual_scale }
   spec before = winner
-  counted = try_gain(edit winner, stage, targets, gain, formats, options)
+  counted = try_gain(edit winner, stage, targets, gain, sizes, options)
   proof gain_does_no_harm(gain, before, winner, today, usual_loss, options)
   if counted.is_empty() { return winner.layout }
 
   // A size with which no step counts would get its extra step if it were asked for. Leaving the
   // size open mustn't drop more than that, though it's no reason to come closer.
-  for number, format in formats {
+  for number, size in sizes {
     invariant winner.is_sound(stage, targets, options)
       and winner.does_no_harm(today, usual_loss, options)
 
     if winner.merit.loss.is_empty() or counted.has(number + 1) { continue }
 
     var alone = winner
-    _ = try_gain(edit alone, stage, targets, gain, [format], options)
+    _ = try_gain(edit alone, stage, targets, gain, [size], options)
     proof gain_does_no_harm(gain, winner, alone, today, usual_loss, options)
     if alone.merit.loss < winner.merit.loss { winner = alone }
   }
@@ -93,30 +94,30 @@ pub fn best(stage: Stage, targets: [Target], exact: Shot, options: InsetOptions)
   winner.layout
 }
 
-// Tries the gain's steps with these formats, and if none counts, each format's extra step. Returns
+// Tries the gain's steps with these sizes, and if none counts, each size's extra step. Returns
 // the strips, as Merit numbers them, with which one of the first kind counted.
 fn try_gain(
   edit winner: Answer,
   stage: Stage,
   targets: [Target],
   gain: Gain,
-  formats: [Format],
+  sizes: [InsetSize],
   options: InsetOptions,
 ) -> List<Int> {
   proved require are_valid(targets, options) and options.may_zoom() and gain.is_of(targets)
   proved require winner.is_sound(stage, targets, options)
-  proved require every format in formats { is_at_least(format.padding, 0) }
+  proved require every size in sizes { is_at_least(size.padding, 0) }
   claim winner.is_sound(stage, targets, options) and gain.may_replace(old winner, winner)
 
-  counted = try_steps(edit winner, stage, targets, gain, gain.counts, formats, options)
+  counted = try_steps(edit winner, stage, targets, gain, gain.counts, sizes, options)
   if not counted.is_empty() { return counted }
 
-  var extras = formats
-    .filter_map(format => strays.extra_step(stage, targets, gain.ranking, format, gain.least_scale))
+  var extras = sizes
+    .filter_map(size => strays.extra_step(stage, targets, gain.ranking, size, gain.least_scale))
     .filter(count => not gain.counts.has(count))
     .sorted()
   extras.dedup()
-  _ = try_steps(edit winner, stage, targets, gain, extras, formats, options)
+  _ = try_steps(edit winner, stage, targets, gain, extras, sizes, options)
   []
 }
 
@@ -128,12 +129,12 @@ fn try_steps(
   targets: [Target],
   gain: Gain,
   counts: [Size],
-  formats: [Format],
+  sizes: [InsetSize],
   options: InsetOptions,
 ) -> List<Int> {
   proved require are_valid(targets, options) and options.may_zoom() and gain.is_of(targets)
   proved require winner.is_sound(stage, targets, options)
-  proved require every format in formats { is_at_least(format.padding, 0) }
+  proved require every size in sizes { is_at_least(size.padding, 0) }
   proved require every count in counts { count <= gain.ranking.order.size }
   claim winner.is_sound(stage, targets, options) and gain.may_replace(old winner, winner)
 
@@ -152,13 +153,12 @@ fn try_steps(
     }
 
     if not step.might_beat(winner, stage, 0) { break }
-    layout =
-      insets.arrange(stage, targets, main.rounded(stage), step.strays, formats, options.limit)
+    layout = insets.arrange(stage, targets, main.rounded(stage), step.strays, sizes, options.limit)
     proof pan_is_allowed(layout, step.main, stage, targets, options)
     spec before = winner
     if offer(edit winner, stage, targets, step, layout, 0) { counted.push(0) }
     spec between = winner
-    counted += try_strips(edit winner, stage, targets, step, formats, options)
+    counted += try_strips(edit winner, stage, targets, step, sizes, options)
     proof replacing_twice(step, stage, before, between, winner)
     prove gain.may_replace(before, winner)
   }
@@ -166,13 +166,13 @@ fn try_steps(
   counted
 }
 
-// Tries a step beside each of these formats' strips, and returns the strips with which it counted.
+// Tries a step beside each of these sizes' strips, and returns the strips with which it counted.
 fn try_strips(
   edit winner: Answer,
   stage: Stage,
   targets: [Target],
   step: Step,
-  formats: [Format],
+  sizes: [InsetSize],
   options: InsetOptions,
 ) -> List<Int> {
   proved require step.main.is_composed(stage, targets) and are_valid(targets, options)
@@ -181,10 +181,10 @@ fn try_strips(
   claim winner.is_sound(stage, targets, options) and step.may_replace(stage, old winner, winner)
 
   var counted = List<Int>()
-  for number, format in insets.formats(stage.screen, options) {
-    if not formats.has(format) { continue }
+  for number, size in options.sizes(stage.screen) {
+    if not sizes.has(size) { continue }
     if not step.might_beat(winner, stage, number + 1) { break }
-    layout = insets.beside_a_strip(stage, targets, step.main, step.waiting, format, options.limit)
+    layout = insets.beside_a_strip(stage, targets, step.main, step.waiting, size, options.limit)
       else continue
     if offer(edit winner, stage, targets, step, layout, number + 1) { counted.push(number + 1) }
   }
@@ -253,8 +253,8 @@ pub spec fn is_allowed(
     and (layout.main.is_closest_but_for_levels(stage, targets)
       or (options.may_zoom()
         and not layout.insets.is_empty()
-        and any format in insets.formats(stage.screen, options) {
-          is_closest_beside(layout.main, format, stage, targets)
+        and any size in options.sizes(stage.screen) {
+          is_closest_beside(layout.main, size, stage, targets)
         }))
 }
 
@@ -272,9 +272,8 @@ pub spec fn is_exact_unless_tight(main: Shot, stage: Stage, options: InsetOption
 
 pub spec fn is_a_room_or_rest(box: Rect, stage: Stage, options: InsetOptions) -> Bool {
   is_one_of(box, stage.rooms)
-    or (options.may_zoom() and any format in insets.formats(stage.screen, options) {
-      insets.is_a_rest(box, format, stage)
-    })
+    or (options.may_zoom()
+      and any size in options.sizes(stage.screen) { insets.is_a_rest(box, size, stage) })
 }
 
 proof fn pan_is_allowed(

@@ -1,6 +1,7 @@
 // Proposes insets for the targets that the main view leaves out.
 
 import ./geometry { Point, Rect, is_at_least }
+import ./options { InsetSize }
 import ./outline { Outline }
 import ./poses
 import ./rivals { Rival }
@@ -17,32 +18,6 @@ const play = 0.01
 // From many more pixels away than this, floats can't tell which of two spots is the nearer.
 const horizon = 1e12
 
-pub data InsetOptions {
-  // The most insets to propose. With 0, every target that isn't framed is dropped.
-  limit: Size = 1,
-  // An inset's size in pixels. By default, each is a quarter, a sixth or an eighth of the
-  // viewport's, whichever drops the least.
-  width: F64? = none,
-  height: F64? = none,
-  // The pixels to leave on both sides of an inset's border.
-  padding: F64 = 8,
-  // Whether the main view may zoom out to leave a strip for an inset, if that drops less.
-  make_room: Bool = false,
-  // How many times closer the main view has to get, for it to be worth moving far targets out of it
-  // and into insets. It's at least 2, and giving one also turns on make_room.
-  gain: F64? = none,
-}
-
-pub fn InsetOptions.is_valid(self) -> Bool {
-  is_at_least(@padding, 0)
-    and is_at_least(@width else 0, 0)
-    and is_at_least(@height else 0, 0)
-    and is_at_least(@gain else 2, 2)
-}
-
-// Whether insets may change the main view's scale.
-pub fn InsetOptions.may_zoom(self) -> Bool { @make_room or @gain is not none }
-
 // The main shot, and the insets that are drawn over it, with the most important first.
 pub data Layout { main: Shot, insets: List<Shot> }
 
@@ -52,27 +27,21 @@ pub fn Layout.has_insets_for(self, indexes: [Int]) -> Bool {
   indexes.is_empty() or without(indexes, @insets.flat_map(inset => inset.members)).is_empty()
 }
 
-// An inset's size and padding, in pixels.
-pub data Format { width: F64, height: F64, padding: F64 }
-
-pub fn Format.outer_width(self) -> F64 { @width + 2 * @padding }
-pub fn Format.outer_height(self) -> F64 { @height + 2 * @padding }
-
 // The targets that an inset is meant for, and its view's center before and after any rounding.
 data Trial { members: List<Int>, center: Point, rounded_center: Point }
 
 // Adds insets for the targets that aren't in the main shot. That may be panned to make way, but it
-// keeps its targets and its scale. A format that shows all the strays beats any that doesn't.
+// keeps its targets and its scale. A size that shows all the strays beats any that doesn't.
 pub fn arrange(
   stage: Stage,
   targets: [Target],
   take main: Shot,
   strays: [Int],
-  choices: [Format],
+  sizes: [InsetSize],
   limit: Size,
 ) -> Layout {
   proved require main.is_sound(stage, targets)
-  proved require every format in choices { is_at_least(format.padding, 0) }
+  proved require every size in sizes { is_at_least(size.padding, 0) }
   proved require every target in targets { target.is_valid() }
   claim result.is_sound(stage, targets) and result.keeps(main)
   claim result.insets.size <= limit
@@ -80,16 +49,16 @@ pub fn arrange(
   if limit == 0 { return Layout { main, insets: [] } }
 
   waiting = left_out_of(main.members, targets)
-  (first_format, first) = first_with_space(stage, targets, main, waiting, choices, limit)
+  (first_size, first) = first_with_space(stage, targets, main, waiting, sizes, limit)
     else return Layout { main, insets: [] }
 
-  // Another format has to drop less to displace it, so the larger of two such wins a tie.
+  // Another size has to drop less to displace it, so the larger of two such wins a tie.
   var best = first, least = loss(first, targets, waiting)
-  for format in choices {
+  for size in sizes {
     if least.is_empty() { break }
-    if format == first_format { continue }
+    if size == first_size { continue }
 
-    (_, layout) = first_with_space(stage, targets, main, waiting, [format], limit) else continue
+    (_, layout) = first_with_space(stage, targets, main, waiting, [size], limit) else continue
     lost = loss(layout, targets, waiting)
     if layout.has_insets_for(strays) and (lost < least or not best.has_insets_for(strays)) {
       best = layout
@@ -122,91 +91,91 @@ pub fn loss(layout: Layout, targets: [Target], waiting: [Int]) -> List<Int> {
   dropped.map(index => targets[index].importance).sorted().reversed()
 }
 
-// Returns the first of these formats for which an inset has space, and the layout that it gives.
+// Returns the first of these sizes for which an inset has space, and the layout that it gives.
 fn first_with_space(
   stage: Stage,
   targets: [Target],
   main: Shot,
   waiting: [Int],
-  choices: [Format],
+  sizes: [InsetSize],
   limit: Size,
-) -> (Format, Layout)? {
+) -> (InsetSize, Layout)? {
   proved require main.is_sound(stage, targets)
   proved require every target in targets { target.is_valid() }
   proved require are_indexes(waiting, targets.size)
-  proved require every format in choices { is_at_least(format.padding, 0) }
+  proved require every size in sizes { is_at_least(size.padding, 0) }
   claim if result is some((_, layout)) {
     layout.is_sound(stage, targets) and layout.keeps(main) and layout.insets.size <= limit
   }
 
-  var unmet = List<(Format, Trial)>()
-  for format in choices {
+  var unmet = List<(InsetSize, Trial)>()
+  for size in sizes {
     invariant every attempt in unmet {
       is_at_least(attempt.0.padding, 0) and are_indexes(attempt.1.members, targets.size)
     }
 
-    trial = trial_for(stage, targets, waiting, format) else continue
-    if fill(stage, targets, main, waiting, trial, format, limit) is some(layout) {
-      return (format, layout)
+    trial = trial_for(stage, targets, waiting, size) else continue
+    if place(stage, targets, main, waiting, trial, size, limit) is some(layout) {
+      return (size, layout)
     }
 
-    unmet.push((format, trial))
-    panned = free_a_lane(stage, main, format, wish_for(trial.center, main.pose.view)) else continue
-    if fill(stage, targets, panned, waiting, trial, format, limit) is some(layout) {
-      return (format, layout)
+    unmet.push((size, trial))
+    panned = free_a_lane(stage, main, size, wish_for(trial.center, main.pose.view)) else continue
+    if place(stage, targets, panned, waiting, trial, size, limit) is some(layout) {
+      return (size, layout)
     }
   }
 
   // This comes last, since it moves the main view the furthest.
-  for (format, trial) in unmet {
-    panned = free_a_spot(stage, targets, main, format, wish_for(trial.center, main.pose.view))
-      else continue
-    if fill(stage, targets, panned, waiting, trial, format, limit) is some(layout) {
-      return (format, layout)
+  for (size, trial) in unmet {
+    panned =
+      free_a_spot(stage, targets, main, size, wish_for(trial.center, main.pose.view)) else continue
+    if place(stage, targets, panned, waiting, trial, size, limit) is some(layout) {
+      return (size, layout)
     }
   }
 
   none
 }
 
-// Returns the layout in which the main shot gives up this format's strip and is then rounded, if it
+// Returns the layout in which the main shot gives up this size's strip and is then rounded, if it
 // has any insets.
 pub fn beside_a_strip(
   stage: Stage,
   targets: [Target],
   main: Shot,
   waiting: [Int],
-  format: Format,
+  size: InsetSize,
   limit: Size,
 ) -> Layout? {
   proved require main.is_sound(stage, targets)
   proved require main.is_closest(stage, targets) and main.is_lean(targets)
   proved require every target in targets { target.is_valid() }
-  proved require are_indexes(waiting, targets.size) and is_at_least(format.padding, 0)
+  proved require are_indexes(waiting, targets.size) and is_at_least(size.padding, 0)
   claim if result is some(layout) {
     layout.is_sound(stage, targets)
       and layout.main.members == main.members
       and identical(layout.main.group, main.group)
       and layout.main.scale() <= main.scale()
       and stage.is_excused(layout.main.pose, main.group)
-      and is_a_rest(layout.main.pose.slot.box(), format, stage)
-      and is_closest_beside(layout.main, format, stage, targets)
+      and is_a_rest(layout.main.pose.slot.box(), size, stage)
+      and is_closest_beside(layout.main, size, stage, targets)
       and 0 < layout.insets.size <= limit
   }
 
-  trial = try trial_for(stage, targets, waiting, format)
-  moved = try give_up_a_strip(stage, main, format, wish_for(trial.center, main.pose.view))
+  trial = try trial_for(stage, targets, waiting, size)
+  moved = try give_up_a_strip(stage, main, size, wish_for(trial.center, main.pose.view))
   spec moved_scale = moved.scale()
   rounded = moved.rounded(stage)
   proof rounding_leaves_none_closer(stage.zoom, rounded.scale(), moved_scale)
-  fill(stage, targets, rounded, waiting, trial, format, limit)
+  place(stage, targets, rounded, waiting, trial, size, limit)
 }
 
-// Whether a group would have the wanted scale beside this format's strip.
+// Whether a group would have the wanted scale beside this size's strip.
 pub fn reaches_beside_a_strip(
   stage: Stage,
   group: Outline,
-  format: Format,
+  size: InsetSize,
   wanted: F64,
   is_rounded: Bool,
 ) -> Bool {
@@ -215,31 +184,16 @@ pub fn reaches_beside_a_strip(
   if main.scale() < wanted { return false }
 
   // The wish only chooses among strips that are as good.
-  moved = give_up_a_strip(stage, main, format, wish: stage.screen.middle()) else return false
+  moved = give_up_a_strip(stage, main, size, wish: stage.screen.middle()) else return false
   (if is_rounded { moved.rounded(stage) } else { moved }).scale() >= wanted
 }
 
-// Returns the formats to try, from the largest down.
-pub fn formats(viewport: Rect, options: InsetOptions) -> List<Format> {
-  claim not result.is_empty()
-  claim every format in result { identical(format.padding, options.padding) }
-
-  var all = [4.0, 6.0, 8.0].map(parts => Format {
-    width: options.width else (viewport.width() / parts),
-    height: options.height else (viewport.height() / parts),
-    padding: options.padding,
-  })
-
-  all.dedup()
-  all
-}
-
 // Returns the main shot moved so as to free a lane, which is as near to the wish as it can be.
-fn free_a_lane(stage: Stage, main: Shot, format: Format, wish: Point) -> Shot? {
+fn free_a_lane(stage: Stage, main: Shot, size: InsetSize, wish: Point) -> Shot? {
   proved require main.is_staged(stage)
   claim if result is some(panned) { is_pan_of(panned, main) and panned.is_staged(stage) }
 
-  lanes = spots.lanes(stage.rooms, format.outer_width(), format.outer_height())
+  lanes = spots.lanes(stage.rooms, size.outer_width(), size.outer_height())
   for lane in lanes.sorted_by(lane => lane.strip.middle().distance_to(wish)) {
     if pan_into(stage, main, :beside(lane)) is some(panned) { return panned }
   }
@@ -249,11 +203,11 @@ fn free_a_lane(stage: Stage, main: Shot, format: Format, wish: Point) -> Shot? {
 
 // Returns the main shot pushed against a side of some room, away from the wish if it can be, so as
 // to free a spot. That may be in a corner that its targets don't reach, or in another room.
-fn free_a_spot(stage: Stage, targets: [Target], main: Shot, format: Format, wish: Point) -> Shot? {
+fn free_a_spot(stage: Stage, targets: [Target], main: Shot, size: InsetSize, wish: Point) -> Shot? {
   proved require main.is_sound(stage, targets)
   claim if result is some(panned) { is_pan_of(panned, main) and panned.is_staged(stage) }
 
-  (width, height) = (format.outer_width(), format.outer_height())
+  (width, height) = (size.outer_width(), size.outer_height())
   if spots.lanes(stage.rooms, width, height).is_empty() { return none }
 
   margins = 2 * (stage.padding + play)
@@ -275,26 +229,26 @@ fn free_a_spot(stage: Stage, targets: [Target], main: Shot, format: Format, wish
 
 // Returns the main shot beside the strip that leaves it the largest scale. Among equals, that's the
 // nearest to the wish.
-fn give_up_a_strip(stage: Stage, main: Shot, format: Format, wish: Point) -> Shot? {
+fn give_up_a_strip(stage: Stage, main: Shot, size: InsetSize, wish: Point) -> Shot? {
   proved require main.is_staged(stage)
   claim if result is some(moved) {
     moved.members == main.members
       and identical(moved.group, main.group)
       and moved.is_staged(stage)
       and stage.is_excused(moved.pose, main.group)
-      and is_a_rest(moved.pose.slot.box(), format, stage)
+      and is_a_rest(moved.pose.slot.box(), size, stage)
       and moved.scale() <= main.scale()
   }
 
   claim if result is some(moved) {
     every rival: Rival {
-      if could_replace(rival, main, stage) and is_beside_a_strip(rival, format, stage) {
+      if could_replace(rival, main, stage) and is_beside_a_strip(rival, size, stage) {
         not is_closer(rival.view.scale, moved.scale())
       }
     }
   }
 
-  lanes = spots.lanes(stage.rooms, format.outer_width(), format.outer_height())
+  lanes = spots.lanes(stage.rooms, size.outer_width(), size.outer_height())
     .sorted_by(lane => lane.strip.middle().distance_to(wish))
 
   var found = List<Pose>()
@@ -304,7 +258,7 @@ fn give_up_a_strip(stage: Stage, main: Shot, format: Format, wish: Point) -> Sho
         and stage.is_excused(pose, main.group)
         and pose.view.scale <= main.scale()
         and is_in_any(pose.slot.box(), stage.rooms)
-        and is_a_rest(pose.slot.box(), format, stage)
+        and is_a_rest(pose.slot.box(), size, stage)
     }
 
     invariant every rival: Rival {
@@ -354,16 +308,16 @@ fn footprints(shot: Shot, targets: [Target]) -> List<Rect> {
 
 // Adds insets in the space that the main shot leaves free, given the trial for the first.
 // Returns none if there wouldn't be any.
-fn fill(
+fn place(
   stage: Stage,
   targets: [Target],
   main: Shot,
   left_out: [Int],
   first_trial: Trial,
-  format: Format,
+  size: InsetSize,
   limit: Size,
 ) -> Layout? {
-  proved require main.is_sound(stage, targets) and is_at_least(format.padding, 0)
+  proved require main.is_sound(stage, targets) and is_at_least(size.padding, 0)
   proved require every target in targets { target.is_valid() }
   proved require are_indexes(left_out, targets.size)
     and are_indexes(first_trial.members, targets.size)
@@ -375,7 +329,7 @@ fn fill(
 
   var insets = List<Shot>(), waiting = copy left_out
   drawn = footprints(main, targets)
-  var vacancies = Vacancies(stage.rooms, drawn, format.outer_width(), format.outer_height())
+  var vacancies = Vacancies(stage.rooms, drawn, size.outer_width(), size.outer_height())
   if vacancies.is_empty() { return none }
 
   from = spots.hull_of(drawn).middle()
@@ -391,11 +345,11 @@ fn fill(
     trial = if insets.is_empty() {
       first_trial
     } else {
-      trial_for(stage, targets, waiting, format) else break
+      trial_for(stage, targets, waiting, size) else break
     }
 
     bearing = Bearing { from, toward: wish_for(trial.rounded_center, main.pose.view) }
-    inset = next_inset(stage, targets, bearing, vacancies, waiting, trial, format) else break
+    inset = next_inset(stage, targets, bearing, vacancies, waiting, trial, size) else break
     waiting = without(waiting, inset.members)
     vacancies = vacancies.without([inset.pose.view.screen])
     insets.push(inset)
@@ -411,9 +365,9 @@ fn next_inset(
   vacancies: Vacancies,
   waiting: [Int],
   trial: Trial,
-  format: Format,
+  size: InsetSize,
 ) -> Shot? {
-  proved require is_at_least(format.padding, 0) and every target in targets { target.is_valid() }
+  proved require is_at_least(size.padding, 0) and every target in targets { target.is_valid() }
   proved require are_indexes(waiting, targets.size) and are_indexes(trial.members, targets.size)
   proved require vacancies.are_free(stage.rooms, [])
   claim if result is some(inset) {
@@ -422,24 +376,24 @@ fn next_inset(
   }
 
   spot = try vacancies.best_for(bearing)
-  box = spot.shrunk(format.padding)
+  box = spot.shrunk(size.padding)
   prove spot.contains(box)
 
   // Rounding can leave the box a little smaller than the trial's. That comes out of the padding,
   // and if it still doesn't hold the trial's targets, the box chooses again.
-  shortfall = max(0, max(format.width - box.width(), format.height - box.height()))
-  inset_stage = Stage(box, [], stage.zoom, max(0, format.padding - shortfall))
+  shortfall = max(0, max(size.width - box.width(), size.height - box.height()))
+  inset_stage = Stage(box, [], stage.zoom, max(0, size.padding - shortfall))
   inset = try (shots.of_all(inset_stage, targets, trial.members)
     else shots.compose(inset_stage, targets, waiting))
   inset.rounded(inset_stage)
 }
 
 // An inset's place points to its targets, so those are chosen before it has a place.
-fn trial_for(stage: Stage, targets: [Target], waiting: [Int], format: Format) -> Trial? {
+fn trial_for(stage: Stage, targets: [Target], waiting: [Int], size: InsetSize) -> Trial? {
   proved require every target in targets { target.is_valid() }
   proved require are_indexes(waiting, targets.size)
 
-  nowhere = Stage(Rect(0, 0, format.width, format.height), [], stage.zoom, format.padding)
+  nowhere = Stage(Rect(0, 0, size.width, size.height), [], stage.zoom, size.padding)
   shot = try shots.compose(nowhere, targets, waiting)
   center = shot.pose.view.center
   Shot { pose, members, .. } = shot.rounded(nowhere)
@@ -499,24 +453,29 @@ proof fn filters_combine(layout: Layout, indexes: [Int]) {
   if not indexes.is_empty() { filters_combine(layout, indexes[..indexes.size - 1]) }
 }
 
-// Whether no rival that leaves a strip for this format shows the shot's targets any closer, but for
+// Whether no rival that leaves a strip for this size shows the shot's targets any closer, but for
 // rounding down to a level.
-pub spec fn is_closest_beside(shot: Shot, format: Format, stage: Stage, targets: [Target]) -> Bool {
+pub spec fn is_closest_beside(
+  shot: Shot,
+  size: InsetSize,
+  stage: Stage,
+  targets: [Target],
+) -> Bool {
   every rival: Rival {
-    if is_beside_a_strip(rival, format, stage) and shows_all(rival, targets, shot.members) {
+    if is_beside_a_strip(rival, size, stage) and shows_all(rival, targets, shot.members) {
       not is_closer_despite_levels(rival.view.scale, shot.scale(), stage.zoom)
     }
   }
 }
 
-// Whether a box is what this format's strip leaves of a room.
-pub spec fn is_a_rest(box: Rect, format: Format, stage: Stage) -> Bool {
-  spots.is_a_rest(box, stage.rooms, format.outer_width(), format.outer_height())
+// Whether a box is what this size's strip leaves of a room.
+pub spec fn is_a_rest(box: Rect, size: InsetSize, stage: Stage) -> Bool {
+  spots.is_a_rest(box, stage.rooms, size.outer_width(), size.outer_height())
 }
 
-pub spec fn is_beside_a_strip(rival: Rival, format: Format, stage: Stage) -> Bool {
+pub spec fn is_beside_a_strip(rival: Rival, size: InsetSize, stage: Stage) -> Bool {
   stage.admits(rival) and any room in stage.rooms {
-    rival.leaves_a_strip(room, format.outer_width(), format.outer_height())
+    rival.leaves_a_strip(room, size.outer_width(), size.outer_height())
   }
 }
 

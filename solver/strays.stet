@@ -1,7 +1,8 @@
 // Finds the framed targets that are so far from the rest that it may be worth setting them aside.
 
 import ./crowd
-import ./insets { Format }
+import ./insets
+import ./options { InsetSize }
 import ./outline { Outline }
 import ./poses
 import ./scene { Target }
@@ -67,13 +68,13 @@ pub fn steps(
 
 fn scale_of(stage: Stage, group: Outline) -> F64 { poses.closest(stage, group)?.view.scale else 0 }
 
-// Returns how many stay at a format's extra step. That sets aside the fewest that leave the wanted
+// Returns how many stay at a size's extra step. That sets aside the fewest that leave the wanted
 // scale beside its strip, after any rounding.
 pub fn extra_step(
   stage: Stage,
   targets: [Target],
   ranking: Ranking,
-  format: Format,
+  size: InsetSize,
   wanted: F64,
 ) -> Size? {
   proved require ranking.is_of(targets)
@@ -84,14 +85,14 @@ pub fn extra_step(
   (most, outline) = try ranking.most_that_fit(
     targets,
     ranking.order.size,
-    group => insets.reaches_beside_a_strip(stage, group, format, wanted, is_rounded: false),
+    group => insets.reaches_beside_a_strip(stage, group, size, wanted, is_rounded: false),
   )
 
-  if insets.reaches_beside_a_strip(stage, outline, format, wanted, is_rounded: true) { return most }
+  if insets.reaches_beside_a_strip(stage, outline, size, wanted, is_rounded: true) { return most }
   ranking.most_that_fit(
     targets,
     most,
-    group => insets.reaches_beside_a_strip(stage, group, format, wanted, is_rounded: true),
+    group => insets.reaches_beside_a_strip(stage, group, size, wanted, is_rounded: true),
   )?.0
 }
 

@@ -68,8 +68,8 @@ fn extra_step_of(targets: [Target], wanted: F64, level: F64? = none) -> Size? {
   stage = Stage(Rect(0, 0, 800, 600), [], ZoomLimits { min: 0, max: 1000, level }, 1)
 
   // A strip at the side leaves 700 pixels, and one at the top leaves none inside the padding.
-  format = Format { width: 98, height: 600, padding: 0 }
-  extra_step(stage, targets, Ranking(targets, ranking_of(targets)), format, wanted)
+  size = InsetSize { width: 98, height: 600, padding: 0 }
+  extra_step(stage, targets, Ranking(targets, ranking_of(targets)), size, wanted)
 }
 
 test "an extra step sets aside the fewest that leave the wanted scale beside the strip" {
