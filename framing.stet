@@ -6,6 +6,7 @@ pub module
 import ./solver/answers
 import ./solver/geometry { is_at_least }
 import ./solver/insets
+import ./solver/layouts { Layout }
 import ./solver/options
 import ./solver/outline { is_within }
 import ./solver/rivals { Rival }
@@ -271,7 +272,7 @@ fn usual_shot(stage: Stage, targets: [Target]) -> Shot? {
   shots.compose(stage, targets, List.filled_by(targets.size, index => index))
 }
 
-fn placements_in(layout: insets.Layout, count: Size) -> List<Placement> {
+fn placements_in(layout: Layout, count: Size) -> List<Placement> {
   proved require are_indexes(layout.main.members, count)
   proved require every inset in layout.insets { are_indexes(inset.members, count) }
   claim result.size == count
@@ -443,7 +444,7 @@ proof fn allowance_is_needed(
 
 proof fn view_is_closest(
   stage: Stage,
-  layout: insets.Layout,
+  layout: Layout,
   targets: [Target],
   placements: [Placement],
   panels: [Rect],
@@ -539,7 +540,7 @@ proof fn larger_room_leaves_a_strip(rival: Rival, box: Rect, room: Rect, width: 
 }
 
 proof fn strays_are_in_insets(
-  layout: insets.Layout,
+  layout: Layout,
   usual: Shot,
   placements: [Placement],
   options: InsetOptions,
@@ -556,17 +557,13 @@ proof fn strays_are_in_insets(
 // Returns the importances of the dropped targets, from the highest down. Of two such lists, the
 // lesser has fewer of the highest importance at which they differ.
 internal spec fn importances_dropped(targets: [Target], placements: [Placement]) -> [Int] {
-  insets.importances(
+  layouts.importances(
     targets,
     range_list(0, targets.size).filter(index => placements.get(index) is some(:dropped)),
   )
 }
 
-proof fn loss_is_what_is_dropped(
-  layout: insets.Layout,
-  targets: [Target],
-  placements: [Placement],
-) {
+proof fn loss_is_what_is_dropped(layout: Layout, targets: [Target], placements: [Placement]) {
   require placements.size == targets.size
   require every index, placement in placements {
     (placement is :framed) == layout.main.members.has(index)
@@ -619,7 +616,7 @@ spec fn leaves_a_clear_strip(
   }
 }
 
-spec fn is_listed_rightly(index: Int, placement: Placement, layout: insets.Layout) -> Bool {
+spec fn is_listed_rightly(index: Int, placement: Placement, layout: Layout) -> Bool {
   if placement is :dropped { return not layout.has_inset_for(index) }
   :inset(number) = placement else return true
   0 <= number < layout.insets.size and layout.insets[number].members.has(index)

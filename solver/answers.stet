@@ -2,7 +2,8 @@
 // make room for an inset, or zoom in by setting strays aside.
 
 import ./geometry { Rect, is_at_least }
-import ./insets { Layout, is_closest_beside }
+import ./insets { is_closest_beside }
+import ./layouts { Layout }
 import ./options { InsetOptions, InsetSize }
 import ./rooms { is_one_of }
 import ./scene { Target }
@@ -63,7 +64,7 @@ pub fn best(stage: Stage, targets: [Target], exact: Shot, options: InsetOptions)
   usual_scale = plain.main.scale()
   prove usual_scale == today.scale() and usual_scale > 0
   prove stage.zoom.rounded(usual_scale) >= stage.zoom.rounded(usual.scale())
-  waiting = insets.left_out_of(usual.members, targets)
+  waiting = layouts.left_out_of(usual.members, targets)
   start = Step { main: usual, strays: [], waiting, least_scale: 0 }
   var winner = start.answer(stage, targets, plain, 0)
   _ = try_strips(edit winner, stage, targets, start, sizes, options)
@@ -148,7 +149,7 @@ fn try_steps(
     step = Step {
       main,
       strays: copy gain.ranking.order[count..],
-      waiting: insets.left_out_of(main.members, targets),
+      waiting: layouts.left_out_of(main.members, targets),
       least_scale: gain.least_scale,
     }
 
@@ -221,7 +222,7 @@ fn offer(
 fn Step.answer(self, stage: Stage, targets: [Target], take layout: Layout, strip: Int) -> Answer {
   proved require are_indexes(@waiting, targets.size) and stage.zoom.allows(layout.main.scale())
 
-  loss = insets.loss(layout, targets, @waiting)
+  loss = layouts.loss(layout, targets, @waiting)
   scale = stage.zoom.rounded(layout.main.scale())
   Answer { layout, merit: Merit { loss, scale, strip, strays: @strays.size } }
 }
@@ -308,7 +309,7 @@ pub spec fn is_no_worse(loss: [Int], scale: F64, usual_loss: [Int], usual_scale:
 }
 
 spec fn Step.lists_the_rest(self, targets: [Target]) -> Bool {
-  are_indexes(@waiting, targets.size) and @waiting == insets.all_but(@main.members, targets)
+  are_indexes(@waiting, targets.size) and @waiting == layouts.all_but(@main.members, targets)
 }
 
 spec fn Answer.is_sound(self, stage: Stage, targets: [Target], options: InsetOptions) -> Bool {

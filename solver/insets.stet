@@ -1,13 +1,14 @@
 // Proposes insets for the targets that the main view leaves out.
 
 import ./geometry { Point, Rect, is_at_least }
+import ./layouts { Layout, are_apart, is_sound_inset, left_out_of, loss, shows_members, without }
 import ./options { InsetSize }
 import ./outline { Outline }
 import ./poses
 import ./rivals { Rival }
 import ./rooms { is_in_any }
 import ./scene { Target, View }
-import ./shots { Shot, are_indexes, shows_all }
+import ./shots { Shot, are_indexes, is_pan_of, shows_all }
 import ./spots { Bearing, Lane, Vacancies }
 import ./stage { Pose, Slot, Stage }
 import ./zoom { ZoomLimits, is_closer, is_closer_despite_levels, rounding_leaves_none_closer }
@@ -17,15 +18,6 @@ const play = 0.01
 
 // From many more pixels away than this, floats can't tell which of two spots is the nearer.
 const horizon = 1e12
-
-// The main shot, and the insets that are drawn over it, with the most important first.
-pub data Layout { main: Shot, insets: List<Shot> }
-
-pub fn Layout.has_insets_for(self, indexes: [Int]) -> Bool {
-  claim result == every index in indexes { @has_inset_for(index) }
-
-  indexes.is_empty() or without(indexes, @insets.flat_map(inset => inset.members)).is_empty()
-}
 
 // The targets that an inset is meant for, and its view's center before and after any rounding.
 data Trial { members: List<Int>, center: Point, rounded_center: Point }
@@ -67,28 +59,6 @@ pub fn arrange(
   }
 
   best
-}
-
-pub fn left_out_of(members: [Int], targets: [Target]) -> List<Int> {
-  claim are_indexes(result, targets.size) and result == all_but(members, targets)
-
-  without(List.filled_by(targets.size, index => index), members)
-}
-
-// Returns the importances of the waiting targets that no inset shows, from the highest down. Of two
-// such lists, the lesser has fewer of the highest importance at which they differ.
-pub fn loss(layout: Layout, targets: [Target], waiting: [Int]) -> List<Int> {
-  proved require are_indexes(waiting, targets.size)
-  claim if waiting == all_but(layout.main.members, targets) { result == layout.loss(targets) }
-
-  dropped = without(waiting, layout.insets.flat_map(inset => inset.members))
-  proof filter_same(
-    waiting,
-    index => not layout.insets.flat_map(inset => inset.members).has(index),
-    index => not layout.has_inset_for(index),
-  )
-  proof filters_combine(layout, range_list(0, targets.size))
-  dropped.map(index => targets[index].importance).sorted().reversed()
 }
 
 // Returns the first of these sizes for which an inset has space, and the layout that it gives.
@@ -406,53 +376,6 @@ fn wish_for(place: Point, main: View) -> Point {
   View { ..main, scale: min(main.scale, horizon / main.center.distance_to(place)) }.to_screen(place)
 }
 
-fn without(indexes: [Int], removed: [Int]) -> List<Int> {
-  claim result == indexes.filter(index => not removed.has(index))
-
-  gone = Set.of(removed)
-  indexes.filter(index => not gone.has(index))
-}
-
-pub spec fn Layout.is_sound(self, stage: Stage, targets: [Target]) -> Bool {
-  @main.is_sound(stage, targets)
-    and are_apart(@insets)
-    and every inset in @insets { is_sound_inset(inset, @main, stage, targets) }
-}
-
-pub spec fn Layout.keeps(self, main: Shot) -> Bool { is_pan_of(@main, main) }
-
-pub spec fn Layout.has_inset_for(self, index: Int) -> Bool {
-  any inset in @insets { inset.members.has(index) }
-}
-
-pub spec fn all_but(members: [Int], targets: [Target]) -> [Int] {
-  range_list(0, targets.size).filter(index => not members.has(index))
-}
-
-pub spec fn Layout.drops(self, index: Int) -> Bool {
-  not @main.members.has(index) and not @has_inset_for(index)
-}
-
-pub spec fn Layout.loss(self, targets: [Target]) -> [Int] {
-  importances(targets, range_list(0, targets.size).filter(index => @drops(index)))
-}
-
-// Returns the importances of these targets, from the highest down.
-pub spec fn importances(targets: [Target], indexes: [Int]) -> [Int] {
-  require are_indexes(indexes, targets.size)
-
-  indexes.map(index => targets[index].importance).sorted().reversed()
-}
-
-proof fn filters_combine(layout: Layout, indexes: [Int]) {
-  claim indexes
-      .filter(index => not layout.main.members.has(index))
-      .filter(index => not layout.has_inset_for(index))
-    == indexes.filter(index => layout.drops(index))
-
-  if not indexes.is_empty() { filters_combine(layout, indexes[..indexes.size - 1]) }
-}
-
 // Whether no rival that leaves a strip for this size shows the shot's targets any closer, but for
 // rounding down to a level.
 pub spec fn is_closest_beside(
@@ -486,36 +409,4 @@ spec fn could_replace(rival: Rival, main: Shot, stage: Stage) -> Bool {
     and not rival.is_tight
     and rival.holds(main.group)
     and rival.view.scale <= main.scale()
-}
-
-pub spec fn is_pan_of(panned: Shot, main: Shot) -> Bool {
-  panned.members == main.members
-    and identical(panned.group, main.group)
-    and panned.scale() == main.scale()
-    and (main.pose.is_squeezed or not panned.pose.is_squeezed)
-}
-
-// Whether an inset is in a room, shows its own targets, and hides none of the main shot's.
-pub spec fn is_sound_inset(inset: Shot, main: Shot, stage: Stage, targets: [Target]) -> Bool {
-  box = inset.pose.view.screen
-  is_in_any(box, stage.rooms)
-    and shows_members(inset, stage.zoom, targets)
-    and every index in main.members {
-      0 <= index < targets.size and box.is_apart_from(main.pose.view.footprint(targets[index]))
-    }
-}
-
-pub spec fn shows_members(inset: Shot, zoom: ZoomLimits, targets: [Target]) -> Bool {
-  zoom.allows(inset.scale()) and every index in inset.members {
-    0 <= index < targets.size
-      and inset.pose.view.screen.contains(inset.pose.view.footprint(targets[index]))
-  }
-}
-
-pub spec fn are_apart(insets: [Shot]) -> Bool {
-  every i, inset in insets {
-    every j in 0..i {
-      inset.pose.view.screen.is_apart_from(insets[j].pose.view.screen)
-    }
-  }
 }

@@ -207,6 +207,13 @@ pub spec fn Shot.is_staged(self, stage: Stage) -> Bool {
   stage.presents(@pose, @group) and is_in_any(@pose.slot.box(), stage.rooms)
 }
 
+pub spec fn is_pan_of(panned: Shot, main: Shot) -> Bool {
+  panned.members == main.members
+    and identical(panned.group, main.group)
+    and panned.scale() == main.scale()
+    and (main.pose.is_squeezed or not panned.pose.is_squeezed)
+}
+
 // Whether a shot is the closest of its targets in any whole room, before it's rounded down.
 pub spec fn Shot.is_composed(self, stage: Stage, targets: [Target]) -> Bool {
   @is_sound(stage, targets)
