@@ -14,6 +14,7 @@ import ./solver/rooms { is_clear, is_in_any }
 import ./solver/scene
 import ./solver/shots { Shot, are_indexes, is_accounted_for, members_of }
 import ./solver/stage { Pose, Stage, part_of_box_is_enough, squeezing_takes_little }
+import ./solver/strips
 import ./solver/zoom { is_closer_despite_levels }
 
 pub type InsetSize = options.InsetSize
@@ -498,7 +499,7 @@ proof fn view_is_closest(
     every rival: Rival {
       if rival.is_fair(stage.screen, stage.zoom, stage.padding)
           and leaves_a_clear_strip(rival, size, stage.screen, panels) {
-        insets.is_beside_a_strip(rival, size, stage)
+        strips.is_beside_a_strip(rival, size, stage)
       }
     }
   } by {
@@ -506,7 +507,7 @@ proof fn view_is_closest(
   }
 
   prove if main.is_closest_but_for_levels(stage, targets) {
-    insets.is_closest_beside(main, options.sizes(stage.screen)[0], stage, targets)
+    strips.is_closest_beside(main, options.sizes(stage.screen)[0], stage, targets)
   }
 }
 
@@ -518,13 +519,13 @@ proof fn clear_strip_is_in_a_room(rival: Rival, size: InsetSize, stage: Stage, p
       if box.has_area() and is_clear(box, stage.screen, panels) { is_in_any(box, stage.rooms) }
     }
 
-  claim insets.is_beside_a_strip(rival, size, stage)
+  claim strips.is_beside_a_strip(rival, size, stage)
 
   spec width = size.outer_width()
   spec height = size.outer_height()
   prove every box: Rect {
     if is_clear(box, stage.screen, panels) and rival.leaves_a_strip(box, width, height) {
-      insets.is_beside_a_strip(rival, size, stage)
+      strips.is_beside_a_strip(rival, size, stage)
     }
   } by {
     if stage.rooms.first_where(room => room.contains(box)) is some(room) {

@@ -2,13 +2,14 @@
 // make room for an inset, or zoom in by setting strays aside.
 
 import ./geometry { Rect, is_at_least }
-import ./insets { is_closest_beside }
+import ./insets
 import ./layouts { Layout }
 import ./options { InsetOptions, InsetSize }
 import ./rooms { is_one_of }
 import ./scene { Target }
 import ./shots { Shot, are_indexes, rounding_keeps_closest }
 import ./stage { Pose, Stage }
+import ./strips { is_closest_beside }
 import ./zoom { is_closer, rounding_keeps_order }
 import ./strays { Ranking }
 
@@ -274,7 +275,7 @@ pub spec fn is_exact_unless_tight(main: Shot, stage: Stage, options: InsetOption
 pub spec fn is_a_room_or_rest(box: Rect, stage: Stage, options: InsetOptions) -> Bool {
   is_one_of(box, stage.rooms)
     or (options.may_zoom()
-      and any size in options.sizes(stage.screen) { insets.is_a_rest(box, size, stage) })
+      and any size in options.sizes(stage.screen) { strips.is_a_rest(box, size, stage) })
 }
 
 proof fn pan_is_allowed(

@@ -1,5 +1,6 @@
 import ./options { InsetOptions }
 import ./scene { Marker }
+import ./zoom { ZoomLimits }
 
 test "a size that shows the strays beats a larger one that drops no more" {
   stage = Stage(Rect(0, 0, 800, 600), [], ZoomLimits { min: 1, max: 20 }, 0)

@@ -1,6 +1,7 @@
 // Chooses which targets to show when a stage can't show them all.
 
 import ./crowd
+import ./geometry { Rect }
 import ./outline { Outline, is_within }
 import ./poses
 import ./rivals { Rival }
@@ -16,6 +17,12 @@ const no_space = 1e-6
 pub data Shot { pose: Pose, members: List<Int>, group: Outline }
 
 pub fn Shot.scale(self) -> F64 { @pose.view.scale }
+
+pub fn Shot.footprints(self, targets: [Target]) -> List<Rect> {
+  proved require are_indexes(@members, targets.size)
+
+  @members.map(index => @pose.view.footprint(targets[index]))
+}
 
 // Returns the shot at the level above, if it's only short of that by a rounding error.
 pub fn Shot.raised(take self, stage: Stage) -> Shot {

@@ -1,13 +1,13 @@
 // Finds the framed targets that are so far from the rest that it may be worth setting them aside.
 
 import ./crowd
-import ./insets
 import ./options { InsetSize }
 import ./outline { Outline }
 import ./poses
 import ./scene { Target }
 import ./shots { are_indexes }
 import ./stage { Stage }
+import ./strips
 
 // The framed targets in the order that they stay, how many always do, and the outline of those.
 pub data Ranking { order: List<Int>, least: Size, core: Outline }
@@ -85,14 +85,14 @@ pub fn extra_step(
   (most, outline) = try ranking.most_that_fit(
     targets,
     ranking.order.size,
-    group => insets.reaches_beside_a_strip(stage, group, size, wanted, is_rounded: false),
+    group => strips.leaves_scale(stage, group, size, wanted, is_rounded: false),
   )
 
-  if insets.reaches_beside_a_strip(stage, outline, size, wanted, is_rounded: true) { return most }
+  if strips.leaves_scale(stage, outline, size, wanted, is_rounded: true) { return most }
   ranking.most_that_fit(
     targets,
     most,
-    group => insets.reaches_beside_a_strip(stage, group, size, wanted, is_rounded: true),
+    group => strips.leaves_scale(stage, group, size, wanted, is_rounded: true),
   )?.0
 }
 
