@@ -5,7 +5,6 @@ pub module
 
 import ./solver/answers
 import ./solver/geometry { is_at_least }
-import ./solver/insets
 import ./solver/layouts { Layout }
 import ./solver/options
 import ./solver/outline { is_within }
@@ -179,8 +178,13 @@ pub fn frame(
       usual = shot.raised(stage).rounded(stage)
       loss = importances_dropped(targets, result.placements)
       sizes = options.insets.sizes(viewport)
-      usual_loss =
-        insets.arrange(stage, targets, usual, [], sizes, options.insets.limit).loss(targets)
+      usual_loss = answers.usual_layout(
+        stage,
+        targets,
+        shot.raised(stage),
+        sizes,
+        options.insets.limit,
+      ).loss(targets)
       result.view is some(view)
         and follows_from(usual, result.placements, view, options.insets)
         and answers.is_no_worse(loss, view.scale, usual_loss, usual.scale())

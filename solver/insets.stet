@@ -1,7 +1,7 @@
 // Proposes insets for the targets that the main view leaves out.
 
 import ./geometry { Point, Rect, is_at_least }
-import ./layouts { Layout, are_apart, is_sound_inset, left_out_of, loss, shows_members, without }
+import ./layouts { Layout, are_apart, is_sound_inset, shows_members, without }
 import ./options { InsetSize }
 import ./pans
 import ./rooms { is_in_any }
@@ -18,59 +18,21 @@ const horizon = 1e12
 // The targets that an inset is meant for, and its view's center before and after any rounding.
 data Trial { members: List<Int>, center: Point, rounded_center: Point }
 
-// Adds insets for the targets that aren't in the main shot. That may be panned to make way, but it
-// keeps its targets and its scale. A size that shows all the strays beats any that doesn't.
-pub fn arrange(
-  stage: Stage,
-  targets: [Target],
-  take main: Shot,
-  strays: [Int],
-  sizes: [InsetSize],
-  limit: Size,
-) -> Layout {
-  proved require main.is_sound(stage, targets)
-  proved require every size in sizes { is_at_least(size.padding, 0) }
-  proved require every target in targets { target.is_valid() }
-  claim result.is_sound(stage, targets) and result.keeps(main)
-  claim result.insets.size <= limit
-
-  if limit == 0 { return Layout { main, insets: [] } }
-
-  waiting = left_out_of(main.members, targets)
-  (first_size, first) = first_with_space(stage, targets, main, waiting, sizes, limit)
-    else return Layout { main, insets: [] }
-
-  // Another size has to drop less to displace it, so the larger of two such wins a tie.
-  var best = first, least = loss(first, targets, waiting)
-  for size in sizes {
-    if least.is_empty() { break }
-    if size == first_size { continue }
-
-    (_, layout) = first_with_space(stage, targets, main, waiting, [size], limit) else continue
-    lost = loss(layout, targets, waiting)
-    if layout.has_insets_for(strays) and (lost < least or not best.has_insets_for(strays)) {
-      best = layout
-      least = lost
-    }
-  }
-
-  best
-}
-
-// Returns the first of these sizes for which an inset has space, and the layout that it gives.
-fn first_with_space(
+// Returns the layout for the first of these sizes for which an inset has space. The main shot may
+// be panned to make way, but it keeps its targets and its scale.
+pub fn first_with_space(
   stage: Stage,
   targets: [Target],
   main: Shot,
   waiting: [Int],
   sizes: [InsetSize],
   limit: Size,
-) -> (InsetSize, Layout)? {
+) -> Layout? {
   proved require main.is_sound(stage, targets)
   proved require every target in targets { target.is_valid() }
   proved require are_indexes(waiting, targets.size)
   proved require every size in sizes { is_at_least(size.padding, 0) }
-  claim if result is some((_, layout)) {
+  claim if result is some(layout) {
     layout.is_sound(stage, targets) and layout.keeps(main) and layout.insets.size <= limit
   }
 
@@ -81,25 +43,19 @@ fn first_with_space(
     }
 
     trial = trial_for(stage, targets, waiting, size) else continue
-    if place(stage, targets, main, waiting, trial, size, limit) is some(layout) {
-      return (size, layout)
-    }
+    if place(stage, targets, main, waiting, trial, size, limit) is some(layout) { return layout }
 
     unmet.push((size, trial))
     panned =
       pans.free_a_lane(stage, main, size, wish_for(trial.center, main.pose.view)) else continue
-    if place(stage, targets, panned, waiting, trial, size, limit) is some(layout) {
-      return (size, layout)
-    }
+    if place(stage, targets, panned, waiting, trial, size, limit) is some(layout) { return layout }
   }
 
   // This comes last, since it moves the main view the furthest.
   for (size, trial) in unmet {
     panned = pans.free_a_spot(stage, targets, main, size, wish_for(trial.center, main.pose.view))
       else continue
-    if place(stage, targets, panned, waiting, trial, size, limit) is some(layout) {
-      return (size, layout)
-    }
+    if place(stage, targets, panned, waiting, trial, size, limit) is some(layout) { return layout }
   }
 
   none
@@ -187,7 +143,7 @@ fn place(
     insets.push(inset)
   }
 
-  if insets.is_empty() { none } else { Layout { main, insets } }
+  if insets.is_empty() { none } else { Layout { main, insets, inset_size: size } }
 }
 
 fn next_inset(
@@ -234,6 +190,8 @@ fn trial_for(stage: Stage, targets: [Target], waiting: [Int], size: InsetSize) -
 
 // Returns the point of the screen that an inset should be toward, which is where the main view
 // draws its center. If that's beyond the horizon, it's brought nearer in the same direction.
-fn wish_for(place: Point, main: View) -> Point {
-  View { ..main, scale: min(main.scale, horizon / main.center.distance_to(place)) }.to_screen(place)
+fn wish_for(center: Point, main: View) -> Point {
+  View { ..main, scale: min(main.scale, horizon / main.center.distance_to(center)) }.to_screen(
+    center
+  )
 }

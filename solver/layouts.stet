@@ -5,9 +5,11 @@ import ./scene { Target }
 import ./shots { Shot, are_indexes, is_pan_of }
 import ./stage { Stage }
 import ./zoom { ZoomLimits }
+import ./options { InsetSize }
 
-// The main shot, and the insets that are drawn over it, with the most important first.
-pub data Layout { main: Shot, insets: List<Shot> }
+// The main shot, and the insets that are drawn over it, with the most important first. If there are
+// any, they share one size.
+pub data Layout { main: Shot, insets: List<Shot> = [], inset_size: InsetSize? = none }
 
 pub fn Layout.has_insets_for(self, indexes: [Int]) -> Bool {
   claim result == every index in indexes { @has_inset_for(index) }

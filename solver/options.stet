@@ -48,3 +48,8 @@ pub data InsetSize { width: F64, height: F64, padding: F64 }
 
 pub fn InsetSize.outer_width(self) -> F64 { @width + 2 * @padding }
 pub fn InsetSize.outer_height(self) -> F64 { @height + 2 * @padding }
+
+// The sizes that one call allows never grow in one direction as they shrink in the other.
+pub fn InsetSize.is_larger_than(self, other: InsetSize) -> Bool {
+  @width > other.width or @height > other.height
+}
