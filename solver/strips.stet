@@ -5,6 +5,7 @@ import ./options { InsetSize }
 import ./outline { Outline }
 import ./poses
 import ./rivals { Rival }
+import ./rooms { is_in_any }
 import ./scene { Target }
 import ./shots { Shot, shows_all }
 import ./spots { Lane }
@@ -66,6 +67,7 @@ pub fn lanes_nearest(point: Point, stage: Stage, size: InsetSize) -> List<Lane> 
 // the group's in a whole room, since only rounding could let part of one give a closer view.
 fn closest_beside(stage: Stage, lanes: [Lane], group: Outline, greatest: F64) -> Pose? {
   proved require stage.zoom.allows(greatest)
+  proved require every lane in lanes { is_in_any(lane.rest, stage.rooms) }
   claim if result is some(pose) { is_beside_one(pose, lanes, group, greatest, stage) }
 
   claim if result is some(pose) {
