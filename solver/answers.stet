@@ -108,6 +108,8 @@ data Contest { winner: Answer, sizes_that_gain: List<InsetSize> = [] }
 
 // In a tie, the answer that was entered first wins.
 fn Contest.enter(edit self, take answer: Answer) {
+  claim identical(@winner, old @winner) or identical(@winner, answer)
+
   if answer.merit.strays > 0 and answer.layout.inset_size is some(size) {
     @sizes_that_gain.push_unique(size)
   }

@@ -1,10 +1,11 @@
 // Chooses a group's pose: its room, its scale, and whether it takes the allowance for rounding.
 //
-// An exact view always comes first. A group is only squeezed if its stage may be, which an inset's
-// may not, and for one of three reasons. Stage.is_excused says the same for the claims.
+// A pose that takes the allowance is squeezed. That only happens on the main view's stage, and for
+// one of three reasons, which Stage.is_excused repeats for the claims.
 // - Its markers fill its slot, so zooming out wouldn't help. See `closer_if_squeezed`.
 // - It has no other view, so it gets the least scale. See `closest_or_least` and `beside_a_strip`.
 // - It would otherwise miss a level. See `at_scale`, which `raised` and `rounded` use.
+// A pose that's squeezed may then stay so when it's `panned`.
 
 import ./outline { Outline }
 import ./rivals { Rival }
@@ -105,6 +106,14 @@ fn closer_if_squeezed(
 ) -> Pose? {
   proved require zoom.is_valid() and stage.is_capped_by(zoom)
   proved require stage.is_filled(slot.box(), group.x.reach(), group.y.reach())
+  proved require if best is some(other) { other.view.scale > 0 }
+  claim is_as_close(result?.view, best?.view)
+  claim if result is some(pose) and not identical(result, best) {
+    stage.presents(pose, group)
+      and stage.is_excused(pose, group)
+      and zoom.allows(pose.view.scale)
+      and identical(pose.slot, slot)
+  }
 
   squeezed = squeeze.as_closely_as_possible(stage, slot, group, zoom) else return best
   if best is some(other) and not is_closer(squeezed.view.scale, other.view.scale) { return best }
