@@ -279,6 +279,14 @@ test "the README's web map is at level 13" {
   sights = [Target.at(260_265, -6_251_310, pin), Target.at(255_367, -6_250_803, pin)]
   zoom = ZoomLimits { min: level, max: level * F64(2).powi(19), level }
   view = frame(sights, screen, [Rect(0, 0, 280, 600)], zoom).view else panic("they fit")
-  expect (view.scale / level).log2() == 13
+  expect (view.scale / level).log2() == 13 and view.scale.frexp().0 == level.frexp().0
   expect view.center.x.round() == 255_141 and view.center.y.round() == -6_251_343
+}
+
+test "the README's way of telling finds that a view is between levels" {
+  level = 1.0
+  zoom = ZoomLimits { min: 1.1, max: 20, level }
+  expect frame([Target { bounds: Rect(0, 0, 500, 100) }], screen, [], zoom).view is some(view)
+    and view.scale == 1.6
+    and view.scale.frexp().0 != level.frexp().0
 }
