@@ -19,7 +19,7 @@ pub fn Scene.hair(self) -> F64 {
   max(1e-9, 4 * F64.epsilon() * (farthest else 0) * @zoom.max)
 }
 
-// Returns the pixels by which rule 1 lets the framed targets be over, in this main view. Above the
+// Returns the pixels by which rule 9 lets the framed targets be over, in this main view. Above the
 // least scale, that takes a box where they have nothing to spare, and a level or markers that fill
 // it.
 pub fn Scene.allowance(self, view: View, framed: [Target]) -> F64 {
