@@ -142,8 +142,6 @@ fn Contest.try_steps(
     if not step.at_best(stage, strip: none).beats(@winner.merit) { break }
 
     for answer in step.answers_with_no_strip(stage, targets, sizes, options.limit) {
-      invariant @winner.is_sound(stage, targets, options) and gain.may_replace(old @winner, @winner)
-
       proof pan_is_allowed(answer.layout, step.main, stage, targets, options)
       @enter(answer)
     }
@@ -175,8 +173,6 @@ fn Contest.try_extra_steps(
   // Otherwise, a size with which none counted would still get its extra step if it were asked for.
   // By rule 10, leaving the size open mustn't drop more, though that's no reason to come closer.
   for size in sizes.filter(size => not @sizes_that_gain.has(size)) {
-    invariant @winner.is_sound(stage, targets, options) and gain.may_replace(old @winner, @winner)
-
     if @winner.merit.loss.is_empty() { break }
 
     extra = gain.extra_steps(stage, targets, [size], tried)

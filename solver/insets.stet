@@ -124,9 +124,11 @@ fn place(
   while insets.size < limit and not vacancies.is_empty() {
     decreases limit - insets.size
 
-    // The insets so far are sound, and no spot that's left overlaps one of them or a framed target.
-    invariant insets.size <= limit and are_apart(insets)
+    // Each inset so far shows its own targets, and hides no framed one.
     invariant every inset in insets { is_sound_inset(inset, main, stage, targets) }
+
+    // They're apart, and no spot that's left overlaps one of them or a framed target.
+    invariant insets.size <= limit and are_apart(insets)
     invariant vacancies.are_free(stage.rooms, drawn)
     invariant vacancies.are_free(stage.rooms, insets.map(inset => inset.pose.view.screen))
 

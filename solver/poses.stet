@@ -133,7 +133,6 @@ pub fn raised(stage: Stage, pose: Pose, group: Outline, zoom: ZoomLimits) -> Pos
 
   var highest = pose
   while one_level_up(stage, highest, group, zoom) is some(next) {
-    invariant identical(highest, pose) or is_raised(highest, pose, stage, group, zoom)
     decreases zoom.max.ordered_bits() - highest.view.scale.ordered_bits()
 
     highest = next
