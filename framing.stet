@@ -6,7 +6,7 @@ pub module
 import ./solver/answers
 import ./solver/geometry { is_at_least }
 import ./solver/layouts { Layout }
-import ./solver/options
+import ./solver/options { InsetSize, inset_sizes }
 import ./solver/outline { is_within }
 import ./solver/rivals { Rival }
 import ./solver/rooms { is_clear, is_in_any }
@@ -15,8 +15,6 @@ import ./solver/shots { Shot, are_indexes, is_accounted_for, members_of }
 import ./solver/stage { Pose, Stage, part_of_box_is_enough, squeezing_takes_little }
 import ./solver/strips
 import ./solver/zoom { is_closer_despite_levels }
-
-pub type InsetSize = options.InsetSize
 
 pub type Point = geometry.Point
 pub type Rect = geometry.Rect
@@ -138,7 +136,7 @@ pub fn frame(
       if rival.is_fair(viewport, zoom, options.padding)
           and is_clear(rival.box, viewport, panels)
           and shows_the_framed(rival, targets, result.placements) {
-        zoom.matches_or_rounds(view.scale, rival.view.scale)
+        zoom.is_as_close(view.scale, rival.view.scale)
       }
     }
   }
@@ -159,7 +157,7 @@ pub fn frame(
   // Even with an inset, no view that leaves a strip for each allowed size of inset is closer, but
   // for a tie or a level.
   claim if succeeds and result.view is some(view) {
-    any size in options.insets.sizes(viewport) {
+    any size in inset_sizes(viewport, options.insets) {
       every rival: Rival {
         if rival.is_fair(viewport, zoom, options.padding)
             and leaves_a_clear_strip(rival, size, viewport, panels)
@@ -177,7 +175,7 @@ pub fn frame(
     if usual_shot(stage, targets) is some(shot) {
       usual = shot.raised(stage).rounded(stage)
       loss = importances_dropped(targets, result.placements)
-      sizes = options.insets.sizes(viewport)
+      sizes = inset_sizes(viewport, options.insets)
       usual_loss = answers.usual_layout(
         stage,
         targets,
@@ -469,7 +467,7 @@ proof fn view_is_closest(
       if rival.is_fair(stage.screen, stage.zoom, stage.padding)
           and is_clear(rival.box, stage.screen, panels)
           and shows_the_framed(rival, targets, placements) {
-        stage.zoom.matches_or_rounds(main.scale(), rival.view.scale)
+        stage.zoom.is_as_close(main.scale(), rival.view.scale)
       }
     }
   }
@@ -483,7 +481,7 @@ proof fn view_is_closest(
     }
   }
 
-  claim any size in options.sizes(stage.screen) {
+  claim any size in inset_sizes(stage.screen, options) {
     every rival: Rival {
       if rival.is_fair(stage.screen, stage.zoom, stage.padding)
           and leaves_a_clear_strip(rival, size, stage.screen, panels)
@@ -499,7 +497,7 @@ proof fn view_is_closest(
     }
   }
 
-  prove every size in options.sizes(stage.screen) {
+  prove every size in inset_sizes(stage.screen, options) {
     every rival: Rival {
       if rival.is_fair(stage.screen, stage.zoom, stage.padding)
           and leaves_a_clear_strip(rival, size, stage.screen, panels) {
@@ -511,7 +509,7 @@ proof fn view_is_closest(
   }
 
   prove if main.is_closest_but_for_levels(stage, targets) {
-    strips.is_closest_beside(main, options.sizes(stage.screen)[0], stage, targets)
+    strips.is_closest_beside(main, inset_sizes(stage.screen, options)[0], stage, targets)
   }
 }
 

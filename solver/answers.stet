@@ -6,7 +6,7 @@
 import ./geometry { Rect, is_at_least }
 import ./insets
 import ./layouts { Layout }
-import ./options { InsetOptions, InsetSize }
+import ./options { InsetOptions, InsetSize, inset_sizes }
 import ./rooms { is_one_of }
 import ./scene { Target }
 import ./shots { Shot, are_indexes, rounding_keeps_closest }
@@ -28,7 +28,7 @@ pub fn best(stage: Stage, targets: [Target], shot: Shot, options: InsetOptions) 
     stage,
     targets,
     shot.raised(stage),
-    options.sizes(stage.screen),
+    inset_sizes(stage.screen, options),
     options.limit,
   ).loss(targets)
   claim keeps_or_insets(result, usual_main, options)
@@ -38,7 +38,7 @@ pub fn best(stage: Stage, targets: [Target], shot: Shot, options: InsetOptions) 
   }
 
   unrounded = shot.raised(stage)
-  sizes = options.sizes(stage.screen)
+  sizes = inset_sizes(stage.screen, options)
   usual = usual_layout(stage, targets, unrounded, sizes, options.limit)
   proof pan_is_allowed(usual, unrounded, stage, targets, options)
   if not options.may_zoom() or options.limit == 0 { return usual }
@@ -322,7 +322,7 @@ spec fn may_try(
   options: InsetOptions,
 ) -> Bool {
   are_valid(targets, options) and options.may_zoom() and every size in sizes {
-    any allowed in options.sizes(stage.screen) { identical(allowed, size) }
+    any allowed in inset_sizes(stage.screen, options) { identical(allowed, size) }
   }
 }
 
@@ -341,7 +341,7 @@ pub spec fn is_allowed(
     and (layout.main.is_closest_but_for_levels(stage, targets)
       or (options.may_zoom()
         and not layout.insets.is_empty()
-        and any size in options.sizes(stage.screen) {
+        and any size in inset_sizes(stage.screen, options) {
           is_closest_beside(layout.main, size, stage, targets)
         }))
 }
@@ -361,7 +361,7 @@ pub spec fn is_exact_unless_tight(main: Shot, stage: Stage, options: InsetOption
 pub spec fn is_a_room_or_rest(box: Rect, stage: Stage, options: InsetOptions) -> Bool {
   is_one_of(box, stage.rooms)
     or (options.may_zoom()
-      and any size in options.sizes(stage.screen) { strips.is_a_rest(box, size, stage) })
+      and any size in inset_sizes(stage.screen, options) { strips.is_a_rest(box, size, stage) })
 }
 
 proof fn pan_is_allowed(

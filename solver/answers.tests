@@ -7,7 +7,7 @@ test "a size that shows the strays beats a larger one that drops no more" {
   // Only a quarter holds the label, and then it has no place for the last target.
   targets = [Target.at(0, 0), Target.at(9000, 0, Marker.centered(150, 20)), Target.at(-9000, 0)]
   main = shots.of_all(stage, targets, [0]) else panic("a point fits")
-  sizes = InsetOptions {}.sizes(stage.screen)
+  sizes = inset_sizes(stage.screen, InsetOptions {})
   expect usual_layout(stage, targets, main, sizes, 1).has_insets_for([1])
 
   answers = Step(targets, main, strays: [2]).answers_with_no_strip(stage, targets, sizes, 1)

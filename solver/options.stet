@@ -28,15 +28,15 @@ pub fn InsetOptions.is_valid(self) -> Bool {
 // Whether insets may change the main view's scale.
 pub fn InsetOptions.may_zoom(self) -> Bool { @make_room or @gain is not none }
 
-// Returns the sizes to try, from the largest down.
-pub fn InsetOptions.sizes(self, viewport: Rect) -> List<InsetSize> {
+// Returns the sizes to try, from the largest down. As a method, this would be exported to callers.
+pub fn inset_sizes(viewport: Rect, options: InsetOptions) -> List<InsetSize> {
   claim not result.is_empty()
-  claim every size in result { identical(size.padding, @padding) }
+  claim every size in result { identical(size.padding, options.padding) }
 
   var all = [4.0, 6.0, 8.0].map(parts => InsetSize {
-    width: @width else (viewport.width() / parts),
-    height: @height else (viewport.height() / parts),
-    padding: @padding,
+    width: options.width else (viewport.width() / parts),
+    height: options.height else (viewport.height() / parts),
+    padding: options.padding,
   })
 
   all.dedup()

@@ -11,7 +11,7 @@ import ./outline { Outline }
 import ./rivals { Rival }
 import ./spots { Lane }
 import ./squeeze
-import ./stage { Pose, Slot, Stage, is_as_close }
+import ./stage { Pose, Slot, Stage, is_no_further_out }
 import ./zoom { ZoomLimits, is_closer }
 
 // Returns the closest pose in any room. In a tie, one that isn't squeezed wins, and then the larger
@@ -21,12 +21,12 @@ pub fn closest(stage: Stage, group: Outline) -> Pose? {
 
   claim if fills_a_room(stage, group) { result is not none }
   claim every room in stage.rooms {
-    is_as_close(result?.view, stage.view_in(room, group, stage.zoom))
+    is_no_further_out(result?.view, stage.view_in(room, group, stage.zoom))
   }
 
   claim every rival: Rival {
     if stage.admits(rival) and not rival.is_tight and rival.holds(group) {
-      is_as_close(result?.view, rival.view)
+      is_no_further_out(result?.view, rival.view)
     }
   }
 
@@ -80,7 +80,7 @@ pub fn beside_a_strip(stage: Stage, lane: Lane, group: Outline, greatest: F64) -
   claim every rival: Rival {
     if stage.admits_in(lane.rest, ZoomLimits { ..stage.zoom, max: greatest }, rival)
         and rival.holds(group) {
-      is_as_close(result?.view, rival.view)
+      is_no_further_out(result?.view, rival.view)
     }
   }
 
@@ -107,7 +107,7 @@ fn closer_if_squeezed(
   proved require zoom.is_valid() and stage.is_capped_by(zoom)
   proved require stage.is_filled(slot.box(), group.x.reach(), group.y.reach())
   proved require if best is some(other) { other.view.scale > 0 }
-  claim is_as_close(result?.view, best?.view)
+  claim is_no_further_out(result?.view, best?.view)
   claim if result is some(pose) and not identical(result, best) {
     stage.presents(pose, group)
       and stage.is_excused(pose, group)

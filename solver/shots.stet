@@ -47,7 +47,7 @@ pub fn Shot.rounded(take self, stage: Stage) -> Shot {
   claim result.is_staged(stage) and identical(result.pose.slot, @pose.slot)
   claim if stage.is_excused(@pose, @group) { stage.is_excused(result.pose, @group) }
   claim result.scale() == @scale() or result.scale() == stage.zoom.rounded(@scale())
-  claim result.scale() <= @scale() and stage.zoom.matches_or_rounds(result.scale(), @scale())
+  claim result.scale() <= @scale() and stage.zoom.is_as_close(result.scale(), @scale())
 
   pose = poses.rounded(stage, @pose, @group)
   Shot { ..self, pose }
@@ -247,7 +247,7 @@ pub spec fn Shot.is_closest(self, stage: Stage, targets: [Target]) -> Bool {
 pub spec fn Shot.is_closest_but_for_levels(self, stage: Stage, targets: [Target]) -> Bool {
   @has_its_level(stage) and every rival: Rival {
     if stage.admits(rival) and shows_all(rival, targets, @members) {
-      stage.zoom.matches_or_rounds(@scale(), rival.view.scale)
+      stage.zoom.is_as_close(@scale(), rival.view.scale)
     }
   }
 }

@@ -84,7 +84,9 @@ pub fn Stage.view_in(self, room: Rect, group: Outline, zoom: ZoomLimits) -> View
   claim if result is some(view) { @keeps_in(room, view, group) }
 
   claim every rival: Rival {
-    if @admits_in(room, zoom, rival) and rival.holds(group) { is_as_close(result, rival.view) }
+    if @admits_in(room, zoom, rival) and rival.holds(group) {
+      is_no_further_out(result, rival.view)
+    }
   }
 
   (x, y) = @axes_of(room)
@@ -240,7 +242,7 @@ pub spec fn Stage.admits_tight_in(self, room: Rect, scale: F64, rival: Rival) ->
     and room.contains(rival.box)
 }
 
-pub spec fn is_as_close(view: View?, rival: View?) -> Bool {
+pub spec fn is_no_further_out(view: View?, rival: View?) -> Bool {
   if rival is some(other) { view is some(own) and own.scale >= other.scale } else { true }
 }
 

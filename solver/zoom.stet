@@ -16,7 +16,7 @@ pub fn ZoomLimits.is_valid(self) -> Bool {
 // Returns the nearest level at or below a scale, or the scale itself if these limits allow none.
 internal fn ZoomLimits.rounded(self, scale: F64) -> F64 {
   proved require @is_valid() and @allows(scale)
-  claim @allows(result) and result <= scale and @matches_or_rounds(result, scale)
+  claim @allows(result) and result <= scale and @is_as_close(result, scale)
   claim every other: F64 {
     if @is_level(other) and @min <= other <= scale < 2 * other { result == other }
   }
@@ -60,7 +60,7 @@ pub spec fn ZoomLimits.is_next_level(self, next: F64, scale: F64) -> Bool {
 }
 
 // Whether a scale is at least as close as another, or else is the level just below it.
-pub spec fn ZoomLimits.matches_or_rounds(self, scale: F64, other: F64) -> Bool {
+pub spec fn ZoomLimits.is_as_close(self, scale: F64, other: F64) -> Bool {
   other <= scale or (@is_level(scale) and other < 2 * scale)
 }
 
@@ -70,7 +70,7 @@ pub spec fn is_closer_despite_levels(scale: F64, other: F64, zoom: ZoomLimits) -
 }
 
 pub proof fn rounding_leaves_none_closer(zoom: ZoomLimits, rounded: F64, exact: F64) {
-  require zoom.matches_or_rounds(rounded, exact)
+  require zoom.is_as_close(rounded, exact)
   claim every scale: F64 {
     if is_closer_despite_levels(scale, rounded, zoom) { is_closer(scale, exact) }
   }
